@@ -1,0 +1,76 @@
+// The notebook's folder on disk, and what it held when it was last read.
+import io
+import ./notebook { Notebook, Page }
+import ./titles
+
+pub type Folder {
+  root: Path,
+  pub readonly book: Frozen<Notebook>,
+  // The notes and subfolders that couldn't be read.
+  pub readonly unreadable: List<Text> = [],
+  // Each file's size and time when it was read, so that it's read again only if it has changed.
+  stamps: Frozen<Map<Text, io.Stat>> = Frozen.of(Map()),
+}
+
+pub fn Folder.open(root: Path) -> Folder {
+  var folder = Folder { root, book: Frozen.of(Notebook.new([])) }
+  _ = folder.refresh()
+  folder
+}
+
+// Catches up with what other programs have done, and returns whether any page has changed.
+pub fn Folder.refresh(edit self) -> Bool {
+  var unreadable = List<Text>()
+  entries =
+    io.walk(@root, below => not titles.is_hidden(below), (below, _) => unreadable.push(below))
+
+  var pages = List<Frozen<Page>>(), stamps = Map<Text, io.Stat>(), has_changed = false
+  for entry in entries {
+    if entry.stat.kind is not :file or not titles.is_note(entry.name) { continue }
+    known = @book.at(entry.name)
+    if known is some(page) and @stamps.get(entry.name) == entry.stat {
+      pages.push(page)
+    } else {
+      contents = io.read(entry.path) catch e {
+        if e.reason is not :missing { unreadable.push(entry.name) }
+        continue
+      }
+
+      page = Frozen.of(Page.from_file(entry.name, contents))
+      if known != page { has_changed = true }
+      pages.push(page)
+    }
+
+    stamps[entry.name] = entry.stat
+  }
+
+  if pages.size != @book.pages.size { has_changed = true }
+  if has_changed { @book = Frozen.of(Notebook.new(pages)) }
+  @stamps = Frozen.of(stamps)
+  @unreadable = unreadable
+  has_changed
+}
+
+// Returns the page whose file was changed last, or none if there are no pages.
+pub fn Folder.newest_page(self) -> Frozen<Page>? {
+  newest = try @stamps.entry_list().max_by(entry => entry.value.modified)
+  @book.at(newest.key)
+}
+
+fn Folder.locate(self, path: Str) -> Path {
+  @root.inside(path) else panic("a page's path is below its folder")
+}
+
+// Starts a page at the top of the folder. It fails if the file is already there.
+pub fn Folder.create(edit self, title: Str, text: Str) -> Frozen<Page> {
+  path = "{title}.md"
+  io.save_new(@locate(path), text)
+  @remember(path, text)
+}
+
+// Records what this program has just written.
+fn Folder.remember(edit self, path: Str, text: Str) -> Frozen<Page> {
+  written = Frozen.of(Page.new(path, text))
+  @book = Frozen.of(Notebook.new(@book.pages.filter(page => page.path != path) + [written]))
+  written
+}

@@ -1,0 +1,53 @@
+// A page's title is its file's name, without the folder and the extension.
+import unicode
+
+// Returns the text without space at either end, and with each run of space inside as one space.
+pub fn tidy(text: Str) -> Text {
+  var tidied = "", needs_space = false
+  for char in text.chars {
+    if char.is_space() {
+      needs_space = not tidied.is_empty()
+      continue
+    }
+
+    if needs_space { tidied.push(' ') }
+    needs_space = false
+    tidied.push_char(char)
+  }
+
+  tidied
+}
+
+// Two titles, or two headings, are the same if their keys are. A key ignores case, spacing and the
+// way that an accent is encoded.
+pub fn key(title: Str) -> Text { unicode.name_key(tidy(title)) }
+
+// The parts of a path such as "2021/Sleep.md". `folder` is empty or ends in a slash.
+pub data FileName { folder: Str, title: Str, extension: Str }
+
+pub fn FileName.of(path: Str) -> FileName {
+  (before, after) = path.cut_last('/')
+  name = after else before
+  (title, _) = name.cut_last('.')
+  FileName { folder: path.trim_suffix(name), title, extension: name.trim_prefix(title) }
+}
+
+pub fn is_hidden(path: Str) -> Bool { path.starts_with(".") or path.contains("/.") }
+
+pub fn is_note(path: Str) -> Bool {
+  not is_hidden(path) and FileName.of(path).extension.lower_ascii() is ".md" | ".txt"
+}
+
+expect key("  Working \t MEMORY ") == key("working memory")
+expect key("Caf\u{e9}") == key("cafe\u{301}") and key("Caf\u{e9}") != key("Cafe")
+expect FileName.of("a.b/v1.2.md") == FileName { folder: "a.b/", title: "v1.2", extension: ".md" }
+
+test is_note {
+  "Sleep.md"        => true
+  "2021/Sleep.TXT"  => true
+  "Sleep.pdf"       => false
+  "md"              => false
+  ".md"             => false
+  ".trash/Sleep.md" => false
+  "2021/.Sleep.md"  => false
+}
