@@ -1,4 +1,5 @@
 // The pages of a notebook, as they are in their files.
+import ./outline { Outline }
 import ./titles { FileName }
 
 pub type Page {
@@ -6,13 +7,14 @@ pub type Page {
   pub readonly title: Text,
   pub readonly key: Text,
   pub readonly text: Text,
+  pub readonly outline: Outline,
   // A file that isn't UTF-8 is never written, since its encoding is a guess.
   pub readonly is_read_only: Bool,
 }
 
 pub fn Page.new(path: Str, text: Str, is_read_only: Bool = false) -> Page {
   title = FileName.of(path).title
-  Page { path, title, key: titles.key(title), text, is_read_only }
+  Page { path, title, key: titles.key(title), text, outline: Outline.of(text), is_read_only }
 }
 
 pub fn Page.from_file(path: Str, contents: [u8]) -> Page {

@@ -1,0 +1,161 @@
+// Finds the links, headings and code in a note. Positions are byte offsets into its text.
+import ./links { Link }
+import ./titles
+
+pub data Span { start: Size, end: Size }
+
+pub fn Span.overlaps(self, other: Span) -> Bool { @start < other.end and other.start < @end }
+
+// The span includes the link's brackets.
+pub data PlacedLink { span: Span, link: Link }
+
+// The span is the heading's line, and `name` is what a link calls it.
+pub data Heading { span: Span, name: Text }
+
+// Each list is in the order of the text.
+pub type Outline {
+  pub readonly links: List<PlacedLink> = [],
+  pub readonly headings: List<Heading> = [],
+  // Brackets in code, as in R's x[[1]], aren't links.
+  pub readonly code: List<Span> = [],
+}
+
+const byte_order_mark = "\u{feff}"
+const fence = "```"
+const backtick = ascii_set("`")
+const markup_start = ascii_set("[`")
+pub const link_stop = ascii_set("[]\r\n")
+
+// Returns the position of the line feed that ends the line at `at`, or else the end of the text.
+pub fn line_end(text: Str, at: Size) -> Size { at + text.bytes[at..].find_or_end('\n') }
+
+pub fn line_start(text: Str, at: Size) -> Size {
+  if text.bytes[..at].find_last('\n') is some(line_feed) { line_feed + 1 } else { 0 }
+}
+
+pub fn Outline.of(text: Str) -> Outline {
+  var outline = Outline {}
+  var start = if text.starts_with(byte_order_mark) { byte_order_mark.size } else { 0 }
+  while start < text.size {
+    line = Span { start, end: line_end(text, start) }
+    if code_block_end(text, line) is some(end) {
+      outline.code.push(Span { start, end })
+      start = end + 1
+    } else {
+      outline.read_line(text, line)
+      start = line.end + 1
+    }
+  }
+
+  outline
+}
+
+fn is_fence(line: Str) -> Bool {
+  line.trim_start().starts_with(fence) and not line.trim_start().trim_start_chars(backtick).has('`')
+}
+
+// If this line opens a block of code, returns where the block ends. A fence that's never closed
+// isn't one, so a stray fence can't hide the links below it from a rename.
+fn code_block_end(text: Str, line: Span) -> Size? {
+  if not is_fence(text[line.start..line.end]) { return none }
+  var end = line.end
+  while end < text.size {
+    start = end + 1
+    end = line_end(text, start)
+    if is_fence(text[start..end]) { return end }
+  }
+
+  none
+}
+
+fn Outline.read_line(edit self, text: Str, line: Span) {
+  bytes = text.bytes[..line.end]
+  var at = line.start
+  while bytes[at..].find_in(markup_start) is some(distance) {
+    at += distance
+    if link_starting(text, at) is some(placed) {
+      at = placed.span.end
+      @links.push(placed)
+    } else if bytes[at] == '[' {
+      at += 1
+    } else if inline_code_end(bytes, at) is some(end) {
+      @code.push(Span { start: at, end })
+      at = end
+    } else {
+      at = bytes.skip(at, backtick)
+    }
+  }
+
+  if is_heading(text[line.start..line.end]) {
+    name = heading_name(without_heading_marks(@displayed(text, line)))
+    if not name.is_empty() { @headings.push(Heading { span: line, name }) }
+  }
+}
+
+fn link_starting(text: Str, start: Size) -> PlacedLink? {
+  rest = try text[start..].strip_prefix("[[")
+  size = try rest.find_in(link_stop)
+  if not rest[size..].starts_with("]]") { return none }
+  PlacedLink { span: Span { start, end: start + size + 4 }, link: try Link.read(rest[..size]) }
+}
+
+// Code ends at the next run of as many backticks as it began with.
+fn inline_code_end(line: [u8], start: Size) -> Size? {
+  var end = line.skip(start, backtick)
+  size = end - start
+  while line[end..].find('`') is some(distance) {
+    run_start = end + distance
+    end = line.skip(run_start, backtick)
+    if end - run_start == size { return end }
+  }
+
+  none
+}
+
+pub fn is_heading(line: Str) -> Bool {
+  rest = line.trim_start_chars("#")
+  1 <= line.size - rest.size <= 6 and rest.get(0) is some(' ' | '\t')
+}
+
+// Turns "## Naps ##" into "Naps", but leaves the end of "# C#" alone.
+fn without_heading_marks(line: Str) -> Str {
+  name = line.trim_start_chars("#").trim()
+  unclosed = name.trim_end_chars("#")
+  if unclosed.ends_with(" ") { unclosed } else { name }
+}
+
+// Leaves out the characters that a link can't hold.
+fn heading_name(wording: Str) -> Text {
+  titles.tidy(wording.replace("[", "").replace("]", "").replace("`", "").replace("|", " "))
+}
+
+// Returns the first heading that has this name.
+pub fn Outline.heading_named(self, name: Str) -> read Heading? {
+  from self
+
+  key = titles.key(heading_name(name))
+  @headings.first_where(heading => titles.key(heading.name) == key)
+}
+
+// Returns the links that overlap the span.
+pub fn Outline.links_in(self, span: Span) -> [PlacedLink] {
+  rest = @links[@links.partition_point(placed => placed.span.end <= span.start)..]
+  rest[..rest.partition_point(placed => placed.span.start < span.end)]
+}
+
+pub fn Outline.is_code(self, at: Size) -> Bool {
+  @code.get(@code.partition_point(span => span.end <= at)) is some(span) and span.start <= at
+}
+
+// Returns part of the text as it reads, with each link's wording in place of the link. The span
+// mustn't begin or end inside a link.
+pub fn Outline.displayed(self, text: Str, span: Span) -> Text {
+  var displayed = "", at = span.start
+  for placed in @links_in(span) {
+    displayed.add(text[at..placed.span.start])
+    displayed.add(placed.link.wording)
+    at = placed.span.end
+  }
+
+  displayed + text[at..span.end]
+}
