@@ -1,4 +1,5 @@
 // The pages of a notebook, as they are in their files.
+import ./links { Link }
 import ./outline { Outline }
 import ./titles { FileName }
 
@@ -52,4 +53,20 @@ pub fn Notebook.titled(self, title: Str) -> Frozen<Page>? {
 pub fn Notebook.at(self, path: Str) -> Frozen<Page>? {
   page = try @pages.get(@pages.partition_point(page => page.path < path))
   if page.path == path { page } else { none }
+}
+
+// Where a link leads. A place is a page's path and a position in its text.
+pub type Destination = place(path: Text, at: Size) | missing_heading(path: Text) | missing_page
+
+// `source` is the page that holds the link. It may be newer than the notebook's copy.
+pub fn Notebook.reach(self, source: Page, link: Link) -> Destination {
+  if link.page.is_empty() { return source.find(link.heading) }
+  page = @titled(link.page) else return :missing_page
+  if page.path == source.path { source.find(link.heading) } else { page.value.find(link.heading) }
+}
+
+fn Page.find(self, heading: Str) -> Destination {
+  if heading.is_empty() { return :place(@path, 0) }
+  found = @outline.heading_named(heading) else return :missing_heading(@path)
+  :place(@path, found.span.start)
 }

@@ -13,3 +13,17 @@ test "a file in an older encoding can be read but not changed" {
   page = Page.from_file("Old.txt", contents)
   expect page.text == "Cé" and page.is_read_only
 }
+
+fn destination(inside: Str) -> Destination? {
+  book = notebook_of([("Sleep.md", "Rest.\n# Naps"), ("Diet.md", "")])
+  book.reach(Page.new("Diet.md", "\n# Unsaved"), try Link.read(inside))
+}
+
+test destination {
+  "sleep"        => :place("Sleep.md", 0)
+  "Sleep#naps"   => :place("Sleep.md", 6)
+  "#Unsaved"     => :place("Diet.md", 1)
+  "Diet#Unsaved" => :place("Diet.md", 1)
+  "Sleep#Dreams" => :missing_heading("Sleep.md")
+  "Dreams#Naps"  => :missing_page
+}

@@ -147,6 +147,11 @@ pub fn Outline.is_code(self, at: Size) -> Bool {
   @code.get(@code.partition_point(span => span.end <= at)) is some(span) and span.start <= at
 }
 
+pub fn Outline.is_in_heading(self, at: Size) -> Bool {
+  next = @headings.get(@headings.partition_point(heading => heading.span.end <= at))
+  next is some(heading) and heading.span.start <= at
+}
+
 // Returns part of the text as it reads, with each link's wording in place of the link. The span
 // mustn't begin or end inside a link.
 pub fn Outline.displayed(self, text: Str, span: Span) -> Text {

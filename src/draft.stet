@@ -1,0 +1,83 @@
+// The page that's being edited, with its cursor and its undo history.
+import extra/tui
+import ./layout
+import ./notebook { Page }
+
+pub type Draft {
+  // The page as it is now, which may be ahead of its file.
+  pub readonly page: Frozen<Page>,
+  editor: tui.Editor,
+  // Where the first row on the screen begins.
+  top: Size = 0,
+  // The column that Up and Down aim for, which outlasts a short row.
+  goal_column: Int? = none,
+}
+
+pub fn Draft.new(take page: Frozen<Page>, cursor: Size = 0) -> Draft {
+  var editor = tui.Editor.with_text(page.text, [])
+  editor.set_cursor(cursor)
+  Draft { page, editor }
+}
+
+pub fn Draft.cursor(self) -> Size { @editor.before_cursor.size }
+
+pub fn Draft.move_to(edit self, position: Size) {
+  @editor.set_cursor(position)
+  @goal_column = none
+}
+
+// Moves down by this many rows, or up if it's negative, as far as the text goes.
+pub fn Draft.move_by_rows(edit self, count: Int, columns: Size) {
+  window = layout.around(@page.value, @cursor(), columns, max(-count, 0), max(count, 0))
+  column = @goal_column else window.cursor_column
+  row = window.rows[if count < 0 { 0 } else { window.rows.size - 1 }]
+  @move_to(layout.position_at(row, column))
+  @goal_column = column
+}
+
+// Scrolls to the cursor, and returns the rows that are then in view.
+pub fn Draft.scroll(edit self, columns: Size, height: Size) -> layout.Window {
+  window = layout.visible(@page.value, @cursor(), @top, columns, height)
+  @top = window.rows[0][0].at
+  window
+}
+
+// Replaces part of the text as one step for undo, and leaves the cursor after it.
+pub fn Draft.replace(edit self, start: Size, end: Size, text: Str) {
+  @change((edit editor) => {
+    editor.end_undo_step()
+    _ = editor.replace(start, end, text)
+    editor.end_undo_step()
+  })
+}
+
+// Inserts text whose lines may end in any way, and ends them as the note's own lines do.
+pub fn Draft.insert(edit self, text: Str) {
+  line_break = if @page.text.contains("\r\n") { "\r\n" } else { "\n" }
+  lines = text.replace("\r\n", "\n").replace("\r", "\n").replace("\n", line_break)
+  @replace(@cursor(), @cursor(), lines)
+}
+
+pub fn Draft.undo(edit self) { @change((edit editor) => _ = editor.undo()) }
+
+pub fn Draft.redo(edit self) { @change((edit editor) => _ = editor.redo()) }
+
+// Types, deletes or moves within a line, as a shell's prompt does.
+pub fn Draft.press(edit self, key: tui.Key, mods: tui.Mods) {
+  @change((edit editor) => _ = editor.handle_event(:key(key, mods)))
+}
+
+// Every edit goes through here, so that `page` always has the editor's text.
+fn Draft.change(edit self, step: fn(edit tui.Editor)) {
+  @goal_column = none
+  cursor = @cursor()
+  step(edit @editor)
+  text = @editor.text()
+  if text == @page.text { return }
+
+  if @page.is_read_only {
+    self = Draft { ..Draft.new(@page, cursor), top: @top }
+  } else {
+    @page = Frozen.of(Page.new(@page.path, text))
+  }
+}
