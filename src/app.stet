@@ -1,15 +1,74 @@
 // The program's state, and what each command does to it. This module knows nothing of the screen.
+import io
 import ./draft { Draft }
 import ./folder { Folder }
+import ./notebook { Page }
 
 // The page that's started in a folder that has no notes.
 const first_title = "Home"
 
-pub type App { pub readonly folder: Folder, pub draft: Draft }
+const not_saved = "Not saved"
+
+pub type App {
+  pub readonly folder: Folder,
+  pub draft: Draft,
+  // The open page as it was last read or saved.
+  saved: Frozen<Page>,
+  // A message for the user, which stays until the next key.
+  pub notice: Text = "",
+}
 
 // Starts on the page that was changed last.
 pub fn App.open(root: Path) -> App {
   var folder = Folder.open(root)
   page = folder.newest_page() else folder.create(first_title, "")
-  App { folder, draft: Draft.new(page) }
+  var app = App { folder, draft: Draft.new(page), saved: page }
+  if app.folder.unreadable.first() is some(path) { app.notice = "Can't read {path}." }
+  app
+}
+
+pub fn App.has_unsaved_text(self) -> Bool { @draft.page.text != @saved.text }
+
+// Opens a page in place of the draft, so that has to be saved first.
+fn App.show(edit self, take page: Frozen<Page>, cursor: Size) {
+  proved require not @has_unsaved_text()
+  claim not @has_unsaved_text()
+
+  @draft = Draft.new(page, cursor)
+  @saved = page
+}
+
+// Saves the draft. If its file has been changed elsewhere or is protected, the draft becomes a new
+// page, so that both versions are kept.
+pub fn App.save(edit self) {
+  claim if succeeds { not @has_unsaved_text() }
+  claim @draft.page.text == old @draft.page.text
+
+  if not @has_unsaved_text() { return }
+  if @notice.starts_with(not_saved) { @notice = "" }
+  @folder.save(@saved.value, @draft.page.text) catch e {
+    if e.reason is not :changed | :denied | :missing { fail e }
+    spare = @folder.create(@folder.book.spare_title(@saved.title), @draft.page.text)
+    why = if e.reason is :denied { "is protected" } else { "was changed by another program" }
+    @notice = "{@saved.path} {why}, so your version is now {spare.path}."
+    @draft = Draft.new(spare, @draft.cursor())
+  }
+
+  @saved = @draft.page
+}
+
+// Saves the draft, and takes in what other programs have done to the folder.
+pub fn App.sync(edit self) {
+  claim if succeeds { not @has_unsaved_text() }
+
+  @save()
+  if not @folder.refresh() { return }
+  if @folder.book.at(@saved.path) is some(page) and page != @saved { @show(page, @draft.cursor()) }
+}
+
+// Runs a command, and tells the user if the disk stopped it.
+pub fn App.attempt(edit self, command: fn(edit App) fails io.Error) {
+  command(edit self) catch e {
+    @notice = if @has_unsaved_text() { "{not_saved}: {e.unquoted()}" } else { e.unquoted() }
+  }
 }

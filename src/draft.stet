@@ -14,6 +14,8 @@ pub type Draft {
 }
 
 pub fn Draft.new(take page: Frozen<Page>, cursor: Size = 0) -> Draft {
+  claim result.page.text == page.text
+
   var editor = tui.Editor.with_text(page.text, [])
   editor.set_cursor(cursor)
   Draft { page, editor }

@@ -13,7 +13,7 @@ const link_style = Style { color: :cyan, underline: true }
 const missing_link_style = Style { color: :red, underline: true }
 
 pub fn show(edit app: App) {
-  ui.panel(copy app.draft.page.title, height: :fill, padding: (1, 0), () => {
+  ui.panel(title(app), height: :fill, padding: (1, 0), () => {
     ui.control(name, width: :fill, height: :fill, has_focus => ui.with_size((columns, rows) => {
       ui.on_event(event => handle(edit app.draft, event, columns, rows))
       window = app.draft.scroll(columns, rows)
@@ -26,6 +26,19 @@ pub fn show(edit app: App) {
     if ui.is_pressed(:char('z'), mods: :ctrl, help: "undo") { app.draft.undo() }
     if ui.is_pressed(:char('z'), mods: :alt) { app.draft.redo() }
   })
+}
+
+fn title(app: App) -> Text {
+  page = app.draft.page
+  state = if page.is_read_only {
+    " (read-only: not UTF-8)"
+  } else if app.has_unsaved_text() {
+    " *"
+  } else {
+    ""
+  }
+
+  "{page.title}{state}"
 }
 
 // Returns false for a key that isn't the editor's.

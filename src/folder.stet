@@ -63,14 +63,34 @@ fn Folder.locate(self, path: Str) -> Path {
 
 // Starts a page at the top of the folder. It fails if the file is already there.
 pub fn Folder.create(edit self, title: Str, text: Str) -> Frozen<Page> {
+  claim if succeeds { result.text == text }
+
   path = "{title}.md"
   io.save_new(@locate(path), text)
   @remember(path, text)
 }
 
+// Gives a page new text. It fails with :changed if the file holds anything but the old text or the
+// new, and writes the file again if it has been removed.
+pub fn Folder.save(edit self, page: Page, text: Str) {
+  file = @locate(page.path)
+  io.update(file, contents => {
+    if contents is some(bytes) and bytes != page.text.bytes and bytes != text.bytes {
+      fail io.error(file, :changed)
+    }
+
+    copy text.bytes
+  })
+
+  _ = @remember(page.path, text)
+}
+
 // Records what this program has just written.
 fn Folder.remember(edit self, path: Str, text: Str) -> Frozen<Page> {
+  claim result.text == text
+
   written = Frozen.of(Page.new(path, text))
   @book = Frozen.of(Notebook.new(@book.pages.filter(page => page.path != path) + [written]))
+  @stamps.edit_value(stamps => _ = stamps.swap_remove(path))
   written
 }

@@ -3,6 +3,7 @@
 // Edits a folder of notes that link to each other.
 import cli
 import io
+import printf
 import screen_io { ScreenIo }
 import terminal
 import extra/term_ui as ui
@@ -34,11 +35,30 @@ fn run_on_screen(edit app: App) -> ui.Ending {
 
 fn main() -> u8 {
   options = cli.read<Options>("notes") catch e { return cli.report(e) }
-  var app = App.open(options.folder.path()) catch e { return io.report(1, "notes: {e}") }
+  root = options.folder.path()
+
+  // One copy of the program has the folder at a time, or a link that's being typed in one could
+  // miss a rename in the other.
+  _lock = io.lock("{root}/", 0s) catch e {
+    if e.reason is :busy {
+      return io.report(1, "notes: that folder is open in another window")
+    }
+
+    return io.report(1, "notes: {e}")
+  }
+
+  var app = App.open(root) catch e { return io.report(1, "notes: {e}") }
   ending = run_on_screen(edit app) catch e {
     return io.report(1, "notes: can't use the terminal: {e}")
   }
 
+  app.notice = ""
+  app.save() catch e {
+    for line in app.draft.page.text.lines() { Console.print(printf.replace_control_chars(line)) }
+    return io.report(1, "notes: can't save the open page, so it's printed above: {e}")
+  }
+
+  if not app.notice.is_empty() { io.print_error("notes: {app.notice}") }
   match ending {
     :quit => 0
     :interrupted => 130  // as a shell reports Ctrl-C

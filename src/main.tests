@@ -1,6 +1,7 @@
 // These tests run the real main on a fake terminal. Time is simulated, so waiting takes no time.
 import sockets { FakeSignals }
 import system { FakeEnv, FakeLog, FakeStdin, FakeStdout }
+import tasks
 import unix { FakeTerminal }
 import ./samples { disk_with }
 
@@ -41,4 +42,31 @@ test "it says so if there's no terminal" {
 test "it says so if the folder is missing" {
   Env.arguments = ["elsewhere"]
   expect main() == 1 and Log.lines.any(line => line.contains("no such file or folder"))
+}
+
+test "what was just typed is saved, however the program ends" {
+  run_as_written()
+  Stdin.after(100ms, "Do ")
+  match each(0..3) {
+    0 => Stdin.after(200ms, "\x11")
+    1 => Stdin.after(200ms, "\x03")
+    else => Signals.after(200ms, :hup)
+  }
+
+  _ = main()
+  expect io.read_text("notes/Sleep.md") == "Do Rest."
+}
+
+test "text that can't be saved is printed at the end" {
+  run_as_written()
+  Fs.free_bytes = 0
+  Stdin.after(1s, "Do \x11")
+  expect main() == 1 and Stdout.out.ends_with("Do Rest.\n")
+}
+
+test "a second copy can't open the same folder" {
+  run_as_written()
+  Stdin.after(2s, "\x11")
+  expect tasks.map_index(2, _ => main()).sorted() == [0, 1]
+  expect Log.lines.any(line => line.contains("open in another window"))
 }

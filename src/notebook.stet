@@ -50,6 +50,13 @@ pub fn Notebook.titled(self, title: Str) -> Frozen<Page>? {
   @pages[try @positions.get(titles.key(title))]
 }
 
+// Returns a title that no page has, for another version of the page with this one.
+pub fn Notebook.spare_title(self, title: Str) -> Text {
+  var number = 1
+  while @titled("{title} (copy {number})") is not none { number += 1 }
+  "{title} (copy {number})"
+}
+
 pub fn Notebook.at(self, path: Str) -> Frozen<Page>? {
   page = try @pages.get(@pages.partition_point(page => page.path < path))
   if page.path == path { page } else { none }

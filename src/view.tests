@@ -1,4 +1,5 @@
 // A Session runs the view with no terminal, over a folder on a fake disk.
+import file_details
 import io
 import extra/tui
 import ./samples { disk_with }
@@ -28,6 +29,11 @@ fn start(files: [(Str, Str)]) -> Screen {
 fn Screen.press(edit self, keys: Str) {
   @session.send_keys(keys)
   @frame = @session.render((edit provider) => with ui.View = edit provider { show(edit @app) })
+}
+
+fn Screen.wait(edit self, time: Duration) {
+  @session.advance(time)
+  @press("")
 }
 
 fn Screen.shows(self, text: Str) -> Bool { @frame.text().contains(text) }
@@ -68,4 +74,47 @@ test "a link reads as its wording, in red if it leads nowhere" {
   runs = screen.frame.runs()[1]
   expect runs.any(run => run.text == "rest" and run.style.color is :cyan)
   expect runs.any(run => run.text == "Fasting" and run.style.color is :red)
+}
+
+test "what's typed is saved within a second" {
+  var screen = start([("Sleep.md", "Rest")])
+  screen.press("{end}ing")
+  expect screen.shows("Sleep *")
+  screen.wait(1s)
+  expect file("Sleep.md") == "Resting" and not screen.shows("Sleep *")
+}
+
+test "a change from another editor shows up" {
+  var screen = start([("Sleep.md", "Rest")])
+  io.save("notes/Sleep.md", "Doze off")
+  screen.wait(2s)
+  expect screen.shows("Doze off")
+}
+
+test "if both editors change a page, both versions are kept" {
+  var screen = start([("Sleep.md", "Rest"), ("Sleep (copy 1).md", "Older")])
+  screen.press("{end}ing")
+  io.save("notes/Sleep.md", "Doze")
+  screen.wait(1s)
+  expect file("Sleep.md") == "Doze" and file("Sleep (copy 2).md") == "Resting"
+  expect file("Sleep (copy 1).md") == "Older" and screen.shows("changed by another program")
+}
+
+test "edits to a protected file go to a copy" {
+  var screen = start([("Sleep.md", "Rest")])
+  file_details.chmod("notes/Sleep.md", 0o444)
+  screen.press("{end}ing")
+  screen.wait(1s)
+  expect file("Sleep.md") == "Rest" and file("Sleep (copy 1).md") == "Resting"
+}
+
+test "a save that fails is tried again" {
+  var screen = start([("Sleep.md", "Rest")])
+  Fs.free_bytes = 0
+  screen.press("{end}ing")
+  screen.wait(2s)
+  expect screen.shows("Not saved") and screen.shows("Resting")
+  Fs.free_bytes = 1 << 20
+  screen.wait(1s)
+  expect file("Sleep.md") == "Resting" and not screen.shows("Not saved")
 }
