@@ -2,18 +2,24 @@
 import io
 import ./draft { Draft }
 import ./folder { Folder }
+import ./links { Link }
 import ./notebook { Page }
+import ./titles
 
 // The page that's started in a folder that has no notes.
 const first_title = "Home"
 
 const not_saved = "Not saved"
 
+data Place { path: Text, cursor: Size }
+
 pub type App {
   pub readonly folder: Folder,
   pub draft: Draft,
   // The open page as it was last read or saved.
   saved: Frozen<Page>,
+  // The places that the user has left, with the latest last.
+  trail: List<Place> = [],
   // A message for the user, which stays until the next key.
   pub notice: Text = "",
 }
@@ -65,6 +71,46 @@ pub fn App.sync(edit self) {
   if not @folder.refresh() { return }
   if @folder.book.at(@saved.path) is some(page) and page != @saved { @show(page, @draft.cursor()) }
 }
+
+// Goes to a position in a page, and remembers the way back.
+pub fn App.visit(edit self, path: Str, at: Size) {
+  @save()
+  page = @folder.book.at(path) else return @report("{path} is no longer there.")
+  @trail.push(Place { path: @saved.path, cursor: @draft.cursor() })
+  if page == @saved { @draft.move_to(at) } else { @show(page, at) }
+}
+
+pub fn App.can_go_back(self) -> Bool { not @trail.is_empty() }
+
+pub fn App.go_back(edit self) {
+  @save()
+  while @trail.pop() is some(place) {
+    if @folder.book.at(place.path) is some(page) { return @show(page, place.cursor) }
+  }
+}
+
+// Goes where the link leads, and starts its page if there's none.
+pub fn App.follow(edit self, link: Link) {
+  @sync()  // Another program may have just made the page.
+  match @folder.book.reach(@draft.page.value, link) {
+    :place(path, at) => @visit(path, at)
+    :missing_heading(path) => {
+      @visit(path, 0)
+      @report("This page has no heading called {link.heading}.")
+    }
+    :missing_page => @start_page(titles.tidy(link.page), link.heading)
+  }
+}
+
+fn App.start_page(edit self, title: Str, heading: Str) {
+  if titles.problem(title) is some(problem) { return @report(problem.message) }
+  page = @folder.create(title, if heading.is_empty() { "" } else { "## {heading}\n" })
+  @visit(page.path, page.text.size)
+  @report("Started {page.path}.")
+}
+
+// Adds to the notice, so that an earlier message from the same command isn't lost.
+fn App.report(edit self, message: Str) { @notice = "{@notice} {message}".trim() }
 
 // Runs a command, and tells the user if the disk stopped it.
 pub fn App.attempt(edit self, command: fn(edit App) fails io.Error) {

@@ -1,7 +1,9 @@
 // The page that's being edited, with its cursor and its undo history.
 import extra/tui
 import ./layout
+import ./links { Link }
 import ./notebook { Page }
+import ./outline { Span }
 
 pub type Draft {
   // The page as it is now, which may be ahead of its file.
@@ -26,6 +28,18 @@ pub fn Draft.cursor(self) -> Size { @editor.before_cursor.size }
 pub fn Draft.move_to(edit self, position: Size) {
   @editor.set_cursor(position)
   @goal_column = none
+}
+
+// Returns the link that the cursor is inside. Just before or after a link doesn't count.
+pub fn Draft.link_at_cursor(self) -> Link? {
+  @page.outline.links_in(Span { start: @cursor(), end: @cursor() }).first()?.link
+}
+
+// Moves into the next link, going round to the first after the last.
+pub fn Draft.move_to_next_link(edit self) {
+  links = @page.outline.links
+  next = links.first_where(placed => placed.span.start >= @cursor()) else links.first()
+  if next is some(placed) { @move_to(placed.span.start + "[[".size) }
 }
 
 // Moves down by this many rows, or up if it's negative, as far as the text goes.

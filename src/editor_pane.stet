@@ -15,6 +15,11 @@ const missing_link_style = Style { color: :red, underline: true }
 pub fn show(edit app: App) {
   ui.panel(title(app), height: :fill, padding: (1, 0), () => {
     ui.control(name, width: :fill, height: :fill, has_focus => ui.with_size((columns, rows) => {
+      link = app.draft.link_at_cursor()
+      if link is some(found) and ui.is_pressed(:enter, help: "follow") {
+        app.attempt((edit it) => it.follow(found))
+      }
+
       ui.on_event(event => handle(edit app.draft, event, columns, rows))
       window = app.draft.scroll(columns, rows)
       ui.canvas((edit frame) => {
@@ -23,7 +28,8 @@ pub fn show(edit app: App) {
       })
     }))
 
-    if ui.is_pressed(:char('z'), mods: :ctrl, help: "undo") { app.draft.undo() }
+    if ui.is_pressed(:char('n'), mods: :ctrl, help: "next link") { app.draft.move_to_next_link() }
+    if ui.is_pressed(:char('z'), mods: :ctrl) { app.draft.undo() }
     if ui.is_pressed(:char('z'), mods: :alt) { app.draft.redo() }
   })
 }

@@ -22,6 +22,23 @@ pub fn tidy(text: Str) -> Text {
 // way that an accent is encoded.
 pub fn key(title: Str) -> Text { unicode.name_key(tidy(title)) }
 
+// These mean something in a link or in a path.
+const reserved = ascii_set("[]|#`/")
+
+// What keeps a title from being both a file's name and the target of a link.
+pub table Problem | message: Str {
+  blank           | "A title can't be blank."
+  hidden          | "A title can't begin with a dot."
+  reserved        | "A title can't have any of [ ] | # ` / or a control character."
+}
+
+pub fn problem(title: Str) -> Problem? {
+  if unicode.trim(title).is_empty() { return :blank }
+  if title.starts_with(".") { return :hidden }
+  if title.find_in(reserved) is not none or title.has_controls() { return :reserved }
+  none
+}
+
 // The parts of a path such as "2021/Sleep.md". `folder` is empty or ends in a slash.
 pub data FileName { folder: Str, title: Str, extension: Str }
 
@@ -50,4 +67,13 @@ test is_note {
   ".md"             => false
   ".trash/Sleep.md" => false
   "2021/.Sleep.md"  => false
+}
+
+test problem {
+  "Smith et al. (2019): why?" => none
+  " "                         => :blank
+  "../up"                     => :hidden
+  "C# notes"                  => :reserved
+  "a/b"                       => :reserved
+  "a\nb"                      => :reserved
 }

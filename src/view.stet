@@ -15,6 +15,10 @@ pub fn show(edit app: App) {
   })
 
   editor_pane.show(edit app)
+  if app.can_go_back() and ui.is_pressed(:char('b'), mods: :ctrl, help: "back") {
+    app.attempt((edit it) => it.go_back())
+  }
+
   if ui.is_pressed(:char('s'), mods: :ctrl) { app.attempt((edit it) => it.sync()) }
   if ui.is_pressed(:char('q'), mods: :ctrl, help: "quit") { ui.quit() }
   keep_in_step(edit app)

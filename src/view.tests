@@ -38,6 +38,9 @@ fn Screen.wait(edit self, time: Duration) {
 
 fn Screen.shows(self, text: Str) -> Bool { @frame.text().contains(text) }
 
+// Returns the open page's path and the cursor's position.
+fn Screen.place(self) -> (Text, Size) { (@app.draft.page.path, @app.draft.cursor()) }
+
 fn file(path: Str) -> Text { io.read_text("notes/{path}") }
 
 test "it opens on the note that was changed last" {
@@ -52,6 +55,8 @@ test "an empty folder gets a first page" {
 const down = "\x1b[B"
 const page_down = "\x1b[6~"
 const end = "\x1b[F"
+const next_link = "\x0e"
+const back = "\x02"
 const undo = "\x1a"
 
 test "keys edit the page" {
@@ -117,4 +122,41 @@ test "a save that fails is tried again" {
   Fs.free_bytes = 1 << 20
   screen.wait(1s)
   expect file("Sleep.md") == "Resting" and not screen.shows("Not saved")
+}
+
+test "Enter follows a link to its heading, and Ctrl-B comes back" {
+  var screen = start([("Diet.md", "[[Diet]] [[sleep#Naps|doze]]"), ("Sleep.md", "Rest.\n# Naps")])
+  screen.press("x{next_link}{next_link}\r")
+  expect screen.place() == ("Sleep.md", 6) and file("Diet.md").starts_with("x")
+  screen.press(back)
+  expect screen.place() == ("Diet.md", 12)
+}
+
+test "Enter beside a link starts a new line" {
+  var screen = start([("Diet.md", "[[Sleep]]")])
+  screen.press("\r{end}\r")
+  expect screen.app.draft.page.text == "\n[[Sleep]]\n"
+}
+
+test "following a link to a missing page starts it" {
+  var screen = start([("Diet.md", "[[Fasting]] [[Salt#Sources]]")])
+  screen.press("{next_link}\r")
+  expect screen.place() == ("Fasting.md", 0) and file("Fasting.md") == ""
+  screen.press("{back}{next_link}\r")
+  expect file("Salt.md") == "## Sources\n" and screen.shows("Started Salt.md")
+}
+
+test "a link that can't be followed says why" {
+  var screen = start([("Diet.md", "[[../Out]] [[Sleep#Naps]]"), ("Sleep.md", "")])
+  screen.press("{next_link}\r")
+  expect screen.shows("can't begin with a dot") and io.list_names("notes").size == 2
+  screen.press("{next_link}\r")
+  expect screen.place() == ("Sleep.md", 0) and screen.shows("no heading called Naps")
+}
+
+test "a page that can't be saved isn't left" {
+  var screen = start([("Diet.md", "[[Sleep]]"), ("Sleep.md", "")])
+  Fs.free_bytes = 0
+  screen.press("Eat {next_link}\r")
+  expect screen.shows("Eat [[Sleep]]") and screen.shows("Not saved")
 }
