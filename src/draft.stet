@@ -1,8 +1,9 @@
 // The page that's being edited, with its cursor and its undo history.
 import extra/tui
+import ./completion { Completion }
 import ./layout
 import ./links { Link }
-import ./notebook { Page }
+import ./notebook { Notebook, Page }
 import ./outline { Span }
 
 pub type Draft {
@@ -13,6 +14,9 @@ pub type Draft {
   top: Size = 0,
   // The column that Up and Down aim for, which outlasts a short row.
   goal_column: Int? = none,
+  pub completion: Completion? = none,
+  // Where the link begins whose offers the user has turned down.
+  declined: Size? = none,
 }
 
 pub fn Draft.new(take page: Frozen<Page>, cursor: Size = 0) -> Draft {
@@ -27,6 +31,7 @@ pub fn Draft.cursor(self) -> Size { @editor.before_cursor.size }
 
 pub fn Draft.move_to(edit self, position: Size) {
   @editor.set_cursor(position)
+  @completion = none
   @goal_column = none
 }
 
@@ -83,9 +88,27 @@ pub fn Draft.press(edit self, key: tui.Key, mods: tui.Mods) {
   @change((edit editor) => _ = editor.handle_event(:key(key, mods)))
 }
 
+// Offers titles and headings if a link is being typed at the cursor.
+pub fn Draft.offer_links(edit self, book: Notebook) {
+  found = Completion.at(book, @page.value, @cursor())
+  if found?.replaced.start == @declined { return }
+  (@completion, @declined) = (found, none)
+}
+
+pub fn Draft.decline_offers(edit self) { @declined = @completion.take()?.replaced.start }
+
+// Finishes the link with the selected offer, and leaves the cursor after it.
+pub fn Draft.accept_offer(edit self) {
+  completion = @completion.take() else return
+  @replace(completion.replaced.start, completion.replaced.end, completion.choice())
+  if @page.outline.links_in(Span { start: @cursor(), end: @cursor() }).first() is some(placed) {
+    @move_to(placed.span.end)
+  }
+}
+
 // Every edit goes through here, so that `page` always has the editor's text.
 fn Draft.change(edit self, step: fn(edit tui.Editor)) {
-  @goal_column = none
+  (@goal_column, @completion) = (none, none)
   cursor = @cursor()
   step(edit @editor)
   text = @editor.text()

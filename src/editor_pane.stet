@@ -1,7 +1,9 @@
 // The upper pane, in which the open page is edited.
+import unicode
 import extra/term_ui as ui
 import extra/tui { Frame, Style }
 import ./app { App }
+import ./completion { Completion }
 import ./draft { Draft }
 import ./layout { Window }
 import ./notebook { Notebook, Page }
@@ -9,29 +11,59 @@ import ./outline { Span }
 
 pub const name = "editor"
 
+const max_offer_rows = 8
+const offer_columns = 40
+
+const offer_style = Style { color: :white, background: :blue }
 const link_style = Style { color: :cyan, underline: true }
 const missing_link_style = Style { color: :red, underline: true }
 
 pub fn show(edit app: App) {
   ui.panel(title(app), height: :fill, padding: (1, 0), () => {
     ui.control(name, width: :fill, height: :fill, has_focus => ui.with_size((columns, rows) => {
-      link = app.draft.link_at_cursor()
-      if link is some(found) and ui.is_pressed(:enter, help: "follow") {
-        app.attempt((edit it) => it.follow(found))
+      if app.draft.completion is none {
+        link_keys(edit app)
+      } else {
+        completion_keys(edit app.draft)
       }
 
-      ui.on_event(event => handle(edit app.draft, event, columns, rows))
+      ui.on_event(event => {
+        before = copy app.draft.page
+        is_handled = handle(edit app.draft, event, columns, rows)
+        if app.draft.page != before { app.draft.offer_links(app.folder.book.value) }
+        is_handled
+      })
+
       window = app.draft.scroll(columns, rows)
       ui.canvas((edit frame) => {
         draw(edit frame, window, app.draft.page.value, app.folder.book.value)
+        if app.draft.completion is some(completion) { draw_offers(edit frame, completion, window) }
         if has_focus { frame.cursor = (window.cursor_column, window.cursor_row) }
       })
     }))
 
-    if ui.is_pressed(:char('n'), mods: :ctrl, help: "next link") { app.draft.move_to_next_link() }
     if ui.is_pressed(:char('z'), mods: :ctrl) { app.draft.undo() }
     if ui.is_pressed(:char('z'), mods: :alt) { app.draft.redo() }
   })
+}
+
+fn link_keys(edit app: App) {
+  link = app.draft.link_at_cursor()
+  if link is some(found) and ui.is_pressed(:enter, help: "follow") {
+    app.attempt((edit it) => it.follow(found))
+  }
+
+  if ui.is_pressed(:char('n'), mods: :ctrl, help: "next link") { app.draft.move_to_next_link() }
+}
+
+fn completion_keys(edit draft: Draft) {
+  if edit draft.completion is some(completion) {
+    if ui.is_pressed(:down) { completion.select_next(1) }
+    if ui.is_pressed(:up) { completion.select_next(-1) }
+  }
+
+  if ui.is_pressed(:enter, help: "link") or ui.is_pressed(:tab) { draft.accept_offer() }
+  if ui.is_pressed(:escape, help: "close") { draft.decline_offers() }
 }
 
 fn title(app: App) -> Text {
@@ -94,4 +126,27 @@ fn style_at(page: Page, at: Size, book: Notebook) -> Style {
 
   if page.outline.is_code(at) { return Style { color: :green } }
   Style { bold: page.outline.is_in_heading(at) }
+}
+
+// Draws the list under the cursor, or above it if there's more room there.
+fn draw_offers(edit frame: Frame, completion: Completion, window: Window) {
+  offers = completion.offers.value
+  room_above = window.cursor_row
+  room_below = frame.rows - window.cursor_row - 1
+  height = min(min(offers.size, max_offer_rows), max(room_above, room_below))
+  top = if height <= room_below { window.cursor_row + 1 } else { window.cursor_row - height }
+  width = min(offer_columns, frame.columns)
+  left = min(window.cursor_column, frame.columns - width)
+  first = max(completion.selected + 1 - height, 0)
+  for y in 0..height {
+    offer = offers[first + y]
+    label = " {offer.target}{if offer.is_new { " (new)" } else { "" }}"
+    style = if first + y == completion.selected {
+      Style { reverse: true, bold: true }
+    } else {
+      offer_style
+    }
+
+    frame.put(left, top + y, unicode.fit(label, width), style)
+  }
 }

@@ -50,6 +50,13 @@ pub fn Notebook.titled(self, title: Str) -> Frozen<Page>? {
   @pages[try @positions.get(titles.key(title))]
 }
 
+// Returns the pages that a link can reach.
+pub fn Notebook.linkable_pages(self) -> List<Frozen<Page>> {
+  @positions.values()
+    .map(position => @pages[position])
+    .filter(page => titles.problem(page.title) is none)
+}
+
 // Returns a title that no page has, for another version of the page with this one.
 pub fn Notebook.spare_title(self, title: Str) -> Text {
   var number = 1

@@ -57,6 +57,7 @@ const page_down = "\x1b[6~"
 const end = "\x1b[F"
 const next_link = "\x0e"
 const back = "\x02"
+const escape = "\x1b"
 const undo = "\x1a"
 
 test "keys edit the page" {
@@ -159,4 +160,25 @@ test "a page that can't be saved isn't left" {
   Fs.free_bytes = 0
   screen.press("Eat {next_link}\r")
   expect screen.shows("Eat [[Sleep]]") and screen.shows("Not saved")
+}
+
+test "two brackets offer titles and headings" {
+  var screen = start([("Diet.md", ""), ("Sleep.md", "# Naps\n# Dreams")])
+  screen.press("[[")
+  expect screen.shows("Sleep") and ui.highlighted_text(screen.frame).trim() == "Diet"
+  screen.press("{down}\r or [[sleep#dr\t.")
+  expect screen.app.draft.page.text == "[[Sleep]] or [[Sleep#Dreams]]."
+}
+
+test "an offer changes a link's target and keeps its wording" {
+  var screen = start([("Diet.md", "[[Diet|rest]]"), ("Sleep.md", "")])
+  screen.press("{next_link}sl\r.")
+  expect screen.app.draft.page.text == "[[Sleep|rest]]."
+}
+
+test "Escape closes the offers until the next link" {
+  var screen = start([("Diet.md", ""), ("Sleep.md", "")])
+  screen.press("[[s{escape}")
+  screen.press("l\r[[sl\r")
+  expect screen.app.draft.page.text == "[[sl\n[[Sleep]]"
 }

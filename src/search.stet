@@ -1,0 +1,17 @@
+// Finds titles and headings from a few typed letters.
+import unicode
+import extra/fuzzy
+import ./titles
+
+// Returns the positions of the names that match, with the best first. One that's typed in full is
+// always the best.
+pub fn ranked(names: [Text], query: Str) -> List<Size> {
+  var positions = fuzzy.query(unicode.lower(query)).best_match_indexes(names, names.size)
+  key = titles.key(query)
+  positions.sort_by_int(position => if titles.key(names[position]) == key { 0 } else { 1 })
+  positions
+}
+
+expect ranked(["Walks", "Diet", "Working memory"], "") == [0, 1, 2]
+expect ranked(["Walks", "Diet", "Working memory"], "WMem") == [2]
+expect ranked(["Cafe", "Café"], "café") == [1, 0]
