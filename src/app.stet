@@ -102,6 +102,11 @@ pub fn App.follow(edit self, link: Link) {
   }
 }
 
+// Opens the page that has this title, and starts it if there's none.
+pub fn App.open_title(edit self, title: Str) {
+  @follow(Link { page: title, heading: "", wording: title })
+}
+
 fn App.start_page(edit self, title: Str, heading: Str) {
   if titles.problem(title) is some(problem) { return @report(problem.message) }
   page = @folder.create(title, if heading.is_empty() { "" } else { "## {heading}\n" })

@@ -19,11 +19,11 @@ Options is cli.Cli { folder as "FOLDER" }
 const time_to_stop = 5s
 
 // Takes over the terminal, runs the view until it ends, and then puts the terminal back.
-fn run_on_screen(edit app: App) -> ui.Ending {
+fn run_on_screen(edit state: view.State) -> ui.Ending {
   // The mouse is left to the terminal, so that text can be selected and copied as usual.
   options = ui.Options { uses_mouse: false }
   (ending, received) = terminal.full_screen(time_to_stop, screen => with ScreenIo = screen.io() {
-    ui.run(edit app, options, (edit draft, edit provider) => with ui.View = edit provider {
+    ui.run(edit state, options, (edit draft, edit provider) => with ui.View = edit provider {
       view.show(edit draft)
     })
   })
@@ -31,6 +31,17 @@ fn run_on_screen(edit app: App) -> ui.Ending {
   // If a signal stopped the program, it exits by that signal once main has returned.
   if received is some(signal) { Signals.exit_with_signal(signal) }
   ending
+}
+
+// If the open page can't be saved, this prints it, so that it isn't lost.
+fn save_at_exit(edit app: App) {
+  app.notice = ""
+  app.save() catch e {
+    for line in app.draft.page.text.lines() { Console.print(printf.replace_control_chars(line)) }
+    fail e
+  }
+
+  if not app.notice.is_empty() { io.print_error("notes: {app.notice}") }
 }
 
 fn main() -> u8 {
@@ -47,18 +58,16 @@ fn main() -> u8 {
     return io.report(1, "notes: {e}")
   }
 
-  var app = App.open(root) catch e { return io.report(1, "notes: {e}") }
-  ending = run_on_screen(edit app) catch e {
+  app = App.open(root) catch e { return io.report(1, "notes: {e}") }
+  var state = view.State.new(app)
+  ending = run_on_screen(edit state) catch e {
     return io.report(1, "notes: can't use the terminal: {e}")
   }
 
-  app.notice = ""
-  app.save() catch e {
-    for line in app.draft.page.text.lines() { Console.print(printf.replace_control_chars(line)) }
+  save_at_exit(edit state.app) catch e {
     return io.report(1, "notes: can't save the open page, so it's printed above: {e}")
   }
 
-  if not app.notice.is_empty() { io.print_error("notes: {app.notice}") }
   match ending {
     :quit => 0
     :interrupted => 130  // as a shell reports Ctrl-C

@@ -1,33 +1,47 @@
-// What the screen shows, and what each key does.
+// What the screen shows, and the keys that work in every pane.
 import extra/term_ui as ui
 import extra/tui { Style }
 import ./app { App }
 import ./editor_pane
+import ./picker { Picker }
 
 const save_interval = 1s
 const sync_interval = 2s
 
+type Dialog = picking(Picker)
+
+pub type State { pub app: App, dialog: Dialog? = none }
+
+pub fn State.new(take app: App) -> State { State { app } }
+
 // This runs again after every key or timer, so it changes the state only inside a handler.
-pub fn show(edit app: App) {
+pub fn show(edit state: State) {
   ui.intercept_keys(_ => {
-    app.notice = ""
+    state.app.notice = ""
     false
   })
 
-  editor_pane.show(edit app)
-  if app.can_go_back() and ui.is_pressed(:char('b'), mods: :ctrl, help: "back") {
-    app.attempt((edit it) => it.go_back())
+  editor_pane.show(edit state.app)
+  shortcuts(edit state)
+  keep_in_step(edit state.app)
+  show_dialog(edit state)
+
+  notice = state.app.notice
+  if notice.is_empty() { ui.key_help() } else { ui.text(notice, style: Style { color: :yellow }) }
+}
+
+fn shortcuts(edit state: State) {
+  if ui.is_pressed(:char('o'), mods: :ctrl, help: "open") {
+    state.app.attempt((edit it) => it.sync())
+    state.dialog = :picking(Picker.new(state.app.folder.book.value))
   }
 
-  if ui.is_pressed(:char('s'), mods: :ctrl) { app.attempt((edit it) => it.sync()) }
+  if state.app.can_go_back() and ui.is_pressed(:char('b'), mods: :ctrl, help: "back") {
+    state.app.attempt((edit it) => it.go_back())
+  }
+
+  if ui.is_pressed(:char('s'), mods: :ctrl) { state.app.attempt((edit it) => it.sync()) }
   if ui.is_pressed(:char('q'), mods: :ctrl, help: "quit") { ui.quit() }
-  keep_in_step(edit app)
-
-  if app.notice.is_empty() {
-    ui.key_help()
-  } else {
-    ui.text(app.notice, style: Style { color: :yellow })
-  }
 }
 
 fn keep_in_step(edit app: App) {
@@ -37,4 +51,16 @@ fn keep_in_step(edit app: App) {
 
   // Looking through a large folder takes a moment, so this starts over whenever the cursor moves.
   if ui.every("sync {app.draft.cursor()}", sync_interval) { app.attempt((edit it) => it.sync()) }
+}
+
+fn show_dialog(edit state: State) {
+  edit dialog = state.dialog else return
+  is_open = match edit dialog {
+    :picking(picker) => picker.show(edit state.app)
+  }
+
+  if not is_open {
+    state.dialog = none
+    ui.focus(editor_pane.name)
+  }
 }

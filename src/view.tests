@@ -6,18 +6,18 @@ import ./samples { disk_with }
 
 with Fs, Disk, FileInfo, FileControl = disk_with([])
 
-type Screen { app: App, session: ui.Session, frame: tui.Frame }
+type Screen { state: State, session: ui.Session, frame: tui.Frame }
 
 // Writes the files and starts the program, which opens on the first of them.
 fn start(files: [(Str, Str)]) -> Screen {
   for _, (path, text) in reverse files {
     Fs.time += 1_000_000_000
-    io.save("notes/{path}", text)
+    Fs.write_file("notes/{path}", text)
   }
 
   size = (80, 24)
   var screen = Screen {
-    app: App.open("notes"),
+    state: State.new(App.open("notes")),
     session: ui.Session.new(size),
     frame: tui.Frame.new(size),
   }
@@ -28,7 +28,7 @@ fn start(files: [(Str, Str)]) -> Screen {
 
 fn Screen.press(edit self, keys: Str) {
   @session.send_keys(keys)
-  @frame = @session.render((edit provider) => with ui.View = edit provider { show(edit @app) })
+  @frame = @session.render((edit provider) => with ui.View = edit provider { show(edit @state) })
 }
 
 fn Screen.wait(edit self, time: Duration) {
@@ -38,8 +38,10 @@ fn Screen.wait(edit self, time: Duration) {
 
 fn Screen.shows(self, text: Str) -> Bool { @frame.text().contains(text) }
 
+fn Screen.text(self) -> Text { @state.app.draft.page.text }
+
 // Returns the open page's path and the cursor's position.
-fn Screen.place(self) -> (Text, Size) { (@app.draft.page.path, @app.draft.cursor()) }
+fn Screen.place(self) -> (Text, Size) { (@state.app.draft.page.path, @state.app.draft.cursor()) }
 
 fn file(path: Str) -> Text { io.read_text("notes/{path}") }
 
@@ -58,12 +60,13 @@ const end = "\x1b[F"
 const next_link = "\x0e"
 const back = "\x02"
 const escape = "\x1b"
+const open = "\x0f"
 const undo = "\x1a"
 
 test "keys edit the page" {
   var screen = start([("Sleep.md", "Rest\nwell")])
   screen.press("{down}{end}!\rzzz")
-  expect screen.app.draft.page.text == "Rest\nwell!\nzzz" and screen.frame.cursor == (5, 3)
+  expect screen.text() == "Rest\nwell!\nzzz" and screen.frame.cursor == (5, 3)
   screen.press(undo)
   expect screen.shows("well!") and not screen.shows("zzz")
 }
@@ -136,7 +139,7 @@ test "Enter follows a link to its heading, and Ctrl-B comes back" {
 test "Enter beside a link starts a new line" {
   var screen = start([("Diet.md", "[[Sleep]]")])
   screen.press("\r{end}\r")
-  expect screen.app.draft.page.text == "\n[[Sleep]]\n"
+  expect screen.text() == "\n[[Sleep]]\n"
 }
 
 test "following a link to a missing page starts it" {
@@ -167,18 +170,34 @@ test "two brackets offer titles and headings" {
   screen.press("[[")
   expect screen.shows("Sleep") and ui.highlighted_text(screen.frame).trim() == "Diet"
   screen.press("{down}\r or [[sleep#dr\t.")
-  expect screen.app.draft.page.text == "[[Sleep]] or [[Sleep#Dreams]]."
+  expect screen.text() == "[[Sleep]] or [[Sleep#Dreams]]."
 }
 
 test "an offer changes a link's target and keeps its wording" {
   var screen = start([("Diet.md", "[[Diet|rest]]"), ("Sleep.md", "")])
   screen.press("{next_link}sl\r.")
-  expect screen.app.draft.page.text == "[[Sleep|rest]]."
+  expect screen.text() == "[[Sleep|rest]]."
 }
 
 test "Escape closes the offers until the next link" {
   var screen = start([("Diet.md", ""), ("Sleep.md", "")])
   screen.press("[[s{escape}")
   screen.press("l\r[[sl\r")
-  expect screen.app.draft.page.text == "[[sl\n[[Sleep]]"
+  expect screen.text() == "[[sl\n[[Sleep]]"
+}
+
+test "Ctrl-O opens a page by part of its title" {
+  var screen = start([("Diet.md", ""), ("Sleep.md", ""), ("2021/Sleep.txt", ""), ("Walks.md", "")])
+  screen.press("{open}slp")
+  expect screen.shows("Sleep  2021/") and not screen.shows("Walks")
+  screen.press("{down}\rx")
+  expect screen.place() == ("Sleep.md", 1)
+}
+
+test "Ctrl-O starts a page that isn't there" {
+  var screen = start([("Diet.md", "")])
+  screen.press("{open}Naps{escape}")
+  expect io.list_names("notes") == ["Diet.md"]
+  screen.press("{open}Naps\r")
+  expect screen.place() == ("Naps.md", 0) and file("Naps.md") == ""
 }
