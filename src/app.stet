@@ -4,6 +4,7 @@ import ./draft { Draft }
 import ./folder { Folder }
 import ./links { Link }
 import ./notebook { Page }
+import ./references { Reference }
 import ./titles
 
 // The page that's started in a folder that has no notes.
@@ -18,6 +19,9 @@ pub type App {
   pub draft: Draft,
   // The open page as it was last read or saved.
   saved: Frozen<Page>,
+  // What points at the open page.
+  pub readonly references: Frozen<List<Reference>> = Frozen.of([]),
+  pub selected_reference: Size = 0,
   // The places that the user has left, with the latest last.
   trail: List<Place> = [],
   // A message for the user, which stays until the next key.
@@ -29,6 +33,7 @@ pub fn App.open(root: Path) -> App {
   var folder = Folder.open(root)
   page = folder.newest_page() else folder.create(first_title, "")
   var app = App { folder, draft: Draft.new(page), saved: page }
+  app.find_references()
   if app.folder.unreadable.first() is some(path) { app.notice = "Can't read {path}." }
   app
 }
@@ -42,6 +47,12 @@ fn App.show(edit self, take page: Frozen<Page>, cursor: Size) {
 
   @draft = Draft.new(page, cursor)
   @saved = page
+  @selected_reference = 0
+  @find_references()
+}
+
+fn App.find_references(edit self) {
+  @references = Frozen.of(references.to_page(@folder.book.value, @draft.page.value))
 }
 
 // Saves the draft. If its file has been changed elsewhere or is protected, the draft becomes a new
@@ -58,6 +69,7 @@ pub fn App.save(edit self) {
     why = if e.reason is :denied { "is protected" } else { "was changed by another program" }
     @notice = "{@saved.path} {why}, so your version is now {spare.path}."
     @draft = Draft.new(spare, @draft.cursor())
+    @find_references()
   }
 
   @saved = @draft.page
@@ -69,7 +81,11 @@ pub fn App.sync(edit self) {
 
   @save()
   if not @folder.refresh() { return }
-  if @folder.book.at(@saved.path) is some(page) and page != @saved { @show(page, @draft.cursor()) }
+  if @folder.book.at(@saved.path) is some(page) and page != @saved {
+    @show(page, @draft.cursor())
+  } else {
+    @find_references()
+  }
 }
 
 // Goes to a position in a page, and remembers the way back.

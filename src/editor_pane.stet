@@ -15,7 +15,7 @@ const max_offer_rows = 8
 const offer_columns = 40
 
 const offer_style = Style { color: :white, background: :blue }
-const link_style = Style { color: :cyan, underline: true }
+pub const link_style = Style { color: :cyan, underline: true }
 const missing_link_style = Style { color: :red, underline: true }
 
 pub fn show(edit app: App) {

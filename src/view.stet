@@ -4,6 +4,7 @@ import extra/tui { Style }
 import ./app { App }
 import ./editor_pane
 import ./picker { Picker }
+import ./references_pane
 
 const save_interval = 1s
 const sync_interval = 2s
@@ -22,6 +23,7 @@ pub fn show(edit state: State) {
   })
 
   editor_pane.show(edit state.app)
+  references_pane.show(edit state.app)
   shortcuts(edit state)
   keep_in_step(edit state.app)
   show_dialog(edit state)
@@ -31,6 +33,10 @@ pub fn show(edit state: State) {
 }
 
 fn shortcuts(edit state: State) {
+  if ui.is_pressed(:tab, help: "other pane") {
+    ui.focus(if ui.has_focus(editor_pane.name) { references_pane.name } else { editor_pane.name })
+  }
+
   if ui.is_pressed(:char('o'), mods: :ctrl, help: "open") {
     state.app.attempt((edit it) => it.sync())
     state.dialog = :picking(Picker.new(state.app.folder.book.value))

@@ -201,3 +201,29 @@ test "Ctrl-O starts a page that isn't there" {
   screen.press("{open}Naps\r")
   expect screen.place() == ("Naps.md", 0) and file("Naps.md") == ""
 }
+
+test "the lower pane shows the sentences that link here, and Enter goes to one" {
+  var screen = start([
+    ("Sleep.md", "See [[Sleep]]."),
+    ("Diet.md", "Eat early. It helps [[sleep#Naps|naps]]. Or not."),
+    ("Walks.md", "[[Diet]] or [[Sleep]]?"),
+  ])
+
+  expect screen.shows("2 links")
+    and screen.shows("It helps naps.")
+    and screen.shows("Diet or Sleep?")
+  expect not screen.shows("Eat early") and not screen.shows("Or not")
+  screen.press("\t{down}\r")
+  expect screen.place() == ("Walks.md", 12) and screen.session.focused_name() == "editor"
+}
+
+test "the lower pane keeps up with edits here and elsewhere" {
+  var screen = start([("Diet.md", ""), ("Sleep.md", "")])
+  screen.press("Get [[sl\r now{next_link}\r")
+  expect screen.place() == ("Sleep.md", 0) and screen.shows("Get Sleep now")
+
+  io.save("notes/Walks.md", "Then [[Sleep]].")
+  io.remove("notes/Diet.md")
+  screen.wait(2s)
+  expect screen.shows("Then Sleep.") and not screen.shows("Get Sleep now")
+}

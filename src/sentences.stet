@@ -1,0 +1,95 @@
+// Quotes the sentence around a link or a mention.
+import extra/ucd/breaks
+import ./notebook { Page }
+import ./outline { Span, is_heading, line_end, line_start }
+
+// How many bytes to quote on each side, from a sentence that goes on and on.
+const max_context = 400
+
+const digits = ascii_set("0123456789")
+
+// A sentence as it reads, on one line, with `focus` as the part that it was quoted for.
+pub data Quote { before: Text, focus: Text, after: Text }
+
+// Whether the paragraph goes on past this line feed, as it does in text that's wrapped by hand.
+pub fn continues_after(text: Str, line_feed: Size) -> Bool {
+  above = text[line_start(text, line_feed)..line_feed].trim()
+  below = text[line_feed + 1..line_end(text, line_feed + 1)].trim()
+  not (stands_alone(above) or stands_alone(below) or starts_item(below))
+}
+
+fn stands_alone(line: Str) -> Bool {
+  line.is_empty() or is_heading(line) or line.starts_with("```")
+}
+
+// Whether the line begins an item of a list, a quotation or a table's row.
+fn starts_item(line: Str) -> Bool {
+  (marker, _) = line.cut(' ')
+  marker is "-" | "*" | "+" | ">" | "|" or marker.trim_start_chars(digits) is "." | ")"
+}
+
+// `span` is a whole link, or text that's outside any link.
+pub fn quote(page: Page, span: Span) -> Quote {
+  paragraph = paragraph_around(page.text, span)
+  start = safe_cut(page, max(paragraph.start, span.start - max_context))
+  end = max(safe_cut(page, min(paragraph.end, span.end + max_context)), span.end)
+  before = one_line(page, start, span.start)
+  focus = one_line(page, span.start, span.end)
+  text = before + focus + one_line(page, span.end, end)
+
+  sentence = sentence_around(text, Span { start: before.size, end: before.size + focus.size })
+  opening = if sentence.start == 0 and start > paragraph.start { "…" } else { "" }
+  closing = if sentence.end == text.size and end < paragraph.end { "…" } else { "" }
+  Quote {
+    before: opening + text[sentence.start..before.size].trim_start(),
+    focus,
+    after: text[before.size + focus.size..sentence.end].trim_end() + closing,
+  }
+}
+
+// It stops looking once it's past what would be quoted.
+fn paragraph_around(text: Str, span: Span) -> Span {
+  var start = line_start(text, span.start), end = line_end(text, span.end)
+  while start > 0 and span.start - start <= max_context and continues_after(text, start - 1) {
+    start = line_start(text, start - 1)
+  }
+
+  while end < text.size and end - span.end <= max_context and continues_after(text, end) {
+    end = line_end(text, end + 1)
+  }
+
+  Span { start, end }
+}
+
+// Moves a position back until it's inside neither a character nor a link.
+fn safe_cut(page: Page, at: Size) -> Size {
+  var cut = at
+  while not page.text.is_boundary(cut) { cut -= 1 }
+  page.outline.links_in(Span { start: cut, end: cut }).first()?.span.start else cut
+}
+
+// Returns the text as it reads, with each run of space as one space.
+fn one_line(page: Page, start: Size, end: Size) -> Text {
+  var line = ""
+  for char in page.outline.displayed(page.text, Span { start, end }).chars {
+    if not char.is_space() {
+      line.push_char(char)
+    } else if not line.ends_with(" ") {
+      line.push(' ')
+    }
+  }
+
+  line
+}
+
+// A link's wording may itself look like the end of a sentence, so this can cover several.
+fn sentence_around(text: Str, focus: Span) -> Span {
+  var start = 0, end = 0
+  for sentence in breaks.sentences(text) {
+    if end <= focus.start { start = end }
+    end += sentence.size
+    if end >= focus.end { break }
+  }
+
+  Span { start, end }
+}

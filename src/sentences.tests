@@ -1,0 +1,22 @@
+// Quotes the sentence around the first link to X.
+fn quoted(text: Str) -> Text? {
+  page = Page.new("A.md", text)
+  found = quote(page, (try page.outline.links.first_where(placed => placed.link.page == "X")).span)
+  "{found.before}<{found.focus}>{found.after}"
+}
+
+test quoted {
+  "[[X]]"                                        => "<X>"
+  "One. Two [[X|it]] and [[Y|why]]! Three."      => "Two <it> and why!"
+  "One. It wraps\r\n  over [[X]]\r\nlines. Two." => "It wraps over <X> lines."
+  "# Title\nSee [[X]]\n\nNext"                   => "See <X>"
+  "- one\n- two [[X]]\n3. three"                 => "- two <X>"
+  "Ask [[X|Dr. Who]] today. Then go."            => "Ask <Dr. Who> today."
+}
+
+test "a very long sentence is cut between characters and links" {
+  filler = each("é", "語", "[[Y|a b]] ").repeat(500)
+  text = try quoted("{filler} [[X]] {filler}")
+  expect text.starts_with("…") and text.ends_with("…") and text.contains("<X>")
+  expect text.size < 3 * max_context and not text.contains("[") and not text.contains("]")
+}
