@@ -3,6 +3,7 @@ import io
 import ./draft { Draft }
 import ./folder { Folder }
 import ./links { Link }
+import ./mentions
 import ./notebook { Page }
 import ./references { Reference }
 import ./titles
@@ -128,6 +129,26 @@ fn App.start_page(edit self, title: Str, heading: Str) {
   page = @folder.create(title, if heading.is_empty() { "" } else { "## {heading}\n" })
   @visit(page.path, page.text.size)
   @report("Started {page.path}.")
+}
+
+// Turns a mention of the open page into a link, in the file that has it.
+pub fn App.link_mention(edit self, mention: Reference) {
+  @sync()
+  source = mention.source
+  if @folder.book.at(source.path) != source {
+    return @report("{source.path} has just changed, so look again.")
+  }
+
+  if source.is_read_only {
+    return @report("{source.path} isn't UTF-8, so it can't be changed.")
+  }
+
+  @folder.save(source.value, mentions.linked(source.text, mention.span))
+  @find_references()
+  @report("Linked in {source.path}.")
+
+  // The new link is listed above the mentions, so this moves on to the next of them.
+  @selected_reference += 1
 }
 
 // Adds to the notice, so that an earlier message from the same command isn't lost.

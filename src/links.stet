@@ -1,5 +1,6 @@
 // One link, which is written as [[Page]], [[Page#Heading]] or [[#Heading]], with |wording before
 // its closing brackets if it should read as something else.
+import ./titles
 
 // `page` is empty for a link within its own page, and `heading` for a link to a whole page.
 pub data Link { page: Text, heading: Text, wording: Text }
@@ -17,6 +18,9 @@ pub fn Link.read(inside: Str) -> Link? {
 
   if link.page.is_empty() and link.heading.is_empty() { none } else { link }
 }
+
+// Whether the link names the title that has this key.
+pub fn Link.names(self, key: Str) -> Bool { not @page.is_empty() and titles.key(@page) == key }
 
 test Link.read {
   "Sleep"              => Link { page: "Sleep", heading: "", wording: "Sleep" }

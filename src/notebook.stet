@@ -9,13 +9,23 @@ pub type Page {
   pub readonly key: Text,
   pub readonly text: Text,
   pub readonly outline: Outline,
+  // The text in the form of a key, to tell quickly that it doesn't mention a title.
+  pub readonly folded_text: Text,
   // A file that isn't UTF-8 is never written, since its encoding is a guess.
   pub readonly is_read_only: Bool,
 }
 
 pub fn Page.new(path: Str, text: Str, is_read_only: Bool = false) -> Page {
   title = FileName.of(path).title
-  Page { path, title, key: titles.key(title), text, outline: Outline.of(text), is_read_only }
+  Page {
+    path,
+    title,
+    key: titles.key(title),
+    text,
+    outline: Outline.of(text),
+    folded_text: titles.key(text),
+    is_read_only,
+  }
 }
 
 pub fn Page.from_file(path: Str, contents: [u8]) -> Page {

@@ -227,3 +227,18 @@ test "the lower pane keeps up with edits here and elsewhere" {
   screen.wait(2s)
   expect screen.shows("Then Sleep.") and not screen.shows("Get Sleep now")
 }
+
+test "L turns a mention into a link, and moves on to the next" {
+  var screen = start([("Sleep.md", ""), ("Diet.md", "Eat, then sleep. SLEEP well. Sleep!")])
+  expect screen.shows("0 links, 3 mentions") and screen.shows("Eat, then sleep.")
+  screen.press("\t{down}ll")
+  expect file("Diet.md") == "Eat, then sleep. [[SLEEP]] well. [[Sleep]]!"
+  expect screen.shows("2 links, 1 mention")
+}
+
+test "a mention isn't linked in a file that has changed since it was listed" {
+  var screen = start([("Sleep.md", ""), ("Diet.md", "Eat, then sleep.")])
+  io.save("notes/Diet.md", "Eat less, then sleep.")
+  screen.press("\tl")
+  expect file("Diet.md") == "Eat less, then sleep." and screen.shows("has just changed")
+}
