@@ -22,6 +22,12 @@ pub fn Link.read(inside: Str) -> Link? {
 // Whether the link names the title that has this key.
 pub fn Link.names(self, key: Str) -> Bool { not @page.is_empty() and titles.key(@page) == key }
 
+// Writes the link to another page, with the heading and the wording that it has now.
+pub fn Link.written_to(self, title: Str) -> Text {
+  target = if @heading.is_empty() { "{title}" } else { "{title}#{@heading}" }
+  if target == @wording { "[[{target}]]" } else { "[[{target}|{@wording}]]" }
+}
+
 test Link.read {
   "Sleep"              => Link { page: "Sleep", heading: "", wording: "Sleep" }
   " Sleep # Naps "     => Link { page: "Sleep", heading: "Naps", wording: "Sleep # Naps" }

@@ -42,6 +42,11 @@ fn guess_text(contents: [u8]) -> Text {
   }
 }
 
+// Whether any of its links names the title that has this key.
+pub fn Page.links_to(self, key: Str) -> Bool {
+  @outline.links.any(placed => placed.link.names(key))
+}
+
 pub type Notebook {
   pub readonly pages: List<Frozen<Page>>,  // in order of their paths
   // The position in `pages` of the first page that has each key.

@@ -1,0 +1,102 @@
+// Works out what a rename would change, or why it can't be made. Nothing here touches a file.
+import ./links { Link }
+import ./notebook { Notebook, Page }
+import ./outline { Outline, Span }
+import ./titles { FileName }
+
+// Each `path` is the note that's in the way.
+pub type Refusal =
+  | bad_title(titles.Problem)
+  | unchanged
+  | taken(path: Text)
+  | awaited(path: Text)
+  | read_only(path: Text)
+  | garbled(path: Text)
+
+pub fn Refusal.message(self) -> Text {
+  match self {
+    :bad_title(problem) => problem.message
+    :unchanged => "That's its title already."
+    :taken(path) => "{path} has that title."
+    :awaited(path) =>
+      "{path} links to a missing page of that title, and would reach this one instead."
+    :read_only(path) => "{path} links here, but it isn't UTF-8, so it can't be changed."
+    :garbled(path) => "A link in {path} can't be changed without changing how the note reads."
+  }
+}
+
+// A link that has to change, and what it becomes.
+pub data Change { source: Frozen<Page>, span: Span, replacement: Text }
+
+// `from` and `to` are the page's paths.
+pub data Plan { from: Text, to: Text, changes: List<Change> }
+
+// The page stays in its folder and keeps its extension.
+pub fn plan(book: Notebook, page: Page, title: Str) -> Plan {
+  claim if succeeds {
+    every other in book.pages { other.path == page.path or other.key != titles.key(title) }
+  }
+
+  if titles.problem(title) is some(problem) { fail Refusal.bad_title(problem) }
+  if title == page.title { fail Refusal.unchanged }
+  key = titles.key(title)
+  if book.pages.first_where(other => other.path != page.path and other.key == key) is some(rival) {
+    fail Refusal.taken(rival.path)
+  }
+
+  name = FileName.of(page.path)
+  changes = if key == page.key { [] } else { changes_for(book, page, title) }
+  Plan { from: page.path, to: "{name.folder}{title}{name.extension}", changes }
+}
+
+fn changes_for(book: Notebook, page: Page, title: Str) -> List<Change> {
+  key = titles.key(title)
+  if book.pages.first_where(source => source.links_to(key)) is some(waiting) {
+    fail Refusal.awaited(waiting.path)
+  }
+
+  // If an earlier file has the same title, the links reach that one.
+  if book.titled(page.title)?.path != page.path { return [] }
+
+  var changes = List<Change>()
+  for source in book.pages.filter(source => source.links_to(page.key)) {
+    if source.is_read_only { fail Refusal.read_only(source.path) }
+    if repaired(source.text, page.key, title) is none { fail Refusal.garbled(source.path) }
+    for placed in source.outline.links.filter(placed => placed.link.names(page.key)) {
+      changes.push(Change { source, span: placed.span, replacement: placed.link.written_to(title) })
+    }
+  }
+
+  changes
+}
+
+// Returns a note's text with each link to the old title pointing at the new one. Returns none if
+// that would change anything else about the note, as it could where a title has a backtick.
+pub fn repaired(text: Str, old_key: Str, title: Str) -> Text? {
+  claim if result is some(after) { is_faithful(text, after, old_key, title) }
+
+  var after = "", at = 0
+  for placed in Outline.of(text).links.filter(placed => placed.link.names(old_key)) {
+    after.add(text[at..placed.span.start])
+    after.add(placed.link.written_to(title))
+    at = placed.span.end
+  }
+
+  after.add(text[at..])
+  if is_faithful(text, after, old_key, title) { after } else { none }
+}
+
+// Reads both texts afresh, and checks that they differ only in the page that those links name.
+fn is_faithful(before: Str, after: Str, old_key: Str, title: Str) -> Bool {
+  (was, now) = (Outline.of(before), Outline.of(after))
+  expected = was.links.map(placed => Link {
+    ..placed.link,
+    page: if placed.link.names(old_key) { title } else { placed.link.page },
+  })
+
+  now.links.map(placed => copy placed.link) == expected
+    and now.headings.map(heading => copy heading.name)
+      == was.headings.map(heading => copy heading.name)
+    and now.displayed(after, Span { start: 0, end: after.size })
+      == was.displayed(before, Span { start: 0, end: before.size })
+}

@@ -1,0 +1,69 @@
+import ./samples { notebook_of }
+
+fn with_new_title(text: Str) -> Text? { repaired(text, "old", "New") }
+
+test with_new_title {
+  "a [[Old]], [[ old ]]\r\n"                   => "a [[New|Old]], [[New|old]]\r\n"
+  "[[Old#Part]] [[Old#Part|it]]"               => "[[New#Part|Old#Part]] [[New#Part|it]]"
+  "[[Old|New]] [[Old#A|New#A]]"                => "[[New]] [[New#A]]"
+  "# Old\n## On [[Old]]"                       => "# Old\n## On [[New|Old]]"
+  "Old [[Older]] [[B|Old]] [[#Old]] `[[Old]]`" => "Old [[Older]] [[B|Old]] [[#Old]] `[[Old]]`"
+}
+
+test "a repair that would turn text into code is refused" {
+  expect repaired("``` [[a`|b]]\n[[C]]\n```", "a`", "New") is none
+}
+
+test "the check rejects a change to anything but those links' page" {
+  before = "x [[Old#A]] [[B]]"
+  expect is_faithful(before, "x [[New#A|Old#A]] [[B]]", "old", "New")
+  wrong = each(
+    "x [[Old#A]] [[B]]",
+    "x [[New#A]] [[B]]",
+    "x [[New|Old#A]] [[B]]",
+    "x [[New#A|Old#A]] [[New|B]]",
+    "x [[New#A|Old#A]] B",
+    "y [[New#A|Old#A]] [[B]]",
+  )
+  expect not is_faithful(before, wrong, "old", "New")
+}
+
+fn planned(path: Str, title: Str) -> Plan {
+  book = notebook_of([
+    ("Café.md", "[[Sleep]] [[Fasting]]"),
+    ("Sleep.md", "[[sleep#Naps]] [[#Naps]]"),
+    ("old/Sleep.txt", ""),
+  ])
+
+  plan(book, (book.at(path) else panic("it's in the list")).value, title)
+}
+
+test "a plan has every link to the page, including its own" {
+  found = planned("Sleep.md", "Rest")
+  expect found.to == "Rest.md"
+  expect found.changes.map(change => "{change.source.title}: {change.replacement}")
+    == ["Café: [[Rest|Sleep]]", "Sleep: [[Rest#Naps|sleep#Naps]]"]
+}
+
+test "no link changes if only the case does, or if the links reach another page of that title" {
+  expect planned("Café.md", "CAFÉ") == Plan { from: "Café.md", to: "CAFÉ.md", changes: [] }
+  expect planned("old/Sleep.txt", "Rest")
+    == Plan { from: "old/Sleep.txt", to: "old/Rest.txt", changes: [] }
+}
+
+test "a rename is refused if the title is taken, awaited or unfit" {
+  expect planned("Sleep.md", each("Café", "CAFÉ", "cafe\u{301}")) fails :taken("Café.md")
+  expect planned("Sleep.md", "SLEEP") fails :taken("old/Sleep.txt")
+  expect planned("Sleep.md", "fasting") fails :awaited("Café.md")
+  expect planned("Sleep.md", "Sleep") fails :unchanged
+  expect planned("Sleep.md", "a|b") fails :bad_title(:reserved)
+}
+
+test "a rename is refused if it would have to change a file that isn't UTF-8" {
+  page = Page.new("Sleep.md", "")
+  book = Notebook.new([
+    Frozen.of(page),
+    Frozen.of(Page.from_file("Old.txt", concat(["[[Sleep]]", [0xe9]]))),
+  ])
+  expect plan(book, page, "Rest") fails :read_only("Old.txt")
+}
