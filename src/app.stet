@@ -35,7 +35,7 @@ pub fn App.open(root: Path) -> App {
   page = folder.newest_page() else folder.create(first_title, "")
   var app = App { folder, draft: Draft.new(page), saved: page }
   app.find_references()
-  if app.folder.unreadable.first() is some(path) { app.notice = "Can't read {path}." }
+  if app.folder.unreadable.first() is some(e) { app.notice = "Can't read {e.unquoted()}" }
   app
 }
 

@@ -1,28 +1,34 @@
 // The notebook's folder on disk, and what it held when it was last read.
+part moving
+
 import io
+import json { Json }
+import tasks
 import ./notebook { Notebook, Page }
+import ./rename { Plan }
 import ./titles
 
 pub type Folder {
   root: Path,
   pub readonly book: Frozen<Notebook>,
-  // The notes and subfolders that couldn't be read.
-  pub readonly unreadable: List<Text> = [],
+  // A failure for each note or subfolder that couldn't be read.
+  pub readonly unreadable: List<io.Error> = [],
+  // A rename that has begun and has yet to be finished.
+  pub readonly unfinished: Move? = none,
   // Each file's size and time when it was read, so that it's read again only if it has changed.
   stamps: Frozen<Map<Text, io.Stat>> = Frozen.of(Map()),
 }
 
 pub fn Folder.open(root: Path) -> Folder {
-  var folder = Folder { root, book: Frozen.of(Notebook.new([])) }
+  var folder = Folder { root, book: Frozen.of(Notebook.new([])), unfinished: read_journal(root) }
   _ = folder.refresh()
   folder
 }
 
 // Catches up with what other programs have done, and returns whether any page has changed.
 pub fn Folder.refresh(edit self) -> Bool {
-  var unreadable = List<Text>()
-  entries =
-    io.walk(@root, below => not titles.is_hidden(below), (below, _) => unreadable.push(below))
+  var unreadable = List<io.Error>()
+  entries = io.walk(@root, below => not titles.is_hidden(below), (_, e) => unreadable.push(e))
 
   var pages = List<Frozen<Page>>(), stamps = Map<Text, io.Stat>(), has_changed = false
   for entry in entries {
@@ -32,7 +38,7 @@ pub fn Folder.refresh(edit self) -> Bool {
       pages.push(page)
     } else {
       contents = io.read(entry.path) catch e {
-        if e.reason is not :missing { unreadable.push(entry.name) }
+        if e.reason is not :missing { unreadable.push(e) }
         continue
       }
 
@@ -63,6 +69,7 @@ fn Folder.locate(self, path: Str) -> Path {
 
 // Starts a page at the top of the folder. It fails if the file is already there.
 pub fn Folder.create(edit self, title: Str, text: Str) -> Frozen<Page> {
+  require not title.has('/')
   claim if succeeds { result.text == text }
 
   path = "{title}.md"

@@ -1,4 +1,5 @@
 import file_details
+import sim
 import ./samples { disk_with }
 
 with Fs, Disk, FileInfo, FileControl = disk_with([
@@ -31,7 +32,8 @@ test "a refresh finds what was added, changed and removed" {
 test "a note that can't be read is listed, and the others still open" {
   file_details.chmod("notes/Sleep.md", 0o000)
   folder = Folder.open("notes")
-  expect folder.unreadable == ["Sleep.md"] and paths(folder) == ["2021/Diet.txt"]
+  expect folder.unreadable.map(e => e.unquoted()) == ["notes/Sleep.md: access is denied"]
+    and paths(folder) == ["2021/Diet.txt"]
 }
 
 test "a new page never replaces a file" {
@@ -39,4 +41,119 @@ test "a new page never replaces a file" {
   io.save("notes/Naps.md", "Someone else's.")
   expect folder.create("Naps", "") fails io.Error { reason: :exists, .. }
   expect io.read_text("notes/Naps.md") == "Someone else's."
+}
+
+fn planned(folder: Folder, old_title: Str, title: Str) -> Plan {
+  rename.plan(
+    folder.book.value,
+    (folder.book.titled(old_title) else panic("it's there")).value,
+    title,
+  )
+}
+
+fn add_links() {
+  io.save("notes/Sleep.md", "[[Diet]] [[Sleep]]")
+  io.save("notes/2021/Diet.txt", "[[Sleep]]")
+  io.save("notes/Walks.md", "[[Sleep|rest]]")
+}
+
+fn texts(folder: Folder) -> Text {
+  folder.book.pages.map(page => "{page.path}: {page.text}").join(", ")
+}
+
+const before_rename =
+  "2021/Diet.txt: [[Sleep]], Sleep.md: [[Diet]] [[Sleep]], Walks.md: [[Sleep|rest]]"
+
+const after_rename =
+  "2021/Diet.txt: [[Rest|Sleep]], Rest.md: [[Diet]] [[Rest|Sleep]], Walks.md: [[Rest|rest]]"
+
+// Opens the folder and finishes any rename, as the program does when it starts.
+fn reopened() -> Folder {
+  var folder = Folder.open("notes")
+  folder.finish_rename()
+  Folder.open("notes")
+}
+
+test "whatever fails, a rename is made in full or not at all" {
+  add_links()
+  is_reported_done = simulate(() => sim.with_crashes(() => {
+    {
+      var folder = reopened()
+      if folder.book.titled("Sleep") is not none {
+        folder.begin_rename(planned(folder, "Sleep", "Rest"))
+      }
+
+      _ = folder.refresh()
+      folder.finish_rename()
+      folder.book.titled("Rest") is not none
+    } catch _ {
+      false
+    }
+  }))
+
+  Disk.restart(Sim.below(9))
+  folder = reopened()
+  expect texts(folder) == after_rename or (texts(folder) == before_rename and not is_reported_done)
+  expect folder.unfinished is none
+}
+
+test "a power cut at any point leaves a rename made in full or not at all" {
+  add_links()
+  var folder = Folder.open("notes")
+  changes_before_cut = each(0..=60)
+  Disk.power_loss_after = changes_before_cut
+  {
+    folder.begin_rename(planned(folder, "Sleep", "Rest"))
+    _ = folder.refresh()
+    folder.finish_rename()
+  } catch _ {}
+
+  Disk.restart(each(0..4))
+  found = texts(reopened())
+  expect found == before_rename or found == after_rename
+  if changes_before_cut == 0 { expect found == before_rename }
+  if changes_before_cut == 60 { expect folder.unfinished is none and found == after_rename }
+}
+
+test "what another editor writes in the middle of a rename is kept" {
+  add_links()
+  var folder = Folder.open("notes")
+  folder.begin_rename(planned(folder, "Sleep", "Rest"))
+  io.save("notes/Sleep.md", "From a stale window.")
+  _ = folder.refresh()
+  io.save("notes/Walks.md", "Then [[Sleep]].")
+  folder.finish_rename()
+  expect io.read_text("notes/Walks.md") == "Then [[Rest|Sleep]]."
+  expect io.read_text("notes/Sleep.md") == "From a stale window."
+}
+
+test "a rename never replaces a file that has just taken the name" {
+  add_links()
+  var folder = Folder.open("notes")
+  io.save("notes/Rest.md", "Mine.")
+  expect folder.begin_rename(planned(folder, "Sleep", "Rest")) fails io.Error {
+    reason: :exists,
+    ..,
+  }
+
+  expect texts(reopened()).replace("Rest.md: Mine., ", "") == before_rename
+}
+
+test "a rename doesn't begin if a note can't be read, or one that links here can't be written" {
+  add_links()
+  file_details.chmod("notes/Walks.md", each(0o000, 0o444))
+  var folder = Folder.open("notes")
+  expect folder.begin_rename(planned(folder, "Sleep", "Rest")) fails io.Error {
+    reason: :denied,
+    ..,
+  }
+
+  expect folder.unfinished is none and io.exists("notes/Sleep.md")
+}
+
+test "a rename can change only the case, on a disk that ignores case too" {
+  Fs.ignores_case = each(false, true)
+  var folder = Folder.open("notes")
+  folder.begin_rename(planned(folder, "Sleep", "SLEEP"))
+  expect paths(reopened()) == ["2021/Diet.txt", "SLEEP.md"]
 }

@@ -1,0 +1,108 @@
+// Makes a rename on disk, in a way that outlasts a crash.
+//
+// It's recorded in a journal, then the page's file is moved, then the links are repaired, and last
+// the journal is removed. Until the file has moved, nothing has changed and the journal is just
+// dropped. From then on the rename only goes forward. The journal holds no note's text, so each
+// repair starts from what the file holds at that moment, and keeps any edit that was made since.
+part of folder
+
+// Each write mostly waits for the disk, so several are made at once.
+const max_parallel_writes = 16
+
+// `from` and `to` are the page's paths.
+pub data Move { from: Text, to: Text, repairs_links: Bool, is_confirmed: Bool = false }
+
+pub Move is Json { is_saved = true }
+
+pub data DamagedJournal { reason: json.Error }
+
+DamagedJournal is Shown {
+  fn text(self) -> LogLine {
+    "the record of a rename, in .rename.json, is damaged: {@reason}"
+  }
+}
+
+fn journal(root: Path) -> Path { "{root}/.rename.json" }
+
+fn read_journal(root: Path) -> Move? {
+  contents = io.read(journal(root)) catch io.Error { reason: :missing, .. } { return none }
+  json.decode_saved<Move>(contents) catch reason { fail DamagedJournal { reason } }
+}
+
+// Whether the page's file has moved, going by the pages that the folder has now. Once that's
+// confirmed, it stays so even if another editor saves a file under the old name.
+pub fn Move.has_happened(self, book: Notebook) -> Bool {
+  book.at(@to) is not none and (@is_confirmed or book.at(@from) is none)
+}
+
+// Moves the page's file. Even if this fails, refresh and call `finish_rename` next.
+pub fn Folder.begin_rename(edit self, plan: Plan) {
+  require @unfinished is none
+  claim before io.rename_new(_, _) { io.save returned _ }
+
+  // Most of what would stop it halfway can be found out now.
+  @check_readable()
+  for change in plan.changes {
+    _ = io.open_to_write(@locate(change.source.path), create: false)
+  }
+
+  move = Move { from: plan.from, to: plan.to, repairs_links: not plan.changes.is_empty() }
+  @unfinished = move
+  io.save(journal(@root), json.encode(move))
+  io.rename_new(@locate(move.from), @locate(move.to))
+
+  confirmed = Move { ..move, is_confirmed: true }
+  @unfinished = confirmed
+  io.save(journal(@root), json.encode(confirmed))
+}
+
+// Repairs the links that the last refresh found. If it fails, it can be called again.
+pub fn Folder.finish_rename(edit self) {
+  move = copy @unfinished else return
+  @check_readable()
+  if move.has_happened(@book.value) {
+    io.sync_parent(@locate(move.to))
+    if move.repairs_links { @repair_links(move) }
+    @sync_folders()
+  }
+
+  io.remove(journal(@root))
+  @unfinished = none
+}
+
+// An earlier try may have repaired a file and been killed before that was durable.
+fn Folder.sync_folders(self) {
+  var synced = Set<Text>()
+  for page in @book.pages {
+    if synced.add(titles.FileName.of(page.path).folder) { io.sync_parent(@locate(page.path)) }
+  }
+}
+
+// A note that can't be read may have a link that would be left behind.
+fn Folder.check_readable(self) {
+  if @unreadable.first() is some(e) { fail e }
+}
+
+// A file that can't be written doesn't hold up the others.
+fn Folder.repair_links(self, move: Move) {
+  old_key = titles.key(titles.FileName.of(move.from).title)
+  title = titles.FileName.of(move.to).title
+  sources = @book.pages.filter(page => page.links_to(old_key))
+  failures = tasks.map(sources, max_parallel_writes, source => {
+    var failure: io.Error? = none
+    repair_file(@locate(source.path), old_key, title) catch e { failure = e }
+    failure
+  })
+
+  for failure in failures {
+    if failure is some(e) { fail e }
+  }
+}
+
+fn repair_file(file: Path, old_key: Str, title: Str) {
+  io.update(file, contents => {
+    bytes = contents else fail io.error(file, :missing)
+    text = bytes.utf8() else fail io.error(file, :not_utf8)
+    (rename.repaired(text, old_key, title) else fail io.error(file, :changed)).into_bytes()
+  })
+}
