@@ -1,11 +1,12 @@
 // The program's state, and what each command does to it. This module knows nothing of the screen.
 import io
 import ./draft { Draft }
-import ./folder { Folder }
+import ./folder { Folder, Move }
 import ./links { Link }
 import ./mentions
 import ./notebook { Page }
 import ./references { Reference }
+import ./rename { Plan }
 import ./titles
 
 // The page that's started in a folder that has no notes.
@@ -35,6 +36,7 @@ pub fn App.open(root: Path) -> App {
   page = folder.newest_page() else folder.create(first_title, "")
   var app = App { folder, draft: Draft.new(page), saved: page }
   app.find_references()
+  if app.folder.unfinished is not none { app.attempt((edit it) => it.sync()) }
   if app.folder.unreadable.first() is some(e) { app.notice = "Can't read {e.unquoted()}" }
   app
 }
@@ -76,11 +78,40 @@ pub fn App.save(edit self) {
   @saved = @draft.page
 }
 
-// Saves the draft, and takes in what other programs have done to the folder.
+// Saves the draft, takes in what other programs have done, and finishes any rename that has begun.
 pub fn App.sync(edit self) {
   claim if succeeds { not @has_unsaved_text() }
 
   @save()
+  @catch_up()
+  move = copy @folder.unfinished else return
+  if move.has_happened(@folder.book.value) { @follow_move(move) }
+  @folder.finish_rename() catch e {
+    @catch_up()
+    fail e
+  }
+
+  @catch_up()
+}
+
+// Opening the page afresh also drops its undo history, which could bring back an old link.
+fn App.follow_move(edit self, move: Move) {
+  proved require not @has_unsaved_text()
+  claim not @has_unsaved_text()
+
+  for edit place in @trail {
+    if place.path == move.from { place.path = move.to }
+  }
+
+  if @saved.path == move.from and @folder.book.at(move.to) is some(page) {
+    @show(page, @draft.cursor())
+  }
+}
+
+fn App.catch_up(edit self) {
+  proved require not @has_unsaved_text()
+  claim not @has_unsaved_text()
+
   if not @folder.refresh() { return }
   if @folder.book.at(@saved.path) is some(page) and page != @saved {
     @show(page, @draft.cursor())
@@ -149,6 +180,26 @@ pub fn App.link_mention(edit self, mention: Reference) {
 
   // The new link is listed above the mentions, so this moves on to the next of them.
   @selected_reference += 1
+}
+
+// Works out what renaming the open page would change, from what the files hold now.
+pub fn App.plan_rename(edit self, title: Str) -> Plan {
+  @sync()
+  @folder.check_readable()
+  rename.plan(@folder.book.value, @draft.page.value, title)
+}
+
+// Makes the rename that `plan_rename` has just returned.
+pub fn App.rename(edit self, plan: Plan) {
+  @folder.begin_rename(plan) catch e {
+    @sync()
+
+    // If the file did move, the sync has finished the job.
+    if @saved.path != plan.to { fail e }
+  }
+
+  @sync()
+  @report("Renamed to {plan.to}, and updated {plan.changes.size.with_noun("link", "links")}.")
 }
 
 // Adds to the notice, so that an earlier message from the same command isn't lost.

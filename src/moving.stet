@@ -79,7 +79,7 @@ fn Folder.sync_folders(self) {
 }
 
 // A note that can't be read may have a link that would be left behind.
-fn Folder.check_readable(self) {
+pub fn Folder.check_readable(self) {
   if @unreadable.first() is some(e) { fail e }
 }
 

@@ -10,6 +10,8 @@ import ./sentences
 
 pub const name = "references"
 
+pub const source_width: ui.Length = :percent(25)
+
 const mention_style = Style { color: :yellow, italic: true }
 
 pub fn show(edit app: App) {
@@ -57,7 +59,7 @@ pub fn quote_row(page: Page, span: Span, style: Style) {
     Run { text: quote.after },
   ]
   ui.row(gap: 2, () => {
-    ui.label(page.title, style: Style { bold: true }, width: :percent(25))
+    ui.label(page.title, style: Style { bold: true }, width: source_width)
     ui.styled_text(runs, width: :fill)
   })
 }

@@ -5,11 +5,12 @@ import ./app { App }
 import ./editor_pane
 import ./picker { Picker }
 import ./references_pane
+import ./rename_dialog { RenameDialog }
 
 const save_interval = 1s
 const sync_interval = 2s
 
-type Dialog = picking(Picker)
+type Dialog = picking(Picker) | renaming(RenameDialog)
 
 pub type State { pub app: App, dialog: Dialog? = none }
 
@@ -28,6 +29,13 @@ pub fn show(edit state: State) {
   keep_in_step(edit state.app)
   show_dialog(edit state)
 
+  if state.app.folder.unfinished is some(move) {
+    ui.text(
+      "Renaming {move.from} isn't finished, and will be tried again.",
+      style: ui.theme().error,
+    )
+  }
+
   notice = state.app.notice
   if notice.is_empty() { ui.key_help() } else { ui.text(notice, style: Style { color: :yellow }) }
 }
@@ -40,6 +48,10 @@ fn shortcuts(edit state: State) {
   if ui.is_pressed(:char('o'), mods: :ctrl, help: "open") {
     state.app.attempt((edit it) => it.sync())
     state.dialog = :picking(Picker.new(state.app.folder.book.value))
+  }
+
+  if ui.is_pressed(:char('r'), mods: :ctrl, help: "rename") {
+    state.dialog = :renaming(RenameDialog.new(state.app.draft.page.title))
   }
 
   if state.app.can_go_back() and ui.is_pressed(:char('b'), mods: :ctrl, help: "back") {
@@ -63,6 +75,7 @@ fn show_dialog(edit state: State) {
   edit dialog = state.dialog else return
   is_open = match edit dialog {
     :picking(picker) => picker.show(edit state.app)
+    :renaming(renaming) => renaming.show(edit state.app)
   }
 
   if not is_open {

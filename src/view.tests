@@ -61,6 +61,7 @@ const next_link = "\x0e"
 const back = "\x02"
 const escape = "\x1b"
 const open = "\x0f"
+const rename_to = "\x12\x15"  // Ctrl-R, and then Ctrl-U to clear the old title
 const undo = "\x1a"
 
 test "keys edit the page" {
@@ -241,4 +242,72 @@ test "a mention isn't linked in a file that has changed since it was listed" {
   io.save("notes/Diet.md", "Eat less, then sleep.")
   screen.press("\tl")
   expect file("Diet.md") == "Eat less, then sleep." and screen.shows("has just changed")
+}
+
+fn start_linked() -> Screen {
+  start([
+    ("Sleep.md", "# Naps"),
+    ("Diet.md", "Eat early. It helps [[sleep#Naps|naps]] and [[Sleep]]."),
+  ])
+}
+
+test "a rename is previewed, and then updates the files" {
+  var screen = start_linked()
+  screen.press("{rename_to} Rest \r")
+  expect screen.shows("2 links in 1 note") and screen.shows("[[Sleep]] → [[Rest|Sleep]]")
+  expect screen.shows("It helps naps and Sleep.")
+  expect io.list_names("notes") == ["Diet.md", "Sleep.md"] and not file("Diet.md").contains("Rest")
+
+  screen.press("\r")
+  expect io.list_names("notes") == ["Diet.md", "Rest.md"] and screen.place() == ("Rest.md", 0)
+  expect file("Diet.md") == "Eat early. It helps [[Rest#Naps|naps]] and [[Rest|Sleep]]."
+  expect screen.shows("2 links, 0 mentions") and screen.shows("Renamed to Rest.md")
+}
+
+test "a rename that's canceled or refused changes nothing" {
+  var screen = start_linked()
+  before = copy Fs.files
+  screen.press("{rename_to}Rest\r{escape}")
+  screen.press("{rename_to}diet\r\r")
+  expect screen.shows("Refused: Diet.md has that title.") and Fs.files == before
+}
+
+test "a preview that's out of date is shown again" {
+  var screen = start_linked()
+  screen.press("{rename_to}Rest\r")
+  io.save("notes/Walks.md", "Then [[Sleep]].")
+  screen.press("\r")
+  expect screen.shows("3 links in 2 notes") and io.exists("notes/Sleep.md")
+  screen.press("\r")
+  expect file("Walks.md") == "Then [[Rest|Sleep]]."
+}
+
+test "a title that's taken during the preview is refused" {
+  var screen = start_linked()
+  screen.press("{rename_to}Rest\r")
+  io.save("notes/rest.txt", "")
+  screen.press("\r")
+  expect screen.shows("rest.txt has that title") and io.exists("notes/Sleep.md")
+}
+
+test "a rename repairs unsaved links, which undo can't bring back, and keeps the way back" {
+  var screen = start_linked()
+  screen.press("{open}Diet\r{next_link}\r[[Sleep]]{rename_to}Rest\r\r{undo}")
+  expect screen.text() == "[[Rest|Sleep]]# Naps" and file("Rest.md") == screen.text()
+  screen.press("{back}{back}")
+  expect screen.place() == ("Rest.md", 0)
+}
+
+test "while a rename is held up, an old link can't start a page, and later the rename is finished" {
+  var screen = start([("Sleep.md", ""), ("Diet.md", "[[Sleep]]{" ".repeat(9000)}")])
+  Fs.free_bytes = 5000
+  screen.press("{rename_to}Rest\r\r")
+  expect screen.shows("isn't finished")
+  screen.press("{open}Diet\r{next_link}\r")
+  expect screen.place() == ("Diet.md", 2) and not io.exists("notes/Sleep.md")
+
+  Fs.free_bytes = 1 << 20
+  if each(true, false) { screen.wait(2s) } else { screen = start([]) }
+  expect file("Diet.md").trim() == "[[Rest|Sleep]]" and not screen.shows("isn't finished")
+  expect io.list_names("notes") == ["Diet.md", "Rest.md"]
 }

@@ -1,0 +1,104 @@
+// The dialog that asks for a page's new title, previews the rename and then makes it.
+import io
+import extra/term_ui as ui
+import extra/tui { Style }
+import ./app { App }
+import ./editor_pane
+import ./references_pane
+import ./rename { Change, Plan, Refusal }
+import ./titles
+
+pub type RenameDialog {
+  title: Text,
+  // There's a plan once the title has been accepted.
+  plan: Frozen<Plan>? = none,
+  selected: Size = 0,
+  warning: Text = "",
+}
+
+pub fn RenameDialog.new(title: Str) -> RenameDialog { RenameDialog { title } }
+
+// Returns false once the dialog has closed.
+pub fn RenameDialog.show(edit self, edit app: App) -> Bool {
+  if copy @plan is some(plan) { @preview(edit app, plan.value) } else { @ask(edit app) }
+}
+
+fn RenameDialog.ask(edit self, edit app: App) -> Bool {
+  var is_open = true
+  ui.dialog("rename", "Rename {app.draft.page.title} to", width: :percent(70), () => {
+    if ui.text_input("title", edit @title) { @make_plan(edit app) }
+    if ui.has_changed("typed", @title) { @warning = "" }
+    if ui.is_pressed(:escape, help: "cancel") { is_open = false }
+    if not @warning.is_empty() { ui.text(@warning, style: ui.theme().error) }
+    ui.label("Enter shows a preview, and changes nothing.", style: ui.theme().muted)
+  })
+
+  is_open
+}
+
+fn RenameDialog.make_plan(edit self, edit app: App) {
+  (@plan, @warning) = (none, "")
+  plan = app.plan_rename(titles.tidy(@title)) catch e {
+    @warning = match e {
+      Refusal(refusal) => "Refused: {refusal.message()}"
+      io.Error(failure) => "Refused: {failure.unquoted()}"
+    }
+
+    return
+  }
+
+  @plan = Frozen.of(plan)
+}
+
+fn RenameDialog.preview(edit self, edit app: App, plan: Plan) -> Bool {
+  var is_open = true
+  ui.dialog(
+    "preview",
+    "Rename {plan.from} to {plan.to}",
+    width: :percent(90),
+    height: :percent(80),
+    () => {
+      if not @warning.is_empty() { ui.text(@warning, style: ui.theme().error) }
+      ui.text(summary(plan))
+      ui.separator()
+      @selected = ui.list(
+        "changes",
+        plan.changes.size,
+        @selected,
+        position => change_rows(plan.changes[position]),
+      )
+      if ui.is_pressed(:enter, help: "rename") { is_open = not @confirm(edit app, plan) }
+      if ui.is_pressed(:escape, help: "cancel") { is_open = false }
+    },
+  )
+
+  is_open
+}
+
+// Makes the rename, unless it's no longer the one that was previewed. Returns whether it tried.
+fn RenameDialog.confirm(edit self, edit app: App, previewed: Plan) -> Bool {
+  @make_plan(edit app)
+  current = @plan else return false
+  if current.value != previewed {
+    @warning = "The notes have changed since that preview, so here is a new one."
+    return false
+  }
+
+  app.attempt((edit it) => it.rename(previewed))
+  true
+}
+
+fn summary(plan: Plan) -> Text {
+  if plan.changes.is_empty() { return "No link has to change." }
+  notes = Set.of(plan.changes.map(change => copy change.source.path)).size
+  "{plan.changes.size.with_noun("link", "links")} in {notes.with_noun("note", "notes")} will be updated. Each sentence will read as it does now."
+}
+
+fn change_rows(change: Change) {
+  references_pane.quote_row(change.source.value, change.span, editor_pane.link_style)
+  ui.row(gap: 2, () => {
+    ui.label("", width: references_pane.source_width)
+    before = change.source.text[change.span.start..change.span.end]
+    ui.text("{before} → {change.replacement}", style: Style { dim: true }, width: :fill)
+  })
+}
