@@ -28,16 +28,28 @@ pub fn show(edit state: State) {
   shortcuts(edit state)
   keep_in_step(edit state.app)
   show_dialog(edit state)
+  status_rows(state.app)
+}
 
-  if state.app.folder.unfinished is some(move) {
+fn status_rows(app: App) {
+  if app.folder.unfinished is some(move) {
     ui.text(
       "Renaming {move.from} isn't finished, and will be tried again.",
       style: ui.theme().error,
     )
   }
 
-  notice = state.app.notice
-  if notice.is_empty() { ui.key_help() } else { ui.text(notice, style: Style { color: :yellow }) }
+  ui.row(() => {
+    // The help takes one row or two, so this keeps the panes from jumping as it changes.
+    ui.column(width: :fixed(0), height: :fixed(2), () => {})
+    ui.column(width: :fill, () => {
+      if app.notice.is_empty() {
+        ui.key_help()
+      } else {
+        ui.text(app.notice, style: Style { color: :yellow })
+      }
+    })
+  })
 }
 
 fn shortcuts(edit state: State) {

@@ -311,3 +311,11 @@ test "while a rename is held up, an old link can't start a page, and later the r
   expect file("Diet.md").trim() == "[[Rest|Sleep]]" and not screen.shows("isn't finished")
   expect io.list_names("notes") == ["Diet.md", "Rest.md"]
 }
+
+test "the panes stay put when the help gets longer" {
+  var screen = start_linked()
+  border = screen.frame.text().lines().find_where(line => line.contains("Points here"))
+  screen.press("{open}Diet\r{next_link}")
+  expect screen.frame.text().lines().find_where(line => line.contains("Points here")) == border
+  expect screen.shows("follow") and screen.shows("quit")
+}
