@@ -319,3 +319,56 @@ test "the panes stay put when the help gets longer" {
   expect screen.frame.text().lines().find_where(line => line.contains("Points here")) == border
   expect screen.shows("follow") and screen.shows("quit")
 }
+
+const any_key: List<Text> = [
+  "[[",
+  "]]",
+  "#",
+  "|",
+  "`",
+  "s",
+  "l",
+  " ",
+  "é",
+  "\u{301}",
+  "語",
+  "\r",
+  "\t",
+  "\x1b",
+  "\x7f",
+  "\x1b[3~",
+  "\x1b[A",
+  "\x1b[B",
+  "\x1b[C",
+  "\x1b[D",
+  "\x1b[H",
+  "\x1b[F",
+  "\x1b[5~",
+  "\x1b[6~",
+  "\x0b",
+  "\x19",
+  "\x1a",
+  "\x1bz",
+  "\x0e",
+  "\x02",
+  "\x0f",
+  "\x12",
+  "\x1b[200~a\r\n[[Diet]]\x1b[201~",
+]
+
+type Presses = List<u8> where it.size <= 60
+
+test "no keys crash it on a screen of any size, and what's shown gets saved" (
+  presses: Presses,
+  columns: u8,
+  rows: u8,
+) {
+  var screen = start([
+    ("Sleep.md", "\u{feff}# Naps\r\n[[Diet|é]]\u{301} `x`"),
+    ("Diet.md", "sleep [[Sleep#Naps]]"),
+  ])
+  screen.session.resize((columns % 100, rows % 30))
+  for press in presses { screen.press(any_key[press % any_key.size]) }
+  screen.wait(1s)
+  expect file(screen.place().0) == screen.text()
+}
