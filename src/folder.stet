@@ -69,7 +69,7 @@ fn Folder.locate(self, path: Str) -> Path {
 
 // Starts a page at the top of the folder. It fails if the file is already there.
 pub fn Folder.create(edit self, title: Str, text: Str) -> Frozen<Page> {
-  require not title.has('/')
+  require not title.has('/') and not title.has(0)
   claim if succeeds { result.text == text }
 
   path = "{title}.md"

@@ -17,6 +17,8 @@ pub data Window { rows: List<Row>, cursor_row: Size, cursor_column: Int }
 
 // Returns the cursor's row, with up to `above` rows before it and `below` after it.
 pub fn around(page: Page, cursor: Size, columns: Size, above: Size, below: Size) -> Window {
+  require page.text.is_boundary(cursor)
+
   var start = line_start(page.text, cursor), end = line_end(page.text, cursor)
   var rows = line_rows(page, start, cursor, columns)
   var cursor_row = rows.find_last_where(row => row[0].at <= cursor) else panic("a line has a row")
@@ -42,6 +44,8 @@ pub fn around(page: Page, cursor: Size, columns: Size, above: Size, below: Size)
 // Returns the rows to show. They begin at the one that holds `top`, or as near to that as keeps the
 // cursor in view.
 pub fn visible(page: Page, cursor: Size, top: Size, columns: Size, height: Size) -> Window {
+  require page.text.is_boundary(cursor)
+
   other_rows = max(height - 1, 0)
   var window = around(page, cursor, columns, other_rows, other_rows)
   hidden = window.rows[1..window.cursor_row + 1].count(row => row[0].at <= top)

@@ -1,0 +1,52 @@
+// Runs the built program, PROGRAM, on a terminal of its own, over the folder called notes.
+import exec
+import io
+import settings
+import tasks
+import extra/tui
+
+const patience = 60s
+
+// `screen` is a terminal emulator, on which the program's output is played.
+pub type Driver { child: exec.Child, screen: tui.Pane }
+
+pub fn Driver.start() -> Driver {
+  program = settings.program("PROGRAM") else panic("PROGRAM isn't set")
+  options = exec.Start {
+    input: :terminal,
+    output: :terminal,
+    rows: 24,
+    columns: 80,
+    input_permit: exec.any_input(),
+  }
+
+  :started(child) = exec.start("{program} notes", options) else panic("it didn't start")
+  Driver { child, screen: tui.Pane.new(80, 24, 0) }
+}
+
+// Types the keys, waits until the screen shows the text, and prints how long that took.
+pub fn Driver.press(edit self, keys: Str, expected: Str) {
+  start = Clock.monotonic()
+  terminal = Exec.stream(@child, :input) else panic("it has no terminal")
+  terminal.add(keys.bytes)
+  while not @screen.frame(0).text().contains(expected) {
+    output = tasks.limit_waits(patience, () => terminal.next()) catch _ { none }
+    _ = @screen.push(output else panic("it didn't show {expected}, but {@screen.frame(0).text()}"))
+  }
+
+  Console.print("{(Clock.monotonic() - start).ms()} ms until {expected}")
+}
+
+pub fn Driver.quit(edit self) {
+  terminal = Exec.stream(@child, :input) else panic("it has no terminal")
+  terminal.add("\x11".bytes)
+
+  // Read to the end, since it can't end while the terminal's buffer is full.
+  while tasks.limit_waits(patience, () => terminal.next()) is not none {}
+  if not exec.wait_for_end(@child) is :exited(0) { panic("it didn't end cleanly") }
+}
+
+pub fn check_file(path: Path, expected: Str) {
+  found = io.read_text(path)
+  if found != expected { panic("a file should hold {expected}, but holds {found}") }
+}
