@@ -8,7 +8,22 @@ import screen_io { ScreenIo }
 import terminal
 import extra/term_ui as ui
 import ./app { App }
+import ./folder
 import ./view
+
+// A file is only written by reading it first, or under a name that's free. The journal of a rename
+// is the one file that's replaced or removed outright.
+claim never uses files except [
+  files.read,
+  io.lock,
+  io.update,
+  io.save_new,
+  io.rename_new,
+  io.sync_parent,
+  folder.check_writable,
+  folder.write_journal,
+  folder.remove_journal,
+]
 
 // Edits the .md and .txt notes in FOLDER, and keeps the [[links]] between them working.
 data Options { folder: cli.File }

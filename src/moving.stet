@@ -29,6 +29,16 @@ fn read_journal(root: Path) -> Move? {
   json.decode_saved<Move>(contents) catch reason { fail DamagedJournal { reason } }
 }
 
+pub fn write_journal(root: Path, move: Move) {
+  claim if succeeds { io.save returned _ }
+
+  io.save(journal(root), json.encode(move))
+}
+
+pub fn remove_journal(root: Path) { io.remove(journal(root)) }
+
+pub fn check_writable(file: Path) { _ = io.open_to_write(file, create: false) }
+
 // Whether the page's file has moved, going by the pages that the folder has now. Once that's
 // confirmed, it stays so even if another editor saves a file under the old name.
 pub fn Move.has_happened(self, book: Notebook) -> Bool {
@@ -38,22 +48,20 @@ pub fn Move.has_happened(self, book: Notebook) -> Bool {
 // Moves the page's file. Even if this fails, refresh and call `finish_rename` next.
 pub fn Folder.begin_rename(edit self, plan: Plan) {
   require @unfinished is none
-  claim before io.rename_new(_, _) { io.save returned _ }
+  claim before io.rename_new(_, _) { write_journal returned _ }
 
   // Most of what would stop it halfway can be found out now.
   @check_readable()
-  for change in plan.changes {
-    _ = io.open_to_write(@locate(change.source.path), create: false)
-  }
+  for change in plan.changes { check_writable(@locate(change.source.path)) }
 
   move = Move { from: plan.from, to: plan.to, repairs_links: not plan.changes.is_empty() }
   @unfinished = move
-  io.save(journal(@root), json.encode(move))
+  write_journal(@root, move)
   io.rename_new(@locate(move.from), @locate(move.to))
 
   confirmed = Move { ..move, is_confirmed: true }
   @unfinished = confirmed
-  io.save(journal(@root), json.encode(confirmed))
+  write_journal(@root, confirmed)
 }
 
 // Repairs the links that the last refresh found. If it fails, it can be called again.
@@ -66,7 +74,7 @@ pub fn Folder.finish_rename(edit self) {
     @sync_folders()
   }
 
-  io.remove(journal(@root))
+  remove_journal(@root)
   @unfinished = none
 }
 
