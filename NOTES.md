@@ -11,3 +11,36 @@
 4. Where titles overlap in a mention, the longest one is suggested.
 5. Nothing that I wrote is lost, whether I typed it here or in another editor.
 6. A rename that's cut short by a crash or a full disk either hasn't begun or gets finished.
+
+## Other rules
+**Pages**
+- The notes are the `.md` and `.txt` files in the folder and its subfolders. Hidden files and symbolic links aren't notes, so links in them aren't repaired.
+- Titles and headings are compared without regard to case, spacing or how an accent is encoded.
+- If several files have one title, links reach the first by path.
+- A new title can't be blank, begin with a dot, or have `[`, `]`, `|`, `#`, a backtick, `/` or a control character. A file that's already named so can be opened and renamed, but isn't offered or suggested as a link.
+- The program opens on the note that was changed last, and starts Home.md in a folder that has none.
+- A new page is a `.md` file at the top of the folder. If the link that started it names a heading, it begins with that heading.
+- A file that isn't UTF-8 is shown as UTF-16 or Latin-1, and is read-only.
+- Only one copy of the program can have a folder open.
+
+**Links and mentions**
+- A link is on one line. Brackets between backticks, or between two lines of three backticks, are code and not links.
+- A heading is a line that begins with one to six `#` and a space. A link reaches the first heading of its name, and opens the top of the page if there's none.
+- The lower pane has a row for each link from another page, and then one for each mention. It cuts a sentence 400 bytes from the link or mention.
+- A mention is whole words, in any case, outside links, code and web addresses. In scripts that have no spaces, it can begin at any character.
+- The longest title is the one with the most characters. Of two that are as long, the earlier is suggested.
+- A mention can be wrapped over two lines of a paragraph, and linking it joins them.
+
+**Saving**
+- If the open page's file was changed elsewhere while it had unsaved text, or is write-protected, the text is saved as "Title (copy 1).md", and editing goes on there.
+- If the open page's file is removed, the page stays on the screen, and an edit writes it again.
+- A page that can't be saved can't be left. On quitting, it's printed, and the exit code is 1.
+- A note with CR LF line breaks keeps them.
+
+**Renaming**
+- The file keeps its folder and its extension. A change of case alone changes no link.
+- A rename is refused if any note can't be read, or if one that links to the page is read-only.
+- If the affected notes change during the preview, it's shown again.
+- A rename under way is recorded in `.rename.json`. If it's held up, it's tried again every two seconds and at the next start, and until then no link can be followed and no page started.
+- A rename can't be undone by a key, and it clears the open page's undo history. Renaming back points the links at the old title again.
+- Editing a heading isn't a rename, so links to its old name turn red.
