@@ -48,8 +48,8 @@ Arrows, Home, End, Page Up, Page Down, Ctrl-Home and Ctrl-End move as usual.
   that's longer than all its rivals always is. Finding and grouping them is only tested.
 - The program never removes a note's file. It writes one only by reading it first, or under a name
   that's free. That it then keeps another editor's changes is only tested.
-- Going to another page, going back and reloading a page happen only once the open page's save has
-  succeeded.
+- The step that puts another page in the editor is never reached while the open one is marked as
+  unsaved. That the mark is cleared only by a real save is only tested.
 - A page's file is moved only after the rename has been recorded on disk.
 
 **Checked on every rename.** Each repaired note is read back before it's written. It must have the
