@@ -1,5 +1,4 @@
 // Quotes the sentence around a link or a mention.
-import extra/ucd/breaks
 import ./notebook { Page }
 import ./outline { Span, is_heading, line_end, line_start }
 
@@ -7,6 +6,9 @@ import ./outline { Span, is_heading, line_end, line_start }
 const max_context = 400
 
 const digits = ascii_set("0123456789")
+
+const abbreviations =
+  Set.of("al cf dr e.g eq fig i.e mr mrs ms pp prof st vol vs".split(' ').map(word => copy word))
 
 // A sentence as it reads, on one line, with `focus` as the part that it was quoted for.
 pub data Quote { before: Text, focus: Text, after: Text }
@@ -82,14 +84,40 @@ fn one_line(page: Page, start: Size, end: Size) -> Text {
   line
 }
 
-// A link's wording may itself look like the end of a sentence, so this can cover several.
+// A link's wording may itself look like the end of a sentence, so a stop inside it doesn't count.
 fn sentence_around(text: Str, focus: Span) -> Span {
-  var start = 0, end = 0
-  for sentence in breaks.sentences(text) {
-    if end <= focus.start { start = end }
-    end += sentence.size
-    if end >= focus.end { break }
+  var start = 0, at = 0
+  for char in text.chars {
+    stop = at
+    at += char.utf8_size()
+    if char is not '.' | '!' | '?' | '。' | '！' | '？' { continue }
+
+    end = after_closers(text, at)
+    if char is '.' | '!' | '?' and text.get(end) != ' ' { continue }
+
+    // The D in a link to "Vitamin D" isn't an initial.
+    if char == '.' and stop != focus.end and ends_in_abbreviation(text[..stop]) { continue }
+    if end <= focus.start { start = end } else if end >= focus.end { return Span { start, end } }
   }
 
-  Span { start, end }
+  Span { start, end: text.size }
+}
+
+// Skips the quotes and brackets that close along with a sentence.
+fn after_closers(text: Str, from: Size) -> Size {
+  var end = from
+  for char in text[from..].chars {
+    if char is not '"' | '\'' | ')' | '*' | '_' | '”' | '’' | '»' | '」' { break }
+    end += char.utf8_size()
+  }
+
+  end
+}
+
+// An initial counts too, and so does the number of a list's item.
+fn ends_in_abbreviation(text: Str) -> Bool {
+  (_, last_word) = text.cut_last(' ')
+  word = (last_word else text).trim_start_chars("(").lower_ascii()
+  is_initial = word.size == 1 and word[0].is_letter()
+  is_initial or abbreviations.has(word) or text.trim_start().trim_start_chars(digits).is_empty()
 }

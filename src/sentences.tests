@@ -11,6 +11,10 @@ test quoted {
   "One. It wraps\r\n  over [[X]]\r\nlines. Two." => "It wraps over <X> lines."
   "# Title\nSee [[X]]\n\nNext"                   => "See <X>"
   "- one\n- two [[X]]\n3. three"                 => "- two <X>"
+  "no. J. Lee et al. (p. 3.5) saw [[X]]. ok"     => "J. Lee et al. (p. 3.5) saw <X>."
+  "“Stop.” (See [[X]].) Go."                     => "(See <X>.)"
+  "12. Read [[X]]. Go."                          => "12. Read <X>."
+  "一。二[[X]]三。四。"                          => "二<X>三。"
   "Ask [[X|Dr. Who]] today. Then go."            => "Ask <Dr. Who> today."
 }
 
