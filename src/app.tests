@@ -1,100 +1,70 @@
-// Runs generated renames on generated notebooks, and compares the files with a model in which each
-// link simply holds the number of the page that it reaches.
-import ./outline { Span }
+import ./model { Model, Sketch, Title }
+import ./notebook { Destination }
 import ./samples { disk_with }
 
 with Fs, Disk, FileInfo, FileControl = disk_with([])
 
-// Names with one number are the same title. The first three are the pages' titles at the start.
-table Name | text: Str           | number: Int {
-  sleep    | "Sleep"             | 0
-  diet     | "Café diet"         | 1
-  naps     | "Sleep v1.2"        | 2
-  loud     | "SLEEP"             | 0
-  spaced   | "cafe\u{301}  Diet" | 1
-  rest     | "Rest"              | 3
-  walks    | "Walks"             | 4
+fn open_with(files: Map<Text, Text>) -> App {
+  for path, text in files { Fs.write_file("notes/{path}", text) }
+  App.open("notes")
 }
 
-data ModelLink { name: Name, to_heading: Bool, wording: Name? }
-
-type Piece = link(ModelLink) | heading(ModelLink) | code(ModelLink) | word(Name) | line | bracket
-type Pieces = List<Piece> where it.size <= 8
-type PageNumber = Int where 0 <= it < 3
-type Renames = List<(PageNumber, Name)> where it.size <= 4
-
-fn ModelLink.target(self) -> Text { "{@name.text}{if @to_heading { "#End" } else { "" }}" }
-
-fn ModelLink.displayed(self) -> Text {
-  if @wording is some(name) { name.text } else { @target() }
+// Returns the text of every file in the folder, hidden or not, by its path.
+fn files_on_disk() -> Map<Text, Text> {
+  entries = io.walk("notes", _ => true).filter(entry => entry.stat.kind is :file)
+  Map.of_pairs(entries.map(entry => (copy entry.name, io.read_text(entry.path))))
 }
 
-fn ModelLink.written(self) -> Text {
-  if @wording is some(name) { "[[{@target()}|{name.text}]]" } else { "[[{@target()}]]" }
+fn destinations(model: Model, source: Size) -> List<Destination> {
+  model.ends(source).map(end => match end {
+    :top(note) => Destination.place(model.notes[note].path(), 0)
+    :heading(note, part) => :place(model.notes[note].path(), model.notes[note].start_of(part))
+    :no_heading(note) => :missing_heading(model.notes[note].path())
+    :no_page => :missing_page
+  })
 }
 
-fn model_text(pieces: [Piece], show: fn(ModelLink) -> Text) -> Text {
-  var text = ""
-  for piece in pieces {
-    text.add(match piece {
-      :link(link) => show(link)
-      :heading(link) => "\n## On {show(link)}\n"
-      :code(link) => " `{link.written()}` "
-      :word(name) => "{name.text} "
-      :line => "\r\n"
-      :bracket => "["
-    })
+// Makes the changes that a preview lists, and no others.
+fn as_previewed(take files: Map<Text, Text>, plan: Plan) -> Map<Text, Text> {
+  for _, change in reverse plan.changes {
+    edit text = files[change.source.path]
+    text = "{text[..change.span.start]}{change.replacement}{text[change.span.end..]}"
   }
 
-  text + "\n# End"
+  files[plan.to] = files.swap_remove(plan.from) else panic("the page has a file")
+  files
 }
 
-fn model_links(pieces: [Piece]) -> List<ModelLink> {
-  pieces.filter_map(piece => if piece is :link(link) | :heading(link) { link } else { none })
-}
-
-test "after any renames, each link reaches what it did and each note reads as it did" (
-  pages: [Pieces; 3],
-  renames: Renames,
+test "a rename writes just what it previewed, and each link keeps its wording and its end" (
+  sketches: [Sketch; 4],
+  renames: [(u8, Title?); 4],
 ) {
-  var names = [Name.sleep, :diet, :naps]
-  for number, pieces in pages {
-    io.save("notes/{names[number].text}.md", model_text(pieces, link => link.written()))
-  }
-
-  all_links = model_links(pages[0] + pages[1] + pages[2])
-  var app = App.open("notes")
-  for (number, name) in renames {
-    is_taken = names.any(other => other != names[number] and other.number == name.number)
-    is_awaited = name.number >= 3 and all_links.any(link => link.name.number == name.number)
-    app.open_title(names[number].text)
-    is_renamed = {
-      app.rename(app.plan_rename(name.text))
-      true
-    } catch rename.Refusal(_) {
-      false
+  at_first = Model.of(sketches)
+  var model = copy at_first, app = open_with(model.files())
+  for step, (choice, drawn) in renames {
+    number = choice % model.notes.size
+    title = if drawn is some(known) { "{known.text}" } else { "Fresh {step}.md" }
+    app.visit(model.notes[number].path(), 0)
+    if model.allows_rename(number, title) {
+      plan = app.plan_rename(title)
+      expect files_on_disk() == model.files()
+      app.rename(plan)
+      expect files_on_disk() == as_previewed(model.files(), plan)
+      model.rename(number, title)
+    } else {
+      expect app.plan_rename(title) fails rename.Refusal(_)
     }
 
-    expect is_renamed == not (is_taken or is_awaited or name == names[number])
-    if is_renamed { names[number] = name }
-  }
+    expect files_on_disk() == model.files()
+    book = app.folder.book
+    for source, note in model.notes {
+      expect model.ends(source) == at_first.ends(source)
 
-  expect io.list_names("notes") == names.map(name => "{name.text}.md").sorted()
-  book = Folder.open("notes").book
-  for number, pieces in pages {
-    page = book.at("{names[number].text}.md") else panic("it was listed")
-    whole = Span { start: 0, end: page.text.size }
-    expect page.outline.displayed(page.text, whole) == model_text(pieces, link => link.displayed())
-    expect page.outline.links.size == model_links(pieces).size
-    for index, link in model_links(pieces) {
-      reached = book.value.reach(page.value, page.outline.links[index].link)
-      if names.get(link.name.number) is some(name) {
-        path = "{name.text}.md"
-        at = if link.to_heading { io.read("notes/{path}").size - "# End".size } else { 0 }
-        expect reached == :place(path, at)
-      } else {
-        expect reached is :missing_page
-      }
+      page = try book.at(note.path())
+      links = page.outline.links.map(placed => copy placed.link)
+      expect links.map(link => copy link.wording)
+        == at_first.notes[source].links().map(link => copy link.wording)
+      expect links.map(link => book.value.reach(page.value, link)) == destinations(model, source)
     }
   }
 }

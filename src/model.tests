@@ -1,0 +1,163 @@
+// A model of a notebook, written from NOTES.md. It builds each note from pieces, so it knows where
+// the links and headings are without reading any text, and it calls none of the program's code.
+
+pub table Title | text: Str {
+  sleep         | "Sleep"
+  diet          | "Café diet"
+  loud          | "SLEEP"
+  rest          | "Rest"
+  spaced        | "cafe\u{301}  Diet"
+  dotted        | "Sleep v1.2"
+}
+
+// A heading that holds a link to Sleep also reads as "On Sleep".
+table Topic | text: Str {
+  on_sleep  | "On Sleep"
+  naps      | "Naps"
+  loud      | "NAPS"
+}
+
+// By path, "2021/" comes before the notes at the top, and "old/" comes after them.
+table Location | folder: Str | extension: Str {
+  top          | ""          | ".md"
+  early        | "2021/"     | ".md"
+  plain        | ""          | ".txt"
+  late         | "old/v1.0/" | ".TXT"
+}
+
+// This is all that it takes to compare the titles and topics above.
+fn is_same(first: Str, second: Str) -> Bool { folded(first) == folded(second) }
+
+fn folded(name: Str) -> Text {
+  name.lower_ascii().replace("e\u{301}", "é").replace("  ", " ")
+}
+
+type Target = page(Title) | section(Title, Topic) | own_section(Topic)
+
+type Piece =
+  | link(Target, wording: Title?)
+  | padded_link(Target)
+  | heading(Topic)
+  | heading_with_link(Title)
+  | inline_code(Title)
+  | fenced_code(Topic, Title)
+  | word(Title)
+  | line
+  | bracket
+
+pub data Sketch { location: Location, title: Title, pieces: [Piece; 8] }
+
+pub data ModelLink { title: Text, heading: Text, wording: Text }
+
+fn ModelLink.of(target: Target, wording: Title? = none) -> ModelLink {
+  var link = match target {
+    :page(title) => ModelLink { title: title.text, heading: "", wording: "" }
+    :section(title, topic) => ModelLink { title: title.text, heading: topic.text, wording: "" }
+    :own_section(topic) => ModelLink { title: "", heading: topic.text, wording: "" }
+  }
+
+  link.wording = if wording is some(title) { title.text } else { link.target() }
+  link
+}
+
+fn ModelLink.target(self) -> Text {
+  if @heading.is_empty() { @title } else { "{@title}#{@heading}" }
+}
+
+fn ModelLink.written(self) -> Text {
+  if @wording == @target() { "[[{@target()}]]" } else { "[[{@target()}|{@wording}]]" }
+}
+
+// A stretch of a note's text. It may be a link, or the start of a heading's line.
+data Part { text: Text, link: ModelLink? = none, heading: Text? = none }
+
+fn Part.linking(link: ModelLink) -> Part { Part { text: link.written(), link } }
+
+fn Piece.parts(self) -> List<Part> {
+  match self {
+    :link(target, wording) => [Part.linking(ModelLink.of(target, wording))]
+    :padded_link(target) => [
+      Part { text: "[[ {ModelLink.of(target).target()} |]]", link: ModelLink.of(target) },
+    ]
+    :heading(topic) => [Part { text: "\n" }, Part { text: "# {topic.text}\n", heading: topic.text }]
+    :heading_with_link(title) => [
+      Part { text: "\n" },
+      Part { text: "## On ", heading: "On {title.text}" },
+      Part.linking(ModelLink.of(:page(title))),
+      Part { text: " ##\r\n" },
+    ]
+    :inline_code(title) => [Part { text: " `[[{title.text}]]` " }]
+    :fenced_code(topic, title) => [Part { text: "\n```\n# {topic.text}\n[[{title.text}]]\n```\n" }]
+    :word(title) => [Part { text: "{title.text} " }]
+    :line => [Part { text: "\r\n" }]
+    :bracket => [Part { text: "[" }]
+  }
+}
+
+pub type Note { location: Location, title: Text, parts: List<Part> }
+
+pub fn Note.path(self) -> Text { "{@location.folder}{@title}{@location.extension}" }
+
+pub fn Note.text(self) -> Text { @parts.map(part => part.text).join("") }
+
+pub fn Note.links(self) -> List<ModelLink> { @parts.filter_map(part => copy part.link) }
+
+pub fn Note.start_of(self, part: Size) -> Size { @parts[..part].sum(before => before.text.size) }
+
+// Where a link leads, by the numbers of a note and of one of its parts, which no rename changes.
+pub type End = top(note: Size) | heading(note: Size, part: Size) | no_heading(note: Size) | no_page
+
+pub type Model { pub readonly notes: List<Note> = [] }
+
+// If several sketches have one path, only the first is used.
+pub fn Model.of(sketches: [Sketch]) -> Model {
+  var model = Model {}
+  for sketch in sketches {
+    parts = sketch.pieces.flat_map(piece => piece.parts())
+    note = Note { location: sketch.location, title: sketch.title.text, parts }
+    if model.notes.all(other => other.path() != note.path()) { model.notes.push(note) }
+  }
+
+  model
+}
+
+// Returns each note's text by its path.
+pub fn Model.files(self) -> Map<Text, Text> { Map.of(@notes, note => (note.path(), note.text())) }
+
+// Returns where each link of this note leads.
+pub fn Model.ends(self, source: Size) -> List<End> {
+  @notes[source].links().map(link => @end_of(source, link))
+}
+
+fn Model.end_of(self, source: Size, link: ModelLink) -> End {
+  note = if link.title.is_empty() { source } else { @titled(link.title) else return :no_page }
+  if link.heading.is_empty() { return :top(note) }
+  found = @notes[note].parts.find_where(part => is_same(part.heading else "", link.heading))
+  if found is some(part) { :heading(note, part) } else { :no_heading(note) }
+}
+
+fn Model.titled(self, title: Str) -> Size? {
+  paths = @notes.filter(note => is_same(note.title, title)).map(note => note.path()).sorted()
+  first = try paths.first()
+  @notes.find_where(note => note.path() == first)
+}
+
+pub fn Model.allows_rename(self, number: Size, title: Str) -> Bool {
+  path = @notes[number].path()
+  is_taken = @notes.any(note => note.path() != path and is_same(note.title, title))
+  is_named = @notes.any(note => note.links().any(link => is_same(link.title, title)))
+  title != @notes[number].title and not is_taken and not (is_named and @titled(title) is none)
+}
+
+pub fn Model.rename(edit self, number: Size, title: Str) {
+  before = copy self
+  @notes[number].title = title
+  if is_same(title, before.notes[number].title) { return }
+  for edit note in @notes {
+    for edit part in note.parts {
+      if part.link is some(link) and before.titled(link.title) == number {
+        part = Part.linking(ModelLink { ..link, title })
+      }
+    }
+  }
+}
