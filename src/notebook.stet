@@ -14,8 +14,13 @@ pub type Page {
   // A file that isn't UTF-8 is never written, since its encoding is a guess.
   pub readonly is_read_only: Bool,
 }
+  // What's worked out from the path and the text is never out of date.
+  claim @title == FileName.of(@path).title and @key == titles.key(@title)
+  claim @outline == Outline.of(@text)
 
 pub fn Page.new(path: Str, text: Str, is_read_only: Bool = false) -> Page {
+  claim result.path == path and result.text == text
+
   title = FileName.of(path).title
   Page {
     path,
@@ -52,16 +57,34 @@ pub type Notebook {
   // The position in `pages` of the first page that has each key.
   positions: Map<Text, Size>,
 }
+  claim every j in 0..@pages.size {
+    every i in 0..j { @pages[i].path <= @pages[j].path }
+  }
+  // The index has each page's key and no others, and points at the first page that has it.
+  claim every key, position in @positions { position < @pages.size and @pages[position].key == key }
+  claim every position, page in @pages {
+    @positions.get(page.key) is some(first) and first <= position
+  }
 
 pub fn Notebook.new(take pages: List<Frozen<Page>>) -> Notebook {
+  claim is_permutation(result.pages, old pages)
+
   pages.sort_by(page => page.path[..])
   var positions = Map<Text, Size>()
-  for position, page in pages { _ = positions.get_or_insert(page.key, position) }
+  for position, page in pages {
+    invariant every key, first in positions { first < position and pages[first].key == key }
+    invariant every i in 0..position { positions.get(pages[i].key) is some(first) and first <= i }
+
+    _ = positions.get_or_insert(page.key, position)
+  }
+
   Notebook { pages, positions }
 }
 
 // Returns the page that this title stands for. If several files have it, that's the first by path.
 pub fn Notebook.titled(self, title: Str) -> Frozen<Page>? {
+  claim result == @pages.first_where(page => page.key == titles.key(title))
+
   @pages[try @positions.get(titles.key(title))]
 }
 
@@ -80,6 +103,8 @@ pub fn Notebook.spare_title(self, title: Str) -> Text {
 }
 
 pub fn Notebook.at(self, path: Str) -> Frozen<Page>? {
+  claim result == @pages.first_where(page => page.path == path)
+
   page = try @pages.get(@pages.partition_point(page => page.path < path))
   if page.path == path { page } else { none }
 }
@@ -87,8 +112,39 @@ pub fn Notebook.at(self, path: Str) -> Frozen<Page>? {
 // Where a link leads. A place is a page's path and a position in its text.
 pub type Destination = place(path: Text, at: Size) | missing_heading(path: Text) | missing_page
 
+// Whether a link in `source` leads to `page`. The pages may be in any order.
+pub spec fn leads_to(pages: [Frozen<Page>], source: Page, link: Link, page: Page) -> Bool {
+  if link.page.is_empty() { return page.path == source.path }
+  page.key == titles.key(link.page)
+    and every other in pages { other.key != page.key or page.path <= other.path }
+}
+
+// Whether this is the top of the page, or the place of the heading if one is named.
+spec fn Destination.is_in(self, page: Page, heading: Str) -> Bool {
+  number = page.outline.heading_number(heading)
+  match self {
+    :place(path, at) if heading.is_empty() => path == page.path and at == 0
+    :place(path, at) =>
+      path == page.path and number is some(n) and at == page.outline.headings[n].span.start
+    :missing_heading(path) => path == page.path and not heading.is_empty() and number is none
+    :missing_page => false
+  }
+}
+
 // `source` is the page that holds the link. It may be newer than the notebook's copy.
 pub fn Notebook.reach(self, source: Page, link: Link) -> Destination {
+  // A link reaches the first page by path that has its title, and the first heading of its name.
+  claim if link.page.is_empty() {
+    result.is_in(source, link.heading)
+  } else if result is :missing_page {
+    every page in @pages { page.key != titles.key(link.page) }
+  } else {
+    any page in @pages {
+      leads_to(@pages, source, link, page.value)
+        and result.is_in(if page.path == source.path { source } else { page.value }, link.heading)
+    }
+  }
+
   if link.page.is_empty() { return source.find(link.heading) }
   page = @titled(link.page) else return :missing_page
   if page.path == source.path { source.find(link.heading) } else { page.value.find(link.heading) }

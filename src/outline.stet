@@ -129,6 +129,11 @@ fn heading_name(wording: Str) -> Text {
   titles.tidy(wording.replace("[", "").replace("]", "").replace("`", "").replace("|", " "))
 }
 
+// Which of the headings a link with this name leads to.
+pub spec fn Outline.heading_number(self, name: Str) -> Int? {
+  @headings.find_where(heading => titles.key(heading.name) == titles.key(heading_name(name)))
+}
+
 // Returns the first heading that has this name.
 pub fn Outline.heading_named(self, name: Str) -> read Heading? {
   from self
