@@ -37,6 +37,13 @@ pub fn plan(book: Notebook, page: Page, title: Str) -> Plan {
     every other in book.pages { other.path == page.path or other.key != titles.key(title) }
   }
 
+  // It's refused for these reasons and no others.
+  claim fails
+    == (titles.problem(title) is not none
+      or title == page.title
+      or (any other in book.pages { other.path != page.path and other.key == titles.key(title) })
+      or (titles.key(title) != page.key and has_link_in_the_way(book, page, title)))
+
   if titles.problem(title) is some(problem) { fail Refusal.bad_title(problem) }
   if title == page.title { fail Refusal.unchanged }
   key = titles.key(title)
@@ -49,7 +56,19 @@ pub fn plan(book: Notebook, page: Page, title: Str) -> Plan {
   Plan { from: page.path, to: "{name.folder}{title}{name.extension}", changes }
 }
 
+// Whether a link is waiting for the new title, or reaches the page and can't be repaired.
+spec fn has_link_in_the_way(book: Notebook, page: Page, title: Str) -> Bool {
+  any source in book.pages {
+    source.links_to(titles.key(title))
+      or (book.titled(page.title)?.path == page.path
+        and source.links_to(page.key)
+        and (source.is_read_only or repaired(source.text, page.key, title) is none))
+  }
+}
+
 fn changes_for(book: Notebook, page: Page, title: Str) -> List<Change> {
+  claim fails == has_link_in_the_way(book, page, title)
+
   key = titles.key(title)
   if book.pages.first_where(source => source.links_to(key)) is some(waiting) {
     fail Refusal.awaited(waiting.path)
@@ -59,15 +78,21 @@ fn changes_for(book: Notebook, page: Page, title: Str) -> List<Change> {
   if book.titled(page.title)?.path != page.path { return [] }
 
   var changes = List<Change>()
-  for source in book.pages.filter(source => source.links_to(page.key)) {
+  for source in book.pages {
+    if not source.links_to(page.key) { continue }
     if source.is_read_only { fail Refusal.read_only(source.path) }
     if repaired(source.text, page.key, title) is none { fail Refusal.garbled(source.path) }
-    for placed in source.outline.links.filter(placed => placed.link.names(page.key)) {
-      changes.push(Change { source, span: placed.span, replacement: placed.link.written_to(title) })
-    }
+    changes.append(changes_in(source, page.key, title))
   }
 
   changes
+}
+
+// Returns a change for each of this note's links to the old title, in the order of the text.
+fn changes_in(source: Frozen<Page>, old_key: Str, title: Str) -> List<Change> {
+  source.outline.links
+    .filter(placed => placed.link.names(old_key))
+    .map(placed => Change { source, span: placed.span, replacement: placed.link.written_to(title) })
 }
 
 // Returns a note's text with each link to the old title pointing at the new one. Returns none if

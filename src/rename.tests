@@ -1,4 +1,4 @@
-import ./samples { notebook_of }
+import ./samples { Scribble, notebook_of, scribbled }
 
 fn with_new_title(text: Str) -> Text? { repaired(text, "old", "New") }
 
@@ -66,4 +66,10 @@ test "a rename is refused if it would have to change a file that isn't UTF-8" {
     Frozen.of(Page.from_file("Old.txt", concat(["[[Sleep]]", [0xe9]]))),
   ])
   expect plan(book, page, "Rest") fails :read_only("Old.txt")
+}
+
+// `plan` refuses a rename if a repair fails its check, so that has to be rare.
+test "any note can be repaired, however tangled its brackets and backticks are" (marks: Scribble) {
+  title = each("New", "Smith et al. (2019): why?")
+  expect repaired(scribbled(marks), "old", title) is not none
 }

@@ -13,3 +13,27 @@ pub fn disk_with(files: [(Str, Str)]) -> FakeDisk {
   for (path, text) in files { disk.write_file("notes/{path}", text) }
   disk
 }
+
+// Bits of text that matter to the reader of links, for making notes that are seldom well formed.
+pub table Mark  | text: Str {
+  opening       | "[["
+  title         | "Old"
+  closing       | "]]"
+  line_feed     | "\n"
+  link          | "[[Old]]"
+  unclosed_link | "[[ old"
+  backtick      | "`"
+  fence         | "\n```"
+  heading       | "\n# "
+  hash          | "#"
+  bar           | "|"
+  space         | " "
+  left          | "["
+  right         | "]"
+  line_break    | "\r\n"
+  word          | "é"
+}
+
+pub type Scribble = [Mark; 24]
+
+pub fn scribbled(marks: [Mark]) -> Text { marks.map(mark => mark.text).join("") }
