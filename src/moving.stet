@@ -50,6 +50,15 @@ pub fn Folder.begin_rename(edit self, plan: Plan) {
   require @unfinished is none
   claim before io.rename_new(_, _) { write_journal returned _ }
 
+  // It moves the file that the plan names, and records that plan.
+  claim before io.rename_new(from, to) {
+    (old @root).inside(plan.from) == from and (old @root).inside(plan.to) == to
+  }
+
+  claim before write_journal(_, move) {
+    move.from == plan.from and move.to == plan.to and move.repairs_links != plan.changes.is_empty()
+  }
+
   // Most of what would stop it halfway can be found out now.
   @check_readable()
   for change in plan.changes { check_writable(@locate(change.source.path)) }
@@ -66,6 +75,13 @@ pub fn Folder.begin_rename(edit self, plan: Plan) {
 
 // Repairs the links that the last refresh found. If it fails, it can be called again.
 pub fn Folder.finish_rename(edit self) {
+  // Once the file has moved, the journal stays until the links have been repaired.
+  claim before remove_journal(_) {
+    if old @unfinished is some(move) and move.repairs_links and move.has_happened(old @book.value) {
+      Folder.repair_links(_, move) returned _
+    }
+  }
+
   move = copy @unfinished else return
   @check_readable()
   if move.has_happened(@book.value) {
@@ -93,12 +109,17 @@ pub fn Folder.check_readable(self) {
 
 // A file that can't be written doesn't hold up the others.
 fn Folder.repair_links(self, move: Move) {
+  claim before Folder.repair_file(_, _, key, new_title) {
+    key == titles.key(titles.FileName.of(move.from).title)
+      and new_title == titles.FileName.of(move.to).title
+  }
+
   old_key = titles.key(titles.FileName.of(move.from).title)
   title = titles.FileName.of(move.to).title
   sources = @book.pages.filter(page => page.links_to(old_key))
   failures = tasks.map(sources, max_parallel_writes, source => {
     var failure: io.Error? = none
-    repair_file(@locate(source.path), old_key, title) catch e { failure = e }
+    @repair_file(source.path, old_key, title) catch e { failure = e }
     failure
   })
 
@@ -107,10 +128,19 @@ fn Folder.repair_links(self, move: Move) {
   }
 }
 
-fn repair_file(file: Path, old_key: Str, title: Str) {
+fn Folder.repair_file(self, path: Str, old_key: Str, title: Str) {
+  file = @locate(path)
   io.update(file, contents => {
+    // What's written is the repair of what the file holds at that moment.
+    claim if succeeds {
+      contents?.utf8() is some(found)
+        and rename.repaired(Frozen.of(Page.new(path, found)), old_key, title) is some(text)
+        and result == text.bytes
+    }
+
     bytes = contents else fail io.error(file, :missing)
     text = bytes.utf8() else fail io.error(file, :not_utf8)
-    (rename.repaired(text, old_key, title) else fail io.error(file, :changed)).into_bytes()
+    source = Frozen.of(Page.new(path, text))
+    (rename.repaired(source, old_key, title) else fail io.error(file, :changed)).into_bytes()
   })
 }

@@ -1,4 +1,6 @@
 // Works out what a rename would change, or why it can't be made. Nothing here touches a file.
+part rename_rules
+
 import ./links { Link }
 import ./notebook { Notebook, Page }
 import ./outline { Outline, Span }
@@ -44,6 +46,22 @@ pub fn plan(book: Notebook, page: Page, title: Str) -> Plan {
       or (any other in book.pages { other.path != page.path and other.key == titles.key(title) })
       or (titles.key(title) != page.key and has_link_in_the_way(book, page, title)))
 
+  // Only the title changes in the page's path.
+  claim if succeeds and titles.is_note(page.path) {
+    result.from == page.path
+      and FileName.of(result.to) == FileName { ..FileName.of(page.path), title }
+  }
+
+  // It lists every link that reaches the page by a title that will no longer do, and no others.
+  claim if succeeds {
+    result.changes
+      == if titles.key(title) != page.key and book.titled(page.title)?.path == page.path {
+        book.pages.flat_map(source => changes_in(source, page.key, title))
+      } else {
+        []
+      }
+  }
+
   if titles.problem(title) is some(problem) { fail Refusal.bad_title(problem) }
   if title == page.title { fail Refusal.unchanged }
   key = titles.key(title)
@@ -51,9 +69,8 @@ pub fn plan(book: Notebook, page: Page, title: Str) -> Plan {
     fail Refusal.taken(rival.path)
   }
 
-  name = FileName.of(page.path)
   changes = if key == page.key { [] } else { changes_for(book, page, title) }
-  Plan { from: page.path, to: "{name.folder}{title}{name.extension}", changes }
+  Plan { from: page.path, to: titles.with_title(page.path, title), changes }
 }
 
 // Whether a link is waiting for the new title, or reaches the page and can't be repaired.
@@ -62,12 +79,20 @@ spec fn has_link_in_the_way(book: Notebook, page: Page, title: Str) -> Bool {
     source.links_to(titles.key(title))
       or (book.titled(page.title)?.path == page.path
         and source.links_to(page.key)
-        and (source.is_read_only or repaired(source.text, page.key, title) is none))
+        and (source.is_read_only or repaired(source, page.key, title) is none))
   }
 }
 
 fn changes_for(book: Notebook, page: Page, title: Str) -> List<Change> {
   claim fails == has_link_in_the_way(book, page, title)
+  claim if succeeds {
+    result
+      == if book.titled(page.title)?.path == page.path {
+        book.pages.flat_map(source => changes_in(source, page.key, title))
+      } else {
+        []
+      }
+  }
 
   key = titles.key(title)
   if book.pages.first_where(source => source.links_to(key)) is some(waiting) {
@@ -77,19 +102,19 @@ fn changes_for(book: Notebook, page: Page, title: Str) -> List<Change> {
   // If an earlier file has the same title, the links reach that one.
   if book.titled(page.title)?.path != page.path { return [] }
 
-  var changes = List<Change>()
   for source in book.pages {
     if not source.links_to(page.key) { continue }
     if source.is_read_only { fail Refusal.read_only(source.path) }
-    if repaired(source.text, page.key, title) is none { fail Refusal.garbled(source.path) }
-    changes.append(changes_in(source, page.key, title))
+    if repaired(source, page.key, title) is none { fail Refusal.garbled(source.path) }
   }
 
-  changes
+  book.pages.flat_map(source => changes_in(source, page.key, title))
 }
 
 // Returns a change for each of this note's links to the old title, in the order of the text.
 fn changes_in(source: Frozen<Page>, old_key: Str, title: Str) -> List<Change> {
+  claim result.is_empty() == not source.links_to(old_key)
+
   source.outline.links
     .filter(placed => placed.link.names(old_key))
     .map(placed => Change { source, span: placed.span, replacement: placed.link.written_to(title) })
@@ -97,18 +122,44 @@ fn changes_in(source: Frozen<Page>, old_key: Str, title: Str) -> List<Change> {
 
 // Returns a note's text with each link to the old title pointing at the new one. Returns none if
 // that would change anything else about the note, as it could where a title has a backtick.
-pub fn repaired(text: Str, old_key: Str, title: Str) -> Text? {
-  claim if result is some(after) { is_faithful(text, after, old_key, title) }
-
-  var after = "", at = 0
-  for placed in Outline.of(text).links.filter(placed => placed.link.names(old_key)) {
-    after.add(text[at..placed.span.start])
-    after.add(placed.link.written_to(title))
-    at = placed.span.end
+pub fn repaired(source: Frozen<Page>, old_key: Str, title: Str) -> Text? {
+  claim if result is some(after) {
+    after == changed(source.text, changes_in(source, old_key, title))
+      and is_faithful(source.text, after, old_key, title)
   }
 
-  after.add(text[at..])
-  if is_faithful(text, after, old_key, title) { after } else { none }
+  after = with_changes(source.text, changes_in(source, old_key, title))
+  if is_faithful(source.text, after, old_key, title) { after } else { none }
+}
+
+fn with_changes(text: Str, changes: [Change]) -> Text {
+  // Every byte outside the changes is kept.
+  claim result == changed(text, changes)
+
+  var after = "", at = 0
+  for done, change in changes {
+    invariant at == end_of(changes[..done]) and after == changed_so_far(text, changes[..done])
+
+    after.add(text[at..change.span.start])
+    after.add(change.replacement)
+    at = change.span.end
+  }
+
+  after + text[at..]
+}
+
+spec fn changed(text: [u8], changes: [Change]) -> [u8] {
+  changed_so_far(text, changes) + (text.slice(end_of(changes), text.size) else [])
+}
+
+spec fn end_of(changes: [Change]) -> Int { changes.last()?.span.end else 0 }
+
+// The changed text, as far as the end of the last change.
+spec fn changed_so_far(text: [u8], changes: [Change]) -> [u8] {
+  last = changes.last() else return []
+  earlier = changes[..changes.size - 1]
+  between = text.slice(end_of(earlier), last.span.start) else []
+  changed_so_far(text, earlier) + between + last.replacement
 }
 
 // Reads both texts afresh, and checks that they differ only in the page that those links name.

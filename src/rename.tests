@@ -1,6 +1,8 @@
 import ./samples { Scribble, notebook_of, scribbled }
 
-fn with_new_title(text: Str) -> Text? { repaired(text, "old", "New") }
+fn note(text: Str) -> Frozen<Page> { Frozen.of(Page.new("Note.md", text)) }
+
+fn with_new_title(text: Str) -> Text? { repaired(note(text), "old", "New") }
 
 test with_new_title {
   "a [[Old]], [[ old ]]\r\n"                   => "a [[New|Old]], [[New|old]]\r\n"
@@ -11,7 +13,7 @@ test with_new_title {
 }
 
 test "a repair that would turn text into code is refused" {
-  expect repaired("``` [[a`|b]]\n[[C]]\n```", "a`", "New") is none
+  expect repaired(note("``` [[a`|b]]\n[[C]]\n```"), "a`", "New") is none
 }
 
 test "the check rejects a change to anything but those links' page" {
@@ -71,5 +73,5 @@ test "a rename is refused if it would have to change a file that isn't UTF-8" {
 // `plan` refuses a rename if a repair fails its check, so that has to be rare.
 test "any note can be repaired, however tangled its brackets and backticks are" (marks: Scribble) {
   title = each("New", "Smith et al. (2019): why?")
-  expect repaired(scribbled(marks), "old", title) is not none
+  expect repaired(note(scribbled(marks)), "old", title) is not none
 }

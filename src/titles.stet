@@ -33,6 +33,8 @@ pub table Problem | message: Str {
 }
 
 pub fn problem(title: Str) -> Problem? {
+  claim if result is none { not title.is_empty() and not title.has('/') }
+
   if unicode.trim(title).is_empty() { return :blank }
   if title.starts_with(".") { return :hidden }
   if title.find_in(reserved) is not none or title.has_controls() { return :reserved }
@@ -47,6 +49,23 @@ pub fn FileName.of(path: Str) -> FileName {
   name = after else before
   (title, _) = name.cut_last('.')
   FileName { folder: path.trim_suffix(name), title, extension: name.trim_prefix(title) }
+}
+
+// Returns the path with another title, in the same folder and with the same extension.
+pub fn with_title(path: Str, title: Str) -> Text {
+  claim if is_note(path) and not title.has('/') {
+    FileName.of(result) == FileName { ..FileName.of(path), title }
+  }
+
+  name = FileName.of(path)
+  prove if is_note(path) { name.extension.size > 0 and name.extension[0] == '.' }
+  prove if is_note(path) {
+    every i in 1..name.extension.size { name.extension[i] != '.' }
+  }
+
+  prove not name.extension.has('/')
+  prove name.folder.is_empty() or name.folder[name.folder.size - 1] == '/'
+  "{name.folder}{title}{name.extension}"
 }
 
 pub fn is_hidden(path: Str) -> Bool { path.starts_with(".") or path.contains("/.") }
