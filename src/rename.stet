@@ -1,8 +1,8 @@
 // Works out what a rename would change, or why it can't be made. Nothing here touches a file.
-part rename_rules
+part rename_rules, proofs/rename
 
 import ./links { Link }
-import ./notebook { Notebook, Page }
+import ./notebook { Notebook, Page, leads_to }
 import ./outline { Outline, Span }
 import ./titles { FileName }
 
@@ -55,7 +55,7 @@ pub fn plan(book: Notebook, page: Page, title: Str) -> Plan {
   // It lists every link that reaches the page by a title that will no longer do, and no others.
   claim if succeeds {
     result.changes
-      == if titles.key(title) != page.key and book.titled(page.title)?.path == page.path {
+      == if repoints_links(book, page, title) {
         book.pages.flat_map(source => changes_in(source, page.key, title))
       } else {
         []
@@ -73,11 +73,20 @@ pub fn plan(book: Notebook, page: Page, title: Str) -> Plan {
   Plan { from: page.path, to: titles.with_title(page.path, title), changes }
 }
 
+spec fn owns_title(book: Notebook, page: Page) -> Bool {
+  book.pages.first_where(other => other.key == page.key)?.path == page.path
+}
+
+// Whether the links that name the page's title reach it now, and wouldn't under the new one.
+spec fn repoints_links(book: Notebook, page: Page, title: Str) -> Bool {
+  titles.key(title) != page.key and owns_title(book, page)
+}
+
 // Whether a link is waiting for the new title, or reaches the page and can't be repaired.
 spec fn has_link_in_the_way(book: Notebook, page: Page, title: Str) -> Bool {
   any source in book.pages {
     source.links_to(titles.key(title))
-      or (book.titled(page.title)?.path == page.path
+      or (owns_title(book, page)
         and source.links_to(page.key)
         and (source.is_read_only or repaired(source, page.key, title) is none))
   }
@@ -87,7 +96,7 @@ fn changes_for(book: Notebook, page: Page, title: Str) -> List<Change> {
   claim fails == has_link_in_the_way(book, page, title)
   claim if succeeds {
     result
-      == if book.titled(page.title)?.path == page.path {
+      == if owns_title(book, page) {
         book.pages.flat_map(source => changes_in(source, page.key, title))
       } else {
         []
@@ -164,6 +173,11 @@ spec fn changed_so_far(text: [u8], changes: [Change]) -> [u8] {
 
 // Reads both texts afresh, and checks that they differ only in the page that those links name.
 fn is_faithful(before: Str, after: Str, old_key: Str, title: Str) -> Bool {
+  claim if result {
+    has_same_headings(Outline.of(before), Outline.of(after))
+      and has_same_links(Outline.of(before), Outline.of(after), true, old_key, title)
+  }
+
   (was, now) = (Outline.of(before), Outline.of(after))
   expected = was.links.map(placed => Link {
     ..placed.link,

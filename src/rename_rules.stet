@@ -1,4 +1,5 @@
 // What's proved of a whole notebook, before and after a rename. None of this is compiled.
+// A `require` that ends in `returns _` only says that the call doesn't panic or run out of memory.
 part of rename
 
 // Whether these could be the pages of a folder: each is a note, with a path of its own.
@@ -17,15 +18,16 @@ spec fn Plan.previewed(self, source: Page) -> [u8] {
 // the repairs again from those. If a note is as it was, its repair is just what the preview listed.
 pub proof fn repairs_are_as_previewed(
   book: Notebook,
-  page: Page,
+  page: Frozen<Page>,
   title: Str,
   planned: Plan,
   source: Frozen<Page>,
 ) {
-  require is_listing(book.pages), titles.is_note(page.path), book.pages.has(source)
-  require plan(book, page, title) returns found and found == planned
+  require is_listing(book.pages), book.pages.has(page)
+  require plan(book, page.value, title) returns found and found == planned
   require every other in book.pages { changes_in(other, page.key, title) returns _ }
-  require source.links_to(page.key) returns _
+  require every other in book.pages { other.links_to(page.key) returns _ }
+  require book.pages.has(source)
 
   claim titles.key(FileName.of(planned.from).title) == page.key
   claim FileName.of(planned.to).title == title
@@ -48,16 +50,107 @@ pub proof fn repairs_are_as_previewed(
   prove changed(source.text, listed) == planned.previewed(source.value)
 }
 
-proof fn changes_by_path(pages: [Frozen<Page>], source: Frozen<Page>, old_key: Str, title: Str) {
-  require is_listing(pages)
-  require every page in pages { changes_in(page, old_key, title) returns _ }
-  require every page in pages { page.path != source.path or page == source }
-  claim pages
-      .flat_map(page => changes_in(page, old_key, title))
-      .filter(change => change.source.path == source.path)
-    == if pages.has(source) { changes_in(source, old_key, title) } else { [] }
-
-  if not pages.is_empty() {
-    changes_by_path(pages[..pages.size - 1], source, old_key, title)
+// Whether `after` has the pages that the preview promises, in the order that they had.
+spec fn Plan.leaves(self, before: [Frozen<Page>], after: [Frozen<Page>]) -> Bool {
+  after.size == before.size and every number, was in before {
+    after[number].path == (if was.path == @from { @to } else { was.path })
+      and after[number].text == @previewed(was.value)
   }
+}
+
+// After a rename, each note has the headings that it had, in order, so a name leads to the same
+// one of them. It has the same links too, apart from the new title.
+// - The links and headings are those that `Outline.of` finds, which is only tested.
+pub proof fn outlines_are_kept(
+  book: Notebook,
+  page: Frozen<Page>,
+  title: Str,
+  planned: Plan,
+  after: [Frozen<Page>],
+  source: Int,
+) {
+  require is_listing(book.pages), book.pages.has(page)
+  require plan(book, page.value, title) returns found and found == planned
+  require every other in book.pages { changes_in(other, page.key, title) returns _ }
+  require every other in book.pages { other.links_to(page.key) returns _ }
+  require planned.leaves(book.pages, after)
+  require 0 <= source < after.size
+
+  spec was = book.pages[source]
+  spec now = after[source]
+  claim now.key == if was.path == page.path { titles.key(title) } else { was.key }
+  claim has_same_headings(was.outline, now.outline)
+  claim every name: Text {
+    now.outline.heading_number(name) == was.outline.heading_number(name)
+  }
+
+  claim has_same_links(
+    was.outline,
+    now.outline,
+    repoints_links(book, page.value, title),
+    page.key,
+    title,
+  )
+
+  repairs_are_as_previewed(book, page, title, planned, was)
+}
+
+// After a rename, a link has the wording and names the heading that it did. It leads to the page
+// numbered `end` just if it did before, so one that led nowhere still does.
+pub proof fn link_is_kept(
+  book: Notebook,
+  page: Frozen<Page>,
+  title: Str,
+  planned: Plan,
+  after: [Frozen<Page>],
+  source: Size,
+  index: Size,
+  end: Size,
+) {
+  require is_listing(book.pages), book.pages.has(page)
+  require plan(book, page.value, title) returns found and found == planned
+  require every other in book.pages { changes_in(other, page.key, title) returns _ }
+  require every other in book.pages { other.links_to(page.key) returns _ }
+  require planned.leaves(book.pages, after)
+  require every other in book.pages { other.links_to(titles.key(title)) returns _ }
+  require source < after.size, end < after.size, index < book.pages[source].outline.links.size
+
+  spec was = book.pages[source].outline.links[index].link
+  claim after[source].outline.links.get(index)?.link is some(now)
+    and now.wording == was.wording
+    and now.heading == was.heading
+    and leads_to(after, after[source].value, now, after[end].value)
+      == leads_to(book.pages, book.pages[source].value, was, book.pages[end].value)
+
+  prove every number, other in book.pages {
+    after[number].key == if other.path == page.path { titles.key(title) } else { other.key }
+  } by {
+    outlines_are_kept(book, page, title, planned, after, number)
+  }
+
+  outlines_are_kept(book, page, title, planned, after, source)
+  spec link = after[source].outline.links[index].link
+  prove is_same_link(was, link, repoints_links(book, page.value, title), page.key, title)
+  prove if titles.key(title) != page.key { not has_link_in_the_way(book, page.value, title) }
+  prove if titles.key(title) != page.key { not book.pages[source].links_to(titles.key(title)) }
+  prove titles.key(title) == page.key or not was.names(titles.key(title))
+  end_is_kept(book, page, title, after, source, was, link, end)
+}
+
+spec fn has_same_headings(was: Outline, now: Outline) -> Bool {
+  now.headings.size == was.headings.size
+    and every i in 0..was.headings.size { now.headings[i].name == was.headings[i].name }
+}
+
+// The links are the same, except that if they're repointed, those to the old title name the new.
+spec fn has_same_links(was: Outline, now: Outline, repoints: Bool, key: Str, title: Str) -> Bool {
+  now.links.size == was.links.size and every i in 0..was.links.size {
+    is_same_link(was.links[i].link, now.links[i].link, repoints, key, title)
+  }
+}
+
+spec fn is_same_link(was: Link, now: Link, repoints: Bool, key: Str, title: Str) -> Bool {
+  now.wording == was.wording
+    and now.heading == was.heading
+    and now.page == if repoints and was.names(key) { title } else { was.page }
 }
