@@ -1,4 +1,6 @@
 // Finds titles in a note's plain text, where they could become links.
+part proofs/mentions
+
 import unicode
 import ./notebook { Notebook, Page }
 import ./outline { Span }
@@ -35,6 +37,9 @@ pub fn longest(found: [Mention]) -> List<Mention> {
     }
   }
 
+  // The same, with the rule for a tie.
+  claim every mention: Mention { result.has(mention) == wins(found, mention) }
+
   found.filter(
     mention => not found.any(other => mention.span.overlaps(other.span) and other.beats(mention))
   )
@@ -44,6 +49,8 @@ pub fn longest(found: [Mention]) -> List<Mention> {
 pub type Lexicon { keys: Set<Text> = Set(), beginnings: Set<Text> = Set() }
 
 pub fn Lexicon.of(book: Notebook) -> Lexicon {
+  claim every page in book.linkable_pages() { result.keys.has(page.key) }
+
   var lexicon = Lexicon {}
   for page in book.linkable_pages() {
     lexicon.keys.add(page.key)
@@ -57,27 +64,87 @@ pub fn Lexicon.of(book: Notebook) -> Lexicon {
 
 // Returns the mentions to suggest, in the order of the text.
 pub fn Lexicon.mentions_in(self, page: Page) -> List<Mention> {
-  // Mentions compete only within a group that's joined by overlaps.
-  var suggested = List<Mention>(), group = List<Mention>(), group_end = 0
-  for span in plain_spans(page) {
-    words = words_in(page.text, span)
-    for first, word in words {
-      if word.start >= group_end and not group.is_empty() {
-        suggested.append(longest(replace(edit group, [])))
-      }
+  // A title is suggested just if nothing that overlaps it, anywhere in the page, beats it.
+  claim every mention: Mention { result.has(mention) == wins(@titles_in(page), mention) }
 
-      for mention in @titles_starting(page.text, words[first..]) {
-        group_end = max(group_end, mention.span.end)
-        group.push(mention)
-      }
+  longest_of_groups(@titles_in(page))
+}
+
+spec fn wins(found: [Mention], mention: Mention) -> Bool {
+  found.has(mention) and every other in found {
+    if mention.span.start < other.span.end and other.span.start < mention.span.end {
+      other.length < mention.length
+        or (other.length == mention.length and mention.span.start <= other.span.start)
     }
   }
+}
 
-  suggested + longest(group)
+// `longest` compares every pair, so it's only given a group at a time that's joined by overlaps.
+fn longest_of_groups(take found: List<Mention>) -> List<Mention> {
+  claim every mention: Mention { result.has(mention) == wins(old found, mention) }
+
+  found.sort_by_int(mention => mention.span.start)
+  prove every mention: Mention { wins(found, mention) == wins(old found, mention) }
+  var suggested = List<Mention>(), first = 0, group_end = 0
+  for next, mention in found {
+    invariant 0 <= first <= next and is_gap(found, first)
+    invariant every i in 0..next { found[i].span.end <= group_end }
+    invariant every other: Mention { suggested.has(other) == wins(found[..first], other) }
+
+    if mention.span.start >= group_end {
+      proof groups_are_apart(found, first, next)
+      suggested.append(longest(found[first..next]))
+      first = next
+    }
+
+    group_end = max(group_end, mention.span.end)
+  }
+
+  proof groups_are_apart(found, first, found.size)
+  suggested + longest(found[first..])
+}
+
+// Returns every title that the page's plain text spells, including those that overlap.
+fn Lexicon.titles_in(self, page: Page) -> List<Mention> {
+  claim every mention in result { @is_title_at(page.text, mention) }
+  claim every span in plain_spans(page) {
+    every mention in @titles_among(page.text, words_in(page.text, span)) { result.has(mention) }
+  }
+
+  plain_spans(page).flat_map(span => @titles_among(page.text, words_in(page.text, span)))
+}
+
+spec fn Lexicon.is_title_at(self, text: Str, mention: Mention) -> Bool {
+  @keys.has(mention.key)
+    and mention.key == key_at(text, mention.span)
+    and mention.length == mention.key.char_count()
+}
+
+fn key_at(text: Str, span: Span) -> Text { titles.key(text[span.start..span.end]) }
+
+fn Lexicon.titles_among(self, text: Str, words: [Span]) -> List<Mention> {
+  claim every mention in result { @is_title_at(text, mention) }
+  claim every first in 0..words.size {
+    every mention in @titles_starting(text, words[first..]) { result.has(mention) }
+  }
+
+  var found = List<Mention>()
+  for first in 0..words.size { found.append(@titles_starting(text, words[first..])) }
+  found
 }
 
 // Returns each title that the first few of these words spell.
 fn Lexicon.titles_starting(self, text: Str, words: [Span]) -> List<Mention> {
+  claim every mention in result { @is_title_at(text, mention) }
+  claim every last in 0..words.size {
+    if @reads_up_to(text, words, last)
+        and @keys.has(key_at(text, Span { start: words[0].start, end: words[last].end })) {
+      any mention in result {
+        mention.span == Span { start: words[0].start, end: words[last].end }
+      }
+    }
+  }
+
   var found = List<Mention>()
   for last, word in words {
     if last > 0 and ends_paragraph(text, Span { start: words[last - 1].end, end: word.start }) {
@@ -85,12 +152,21 @@ fn Lexicon.titles_starting(self, text: Str, words: [Span]) -> List<Mention> {
     }
 
     span = Span { start: words[0].start, end: word.end }
-    key = titles.key(text[span.start..span.end])
+    key = key_at(text, span)
     if not @beginnings.has(key) { break }
     if @keys.has(key) { found.push(Mention { span, length: key.char_count(), key }) }
   }
 
   found
+}
+
+// Whether the words as far as this one are in one paragraph, and each carries on some title.
+spec fn Lexicon.reads_up_to(self, text: Str, words: [Span], last: Int) -> Bool {
+  last < words.size and every i in 0..last + 1 {
+    @beginnings.has(key_at(text, Span { start: words[0].start, end: words[i].end }))
+      and (i == 0
+        or not ends_paragraph(text, Span { start: words[i - 1].end, end: words[i].start }))
+  }
 }
 
 fn ends_paragraph(text: Str, gap: Span) -> Bool {

@@ -18,3 +18,70 @@ test listed {
   "Working memory.md" => "mention in Diet"
   "old/Memory.md"     => ""
 }
+
+// Spellings with one number are the same word, which has `length` characters.
+table Word | text: Str    | number: Int | length: Int {
+  short    | "a"          | 0           | 1
+  long     | "abé"        | 1           | 3
+  loud     | "ABE\u{301}" | 1           | 3
+  han      | "東京"       | 2           | 2
+}
+
+// A title can only run across the first two.
+table Gap     | text: Str               | is_space: Bool {
+  space       | " "                     | true
+  wrap        | "\r\n  "                | true
+  paragraph   | "\n\n"                  | false
+  item        | "\n- "                  | false
+  comma       | ","                     | false
+  link        | " [[Elsewhere|a]] "     | false
+  code        | " `a` "                 | false
+  fenced      | "\n```\na abé\n```\n"   | false
+  address     | " https://a.example/a " | false
+  longer_word | " aa "                  | false
+}
+
+type Phrase = List<Word> where 1 <= it.size <= 3
+
+fn numbers(words: [Word]) -> List<Int> { words.map(word => word.number) }
+
+data Spelled { span: Span, numbers: List<Int>, length: Int }
+
+test "a page's mentions are the runs of words that spell its title and have no longer rival" (
+  phrases: [Phrase; 5],
+  prose: [(Word, Gap?); 12],
+) {
+  var text = "", spans = List<Span>()
+  for (word, gap) in prose {
+    spans.push(Span { start: text.size, end: text.size + word.text.size })
+    text.add("{word.text}{(gap else :space).text}")
+  }
+
+  var runs = List<Spelled>()
+  for first in 0..prose.size {
+    for last in first..prose.size {
+      words = prose[first..last + 1].map(((word, _)) => word)
+      if phrases.any(phrase => numbers(phrase) == numbers(words)) {
+        span = Span { start: spans[first].start, end: spans[last].end }
+        length = words.sum(word => word.length) + last - first
+        runs.push(Spelled { span, numbers: numbers(words), length })
+      }
+
+      if prose[last].1 is some(gap) and not gap.is_space { break }
+    }
+  }
+
+  winners = runs.filter(run => runs.all(other => {
+    is_apart = other.span.end <= run.span.start or run.span.end <= other.span.start
+    is_apart or (-run.length, run.span.start) <= (-other.length, other.span.start)
+  }))
+
+  names = phrases.map(phrase => phrase.map(word => word.text).join(" "))
+  paths = names.map(name => "{name}.md")
+  book = notebook_of(paths.map(path => (path[..], "")) + [("Prose.md", text[..])])
+  for number, name in names {
+    found = to_page(book, (try book.titled(name)).value)
+    expect found.map(reference => reference.span)
+      == winners.filter(run => run.numbers == numbers(phrases[number])).map(run => run.span)
+  }
+}
