@@ -3,7 +3,6 @@ import io
 import ./draft { Draft }
 import ./folder { Folder, Move }
 import ./links { Link }
-import ./mentions
 import ./notebook { Page }
 import ./references { Reference }
 import ./rename { Plan }
@@ -170,11 +169,28 @@ pub fn App.link_mention(edit self, mention: Reference) {
     return @report("{source.path} has just changed, so look again.")
   }
 
+  if not @references.value.has(mention) {
+    return @report("The titles have just changed, so look again.")
+  }
+
+  @write_link(mention)
+}
+
+fn App.write_link(edit self, mention: Reference) {
+  // The new link reaches the open page, and the note keeps its other links, headings and words.
+  claim before Folder.save(notes, note, text) {
+    references.gains_link(notes.book.value, note, Page.new(note.path, text), old @draft.page.path)
+  }
+
+  source = mention.source
   if source.is_read_only {
     return @report("{source.path} isn't UTF-8, so it can't be changed.")
   }
 
-  @folder.save(source.value, mentions.linked(source.text, mention.span))
+  linked = references.with_link(@folder.book.value, @draft.page.value, mention)
+    else return @report("That can't be linked without changing how {source.path} reads.")
+
+  @folder.save(source.value, linked)
   @find_references()
   @report("Linked in {source.path}.")
 

@@ -129,6 +129,11 @@ fn heading_name(wording: Str) -> Text {
   titles.tidy(wording.replace("[", "").replace("]", "").replace("`", "").replace("|", " "))
 }
 
+// Returns the links without their positions, which an edit elsewhere would move.
+pub fn Outline.bare_links(self) -> List<Link> { @links.map(placed => copy placed.link) }
+
+pub fn Outline.heading_names(self) -> List<Text> { @headings.map(heading => copy heading.name) }
+
 // Which of the headings a link with this name leads to.
 pub spec fn Outline.heading_number(self, name: Str) -> Int? {
   @headings.find_where(heading => titles.key(heading.name) == titles.key(heading_name(name)))

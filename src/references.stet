@@ -2,6 +2,7 @@
 import ./mentions { Lexicon }
 import ./notebook { Notebook, Page }
 import ./outline { Span }
+import ./titles
 
 pub type Kind = link | mention
 
@@ -34,4 +35,40 @@ pub fn to_page(book: Notebook, page: Page) -> List<Reference> {
   }
 
   found
+}
+
+// Returns the text of the mention's note, with the mention as a link to the page. Returns none if
+// that would change anything else, as it could where it joins two lines that each have a backtick.
+pub fn with_link(book: Notebook, page: Page, mention: Reference) -> Text? {
+  claim if result is some(text) {
+    gains_link(book, mention.source.value, Page.new(mention.source.path, text), page.path)
+  }
+
+  was = mention.source.value
+  now = Page.new(was.path, mentions.linked(was.text, mention.span))
+  var links = now.outline.bare_links()
+  added = links.remove(
+    try now.outline.links.find_where(placed => placed.span.start == mention.span.start)
+  )
+  is_faithful = book.reach(now, added) == :place(page.path, 0)
+    and links == was.outline.bare_links()
+    and now.outline.heading_names() == was.outline.heading_names()
+    and words_of(now) == words_of(was)
+  if is_faithful { now.text } else { none }
+}
+
+// Whether the note has one more link, which reaches this path. Its other links, its headings and
+// its words have to be as they were.
+pub spec fn gains_link(book: Notebook, was: Page, now: Page, path: Str) -> Bool {
+  now.outline.heading_names() == was.outline.heading_names()
+    and words_of(now) == words_of(was)
+    and any index, added in now.outline.bare_links() {
+      now.outline.bare_links().without(index) == was.outline.bare_links()
+        and book.reach(now, added) is :place(reached, 0)
+        and reached == path
+    }
+}
+
+fn words_of(page: Page) -> Text {
+  titles.tidy(page.outline.displayed(page.text, Span { start: 0, end: page.text.size }))
 }

@@ -1,4 +1,4 @@
-import ./samples { notebook_of }
+import ./samples { Scribble, notebook_of, scribbled }
 
 fn listed(path: Str) -> Text? {
   book = notebook_of([
@@ -47,7 +47,7 @@ fn numbers(words: [Word]) -> List<Int> { words.map(word => word.number) }
 
 data Spelled { span: Span, numbers: List<Int>, length: Int }
 
-test "a page's mentions are the runs of words that spell its title and have no longer rival" (
+test "each run of words that spells a title and has no longer rival is listed, and can be linked" (
   phrases: [Phrase; 5],
   prose: [(Word, Gap?); 12],
 ) {
@@ -80,8 +80,29 @@ test "a page's mentions are the runs of words that spell its title and have no l
   paths = names.map(name => "{name}.md")
   book = notebook_of(paths.map(path => (path[..], "")) + [("Prose.md", text[..])])
   for number, name in names {
-    found = to_page(book, (try book.titled(name)).value)
+    page = try book.titled(name)
+    found = to_page(book, page.value)
     expect found.map(reference => reference.span)
       == winners.filter(run => run.numbers == numbers(phrases[number])).map(run => run.span)
+
+    for mention in found {
+      Span { start, end } = mention.span
+      words = text[start..end].replace(Gap.wrap.text, " ")
+      expect with_link(book, page.value, mention) == "{text[..start]}[[{words}]]{text[end..]}"
+    }
   }
+}
+
+test "a mention that's on one line can be linked, however tangled its note is" (marks: Scribble) {
+  book = notebook_of([("Old.md", ""), ("Note.md", scribbled(marks)[..])])
+  page = try book.titled("Old")
+  for mention in to_page(book, page.value).filter(found => found.kind is :mention) {
+    expect with_link(book, page.value, mention) is not none
+  }
+}
+
+test "a mention isn't linked if the link would reach another page" {
+  book = notebook_of([("Sleep.md", ""), ("old/Sleep.md", ""), ("Diet.md", "sleep")])
+  mention = to_page(book, (try book.at("Sleep.md")).value)[0]
+  expect with_link(book, (try book.at("old/Sleep.md")).value, mention) is none
 }

@@ -184,9 +184,8 @@ fn is_faithful(before: Str, after: Str, old_key: Str, title: Str) -> Bool {
     page: if placed.link.names(old_key) { title } else { placed.link.page },
   })
 
-  now.links.map(placed => copy placed.link) == expected
-    and now.headings.map(heading => copy heading.name)
-      == was.headings.map(heading => copy heading.name)
+  now.bare_links() == expected
+    and now.heading_names() == was.heading_names()
     and now.displayed(after, Span { start: 0, end: after.size })
       == was.displayed(before, Span { start: 0, end: before.size })
 }

@@ -244,6 +244,20 @@ test "a mention isn't linked in a file that has changed since it was listed" {
   expect file("Diet.md") == "Eat less, then sleep." and screen.shows("has just changed")
 }
 
+test "a mention isn't linked if another page has just taken its title, or a longer one" {
+  var screen = start([("Sleep.md", ""), ("Diet.md", "Eat, then sleep well.")])
+  io.save("notes/{each("SLEEP.txt", "Sleep well.md")}", "")
+  screen.press("\tl")
+  expect file("Diet.md") == "Eat, then sleep well." and screen.shows("look again")
+}
+
+test "a mention isn't linked if joining its lines would turn a link into code" {
+  text = "It`s deep\nsleep, and [[Diet]] isn`t."
+  var screen = start([("Deep sleep.md", ""), ("Diet.md", text)])
+  screen.press("\tl")
+  expect file("Diet.md") == text and screen.shows("can't be linked")
+}
+
 fn start_linked() -> Screen {
   start([
     ("Sleep.md", "# Naps"),
