@@ -63,6 +63,15 @@ pub fn App.save(edit self) {
   claim if succeeds { not @has_unsaved_text() }
   claim @draft.page.text == old @draft.page.text
 
+  // Text only counts as saved once it has been written, to its own file or to a copy.
+  claim if old @has_unsaved_text() and not @has_unsaved_text() {
+    (any Folder.save(_, _, text) returned _ { text == old @draft.page.text })
+      or any Folder.create(_, _, text) returned _ { text == old @draft.page.text }
+  }
+
+  // The only version that it may replace is the one that the user was editing.
+  claim before Folder.save(_, replaced, _) { replaced == old @saved.value }
+
   if not @has_unsaved_text() { return }
   if @notice.starts_with(not_saved) { @notice = "" }
   @folder.save(@saved.value, @draft.page.text) catch e {

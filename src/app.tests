@@ -1,3 +1,5 @@
+import sim
+import tasks
 import ./model { Model, Sketch, Title }
 import ./notebook { Destination }
 import ./samples { disk_with }
@@ -67,4 +69,89 @@ test "a rename writes just what it previewed, and each link keeps its wording an
       expect links.map(link => book.value.reach(page.value, link)) == destinations(model, source)
     }
   }
+}
+
+fn note_texts() -> List<Text> {
+  paths = io.list_names("notes").filter(name => not name.starts_with("."))
+  paths.map(path => io.read_text("notes/{path}"))
+}
+
+test "whatever fails, text that counts as saved is on the disk, and so is another editor's" {
+  var app = open_with(Map.of_pairs([("Sleep.md", "Rest")]))
+  app.draft.insert("Do ")
+  has_rival = each(false, true)
+  if has_rival { io.save("notes/Sleep.md", "Doze") }
+  simulate(() => app.attempt((edit it) => it.save()))
+
+  Disk.restart(Sim.below(9))
+  texts = note_texts().sorted()
+  if has_rival {
+    expect texts == ["Do Rest", "Doze"] or (texts == ["Doze"] and app.has_unsaved_text())
+  } else {
+    expect texts == ["Do Rest"] or (texts == ["Rest"] and app.has_unsaved_text())
+  }
+}
+
+test "if another program adds to the page during a save, both additions are kept" {
+  var app = open_with(Map.of_pairs([("Sleep.md", "Rest")]))
+  app.draft.insert("Do ")
+  _ = simulate(
+    only: [],
+    () => tasks.all(
+      () => app.save(),
+      () => io.update("notes/Sleep.md", had => concat([had else [], " now"])),
+    ),
+  )
+
+  expect note_texts() == ["Do Rest now"] or note_texts() == ["Do Rest", "Rest now"]
+}
+
+type Step =
+  | type_here
+  | type_elsewhere(u8)
+  | visit(u8)
+  | rename
+  | link_mention
+  | sync
+  | go_back
+  | start_page
+  | fill_disk
+  | free_disk
+
+test "no word is lost or doubled in a note, whichever editor wrote it" (steps: [Step; 16]) {
+  var app = open_with(Map.of_pairs([("Sleep.md", "[[Diet]] diet"), ("Diet.md", "[[Sleep]] sleep")]))
+  var words = List<Text>()
+  for number, step in steps {
+    word = "<{number}>"
+    paths = io.list_names("notes").filter(name => not name.starts_with("."))
+    match step {
+      :type_here => {
+        app.draft.move_to(0)
+        app.draft.insert(word)
+        words.push(word)
+      }
+      :type_elsewhere(choice) => {
+        path = paths[choice % paths.size]
+        Fs.write_file("notes/{path}", io.read_text("notes/{path}") + word)
+        words.push(word)
+      }
+      :visit(choice) => app.attempt((edit it) => it.visit(paths[choice % paths.size], 0))
+      :rename => app.rename(
+        app.plan_rename("Title {number}")
+      ) catch io.Error { reason: :full, .. } {}
+      :link_mention => if copy app.references.value.last() is some(last) and last.kind is :mention {
+        app.attempt((edit it) => it.link_mention(last))
+      }
+      :sync => app.attempt((edit it) => it.sync())
+      :go_back => app.attempt((edit it) => it.go_back())
+      :start_page => app.attempt((edit it) => it.open_title("Title {number}"))
+      :fill_disk => Fs.free_bytes = 0
+      :free_disk => Fs.free_bytes = 1 << 20
+    }
+  }
+
+  Fs.free_bytes = 1 << 20
+  app.save()
+  texts = note_texts()
+  for word in words { expect texts.map(text => text.count(word)).max() == 1 }
 }

@@ -71,6 +71,11 @@ fn Folder.locate(self, path: Str) -> Path {
 pub fn Folder.create(edit self, title: Str, text: Str) -> Frozen<Page> {
   require not title.has('/') and not title.has(0)
   claim if succeeds { result.text == text }
+  claim if succeeds {
+    any io.save_new(file, bytes, _) returned _ {
+      (old @root).inside(result.path) == file and bytes == text.bytes
+    }
+  }
 
   path = "{title}.md"
   io.save_new(@locate(path), text)
@@ -80,8 +85,18 @@ pub fn Folder.create(edit self, title: Str, text: Str) -> Frozen<Page> {
 // Gives a page new text. It fails with :changed if the file holds anything but the old text or the
 // new, and writes the file again if it has been removed.
 pub fn Folder.save(edit self, page: Page, text: Str) {
+  // It only succeeds if the page's file was updated, and it writes in no other way.
+  claim if succeeds { io.update returned _ }
+  claim before io.update(path, _, _, _) { (old @root).inside(page.path) == path }
+  claim never uses files except [io.update]
+  claim if fails { identical(@book, old @book) }
+
   file = @locate(page.path)
   io.update(file, contents => {
+    // It writes the text, unless that would replace what another editor wrote.
+    claim if succeeds { result == text.bytes }
+    claim succeeds == (contents is none or contents == page.text.bytes or contents == text.bytes)
+
     if contents is some(bytes) and bytes != page.text.bytes and bytes != text.bytes {
       fail io.error(file, :changed)
     }

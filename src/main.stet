@@ -25,6 +25,9 @@ claim never uses files except [
   folder.remove_journal,
 ]
 
+// These two are all that replace a note, and each has claims on what it writes.
+claim never uses io.update except [folder.Folder.save, folder.Folder.repair_file]
+
 // Edits the .md and .txt notes in FOLDER, and keeps the [[links]] between them working.
 data Options { folder: cli.File }
 
@@ -60,6 +63,9 @@ fn save_at_exit(edit app: App) {
 }
 
 fn main() -> u8 {
+  // Once the editor has run, there's no way out that doesn't try to save the open page.
+  claim after ui.run(_, _, _) returned _ { save_at_exit called }
+
   options = cli.read<Options>("notes") catch e { return cli.report(e) }
   root = options.folder.path()
 

@@ -70,3 +70,11 @@ test "a second copy can't open the same folder" {
   expect tasks.map_index(2, _ => main()).sorted() == [0, 1]
   expect Log.lines.any(line => line.contains("open in another window"))
 }
+
+test "what was just typed is saved even if the terminal can't be put back" {
+  run_as_written()
+  Terminal.set_input_mode.answer_next(:done(:normal))
+  Terminal.set_input_mode.answer_next(:failed(:other))
+  Stdin.after(100ms, "Do \x11")
+  expect main() == 0 and io.read_text("notes/Sleep.md") == "Do Rest."
+}
