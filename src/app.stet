@@ -74,6 +74,7 @@ pub fn App.save(edit self) {
 
   if not @has_unsaved_text() { return }
   if @notice.starts_with(not_saved) { @notice = "" }
+  was_removed = @folder.book.at(@saved.path) is none
   @folder.save(@saved.value, @draft.page.text) catch e {
     if e.reason is not :changed | :denied | :missing { fail e }
     spare = @folder.create(@folder.book.spare_title(@saved.title), @draft.page.text)
@@ -83,6 +84,7 @@ pub fn App.save(edit self) {
     @find_references()
   }
 
+  if was_removed { @find_references() }
   @saved = @draft.page
 }
 
@@ -209,6 +211,7 @@ fn App.write_link(edit self, mention: Reference) {
 
 // Works out what renaming the open page would change, from what the files hold now.
 pub fn App.plan_rename(edit self, title: Str) -> Plan {
+  @folder.forget_stamps()
   @sync()
   @folder.check_readable()
   rename.plan(@folder.book.value, @draft.page.value, title)

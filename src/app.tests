@@ -1,3 +1,4 @@
+import file_details
 import sim
 import tasks
 import ./model { Model, Sketch, Title }
@@ -154,4 +155,26 @@ test "no word is lost or doubled in a note, whichever editor wrote it" (steps: [
   app.save()
   texts = note_texts()
   for word in words { expect texts.map(text => text.count(word)).max() == 1 }
+}
+
+test "a rename repairs a link that was added without changing the file's size or time" {
+  var app = open_with(Map.of_pairs([("Sleep.md", ""), ("Diet.md", "[[Sheep]]")]))
+  app.visit("Sleep.md", 0)
+  stamp = try io.stat("notes/Diet.md")
+  io.open_to_write("notes/Diet.md").write_at(0, "[[Sleep]]")
+  file_details.set_times("notes/Diet.md", stamp.modified, stamp.modified)
+  expect io.stat("notes/Diet.md") == stamp
+
+  app.rename(app.plan_rename("Rest"))
+  expect io.read_text("notes/Diet.md") == "[[Rest|Sleep]]"
+}
+
+test "an edit writes a removed page again, and the links to it are listed again" {
+  var app = open_with(Map.of_pairs([("Sleep.md", "Rest"), ("Diet.md", "[[Sleep]]")]))
+  app.visit("Sleep.md", 0)
+  io.remove("notes/Sleep.md")
+  app.sync()
+  app.draft.insert("Do ")
+  app.sync()
+  expect io.read_text("notes/Sleep.md") == "Do Rest" and app.references.size == 1
 }

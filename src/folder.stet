@@ -42,7 +42,12 @@ pub fn Folder.refresh(edit self) -> Bool {
         continue
       }
 
-      page = Frozen.of(Page.from_file(entry.name, contents))
+      page = if known is some(same) and same.text.bytes == contents and not same.is_read_only {
+        copy same
+      } else {
+        Frozen.of(Page.from_file(entry.name, contents))
+      }
+
       if known != page { has_changed = true }
       pages.push(page)
     }
@@ -56,6 +61,9 @@ pub fn Folder.refresh(edit self) -> Bool {
   @unreadable = unreadable
   has_changed
 }
+
+// Makes the next refresh read every file, since an edit can leave a file's size and time alone.
+pub fn Folder.forget_stamps(edit self) { @stamps = Frozen.of(Map()) }
 
 // Returns the page whose file was changed last, or none if there are no pages.
 pub fn Folder.newest_page(self) -> Frozen<Page>? {
