@@ -9,6 +9,7 @@ import terminal
 import extra/term_ui as ui
 import ./app { App }
 import ./folder
+import ./rename_dialog
 import ./view
 
 // A file is only written by reading it first, or under a name that's free. The journal of a rename
@@ -27,6 +28,11 @@ claim never uses files except [
 
 // These two are all that replace a note, and each has claims on what it writes.
 claim never uses io.update except [folder.Folder.save, folder.Folder.repair_file]
+
+// A page's file is only moved from the preview of a rename, once that's confirmed.
+claim never uses io.rename_new except [App.rename]
+claim never uses App.rename except [rename_dialog.RenameDialog.confirm]
+claim never uses rename_dialog.RenameDialog.confirm except [rename_dialog.RenameDialog.preview]
 
 // Edits the .md and .txt notes in FOLDER, and keeps the [[links]] between them working.
 data Options { folder: cli.File }

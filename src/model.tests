@@ -161,3 +161,16 @@ pub fn Model.rename(edit self, number: Size, title: Str) {
     }
   }
 }
+
+// Lists the parts that are written differently now, in order of the paths that their notes had.
+pub fn Model.changes_since(self, before: Model) -> List<Text> {
+  var changes = List<(Text, Text)>()
+  for number, note in before.notes {
+    for index, part in note.parts {
+      now = @notes[number].parts[index].text
+      if now != part.text { changes.push((note.path(), "{part.text} → {now}")) }
+    }
+  }
+
+  changes.sorted_by(((path, _)) => path[..]).map(((_, change)) => copy change)
+}

@@ -51,6 +51,10 @@ fn RenameDialog.make_plan(edit self, edit app: App) {
 }
 
 fn RenameDialog.preview(edit self, edit app: App, plan: Plan) -> Bool {
+  claim before RenameDialog.confirm(_, _, accepted) {
+    accepted == plan and ui.is_pressed(key: :enter) returned true
+  }
+
   var is_open = true
   ui.dialog(
     "preview",
@@ -77,6 +81,11 @@ fn RenameDialog.preview(edit self, edit app: App, plan: Plan) -> Bool {
 
 // Makes the rename, unless it's no longer the one that was previewed. Returns whether it tried.
 fn RenameDialog.confirm(edit self, edit app: App, previewed: Plan) -> Bool {
+  // The plan that's carried out is the previewed one, and has just been made again from the files.
+  claim before App.rename(_, plan) {
+    plan == previewed and last App.plan_rename returned fresh and fresh == previewed
+  }
+
   @make_plan(edit app)
   current = @plan else return false
   if current.value != previewed {

@@ -2,6 +2,7 @@
 import file_details
 import io
 import extra/tui
+import ./model { Model, Sketch }
 import ./samples { disk_with }
 
 with Fs, Disk, FileInfo, FileControl = disk_with([])
@@ -43,7 +44,10 @@ fn Screen.text(self) -> Text { @state.app.draft.page.text }
 // Returns the open page's path and the cursor's position.
 fn Screen.place(self) -> (Text, Size) { (@state.app.draft.page.path, @state.app.draft.cursor()) }
 
-fn file(path: Str) -> Text { io.read_text("notes/{path}") }
+fn file(path: Str) -> Text {
+  root: Path = "notes"
+  io.read_text(root.inside(path) else panic("it's below the folder"))
+}
 
 test "it opens on the note that was changed last" {
   screen = start([("Sleep.md", "Rest well."), ("Diet.md", "Eat."), ("Walks.md", "Go.")])
@@ -276,6 +280,24 @@ test "a rename is previewed, and then updates the files" {
   expect io.list_names("notes") == ["Diet.md", "Rest.md"] and screen.place() == ("Rest.md", 0)
   expect file("Diet.md") == "Eat early. It helps [[Rest#Naps|naps]] and [[Rest|Sleep]]."
   expect screen.shows("2 links, 0 mentions") and screen.shows("Renamed to Rest.md")
+}
+
+test "the preview on the screen shows each link that then changes, and no others" (
+  sketches: [Sketch; 3],
+) {
+  before = Model.of(sketches)
+  files = before.notes.map(note => (note.path(), note.text()))
+  var screen = start(files.map(((path, text)) => (path[..], text[..])))
+  screen.session.resize((120, 100))
+  screen.press("{rename_to}Fresh\r")
+
+  var after = copy before
+  after.rename(0, "Fresh")
+  rows = screen.frame.text().split_text("│").filter(cell => cell.contains(" → "))
+  expect rows.map(row => "{row.trim()}") == after.changes_since(before)
+
+  screen.press("\r")
+  for path, text in after.files() { expect file(path) == text }
 }
 
 test "a rename that's canceled or refused changes nothing" {
