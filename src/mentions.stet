@@ -84,9 +84,9 @@ fn longest_of_groups(take found: List<Mention>) -> List<Mention> {
   claim every mention: Mention { result.has(mention) == wins(old found, mention) }
 
   found.sort_by_int(mention => mention.span.start)
-  prove every mention: Mention { wins(found, mention) == wins(old found, mention) }
   var suggested = List<Mention>(), first = 0, group_end = 0
   for next, mention in found {
+    // The group begins at `first`, and nothing before it reaches into it.
     invariant 0 <= first <= next and is_gap(found, first)
     invariant every i in 0..next { found[i].span.end <= group_end }
     invariant every other: Mention { suggested.has(other) == wins(found[..first], other) }
@@ -100,7 +100,6 @@ fn longest_of_groups(take found: List<Mention>) -> List<Mention> {
     group_end = max(group_end, mention.span.end)
   }
 
-  proof groups_are_apart(found, first, found.size)
   suggested + longest(found[first..])
 }
 

@@ -73,6 +73,8 @@ pub fn Notebook.new(take pages: List<Frozen<Page>>) -> Notebook {
   var positions = Map<Text, Size>()
   for position, page in pages {
     invariant every key, first in positions { first < position and pages[first].key == key }
+
+    // A later page never takes a key from an earlier one.
     invariant every i in 0..position { positions.get(pages[i].key) is some(first) and first <= i }
 
     _ = positions.get_or_insert(page.key, position)

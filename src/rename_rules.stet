@@ -124,16 +124,11 @@ pub proof fn link_is_kept(
 
   prove every number, other in book.pages {
     after[number].key == if other.path == page.path { titles.key(title) } else { other.key }
-  } by {
-    outlines_are_kept(book, page, title, planned, after, number)
   }
 
   outlines_are_kept(book, page, title, planned, after, source)
   spec link = after[source].outline.links[index].link
-  prove is_same_link(was, link, repoints_links(book, page.value, title), page.key, title)
-  prove if titles.key(title) != page.key { not has_link_in_the_way(book, page.value, title) }
   prove if titles.key(title) != page.key { not book.pages[source].links_to(titles.key(title)) }
-  prove titles.key(title) == page.key or not was.names(titles.key(title))
   end_is_kept(book, page, title, after, source, was, link, end)
 }
 

@@ -46,12 +46,7 @@ proof fn end_is_kept(
 
   prove every other in book.pages { other.path != page.path or other.key == page.key }
 
-  if was.page.is_empty() {
-    prove (after[end].path == after[source].path)
-      == (book.pages[end].path == book.pages[source].path)
-  } else if titles.key(title) == page.key {
-    prove every number, other in book.pages { after[number].key == other.key }
-  } else if book.pages.first_where(other => other.key == page.key) is some(first) {
+  if book.pages.first_where(other => other.key == page.key) is some(first) {
     prove book.pages.has(first) and first.key == page.key
     prove every other in book.pages { other.key != page.key or first.path <= other.path }
   }
