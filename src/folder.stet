@@ -96,6 +96,7 @@ pub fn Folder.save(edit self, page: Page, text: Str) {
   // It only succeeds if the page's file was updated, and it writes in no other way.
   claim if succeeds { io.update returned _ }
   claim before io.update(path, _, _, _) { (old @root).inside(page.path) == path }
+  claim io.update.calls.size <= 1
   claim never uses files except [io.update]
   claim if fails { identical(@book, old @book) }
 

@@ -26,8 +26,9 @@ claim never uses files except [
   folder.remove_journal,
 ]
 
-// These two are all that replace a note, and each has claims on what it writes.
+// These are all that replace a note, and each has claims on what it writes.
 claim never uses io.update except [folder.Folder.save, folder.Folder.repair_file]
+claim never uses folder.Folder.save except [App.save, App.write_link]
 
 // A page's file is only moved from the preview of a rename, once that's confirmed.
 claim never uses io.rename_new except [App.rename]

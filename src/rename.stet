@@ -123,6 +123,9 @@ fn changes_for(book: Notebook, page: Page, title: Str) -> List<Change> {
 // Returns a change for each of this note's links to the old title, in the order of the text.
 fn changes_in(source: Frozen<Page>, old_key: Str, title: Str) -> List<Change> {
   claim result.is_empty() == not source.links_to(old_key)
+  claim every change in result {
+    any placed in source.outline.links { placed.span == change.span }
+  }
 
   source.outline.links
     .filter(placed => placed.link.names(old_key))
