@@ -30,9 +30,11 @@
 - A mention is whole words, in any case, outside links, code and web addresses. In scripts that have no spaces, it can begin at any character.
 - The longest title is the one with the most characters. Of two that are as long, the earlier is suggested.
 - A mention can be wrapped over two lines of a paragraph, and linking it joins them.
+- Linking a mention is refused if that would change the note's other links, headings or words, or if a change elsewhere means that it's no longer suggested.
 
 **Saving**
 - If the open page's file was changed elsewhere while it had unsaved text, or is write-protected, the text is saved as "Title (copy 1).md", and editing goes on there.
+- A change elsewhere that keeps a file's size and time doesn't show up until a rename is planned, which reads every file. A save doesn't overwrite it.
 - If the open page's file is removed, the page stays on the screen, and an edit writes it again.
 - A page that can't be saved can't be left. On quitting, it's printed, and the exit code is 1.
 - A note with CR LF line breaks keeps them.

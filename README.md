@@ -41,26 +41,53 @@ Arrows, Home, End, Page Up, Page Down, Ctrl-Home and Ctrl-End move as usual.
 
 ## What's proved, and what's tested
 
-**Proved**
-- No rename is planned if another page in the notebook has the new title. Comparing titles, and
-  accepting a title that's free, are only tested.
-- Of the titles that were found overlapping in a mention, a shorter one is never suggested, and one
-  that's longer than all its rivals always is. Finding and grouping them is only tested.
-- The program never removes a note's file. It writes one only by reading it first, or under a name
-  that's free. That it then keeps another editor's changes is only tested.
-- The step that puts another page in the editor is never reached while the open one is marked as
-  unsaved. That the mark is cleared only by a real save is only tested.
-- A page's file is moved only after the rename has been recorded on disk.
+Every proof takes two things on trust, which are only tested: finding the links, headings and code in
+a note's text, and deciding when two titles or headings are the same. None rules out a panic.
 
-**Checked on every rename.** Each repaired note is read back before it's written. It must have the
-same wording, headings and links, apart from the new title in the links to the renamed page. That
-check shares the program's reader of links, which is only tested.
+**Proved**
+- *Where a link leads.* It reaches the first page by path that has its title, and the first heading
+  of its name there. Putting the cursor in that place is only tested.
+- *Refusing a rename.* No rename is planned if another page has the new title. One is always planned
+  unless the title is unfit, unchanged, taken or awaited by a link, or a note that needs repair isn't
+  UTF-8 or fails the check below. Which titles are unfit, and refusals by the disk, are only tested.
+- *The preview.* If a note hasn't changed since the preview, its repair makes just the changes that
+  were listed for it. Each replaces a link, and every other byte is kept. Drawing the list, and
+  getting round to every file, are only tested.
+- *Accepting it.* A page's file is moved only after Enter in the preview, if the same plan has just
+  been made again, and once the rename is recorded on disk. That no link is repaired sooner is only
+  tested.
+- *Mentions.* Of all the titles found in a note, one is suggested just if none that overlaps it is
+  longer, or as long and earlier. Each one found is a title, and none is missed in a run of words
+  that's listed as beginning a title. Making that list, splitting the text into words, leaving out
+  links, code and addresses, and filling the lower pane are only tested.
+- *Saving.* A save only marks your text as saved once it has been written, to its file or to a copy.
+  It never replaces a file that was found to hold anything but that text or the version you were
+  editing. Another editor's save in the instant between that look and the replacement would be lost.
+- *Leaving a page.* The step that opens another is never reached while this one is marked as unsaved,
+  and quitting always tries a save. That keys reach the page's text is only tested.
+- *Files.* The program never removes a note's file. It writes one only by reading it first, or under
+  a name that's free.
+
+**Checked every time.** A note that the program rewrites is first read back, and isn't written if
+it fails the check.
+- *After a rename, every link keeps its wording and reaches the same page and heading,* or still
+  reaches none. Each repaired note is checked to have the same wording, headings and links, apart
+  from the new title. It's proved that this is enough for the whole notebook, even where pages share
+  a title (src/rename_rules.stet). The proof supposes that the folder's notes were each read once,
+  that every repair gets written, and that nothing else changes them meanwhile.
+- *A mention that you link reaches the open page.* Its note is checked to keep its other links, its
+  headings and its words, and it's proved that this check can't be skipped.
+
+That ordinary notes pass these checks is only tested, on generated notes that are full of stray
+brackets and backticks.
 
 **Only tested**
-- Every link reaches the same page or heading after a rename, and nothing outside the links changes
-  (generated notebooks and renames, against a model).
-- No file changes until a preview is accepted.
+- Reading links and headings, against a second, plain reader.
+- Whole renames, from the preview on the screen to the bytes in each file, against a model that uses
+  none of the program's code. Its notebooks have subfolders, `.txt` files, shared titles, links within
+  a page, missing and repeated headings, headings that hold links, and code.
 - A rename is made in full or not at all, under simulated kills, power cuts and disk failures.
+- No text is lost under disk failures, or while two editors change the notes in a generated order.
 - Editing, completion, the lower pane and the screen, also with random keys.
 - A notebook of 20,000 notes, in the built program. It opens in about half a second, and a rename
   that updates 2,000 of them takes under a second on a fast disk.
