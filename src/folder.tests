@@ -157,3 +157,30 @@ test "a rename can change only the case, on a disk that ignores case too" {
   folder.begin_rename(planned(folder, "Sleep", "SLEEP"))
   expect paths(reopened()) == ["2021/Diet.txt", "SLEEP.md"]
 }
+
+// Starts to rename Sleep to Rest, and cuts the power after this many changes to the disk.
+fn cut_short(changes: Int) {
+  var folder = Folder.open("notes")
+  Disk.power_loss_after = changes
+  folder.begin_rename(planned(folder, "Sleep", "Rest")) catch _ {}
+  Disk.restart(0)
+}
+
+test "a rename that was cut short is finished, though another editor has saved the old name" {
+  add_links()
+  cut_short(each(0..=20))
+  has_moved = io.exists("notes/Rest.md")
+  io.save("notes/Sleep.md", "From a stale window.")
+  _ = reopened()
+  expect io.read_text("notes/Walks.md")
+    == if has_moved { "[[Rest|rest]]" } else { "[[Sleep|rest]]" }
+}
+
+test "a rename is finished, though its page has been filed in a subfolder meanwhile" {
+  add_links()
+  var folder = Folder.open("notes")
+  folder.begin_rename(planned(folder, "Sleep", "Rest"))
+  io.rename("notes/Rest.md", "notes/2021/Rest.md")
+  _ = reopened()
+  expect io.read_text("notes/Walks.md") == "[[Rest|rest]]"
+}
