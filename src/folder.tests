@@ -184,3 +184,34 @@ test "a rename is finished, though its page has been filed in a subfolder meanwh
   _ = reopened()
   expect io.read_text("notes/Walks.md") == "[[Rest|rest]]"
 }
+
+// What another program may do to the page that was being renamed, before this one starts again.
+type Meddling = edit_page | file_away | change_extension | take_other_title | copy_to_other_title
+
+fn Meddling.apply(self, title: Str, other_title: Str) {
+  page: Path = "notes/{title}.md"
+  match self {
+    :edit_page => io.save(page, "Edited.")
+    :file_away => io.rename(page, "notes/2021/{title}.md")
+    :change_extension => io.rename(page, "notes/{title}.txt")
+    :take_other_title => io.save("notes/{other_title}.md", "Another page.")
+    :copy_to_other_title => io.copy_file(page, "notes/{other_title}.md")
+  }
+}
+
+test "whatever befalls a page after a power cut, the links end up naming the title that it has" {
+  add_links()
+  changes = each(0..=20)
+  cut_short(changes)
+  (title, other_title) = if io.exists("notes/Rest.md") {
+    ("Rest", "Sleep")
+  } else {
+    ("Sleep", "Rest")
+  }
+
+  if changes == 20 { expect read_journal("notes")?.is_confirmed == true }
+
+  each(Meddling.all).apply(title, other_title)
+  expect reopened().unfinished is none
+  expect io.read_text("notes/Walks.md") == "[[{title}|rest]]"
+}
