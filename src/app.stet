@@ -95,7 +95,7 @@ pub fn App.sync(edit self) {
   @save()
   @catch_up()
   move = copy @folder.unfinished else return
-  if move.has_happened(@folder.book.value) { @follow_move(move) }
+  if @folder.has_moved(move) { @follow_move(move) }
   @folder.finish_rename() catch e {
     @catch_up()
     fail e

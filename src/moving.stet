@@ -9,8 +9,14 @@ part of folder
 // Each write mostly waits for the disk, so several are made at once.
 const max_parallel_writes = 16
 
-// `from` and `to` are the page's paths.
-pub data Move { from: Text, to: Text, repairs_links: Bool, is_confirmed: Bool = false }
+// `from` and `to` are the page's paths, and `inode` tells its file from others under either name.
+pub data Move {
+  from: Text,
+  to: Text,
+  repairs_links: Bool,
+  is_confirmed: Bool = false,
+  inode: Int? = none,
+}
 
 pub Move is Json { is_saved = true }
 
@@ -39,10 +45,15 @@ pub fn remove_journal(root: Path) { io.remove(journal(root)) }
 
 pub fn check_writable(file: Path) { _ = io.open_to_write(file, create: false) }
 
-// Whether the page's file has moved, going by the pages that the folder has now. Once that's
-// confirmed, it stays so even if another editor saves a file under the old name.
-pub fn Move.has_happened(self, book: Notebook) -> Bool {
-  book.at(@to) is not none and (@is_confirmed or book.at(@from) is none)
+// Whether the page's file has moved, going by the last refresh. Another program may have
+// filed the page elsewhere, moved it back, or saved another file under one of its names.
+pub fn Folder.has_moved(self, move: Move) -> Bool {
+  renamed = @book.titled(titles.FileName.of(move.to).title)
+  if @book.at(move.from) is none { return move.is_confirmed or renamed is not none }
+
+  page = renamed else return false
+  move.is_confirmed
+    or (@stamps.get(page.path)?.inode == move.inode and @stamps.get(move.from)?.inode != move.inode)
 }
 
 // Moves the page's file. Even if this fails, refresh and call `finish_rename` next.
@@ -63,7 +74,8 @@ pub fn Folder.begin_rename(edit self, plan: Plan) {
   @check_readable()
   for change in plan.changes { check_writable(@locate(change.source.path)) }
 
-  move = Move { from: plan.from, to: plan.to, repairs_links: not plan.changes.is_empty() }
+  inode = io.stat(@locate(plan.from))?.inode
+  move = Move { from: plan.from, to: plan.to, repairs_links: not plan.changes.is_empty(), inode }
   @unfinished = move
   write_journal(@root, move)
   io.rename_new(@locate(move.from), @locate(move.to))
@@ -77,15 +89,15 @@ pub fn Folder.begin_rename(edit self, plan: Plan) {
 pub fn Folder.finish_rename(edit self) {
   // Once the file has moved, the journal stays until the links have been repaired.
   claim before remove_journal(_) {
-    if old @unfinished is some(move) and move.repairs_links and move.has_happened(old @book.value) {
+    if old @unfinished is some(move) and move.repairs_links and (old self).has_moved(move) {
       Folder.repair_links(_, move) returned _
     }
   }
 
   move = copy @unfinished else return
   @check_readable()
-  if move.has_happened(@book.value) {
-    io.sync_parent(@locate(move.to))
+  if @has_moved(move) {
+    if @book.at(move.to) is some(page) { io.sync_parent(@locate(page.path)) }
     if move.repairs_links { @repair_links(move) }
     @sync_folders()
   }
