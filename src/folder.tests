@@ -151,6 +151,19 @@ test "a rename doesn't begin if a note can't be read, or one that links here can
   expect folder.unfinished is none and io.exists("notes/Sleep.md")
 }
 
+test "a rename doesn't begin if a note that links here is in a write-protected subfolder" {
+  add_links()
+  file_details.chmod("notes/2021", 0o555)
+  var folder = Folder.open("notes")
+  before = copy Fs.files
+  expect folder.begin_rename(planned(folder, "Sleep", "Rest")) fails io.Error {
+    reason: :denied,
+    ..,
+  }
+
+  expect folder.unfinished is none and Fs.files == before
+}
+
 test "a rename can change only the case, on a disk that ignores case too" {
   Fs.ignores_case = each(false, true)
   var folder = Folder.open("notes")
