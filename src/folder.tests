@@ -181,7 +181,7 @@ fn cut_short(changes: Int) {
 
 test "a rename that was cut short is finished, though another editor has saved the old name" {
   add_links()
-  cut_short(each(0..=20))
+  cut_short(each(0..=40))
   has_moved = io.exists("notes/Rest.md")
   io.save("notes/Sleep.md", "From a stale window.")
   _ = reopened()
@@ -214,7 +214,7 @@ fn Meddling.apply(self, title: Str, other_title: Str) {
 
 test "whatever befalls a page after a power cut, the links end up naming the title that it has" {
   add_links()
-  changes = each(0..=20)
+  changes = each(0..=40)
   cut_short(changes)
   (title, other_title) = if io.exists("notes/Rest.md") {
     ("Rest", "Sleep")
@@ -222,7 +222,7 @@ test "whatever befalls a page after a power cut, the links end up naming the tit
     ("Sleep", "Rest")
   }
 
-  if changes == 20 { expect read_journal("notes")?.is_confirmed == true }
+  if changes == 40 { expect read_journal("notes")?.is_confirmed == true }
 
   each(Meddling.all).apply(title, other_title)
   expect reopened().unfinished is none

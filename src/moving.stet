@@ -43,7 +43,12 @@ pub fn write_journal(root: Path, move: Move) {
 
 pub fn remove_journal(root: Path) { io.remove(journal(root)) }
 
-pub fn check_writable(file: Path) { _ = io.open_to_write(file, create: false) }
+type Abandoned {}
+
+// Begins a save and abandons it, since replacing a file takes more than the right to write to it.
+pub fn check_writable(file: Path) {
+  io.save_with(file, _ => fail Abandoned {}) catch Abandoned(_) {}
+}
 
 // Whether the page's file has moved, going by the last refresh. Another program may have
 // filed the page elsewhere, moved it back, or saved another file under one of its names.
@@ -72,7 +77,7 @@ pub fn Folder.begin_rename(edit self, plan: Plan) {
 
   // Most of what would stop it halfway can be found out now.
   @check_readable()
-  for change in plan.changes { check_writable(@locate(change.source.path)) }
+  for path in plan.changed_notes() { check_writable(@locate(path)) }
 
   inode = io.stat(@locate(plan.from))?.inode
   move = Move { from: plan.from, to: plan.to, repairs_links: not plan.changes.is_empty(), inode }

@@ -33,6 +33,11 @@ pub data Change { source: Frozen<Page>, span: Span, replacement: Text }
 // `from` and `to` are the page's paths.
 pub data Plan { from: Text, to: Text, changes: List<Change> }
 
+// Returns the paths of the notes whose links change.
+pub fn Plan.changed_notes(self) -> Set<Text> {
+  Set.of(@changes.map(change => copy change.source.path))
+}
+
 // The page stays in its folder and keeps its extension.
 pub fn plan(book: Notebook, page: Page, title: Str) -> Plan {
   claim if succeeds {

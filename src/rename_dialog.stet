@@ -99,7 +99,7 @@ fn RenameDialog.confirm(edit self, edit app: App, previewed: Plan) -> Bool {
 
 fn summary(plan: Plan) -> Text {
   if plan.changes.is_empty() { return "No link has to change." }
-  notes = Set.of(plan.changes.map(change => copy change.source.path)).size
+  notes = plan.changed_notes().size
   "{plan.changes.size.with_noun("link", "links")} in {notes.with_noun("note", "notes")} will be updated. Each sentence will read as it does now."
 }
 
