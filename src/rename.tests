@@ -70,6 +70,21 @@ test "a rename is refused if it would have to change a file that isn't UTF-8" {
   expect plan(book, page, "Rest") fails :read_only("Old.txt")
 }
 
+// Plans to rename a page, in a notebook whose other note is a file with these bytes.
+fn planned_beside(title: Str, contents: [u8]) -> Plan {
+  page = Page.new("{title}.md", "")
+  plan(
+    Notebook.new([Frozen.of(page), Frozen.of(Page.from_file("Old.txt", contents))]),
+    page,
+    "Rest",
+  )
+}
+
+test "a link isn't overlooked in a note from Windows, or in one that has a stray byte" {
+  expect planned_beside("Ohm’s law", concat(["[[Ohm", [0x92], "s law]]"])) fails :read_only(_)
+  expect planned_beside("Café", concat(["[[Café]] ", [0x92]])) fails :read_only(_)
+}
+
 // `plan` refuses a rename if a repair fails its check, so that has to be rare.
 test "any note can be repaired, however tangled its brackets and backticks are" (marks: Scribble) {
   title = each("New", "Smith et al. (2019): why?")
