@@ -85,6 +85,36 @@ test "a link isn't overlooked in a note from Windows, or in one that has a stray
   expect planned_beside("Café", concat(["[[Café]] ", [0x92]])) fails :read_only(_)
 }
 
+table Letter | char: Char | windows_byte: u8 {
+  plain      | 'a'        | 0x61
+  accented   | 'é'        | 0xe9
+  euro       | '€'        | 0x80
+  apostrophe | '’'        | 0x92
+  dash       | '–'        | 0x96
+  ligature   | 'œ'        | 0x9c
+  last       | 'Ÿ'        | 0x9f
+}
+
+type Encoding = utf8 | windows | utf16_little | utf16_big
+
+test "in any encoding, a link that can't be repaired stops the rename" (
+  letters: [Letter; 3],
+  encoding: Encoding,
+  damage: List<u8>,
+) {
+  title = letters.map(letter => "x{letter.char}").join("")
+  units = "\u{feff}[[{title}]]".char_list().map(char => u16(Int(char)))
+  contents = match encoding {
+    :utf8 => concat(["[[{title}]]", [0xff]])
+    :windows =>
+      concat(["[[", letters.flat_map(letter => concat(["x", [letter.windows_byte]])), "]]", [0xff]])
+    :utf16_little => units.flat_map(unit => concat([unit.le_bytes()]))
+    :utf16_big => units.flat_map(unit => concat([unit.be_bytes()]))
+  }
+
+  expect planned_beside(title, contents + damage) fails :read_only("Old.txt")
+}
+
 // `plan` refuses a rename if a repair fails its check, so that has to be rare.
 test "any note can be repaired, however tangled its brackets and backticks are" (marks: Scribble) {
   title = each("New", "Smith et al. (2019): why?")
