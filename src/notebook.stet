@@ -38,13 +38,29 @@ pub fn Page.from_file(path: Str, contents: [u8]) -> Page {
   Page.new(path, guess_text(contents), is_read_only: true)
 }
 
-// Reads UTF-16 if there's a byte-order mark, and otherwise Latin-1.
+// UTF-16 is known by its byte-order mark.
 fn guess_text(contents: [u8]) -> Text {
   match contents {
     [0xff, 0xfe, ..] => Text.from_utf16(contents[2..].chunks(2).filter_map(pair => pair.le16(0)))
     [0xfe, 0xff, ..] => Text.from_utf16(contents[2..].chunks(2).filter_map(pair => pair.be16(0)))
-    else => Text.from_latin1(contents)
+    else => utf8_or_windows(contents)
   }
+}
+
+// What Windows-1252 has for the bytes from 0x80 to 0x9f. Its others are Latin-1's.
+const windows_chars = "€\u{81}‚ƒ„…†‡ˆ‰Š‹Œ\u{8d}Ž\u{8f}\u{90}‘’“”•–—˜™š›œ\u{9d}žŸ".char_list()
+
+// Reads as much as it can as UTF-8, so that one stray byte doesn't garble the links elsewhere.
+fn utf8_or_windows(contents: [u8]) -> Text {
+  var text = "", at = 0
+  while contents.get(at) is some(byte) {
+    stray = if byte is 0x80..=0x9f { windows_chars[byte - 0x80] } else { Char(byte) }
+    (char, size) = contents.decode_char(at) else (stray, 1)
+    text.push_char(char)
+    at += size
+  }
+
+  text
 }
 
 // Whether any of its links names the title that has this key.
