@@ -67,6 +67,8 @@ const escape = "\x1b"
 const open = "\x0f"
 const rename_to = "\x12\x15"  // Ctrl-R, and then Ctrl-U to clear the old title
 const undo = "\x1a"
+const cut_line = "\x0b"
+const put_back = "\x19"
 
 test "keys edit the page" {
   var screen = start([("Sleep.md", "Rest\nwell")])
@@ -346,6 +348,12 @@ test "while a rename is held up, an old link can't start a page, and later the r
   if each(true, false) { screen.wait(2s) } else { screen = start([]) }
   expect file("Diet.md").trim() == "[[Rest|Sleep]]" and not screen.shows("isn't finished")
   expect io.list_names("notes") == ["Diet.md", "Rest.md"]
+}
+
+test "a line that's cut in one page can be put in another" {
+  var screen = start([("Sleep.md", "Eat early."), ("Diet.md", "")])
+  screen.press("{cut_line}{open}Diet\r{put_back}")
+  expect file("Sleep.md") == "" and screen.text() == "Eat early."
 }
 
 test "the panes stay put when the help gets longer" {
