@@ -356,6 +356,30 @@ test "a line that's cut in one page can be put in another" {
   expect file("Sleep.md") == "" and screen.text() == "Eat early."
 }
 
+type Detour = open_page | open_read_only | go_back | rename | change_elsewhere | change_in_both
+
+test "whatever happens after a cut, the text can still be put back" (detours: [Detour; 3]) {
+  Fs.write_file("notes/Old.txt", [0xe9])
+  var screen = start([("Sleep.md", "Eat early"), ("Diet.md", "")])
+  screen.press(each(cut_line, "{end}\x15"))
+  for number, detour in detours {
+    match detour {
+      :open_page => screen.press("{open}Diet\r")
+      :open_read_only => screen.press("{open}Old\rx")
+      :go_back => screen.press(back)
+      :rename => screen.press("{rename_to}Title {number}\r\r")
+      :change_elsewhere | :change_in_both => {
+        if detour is :change_in_both { screen.press("x") }
+        Fs.write_file("notes/{screen.place().0}", "Changed".repeat(number + 1))
+        screen.wait(2s)
+      }
+    }
+  }
+
+  screen.press("{open}Fresh\r{put_back}")
+  expect screen.text() == "Eat early"
+}
+
 test "the panes stay put when the help gets longer" {
   var screen = start_linked()
   border = screen.frame.text().lines().find_where(line => line.contains("Points here"))
