@@ -45,4 +45,5 @@
 - If the affected notes change during the preview, it's shown again.
 - A rename under way is recorded in `.rename.json`. If it's held up, it's tried again every two seconds and at the next start, and until then no link can be followed and no page started.
 - A rename can't be undone by a key, and it clears the open page's undo history. Renaming back points the links at the old title again.
+- A link in text that has been cut isn't repaired, so Ctrl-Y puts it back as it was.
 - Editing a heading isn't a rename, so links to its old name turn red.

@@ -34,7 +34,7 @@ Sleep to Rest turns `[[Sleep]]` into `[[Rest|Sleep]]`, so the sentence reads as 
 | Tab | Moves between the panes. In the lower one, Enter goes to the sentence, and `l` turns a mention into a link |
 | Ctrl-R | Renames the page, after a preview |
 | Ctrl-Z, Alt-Z | Undo and redo, in the open page |
-| Ctrl-K, Ctrl-U, Ctrl-W, Ctrl-Y | Cut to the line's end, to its start, or a word, and put it back |
+| Ctrl-K, Ctrl-U, Ctrl-W, Ctrl-Y | Cut to the line's end, to its start, or a word, and put it back, in any page |
 | Ctrl-S, Ctrl-Q | Save now, and quit |
 
 Arrows, Home, End, Page Up, Page Down, Ctrl-Home and Ctrl-End move as usual.

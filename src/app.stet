@@ -47,7 +47,7 @@ fn App.show(edit self, take page: Frozen<Page>, cursor: Size) {
   proved require not @has_unsaved_text()
   claim not @has_unsaved_text()
 
-  @draft = Draft.new(page, cursor)
+  @draft.open(page, cursor)
   @saved = page
   @selected_reference = 0
   @find_references()
@@ -80,7 +80,7 @@ pub fn App.save(edit self) {
     spare = @folder.create(@folder.book.spare_title(@saved.title), @draft.page.text)
     why = if e.reason is :denied { "is protected" } else { "was changed by another program" }
     @notice = "{@saved.path} {why}, so your version is now {spare.path}."
-    @draft = Draft.new(spare, @draft.cursor())
+    @draft.open(spare, @draft.cursor())
     @find_references()
   }
 

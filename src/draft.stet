@@ -17,6 +17,8 @@ pub type Draft {
   pub completion: Completion? = none,
   // Where the link begins whose offers the user has turned down.
   declined: Size? = none,
+  // What was cut last before this page was opened.
+  earlier_cut: Text = "",
 }
 
 pub fn Draft.new(take page: Frozen<Page>, cursor: Size = 0) -> Draft {
@@ -25,6 +27,21 @@ pub fn Draft.new(take page: Frozen<Page>, cursor: Size = 0) -> Draft {
   var editor = tui.Editor.with_text(page.text, [])
   editor.set_cursor(cursor)
   Draft { page, editor }
+}
+
+// Starts afresh on a page, and keeps only the text that was cut last.
+pub fn Draft.open(edit self, take page: Frozen<Page>, cursor: Size) {
+  claim @page.text == page.text
+
+  self = Draft { ..Draft.new(page, cursor), earlier_cut: @last_cut() }
+}
+
+// The editor only tells what it has cut by putting it back.
+fn Draft.last_cut(self) -> Text {
+  var scratch = copy @editor
+  scratch.set_text("", "")
+  _ = scratch.handle_event(:key(:char('y'), :ctrl))
+  if scratch.text().is_empty() { @earlier_cut } else { scratch.text() }
 }
 
 pub fn Draft.cursor(self) -> Size { @editor.before_cursor.size }
@@ -79,6 +96,8 @@ pub fn Draft.insert(edit self, text: Str) {
   @replace(@cursor(), @cursor(), lines)
 }
 
+pub fn Draft.put_back(edit self) { @insert(@last_cut()) }
+
 pub fn Draft.undo(edit self) { @change((edit editor) => _ = editor.undo()) }
 
 pub fn Draft.redo(edit self) { @change((edit editor) => _ = editor.redo()) }
@@ -115,7 +134,7 @@ fn Draft.change(edit self, step: fn(edit tui.Editor)) {
   if text == @page.text { return }
 
   if @page.is_read_only {
-    self = Draft { ..Draft.new(@page, cursor), top: @top }
+    self = Draft { ..Draft.new(@page, cursor), top: @top, earlier_cut: @earlier_cut }
   } else {
     @page = Frozen.of(Page.new(@page.path, text))
   }

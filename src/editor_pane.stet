@@ -84,6 +84,7 @@ fn handle(edit draft: Draft, event: tui.Event, columns: Size, rows: Size) -> Boo
   match event {
     :paste(text) => draft.insert(text)
     :key(:enter, :plain) | :key(:char('j'), :ctrl) => draft.insert("\n")
+    :key(:char('y'), :ctrl) => draft.put_back()
     :key(:up, :plain) => draft.move_by_rows(-1, columns)
     :key(:down, :plain) => draft.move_by_rows(1, columns)
     :key(:page_up, :plain) => draft.move_by_rows(-rows, columns)
@@ -99,7 +100,7 @@ fn handle(edit draft: Draft, event: tui.Event, columns: Size, rows: Size) -> Boo
 
 fn is_line_editing(key: tui.Key, mods: tui.Mods) -> Bool {
   match key {
-    :char('a' | 'e' | 'h' | 'k' | 'u' | 'w' | 'y') => mods is :plain | :ctrl
+    :char('a' | 'e' | 'h' | 'k' | 'u' | 'w') => mods is :plain | :ctrl
     :char('b' | 'd' | 'f') => mods is :plain | :alt
     :char(_) => mods is :plain
     :left | :right | :home | :end | :backspace | :delete => true
