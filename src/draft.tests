@@ -37,3 +37,9 @@ test "a read-only page lets the cursor move, and nothing else" {
   draft.redo()
   expect draft.page.text == "abc" and draft.cursor() == 1
 }
+
+test "a line that's added at the top of a note from Notepad leaves its first heading alone" {
+  var draft = draft_of("\u{feff}# Naps", 0)
+  draft.insert("Rest.\n")
+  expect draft.page.text == "\u{feff}Rest.\n# Naps"
+}
