@@ -1,3 +1,5 @@
+import ./samples { Scribble, scribbled }
+
 // Quotes the sentence around the first link to X.
 fn quoted(text: Str) -> Text? {
   page = Page.new("A.md", text)
@@ -24,4 +26,9 @@ test "a very long sentence is cut between characters and links" {
   text = try quoted("{filler} [[X]] {filler}")
   expect text.starts_with("…") and text.ends_with("…") and text.contains("<X>")
   expect text.size < 3 * max_context and not text.contains("[") and not text.contains("]")
+}
+
+test "a byte-order mark doesn't change what's quoted" (marks: Scribble) {
+  text = "{scribbled(marks).trim_start()}".replace("Old", "X")
+  expect quoted("\u{feff}{text}") == quoted(text)
 }

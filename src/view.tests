@@ -440,3 +440,17 @@ test "no keys crash it on a screen of any size, and what's shown gets saved" (
   screen.wait(1s)
   expect file(screen.place().0) == screen.text()
 }
+
+test "whatever is pressed, a byte-order mark stays first and changes nothing else" (
+  presses: Presses,
+) {
+  mark = "\u{feff}"
+  endings = ["", mark].map(prefix => {
+    io.remove_tree("notes")
+    var screen = start([("Sleep.md", "{prefix}# Naps\r\n[[#Naps]]")])
+    for press in presses { screen.press(any_key[press % any_key.size]) }
+    screen.text()
+  })
+
+  expect endings[1].trim_prefix(mark) == endings[0]
+}
