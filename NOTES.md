@@ -37,7 +37,7 @@
 - A change elsewhere that keeps a file's size and time doesn't show up until a rename is planned, which reads every file. A save doesn't overwrite it.
 - If the open page's file is removed, the page stays on the screen, and an edit writes it again.
 - A page that can't be saved can't be left. On quitting, it's printed, and the exit code is 1.
-- A note with CR LF line breaks keeps them.
+- A note with CR LF line breaks keeps them, and a byte-order mark stays at the start of its file.
 
 **Renaming**
 - The file keeps its folder and its extension. A change of case alone changes no link.

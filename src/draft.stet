@@ -4,11 +4,13 @@ import ./completion { Completion }
 import ./layout
 import ./links { Link }
 import ./notebook { Notebook, Page }
-import ./outline { Span }
+import ./outline { Span, byte_order_mark }
 
 pub type Draft {
   // The page as it is now, which may be ahead of its file.
   pub readonly page: Frozen<Page>,
+  // The page's byte-order mark, if it has one. It has to stay first, so the editor has the rest.
+  mark: Text,
   editor: tui.Editor,
   // Where the first row on the screen begins.
   top: Size = 0,
@@ -24,9 +26,10 @@ pub type Draft {
 pub fn Draft.new(take page: Frozen<Page>, cursor: Size = 0) -> Draft {
   claim result.page.text == page.text
 
-  var editor = tui.Editor.with_text(page.text, [])
-  editor.set_cursor(cursor)
-  Draft { page, editor }
+  mark = if page.text.starts_with(byte_order_mark) { byte_order_mark } else { "" }
+  var editor = tui.Editor.with_text(page.text.trim_prefix(mark), [])
+  editor.set_cursor(cursor - mark.size)
+  Draft { page, mark, editor }
 }
 
 // Starts afresh on a page, and keeps only the text that was cut last.
@@ -44,10 +47,10 @@ fn Draft.last_cut(self) -> Text {
   if scratch.text().is_empty() { @earlier_cut } else { scratch.text() }
 }
 
-pub fn Draft.cursor(self) -> Size { @editor.before_cursor.size }
+pub fn Draft.cursor(self) -> Size { @mark.size + @editor.before_cursor.size }
 
 pub fn Draft.move_to(edit self, position: Size) {
-  @editor.set_cursor(position)
+  @editor.set_cursor(position - @mark.size)
   @completion = none
   @goal_column = none
 }
@@ -82,9 +85,10 @@ pub fn Draft.scroll(edit self, columns: Size, height: Size) -> layout.Window {
 
 // Replaces part of the text as one step for undo, and leaves the cursor after it.
 pub fn Draft.replace(edit self, start: Size, end: Size, text: Str) {
+  (from, to) = (start - @mark.size, end - @mark.size)
   @change((edit editor) => {
     editor.end_undo_step()
-    _ = editor.replace(start, end, text)
+    _ = editor.replace(from, to, text)
     editor.end_undo_step()
   })
 }
@@ -130,7 +134,7 @@ fn Draft.change(edit self, step: fn(edit tui.Editor)) {
   (@goal_column, @completion) = (none, none)
   cursor = @cursor()
   step(edit @editor)
-  text = @editor.text()
+  text = @mark + @editor.text()
   if text == @page.text { return }
 
   if @page.is_read_only {

@@ -20,7 +20,7 @@ pub type Outline {
   pub readonly code: List<Span> = [],
 }
 
-const byte_order_mark = "\u{feff}"
+pub const byte_order_mark = "\u{feff}"
 const fence = "```"
 const backtick = ascii_set("`")
 const markup_start = ascii_set("[`")

@@ -1,6 +1,6 @@
 // Quotes the sentence around a link or a mention.
 import ./notebook { Page }
-import ./outline { Span, is_heading, line_end, line_start }
+import ./outline { Span, byte_order_mark, is_heading, line_end, line_start }
 
 // How many bytes to quote on each side, from a sentence that goes on and on.
 const max_context = 400
@@ -15,7 +15,7 @@ pub data Quote { before: Text, focus: Text, after: Text }
 
 // Whether the paragraph goes on past this line feed, as it does in text that's wrapped by hand.
 pub fn continues_after(text: Str, line_feed: Size) -> Bool {
-  above = text[line_start(text, line_feed)..line_feed].trim()
+  above = text[line_start(text, line_feed)..line_feed].trim_prefix(byte_order_mark).trim()
   below = text[line_feed + 1..line_end(text, line_feed + 1)].trim()
   not (stands_alone(above) or stands_alone(below) or starts_item(below))
 }
@@ -73,7 +73,8 @@ fn safe_cut(page: Page, at: Size) -> Size {
 // Returns the text as it reads, with each run of space as one space.
 fn one_line(page: Page, start: Size, end: Size) -> Text {
   var line = ""
-  for char in page.outline.displayed(page.text, Span { start, end }).chars {
+  for char in page.outline.displayed(page.text, Span { start, end })
+      .trim_prefix(byte_order_mark).chars {
     if not char.is_space() {
       line.push_char(char)
     } else if not line.ends_with(" ") {
