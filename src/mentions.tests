@@ -23,6 +23,9 @@ test all_linked {
   "Memory,Working memory", "# Working\nmemory"                => "# Working\n[[memory]]"
   "Art", "[[Art]] [[B|art]] `art` [art](b) https://b.org/art" => "[[Art]] [[B|art]] `art` [art](b) https://b.org/art"
   "Caf\u{e9},Cafe", "cafe\u{301} caf\u{e9}s"                  => "[[cafe\u{301}]] caf\u{e9}s"
+  "Art", "www.art.org [on art now](b) [a](<my art.md>)"       => "www.art.org [on art now](b) [a](<my art.md>)"
+  "Art", "doi.org/10.1/art/2 art@b.org"                       => "doi.org/10.1/art/2 art@b.org"
+  "東京", "東京は[地図](b)とhttps://b.jp、東京に"             => "[[東京]]は[地図](b)とhttps://b.jp、[[東京]]に"
   "C++,C#", "c++ and C#"                                      => "[[c++]] and C#"
   "東京,東京大学", "東京大学は東京に"                         => "[[東京大学]]は[[東京]]に"
 }
