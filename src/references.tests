@@ -28,17 +28,22 @@ table Word | text: Str    | number: Int | length: Int {
 }
 
 // A title can only run across the first two.
-table Gap     | text: Str               | is_space: Bool {
-  space       | " "                     | true
-  wrap        | "\r\n  "                | true
-  paragraph   | "\n\n"                  | false
-  item        | "\n- "                  | false
-  comma       | ","                     | false
-  link        | " [[Elsewhere|a]] "     | false
-  code        | " `a` "                 | false
-  fenced      | "\n```\na abé\n```\n"   | false
-  address     | " https://a.example/a " | false
-  longer_word | " aa "                  | false
+table Gap     | text: Str                    | is_space: Bool {
+  space       | " "                          | true
+  wrap        | "\r\n  "                     | true
+  paragraph   | "\n\n"                       | false
+  item        | "\n- "                       | false
+  comma       | ","                          | false
+  link        | " [[Elsewhere|a]] "          | false
+  code        | " `a` "                      | false
+  fenced      | "\n```\na abé\n```\n"        | false
+  address     | " https://a.example/a "      | false
+  bare_host   | " www.a.example "            | false
+  bare_path   | " a.example/a/東京 "         | false
+  mail        | " a@a.example "              | false
+  markdown    | ",[a a a](<a (a) a.md>),"    | false
+  unspaced    | "、https://a.example/東京。" | false
+  longer_word | " aa "                       | false
 }
 
 type Phrase = List<Word> where 1 <= it.size <= 3
