@@ -27,7 +27,7 @@
 - A link is on one line. Brackets between backticks, or between two lines of three backticks, are code and not links.
 - A heading is a line that begins with one to six `#` and a space. A link reaches the first heading of its name, and opens the top of the page if there's none.
 - The lower pane has a row for each link from another page, and then one for each mention. It cuts a sentence 400 bytes from the link or mention.
-- A mention is whole words, in any case, outside links, code and web addresses. In scripts that have no spaces, it can begin at any character.
+- A mention is whole words, in any case, outside links, code, Markdown links and addresses (which have `://`, `www.`, `a.org/` or `a@b`). In scripts that have no spaces, it can begin at any character.
 - The longest title is the one with the most characters. Of two that are as long, the earlier is suggested.
 - A mention can be wrapped over two lines of a paragraph, and linking it joins them.
 - Linking a mention is refused if that would change the note's other links, headings or words, or if a change elsewhere means that it's no longer suggested.

@@ -2,6 +2,7 @@
 part proofs/mentions
 
 import unicode
+import ./addresses
 import ./notebook { Notebook, Page }
 import ./outline { Span }
 import ./sentences
@@ -176,7 +177,7 @@ fn ends_paragraph(text: Str, gap: Span) -> Bool {
 // Returns the parts of a page that aren't links, code or addresses.
 fn plain_spans(page: Page) -> List<Span> {
   var taken = page.outline.links.map(placed => placed.span) + page.outline.code
-  taken.append(addresses(page.text, "://") + addresses(page.text, "]("))
+  taken.append(addresses.find(page.text))
   taken.sort_by_int(span => span.start)
 
   var plain = List<Span>(), at = 0
@@ -186,20 +187,6 @@ fn plain_spans(page: Page) -> List<Span> {
   }
 
   plain + [Span { start: at, end: page.text.size }]
-}
-
-// Returns each unbroken run of text that has this mark of a URL or a Markdown link.
-fn addresses(text: Str, mark: Str) -> List<Span> {
-  var found = List<Span>(), end = 0
-  while text.bytes[end..].find_bytes(mark) is some(distance) {
-    var start = end + distance
-    end = start
-    while start > 0 and not text[start - 1].is_space() { start -= 1 }
-    while end < text.size and not text[end].is_space() { end += 1 }
-    found.push(Span { start, end })
-  }
-
-  found
 }
 
 // Splits text into runs of letters and digits, and single characters of any other kind but space.
