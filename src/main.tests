@@ -64,6 +64,14 @@ test "text that can't be saved is printed at the end" {
   expect main() == 1 and Stdout.out.ends_with("Do Rest.\n")
 }
 
+test "a page that's printed at the end keeps its tabs" {
+  run_as_written()
+  Fs.write_file("notes/Sleep.md", "hours\t7")
+  Fs.free_bytes = 0
+  Stdin.after(1s, "My \x11")
+  expect main() == 1 and Stdout.out.ends_with("My hours\t7\n")
+}
+
 test "a second copy can't open the same folder" {
   run_as_written()
   Stdin.after(2s, "\x11")
