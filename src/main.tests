@@ -72,6 +72,23 @@ test "a page that's printed at the end keeps its tabs" {
   expect main() == 1 and Stdout.out.ends_with("My hours\t7\n")
 }
 
+test "a printed page has every character that's safe for a terminal, and no others" (
+  chars: [Char; 4],
+) {
+  run_as_written()
+  spacing = each(" ", "\t", "\n")
+  Fs.write_file("notes/Sleep.md", chars.map(char => "{char}.").join(spacing))
+  Fs.free_bytes = 0
+  Stdin.after(1s, "My \x11")
+  shown = chars.map(char => if char.is_unsafe_to_print() and char is not '\t' | '\n' {
+    "\u{fffd}."
+  } else {
+    "{char}."
+  })
+
+  expect main() == 1 and Stdout.out.ends_with("My {shown.join(spacing)}\n")
+}
+
 test "a second copy can't open the same folder" {
   run_as_written()
   Stdin.after(2s, "\x11")
