@@ -62,7 +62,10 @@ fn run_on_screen(edit state: view.State) -> ui.Ending {
 fn save_at_exit(edit app: App) {
   app.notice = ""
   app.save() catch e {
-    for line in app.draft.page.text.lines() { Console.print(printf.replace_control_chars(line)) }
+    for line in app.draft.page.text.lines() {
+      Console.print(line.split('\t').map(cell => printf.replace_control_chars(cell)).join("\t"))
+    }
+
     fail e
   }
 
