@@ -178,3 +178,12 @@ test "an edit writes a removed page again, and the links to it are listed again"
   app.sync()
   expect io.read_text("notes/Sleep.md") == "Do Rest" and app.references.size == 1
 }
+
+test "both versions of a page are kept even if its name is as long as a file's can be" {
+  path = "{"a".repeat(252)}.md"
+  var app = open_with(Map.of_pairs([(path, "Rest")]))
+  app.draft.insert("Do ")
+  Fs.write_file("notes/{path}", "Doze")
+  app.save()
+  expect note_texts().sorted() == ["Do Rest", "Doze"]
+}
