@@ -33,7 +33,7 @@
 - Linking a mention is refused if that would change the note's other links, headings or words, or if a change elsewhere means that it's no longer suggested.
 
 **Saving**
-- If the open page's file was changed elsewhere while it had unsaved text, or is write-protected, the text is saved as "Title (copy 1).md", and editing goes on there.
+- If the open page's file was changed elsewhere while it had unsaved text, or is write-protected, the text is saved as "Title (copy 1).md", at the top of the folder, and editing goes on there. A title that's too long for that is shortened.
 - A change elsewhere that keeps a file's size and time doesn't show up until a rename is planned, which reads every file. A save doesn't overwrite it.
 - If the open page's file is removed, the page stays on the screen, and an edit writes it again.
 - A page that can't be saved can't be left. On quitting, it's printed, and the exit code is 1.

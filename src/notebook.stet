@@ -116,8 +116,8 @@ pub fn Notebook.linkable_pages(self) -> List<Frozen<Page>> {
 // Returns a title that no page has, for another version of the page with this one.
 pub fn Notebook.spare_title(self, title: Str) -> Text {
   var number = 1
-  while @titled("{title} (copy {number})") is not none { number += 1 }
-  "{title} (copy {number})"
+  while @titled(titles.for_copy(title, number)) is not none { number += 1 }
+  titles.for_copy(title, number)
 }
 
 pub fn Notebook.at(self, path: Str) -> Frozen<Page>? {

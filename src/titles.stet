@@ -68,6 +68,15 @@ pub fn with_title(path: Str, title: Str) -> Text {
   "{name.folder}{title}{name.extension}"
 }
 
+// The most that common disks allow in a file's name.
+const max_name_bytes = 255
+
+// Returns the title of a page's copy, which is shortened if its file's name would be too long.
+pub fn for_copy(title: Str, number: Int) -> Text {
+  suffix = " (copy {number})"
+  "{title.first_bytes(max_name_bytes - suffix.size - ".md".size)}{suffix}"
+}
+
 pub fn is_hidden(path: Str) -> Bool { path.starts_with(".") or path.contains("/.") }
 
 pub fn is_note(path: Str) -> Bool {
