@@ -187,3 +187,11 @@ test "both versions of a page are kept even if its name is as long as a file's c
   app.save()
   expect note_texts().sorted() == ["Do Rest", "Doze"]
 }
+
+test "following a link to a note that can't be read doesn't start a page in its place" {
+  Fs.write_file("notes/old/Sleep.md", "Rest.")
+  file_details.chmod("notes/old/Sleep.md", 0o000)
+  var app = open_with(Map.of_pairs([("Diet.md", "[[Sleep]]")]))
+  app.attempt((edit it) => it.open_title("Sleep"))
+  expect not io.exists("notes/Sleep.md") and app.notice.contains("old/Sleep.md")
+}
