@@ -195,3 +195,21 @@ test "following a link to a note that can't be read doesn't start a page in its 
   app.attempt((edit it) => it.open_title("Sleep"))
   expect not io.exists("notes/Sleep.md") and app.notice.contains("old/Sleep.md")
 }
+
+test "opening each title while a note can't be read adds no page" (
+  sketches: [Sketch; 3],
+  choice: u8,
+) {
+  model = Model.of(sketches)
+  var app = open_with(model.files())
+  root: Path = "notes"
+  locked = try root.inside(model.notes[choice % model.notes.size].path())
+  file_details.chmod(locked, 0o000)
+  app.folder.forget_stamps()
+  for note in model.notes {
+    app.attempt((edit it) => it.open_title(titles.FileName.of(note.path()).title.upper_ascii()))
+  }
+
+  file_details.chmod(locked, 0o644)
+  expect files_on_disk() == model.files()
+}
