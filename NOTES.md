@@ -20,6 +20,7 @@
 - A new title can't be blank, begin with a dot, or have `[`, `]`, `|`, `#`, a backtick, `/` or a control character. A file that's already named so can be opened and renamed, but isn't offered or suggested as a link.
 - The program opens on the note that was changed last, and starts Home.md in a folder that has none.
 - A new page is a `.md` file at the top of the folder. If the link that started it names a heading, it begins with that heading.
+- No page is started under the title of a note that can't be read. The titles in a subfolder that can't be read aren't known, so they count as free.
 - A file that isn't UTF-8 is read-only. It's shown as UTF-16 if it has that byte-order mark, and otherwise each byte that isn't UTF-8 is read as Windows-1252.
 - Only one copy of the program can have a folder open.
 

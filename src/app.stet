@@ -167,6 +167,7 @@ pub fn App.open_title(edit self, title: Str) {
 
 fn App.start_page(edit self, title: Str, heading: Str) {
   if titles.problem(title) is some(problem) { return @report(problem.message) }
+  @folder.check_none_unreadable(title)
   page = @folder.create(title, if heading.is_empty() { "" } else { "## {heading}\n" })
   @visit(page.path, page.text.size)
   @report("Started {page.path}.")

@@ -71,6 +71,16 @@ pub fn Folder.newest_page(self) -> Frozen<Page>? {
   @book.at(newest.key)
 }
 
+// Fails if a note of this title couldn't be read, since a new page might take its links.
+pub fn Folder.check_none_unreadable(self, title: Str) {
+  for e in @unreadable {
+    name = titles.FileName.of(e.path)
+    if titles.is_note(name.title + name.extension) and titles.key(name.title) == titles.key(title) {
+      fail e
+    }
+  }
+}
+
 fn Folder.locate(self, path: Str) -> Path {
   @root.inside(path) else panic("a page's path is below its folder")
 }
