@@ -15,3 +15,5 @@ pub fn ranked(names: [Text], query: Str) -> List<Size> {
 expect ranked(["Walks", "Diet", "Working memory"], "") == [0, 1, 2]
 expect ranked(["Walks", "Diet", "Working memory"], "WMem") == [2]
 expect ranked(["Cafe", "Café"], "café") == [1, 0]
+expect ranked(["Straße"], "STRASSE") == [0]
+expect ranked(["Deep sleep"], "deep\u{3000}sl") == [0]
