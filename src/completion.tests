@@ -46,3 +46,21 @@ test "an offer closes the link only if it's open" {
   closed = try completion_of("[[Di^nner|food]]")
   expect closed.choice() == "Diet" and closed.replaced == Span { start: 9, end: 15 }
 }
+
+table Word | written: Str  | typed: Str {
+  plain    | "Sleep"       | "sLEEP"
+  accented | "Cafe\u{301}" | "CAFÉ"
+  sharp    | "Straße"      | "STRASSE"
+  ligature | "ﬁeld"        | "field"
+}
+
+test "however a page or heading is spelled, it's offered first, and not as new" (words: [Word; 2]) {
+  name = words.map(word => word.written).join(" ")
+  typed = words.map(word => word.typed).join(each(" ", "  ", "\u{a0}", "\u{3000}"))
+  book = notebook_of([("{name}.md"[..], "# {name}"[..])])
+  hash = each("", "#", " # ")
+  text = if hash.is_empty() { "[[{typed}" } else { "[[{typed}{hash}{typed}" }
+  offers = (try Completion.at(book, Page.new("A.md", text), text.size)).offers.value
+  expect offers[0].target == if hash.is_empty() { name } else { "{name}#{name}" }
+  expect offers.all(offer => not offer.is_new)
+}
