@@ -1,4 +1,5 @@
 // Offers titles and headings for a link that's being typed.
+import ./links { Link }
 import ./notebook { Notebook, Page }
 import ./outline { Span, line_start }
 import ./search
@@ -47,8 +48,8 @@ fn offers_for(book: Notebook, source: Page, query: Str) -> List<Offer> {
   var offers = existing_targets(book, source, query).map(target => Offer { target })
   typed = titles.tidy(query)
   (title, _) = typed.cut('#')
-  is_offered = offers.first() is some(best) and titles.key(best.target) == titles.key(typed)
-  if not is_offered and titles.problem(title) is none and not typed.ends_with("#") {
+  exists = Link.read(typed) is some(link) and book.reach(source, link) is :place(..)
+  if not exists and titles.problem(title) is none and not typed.ends_with("#") {
     offers.push(Offer { target: typed, is_new: true })
   }
 

@@ -6,10 +6,16 @@ import ./titles
 // Returns the positions of the names that match, with the best first. One that's typed in full is
 // always the best.
 pub fn ranked(names: [Text], query: Str) -> List<Size> {
-  var positions = fuzzy.query(unicode.lower(query)).best_match_indexes(names, names.size)
   key = titles.key(query)
-  positions.sort_by_int(position => if titles.key(names[position]) == key { 0 } else { 1 })
-  positions
+  var positions = Set<Size>()
+  for position, name in names {
+    if titles.key(name) == key { positions.add(position) }
+  }
+
+  positions.extend(
+    fuzzy.query(unicode.lower(titles.tidy(query))).best_match_indexes(names, names.size)
+  )
+  positions.keys()
 }
 
 expect ranked(["Walks", "Diet", "Working memory"], "") == [0, 1, 2]
