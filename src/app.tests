@@ -213,3 +213,9 @@ test "opening each title while a note can't be read adds no page" (
   file_details.chmod(locked, 0o644)
   expect files_on_disk() == model.files()
 }
+
+test "a page that's started for a heading that ends in # has that heading" {
+  var app = open_with(Map())
+  app.follow(try Link.read("Trials#Subject #"))
+  expect app.draft.page.outline.heading_names() == ["Subject #"]
+}
