@@ -219,3 +219,19 @@ test "a page that's started for a heading that ends in # has that heading" {
   app.follow(try Link.read("Trials#Subject #"))
   expect app.draft.page.outline.heading_names() == ["Subject #"]
 }
+
+table Sign | text: Str {
+  hash     | "#"
+  space    | " "
+  tab      | "\t"
+  backtick | "`"
+  letter   | "é"
+}
+
+test "a link that starts a page reaches its heading there" (before: List<Sign>, after: List<Sign>) {
+  heading = [before, after].map(signs => signs.map(sign => sign.text).join("")).join("Subject")
+  link = try Link.read("Trials#{heading}")
+  var app = open_with(Map())
+  app.follow(link)
+  expect app.folder.book.reach(app.draft.page.value, link) == :place("Trials.md", 0)
+}
