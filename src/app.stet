@@ -4,6 +4,7 @@ import ./draft { Draft }
 import ./folder { Folder, Move }
 import ./links { Link }
 import ./notebook { Page }
+import ./outline { heading_line }
 import ./references { Reference }
 import ./rename { Plan }
 import ./titles
@@ -168,7 +169,7 @@ pub fn App.open_title(edit self, title: Str) {
 fn App.start_page(edit self, title: Str, heading: Str) {
   if titles.problem(title) is some(problem) { return @report(problem.message) }
   @folder.check_none_unreadable(title)
-  page = @folder.create(title, if heading.is_empty() { "" } else { "## {heading}\n" })
+  page = @folder.create(title, if heading.is_empty() { "" } else { heading_line(heading) })
   @visit(page.path, page.text.size)
   @report("Started {page.path}.")
 }

@@ -124,6 +124,11 @@ fn without_heading_marks(line: Str) -> Str {
   if unclosed.ends_with(" ") { unclosed } else { name }
 }
 
+// Writes a heading's line. A name that ends in # needs closing marks, or it would lose its own.
+pub fn heading_line(name: Str) -> Text {
+  if name.ends_with("#") { "## {name} ##\n" } else { "## {name}\n" }
+}
+
 // Leaves out the characters that a link can't hold.
 fn heading_name(wording: Str) -> Text {
   titles.tidy(wording.replace("[", "").replace("]", "").replace("`", "").replace("|", " "))
