@@ -7,6 +7,9 @@ import extra/tui
 
 const patience = 60s
 
+// Far more than a key should take, to allow for a slow machine.
+const max_time_per_key = 250ms
+
 // `screen` is a terminal emulator, on which the program's output is played.
 pub type Driver { child: exec.Child, screen: tui.Pane }
 
@@ -35,6 +38,15 @@ pub fn Driver.press(edit self, keys: Str, expected: Str) {
   }
 
   Console.print("{(Clock.monotonic() - start).ms()} ms until {expected}")
+}
+
+// Types ASCII text a key at a time, waiting for each to show, and panics if that's slow on average.
+pub fn Driver.type_briskly(edit self, text: Str) {
+  deadline = Clock.monotonic() + max_time_per_key * text.size
+  for at in 0..text.size {
+    @press(text[at..at + 1], text[..at + 1])
+    if Clock.monotonic() > deadline { panic("it can't keep up with typing") }
+  }
 }
 
 pub fn Driver.quit(edit self) {
