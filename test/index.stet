@@ -1,18 +1,29 @@
-// Types in a page that's full of links to the last headings of a long journal.
+// Types in pages that are full of links to headings, where there are thousands to look through.
 import io
 import ./driver { Driver }
 
 const heading_count = 4000
 
+// Each page's title, and how its links begin.
+const indexes = [("Index", "Journal#"), ("Broken", "Journal#No "), ("Contents", "#")]
+
 fn main() {
   io.make_folders("notes")
   days = List.filled_by(heading_count, day => "Day {day} of the study")
-  io.save("notes/Journal.md", days.map(day => "## {day}\nNothing new.\n").join(""))
-  io.save("notes/Index.md", days.last_items(100).map(day => " [[Journal#{day}]]").join(""))
+  journal = days.map(day => "## {day}\nNothing new.\n").join("")
+  for (title, prefix) in indexes {
+    links = days.last_items(100).map(day => " [[{prefix}{day}]]").join("")
+    io.save("notes/{title}.md", "{links}\n{journal}")
+  }
+
+  io.save("notes/Journal.md", journal)
 
   var program = Driver.start()
   program.press("", "Points here")
-  program.press("\x0findex\r", "╭ Index")
-  program.type_briskly("Typing should keep up with me.")
+  for (title, _) in indexes {
+    program.press("\x0f{title}\r", "╭ {title}")
+    program.type_briskly("Typing should keep up with me.")
+  }
+
   program.quit()
 }
