@@ -109,22 +109,27 @@ fn is_line_editing(key: tui.Key, mods: tui.Mods) -> Bool {
 }
 
 fn draw(edit frame: Frame, window: Window, page: Page, book: Notebook) {
+  // Each link is looked up once, however many cells it fills.
+  var link_styles = Map<Span, Style>()
   for y, row in window.rows {
     var x = 0
     for cell in row {
-      frame.put(x, y, cell.text, style_at(page, cell.at, book))
+      here = Span { start: cell.at, end: cell.at + 1 }
+      style = if page.outline.links_in(here).first() is some(placed) {
+        link_styles.get_or_insert_by(placed.span, () => {
+          if book.reach(page, placed.link) is :place(..) { link_style } else { missing_link_style }
+        })
+      } else {
+        text_style(page, cell.at)
+      }
+
+      frame.put(x, y, cell.text, style)
       x += cell.width
     }
   }
 }
 
-fn style_at(page: Page, at: Size, book: Notebook) -> Style {
-  here = Span { start: at, end: at + 1 }
-  if page.outline.links_in(here).first() is some(placed) {
-    exists = book.reach(page, placed.link) is :place(..)
-    return if exists { link_style } else { missing_link_style }
-  }
-
+fn text_style(page: Page, at: Size) -> Style {
   if page.outline.is_code(at) { return Style { color: :green } }
   Style { bold: page.outline.is_in_heading(at) }
 }

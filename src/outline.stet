@@ -10,7 +10,8 @@ pub fn Span.overlaps(self, other: Span) -> Bool { @start < other.end and other.s
 pub data PlacedLink { span: Span, link: Link }
 
 // The span is the heading's line, and `name` is what a link calls it.
-pub data Heading { span: Span, name: Text }
+pub type Heading { pub readonly span: Span, pub readonly name: Text, key: Text }
+  claim @key == titles.key(@name)
 
 // Each list is in the order of the text.
 pub type Outline {
@@ -88,7 +89,9 @@ fn Outline.read_line(edit self, text: Str, line: Span) {
 
   if is_heading(text[line.start..line.end]) {
     name = heading_name(without_heading_marks(@displayed(text, line)))
-    if not name.is_empty() { @headings.push(Heading { span: line, name }) }
+    if not name.is_empty() {
+      @headings.push(Heading { span: line, key: titles.key(name), name })
+    }
   }
 }
 
@@ -149,7 +152,7 @@ pub fn Outline.heading_named(self, name: Str) -> read Heading? {
   from self
 
   key = titles.key(heading_name(name))
-  @headings.first_where(heading => titles.key(heading.name) == key)
+  @headings.first_where(heading => heading.key == key)
 }
 
 // Returns the links that overlap the span.
