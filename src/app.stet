@@ -213,6 +213,10 @@ fn App.write_link(edit self, mention: Reference) {
 
 // Works out what renaming the open page would change, from what the files hold now.
 pub fn App.plan_rename(edit self, title: Str) -> Plan {
+  claim if succeeds {
+    result == rename.plan(@folder.book.value, @draft.page.value, title)
+  }
+
   @folder.forget_stamps()
   @sync()
   @folder.check_readable()
@@ -221,6 +225,8 @@ pub fn App.plan_rename(edit self, title: Str) -> Plan {
 
 // Makes the rename that `plan_rename` has just returned.
 pub fn App.rename(edit self, plan: Plan) {
+  claim before Folder.begin_rename(_, begun) { begun == plan }
+
   @folder.begin_rename(plan) catch e {
     @sync()
 

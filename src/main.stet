@@ -8,6 +8,7 @@ import screen_io { ScreenIo }
 import terminal
 import extra/term_ui as ui
 import ./app { App }
+import ./draft { Draft }
 import ./folder
 import ./rename_dialog
 import ./view
@@ -31,9 +32,14 @@ claim never uses io.update except [folder.Folder.save, folder.Folder.repair_file
 claim never uses folder.Folder.save except [App.save, App.write_link]
 
 // A page's file is only moved from the preview of a rename, once that's confirmed.
-claim never uses io.rename_new except [App.rename]
+claim never uses io.rename_new except [folder.Folder.begin_rename]
+claim never uses folder.Folder.begin_rename except [App.rename]
 claim never uses App.rename except [rename_dialog.RenameDialog.confirm]
 claim never uses rename_dialog.RenameDialog.confirm except [rename_dialog.RenameDialog.preview]
+
+// Nothing gets round the steps that see to unsaved text before they replace the draft.
+claim never uses Draft.open except [App.show, App.save]
+claim never uses Draft.new except [App.open, Draft.open, Draft.change]
 
 // Edits the .md and .txt notes in FOLDER, and keeps the [[links]] between them working.
 data Options { folder: cli.File }

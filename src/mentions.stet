@@ -51,6 +51,9 @@ pub type Lexicon { keys: Set<Text> = Set(), beginnings: Set<Text> = Set() }
 
 pub fn Lexicon.of(book: Notebook) -> Lexicon {
   claim every page in book.linkable_pages() { result.keys.has(page.key) }
+  claim every key in result.keys {
+    any page in book.linkable_pages() { page.key == key }
+  }
 
   var lexicon = Lexicon {}
   for page in book.linkable_pages() {

@@ -37,17 +37,31 @@ fn read_journal(root: Path) -> Move? {
 
 pub fn write_journal(root: Path, move: Move) {
   claim if succeeds { io.save returned _ }
+  claim before io.save(path, _, _) { path == journal(root) }
+  claim never uses files except [io.save]
 
   io.save(journal(root), json.encode(move))
 }
 
-pub fn remove_journal(root: Path) { io.remove(journal(root)) }
+pub fn remove_journal(root: Path) {
+  claim before io.remove(path, _) { path == journal(root) }
+  claim never uses files except [io.remove]
+
+  io.remove(journal(root))
+}
 
 type Abandoned {}
 
 // Begins a save and abandons it, since replacing a file takes more than the right to write to it.
 pub fn check_writable(file: Path) {
-  io.save_with(file, _ => fail Abandoned {}) catch Abandoned(_) {}
+  claim never uses files except [io.save_with]
+  claim io.save_with.calls.size <= 1
+
+  io.save_with(file, _ => {
+    claim fails
+
+    fail Abandoned {}
+  }) catch Abandoned(_) {}
 }
 
 // Whether the page's file has moved, going by the last refresh. Another program may have
