@@ -79,14 +79,14 @@ test "a printed page has every character that's safe for a terminal, and no othe
   spacing = each(" ", "\t", "\n")
   Fs.write_file("notes/Sleep.md", chars.map(char => "{char}.").join(spacing))
   Fs.free_bytes = 0
-  Stdin.after(1s, "My \x11")
+  Stdin.after(1s, "\x1b[1;5F!\x11")  // Ctrl-End, an edit, and Ctrl-Q
   shown = chars.map(char => if char.is_unsafe_to_print() and char is not '\t' | '\n' {
     "\u{fffd}."
   } else {
     "{char}."
   })
 
-  expect main() == 1 and Stdout.out.ends_with("My {shown.join(spacing)}\n")
+  expect main() == 1 and Stdout.out.ends_with("{shown.join(spacing)}!\n".trim_prefix("\u{feff}"))
 }
 
 test "a second copy can't open the same folder" {

@@ -73,11 +73,10 @@ test "a rename is refused if it would have to change a file that isn't UTF-8" {
 // Plans to rename a page, in a notebook whose other note is a file with these bytes.
 fn planned_beside(title: Str, contents: [u8]) -> Plan {
   page = Page.new("{title}.md", "")
-  plan(
-    Notebook.new([Frozen.of(page), Frozen.of(Page.from_file("Old.txt", contents))]),
-    page,
-    "Rest",
-  )
+  book = Notebook.new([Frozen.of(page), Frozen.of(Page.from_file("Old.txt", contents))])
+
+  // The new title is longer than the file, so no link there can be waiting for it.
+  plan(book, page, "Rest".repeat(contents.size))
 }
 
 test "a link isn't overlooked in a note from Windows, or in one that has a stray byte" {
