@@ -3,6 +3,10 @@
 ## Open questions
 - **May a page take a title that links are already waiting for?** If a note has `[[Sleep]]` and there's no such page, renaming another page to Sleep would make that link reach a page that it didn't reach before. SPEC.md says that every link reaches the same page afterward, so the rename is refused, and the message names the note.
 - **Should a rename change a first line such as `# Old title`?** It doesn't. That's a heading, which links may reach, and SPEC.md only speaks of renaming pages.
+- **Is it acceptable that a write by another program can be lost, if it comes in the instant before this one replaces the file?** That breaks rule 5. It's unlikely with a person's editor, but does happen to a script that appends to a note all the time. The alternative is to swap the files and then look at the old one, which needs its own recovery after a crash, and isn't possible on every disk.
+- **Should a rename repair other kinds of reference?** It leaves `[text](Sleep.md)`, `[[Sleep.md]]` and `[[Sleep\|text]]` alone, since none of them reaches the page here, and likewise links in hidden files and behind symbolic links. The `|` that it adds isn't escaped, so other programs may split a table's cell there.
+- **Should an offer keep a link's heading?** Accepting Sleep while correcting `[[Slep#Naps]]` replaces the whole target, and gives `[[Sleep]]`. It could replace just the title.
+- **Should the program ask, if it can't tell whether a rename began?** That takes a crash just after the file moved, and then another editor saving under both names before the next start. The rename is dropped, both files stay, and the links reach the old name.
 
 ## Rules that must always hold
 1. After a rename, every link reaches the same page or heading as before.
@@ -29,7 +33,7 @@
 - A heading is a line that begins with one to six `#` and a space. A link reaches the first heading of its name, and opens the top of the page if there's none.
 - The lower pane has a row for each link from another page, and then one for each mention. It cuts a sentence 400 bytes from the link or mention.
 - A mention is whole words, in any case, outside links, code, Markdown links and addresses (which have `://`, `www.`, `a.org/` or `a@b`). In scripts that have no spaces, it can begin at any character.
-- The longest title is the one with the most characters. Of two that are as long, the earlier is suggested.
+- The longest title is the one with the most characters, counted as titles are compared, so ß is two. Of two that are as long, the earlier is suggested.
 - A mention can be wrapped over two lines of a paragraph, and linking it joins them.
 - Linking a mention is refused if that would change the note's other links, headings or words, or if a change elsewhere means that it's no longer suggested.
 
@@ -44,7 +48,7 @@
 - The file keeps its folder and its extension. A change of case alone changes no link.
 - A rename is refused if any note can't be read, or if one that links to the page is read-only.
 - If the affected notes change during the preview, it's shown again.
-- A rename under way is recorded in `.rename.json`. If it's held up, it's tried again every two seconds and at the next start, and until then no link can be followed and no page started.
+- A rename under way is recorded in `.rename.json`. If it's held up, it's tried again every two seconds and at the next start, and until then no link can be followed and no page started. It's dropped if the file is moved back by hand, and links that were already repaired stay so.
 - A rename can't be undone by a key, and it clears the open page's undo history. Renaming back points the links at the old title again.
 - A link in text that has been cut isn't repaired, so Ctrl-Y puts it back as it was.
 - Editing a heading isn't a rename, so links to its old name turn red.

@@ -41,8 +41,9 @@ Arrows, Home, End, Page Up, Page Down, Ctrl-Home and Ctrl-End move as usual.
 
 ## What's proved, and what's tested
 
-Every proof takes two things on trust, which are only tested: finding the links, headings and code in
-a note's text, and deciding when two titles or headings are the same. None rules out a panic.
+Every proof takes three things on trust, which are only tested: decoding a file that isn't UTF-8,
+finding the links, headings and code in a note's text, and deciding when two titles or headings are
+the same. None rules out a panic.
 
 **Proved**
 - *Where a link leads.* It reaches the first page by path that has its title, and the first heading
@@ -86,8 +87,11 @@ brackets and backticks.
 - Whole renames, from the preview on the screen to the bytes in each file, against a model that uses
   none of the program's code. Its notebooks have subfolders, `.txt` files, shared titles, links within
   a page, missing and repeated headings, headings that hold links, and code.
-- A rename is made in full or not at all, under simulated kills, power cuts and disk failures.
+- A rename is made in full or not at all, under simulated kills, power cuts and disk failures. That
+  includes telling whether the file had moved, if it's been edited, copied or filed away since.
+  NOTES.md has the case that can't be told.
 - No text is lost under disk failures, or while two editors change the notes in a generated order.
 - Editing, completion, the lower pane and the screen, also with random keys.
+- Typing keeps up in a page that's full of links into 4,000 headings.
 - A notebook of 20,000 notes, in the built program. It opens in about half a second, and a rename
   that updates 2,000 of them takes under a second on a fast disk.

@@ -37,7 +37,7 @@ claim never uses folder.Folder.begin_rename except [App.rename]
 claim never uses App.rename except [rename_dialog.RenameDialog.confirm]
 claim never uses rename_dialog.RenameDialog.confirm except [rename_dialog.RenameDialog.preview]
 
-// Nothing gets round the steps that see to unsaved text before they replace the draft.
+// A page is only opened in the draft by the steps that see to its unsaved text first.
 claim never uses Draft.open except [App.show, App.save]
 claim never uses Draft.new except [App.open, Draft.open, Draft.change]
 
