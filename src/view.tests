@@ -284,6 +284,47 @@ test "a rename is previewed, and then updates the files" {
   expect screen.shows("2 links, 0 mentions") and screen.shows("Renamed to Rest.md")
 }
 
+test "a rename previews and repairs a Markdown link, which the lower pane doesn't list" {
+  log = "See [the note](Sleep.md) and [[Sleep]]."
+  var screen = start([("Sleep.md", "## Naps"), ("Log.md", log)])
+  expect screen.shows("1 link, 0 mentions")
+  screen.press("{rename_to}Rest\r")
+  expect screen.shows("2 links in 1 note")
+  expect screen.shows("[the note](Sleep.md) → [the note](Rest.md)")
+  expect io.list_names("notes") == ["Log.md", "Sleep.md"] and file("Log.md") == log
+
+  screen.press("\r")
+  expect file("Log.md") == "See [the note](Rest.md) and [[Rest|Sleep]]."
+}
+
+test "a Markdown link is repaired only if it names the file from its own note's folder" {
+  others = "[b](Sleep.md) [c](https://x.example/Sleep.md) `[d](../Sleep.md)`"
+  var screen =
+    start([("Sleep.md", "## Naps"), ("2021/May.md", "[a](../Sleep.md#naps \"Why\") {others}")])
+
+  screen.press("{rename_to}Rest (2019)\r")
+  expect screen.shows("1 link in 1 note")
+  screen.press("\r")
+  expect file("2021/May.md") == "[a](../Rest%20%282019%29.md#naps \"Why\") {others}"
+}
+
+test "a change of case alone repairs Markdown links, and no others" {
+  var screen = start([
+    ("Sleep debt.txt", "## Naps"),
+    ("Log.md", "[a](./Sleep%20debt.txt) [b](<Sleep debt.txt>) [[Sleep debt]]"),
+  ])
+
+  screen.press("{rename_to}Sleep Debt\r\r")
+  expect file("Log.md") == "[a](./Sleep%20Debt.txt) [b](<Sleep%20Debt.txt>) [[Sleep debt]]"
+}
+
+test "a rename is refused if a Markdown link already names the new file" {
+  var screen = start([("Sleep.md", "## Naps"), ("Log.md", "[soon](Rest.md)")])
+  before = copy Fs.files
+  screen.press("{rename_to}Rest\r\r")
+  expect screen.shows("Refused: Log.md links to a missing page") and Fs.files == before
+}
+
 test "the preview on the screen shows each link that then changes, and no others" (
   sketches: [Sketch; 3],
 ) {
