@@ -62,6 +62,7 @@ test "a rename writes just what it previewed, and each link keeps its wording an
     book = app.folder.book
     for source, note in model.notes {
       expect model.ends(source) == at_first.ends(source)
+      expect model.markdown_ends(source) == at_first.markdown_ends(source)
 
       page = try book.at(note.path())
       links = page.outline.links.map(placed => copy placed.link)

@@ -228,3 +228,34 @@ test "whatever befalls a page after a power cut, the links end up naming the tit
   expect reopened().unfinished is none
   expect io.read_text("notes/Walks.md") == "[[{title}|rest]]"
 }
+
+// Neither of the last two renames changes a link in double brackets.
+table Renaming | folder: Str | title: Str {
+  ordinary     | ""          | "Rest"
+  case_only    | ""          | "sleep"
+  shared_title | "old/"      | "Rest"
+}
+
+// What may be done by hand after a power cut, if the file has moved.
+type Reaction = nothing | save_old_name | move_back
+
+test "after a power cut in any kind of rename, a Markdown link names the page's file" {
+  (renaming, changes, reaction) = (each(Renaming.all), each(0..=60), each(Reaction.all))
+  path = "{renaming.folder}Sleep.md"
+  Fs.write_file("notes/{path}", "The page.")
+  io.save("notes/Walks.md", "[a]({path}) [[Sleep|b]]")
+  var folder = Folder.open("notes")
+  plan = rename.plan(folder.book.value, (try folder.book.at(path)).value, renaming.title)
+  (from, to) = (folder.locate(plan.from), folder.locate(plan.to))
+  Disk.power_loss_after = changes
+  folder.begin_rename(plan) catch _ {}
+  Disk.restart(0)
+  if changes == 60 { expect io.exists(to) }
+
+  if io.exists(to) and reaction is :save_old_name { io.save(from, "From a stale window.") }
+  if io.exists(to) and reaction is :move_back { io.rename(to, from) }
+  expect reopened().unfinished is none
+  (file, title) = if io.exists(to) { (plan.to, renaming.title) } else { (plan.from, "Sleep") }
+  expect io.read_text("notes/Walks.md")
+    == "[a]({file}) [[{if renaming is :ordinary { title } else { "Sleep" }}|b]]"
+}

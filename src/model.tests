@@ -34,11 +34,28 @@ fn folded(name: Str) -> Text {
 
 type Target = page(Title) | section(Title, Topic) | own_section(Topic)
 
+// The file that a Markdown link names, which is that of one of the sketches or may be missing.
+type File = sketched(u8) | named(Location, Title)
+
+// What comes before a Markdown link's path and after it, and whether the link is a real one.
+table Form | before: Str               | after: Str         | is_link: Bool {
+  plain    | "[it]("                   | ")"                | true
+  dotted   | "[a [b] `c`](./x/../"     | "#naps)"           | true
+  angled   | "[it]( <"                 | "> 'Why (not)')"   | true
+  titled   | "[]("                     | "#a \"Sleep.md\")" | true
+  rooted   | "[it](/"                  | ")"                | false
+  web      | "[it](https://a.example/" | ")"                | false
+  longer   | "[it]("                   | "x)"               | false
+  code     | " `[it]("                 | ")` "              | false
+}
+
 type Piece =
   | link(Target, wording: Title?)
   | padded_link(Target)
+  | markdown(File, Form)
   | heading(Topic)
   | heading_with_link(Title)
+  | heading_with_markdown(File, is_linked_to: Bool)
   | inline_code(Title)
   | fenced_code(Topic, Title)
   | word(Title)
@@ -68,17 +85,62 @@ fn ModelLink.written(self) -> Text {
   if @wording == @target() { "[[{@target()}]]" } else { "[[{@target()}|{@wording}]]" }
 }
 
+// `name` is the file's name as it's written, which may have escapes.
+data ModelMarkdown { path: Text, before: Text, name: Text, after: Text }
+
+fn ModelMarkdown.of(file: File, form: Form, source: Location, sketches: [Sketch]) -> ModelMarkdown {
+  (location, title) = match file {
+    :sketched(n) => (sketches[n % sketches.size].location, sketches[n % sketches.size].title)
+    :named(location, title) => (location, title)
+  }
+
+  name = "{title.text}{location.extension}"
+  route = if location == source {
+    ""
+  } else {
+    "../".repeat(source.folder.count("/")) + location.folder
+  }
+
+  ModelMarkdown {
+    path: "{location.folder}{name}",
+    before: "{form.before}{route}",
+    name: if form is :angled { name } else { escaped(name) },
+    after: form.after,
+  }
+}
+
+// This is all that it takes for the titles here.
+fn escaped(name: Str) -> Text { name.replace(" ", "%20") }
+
+fn ModelMarkdown.written(self) -> Text { "{@before}{@name}{@after}" }
+
 // A stretch of a note's text. It may be a link, or the start of a heading's line.
-data Part { text: Text, link: ModelLink? = none, heading: Text? = none }
+data Part {
+  text: Text,
+  link: ModelLink? = none,
+  markdown: ModelMarkdown? = none,
+  heading: Text? = none,
+}
 
 fn Part.linking(link: ModelLink) -> Part { Part { text: link.written(), link } }
 
-fn Piece.parts(self) -> List<Part> {
+fn Part.naming(markdown: ModelMarkdown) -> Part { Part { text: markdown.written(), markdown } }
+
+// A heading's name has all of a Markdown link but its square brackets.
+fn heading_on(markdown: ModelMarkdown) -> Text {
+  "On {markdown.written().replace("[", "").replace("]", "")}"
+}
+
+fn Piece.parts(self, location: Location, sketches: [Sketch]) -> List<Part> {
   match self {
     :link(target, wording) => [Part.linking(ModelLink.of(target, wording))]
     :padded_link(target) => [
       Part { text: "[[ {ModelLink.of(target).target()} |]]", link: ModelLink.of(target) },
     ]
+    :markdown(file, form) => {
+      markdown = ModelMarkdown.of(file, form, location, sketches)
+      [if form.is_link { Part.naming(markdown) } else { Part { text: markdown.written() } }]
+    }
     :heading(topic) => [Part { text: "\n" }, Part { text: "# {topic.text}\n", heading: topic.text }]
     :heading_with_link(title) => [
       Part { text: "\n" },
@@ -86,6 +148,21 @@ fn Piece.parts(self) -> List<Part> {
       Part.linking(ModelLink.of(:page(title))),
       Part { text: " ##\r\n" },
     ]
+    :heading_with_markdown(file, is_linked_to) => {
+      markdown = ModelMarkdown.of(file, :plain, location, sketches)
+      heading = heading_on(markdown)
+      [
+        Part { text: "\n" },
+        Part { text: "## On ", heading },
+        Part.naming(markdown),
+        Part { text: "\n" },
+        Part.linking(ModelLink {
+          title: "",
+          heading: if is_linked_to { heading } else { "On" },
+          wording: "it",
+        }),
+      ]
+    }
     :inline_code(title) => [Part { text: " `[[{title.text}]]` " }]
     :fenced_code(topic, title) => [Part { text: "\n```\n# {topic.text}\n[[{title.text}]]\n```\n" }]
     :word(title) => [Part { text: "{title.text} " }]
@@ -113,7 +190,7 @@ pub type Model { pub readonly notes: List<Note> = [] }
 pub fn Model.of(sketches: [Sketch]) -> Model {
   var model = Model {}
   for sketch in sketches {
-    parts = sketch.pieces.flat_map(piece => piece.parts())
+    parts = sketch.pieces.flat_map(piece => piece.parts(sketch.location, sketches))
     note = Note { location: sketch.location, title: sketch.title.text, parts }
     if model.notes.all(other => other.path() != note.path()) { model.notes.push(note) }
   }
@@ -123,6 +200,12 @@ pub fn Model.of(sketches: [Sketch]) -> Model {
 
 // Returns each note's text by its path.
 pub fn Model.files(self) -> Map<Text, Text> { Map.of(@notes, note => (note.path(), note.text())) }
+
+// Returns the number of the note that each Markdown link of this one names.
+pub fn Model.markdown_ends(self, source: Size) -> List<Size?> {
+  paths = @notes[source].parts.filter_map(part => copy part.markdown?.path)
+  paths.map(path => @notes.find_where(note => note.path() == path))
+}
 
 // Returns where each link of this note leads.
 pub fn Model.ends(self, source: Size) -> List<End> {
@@ -146,17 +229,37 @@ pub fn Model.allows_rename(self, number: Size, title: Str) -> Bool {
   path = @notes[number].path()
   is_taken = @notes.any(note => note.path() != path and is_same(note.title, title))
   is_named = @notes.any(note => note.links().any(link => is_same(link.title, title)))
-  title != @notes[number].title and not is_taken and not (is_named and @titled(title) is none)
+  if title == @notes[number].title or is_taken or (is_named and @titled(title) is none) {
+    return false
+  }
+
+  var after = copy self
+  after.rename(number, title)
+  for source in 0..@notes.size {
+    if after.ends(source) != @ends(source) { return false }
+    if after.markdown_ends(source) != @markdown_ends(source) { return false }
+  }
+
+  true
 }
 
 pub fn Model.rename(edit self, number: Size, title: Str) {
   before = copy self
   @notes[number].title = title
-  if is_same(title, before.notes[number].title) { return }
+  (path, name) = (@notes[number].path(), escaped("{title}{@notes[number].location.extension}"))
+  is_retitled = not is_same(title, before.notes[number].title)
   for edit note in @notes {
-    for edit part in note.parts {
-      if part.link is some(link) and before.titled(link.title) == number {
-        part = Part.linking(ModelLink { ..link, title })
+    for index, part in copy note.parts {
+      if is_retitled and part.link is some(link) and before.titled(link.title) == number {
+        note.parts[index] = Part.linking(ModelLink { ..link, title })
+      }
+
+      if part.markdown is some(was) and was.path == before.notes[number].path() {
+        now = ModelMarkdown { ..was, path, name }
+        note.parts[index] = Part.naming(now)
+        if index > 0 and note.parts[index - 1].text == "## On " {
+          note.parts[index - 1].heading = heading_on(now)
+        }
       }
     }
   }

@@ -333,6 +333,10 @@ test "the preview on the screen shows each link that then changes, and no others
   var screen = start(files.map(((path, text)) => (path[..], text[..])))
   screen.session.resize((120, 100))
   screen.press("{rename_to}Fresh\r")
+  if not before.allows_rename(0, "Fresh") {
+    expect screen.shows("Refused")
+    return
+  }
 
   var after = copy before
   after.rename(0, "Fresh")
