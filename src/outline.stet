@@ -1,5 +1,6 @@
 // Finds the links, headings and code in a note. Positions are byte offsets into its text.
 import ./links { Link }
+import ./markdown { MarkdownLink }
 import ./titles
 
 pub data Span { start: Size, end: Size }
@@ -16,6 +17,7 @@ pub type Heading { pub readonly span: Span, pub readonly name: Text, key: Text }
 // Each list is in the order of the text.
 pub type Outline {
   pub readonly links: List<PlacedLink> = [],
+  pub readonly markdown_links: List<MarkdownLink> = [],
   pub readonly headings: List<Heading> = [],
   // Brackets in code, as in R's x[[1]], aren't links.
   pub readonly code: List<Span> = [],
@@ -24,7 +26,7 @@ pub type Outline {
 pub const byte_order_mark = "\u{feff}"
 const fence = "```"
 const backtick = ascii_set("`")
-const markup_start = ascii_set("[`")
+const markup_start = ascii_set("[]`")
 pub const link_stop = ascii_set("[]\r\n")
 
 // Returns the position of the line feed that ends the line at `at`, or else the end of the text.
@@ -71,13 +73,22 @@ fn code_block_end(text: Str, line: Span) -> Size? {
 
 fn Outline.read_line(edit self, text: Str, line: Span) {
   bytes = text.bytes[..line.end]
-  var at = line.start
+  var at = line.start, open_brackets = List<Size>()
   while bytes[at..].find_in(markup_start) is some(distance) {
     at += distance
     if link_starting(text, at) is some(placed) {
       at = placed.span.end
       @links.push(placed)
-    } else if bytes[at] == '[' {
+      if not @is_in_target(placed.span.start) { @read_target(bytes, placed.span) }
+    } else if bytes[at] != '`' {
+      if not is_escaped(bytes, at) and not @is_in_target(at) {
+        if bytes[at] == '[' {
+          open_brackets.push(at)
+        } else if open_brackets.pop() is some(start) {
+          @read_target(bytes, Span { start, end: at + 1 })
+        }
+      }
+
       at += 1
     } else if inline_code_end(bytes, at) is some(end) {
       @code.push(Span { start: at, end })
@@ -93,6 +104,18 @@ fn Outline.read_line(edit self, text: Str, line: Span) {
       @headings.push(Heading { span: line, key: titles.key(name), name })
     }
   }
+}
+
+// Adds a Markdown link, if these brackets have a target after them.
+fn Outline.read_target(edit self, line: [u8], brackets: Span) {
+  if MarkdownLink.read(line, brackets) is some(link) { @markdown_links.push(link) }
+}
+
+// Whether the reader has yet to pass the end of the last Markdown link.
+fn Outline.is_in_target(self, at: Size) -> Bool { at < (@markdown_links.last()?.span.end else 0) }
+
+fn is_escaped(text: [u8], at: Size) -> Bool {
+  (at - text[..at].trim_end_chars("\\").size) % 2 == 1
 }
 
 fn link_starting(text: Str, start: Size) -> PlacedLink? {

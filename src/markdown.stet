@@ -1,0 +1,123 @@
+// One Markdown link, which is written as [wording](path) or [wording](<path>), and may have a
+// #fragment and a "title" after its path. It isn't followed, but a rename repairs it.
+import ./outline { Span }
+import ./titles { FileName }
+
+const spaces = ascii_set(" \t")
+
+// `span` is the whole link.
+pub data MarkdownLink { span: Span, path: Span }
+
+// Reads the link whose wording is in this span, along with its brackets. `line` is the note's text
+// as far as the end of that line.
+pub fn MarkdownLink.read(line: [u8], wording: Span) -> MarkdownLink? {
+  if line.get(wording.end) != '(' { return none }
+  opening = line.skip(wording.end + 1, spaces)
+  is_angled = line.get(opening) == '<'
+  start = if is_angled { opening + 1 } else { opening }
+  end = try if is_angled { angled_end(line, start) } else { bare_end(line, start) }
+
+  var rest = if is_angled { end + 1 } else { end }
+  if line.get(rest) == '#' { rest = try bare_end(line, rest) }
+  MarkdownLink {
+    span: Span { start: wording.start, end: try link_end(line, rest) },
+    path: Span { start, end: start + line[start..end].find_or_end('#') },
+  }
+}
+
+// A target never runs on into another link.
+fn meets_link(rest: [u8]) -> Bool { rest.starts_with("](") or rest.starts_with("[[") }
+
+fn angled_end(line: [u8], start: Size) -> Size? {
+  var at = start
+  while line.get(at) is some(byte) and not meets_link(line[at..]) {
+    if byte == '>' { return at }
+    at += 1
+  }
+
+  none
+}
+
+// A target may have spaces, and parentheses that are in pairs.
+fn bare_end(line: [u8], start: Size) -> Size? {
+  var at = start, depth = 0
+  while line.get(at) is some(byte) and not meets_link(line[at..]) {
+    if depth == 0 and link_end(line, at) is not none { return at }
+    if byte == '(' { depth += 1 }
+    if byte == ')' { depth -= 1 }
+    at = max(at + 1, line.skip(at, spaces))
+  }
+
+  none
+}
+
+// If the target could end here, returns the position after any title and the closing parenthesis.
+fn link_end(line: [u8], target_end: Size) -> Size? {
+  var at = line.skip(target_end, spaces)
+  if at > target_end and line.get(at) is some(quote) and quote is '"' | '\'' {
+    at += 1
+    while (try line.get(at)) != quote {
+      at += if line[at] == '\\' { 2 } else { 1 }
+    }
+
+    at = line.skip(at + 1, spaces)
+  }
+
+  if line.get(at) == ')' { at + 1 } else { none }
+}
+
+// Returns where the file's name is in the note's text, after any folders.
+pub fn MarkdownLink.name(self, text: [u8]) -> Span {
+  for start in reverse @path.start..@path.end {
+    folders = text[@path.start..start]
+    if folders.ends_with("/") or folders.last_items(3).equals_no_case_ascii("%2F") {
+      return Span { start, end: @path.end }
+    }
+  }
+
+  @path
+}
+
+// Returns the path below the notebook's folder that the link names, given its own note's text and
+// path. Returns none if it leads out of that folder, as /a and https://a do.
+pub fn MarkdownLink.file(self, text: [u8], source: Str) -> Text? {
+  path = try decoded(text[@path.start..@path.end])
+  steps = "{FileName.of(source).folder}{path}".split('/').map(step => copy step)
+  var folders = List<Text>()
+  for step in steps[..steps.size - 1] {
+    match step {
+      "" => return none
+      "." => {}
+      ".." => _ = try folders.pop()
+      else => folders.push("{step}/")
+    }
+  }
+
+  folders.join("") + steps[steps.size - 1]
+}
+
+// A % that doesn't begin an escape stands for itself.
+fn decoded(path: [u8]) -> Text? {
+  var bytes = List<u8>(), at = 0
+  while at < path.size {
+    if path[at] == '%' and path[at..].first_items(3).percent_decode() is some(escaped) {
+      bytes.append(escaped)
+      at += 3
+    } else {
+      bytes.push(path[at])
+      at += 1
+    }
+  }
+
+  bytes.into_text()
+}
+
+const beyond_ascii = '\u{80}'
+
+// Returns the name of the file at this path, as a link writes it.
+pub fn written_name(path: Str) -> Text {
+  name = FileName.of(path)
+  "{name.title}{name.extension}".char_list()
+    .map(char => if char < beyond_ascii { "{char}".percent_encode() } else { "{char}" })
+    .join("")
+}

@@ -1,0 +1,42 @@
+import ./outline { Outline }
+
+// Returns the files that the links in 2021/May.md name.
+fn files(text: Str) -> Text {
+  Outline.of(text).markdown_links.filter_map(link => link.file(text, "2021/May.md")).join(", ")
+}
+
+test files {
+  "[a](B.md) ![a](./c/../B.md) [](../B.md)"       => "2021/B.md, 2021/B.md, B.md"
+  "[a](%2e%2E%2FCaf%C3%a9%20+.md)"                => "Café +.md"
+  "[a](../100%.md) [a](../5%%2041.md)"            => "100%.md, 5% 41.md"
+  "[a](../C%23.md#a#b) [a](../%ff.md)"            => "C#.md"
+  "[a](<../B (.md#c d> 'e') [a](<../C.md>#d)"     => "B (.md, C.md"
+  "[a]( ../B (1) 'c' d.md \"e \\\" )\" )"         => "B (1) 'c' d.md"
+  "[a](/B.md) [a](//c/../../B.md) [a](%2FB.md)"   => ""
+  "[a](https://c/../../B.md) [a](../../B.md)"     => ""
+  "[a [b] `]` \\]](../B.md) [[1]](../C.md)"       => "B.md, C.md"
+  "[![a](../B.png)](../C.md) [on [[D]]](../D.md)" => "B.png, C.md, D.md"
+  "f[1](see [a](../B.md)) \\\\[a](../C.md)"       => "B.md, C.md"
+  "[a](../B.md \"[b](../C.md)\")"                 => "B.md"
+  "a](B.md) \\[a](B.md) [a] (B.md) [1]: B.md"     => ""
+  "[a\nb](B.md) [a](B.md\n) [a](<B.md) [a](B.md"  => ""
+  "`[a](B.md)` `[`a](B.md)\n```\n[a](B.md)\n```"  => ""
+  "[a]([[B|/../B.md)]]"                           => ""
+}
+
+test "a link's name is what follows its folders" {
+  text = "[a]({each("", "./", "<../b/", "b%2f")}C%2Emd#d/e>)"
+  name = Outline.of(text).markdown_links[0].name(text)
+  expect text[name.start..name.end] == "C%2Emd"
+}
+
+test written_name {
+  "a b/Rest (2019).md" => "Rest%20%282019%29.md"
+  "Café_1-2~100%.txt"  => "Café_1-2~100%25.txt"
+}
+
+test "a link to any name reads back as that name" (drawn: Text) {
+  path = "2021/{drawn.replace("/", "")}.md"
+  (opening, closing) = each(("", ""), ("<", ">"), ("", "#a 'b'"))
+  expect files("[a]({opening}{written_name(path)}{closing})") == path
+}
