@@ -231,11 +231,13 @@ pub fn App.rename(edit self, plan: Plan) {
     @sync()
 
     // If the file did move, the sync has finished the job.
-    if @saved.path != plan.to { fail e }
+    if @saved.path != plan.repair.to { fail e }
   }
 
   @sync()
-  @report("Renamed to {plan.to}, and updated {plan.changes.size.with_noun("link", "links")}.")
+  @report(
+    "Renamed to {plan.repair.to}, and updated {plan.changes.size.with_noun("link", "links")}."
+  )
 }
 
 // Adds to the notice, so that an earlier message from the same command isn't lost.

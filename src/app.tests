@@ -34,7 +34,7 @@ fn as_previewed(take files: Map<Text, Text>, plan: Plan) -> Map<Text, Text> {
     text = "{text[..change.span.start]}{change.replacement}{text[change.span.end..]}"
   }
 
-  files[plan.to] = files.swap_remove(plan.from) else panic("the page has a file")
+  files[plan.repair.to] = files.swap_remove(plan.repair.from) else panic("the page has a file")
   files
 }
 

@@ -5,7 +5,7 @@ import io
 import json { Json }
 import tasks
 import ./notebook { Notebook, Page }
-import ./rename { Plan }
+import ./rename { Plan, Repair }
 import ./titles
 
 pub type Folder {

@@ -52,7 +52,7 @@ fn planned(folder: Folder, old_title: Str, title: Str) -> Plan {
 }
 
 fn add_links() {
-  io.save("notes/Sleep.md", "[[Diet]] [[Sleep]]")
+  io.save("notes/Sleep.md", "[[Diet]] [a](Sleep.md) [[Sleep]]")
   io.save("notes/2021/Diet.txt", "[[Sleep]]")
   io.save("notes/Walks.md", "[[Sleep|rest]]")
 }
@@ -62,10 +62,9 @@ fn texts(folder: Folder) -> Text {
 }
 
 const before_rename =
-  "2021/Diet.txt: [[Sleep]], Sleep.md: [[Diet]] [[Sleep]], Walks.md: [[Sleep|rest]]"
+  "2021/Diet.txt: [[Sleep]], Sleep.md: [[Diet]] [a](Sleep.md) [[Sleep]], Walks.md: [[Sleep|rest]]"
 
-const after_rename =
-  "2021/Diet.txt: [[Rest|Sleep]], Rest.md: [[Diet]] [[Rest|Sleep]], Walks.md: [[Rest|rest]]"
+const after_rename = "2021/Diet.txt: [[Rest|Sleep]], Rest.md: [[Diet]] [a](Rest.md) [[Rest|Sleep]], Walks.md: [[Rest|rest]]"
 
 // Opens the folder and finishes any rename, as the program does when it starts.
 fn reopened() -> Folder {
@@ -148,6 +147,15 @@ test "a rename doesn't begin if a note can't be read, or one that links here can
     ..,
   }
 
+  expect folder.unfinished is none and io.exists("notes/Sleep.md")
+}
+
+test "a rename doesn't begin if a note with a Markdown link here can't be written" {
+  io.save("notes/Walks.md", "[a](Sleep.md)")
+  file_details.chmod("notes/Walks.md", 0o444)
+  var folder = Folder.open("notes")
+  plan = planned(folder, "Sleep", each("Rest", "SLEEP"))
+  expect folder.begin_rename(plan) fails io.Error { reason: :denied, .. }
   expect folder.unfinished is none and io.exists("notes/Sleep.md")
 }
 
@@ -246,7 +254,7 @@ test "after a power cut in any kind of rename, a Markdown link names the page's 
   io.save("notes/Walks.md", "[a]({path}) [[Sleep|b]]")
   var folder = Folder.open("notes")
   plan = rename.plan(folder.book.value, (try folder.book.at(path)).value, renaming.title)
-  (from, to) = (folder.locate(plan.from), folder.locate(plan.to))
+  (from, to) = (folder.locate(plan.repair.from), folder.locate(plan.repair.to))
   Disk.power_loss_after = changes
   folder.begin_rename(plan) catch _ {}
   Disk.restart(0)
@@ -255,7 +263,12 @@ test "after a power cut in any kind of rename, a Markdown link names the page's 
   if io.exists(to) and reaction is :save_old_name { io.save(from, "From a stale window.") }
   if io.exists(to) and reaction is :move_back { io.rename(to, from) }
   expect reopened().unfinished is none
-  (file, title) = if io.exists(to) { (plan.to, renaming.title) } else { (plan.from, "Sleep") }
+  (file, title) = if io.exists(to) {
+    (plan.repair.to, renaming.title)
+  } else {
+    (plan.repair.from, "Sleep")
+  }
+
   expect io.read_text("notes/Walks.md")
     == "[a]({file}) [[{if renaming is :ordinary { title } else { "Sleep" }}|b]]"
 }

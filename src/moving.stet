@@ -10,6 +10,7 @@ part of folder
 const max_parallel_writes = 16
 
 // `from` and `to` are the page's paths, and `inode` tells its file from others under either name.
+// `repairs_links` is about links in double brackets, since Markdown links are always repaired.
 pub data Move {
   from: Text,
   to: Text,
@@ -19,6 +20,8 @@ pub data Move {
 }
 
 pub Move is Json { is_saved = true }
+
+fn Move.repair(self) -> Repair { Repair { from: @from, to: @to, repoints: @repairs_links } }
 
 pub data DamagedJournal { reason: json.Error }
 
@@ -67,12 +70,17 @@ pub fn check_writable(file: Path) {
 // Whether the page's file has moved, going by the last refresh. Another program may have
 // filed the page elsewhere, moved it back, or saved another file under one of its names.
 pub fn Folder.has_moved(self, move: Move) -> Bool {
-  renamed = @book.titled(titles.FileName.of(move.to).title)
-  if @book.at(move.from) is none { return move.is_confirmed or renamed is not none }
+  // If only the case changes, the old title has the new one's key.
+  old_title = titles.FileName.of(move.from).title
+  key = titles.key(titles.FileName.of(move.to).title)
+  renamed = @book.pages.filter(page => page.key == key and page.title != old_title)
+  if @book.at(move.from) is none { return move.is_confirmed or not renamed.is_empty() }
 
-  page = renamed else return false
-  move.is_confirmed
-    or (@stamps.get(page.path)?.inode == move.inode and @stamps.get(move.from)?.inode != move.inode)
+  renamed.any(
+    page => move.is_confirmed
+      or (@stamps.get(page.path)?.inode == move.inode
+        and @stamps.get(move.from)?.inode != move.inode)
+  )
 }
 
 // Moves the page's file. Even if this fails, refresh and call `finish_rename` next.
@@ -82,19 +90,18 @@ pub fn Folder.begin_rename(edit self, plan: Plan) {
 
   // It moves the file that the plan names, and records that plan.
   claim before io.rename_new(from, to) {
-    (old @root).inside(plan.from) == from and (old @root).inside(plan.to) == to
+    (old @root).inside(plan.repair.from) == from and (old @root).inside(plan.repair.to) == to
   }
 
-  claim before write_journal(_, move) {
-    move.from == plan.from and move.to == plan.to and move.repairs_links != plan.changes.is_empty()
-  }
+  claim before write_journal(_, move) { move.repair() == plan.repair }
 
   // Most of what would stop it halfway can be found out now.
   @check_readable()
   for path in plan.changed_notes() { check_writable(@locate(path)) }
 
-  inode = io.stat(@locate(plan.from))?.inode
-  move = Move { from: plan.from, to: plan.to, repairs_links: not plan.changes.is_empty(), inode }
+  Repair { from, to, repoints } = plan.repair
+  inode = io.stat(@locate(from))?.inode
+  move = Move { from, to, repairs_links: repoints, inode }
   @unfinished = move
   write_journal(@root, move)
   io.rename_new(@locate(move.from), @locate(move.to))
@@ -108,8 +115,8 @@ pub fn Folder.begin_rename(edit self, plan: Plan) {
 pub fn Folder.finish_rename(edit self) {
   // Once the file has moved, the journal stays until the links have been repaired.
   claim before remove_journal(_) {
-    if old @unfinished is some(move) and move.repairs_links and (old self).has_moved(move) {
-      Folder.repair_links(_, move) returned _
+    if old @unfinished is some(move) and (old self).has_moved(move) {
+      Folder.repair_links(_, move.repair()) returned _
     }
   }
 
@@ -117,7 +124,7 @@ pub fn Folder.finish_rename(edit self) {
   @check_readable()
   if @has_moved(move) {
     if @book.at(move.to) is some(page) { io.sync_parent(@locate(page.path)) }
-    if move.repairs_links { @repair_links(move) }
+    @repair_links(move.repair())
     @sync_folders()
   }
 
@@ -139,18 +146,13 @@ pub fn Folder.check_readable(self) {
 }
 
 // A file that can't be written doesn't hold up the others.
-fn Folder.repair_links(self, move: Move) {
-  claim before Folder.repair_file(_, _, key, new_title) {
-    key == titles.key(titles.FileName.of(move.from).title)
-      and new_title == titles.FileName.of(move.to).title
-  }
+fn Folder.repair_links(self, repair: Repair) {
+  claim before Folder.repair_file(_, _, made) { made == repair }
 
-  old_key = titles.key(titles.FileName.of(move.from).title)
-  title = titles.FileName.of(move.to).title
-  sources = @book.pages.filter(page => page.links_to(old_key))
+  sources = @book.pages.filter(page => repair.affects(page.value))
   failures = tasks.map(sources, max_parallel_writes, source => {
     var failure: io.Error? = none
-    @repair_file(source.path, old_key, title) catch e { failure = e }
+    @repair_file(source.path, repair) catch e { failure = e }
     failure
   })
 
@@ -159,19 +161,19 @@ fn Folder.repair_links(self, move: Move) {
   }
 }
 
-fn Folder.repair_file(self, path: Str, old_key: Str, title: Str) {
+fn Folder.repair_file(self, path: Str, repair: Repair) {
   file = @locate(path)
   io.update(file, contents => {
     // What's written is the repair of what the file holds at that moment.
     claim if succeeds {
       contents?.utf8() is some(found)
-        and rename.repaired(Frozen.of(Page.new(path, found)), old_key, title) is some(text)
+        and rename.repaired(Frozen.of(Page.new(path, found)), repair) is some(text)
         and result == text.bytes
     }
 
     bytes = contents else fail io.error(file, :missing)
     text = bytes.utf8() else fail io.error(file, :not_utf8)
     source = Frozen.of(Page.new(path, text))
-    (rename.repaired(source, old_key, title) else fail io.error(file, :changed)).into_bytes()
+    (rename.repaired(source, repair) else fail io.error(file, :changed)).into_bytes()
   })
 }

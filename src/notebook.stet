@@ -68,6 +68,15 @@ pub fn Page.links_to(self, key: Str) -> Bool {
   @outline.links.any(placed => placed.link.names(key))
 }
 
+// Returns the file that each of its Markdown links names, if that's below the notebook's folder.
+pub fn Page.named_files(self) -> List<Text?> {
+  @outline.markdown_links.map(link => link.file(@text, @path))
+}
+
+pub fn Page.names_file(self, path: Str) -> Bool {
+  @outline.markdown_links.any(link => link.file(@text, @path) == path)
+}
+
 pub type Notebook {
   pub readonly pages: List<Frozen<Page>>,  // in order of their paths
   // The position in `pages` of the first page that has each key.

@@ -114,9 +114,7 @@ fn Outline.read_target(edit self, line: [u8], brackets: Span) {
 // Whether the reader has yet to pass the end of the last Markdown link.
 fn Outline.is_in_target(self, at: Size) -> Bool { at < (@markdown_links.last()?.span.end else 0) }
 
-fn is_escaped(text: [u8], at: Size) -> Bool {
-  (at - text[..at].trim_end_chars("\\").size) % 2 == 1
-}
+fn is_escaped(text: [u8], at: Size) -> Bool { (at - text[..at].trim_end_chars("\\").size) % 2 == 1 }
 
 fn link_starting(text: Str, start: Size) -> PlacedLink? {
   rest = try text[start..].strip_prefix("[[")

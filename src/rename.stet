@@ -2,6 +2,7 @@
 part rename_rules, proofs/rename
 
 import ./links { Link }
+import ./markdown
 import ./notebook { Notebook, Page, leads_to }
 import ./outline { Outline, Span }
 import ./titles { FileName }
@@ -27,11 +28,30 @@ pub fn Refusal.message(self) -> Text {
   }
 }
 
-// A link that has to change, and what it becomes.
-pub data Change { source: Frozen<Page>, span: Span, replacement: Text }
+// What a rename does to links. `from` and `to` are the page's paths, which Markdown links name.
+// `repoints` says whether the links in double brackets that name its old title change too.
+pub data Repair { from: Text, to: Text, repoints: Bool }
 
-// `from` and `to` are the page's paths.
-pub data Plan { from: Text, to: Text, changes: List<Change> }
+fn Repair.old_key(self) -> Text { titles.key(FileName.of(@from).title) }
+
+fn Repair.title(self) -> Str { FileName.of(@to).title }
+
+pub fn Repair.affects(self, source: Page) -> Bool {
+  (@repoints and source.links_to(@old_key())) or source.names_file(@from)
+}
+
+// A link that has to change. `span` is the part of it that's replaced, which for a Markdown link is
+// just the file's name, since its wording may hold other links.
+pub data Change { source: Frozen<Page>, link: Span, span: Span, replacement: Text }
+
+// Returns the whole link as it is, and as it will be.
+pub fn Change.before_and_after(self) -> (Str, Text) {
+  text = @source.text
+  after = "{text[@link.start..@span.start]}{@replacement}{text[@span.end..@link.end]}"
+  (text[@link.start..@link.end], after)
+}
+
+pub data Plan { repair: Repair, changes: List<Change> }
 
 // Returns the paths of the notes whose links change.
 pub fn Plan.changed_notes(self) -> Set<Text> {
@@ -49,22 +69,18 @@ pub fn plan(book: Notebook, page: Page, title: Str) -> Plan {
     == (titles.problem(title) is not none
       or title == page.title
       or (any other in book.pages { other.path != page.path and other.key == titles.key(title) })
-      or (titles.key(title) != page.key and has_link_in_the_way(book, page, title)))
+      or has_link_in_the_way(book, page, title))
 
   // Only the title changes in the page's path.
   claim if succeeds and titles.is_note(page.path) {
-    result.from == page.path
-      and FileName.of(result.to) == FileName { ..FileName.of(page.path), title }
+    result.repair.from == page.path
+      and FileName.of(result.repair.to) == FileName { ..FileName.of(page.path), title }
   }
 
-  // It lists every link that reaches the page by a title that will no longer do, and no others.
+  // It lists every link that reaches the page by a name that will no longer do, and no others.
   claim if succeeds {
-    result.changes
-      == if repoints_links(book, page, title) {
-        book.pages.flat_map(source => changes_in(source, page.key, title))
-      } else {
-        []
-      }
+    result.repair == repair_for(book, page, title)
+      and result.changes == book.pages.flat_map(source => changes_in(source, result.repair))
   }
 
   if titles.problem(title) is some(problem) { fail Refusal.bad_title(problem) }
@@ -74,79 +90,98 @@ pub fn plan(book: Notebook, page: Page, title: Str) -> Plan {
     fail Refusal.taken(rival.path)
   }
 
-  changes = if key == page.key { [] } else { changes_for(book, page, title) }
-  Plan { from: page.path, to: titles.with_title(page.path, title), changes }
-}
-
-spec fn owns_title(book: Notebook, page: Page) -> Bool {
-  book.pages.first_where(other => other.key == page.key)?.path == page.path
-}
-
-// Whether the links that name the page's title reach it now, and wouldn't under the new one.
-spec fn repoints_links(book: Notebook, page: Page, title: Str) -> Bool {
-  titles.key(title) != page.key and owns_title(book, page)
-}
-
-// Whether a link is waiting for the new title, or reaches the page and can't be repaired.
-spec fn has_link_in_the_way(book: Notebook, page: Page, title: Str) -> Bool {
-  any source in book.pages {
-    source.links_to(titles.key(title))
-      or (owns_title(book, page)
-        and source.links_to(page.key)
-        and (source.is_read_only or repaired(source, page.key, title) is none))
-  }
-}
-
-fn changes_for(book: Notebook, page: Page, title: Str) -> List<Change> {
-  claim fails == has_link_in_the_way(book, page, title)
-  claim if succeeds {
-    result
-      == if owns_title(book, page) {
-        book.pages.flat_map(source => changes_in(source, page.key, title))
-      } else {
-        []
-      }
+  repair = repair_for(book, page, title)
+  for source in book.pages {
+    if (key != page.key and source.links_to(key)) or source.names_file(repair.to) {
+      fail Refusal.awaited(source.path)
+    }
   }
 
-  key = titles.key(title)
-  if book.pages.first_where(source => source.links_to(key)) is some(waiting) {
-    fail Refusal.awaited(waiting.path)
-  }
+  check_repairable(book, repair)
+  Plan { changes: book.pages.flat_map(source => changes_in(source, repair)), repair }
+}
+
+fn repair_for(book: Notebook, page: Page, title: Str) -> Repair {
+  claim result.repoints == repoints_links(book, page, title)
 
   // If an earlier file has the same title, the links reach that one.
-  if book.titled(page.title)?.path != page.path { return [] }
+  repoints = titles.key(title) != page.key
+    and book.titled(page.title)?.path == page.path
+    and book.pages.any(source => source.links_to(page.key))
+  Repair { from: page.path, to: titles.with_title(page.path, title), repoints }
+}
+
+// Whether there are links that reach the page by its title now, and wouldn't under the new one.
+spec fn repoints_links(book: Notebook, page: Page, title: Str) -> Bool {
+  titles.key(title) != page.key
+    and book.pages.first_where(other => other.key == page.key)?.path == page.path
+    and any source in book.pages { source.links_to(page.key) }
+}
+
+// Whether a link is waiting for the new title or file, or reaches the page and can't be repaired.
+spec fn has_link_in_the_way(book: Notebook, page: Page, title: Str) -> Bool {
+  repair = repair_for(book, page, title)
+  any source in book.pages {
+    (titles.key(title) != page.key and source.links_to(titles.key(title)))
+      or source.names_file(repair.to)
+      or is_beyond_repair(source, repair)
+  }
+}
+
+spec fn is_beyond_repair(source: Frozen<Page>, repair: Repair) -> Bool {
+  repair.affects(source.value) and (source.is_read_only or repaired(source, repair) is none)
+}
+
+fn check_repairable(book: Notebook, repair: Repair) {
+  claim fails == any source in book.pages { is_beyond_repair(source, repair) }
 
   for source in book.pages {
-    if not source.links_to(page.key) { continue }
+    if not repair.affects(source.value) { continue }
     if source.is_read_only { fail Refusal.read_only(source.path) }
-    if repaired(source, page.key, title) is none { fail Refusal.garbled(source.path) }
+    if repaired(source, repair) is none { fail Refusal.garbled(source.path) }
   }
-
-  book.pages.flat_map(source => changes_in(source, page.key, title))
 }
 
-// Returns a change for each of this note's links to the old title, in the order of the text.
-fn changes_in(source: Frozen<Page>, old_key: Str, title: Str) -> List<Change> {
-  claim result.is_empty() == not source.links_to(old_key)
+// Returns a change for each of this note's links to the page, in the order of the text.
+fn changes_in(source: Frozen<Page>, repair: Repair) -> List<Change> {
+  claim result.is_empty() == not repair.affects(source.value)
   claim every change in result {
-    any placed in source.outline.links { placed.span == change.span }
+    (any placed in source.outline.links { placed.span == change.span })
+      or any link in source.outline.markdown_links { link.name(source.text) == change.span }
   }
 
-  source.outline.links
-    .filter(placed => placed.link.names(old_key))
-    .map(placed => Change { source, span: placed.span, replacement: placed.link.written_to(title) })
+  old_key = repair.old_key()
+  by_title = source.outline.links
+    .filter(placed => repair.repoints and placed.link.names(old_key))
+    .map(placed => Change {
+      source,
+      link: placed.span,
+      span: placed.span,
+      replacement: placed.link.written_to(repair.title()),
+    })
+
+  by_path = source.outline.markdown_links
+    .filter(link => link.file(source.text, source.path) == repair.from)
+    .map(link => Change {
+      source,
+      link: link.span,
+      span: link.name(source.text),
+      replacement: markdown.written_name(repair.to),
+    })
+
+  (by_title + by_path).sorted_by(change => change.span.start)
 }
 
-// Returns a note's text with each link to the old title pointing at the new one. Returns none if
-// that would change anything else about the note, as it could where a title has a backtick.
-pub fn repaired(source: Frozen<Page>, old_key: Str, title: Str) -> Text? {
+// Returns a note's text with each link to the page pointing at its new name. Returns none if that
+// would change anything else about the note, as it could where a title has a backtick.
+pub fn repaired(source: Frozen<Page>, repair: Repair) -> Text? {
   claim if result is some(after) {
-    after == changed(source.text, changes_in(source, old_key, title))
-      and is_faithful(source.text, after, old_key, title)
+    after == changed(source.text, changes_in(source, repair))
+      and is_faithful(source.value, after, repair)
   }
 
-  after = with_changes(source.text, changes_in(source, old_key, title))
-  if is_faithful(source.text, after, old_key, title) { after } else { none }
+  after = with_changes(source.text, changes_in(source, repair))
+  if is_faithful(source.value, after, repair) { after } else { none }
 }
 
 fn with_changes(text: Str, changes: [Change]) -> Text {
@@ -179,21 +214,46 @@ spec fn changed_so_far(text: [u8], changes: [Change]) -> [u8] {
   changed_so_far(text, earlier) + between + last.replacement
 }
 
-// Reads both texts afresh, and checks that they differ only in the page that those links name.
-fn is_faithful(before: Str, after: Str, old_key: Str, title: Str) -> Bool {
+// Reads the new text afresh, and checks that it differs only in the page that those links name.
+fn is_faithful(was: Page, after: Str, repair: Repair) -> Bool {
   claim if result {
-    has_same_headings(Outline.of(before), Outline.of(after))
-      and has_same_links(Outline.of(before), Outline.of(after), true, old_key, title)
+    has_same_headings(was.outline, Outline.of(after))
+      and has_same_links(
+        was.outline,
+        Outline.of(after),
+        repair.repoints,
+        repair.old_key(),
+        repair.title(),
+      )
   }
 
-  (was, now) = (Outline.of(before), Outline.of(after))
-  expected = was.links.map(placed => Link {
+  now = Page.new(was.path, after)
+  old_key = repair.old_key()
+  links = was.outline.links.map(placed => Link {
     ..placed.link,
-    page: if placed.link.names(old_key) { title } else { placed.link.page },
+    page: if repair.repoints and placed.link.names(old_key) {
+      repair.title()
+    } else {
+      placed.link.page
+    },
   })
 
-  now.bare_links() == expected
-    and now.heading_names() == was.heading_names()
-    and now.displayed(after, Span { start: 0, end: after.size })
-      == was.displayed(before, Span { start: 0, end: before.size })
+  files = was.named_files()
+    .map(file => if file == repair.from { some(copy repair.to) } else { copy file })
+  now.outline.bare_links() == links
+    and now.named_files() == files
+    and now.outline.heading_names() == was.outline.heading_names()
+    and wording_of(now) == wording_of(was)
+}
+
+// Returns a note as it reads, in pieces that leave out the file's name in each Markdown link.
+fn wording_of(page: Page) -> List<Text> {
+  var pieces = List<Text>(), at = 0
+  for link in page.outline.markdown_links {
+    name = link.name(page.text)
+    pieces.push(page.outline.displayed(page.text, Span { start: at, end: name.start }))
+    at = name.end
+  }
+
+  pieces + [page.outline.displayed(page.text, Span { start: at, end: page.text.size })]
 }

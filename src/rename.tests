@@ -2,7 +2,11 @@ import ./samples { Scribble, notebook_of, scribbled }
 
 fn note(text: Str) -> Frozen<Page> { Frozen.of(Page.new("Note.md", text)) }
 
-fn with_new_title(text: Str) -> Text? { repaired(note(text), "old", "New") }
+fn renaming(from: Str, to: Str) -> Repair {
+  Repair { from: "{from}.md", to: "{to}.md", repoints: true }
+}
+
+fn with_new_title(text: Str) -> Text? { repaired(note(text), renaming("Old", "New")) }
 
 test with_new_title {
   "a [[Old]], [[ old ]]\r\n"                   => "a [[New|Old]], [[New|old]]\r\n"
@@ -10,15 +14,19 @@ test with_new_title {
   "[[Old|New]] [[Old#A|New#A]]"                => "[[New]] [[New#A]]"
   "# Old\n## On [[Old]]"                       => "# Old\n## On [[New|Old]]"
   "Old [[Older]] [[B|Old]] [[#Old]] `[[Old]]`" => "Old [[Older]] [[B|Old]] [[#Old]] `[[Old]]`"
+  "[[Old]] [a](Old.md) [[Old]]"                => "[[New|Old]] [a](New.md) [[New|Old]]"
+  "[on [[Old]]](Old.md '[[Old]]')"             => "[on [[New|Old]]](New.md '[[New|Old]]')"
+  "[Old.md](Old.md/../Old.md#Old.md)"          => "[Old.md](Old.md/../New.md#Old.md)"
+  "[a](old.md) [a](Old) [a](Old.md/.)"         => "[a](old.md) [a](Old) [a](Old.md/.)"
 }
 
 test "a repair that would turn text into code is refused" {
-  expect repaired(note("``` [[a`|b]]\n[[C]]\n```"), "a`", "New") is none
+  expect repaired(note("``` [[a`|b]]\n[[C]]\n```"), renaming("a`", "New")) is none
 }
 
 test "the check rejects a change to anything but those links' page" {
-  before = "x [[Old#A]] [[B]]"
-  expect is_faithful(before, "x [[New#A|Old#A]] [[B]]", "old", "New")
+  before = Page.new("Note.md", "x [[Old#A]] [[B]]")
+  expect is_faithful(before, "x [[New#A|Old#A]] [[B]]", renaming("Old", "New"))
   wrong = each(
     "x [[Old#A]] [[B]]",
     "x [[New#A]] [[B]]",
@@ -27,7 +35,20 @@ test "the check rejects a change to anything but those links' page" {
     "x [[New#A|Old#A]] B",
     "y [[New#A|Old#A]] [[B]]",
   )
-  expect not is_faithful(before, wrong, "old", "New")
+  expect not is_faithful(before, wrong, renaming("Old", "New"))
+}
+
+test "the check rejects a change to anything but a Markdown link's name for the file" {
+  before = Page.new("Note.md", "[a](Old.md#b) [c](D.md)")
+  expect is_faithful(before, "[a](New.md#b) [c](D.md)", renaming("Old", "New"))
+  wrong = each(
+    "[a](Old.md#b) [c](D.md)",
+    "[a](New.md) [c](D.md)",
+    "[x](New.md#b) [c](D.md)",
+    "[a](./New.md#b) [c](D.md)",
+    "[a](New.md#b) [c](New.md)",
+  )
+  expect not is_faithful(before, wrong, renaming("Old", "New"))
 }
 
 fn planned(path: Str, title: Str) -> Plan {
@@ -42,15 +63,18 @@ fn planned(path: Str, title: Str) -> Plan {
 
 test "a plan has every link to the page, including its own" {
   found = planned("Sleep.md", "Rest")
-  expect found.to == "Rest.md"
+  expect found.repair.to == "Rest.md"
   expect found.changes.map(change => "{change.source.title}: {change.replacement}")
     == ["Café: [[Rest|Sleep]]", "Sleep: [[Rest#Naps|sleep#Naps]]"]
 }
 
 test "no link changes if only the case does, or if the links reach another page of that title" {
-  expect planned("Café.md", "CAFÉ") == Plan { from: "Café.md", to: "CAFÉ.md", changes: [] }
-  expect planned("old/Sleep.txt", "Rest")
-    == Plan { from: "old/Sleep.txt", to: "old/Rest.txt", changes: [] }
+  expect planned("Café.md", "CAFÉ")
+    == Plan { repair: Repair { from: "Café.md", to: "CAFÉ.md", repoints: false }, changes: [] }
+  expect planned("old/Sleep.txt", "Rest") == Plan {
+    repair: Repair { from: "old/Sleep.txt", to: "old/Rest.txt", repoints: false },
+    changes: [],
+  }
 }
 
 test "a rename is refused if the title is taken, awaited or unfit" {
@@ -65,7 +89,7 @@ test "a rename is refused if it would have to change a file that isn't UTF-8" {
   page = Page.new("Sleep.md", "")
   book = Notebook.new([
     Frozen.of(page),
-    Frozen.of(Page.from_file("Old.txt", concat(["[[Sleep]]", [0xe9]]))),
+    Frozen.of(Page.from_file("Old.txt", concat([each("[[Sleep]]", "[a](Sleep.md)"), [0xe9]]))),
   ])
   expect plan(book, page, "Rest") fails :read_only("Old.txt")
 }
@@ -117,5 +141,5 @@ test "in any encoding, a link that can't be repaired stops the rename" (
 // `plan` refuses a rename if a repair fails its check, so that has to be rare.
 test "any note can be repaired, however tangled its brackets and backticks are" (marks: Scribble) {
   title = each("New", "Smith et al. (2019): why?")
-  expect repaired(note(scribbled(marks)), "old", title) is not none
+  expect repaired(note(scribbled(marks)), renaming("Old", title)) is not none
 }

@@ -58,7 +58,7 @@ fn RenameDialog.preview(edit self, edit app: App, plan: Plan) -> Bool {
   var is_open = true
   ui.dialog(
     "preview",
-    "Rename {plan.from} to {plan.to}",
+    "Rename {plan.repair.from} to {plan.repair.to}",
     width: :percent(90),
     height: :percent(80),
     () => {
@@ -107,7 +107,7 @@ fn change_rows(change: Change) {
   references_pane.quote_row(change.source.value, change.span, editor_pane.link_style)
   ui.row(gap: 2, () => {
     ui.label("", width: references_pane.source_width)
-    before = change.source.text[change.span.start..change.span.end]
-    ui.text("{before} → {change.replacement}", style: Style { dim: true }, width: :fill)
+    (before, after) = change.before_and_after()
+    ui.text("{before} → {after}", style: Style { dim: true }, width: :fill)
   })
 }

@@ -14,8 +14,8 @@ spec fn Plan.previewed(self, source: Page) -> [u8] {
   changed(source.text, @changes.filter(change => change.source.path == source.path))
 }
 
-// The journal keeps only the plan's paths and whether it has changes, and `finish_rename` works out
-// the repairs again from those. If a note is as it was, its repair is just what the preview listed.
+// The journal keeps only the plan's `repair`, and `finish_rename` works out the changes again from
+// that. If a note is as it was, its repair is just what the preview listed.
 pub proof fn repairs_are_as_previewed(
   book: Notebook,
   page: Frozen<Page>,
@@ -25,27 +25,22 @@ pub proof fn repairs_are_as_previewed(
 ) {
   require is_listing(book.pages), book.pages.has(page)
   require plan(book, page.value, title) returns found and found == planned
-  require every other in book.pages { changes_in(other, page.key, title) returns _ }
+  require every other in book.pages { changes_in(other, planned.repair) returns _ }
   require every other in book.pages { other.links_to(page.key) returns _ }
   require book.pages.has(source)
 
-  claim titles.key(FileName.of(planned.from).title) == page.key
-  claim FileName.of(planned.to).title == title
-  claim if not planned.changes.is_empty() and source.links_to(page.key) {
-    repaired(source, page.key, title) is some(text) and text == planned.previewed(source.value)
+  claim titles.key(FileName.of(planned.repair.from).title) == page.key
+  claim FileName.of(planned.repair.to).title == title
+  claim if planned.repair.affects(source.value) {
+    repaired(source, planned.repair) is some(text) and text == planned.previewed(source.value)
   } else {
     source.text == planned.previewed(source.value)
   }
 
-  if not planned.changes.is_empty() { changes_by_path(book.pages, source, page.key, title) }
+  changes_by_path(book.pages, source, planned.repair)
   spec listed = planned.changes.filter(change => change.source.path == source.path)
-  prove if planned.changes.is_empty() {
-    listed.is_empty()
-  } else {
-    listed == changes_in(source, page.key, title)
-  }
-
-  prove if not source.links_to(page.key) { listed.is_empty() }
+  prove listed == changes_in(source, planned.repair)
+  prove if not planned.repair.affects(source.value) { listed.is_empty() }
   prove if listed.is_empty() { changed(source.text, listed) == source.text }
   prove changed(source.text, listed) == planned.previewed(source.value)
 }
@@ -53,7 +48,7 @@ pub proof fn repairs_are_as_previewed(
 // Whether `after` has the pages that the preview promises, in the order that they had.
 spec fn Plan.leaves(self, before: [Frozen<Page>], after: [Frozen<Page>]) -> Bool {
   after.size == before.size and every number, was in before {
-    after[number].path == (if was.path == @from { @to } else { was.path })
+    after[number].path == (if was.path == @repair.from { @repair.to } else { was.path })
       and after[number].text == @previewed(was.value)
   }
 }
@@ -71,7 +66,7 @@ pub proof fn outlines_are_kept(
 ) {
   require is_listing(book.pages), book.pages.has(page)
   require plan(book, page.value, title) returns found and found == planned
-  require every other in book.pages { changes_in(other, page.key, title) returns _ }
+  require every other in book.pages { changes_in(other, planned.repair) returns _ }
   require every other in book.pages { other.links_to(page.key) returns _ }
   require planned.leaves(book.pages, after)
   require 0 <= source < after.size
@@ -109,7 +104,7 @@ pub proof fn link_is_kept(
 ) {
   require is_listing(book.pages), book.pages.has(page)
   require plan(book, page.value, title) returns found and found == planned
-  require every other in book.pages { changes_in(other, page.key, title) returns _ }
+  require every other in book.pages { changes_in(other, planned.repair) returns _ }
   require every other in book.pages { other.links_to(page.key) returns _ }
   require planned.leaves(book.pages, after)
   require every other in book.pages { other.links_to(titles.key(title)) returns _ }

@@ -32,6 +32,9 @@ pub table Mark  | text: Str {
   right         | "]"
   line_break    | "\r\n"
   word          | "é"
+  target        | "](Old.md)"
+  open_target   | "](Old.md"
+  parenthesis   | ")"
 }
 
 pub type Scribble = [Mark; 24]

@@ -2,18 +2,16 @@
 part of rename
 
 // Picking a note's changes out of the whole list gives back those that were put in for it.
-proof fn changes_by_path(pages: [Frozen<Page>], source: Frozen<Page>, old_key: Str, title: Str) {
+proof fn changes_by_path(pages: [Frozen<Page>], source: Frozen<Page>, repair: Repair) {
   require is_listing(pages)
-  require every page in pages { changes_in(page, old_key, title) returns _ }
+  require every page in pages { changes_in(page, repair) returns _ }
   require every page in pages { page.path != source.path or page == source }
   claim pages
-      .flat_map(page => changes_in(page, old_key, title))
+      .flat_map(page => changes_in(page, repair))
       .filter(change => change.source.path == source.path)
-    == if pages.has(source) { changes_in(source, old_key, title) } else { [] }
+    == if pages.has(source) { changes_in(source, repair) } else { [] }
 
-  if not pages.is_empty() {
-    changes_by_path(pages[..pages.size - 1], source, old_key, title)
-  }
+  if not pages.is_empty() { changes_by_path(pages[..pages.size - 1], source, repair) }
 }
 
 // Where a link leads depends only on the keys, and on the order of the paths that share one.
