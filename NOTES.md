@@ -9,7 +9,7 @@
 - **Should the program ask, if it can't tell whether a rename began?** That takes a crash just after the file moved, and then another editor saving under both names before the next start. The rename is dropped, both files stay, and the links reach the old name.
 
 ## Rules that must always hold
-1. After a rename, every link reaches the same page or heading as before.
+1. After a rename, every link, a Markdown link included, reaches the same page or heading as before.
 2. After a rename, every note reads as it did: each link keeps its wording, and nothing outside the links changes.
 3. A rename that would collide with another title is refused, and no file changes until I accept the preview.
 4. Where titles overlap in a mention, the longest one is suggested.
@@ -45,7 +45,11 @@
 - A note with CR LF line breaks keeps them, and a byte-order mark stays at the start of its file.
 
 **Renaming**
-- The file keeps its folder and its extension. A change of case alone changes no link.
+- The file keeps its folder and its extension. A change of case alone changes only Markdown links.
+- A Markdown link is `[wording](target)`, on one line and outside code. Its wording may hold brackets in pairs, and a backslash hides a bracket. Its target may have spaces, parentheses in pairs, angle brackets, a `#fragment` and a quoted title, but not `[[` or `](`.
+- A target names a file if it's exactly that file's path from its own note's folder, once `./`, `../` and percent escapes are worked out. A `%` that begins no escape stands for itself. A web address, a path that begins with `/`, and one that leaves the notebook's folder on its way, name none.
+- Only the file's name in a target is rewritten. In the new name, ASCII other than letters, digits and `-._~` is percent-encoded.
+- A Markdown link in a heading is part of that heading's name. It's repaired, but the rename is refused if a link names that heading as it is or as it would be, since rule 1 would be broken.
 - A rename is refused if any note can't be read, or if one that links to the page is read-only.
 - If the affected notes change during the preview, it's shown again.
 - A rename under way is recorded in `.rename.json`. If it's held up, it's tried again every two seconds and at the next start, and until then no link can be followed and no page started. It's dropped if the file is moved back by hand, and links that were already repaired stay so.

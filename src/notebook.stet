@@ -115,6 +115,11 @@ pub fn Notebook.titled(self, title: Str) -> Frozen<Page>? {
   @pages[try @positions.get(titles.key(title))]
 }
 
+// Returns the page that a link in `source` leads to.
+pub fn Notebook.page_for(self, source: Frozen<Page>, link: Link) -> Frozen<Page>? {
+  if link.page.is_empty() { source } else { @titled(link.page) }
+}
+
 // Returns the pages that a link can reach.
 pub fn Notebook.linkable_pages(self) -> List<Frozen<Page>> {
   @positions.values()
@@ -179,6 +184,6 @@ pub fn Notebook.reach(self, source: Page, link: Link) -> Destination {
 
 fn Page.find(self, heading: Str) -> Destination {
   if heading.is_empty() { return :place(@path, 0) }
-  found = @outline.heading_named(heading) else return :missing_heading(@path)
-  :place(@path, found.span.start)
+  number = @outline.find_heading(heading) else return :missing_heading(@path)
+  :place(@path, @outline.headings[number].span.start)
 }

@@ -168,12 +168,12 @@ pub spec fn Outline.heading_number(self, name: Str) -> Int? {
   @headings.find_where(heading => titles.key(heading.name) == titles.key(heading_name(name)))
 }
 
-// Returns the first heading that has this name.
-pub fn Outline.heading_named(self, name: Str) -> read Heading? {
-  from self
+// Returns the position of the first heading that has this name.
+pub fn Outline.find_heading(self, name: Str) -> Size? {
+  claim result == @heading_number(name)
 
   key = titles.key(heading_name(name))
-  @headings.first_where(heading => heading.key == key)
+  @headings.find_where(heading => heading.key == key)
 }
 
 // Returns the links that overlap the span.

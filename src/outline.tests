@@ -29,8 +29,8 @@ test heading_names {
 
 test "a link finds the first heading of that name, whatever its case" {
   outline = Outline.of("text\n# Naps\n# naps\n")
-  expect outline.heading_named("NAPS")?.span == Span { start: 5, end: 11 }
-  expect outline.heading_named("Nap") is none
+  expect outline.headings[try outline.find_heading("NAPS")].span == Span { start: 5, end: 11 }
+  expect outline.find_heading("Nap") is none
 }
 
 test "a link reads as its wording" {

@@ -15,6 +15,7 @@ pub type Refusal =
   | awaited(path: Text)
   | read_only(path: Text)
   | garbled(path: Text)
+  | misled(path: Text)
 
 pub fn Refusal.message(self) -> Text {
   match self {
@@ -25,6 +26,7 @@ pub fn Refusal.message(self) -> Text {
       "{path} links to a missing page of that title, and would reach this one instead."
     :read_only(path) => "{path} links here, but it isn't UTF-8, so it can't be changed."
     :garbled(path) => "A link in {path} can't be changed without changing how the note reads."
+    :misled(path) => "{path} links to a heading by a name that has this file's name in it."
   }
 }
 
@@ -98,6 +100,7 @@ pub fn plan(book: Notebook, page: Page, title: Str) -> Plan {
   }
 
   check_repairable(book, repair)
+  check_heading_links(book, repair)
   Plan { changes: book.pages.flat_map(source => changes_in(source, repair)), repair }
 }
 
@@ -118,13 +121,15 @@ spec fn repoints_links(book: Notebook, page: Page, title: Str) -> Bool {
     and any source in book.pages { source.links_to(page.key) }
 }
 
-// Whether a link is waiting for the new title or file, or reaches the page and can't be repaired.
+// Whether a link is waiting for the new title or file, or reaches the page and can't be repaired,
+// or wouldn't reach the same heading.
 spec fn has_link_in_the_way(book: Notebook, page: Page, title: Str) -> Bool {
   repair = repair_for(book, page, title)
   any source in book.pages {
     (titles.key(title) != page.key and source.links_to(titles.key(title)))
       or source.names_file(repair.to)
       or is_beyond_repair(source, repair)
+      or is_misled(book, source, repair)
   }
 }
 
@@ -140,6 +145,42 @@ fn check_repairable(book: Notebook, repair: Repair) {
     if source.is_read_only { fail Refusal.read_only(source.path) }
     if repaired(source, repair) is none { fail Refusal.garbled(source.path) }
   }
+}
+
+// Whether one of this note's links would reach another heading, once its page has been repaired.
+spec fn is_misled(book: Notebook, source: Frozen<Page>, repair: Repair) -> Bool {
+  any placed in source.outline.links {
+    book.page_for(source, placed.link) is some(end)
+      and outline_after(end, repair) is some(now)
+      and now.heading_number(placed.link.heading) != end.outline.heading_number(placed.link.heading)
+  }
+}
+
+// A Markdown link in a heading is part of that heading's name, so its repair renames the heading.
+fn check_heading_links(book: Notebook, repair: Repair) {
+  claim fails == any source in book.pages { is_misled(book, source, repair) }
+
+  var outlines = Map<Text, Outline>()
+  for page in book.pages {
+    if outline_after(page, repair) is some(now) { outlines[page.path] = now }
+  }
+
+  for source in book.pages {
+    for placed in source.outline.links {
+      end = book.page_for(source, placed.link) else continue
+      now = outlines.get(end.path) else continue
+      if now.find_heading(placed.link.heading) != end.outline.find_heading(placed.link.heading) {
+        fail Refusal.misled(source.path)
+      }
+    }
+  }
+}
+
+// Returns the outline that a note will have, if any of its headings will be renamed.
+fn outline_after(page: Frozen<Page>, repair: Repair) -> Outline? {
+  if not page.names_file(repair.from) { return none }
+  now = Outline.of(try repaired(page, repair))
+  if now.heading_names() == page.outline.heading_names() { none } else { now }
 }
 
 // Returns a change for each of this note's links to the page, in the order of the text.
@@ -217,7 +258,8 @@ spec fn changed_so_far(text: [u8], changes: [Change]) -> [u8] {
 // Reads the new text afresh, and checks that it differs only in the page that those links name.
 fn is_faithful(was: Page, after: Str, repair: Repair) -> Bool {
   claim if result {
-    has_same_headings(was.outline, Outline.of(after))
+    Outline.of(after).headings.size == was.outline.headings.size
+      and (was.names_file(repair.from) or has_same_headings(was.outline, Outline.of(after)))
       and has_same_links(
         was.outline,
         Outline.of(after),
@@ -242,7 +284,8 @@ fn is_faithful(was: Page, after: Str, repair: Repair) -> Bool {
     .map(file => if file == repair.from { some(copy repair.to) } else { copy file })
   now.outline.bare_links() == links
     and now.named_files() == files
-    and now.outline.heading_names() == was.outline.heading_names()
+    and now.outline.headings.size == was.outline.headings.size
+    and (was.names_file(repair.from) or now.outline.heading_names() == was.outline.heading_names())
     and wording_of(now) == wording_of(was)
 }
 

@@ -85,6 +85,23 @@ test "a rename is refused if the title is taken, awaited or unfit" {
   expect planned("Sleep.md", "a|b") fails :bad_title(:reserved)
 }
 
+test "a Markdown link in a heading is repaired, unless a link would then reach another heading" {
+  (link, is_refused) = each(
+    ("[[Log#Naps]] [[Sleep#On it(Sleep.md)]]", false),
+    ("[[Log#On it(Sleep.md)]]", true),
+    ("[[Log#On it(Rest.md)]]", true),
+  )
+
+  book =
+    notebook_of([("Log.md", "# On [it](Sleep.md)\n# Naps"), ("Sleep.md", ""), ("Walks.md", link)])
+  page = (try book.at("Sleep.md")).value
+  if is_refused {
+    expect plan(book, page, "Rest") fails :misled("Walks.md")
+  } else {
+    expect plan(book, page, "Rest").changes[0].before_and_after().1 == "[it](Rest.md)"
+  }
+}
+
 test "a rename is refused if it would have to change a file that isn't UTF-8" {
   page = Page.new("Sleep.md", "")
   book = Notebook.new([
