@@ -181,9 +181,10 @@ test "two brackets offer titles and headings" {
 }
 
 test "an offer changes a link's target and keeps its wording" {
-  var screen = start([("Diet.md", "[[Diet|rest]]"), ("Sleep.md", "")])
+  bar = each("|", "\\|")
+  var screen = start([("Diet.md", "[[Diet{bar}rest]]"), ("Sleep.md", "")])
   screen.press("{next_link}sl\r.")
-  expect screen.text() == "[[Sleep|rest]]."
+  expect screen.text() == "[[Sleep{bar}rest]]."
 }
 
 test "Escape closes the offers until the next link" {
@@ -323,6 +324,26 @@ test "a rename is refused if a Markdown link already names the new file" {
   before = copy Fs.files
   screen.press("{rename_to}Rest\r\r")
   expect screen.shows("Refused: Log.md links to a missing page") and Fs.files == before
+}
+
+test "a link in a table's row is followed, and is renamed without adding a column" {
+  log = "| [[Sleep\\|zzz]] | [[Sleep#Naps]] |\nSee [[Sleep]]."
+  var screen = start([("Log.md", log), ("Sleep.md", "## Naps")])
+  screen.press("{next_link}\r")
+  expect screen.place() == ("Sleep.md", 0) and io.list_names("notes") == ["Log.md", "Sleep.md"]
+  expect screen.shows("3 links")
+
+  screen.press("{rename_to}Rest\r\r")
+  expect file("Log.md") == "| [[Rest\\|zzz]] | [[Rest#Naps\\|Sleep#Naps]] |\nSee [[Rest|Sleep]]."
+  screen.press("{rename_to}Sleep\r\r")
+  expect file("Log.md") == log
+}
+
+test "a new title can't end in a backslash" {
+  var screen = start_linked()
+  before = copy Fs.files
+  screen.press("{rename_to}Rest\\\r\r")
+  expect screen.shows("Refused: A title can't end in a backslash.") and Fs.files == before
 }
 
 test "the preview on the screen shows each link that then changes, and no others" (
