@@ -1,3 +1,4 @@
+import ./outline { Outline }
 import ./samples { notebook_of }
 
 // The cursor is at the ^.
@@ -63,4 +64,23 @@ test "however a page or heading is spelled, it's offered first, and not as new" 
   offers = (try Completion.at(book, Page.new("A.md", text), text.size)).offers.value
   expect offers[0].target == if hash.is_empty() { name } else { "{name}#{name}" }
   expect offers.all(offer => not offer.is_new)
+}
+
+// With the cursor at the ^, accepts the offer of this target, and returns the text.
+fn accepting(target: Str, marked: Str) -> Text? {
+  book = notebook_of([("Sleep.md", "# Naps\n# C:\\")])
+  (before, after) = marked.cut('^')
+  text = "{before}{after else ""}"
+  var completion = try Completion.at(book, Page.new("Diet.md", text), before.size)
+  completion.selected = try completion.offers.value.find_where(offer => offer.target == target)
+  "{text[..completion.replaced.start]}{completion.choice()}{text[completion.replaced.end..]}"
+}
+
+test "whichever offer is accepted, the link names it, and keeps its bar and its wording" {
+  target = each("Sleep", "Sleep#Naps", "Sleep#C:\\", "Sle")
+  wording = each("|a", "\\|a", "|a\\|b #1", "\\|a|b")
+  text = try accepting(target, "[[Sle^{each("", "p", "p ")}{wording}]]")
+  link = Outline.of(text).links[0].link
+  expect [link.page, link.heading].join("#").trim_suffix("#") == target
+  expect text.ends_with("{wording}]]") and link.wording == wording.replace("\\", "")[1..]
 }

@@ -50,7 +50,7 @@ table Form | before: Str               | after: Str         | is_link: Bool {
 }
 
 type Piece =
-  | link(Target, wording: Title?)
+  | link(Target, wording: Title?, is_escaped: Bool)
   | padded_link(Target)
   | markdown(File, Form)
   | heading(Topic)
@@ -60,11 +60,15 @@ type Piece =
   | fenced_code(Topic, Title)
   | word(Title)
   | line
+  | row
   | bracket
 
 pub data Sketch { location: Location, title: Title, pieces: [Piece; 8] }
 
-pub data ModelLink { title: Text, heading: Text, wording: Text }
+const row_start = "\n  | "
+
+// `bar` is only written if the wording needs it.
+pub data ModelLink { title: Text, heading: Text, wording: Text, bar: Text = "|" }
 
 fn ModelLink.of(target: Target, wording: Title? = none) -> ModelLink {
   var link = match target {
@@ -82,7 +86,7 @@ fn ModelLink.target(self) -> Text {
 }
 
 fn ModelLink.written(self) -> Text {
-  if @wording == @target() { "[[{@target()}]]" } else { "[[{@target()}|{@wording}]]" }
+  if @wording == @target() { "[[{@target()}]]" } else { "[[{@target()}{@bar}{@wording}]]" }
 }
 
 // `name` is the file's name as it's written, which may have escapes.
@@ -133,7 +137,12 @@ fn heading_on(markdown: ModelMarkdown) -> Text {
 
 fn Piece.parts(self, location: Location, sketches: [Sketch]) -> List<Part> {
   match self {
-    :link(target, wording) => [Part.linking(ModelLink.of(target, wording))]
+    :link(target, wording, is_escaped) => [
+      Part.linking(ModelLink {
+        ..ModelLink.of(target, wording),
+        bar: if is_escaped { "\\|" } else { "|" },
+      }),
+    ]
     :padded_link(target) => [
       Part { text: "[[ {ModelLink.of(target).target()} |]]", link: ModelLink.of(target) },
     ]
@@ -167,6 +176,7 @@ fn Piece.parts(self, location: Location, sketches: [Sketch]) -> List<Part> {
     :fenced_code(topic, title) => [Part { text: "\n```\n# {topic.text}\n[[{title.text}]]\n```\n" }]
     :word(title) => [Part { text: "{title.text} " }]
     :line => [Part { text: "\r\n" }]
+    :row => [Part { text: row_start }]
     :bracket => [Part { text: "[" }]
   }
 }
@@ -180,6 +190,10 @@ pub fn Note.text(self) -> Text { @parts.map(part => part.text).join("") }
 pub fn Note.links(self) -> List<ModelLink> { @parts.filter_map(part => copy part.link) }
 
 pub fn Note.start_of(self, part: Size) -> Size { @parts[..part].sum(before => before.text.size) }
+
+fn Note.is_in_row(self, part: Size) -> Bool {
+  @parts[..part].last_where(before => before.text.has('\n'))?.text == row_start
+}
 
 // Where a link leads, by the numbers of a note and of one of its parts, which no rename changes.
 pub type End = top(note: Size) | heading(note: Size, part: Size) | no_heading(note: Size) | no_page
@@ -251,7 +265,9 @@ pub fn Model.rename(edit self, number: Size, title: Str) {
   for edit note in @notes {
     for index, part in copy note.parts {
       if is_retitled and part.link is some(link) and before.titled(link.title) == number {
-        note.parts[index] = Part.linking(ModelLink { ..link, title })
+        added_bar = if note.is_in_row(index) { "\\|" } else { "|" }
+        bar = if part.text.has('|') { link.bar[..] } else { added_bar }
+        note.parts[index] = Part.linking(ModelLink { ..link, title, bar })
       }
 
       if part.markdown is some(was) and was.path == before.notes[number].path() {

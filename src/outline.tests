@@ -90,7 +90,8 @@ fn plain_link(text: [u8]) -> (Link, Size)? {
   inside = text[2..try text.find_bytes("]]")].utf8_lossy()
   if inside.has('[') or inside.has(']') or inside.has('\r') { return none }
 
-  halves = inside.split('|').list()
+  unescaped = inside.replace("\\|", "|")
+  halves = unescaped.split('|').list()
   names = halves[0].split('#').list()
   (page, heading) = (names[0].trim(), "{names[1..].join("#").trim()}")
   if page.is_empty() and heading.is_empty() { return none }

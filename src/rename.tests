@@ -1,4 +1,4 @@
-import ./samples { Scribble, notebook_of, scribbled }
+import ./samples { Mark, Scribble, notebook_of, scribbled }
 
 fn note(text: Str) -> Frozen<Page> { Frozen.of(Page.new("Note.md", text)) }
 
@@ -159,4 +159,14 @@ test "in any encoding, a link that can't be repaired stops the rename" (
 test "any note can be repaired, however tangled its brackets and backticks are" (marks: Scribble) {
   title = each("New", "Smith et al. (2019): why?")
   expect repaired(note(scribbled(marks)), renaming("Old", title)) is not none
+}
+
+fn column_count(row: Str) -> Int { row.count("|") - row.count("\\|") }
+
+test "a repair never adds a column to a row, whatever its links hold" (insides: [[Mark; 3]; 3]) {
+  links = insides.map(marks => "[[Old{each("", "#")}{scribbled(marks)}]]")
+  opening = each("|", "\u{feff}|", "text\r\n \t|")
+  before = "{opening} {links.join(" | ").replace("\n", "")} |"
+  after = try repaired(note(before), renaming("Old", "New"))
+  expect column_count(after) <= column_count(before)
 }

@@ -27,6 +27,8 @@ pub table Mark  | text: Str {
   heading       | "\n# "
   hash          | "#"
   bar           | "|"
+  escaped_bar   | "\\|"
+  backslash     | "\\"
   space         | " "
   left          | "["
   right         | "]"
