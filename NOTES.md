@@ -15,13 +15,14 @@
 4. Where titles overlap in a mention, the longest one is suggested.
 5. Nothing that I wrote is lost, whether I typed it here or in another editor.
 6. A rename that's cut short by a crash or a full disk either hasn't begun or gets finished.
+7. A rename never adds a column to a table's row that begins with a bar.
 
 ## Other rules
 **Pages**
 - The notes are the `.md` and `.txt` files in the folder and its subfolders. Hidden files and symbolic links aren't notes, so links in them aren't repaired.
 - Titles and headings are compared without regard to case, spacing or how an accent is encoded.
 - If several files have one title, links reach the first by path.
-- A new title can't be blank, begin with a dot, or have `[`, `]`, `|`, `#`, a backtick, `/` or a control character. A file that's already named so can be opened and renamed, but isn't offered or suggested as a link.
+- A new title can't be blank, begin with a dot, end in a backslash, or have `[`, `]`, `|`, `#`, a backtick, `/` or a control character. A file that's already named so can be opened and renamed, but isn't offered or suggested as a link.
 - The program opens on the note that was changed last, and starts Home.md in a folder that has none.
 - A new page is a `.md` file at the top of the folder. If the link that started it names a heading, it begins with that heading.
 - No page is started under the title of a note that can't be read. The titles in a subfolder that can't be read aren't known, so they count as free.
@@ -30,6 +31,7 @@
 
 **Links and mentions**
 - A link is on one line. Brackets between backticks, or between two lines of three backticks, are code and not links.
+- Inside a link, on any line, `\|` means the same as `|`. A bar keeps its spelling through a rename or an accepted offer, unless a rename makes the wording needless. If a heading ends in a backslash, a space is put between that and a plain bar.
 - A heading is a line that begins with one to six `#` and a space. A link reaches the first heading of its name, and opens the top of the page if there's none.
 - The lower pane has a row for each link from another page, and then one for each mention. It cuts a sentence 400 bytes from the link or mention.
 - A mention is whole words, in any case, outside links, code, Markdown links and addresses (which have `://`, `www.`, `a.org/` or `a@b`). In scripts that have no spaces, it can begin at any character.
@@ -46,6 +48,7 @@
 
 **Renaming**
 - The file keeps its folder and its extension. A change of case alone changes only Markdown links.
+- A bar that a rename adds is `\|` if the line begins with `|`, spaces and tabs aside, and otherwise `|`.
 - A Markdown link is `[wording](target)`, on one line and outside code. Its wording may hold brackets in pairs, and a backslash hides a bracket. Its target may have spaces, parentheses in pairs, angle brackets, a `#fragment` and a quoted title, but not `[[` or `](`.
 - A target names a file if it's exactly that file's path from its own note's folder, once `./`, `../` and percent escapes are worked out. A `%` that begins no escape stands for itself. A web address, a path that begins with `/`, and one that leaves the notebook's folder on its way, name none.
 - Only the file's name in a target is rewritten. In the new name, ASCII other than letters, digits and `-._~` is percent-encoded.

@@ -1,7 +1,7 @@
 // Offers titles and headings for a link that's being typed.
-import ./links { Link }
+import ./links { Inside, Link, target_before }
 import ./notebook { Notebook, Page }
-import ./outline { Span, line_start }
+import ./outline { Span, line_start, link_stop }
 import ./search
 import ./titles
 
@@ -17,6 +17,8 @@ pub data Completion {
   replaced: Span,
   // Whether the link has its closing brackets already.
   is_closed: Bool,
+  // The bar that comes next, as it's written.
+  bar: Text?,
   offers: Frozen<Offers>,
   selected: Size = 0,
 }
@@ -29,9 +31,13 @@ pub fn Completion.at(book: Notebook, page: Page, cursor: Size) -> Completion? {
   if query.find_in(target_stop) is not none or page.outline.is_code(start - 1) { return none }
 
   is_closed = not page.outline.links_in(Span { start: cursor, end: cursor }).is_empty()
-  end = if is_closed { cursor + (try page.text[cursor..].find_in(target_stop)) } else { cursor }
+  rest = if is_closed { try page.text[cursor..].find_in(link_stop) } else { 0 }
+  inside = Inside.of(page.text[start..cursor + rest])
+  replaced = Span { start, end: start + inside.target.size }
+  if cursor > replaced.end { return none }  // It's in the middle of an escaped bar.
+
   offers = try Offers.of(offers_for(book, page, query))
-  Completion { replaced: Span { start, end }, is_closed, offers: Frozen.of(offers) }
+  Completion { replaced, is_closed, bar: inside.bar, offers: Frozen.of(offers) }
 }
 
 // Moves the selection, going round at either end.
@@ -41,7 +47,7 @@ pub fn Completion.select_next(edit self, step: Int) {
 
 // Returns the text to put in place of `replaced`.
 pub fn Completion.choice(self) -> Text {
-  @offers.value[@selected].target + if @is_closed { "" } else { "]]" }
+  target_before(@offers.value[@selected].target, @bar) + if @is_closed { "" } else { "]]" }
 }
 
 fn offers_for(book: Notebook, source: Page, query: Str) -> List<Offer> {

@@ -26,20 +26,21 @@ fn offered(marked: Str) -> Text? {
 }
 
 test offered {
-  "[[^"             => "Diet, Sleep"
-  "a [[sleep^ b"    => "Sleep, Sleep#Naps, Sleep#Dreams"
-  "[[nap^"          => "Sleep#Naps, new nap"
-  "[[sleep#^"       => "Sleep#Sleep, Sleep#Naps, Sleep#Dreams"
-  "[[sl#dr^"        => "Sleep#Dreams, new sl#dr"
-  "[[Sleep # Naps^" => "Sleep#Naps"
-  "[[#^"            => "#Salt"
-  "[[Diet#^"        => "Diet#Salt"
-  "[[Fasting^"      => "new Fasting"
-  "[^"              => none
-  "[[Sleep]]^"      => none
-  "[[Sleep|^"       => none
-  "[[\n^"           => none
-  "`x[[^`"          => none
+  "[[^"              => "Diet, Sleep"
+  "a [[sleep^ b"     => "Sleep, Sleep#Naps, Sleep#Dreams"
+  "[[nap^"           => "Sleep#Naps, new nap"
+  "[[sleep#^"        => "Sleep#Sleep, Sleep#Naps, Sleep#Dreams"
+  "[[sl#dr^"         => "Sleep#Dreams, new sl#dr"
+  "[[Sleep # Naps^"  => "Sleep#Naps"
+  "[[#^"             => "#Salt"
+  "[[Diet#^"         => "Diet#Salt"
+  "[[Fasting^"       => "new Fasting"
+  "[^"               => none
+  "[[Sleep]]^"       => none
+  "[[Sleep|^"        => none
+  "[[Sleep#a\\^|b]]" => none
+  "[[\n^"            => none
+  "`x[[^`"           => none
 }
 
 test "an offer closes the link only if it's open" {

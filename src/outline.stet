@@ -1,5 +1,5 @@
 // Finds the links, headings and code in a note. Positions are byte offsets into its text.
-import ./links { Link }
+import ./links { Inside, Link }
 import ./markdown { MarkdownLink }
 import ./titles
 
@@ -7,8 +7,14 @@ pub data Span { start: Size, end: Size }
 
 pub fn Span.overlaps(self, other: Span) -> Bool { @start < other.end and other.start < @end }
 
-// The span includes the link's brackets.
-pub data PlacedLink { span: Span, link: Link }
+// The span includes the link's brackets. A table's row is a line that begins with a bar.
+pub data PlacedLink { span: Span, link: Link, is_in_row: Bool }
+
+// Writes the link to another page. `text` is that of its note.
+pub fn PlacedLink.written_to(self, title: Str, text: Str) -> Text {
+  inside = Inside.of(text[@span.start + "[[".size..@span.end - "]]".size])
+  @link.written_to(title, inside, @is_in_row)
+}
 
 // The span is the heading's line, and `name` is what a link calls it.
 pub type Heading { pub readonly span: Span, pub readonly name: Text, key: Text }
@@ -73,10 +79,11 @@ fn code_block_end(text: Str, line: Span) -> Size? {
 
 fn Outline.read_line(edit self, text: Str, line: Span) {
   bytes = text.bytes[..line.end]
+  is_in_row = bytes[line.start..].trim_start().starts_with("|")
   var at = line.start, open_brackets = List<Size>()
   while bytes[at..].find_in(markup_start) is some(distance) {
     at += distance
-    if link_starting(text, at) is some(placed) {
+    if link_starting(text, at, is_in_row) is some(placed) {
       at = placed.span.end
       @links.push(placed)
       if not @is_in_target(placed.span.start) { @read_target(bytes, placed.span) }
@@ -116,11 +123,12 @@ fn Outline.is_in_target(self, at: Size) -> Bool { at < (@markdown_links.last()?.
 
 fn is_escaped(text: [u8], at: Size) -> Bool { (at - text[..at].trim_end_chars("\\").size) % 2 == 1 }
 
-fn link_starting(text: Str, start: Size) -> PlacedLink? {
+fn link_starting(text: Str, start: Size, is_in_row: Bool) -> PlacedLink? {
   rest = try text[start..].strip_prefix("[[")
   size = try rest.find_in(link_stop)
   if not rest[size..].starts_with("]]") { return none }
-  PlacedLink { span: Span { start, end: start + size + 4 }, link: try Link.read(rest[..size]) }
+  link = try Link.read(rest[..size])
+  PlacedLink { span: Span { start, end: start + size + 4 }, link, is_in_row }
 }
 
 // Code ends at the next run of as many backticks as it began with.

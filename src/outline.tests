@@ -66,7 +66,8 @@ fn Reading.add_line(edit self, line: [u8], start: Size) {
   while at < line.size {
     if plain_link(line[at..]) is some((link, size)) {
       displayed.extend(link.wording)
-      @links.push(PlacedLink { span: Span { start: start + at, end: start + at + size }, link })
+      span = Span { start: start + at, end: start + at + size }
+      @links.push(PlacedLink { span, link, is_in_row: line.words().first()?.first() == '|' })
       at += size
     } else {
       size = if line[at] == '`' { code_size(line[at..]) } else { 1 }

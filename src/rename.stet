@@ -198,7 +198,7 @@ fn changes_in(source: Frozen<Page>, repair: Repair) -> List<Change> {
       source,
       link: placed.span,
       span: placed.span,
-      replacement: placed.link.written_to(repair.title()),
+      replacement: placed.written_to(repair.title(), source.text),
     })
 
   by_path = source.outline.markdown_links

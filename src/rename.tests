@@ -14,6 +14,9 @@ test with_new_title {
   "[[Old|New]] [[Old#A|New#A]]"                => "[[New]] [[New#A]]"
   "# Old\n## On [[Old]]"                       => "# Old\n## On [[New|Old]]"
   "Old [[Older]] [[B|Old]] [[#Old]] `[[Old]]`" => "Old [[Older]] [[B|Old]] [[#Old]] `[[Old]]`"
+  "[[Old\\|a|b\\|c]] [[Old\\|New]]"            => "[[New\\|a|b\\|c]] [[New]]"
+  "| [[Old|a]] [[Old|]]\na | [[Old]]"          => "| [[New|a]] [[New|Old]]\na | [[New|Old]]"
+  "[[Old#C:\\]] [[Old#C:\\\\|a]]"              => "[[New#C:\\ |Old#C:\\]] [[New#C:\\\\|a]]"
   "[[Old]] [a](Old.md) [[Old]]"                => "[[New|Old]] [a](New.md) [[New|Old]]"
   "[on [[Old]]](Old.md '[[Old]]')"             => "[on [[New|Old]]](New.md '[[New|Old]]')"
   "[Old.md](Old.md/../Old.md#Old.md)"          => "[Old.md](Old.md/../New.md#Old.md)"

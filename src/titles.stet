@@ -30,6 +30,7 @@ pub table Problem | message: Str {
   blank           | "A title can't be blank."
   hidden          | "A title can't begin with a dot."
   reserved        | "A title can't have any of [ ] | # ` / or a control character."
+  backslash       | "A title can't end in a backslash."
 }
 
 pub fn problem(title: Str) -> Problem? {
@@ -38,6 +39,7 @@ pub fn problem(title: Str) -> Problem? {
   if unicode.trim(title).is_empty() { return :blank }
   if title.starts_with(".") { return :hidden }
   if title.find_in(reserved) is not none or title.has_controls() { return :reserved }
+  if unicode.trim(title).ends_with("\\") { return :backslash }
   none
 }
 
@@ -102,6 +104,8 @@ test problem {
   " "                         => :blank
   "../up"                     => :hidden
   "C# notes"                  => :reserved
+  "a\\b"                      => none
+  "a\\ "                      => :backslash
   "a/b"                       => :reserved
   "a\nb"                      => :reserved
 }
