@@ -59,6 +59,7 @@ test "an empty folder gets a first page" {
 }
 
 const down = "\x1b[B"
+const right = "\x1b[C"
 const page_down = "\x1b[6~"
 const end = "\x1b[F"
 const next_link = "\x0e"
@@ -185,6 +186,25 @@ test "an offer changes a link's target and keeps its wording" {
   var screen = start([("Diet.md", "[[Diet{bar}rest]]"), ("Sleep.md", "")])
   screen.press("{next_link}sl\r.")
   expect screen.text() == "[[Sleep{bar}rest]]."
+}
+
+// Types the missing e into a link that begins [[Slep, and accepts the offer in this row.
+fn corrected(link: Str, row: Size) -> Screen {
+  var screen = start([("Log.md", link), ("Sleep.md", "## Naps")])
+  screen.press("{next_link}{right.repeat(3)}e{down.repeat(row)}\r.")
+  screen
+}
+
+test "correcting a link's title keeps its heading, even if the page lacks that" {
+  expect corrected("[[Slep#Naps|a doze]]", 0).text() == "[[Sleep#Naps|a doze]]."
+
+  screen = corrected("[[Slep#Gone\\|a doze]]", 0)
+  expect screen.text() == "[[Sleep#Gone\\|a doze]]."
+  expect screen.frame.runs()[1].any(run => run.text == "a doze" and run.style.color is :red)
+}
+
+test "an offer that names a heading replaces the link's" {
+  expect corrected("[[Slep#Gone]]", 1).text() == "[[Sleep#Naps]]."
 }
 
 test "Escape closes the offers until the next link" {
