@@ -77,11 +77,30 @@ fn accepting(target: Str, marked: Str) -> Text? {
   "{text[..completion.replaced.start]}{completion.choice()}{text[completion.replaced.end..]}"
 }
 
-test "whichever offer is accepted, the link names it, and keeps its bar and its wording" {
-  target = each("Sleep", "Sleep#Naps", "Sleep#C:\\", "Sle")
-  wording = each("|a", "\\|a", "|a\\|b #1", "\\|a|b")
-  text = try accepting(target, "[[Sle^{each("", "p", "p ")}{wording}]]")
+test "wherever the cursor is in a title, an offer replaces only what it names" {
+  title = each("Sleep", "Slee p ")
+  heading = each("", "#Naps", "# Gone #2", "#D:\\ ")
+  wording = each("", "|a", "\\|a", "|a\\|b #1", "\\|a|b")
+  cursor = each(0..=4)
+  (target, named) = each(("Sleep", none), ("Sleep#Naps", "Naps"), ("Sleep#C:\\", "C:\\"))
+  marked = "[[{title[..cursor]}^{title[cursor..]}{heading}{wording}]]"
+  if cursor == 0 and named is not none {
+    expect accepting(target, marked) is none  // Headings aren't offered until something is typed.
+    return
+  }
+
+  text = try accepting(target, marked)
   link = Outline.of(text).links[0].link
-  expect [link.page, link.heading].join("#").trim_suffix("#") == target
-  expect text.ends_with("{wording}]]") and link.wording == wording.replace("\\", "")[1..]
+  expect link.page == "Sleep" and link.heading == (named else heading.trim_prefix("#").trim())
+  expect text.ends_with("{wording}]]")
+  if not wording.is_empty() { expect link.wording == wording.replace("\\", "")[1..] }
+}
+
+test "an offer of a new page keeps the link's heading and bar too" {
+  rest = "{each("", "#Naps")}{each("", "|a", "\\|a")}]]"
+  expect accepting("Sle", "[[Sle^{each("", "p", "p ")}{rest}") == "[[Sle{rest}"
+}
+
+test "with the cursor in a link's heading, an offer replaces that" {
+  expect accepting("Sleep#Naps", "[[Sleep#N^ope#2|a]]") == "[[Sleep#Naps|a]]"
 }
