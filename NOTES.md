@@ -16,6 +16,7 @@
 5. Nothing that I wrote is lost, whether I typed it here or in another editor.
 6. A rename that's cut short by a crash or a full disk either hasn't begun or gets finished.
 7. A rename never adds a column to a table's row that begins with a bar.
+8. Accepting an offer that names only a page, with the cursor in a link's title, keeps that link's heading and wording.
 
 ## Other rules
 **Pages**
@@ -32,6 +33,7 @@
 **Links and mentions**
 - A link is on one line. Brackets between backticks, or between two lines of three backticks, are code and not links.
 - Inside a link, on any line, `\|` means the same as `|`. A bar keeps its spelling through a rename or an accepted offer, unless a rename makes the wording needless. If a heading ends in a backslash, a space is put between that and a plain bar.
+- An offer that names a heading replaces a link's title and its heading. One that names only a page keeps the heading even if that page lacks it.
 - A heading is a line that begins with one to six `#` and a space. A link reaches the first heading of its name, and opens the top of the page if there's none.
 - The lower pane has a row for each link from another page, and then one for each mention. It cuts a sentence 400 bytes from the link or mention.
 - A mention is whole words, in any case, outside links, code, Markdown links and addresses (which have `://`, `www.`, `a.org/` or `a@b`). In scripts that have no spaces, it can begin at any character.

@@ -17,6 +17,8 @@ pub data Completion {
   replaced: Span,
   // Whether the link has its closing brackets already.
   is_closed: Bool,
+  // The link's # and heading, if the cursor is before them. An offer that names none keeps them.
+  heading: Text,
   // The bar that comes next, as it's written.
   bar: Text?,
   offers: Frozen<Offers>,
@@ -36,8 +38,9 @@ pub fn Completion.at(book: Notebook, page: Page, cursor: Size) -> Completion? {
   replaced = Span { start, end: start + inside.target.size }
   if cursor > replaced.end { return none }  // It's in the middle of an escaped bar.
 
+  heading = if query.has('#') { "" } else { inside.target[inside.target.find_or_end('#')..] }
   offers = try Offers.of(offers_for(book, page, query))
-  Completion { replaced, is_closed, bar: inside.bar, offers: Frozen.of(offers) }
+  Completion { replaced, is_closed, heading, bar: inside.bar, offers: Frozen.of(offers) }
 }
 
 // Moves the selection, going round at either end.
@@ -47,7 +50,9 @@ pub fn Completion.select_next(edit self, step: Int) {
 
 // Returns the text to put in place of `replaced`.
 pub fn Completion.choice(self) -> Text {
-  target_before(@offers.value[@selected].target, @bar) + if @is_closed { "" } else { "]]" }
+  offered = @offers.value[@selected].target
+  target = if offered.has('#') { offered } else { offered + @heading }
+  target_before(target, @bar) + if @is_closed { "" } else { "]]" }
 }
 
 fn offers_for(book: Notebook, source: Page, query: Str) -> List<Offer> {
