@@ -10,6 +10,8 @@ const patience = 60s
 // Far more than a key should take, to allow for a slow machine.
 const max_time_per_key = 250ms
 
+const max_time_to_open = 1s
+
 // `screen` is a terminal emulator, on which the program's output is played.
 pub type Driver { child: exec.Child, screen: tui.Pane }
 
@@ -38,6 +40,13 @@ pub fn Driver.press(edit self, keys: Str, expected: Str) {
   }
 
   Console.print("{(Clock.monotonic() - start).ms()} ms until {expected}")
+}
+
+// Like `press`, but panics if that takes longer than opening a page should.
+pub fn Driver.press_promptly(edit self, keys: Str, expected: Str) {
+  deadline = Clock.monotonic() + max_time_to_open
+  @press(keys, expected)
+  if Clock.monotonic() > deadline { panic("it stalled before it showed {expected}") }
 }
 
 // Types ASCII text a key at a time, waiting for each to show, and panics if that's slow on average.
