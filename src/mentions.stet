@@ -1,6 +1,4 @@
 // Finds titles in a note's plain text, where they could become links.
-part proofs/mentions
-
 import unicode
 import ./addresses
 import ./notebook { Notebook, Page }
@@ -15,18 +13,34 @@ fn Mention.beats(self, other: Mention) -> Bool {
   @length > other.length or (@length == other.length and @span.start < other.span.start)
 }
 
+// The others have to be in the order of the text.
+fn Mention.is_beaten(self, others: [Mention]) -> Bool {
+  proved require every j in 0..others.size {
+    every i in 0..j { others[i].span.start <= others[j].span.start }
+  }
+
+  claim result == any other in others { @span.overlaps(other.span) and other.beats(self) }
+
+  for other in others {
+    if other.span.start >= @span.end { break }
+    if @span.overlaps(other.span) and other.beats(self) { return true }
+  }
+
+  false
+}
+
 // Where titles overlap, keeps the longest, or the earlier of two that are as long.
-pub fn longest(found: [Mention]) -> List<Mention> {
+fn longest(take found: List<Mention>) -> List<Mention> {
   // A title is never suggested where it overlaps a longer one.
   claim every kept in result {
-    found.has(kept) and every other in found {
+    (old found).has(kept) and every other in old found {
       if kept.span.overlaps(other.span) { other.length <= kept.length }
     }
   }
 
   // A title is suggested if it's longer than every other that it overlaps.
-  claim every mention in found {
-    result.has(mention) or any other in found {
+  claim every mention in old found {
+    result.has(mention) or any other in old found {
       other != mention and mention.span.overlaps(other.span) and other.length >= mention.length
     }
   }
@@ -39,11 +53,27 @@ pub fn longest(found: [Mention]) -> List<Mention> {
   }
 
   // The same, with the rule for a tie.
-  claim every mention: Mention { result.has(mention) == wins(found, mention) }
+  claim every mention: Mention { result.has(mention) == wins(old found, mention) }
 
-  found.filter(
-    mention => not found.any(other => mention.span.overlaps(other.span) and other.beats(mention))
-  )
+  // Overlaps can chain through a whole note, so each mention is only compared with those near it.
+  found.sort_by_int(mention => mention.span.start)
+  var kept = List<Mention>(), first = 0
+  for number, mention in found {
+    // Those before `first` end too soon to overlap this mention, or any later one.
+    invariant 0 <= first <= number
+    invariant every i in 0..first {
+      every j in number..found.size { found[i].span.end <= found[j].span.start }
+    }
+
+    invariant every other: Mention {
+      kept.has(other) == (found[..number].has(other) and wins(found, other))
+    }
+
+    while first < number and found[first].span.end <= mention.span.start { first += 1 }
+    if not mention.is_beaten(found[first..]) { kept.push(mention) }
+  }
+
+  kept
 }
 
 // The titles to look for. `beginnings` has each key's first word, its first two, and so on.
@@ -71,7 +101,7 @@ pub fn Lexicon.mentions_in(self, page: Page) -> List<Mention> {
   // A title is suggested just if nothing that overlaps it, anywhere in the page, beats it.
   claim every mention: Mention { result.has(mention) == wins(@titles_in(page), mention) }
 
-  longest_of_groups(@titles_in(page))
+  longest(@titles_in(page))
 }
 
 spec fn wins(found: [Mention], mention: Mention) -> Bool {
@@ -81,30 +111,6 @@ spec fn wins(found: [Mention], mention: Mention) -> Bool {
         or (other.length == mention.length and mention.span.start <= other.span.start)
     }
   }
-}
-
-// `longest` compares every pair, so it's only given a group at a time that's joined by overlaps.
-fn longest_of_groups(take found: List<Mention>) -> List<Mention> {
-  claim every mention: Mention { result.has(mention) == wins(old found, mention) }
-
-  found.sort_by_int(mention => mention.span.start)
-  var suggested = List<Mention>(), first = 0, group_end = 0
-  for next, mention in found {
-    // The group begins at `first`, and nothing before it reaches into it.
-    invariant 0 <= first <= next and is_gap(found, first)
-    invariant every i in 0..next { found[i].span.end <= group_end }
-    invariant every other: Mention { suggested.has(other) == wins(found[..first], other) }
-
-    if mention.span.start >= group_end {
-      proof groups_are_apart(found, first, next)
-      suggested.append(longest(found[first..next]))
-      first = next
-    }
-
-    group_end = max(group_end, mention.span.end)
-  }
-
-  suggested + longest(found[first..])
 }
 
 // Returns every title that the page's plain text spells, including those that overlap.
