@@ -1,5 +1,6 @@
 // The pages of a notebook, as they are in their files.
 import ./links { Link }
+import ./markdown { MarkdownLink }
 import ./outline { Outline }
 import ./titles { FileName }
 
@@ -73,9 +74,12 @@ pub fn Page.named_files(self) -> List<Text?> {
   @outline.markdown_links.map(link => link.file(@text, @path))
 }
 
-pub fn Page.names_file(self, path: Str) -> Bool {
-  @outline.markdown_links.any(link => link.file(@text, @path) == path)
+// Returns its Markdown links that name the file at this path.
+pub fn Page.links_naming(self, path: Str) -> List<MarkdownLink> {
+  @outline.markdown_links.filter(link => link.file(@text, @path) == path)
 }
+
+pub fn Page.names_file(self, path: Str) -> Bool { not @links_naming(path).is_empty() }
 
 pub type Notebook {
   pub readonly pages: List<Frozen<Page>>,  // in order of their paths
@@ -115,9 +119,16 @@ pub fn Notebook.titled(self, title: Str) -> Frozen<Page>? {
   @pages[try @positions.get(titles.key(title))]
 }
 
-// Returns the page that a link in `source` leads to.
-pub fn Notebook.page_for(self, source: Frozen<Page>, link: Link) -> Frozen<Page>? {
-  if link.page.is_empty() { source } else { @titled(link.page) }
+// Returns the position of the page that a link leads to, given that of the page that holds it.
+pub fn Notebook.find_end(self, source: Size, link: Link) -> Size? {
+  claim result
+    == if link.page.is_empty() {
+      some(source)
+    } else {
+      @pages.find_where(page => page.key == titles.key(link.page))
+    }
+
+  if link.page.is_empty() { source } else { @positions.get(titles.key(link.page)) }
 }
 
 // Returns the pages that a link can reach.

@@ -82,6 +82,9 @@ pub fn plan(book: Notebook, page: Page, title: Str) -> Plan {
   // It lists every link that reaches the page by a name that will no longer do, and no others.
   claim if succeeds {
     result.repair == repair_for(book, page, title)
+      and result.repair.repoints
+        == (repoints_links(book, page, title)
+          and any source in book.pages { source.links_to(page.key) })
       and result.changes == book.pages.flat_map(source => changes_in(source, result.repair))
   }
 
@@ -105,7 +108,9 @@ pub fn plan(book: Notebook, page: Page, title: Str) -> Plan {
 }
 
 fn repair_for(book: Notebook, page: Page, title: Str) -> Repair {
-  claim result.repoints == repoints_links(book, page, title)
+  claim result.repoints
+    == (repoints_links(book, page, title)
+      and any source in book.pages { source.links_to(page.key) })
 
   // If an earlier file has the same title, the links reach that one.
   repoints = titles.key(title) != page.key
@@ -114,22 +119,21 @@ fn repair_for(book: Notebook, page: Page, title: Str) -> Repair {
   Repair { from: page.path, to: titles.with_title(page.path, title), repoints }
 }
 
-// Whether there are links that reach the page by its title now, and wouldn't under the new one.
+// Whether the links that name the page's title reach it now, and wouldn't under the new one.
 spec fn repoints_links(book: Notebook, page: Page, title: Str) -> Bool {
   titles.key(title) != page.key
     and book.pages.first_where(other => other.key == page.key)?.path == page.path
-    and any source in book.pages { source.links_to(page.key) }
 }
 
 // Whether a link is waiting for the new title or file, or reaches the page and can't be repaired,
 // or wouldn't reach the same heading.
 spec fn has_link_in_the_way(book: Notebook, page: Page, title: Str) -> Bool {
   repair = repair_for(book, page, title)
-  any source in book.pages {
+  any number, source in book.pages {
     (titles.key(title) != page.key and source.links_to(titles.key(title)))
       or source.names_file(repair.to)
       or is_beyond_repair(source, repair)
-      or is_misled(book, source, repair)
+      or is_misled(book, number, repair)
   }
 }
 
@@ -148,28 +152,26 @@ fn check_repairable(book: Notebook, repair: Repair) {
 }
 
 // Whether one of this note's links would reach another heading, once its page has been repaired.
-spec fn is_misled(book: Notebook, source: Frozen<Page>, repair: Repair) -> Bool {
-  any placed in source.outline.links {
-    book.page_for(source, placed.link) is some(end)
-      and outline_after(end, repair) is some(now)
-      and now.heading_number(placed.link.heading) != end.outline.heading_number(placed.link.heading)
+spec fn is_misled(book: Notebook, source: Size, repair: Repair) -> Bool {
+  any placed in book.pages[source].outline.links {
+    book.find_end(source, placed.link) is some(end)
+      and outline_after(book.pages[end], repair) is some(now)
+      and now.heading_number(placed.link.heading)
+        != book.pages[end].outline.heading_number(placed.link.heading)
   }
 }
 
 // A Markdown link in a heading is part of that heading's name, so its repair renames the heading.
 fn check_heading_links(book: Notebook, repair: Repair) {
-  claim fails == any source in book.pages { is_misled(book, source, repair) }
+  claim fails == any source in 0..book.pages.size { is_misled(book, source, repair) }
 
-  var outlines = Map<Text, Outline>()
-  for page in book.pages {
-    if outline_after(page, repair) is some(now) { outlines[page.path] = now }
-  }
-
-  for source in book.pages {
+  outlines = book.pages.map(page => outline_after(page, repair))
+  for number, source in book.pages {
     for placed in source.outline.links {
-      end = book.page_for(source, placed.link) else continue
-      now = outlines.get(end.path) else continue
-      if now.find_heading(placed.link.heading) != end.outline.find_heading(placed.link.heading) {
+      end = book.find_end(number, placed.link) else continue
+      now = outlines[end] else continue
+      heading = placed.link.heading
+      if now.find_heading(heading) != book.pages[end].outline.find_heading(heading) {
         fail Refusal.misled(source.path)
       }
     }
@@ -186,31 +188,52 @@ fn outline_after(page: Frozen<Page>, repair: Repair) -> Outline? {
 // Returns a change for each of this note's links to the page, in the order of the text.
 fn changes_in(source: Frozen<Page>, repair: Repair) -> List<Change> {
   claim result.is_empty() == not repair.affects(source.value)
+  claim every change in result { change.source == source }
   claim every change in result {
     (any placed in source.outline.links { placed.span == change.span })
       or any link in source.outline.markdown_links { link.name(source.text) == change.span }
   }
 
+  if not repair.affects(source.value) { return [] }
+  spec by_title = title_changes(source, repair)
+  spec by_path = path_changes(source, repair)
+  changes = (title_changes(source, repair) + path_changes(source, repair)).sorted_by(
+    change => change.span.start
+  )
+  prove changes.size == by_title.size + by_path.size
+  prove every change in changes { by_title.has(change) or by_path.has(change) }
+  changes
+}
+
+fn title_changes(source: Frozen<Page>, repair: Repair) -> List<Change> {
+  claim result.is_empty() == not (repair.repoints and source.links_to(repair.old_key()))
+  claim every change in result {
+    change.source == source and any placed in source.outline.links { placed.span == change.span }
+  }
+
+  if not repair.repoints { return [] }
   old_key = repair.old_key()
-  by_title = source.outline.links
-    .filter(placed => repair.repoints and placed.link.names(old_key))
-    .map(placed => Change {
-      source,
-      link: placed.span,
-      span: placed.span,
-      replacement: placed.written_to(repair.title(), source.text),
-    })
+  source.outline.links.filter(placed => placed.link.names(old_key)).map(placed => Change {
+    source,
+    link: placed.span,
+    span: placed.span,
+    replacement: placed.written_to(repair.title(), source.text),
+  })
+}
 
-  by_path = source.outline.markdown_links
-    .filter(link => link.file(source.text, source.path) == repair.from)
-    .map(link => Change {
-      source,
-      link: link.span,
-      span: link.name(source.text),
-      replacement: markdown.written_name(repair.to),
-    })
+fn path_changes(source: Frozen<Page>, repair: Repair) -> List<Change> {
+  claim result.is_empty() == not source.names_file(repair.from)
+  claim every change in result {
+    change.source == source
+      and any link in source.outline.markdown_links { link.name(source.text) == change.span }
+  }
 
-  (by_title + by_path).sorted_by(change => change.span.start)
+  source.links_naming(repair.from).map(link => Change {
+    source,
+    link: link.span,
+    span: link.name(source.text),
+    replacement: markdown.written_name(repair.to),
+  })
 }
 
 // Returns a note's text with each link to the page pointing at its new name. Returns none if that

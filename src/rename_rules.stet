@@ -54,7 +54,8 @@ spec fn Plan.leaves(self, before: [Frozen<Page>], after: [Frozen<Page>]) -> Bool
 }
 
 // After a rename, each note has the headings that it had, in order, so a name leads to the same
-// one of them. It has the same links too, apart from the new title.
+// one of them. If it has a Markdown link to the page, some may be renamed: see `heading_is_kept`.
+// It has the same links too, apart from the new title.
 // - The links and headings are those that `Outline.of` finds, which is only tested.
 pub proof fn outlines_are_kept(
   book: Notebook,
@@ -74,9 +75,11 @@ pub proof fn outlines_are_kept(
   spec was = book.pages[source]
   spec now = after[source]
   claim now.key == if was.path == page.path { titles.key(title) } else { was.key }
-  claim has_same_headings(was.outline, now.outline)
+  claim now.outline.headings.size == was.outline.headings.size
+  claim was.names_file(page.path) or has_same_headings(was.outline, now.outline)
   claim every name: Text {
-    now.outline.heading_number(name) == was.outline.heading_number(name)
+    was.names_file(page.path)
+      or now.outline.heading_number(name) == was.outline.heading_number(name)
   }
 
   claim has_same_links(
@@ -88,6 +91,19 @@ pub proof fn outlines_are_kept(
   )
 
   repairs_are_as_previewed(book, page, title, planned, was)
+  if has_same_headings(was.outline, now.outline) { names_lead_alike(was.outline, now.outline) }
+  prove planned.repair.old_key() == page.key and planned.repair.title() == title
+  prove if was.links_to(page.key) {
+    planned.repair.repoints == repoints_links(book, page.value, title)
+  }
+
+  prove every placed in was.outline.links {
+    if placed.link.names(page.key) {
+      planned.repair.repoints == repoints_links(book, page.value, title)
+    }
+  }
+
+  prove has_same_links(was.outline, now.outline, planned.repair.repoints, page.key, title)
 }
 
 // After a rename, a link has the wording and names the heading that it did. It leads to the page
@@ -107,6 +123,7 @@ pub proof fn link_is_kept(
   require every other in book.pages { changes_in(other, planned.repair) returns _ }
   require every other in book.pages { other.links_to(page.key) returns _ }
   require planned.leaves(book.pages, after)
+  require titles.key(title) returns _
   require every other in book.pages { other.links_to(titles.key(title)) returns _ }
   require source < after.size, end < after.size, index < book.pages[source].outline.links.size
 
@@ -117,14 +134,60 @@ pub proof fn link_is_kept(
     and leads_to(after, after[source].value, now, after[end].value)
       == leads_to(book.pages, book.pages[source].value, was, book.pages[end].value)
 
+  prove if titles.key(title) != page.key { not book.pages[source].links_to(titles.key(title)) }
+  prove titles.key(title) == page.key or not was.names(titles.key(title))
   prove every number, other in book.pages {
     after[number].key == if other.path == page.path { titles.key(title) } else { other.key }
+  } by {
+    outlines_are_kept(book, page, title, planned, after, number)
   }
 
   outlines_are_kept(book, page, title, planned, after, source)
   spec link = after[source].outline.links[index].link
-  prove if titles.key(title) != page.key { not book.pages[source].links_to(titles.key(title)) }
   end_is_kept(book, page, title, after, source, was, link, end)
+}
+
+// After a rename, a link's heading is the same one of those in the page that it leads to, even if a
+// Markdown link there has renamed some. If there was no such heading, there still isn't.
+pub proof fn heading_is_kept(
+  book: Notebook,
+  page: Frozen<Page>,
+  title: Str,
+  planned: Plan,
+  after: [Frozen<Page>],
+  source: Size,
+  index: Size,
+  end: Size,
+) {
+  require is_listing(book.pages), book.pages.has(page)
+  require plan(book, page.value, title) returns found and found == planned
+  require every other in book.pages { changes_in(other, planned.repair) returns _ }
+  require every other in book.pages { other.links_to(page.key) returns _ }
+  require planned.leaves(book.pages, after)
+  require every other in book.pages { other.names_file(page.path) returns _ }
+  require source < after.size, end < after.size, index < book.pages[source].outline.links.size
+  require outline_after(book.pages[end], planned.repair) returns _
+
+  spec link = book.pages[source].outline.links[index].link
+  claim if leads_to(book.pages, book.pages[source].value, link, book.pages[end].value) {
+    after[end].outline.heading_number(link.heading)
+      == book.pages[end].outline.heading_number(link.heading)
+  }
+
+  spec was = book.pages[end]
+  outlines_are_kept(book, page, title, planned, after, end)
+  repairs_are_as_previewed(book, page, title, planned, was)
+  prove not is_misled(book, source, planned.repair)
+  if leads_to(book.pages, book.pages[source].value, link, was.value) and was.names_file(page.path) {
+    prove book.find_end(source, link) == end
+    if outline_after(was, planned.repair) is some(now) {
+      prove now == after[end].outline
+      prove now.heading_number(link.heading) == was.outline.heading_number(link.heading)
+    } else {
+      prove has_same_headings(was.outline, after[end].outline)
+      names_lead_alike(was.outline, after[end].outline)
+    }
+  }
 }
 
 spec fn has_same_headings(was: Outline, now: Outline) -> Bool {

@@ -49,3 +49,9 @@ proof fn end_is_kept(
     prove every other in book.pages { other.key != page.key or first.path <= other.path }
   }
 }
+
+// Which heading a name leads to depends only on the headings' names.
+proof fn names_lead_alike(was: Outline, now: Outline) {
+  require has_same_headings(was, now)
+  claim every name: Text { now.heading_number(name) == was.heading_number(name) }
+}
