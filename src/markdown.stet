@@ -112,12 +112,10 @@ fn decoded(path: [u8]) -> Text? {
   bytes.into_text()
 }
 
-const beyond_ascii = '\u{80}'
-
 // Returns the name of the file at this path, as a link writes it.
 pub fn written_name(path: Str) -> Text {
   name = FileName.of(path)
   "{name.title}{name.extension}".char_list()
-    .map(char => if char < beyond_ascii { "{char}".percent_encode() } else { "{char}" })
+    .map(char => if char.utf8_size() == 1 { "{char}".percent_encode() } else { "{char}" })
     .join("")
 }

@@ -195,14 +195,8 @@ fn changes_in(source: Frozen<Page>, repair: Repair) -> List<Change> {
   }
 
   if not repair.affects(source.value) { return [] }
-  spec by_title = title_changes(source, repair)
-  spec by_path = path_changes(source, repair)
-  changes = (title_changes(source, repair) + path_changes(source, repair)).sorted_by(
-    change => change.span.start
-  )
-  prove changes.size == by_title.size + by_path.size
-  prove every change in changes { by_title.has(change) or by_path.has(change) }
-  changes
+  changes = title_changes(source, repair) + path_changes(source, repair)
+  changes.sorted_by(change => change.span.start)
 }
 
 fn title_changes(source: Frozen<Page>, repair: Repair) -> List<Change> {

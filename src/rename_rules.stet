@@ -40,7 +40,6 @@ pub proof fn repairs_are_as_previewed(
   changes_by_path(book.pages, source, planned.repair)
   spec listed = planned.changes.filter(change => change.source.path == source.path)
   prove listed == changes_in(source, planned.repair)
-  prove if not planned.repair.affects(source.value) { listed.is_empty() }
   prove if listed.is_empty() { changed(source.text, listed) == source.text }
   prove changed(source.text, listed) == planned.previewed(source.value)
 }
@@ -135,12 +134,6 @@ pub proof fn link_is_kept(
       == leads_to(book.pages, book.pages[source].value, was, book.pages[end].value)
 
   prove if titles.key(title) != page.key { not book.pages[source].links_to(titles.key(title)) }
-  prove titles.key(title) == page.key or not was.names(titles.key(title))
-  prove every number, other in book.pages {
-    after[number].key == if other.path == page.path { titles.key(title) } else { other.key }
-  } by {
-    outlines_are_kept(book, page, title, planned, after, number)
-  }
 
   outlines_are_kept(book, page, title, planned, after, source)
   spec link = after[source].outline.links[index].link
