@@ -173,3 +173,33 @@ test "a repair never adds a column to a row, whatever its links hold" (insides: 
   after = try repaired(note(before), renaming("Old", "New"))
   expect column_count(after) <= column_count(before)
 }
+
+// Bits of text that matter to the reader of Markdown links.
+table Shred   | text: Str {
+  opening     | "[a]("
+  path        | "Old.md"
+  closing     | ")"
+  link        | "[[Old]]"
+  left        | "["
+  right       | "]"
+  parenthesis | "("
+  less        | "<"
+  greater     | ">"
+  title       | " '"
+  quote       | "'"
+  hash        | "#"
+  up          | "/../"
+  percent     | "%"
+  backslash   | "\\"
+  backtick    | "`"
+  heading     | "\n# é"
+}
+
+test "however tangled its Markdown is, a note can be repaired, and renaming back restores it" (
+  shreds: [Shred; 12],
+) {
+  text = shreds.map(shred => shred.text).join("")
+  after = note(try repaired(note(text), renaming("Old", "New (é) 100%")))
+  expect not after.names_file("Old.md")
+  expect repaired(after, renaming("New (é) 100%", "Old")) == text
+}

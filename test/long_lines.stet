@@ -1,0 +1,26 @@
+// Renames a page beside very long lines, which are full of links or of things that begin like them.
+import io
+import ./driver { Driver, check_file }
+
+const count = 20_000
+
+fn note(cell: Str) -> Text {
+  decoys = ["[a](", "[a](<", "[a](b \"", "(", " '", "\\", " "].map(decoy => decoy.repeat(count))
+  "|{" {cell} |".repeat(count)}\n[a](b{decoys.join("\n[a](b")}"
+}
+
+fn main() {
+  io.make_folders("notes")
+  io.save("notes/Sleep.md", "")
+  io.save("notes/Data.md", note("[a](Sleep.md) [[Sleep]]"))
+  io.save("notes/Start.md", "")
+
+  var program = Driver.start()
+  program.press("", "Points here")
+  program.press("\x0fSleep\r", "20,000 links")
+  program.press_promptly("\x12\x15Rest\r", "40,000 links in 1 note")
+  program.press("\r", "Renamed to Rest.md")
+  program.quit()
+
+  check_file("notes/Data.md", note("[a](Rest.md) [[Rest\\|Sleep]]"))
+}
