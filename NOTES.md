@@ -1,26 +1,18 @@
 # Notes
 
-## Open questions
-- **May a page take a title that links are already waiting for?** If a note has `[[Sleep]]` and there's no such page, renaming another page to Sleep would make that link reach a page that it didn't reach before. SPEC.md says that every link reaches the same page afterward, so the rename is refused, and the message names the note.
-- **Should a rename change a first line such as `# Old title`?** It doesn't. That's a heading, which links may reach, and SPEC.md only speaks of renaming pages.
-- **Is it acceptable that a write by another program can be lost, if it comes in the instant before this one replaces the file?** That breaks rule 5. It's unlikely with a person's editor, but does happen to a script that appends to a note all the time. The alternative is to swap the files and then look at the old one, which needs its own recovery after a crash, and isn't possible on every disk.
-- **Should a rename repair other kinds of reference?** It leaves `[text](Sleep.md)`, `[[Sleep.md]]` and `[[Sleep\|text]]` alone, since none of them reaches the page here, and likewise links in hidden files and behind symbolic links. The `|` that it adds isn't escaped, so other programs may split a table's cell there.
-- **Should an offer keep a link's heading?** Accepting Sleep while correcting `[[Slep#Naps]]` replaces the whole target, and gives `[[Sleep]]`. It could replace just the title.
-- **Should the program ask, if it can't tell whether a rename began?** That takes a crash just after the file moved, and then another editor saving under both names before the next start. The rename is dropped, both files stay, and the links reach the old name.
-
 ## Rules that must always hold
 1. After a rename, every link, a Markdown link included, reaches the same page or heading as before.
 2. After a rename, every note reads as it did: each link keeps its wording, and nothing outside the links changes.
 3. A rename that would collide with another title is refused, and no file changes until I accept the preview.
 4. Where titles overlap in a mention, the longest one is suggested.
-5. Nothing that I wrote is lost, whether I typed it here or in another editor.
-6. A rename that's cut short by a crash or a full disk either hasn't begun or gets finished.
+5. Nothing that I wrote is lost, whether I typed it here or in another editor. The one accepted limit is that another program's write is lost if it comes in the instant before this one replaces the file.
+6. A rename that's cut short by a crash or a full disk either hasn't begun or gets finished. The one exception is if both names are saved over just after a crash: the rename is then dropped, and both files stay.
 7. A rename never adds a column to a table's row that begins with a bar.
 8. Accepting an offer that names only a page, with the cursor in a link's title, keeps that link's heading and wording.
 
 ## Other rules
 **Pages**
-- The notes are the `.md` and `.txt` files in the folder and its subfolders. Hidden files and symbolic links aren't notes, so links in them aren't repaired.
+- The notes are the `.md` and `.txt` files in the folder and its subfolders. Hidden files and symbolic links aren't notes.
 - Titles and headings are compared without regard to case, spacing or how an accent is encoded.
 - If several files have one title, links reach the first by path.
 - A new title can't be blank, begin with a dot, end in a backslash, or have `[`, `]`, `|`, `#`, a backtick, `/` or a control character. A file that's already named so can be opened and renamed, but isn't offered or suggested as a link.
@@ -55,7 +47,9 @@
 - A target names a file if it's exactly that file's path from its own note's folder, once `./`, `../` and percent escapes are worked out. A `%` that begins no escape stands for itself. A web address, a path that begins with `/`, and one that leaves the notebook's folder on its way, name none.
 - Only the file's name in a target is rewritten. In the new name, ASCII other than letters, digits and `-._~` is percent-encoded.
 - A Markdown link in a heading is part of that heading's name. It's repaired, but the rename is refused if a link names that heading as it is or as it would be, since rule 1 would be broken.
-- A rename is refused if any note can't be read, or if one that links to the page is read-only.
+- A rename is refused if links are waiting for the new title, or a Markdown link already names the new file. The message names the note.
+- A rename is refused if any note can't be read, or if one whose links have to change is read-only.
+- A rename leaves a first line such as `# Old title` alone.
 - If the affected notes change during the preview, it's shown again.
 - A rename under way is recorded in `.rename.json`. If it's held up, it's tried again every two seconds and at the next start, and until then no link can be followed and no page started. It's dropped if the file is moved back by hand, and links that were already repaired stay so.
 - A rename can't be undone by a key, and it clears the open page's undo history. Renaming back points the links at the old title again.

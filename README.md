@@ -20,7 +20,12 @@ within a second, and changes from other programs show up when you pause.
 | `[[Sleep\|rest]]` | Sleep.md | rest |
 
 A link shows its brackets only while the cursor is on it, and is red if it leads nowhere. Renaming
-Sleep to Rest turns `[[Sleep]]` into `[[Rest|Sleep]]`, so the sentence reads as it did.
+Sleep to Rest turns `[[Sleep]]` into `[[Rest|Sleep]]`, so the sentence reads as it did. In a table's
+cell, write the bar as `\|`, as a rename does there.
+
+A rename also repairs Markdown links, so `[the note](Sleep.md)` becomes `[the note](Rest.md)`. They
+aren't followed, or listed in the lower pane. It doesn't repair `[[Sleep.md]]`, definitions such as
+`[1]: Sleep.md`, or links in hidden files or behind symbolic links.
 
 ## Keys
 
@@ -41,19 +46,20 @@ Arrows, Home, End, Page Up, Page Down, Ctrl-Home and Ctrl-End move as usual.
 
 ## What's proved, and what's tested
 
-Every proof takes three things on trust, which are only tested: decoding a file that isn't UTF-8,
-finding the links, headings and code in a note's text, and deciding when two titles or headings are
-the same. None rules out a panic.
+Every proof takes four things on trust, which are only tested: decoding a file that isn't UTF-8,
+finding the links, headings and code in a note's text, working out which file a Markdown link names,
+and deciding when two titles or headings are the same. None rules out a panic.
 
 **Proved**
 - *Where a link leads.* It reaches the first page by path that has its title, and the first heading
   of its name there. Putting the cursor in that place is only tested.
 - *Refusing a rename.* No rename is planned if another page has the new title. One is always planned
-  unless the title is unfit, unchanged, taken or awaited by a link, or a note that needs repair isn't
-  UTF-8 or fails the check below. Which titles are unfit, and refusals by the disk, are only tested.
+  unless the title is unfit, unchanged or taken, a link is waiting for it or for the new file, a link
+  would reach another heading, or a note that needs repair isn't UTF-8 or fails the check below.
+  Which titles are unfit, and refusals by the disk, are only tested.
 - *The preview.* If a note hasn't changed since the preview, its repair makes just the changes that
-  were listed for it. Each replaces a link, and every other byte is kept. Drawing the list, and
-  getting round to every file, are only tested.
+  were listed for it. Each replaces a link, or the file's name in a Markdown link, and every other
+  byte is kept. Drawing the list, and getting round to every file, are only tested.
 - *Accepting it.* A page's file is moved only after Enter in the preview, if the same plan has just
   been made again, and once the rename is recorded on disk. That no link is repaired sooner is only
   tested.
@@ -73,25 +79,30 @@ the same. None rules out a panic.
 it fails the check.
 - *After a rename, every link keeps its wording and reaches the same page and heading,* or still
   reaches none. Each repaired note is checked to have the same wording, headings and links, apart
-  from the new title. It's proved that this is enough for the whole notebook, even where pages share
-  a title (src/rename_rules.stet). The proof supposes that the folder's notes were each read once,
-  that every repair gets written, and that nothing else changes them meanwhile.
+  from the new name. In one with a Markdown link to the page, headings are only counted, since they
+  may hold that link. For links in double brackets, it's proved that this is enough for the whole
+  notebook, even where pages share a title (src/rename_rules.stet). The proof supposes that the
+  folder's notes were each read once, that every repair gets written, and that nothing else changes
+  them meanwhile. For Markdown links, that it's enough is only tested.
 - *A mention that you link reaches the open page.* Its note is checked to keep its other links, its
   headings and its words, and it's proved that this check can't be skipped.
 
 That ordinary notes pass these checks is only tested, on generated notes that are full of stray
-brackets and backticks.
+brackets, backticks and parentheses.
 
 **Only tested**
-- Reading links and headings, against a second, plain reader.
+- Reading links and headings, against a second, plain reader, and Markdown links on examples.
 - Whole renames, from the preview on the screen to the bytes in each file, against a model that uses
   none of the program's code. Its notebooks have subfolders, `.txt` files, shared titles, links within
-  a page, missing and repeated headings, headings that hold links, and code.
+  a page, missing and repeated headings, headings that hold links, Markdown links, tables and code.
+- A rename never adds a column to a table's row that begins with a bar.
+- An offer that names only a page keeps the link's heading and wording.
 - A rename is made in full or not at all, under simulated kills, power cuts and disk failures. That
   includes telling whether the file had moved, if it's been edited, copied or filed away since.
   NOTES.md has the case that can't be told.
 - No text is lost under disk failures, or while two editors change the notes in a generated order.
 - Editing, completion, the lower pane and the screen, also with random keys.
 - Typing keeps up in a page that's full of links into 4,000 headings.
+- A page titled "0 0" opens within a second beside a note that has "0 " 100,000 times.
 - A notebook of 20,000 notes, in the built program. It opens in about half a second, and a rename
   that updates 2,000 of them takes under a second on a fast disk.
