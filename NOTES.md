@@ -43,7 +43,7 @@
 **Renaming**
 - The file keeps its folder and its extension. A change of case alone changes only Markdown links.
 - A bar that a rename adds is `\|` if the line begins with `|`, spaces and tabs aside, and otherwise `|`.
-- A Markdown link is `[wording](target)`, on one line and outside code. Its wording may hold brackets in pairs, and a backslash hides a bracket. Its target may have spaces, parentheses in pairs, angle brackets, a `#fragment` and a quoted title, but not `[[` or `](`.
+- A Markdown link is `[wording](target)`, on one line and outside code. Its wording may hold brackets in pairs, so `[[1]](a.md)` is a link of each kind, and a backslash hides a bracket. Its target may have spaces, parentheses in pairs, angle brackets, a `#fragment` and a quoted title, but not `[[` or `](`.
 - A target names a file if it's exactly that file's path from its own note's folder, once `./`, `../` and percent escapes are worked out. A `%` that begins no escape stands for itself. A web address, a path that begins with `/`, and one that leaves the notebook's folder on its way, name none.
 - Only the file's name in a target is rewritten. In the new name, ASCII other than letters, digits and `-._~` is percent-encoded.
 - A Markdown link in a heading is part of that heading's name. It's repaired, but the rename is refused if a link names that heading as it is or as it would be, since rule 1 would be broken.

@@ -94,7 +94,8 @@ brackets, backticks and parentheses.
 - Reading links and headings, against a second, plain reader, and Markdown links on examples.
 - Whole renames, from the preview on the screen to the bytes in each file, against a model that uses
   none of the program's code. Its notebooks have subfolders, `.txt` files, shared titles, links within
-  a page, missing and repeated headings, headings that hold links, Markdown links, tables and code.
+  a page, missing and repeated headings, headings that hold links, Markdown links, tables and
+  code.
 - A rename never adds a column to a table's row that begins with a bar.
 - An offer that names only a page keeps the link's heading and wording.
 - A rename is made in full or not at all, under simulated kills, power cuts and disk failures. That
