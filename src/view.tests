@@ -318,6 +318,16 @@ test "a rename previews and repairs a Markdown link, which the lower pane doesn'
   expect file("Log.md") == "See [the note](Rest.md) and [[Rest|Sleep]]."
 }
 
+test "the preview wraps a change that's too long for its row" {
+  var screen = start([
+    ("Sleep.md", ""),
+    ("Log.md", "[what I wrote about sleep in the first winter](Sleep.md#naps)"),
+  ])
+
+  screen.press("{rename_to}Rest\r")
+  expect screen.shows("](Sleep.md#naps) →") and screen.shows("](Rest.md#naps)")
+}
+
 test "a Markdown link is repaired only if it names the file from its own note's folder" {
   others = "[b](Sleep.md) [c](https://x.example/Sleep.md) `[d](../Sleep.md)`"
   var screen =
@@ -372,7 +382,7 @@ test "the preview on the screen shows each link that then changes, and no others
   before = Model.of(sketches)
   files = before.notes.map(note => (note.path(), note.text()))
   var screen = start(files.map(((path, text)) => (path[..], text[..])))
-  screen.session.resize((120, 100))
+  screen.session.resize((200, 100))  // It's wide enough that no row wraps.
   screen.press("{rename_to}Fresh\r")
   if not before.allows_rename(0, "Fresh") {
     expect screen.shows("Refused")
