@@ -11,7 +11,21 @@ proof fn changes_by_path(pages: [Frozen<Page>], source: Frozen<Page>, repair: Re
       .filter(change => change.source.path == source.path)
     == if pages.has(source) { changes_in(source, repair) } else { [] }
 
-  if not pages.is_empty() { changes_by_path(pages[..pages.size - 1], source, repair) }
+  if pages.last() is some(last) {
+    spec earlier = pages[..pages.size - 1]
+    changes_by_path(earlier, source, repair)
+
+    // Only the last page's changes are new, and they're all picked or all left.
+    prove changes_in(last, repair).filter(change => change.source.path == source.path)
+      == if last.path == source.path { changes_in(last, repair) } else { [] }
+
+    // No earlier page has its path.
+    prove if last.path == source.path {
+      not earlier.has(source) and pages.has(source)
+    } else {
+      earlier.has(source) == pages.has(source)
+    }
+  }
 }
 
 // Where a link leads depends only on the keys, and on the order of the paths that share one.
