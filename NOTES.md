@@ -1,12 +1,16 @@
 # Notes
 
+## Open questions
+- Is it all right that one more crash can't be told? It's a crash in the instant around the write of a renamed heading, after which a heading with the other of its two names is added directly above it, before the next start. The added one is then taken for the renamed one, and gets its links. No text is lost.
+- Should Ctrl-R also be refused if a Markdown link's fragment reaches a heading that holds a Markdown link to the page, as `#on-itsleepmd` reaches `## On [it](Sleep.md)`? Repairing that heading changes its anchor. It isn't refused, since Ctrl-R was to stay unchanged, and other programs would write that fragment as `#on-it`.
+
 ## Rules that must always hold
-1. After a rename, every link, a Markdown link included, reaches the same page or heading as before.
-2. After a rename, every note reads as it did: each link keeps its wording, and nothing outside the links changes.
-3. A rename that would collide with another title is refused, and no file changes until I accept the preview.
+1. After a rename, every link, a Markdown link included, reaches the same page and heading as before, or still reaches none.
+2. After a rename, each link keeps its wording. Outside the links, a page's rename changes no text, and a heading's changes the words of that one heading and nothing else, even if it's cut short and finished later.
+3. A rename that would collide with another title, or with another heading in the page, is refused, and no file changes until I accept the preview.
 4. Where titles overlap in a mention, the longest one is suggested.
 5. Nothing that I wrote is lost, whether I typed it here or in another editor. The one accepted limit is that another program's write is lost if it comes in the instant before this one replaces the file.
-6. A rename that's cut short by a crash or a full disk either hasn't begun or gets finished. The one exception is if both names are saved over just after a crash: the rename is then dropped, and both files stay.
+6. A rename that's cut short by a crash or a full disk either hasn't begun or gets finished, and keeps any edits made meanwhile. The one exception is if both of a page's names are saved over just after a crash: the rename is then dropped, and both files stay.
 7. A rename never adds a column to a table's row that begins with a bar.
 8. Accepting an offer that names only a page, with the cursor in a link's title, keeps that link's heading and wording.
 
@@ -28,6 +32,7 @@
 - An offer that names a heading replaces a link's title and its heading. One that names only a page keeps the heading even if that page lacks it.
 - A heading is a line that begins with one to six `#` and a space. A link reaches the first heading of its name, and opens the top of the page if there's none.
 - The lower pane has a row for each link from another page, and then one for each mention. It cuts a sentence 400 bytes from the link or mention.
+- A link there to a heading that the open page lacks is labelled `broken`, names that heading and comes first, and the count reads like "3 links (1 broken), 2 mentions". This follows my edits within two seconds, even if they can't be saved.
 - A mention is whole words, in any case, outside links, code, Markdown links and addresses (which have `://`, `www.`, `a.org/` or `a@b`). In scripts that have no spaces, it can begin at any character.
 - The longest title is the one with the most characters, counted as titles are compared, so ß is two. Of two that are as long, the earlier is suggested.
 - A mention can be wrapped over two lines of a paragraph, and linking it joins them.
@@ -41,17 +46,30 @@
 - A note with CR LF line breaks keeps them, and a byte-order mark stays at the start of its file.
 
 **Renaming**
-- The file keeps its folder and its extension. A change of case alone changes only Markdown links.
+- A page's file keeps its folder and its extension. A change of case alone changes only Markdown links.
 - A bar that a rename adds is `\|` if the line begins with `|`, spaces and tabs aside, and otherwise `|`.
 - A Markdown link is `[wording](target)`, on one line and outside code. Its wording may hold brackets in pairs, so `[[1]](a.md)` is a link of each kind, and a backslash hides a bracket. Its target may have spaces, parentheses in pairs, angle brackets, a `#fragment` and a quoted title, but not `[[` or `](`.
 - A target names a file if it's exactly that file's path from its own note's folder, once `./`, `../` and percent escapes are worked out. A `%` that begins no escape stands for itself. A web address, a path that begins with `/`, and one that leaves the notebook's folder on its way, name none.
 - Only the file's name in a target is rewritten. In the new name, ASCII other than letters, digits and `-._~` is percent-encoded.
-- A Markdown link in a heading is part of that heading's name. It's repaired, but the rename is refused if a link names that heading as it is or as it would be, since rule 1 would be broken.
-- A rename is refused if links are waiting for the new title, or a Markdown link already names the new file. The message names the note.
+- A Markdown link in a heading is part of that heading's name. It's repaired, but a page's rename is refused if a link in double brackets names that heading as it is or as it would be, since rule 1 would be broken.
+- A page's rename is refused if links are waiting for the new title, or a Markdown link already names the new file. The message names the note.
 - A rename is refused if any note can't be read, or if one whose links have to change is read-only.
-- A rename leaves a first line such as `# Old title` alone.
+- A page's rename leaves a first line such as `# Old title` alone.
 - If the affected notes change during the preview, it's shown again.
-- A rename under way is recorded in `.rename.json`. If it's held up, it's tried again every two seconds and at the next start, and until then no link can be followed and no page started. It's dropped if the file is moved back by hand, and links that were already repaired stay so.
-- A rename can't be undone by a key, and it clears the open page's undo history. Renaming back points the links at the old title again.
+- A rename under way is recorded in `.rename.json`. If it's held up, it's tried again every two seconds and at the next start, and until then no link can be followed and no page started. A page's rename is dropped if the file is moved back by hand, and links that were already repaired stay so.
+- A rename can't be undone by a key, and it clears the open page's undo history. Renaming back points the links at the old name again.
 - A link in text that has been cut isn't repaired, so Ctrl-Y puts it back as it was.
-- Editing a heading isn't a rename, so links to its old name turn red.
+- Typing in a heading isn't a rename, so links to its old name turn red.
+
+**Renaming a heading**
+- Ctrl-T renames the nearest heading at or above the cursor, or says that there's none. It starts from the heading's name, which leaves out any brackets, backticks and bars, and previews its line and each affected sentence.
+- The heading's level, closing marks and the space around its words stay. The cursor stays in that section, by the same text unless that's replaced.
+- Each link in double brackets that reaches the heading gets the new name, and keeps its spelling of the title. A change of case alone changes none of them, and nor does renaming a heading that repeats an earlier one.
+- A text's anchor is that text in lower case, with each space made `-`, and other ASCII left out unless it's a letter, a digit, `-` or `_`. A heading's anchor is that of its name.
+- A Markdown link's fragment reaches the first heading in its file that has the same anchor as it has, once its percent escapes are worked out. An empty anchor reaches none, and a link with no path names its own note. If a rename changes that heading's anchor, the fragment is replaced by the new anchor.
+- The new name has its spacing tidied. It can't be blank or unchanged, end in a backslash, have `[`, `]`, `|`, a backtick or a control character, or read back as another name, as `Subject #` would in a heading that has no closing marks.
+- It's refused if the heading's line holds a link of either kind, or if the page is read-only or its file has been removed.
+- It's refused if any link of either kind would reach another heading than before, or reach one where it had reached none, or the reverse. The message names the note.
+- If another program changes the page while the dialog is open, the same heading is renamed wherever it now is. That's refused if a heading of its name has been added or removed.
+- The page is written first, with its own links, and finishing a rename later only changes links. Any link to the old name that was written meanwhile is repaired too, unless it's in the page and that still has a heading of that name.
+- If the heading gets its old name back while a rename is unfinished, as when another editor saves an old copy, the links that were already repaired are pointed back at it.
