@@ -23,6 +23,8 @@ pub type App {
   saved: Frozen<Page>,
   // What points at the open page.
   pub readonly references: Frozen<List<Reference>> = Frozen.of([]),
+  // The headings that the open page had when its broken links were picked out.
+  labeled_headings: Frozen<List<Text>> = Frozen.of([]),
   pub selected_reference: Size = 0,
   // The places that the user has left, with the latest last.
   trail: List<Place> = [],
@@ -56,6 +58,18 @@ fn App.show(edit self, take page: Frozen<Page>, cursor: Size) {
 
 fn App.find_references(edit self) {
   @references = Frozen.of(references.to_page(@folder.book.value, @draft.page.value))
+  @labeled_headings = Frozen.of(@draft.page.outline.heading_names())
+}
+
+// Whether an edit to the headings may have broken or mended a link since the last look.
+pub fn App.has_stale_labels(self) -> Bool {
+  @draft.page.outline.heading_names() != @labeled_headings.value
+}
+
+pub fn App.relabel_references(edit self) {
+  @references =
+    Frozen.of(references.relabeled(@references.value, @folder.book.value, @draft.page.value))
+  @labeled_headings = Frozen.of(@draft.page.outline.heading_names())
 }
 
 // Saves the draft. If its file has been changed elsewhere or is protected, the draft becomes a new

@@ -16,7 +16,7 @@ const offer_columns = 40
 
 const offer_style = Style { color: :white, background: :blue }
 pub const link_style = Style { color: :cyan, underline: true }
-const missing_link_style = Style { color: :red, underline: true }
+pub const missing_link_style = Style { color: :red, underline: true }
 
 pub fn show(edit app: App) {
   ui.panel(title(app), height: :fill, padding: (1, 0), () => {

@@ -17,7 +17,7 @@ pub fn PlacedLink.written_to(self, title: Str, text: Str) -> Text {
 }
 
 // The span is the heading's line, and `name` is what a link calls it.
-pub type Heading { pub readonly span: Span, pub readonly name: Text, key: Text }
+pub type Heading { pub readonly span: Span, pub readonly name: Text, pub readonly key: Text }
   claim @key == titles.key(@name)
 
 // Each list is in the order of the text.
@@ -171,6 +171,9 @@ pub fn Outline.bare_links(self) -> List<Link> { @links.map(placed => copy placed
 
 pub fn Outline.heading_names(self) -> List<Text> { @headings.map(heading => copy heading.name) }
 
+// A link reaches a heading if this, for the name that it gives, is the key of that heading's name.
+pub fn heading_key(name: Str) -> Text { titles.key(heading_name(name)) }
+
 // Which of the headings a link with this name leads to.
 pub spec fn Outline.heading_number(self, name: Str) -> Int? {
   @headings.find_where(heading => titles.key(heading.name) == titles.key(heading_name(name)))
@@ -180,7 +183,7 @@ pub spec fn Outline.heading_number(self, name: Str) -> Int? {
 pub fn Outline.find_heading(self, name: Str) -> Size? {
   claim result == @heading_number(name)
 
-  key = titles.key(heading_name(name))
+  key = heading_key(name)
   @headings.find_where(heading => heading.key == key)
 }
 

@@ -1,31 +1,59 @@
 // What points at a page from the other pages, and what could.
 import ./mentions { Lexicon }
 import ./notebook { Notebook, Page }
-import ./outline { Span }
+import ./outline { Span, heading_key }
 import ./titles
 
-pub type Kind = link | mention
+// A link is broken if it names a heading that the page lacks.
+pub type Kind = broken | link | mention
 
 // A place in `source` that names the page.
 pub data Reference { kind: Kind, source: Frozen<Page>, span: Span }
 
-// Returns the links to this page and then the mentions of it, each in order of their paths.
-pub fn to_page(book: Notebook, page: Page) -> List<Reference> {
-  // No link reaches a page whose title belongs to another.
-  if book.titled(page.title)?.path != page.path { return [] }
-  others = book.pages.filter(other => other.path != page.path)
+// Returns the heading that a broken link names.
+pub fn Reference.missing_heading(self) -> Text? {
+  if @kind is :broken { @source.outline.links_in(@span)[0].link.heading } else { none }
+}
 
-  var found = List<Reference>()
-  for source in others {
+// Returns the broken links to this page, the other links and then the mentions of it, each in order
+// of their paths.
+pub fn to_page(book: Notebook, page: Page) -> List<Reference> {
+  links_to(book, page) + mentions_of(book, page)
+}
+
+// Returns what `to_page` found, brought up to date with the page's headings. Mentions don't depend
+// on those, and take much longer to find.
+pub fn relabeled(found: [Reference], book: Notebook, page: Page) -> List<Reference> {
+  links_to(book, page) + found.filter(reference => reference.kind is :mention)
+}
+
+// No link reaches a page whose title belongs to another.
+fn sources_for(book: Notebook, page: Page) -> List<Frozen<Page>> {
+  if book.titled(page.title)?.path != page.path { return [] }
+  book.pages.filter(other => other.path != page.path)
+}
+
+fn links_to(book: Notebook, page: Page) -> List<Reference> {
+  keys = Set.of(page.outline.headings.map(heading => copy heading.key))
+  var broken = List<Reference>(), working = List<Reference>()
+  for source in sources_for(book, page) {
     for placed in source.outline.links {
-      if placed.link.names(page.key) {
-        found.push(Reference { kind: :link, source, span: placed.span })
+      if not placed.link.names(page.key) { continue }
+      if placed.link.heading.is_empty() or keys.has(heading_key(placed.link.heading)) {
+        working.push(Reference { kind: :link, source, span: placed.span })
+      } else {
+        broken.push(Reference { kind: :broken, source, span: placed.span })
       }
     }
   }
 
+  broken + working
+}
+
+fn mentions_of(book: Notebook, page: Page) -> List<Reference> {
+  var found = List<Reference>()
   lexicon = Lexicon.of(book)
-  for source in others {
+  for source in sources_for(book, page) {
     if not source.folded_text.contains(page.key) { continue }
     for mention in lexicon.mentions_in(source.value) {
       if mention.key == page.key {

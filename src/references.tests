@@ -1,9 +1,10 @@
+import ./model { Model, Sketch }
 import ./samples { Scribble, notebook_of, scribbled }
 
 fn listed(path: Str) -> Text? {
   book = notebook_of([
     ("Diet.md", "Memory needs food. So does WORKING\nmemory."),
-    ("Memory.md", "Memory links to [[Memory]]."),
+    ("Memory.md", "Memory links to [[Memory]].\n# Kinds"),
     ("Working memory.md", "Working memory is a kind of [[memory#Kinds]]."),
     ("old/Memory.md", ""),
   ])
@@ -17,6 +18,36 @@ test listed {
   "Memory.md"         => "link in Working memory, mention in Diet"
   "Working memory.md" => "mention in Diet"
   "old/Memory.md"     => ""
+}
+
+test "a link is broken just if it doesn't reach its heading, and those come first" (
+  sketches: [Sketch; 4],
+) {
+  model = Model.of(sketches)
+  book = Notebook.new(model.notes.map(note => Frozen.of(Page.new(note.path(), note.text()))))
+  by_path = List.filled_by(model.notes.size, n => Size(n)).sorted_by(n => model.notes[n].path())
+  for number, note in model.notes {
+    var broken = List<Text>(), working = List<Text>()
+    for source in by_path.filter(other => other != number) {
+      path = model.notes[source].path()
+      for index, end in model.ends(source) {
+        if end == :no_heading(number) {
+          broken.push("{path} lacks {model.notes[source].links()[index].heading}")
+        } else if end is :top(reached) | :heading(reached, _) and reached == number {
+          working.push(path)
+        }
+      }
+    }
+
+    page = try book.at(note.path())
+    found = to_page(book, page.value)
+    rows = found.filter(reference => reference.kind is not :mention).map(link => {
+      link.source.path + (link.missing_heading().map(heading => " lacks {heading}") else "")
+    })
+
+    expect rows == broken + working
+    expect relabeled(to_page(book, Page.new(page.path, "")), book, page.value) == found
+  }
 }
 
 // Spellings with one number are the same word, which has `length` characters.

@@ -21,8 +21,14 @@ pub fn show(edit app: App) {
       reference = found.value[position]
       ui.row(gap: 1, () => {
         ui.label(reference.kind.name, style: Style { dim: true }, width: :fixed(7))
-        style = if reference.kind is :link { editor_pane.link_style } else { mention_style }
-        quote_row(reference.source.value, reference.span, style)
+        style = match reference.kind {
+          :broken => editor_pane.missing_link_style
+          :link => editor_pane.link_style
+          :mention => mention_style
+        }
+
+        remark = reference.missing_heading().map(heading => "(no #{heading}) ") else ""
+        quote_row(reference.source.value, reference.span, style, remark)
       })
     })
 
@@ -35,8 +41,10 @@ pub fn show(edit app: App) {
 }
 
 fn title(found: [Reference]) -> Text {
-  links = found.count(reference => reference.kind is :link)
-  "Points here: {links.with_noun("link", "links")}, {(found.size - links).with_noun("mention", "mentions")}"
+  links = found.count(reference => reference.kind is not :mention)
+  broken = found.count(reference => reference.kind is :broken)
+  remark = if broken == 0 { "" } else { " ({broken.with_commas()} broken)" }
+  "Points here: {links.with_noun("link", "links")}{remark}, {(found.size - links).with_noun("mention", "mentions")}"
 }
 
 fn reference_keys(edit app: App, reference: Reference) {
@@ -51,9 +59,10 @@ fn reference_keys(edit app: App, reference: Reference) {
 }
 
 // Shows a page's title beside one of its sentences, in which the span has this style.
-pub fn quote_row(page: Page, span: Span, style: Style) {
+pub fn quote_row(page: Page, span: Span, style: Style, remark: Str = "") {
   quote = sentences.quote(page, span)
   runs: List<Run> = [
+    Run { text: remark, style: Style { color: :red } },
     Run { text: quote.before },
     Run { text: quote.focus, style },
     Run { text: quote.after },

@@ -8,6 +8,7 @@ import ./references_pane
 import ./rename_dialog { RenameDialog }
 
 const save_interval = 1s
+const label_interval = 1s
 const sync_interval = 2s
 
 type Dialog = picking(Picker) | renaming(RenameDialog)
@@ -78,6 +79,8 @@ fn keep_in_step(edit app: App) {
   if app.has_unsaved_text() and ui.every("save", save_interval) {
     app.attempt((edit it) => it.save())
   }
+
+  if app.has_stale_labels() and ui.every("label", label_interval) { app.relabel_references() }
 
   // Looking through a large folder takes a moment, so this starts over whenever the cursor moves.
   if ui.every("sync {app.draft.cursor()}", sync_interval) { app.attempt((edit it) => it.sync()) }

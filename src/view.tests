@@ -256,6 +256,43 @@ test "the lower pane keeps up with edits here and elsewhere" {
   expect screen.shows("Then Sleep.") and not screen.shows("Get Sleep now")
 }
 
+const sleep = "# Sleep\n## Naps\nShort. See [[#Naps]].\n### Slow waves ###\nDeep.\n"
+
+// Returns the rows of the lower pane, with each run of spaces as one.
+fn Screen.lower_rows(self) -> List<Text> {
+  lines = @frame.text().lines().map(line => copy line)
+  top = lines.find_where(line => line.contains("Points here")) else panic("it has a lower pane")
+  lines[top + 1..].map(line => line.replace("│", "").words().list().join(" "))
+}
+
+test "the lower pane shows the links that typing in a heading breaks, even if it can't be saved" {
+  log = "[[Sleep#Naps|a doze]]"
+  var screen = start([("Sleep.md", sleep), ("Diet.md", "[[Sleep]]"), ("Log.md", log)])
+  if each(false, true) { Fs.free_bytes = 0 }
+  screen.press("{down}{end}x")
+  screen.wait(2s)
+  expect screen.shows("2 links (1 broken), 0 mentions") and file("Log.md") == log
+  expect screen.lower_rows()[..2] == ["broken Log (no #Naps) a doze", "link Diet Sleep"]
+
+  screen.press(undo)
+  screen.wait(2s)
+  expect screen.shows("2 links, 0 mentions")
+  expect screen.lower_rows()[..2] == ["link Diet Sleep", "link Log a doze"]
+}
+
+test "broken links show while the typing goes on, and Enter goes to one" {
+  var screen = start([("Sleep.md", sleep), ("Log.md", "To sleep: [[Sleep#Naps]] [a](Sleep.md#b)")])
+  screen.press("{down}{end}")
+  for _ in 0..8 {
+    screen.press("x")
+    screen.wait(250ms)
+  }
+
+  expect screen.shows("1 link (1 broken), 1 mention")
+  screen.press("\t\r")
+  expect screen.place() == ("Log.md", 10)
+}
+
 test "L turns a mention into a link, and moves on to the next" {
   var screen = start([("Sleep.md", ""), ("Diet.md", "Eat, then sleep. SLEEP well. Sleep!")])
   expect screen.shows("0 links, 3 mentions") and screen.shows("Eat, then sleep.")
