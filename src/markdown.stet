@@ -1,12 +1,13 @@
 // One Markdown link, which is written as [wording](path) or [wording](<path>), and may have a
 // #fragment and a "title" after its path. It isn't followed, but a rename repairs it.
+import unicode
 import ./outline { Span }
 import ./titles { FileName }
 
 const spaces = ascii_set(" \t")
 
-// `span` is the whole link.
-pub data MarkdownLink { span: Span, path: Span }
+// `span` is the whole link, and `fragment` is what follows its first #.
+pub data MarkdownLink { span: Span, path: Span, fragment: Span? }
 
 // Reads the link whose wording is in this span, along with its brackets. `line` is the note's text
 // as far as the end of that line.
@@ -17,11 +18,18 @@ pub fn MarkdownLink.read(line: [u8], wording: Span) -> MarkdownLink? {
   start = if is_angled { opening + 1 } else { opening }
   end = try if is_angled { angled_end(line, start) } else { bare_end(line, start) }
 
+  path = Span { start, end: start + line[start..end].find_or_end('#') }
+  var fragment = if path.end < end { some(Span { start: path.end + 1, end }) } else { none }
   var rest = if is_angled { end + 1 } else { end }
-  if line.get(rest) == '#' { rest = try bare_end(line, rest) }
+  if line.get(rest) == '#' {
+    outside = Span { start: rest + 1, end: try bare_end(line, rest) }
+    (fragment, rest) = (fragment else outside, outside.end)
+  }
+
   MarkdownLink {
     span: Span { start: wording.start, end: try link_end(line, rest) },
-    path: Span { start, end: start + line[start..end].find_or_end('#') },
+    path,
+    fragment,
   }
 }
 
@@ -94,6 +102,28 @@ pub fn MarkdownLink.file(self, text: [u8], source: Str) -> Text? {
   }
 
   folders.join("") + steps[steps.size - 1]
+}
+
+// Where a link with a fragment leads: to the first heading in that file that has the anchor.
+pub data Target { file: Text, anchor: Text }
+
+// Returns none if the link can't reach a heading. One that has no path is within its own note.
+pub fn MarkdownLink.target(self, text: [u8], source: Str) -> Target? {
+  fragment = try @fragment
+  named = anchor(try decoded(text[fragment.start..fragment.end]))
+  if named.is_empty() { return none }
+  file = if @path.start == @path.end { copy source } else { try @file(text, source) }
+  Target { file, anchor: named }
+}
+
+// A fragment names a heading if they have the same anchor.
+pub fn anchor(text: Str) -> Text {
+  var kept = ""
+  for char in unicode.lower(text).replace(" ", "-").chars {
+    if char.utf8_size() > 1 or char is 'a'..='z' | '0'..='9' | '-' | '_' { kept.push_char(char) }
+  }
+
+  kept
 }
 
 // A % that doesn't begin an escape stands for itself.

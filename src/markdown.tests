@@ -30,6 +30,34 @@ test "a link's name is what follows its folders" {
   expect text[name.start..name.end] == "C%2Emd"
 }
 
+test anchor {
+  "Deep sleep (N3)"   => "deep-sleep-n3"
+  "a_b-c  #1: 100%\t" => "a_b-c--1-100"
+  "CAFÉ — 東京"       => "café-—-東京"
+  "?!"                => ""
+}
+
+// Returns where the fragments in 2021/May.md lead.
+fn targets(text: Str) -> Text {
+  found = Outline.of(text).markdown_links.filter_map(link => link.target(text, "2021/May.md"))
+  found.map(target => "{target.file}#{target.anchor}").join(", ")
+}
+
+test targets {
+  "[a](../B.md#c \"Why\") [a](#d)"         => "B.md#c, 2021/May.md#d"
+  "[a](B.md#Slow%20WAVES? ) [a](<#C%>)"    => "2021/B.md#slow-waves, 2021/May.md#c"
+  "[a](<B.md#c d> 'e') [a](<C.md>#d)"      => "2021/B.md#c-d, 2021/C.md#d"
+  "[a](C%23.md#a#b) [a](<C.md#a>#b)"       => "2021/C#.md#ab, 2021/C.md#a"
+  "[a](B.md) [a](B.md#) [a](#?) [a](#%ff)" => ""
+  "[a](/B.md#c) [a](https://b/B.md#c)"     => ""
+}
+
+test "a fragment that's a text's anchor reads back as that anchor" (drawn: Text) {
+  named = anchor("a{drawn}")
+  (opening, closing) = each(("", ""), ("<", ">"), ("", " 'b'"))
+  expect targets("[a]({opening}#{named}{closing})") == "2021/May.md#{named}"
+}
+
 test written_name {
   "a b/Rest (2019).md" => "Rest%20%282019%29.md"
   "Café_1-2~100%.txt"  => "Café_1-2~100%25.txt"
