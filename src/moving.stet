@@ -99,7 +99,7 @@ pub fn Folder.begin_rename(edit self, plan: Plan) {
   @check_readable()
   for path in plan.changed_notes() { check_writable(@locate(path)) }
 
-  Repair { from, to, repoints } = plan.repair
+  Repair { from, to, repoints, heading: _ } = plan.repair
   inode = io.stat(@locate(from))?.inode
   move = Move { from, to, repairs_links: repoints, inode }
   @unfinished = move

@@ -148,8 +148,15 @@ pub fn Notebook.spare_title(self, title: Str) -> Text {
 pub fn Notebook.at(self, path: Str) -> Frozen<Page>? {
   claim result == @pages.first_where(page => page.path == path)
 
-  page = try @pages.get(@pages.partition_point(page => page.path < path))
-  if page.path == path { page } else { none }
+  @pages[try @find_file(path)]
+}
+
+// Returns the position of the page at this path.
+pub fn Notebook.find_file(self, path: Str) -> Size? {
+  claim result == @pages.find_where(page => page.path == path)
+
+  position = @pages.partition_point(page => page.path < path)
+  if @pages.get(position)?.path == path { position } else { none }
 }
 
 // Where a link leads. A place is a page's path and a position in its text.

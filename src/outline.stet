@@ -12,13 +12,28 @@ pub data PlacedLink { span: Span, link: Link, is_in_row: Bool }
 
 // Writes the link to another page. `text` is that of its note.
 pub fn PlacedLink.written_to(self, title: Str, text: Str) -> Text {
-  inside = Inside.of(text[@span.start + "[[".size..@span.end - "]]".size])
-  @link.written_to(title, inside, @is_in_row)
+  @link.written_to(title, @inside(text), @is_in_row)
+}
+
+// Writes the link to another heading of the same page.
+pub fn PlacedLink.written_to_heading(self, heading: Str, text: Str) -> Text {
+  Link { ..@link, heading }.written_to(@link.page, @inside(text), @is_in_row)
+}
+
+fn PlacedLink.inside(self, text: Str) -> Inside {
+  Inside.of(text[@span.start + "[[".size..@span.end - "]]".size])
 }
 
 // The span is the heading's line, and `name` is what a link calls it.
 pub type Heading { pub readonly span: Span, pub readonly name: Text, pub readonly key: Text }
   claim @key == titles.key(@name)
+
+// Returns the part of its line that's left without its marks and the space beside them.
+pub fn Heading.words(self, text: Str) -> Span {
+  line = text[@span.start..@span.end]
+  start = @span.end - line.trim_start_chars("#").trim_start().size
+  Span { start, end: start + without_heading_marks(line).trim_end().size }
+}
 
 // Each list is in the order of the text.
 pub type Outline {
@@ -191,6 +206,11 @@ pub fn Outline.find_heading(self, name: Str) -> Size? {
 pub fn Outline.links_in(self, span: Span) -> [PlacedLink] {
   rest = @links[@links.partition_point(placed => placed.span.end <= span.start)..]
   rest[..rest.partition_point(placed => placed.span.start < span.end)]
+}
+
+// Whether a link of either kind overlaps the span.
+pub fn Outline.has_link_in(self, span: Span) -> Bool {
+  not @links_in(span).is_empty() or @markdown_links.any(link => link.span.overlaps(span))
 }
 
 pub fn Outline.is_code(self, at: Size) -> Bool {

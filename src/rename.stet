@@ -1,10 +1,10 @@
 // Works out what a rename would change, or why it can't be made. Nothing here touches a file.
-part rename_rules, proofs/rename
+part rename_heading, rename_rules, proofs/rename
 
 import ./links { Link }
 import ./markdown
 import ./notebook { Notebook, Page, leads_to }
-import ./outline { Outline, Span }
+import ./outline { Outline, Span, heading_key }
 import ./titles { FileName }
 
 // Each `path` is the note that's in the way.
@@ -16,6 +16,8 @@ pub type Refusal =
   | read_only(path: Text)
   | garbled(path: Text)
   | misled(path: Text)
+  | bad_heading(HeadingProblem)
+  | diverted(path: Text)
 
 pub fn Refusal.message(self) -> Text {
   match self {
@@ -27,18 +29,22 @@ pub fn Refusal.message(self) -> Text {
     :read_only(path) => "{path} links here, but it isn't UTF-8, so it can't be changed."
     :garbled(path) => "A link in {path} can't be changed without changing how the note reads."
     :misled(path) => "{path} links to a heading by a name that has this file's name in it."
+    :bad_heading(problem) => problem.message
+    :diverted(path) => "A link in {path} would gain, lose or change the heading that it reaches."
   }
 }
 
 // What a rename does to links. `from` and `to` are the page's paths, which Markdown links name.
 // `repoints` says whether the links in double brackets that name its old title change too.
-pub data Repair { from: Text, to: Text, repoints: Bool }
+// If it's a heading that's renamed, the page keeps its path, and `heading` has what changes.
+pub data Repair { from: Text, to: Text, repoints: Bool, heading: HeadingRepair? = none }
 
 fn Repair.old_key(self) -> Text { titles.key(FileName.of(@from).title) }
 
 fn Repair.title(self) -> Str { FileName.of(@to).title }
 
 pub fn Repair.affects(self, source: Page) -> Bool {
+  if @heading is some(heading) { return heading.affects(source) }
   (@repoints and source.links_to(@old_key())) or source.names_file(@from)
 }
 
@@ -53,7 +59,8 @@ pub fn Change.before_and_after(self) -> (Str, Text) {
   (text[@link.start..@link.end], after)
 }
 
-pub data Plan { repair: Repair, changes: List<Change> }
+// `changes` has only links. If a heading is renamed, `heading` is the change to its line.
+pub data Plan { repair: Repair, changes: List<Change>, heading: Change? = none }
 
 // Returns the paths of the notes whose links change.
 pub fn Plan.changed_notes(self) -> Set<Text> {
@@ -195,7 +202,12 @@ fn changes_in(source: Frozen<Page>, repair: Repair) -> List<Change> {
   }
 
   if not repair.affects(source.value) { return [] }
-  changes = title_changes(source, repair) + path_changes(source, repair)
+  changes = if repair.heading is some(heading) {
+    heading.link_changes(source)
+  } else {
+    title_changes(source, repair) + path_changes(source, repair)
+  }
+
   changes.sorted_by(change => change.span.start)
 }
 
@@ -274,7 +286,7 @@ spec fn changed_so_far(text: [u8], changes: [Change]) -> [u8] {
 
 // Reads the new text afresh, and checks that it differs only in the page that those links name.
 fn is_faithful(was: Page, after: Str, repair: Repair) -> Bool {
-  claim if result {
+  claim if result and repair.heading is none {
     Outline.of(after).headings.size == was.outline.headings.size
       and (was.names_file(repair.from) or has_same_headings(was.outline, Outline.of(after)))
       and has_same_links(
@@ -287,6 +299,8 @@ fn is_faithful(was: Page, after: Str, repair: Repair) -> Bool {
   }
 
   now = Page.new(was.path, after)
+  if repair.heading is some(heading) { return heading.is_faithful(was, now) }
+
   old_key = repair.old_key()
   links = was.outline.links.map(placed => Link {
     ..placed.link,

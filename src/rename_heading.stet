@@ -1,0 +1,166 @@
+// Works out what renaming a heading would change, or why it can't be renamed.
+part of rename
+
+// These mean something in a link.
+const reserved_in_heading = ascii_set("[]|`")
+
+pub table HeadingProblem | message: Str {
+  removed                | "This page's file has been removed."
+  read_only              | "This page isn't UTF-8, so it can't be changed."
+  holds_link             | "A heading that holds a link can't be renamed."
+  blank                  | "A heading can't be blank."
+  unchanged              | "That's its name already."
+  reserved               | "A heading can't have any of [ ] | ` or a control character."
+  backslash              | "A heading can't end in a backslash."
+  taken                  | "Another heading in this page has that name."
+  misread                | "That wouldn't read back as the heading's name."
+}
+
+// What renaming a heading in the page at `path` does to links. `from` and `to` are its names.
+pub data HeadingRepair {
+  path: Text,
+  from: Text,
+  to: Text,
+  // Whether the links that name the page's title reach it, and not an earlier file of that title.
+  owns_title: Bool,
+  // Whether the links in double brackets that name the heading change.
+  repoints: Bool,
+}
+
+// Renames the heading that has this number, among those in the page at this path.
+pub fn plan_heading(book: Notebook, path: Str, number: Size, name: Str) -> Plan {
+  position = book.find_file(path) else fail Refusal.bad_heading(:removed)
+  page = book.pages[position]
+  if heading_problem(page.value, number, name) is some(problem) {
+    fail Refusal.bad_heading(problem)
+  }
+
+  repair = heading_repair_for(book, page.value, number, name)
+  check_repairable(book, repair)
+  planned = Plan {
+    changes: book.pages.flat_map(source => changes_in(source, repair)),
+    heading: line_change(page, number, name),
+    repair,
+  }
+
+  after = book.pages.map(source => planned.page_after(source))
+  headings = after[position].outline.headings
+  if headings.size != page.outline.headings.size or headings[number].name != name {
+    fail Refusal.bad_heading(:misread)
+  }
+
+  check_ends(book, after)
+  planned
+}
+
+fn heading_problem(page: Page, number: Size, name: Str) -> HeadingProblem? {
+  heading = page.outline.headings[number]
+  if page.is_read_only { return :read_only }
+  if page.outline.has_link_in(heading.span) { return :holds_link }
+  if name.is_empty() { return :blank }
+  if name == heading.name { return :unchanged }
+  if name.find_in(reserved_in_heading) is not none or name.has_controls() { return :reserved }
+  if name.ends_with("\\") { return :backslash }
+
+  key = titles.key(name)
+  for other, rival in page.outline.headings {
+    if other != number and rival.key == key { return :taken }
+  }
+
+  none
+}
+
+fn heading_repair_for(book: Notebook, page: Page, number: Size, name: Str) -> Repair {
+  was = page.outline.headings[number]
+  heading = HeadingRepair {
+    path: page.path,
+    from: was.name,
+    to: name,
+    owns_title: book.titled(page.title)?.path == page.path,
+    repoints: titles.key(name) != was.key and page.outline.find_heading(was.name) == number,
+  }
+
+  Repair { from: page.path, to: page.path, repoints: false, heading }
+}
+
+fn line_change(page: Frozen<Page>, number: Size, name: Str) -> Change {
+  heading = page.outline.headings[number]
+  Span { start, end } = heading.span
+  Change {
+    source: page,
+    link: Span { start, end: start + page.text[start..end].trim_end().size },
+    span: heading.words(page.text),
+    replacement: name,
+  }
+}
+
+// Returns every change to this note in the order of its text, including that of the heading.
+fn Plan.changes_to(self, source: Frozen<Page>) -> List<Change> {
+  var changes = changes_in(source, @repair)
+  if @heading is some(line) and line.source.path == source.path { changes.push(line) }
+  changes.sorted_by(change => change.span.start)
+}
+
+// Returns a note as a heading's rename leaves it.
+pub fn Plan.page_after(self, source: Frozen<Page>) -> Frozen<Page> {
+  changes = @changes_to(source)
+  if changes.is_empty() { return source }
+  Frozen.of(Page.new(source.path, with_changes(source.text, changes)))
+}
+
+// Where a link leads, by the numbers of a page and of one of its headings, which don't change.
+data End { page: Size, heading: Size? }
+
+// `after` has the notebook's pages as they would be, in the same order.
+fn check_ends(book: Notebook, after: [Frozen<Page>]) {
+  for source, page in book.pages {
+    if link_ends(book, after, source) != link_ends(book, book.pages, source) {
+      fail Refusal.diverted(page.path)
+    }
+  }
+}
+
+fn link_ends(book: Notebook, pages: [Frozen<Page>], source: Size) -> List<End?> {
+  pages[source].outline.links.map(placed => {
+    page = try book.find_end(source, placed.link)
+    End { page, heading: pages[page].outline.find_heading(placed.link.heading) }
+  })
+}
+
+// Whether this link in `source` has to get the new name.
+fn HeadingRepair.moves(self, source: Page, link: Link) -> Bool {
+  if not @repoints or link.heading.is_empty() { return false }
+  reaches_page = if link.page.is_empty() {
+    source.path == @path
+  } else {
+    @owns_title and link.names(titles.key(FileName.of(@path).title))
+  }
+
+  reaches_page and heading_key(link.heading) == titles.key(@from)
+}
+
+fn HeadingRepair.affects(self, source: Page) -> Bool {
+  source.outline.links.any(placed => @moves(source, placed.link))
+}
+
+fn HeadingRepair.link_changes(self, source: Frozen<Page>) -> List<Change> {
+  source.outline.links.filter(placed => @moves(source.value, placed.link)).map(placed => Change {
+    source,
+    link: placed.span,
+    span: placed.span,
+    replacement: placed.written_to_heading(@to, source.text),
+  })
+}
+
+// Checks that the note differs only in the heading that those links name.
+fn HeadingRepair.is_faithful(self, was: Page, now: Page) -> Bool {
+  links = was.outline.links.map(placed => Link {
+    ..placed.link,
+    heading: if @moves(was, placed.link) { @to } else { placed.link.heading },
+  })
+
+  now.outline.bare_links() == links
+    and now.named_files() == was.named_files()
+    and now.outline.heading_names() == was.outline.heading_names()
+    and wording_of(now) == wording_of(was)
+}
