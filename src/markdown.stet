@@ -104,6 +104,10 @@ pub fn MarkdownLink.file(self, text: [u8], source: Str) -> Text? {
   folders.join("") + steps[steps.size - 1]
 }
 
+pub fn MarkdownLink.written_fragment(self, text: Str) -> Text? {
+  @fragment.map(fragment => copy text[fragment.start..fragment.end])
+}
+
 // Where a link with a fragment leads: to the first heading in that file that has the anchor.
 pub data Target { file: Text, anchor: Text }
 

@@ -186,6 +186,10 @@ pub fn Outline.bare_links(self) -> List<Link> { @links.map(placed => copy placed
 
 pub fn Outline.heading_names(self) -> List<Text> { @headings.map(heading => copy heading.name) }
 
+pub fn Outline.anchors(self) -> List<Text> {
+  @headings.map(heading => markdown.anchor(heading.name))
+}
+
 // A link reaches a heading if this, for the name that it gives, is the key of that heading's name.
 pub fn heading_key(name: Str) -> Text { titles.key(heading_name(name)) }
 

@@ -2,7 +2,7 @@
 part rename_heading, rename_rules, proofs/rename
 
 import ./links { Link }
-import ./markdown
+import ./markdown { MarkdownLink }
 import ./notebook { Notebook, Page, leads_to }
 import ./outline { Outline, Span, heading_key }
 import ./titles { FileName }
@@ -49,7 +49,7 @@ pub fn Repair.affects(self, source: Page) -> Bool {
 }
 
 // A link that has to change. `span` is the part of it that's replaced, which for a Markdown link is
-// just the file's name, since its wording may hold other links.
+// just the file's name or the fragment, since its wording may hold other links.
 pub data Change { source: Frozen<Page>, link: Span, span: Span, replacement: Text }
 
 // Returns the whole link as it is, and as it will be.
@@ -198,12 +198,15 @@ fn changes_in(source: Frozen<Page>, repair: Repair) -> List<Change> {
   claim every change in result { change.source == source }
   claim every change in result {
     (any placed in source.outline.links { placed.span == change.span })
-      or any link in source.outline.markdown_links { link.name(source.text) == change.span }
+      or any link in source.outline.markdown_links {
+        change.span
+          == if repair.heading is none { some(link.name(source.text)) } else { link.fragment }
+      }
   }
 
   if not repair.affects(source.value) { return [] }
   changes = if repair.heading is some(heading) {
-    heading.link_changes(source)
+    heading.link_changes(source) + heading.fragment_changes(source)
   } else {
     title_changes(source, repair) + path_changes(source, repair)
   }
@@ -317,16 +320,16 @@ fn is_faithful(was: Page, after: Str, repair: Repair) -> Bool {
     and now.named_files() == files
     and now.outline.headings.size == was.outline.headings.size
     and (was.names_file(repair.from) or now.outline.heading_names() == was.outline.heading_names())
-    and wording_of(now) == wording_of(was)
+    and wording_of(now, link => link.name(after)) == wording_of(was, link => link.name(was.text))
 }
 
-// Returns a note as it reads, in pieces that leave out the file's name in each Markdown link.
-fn wording_of(page: Page) -> List<Text> {
+// Returns a note as it reads, in pieces that leave out this part of each Markdown link.
+fn wording_of(page: Page, left_out: fn(MarkdownLink) -> Span?) -> List<Text> {
   var pieces = List<Text>(), at = 0
   for link in page.outline.markdown_links {
-    name = link.name(page.text)
-    pieces.push(page.outline.displayed(page.text, Span { start: at, end: name.start }))
-    at = name.end
+    gap = left_out(link) else continue
+    pieces.push(page.outline.displayed(page.text, Span { start: at, end: gap.start }))
+    at = gap.end
   }
 
   pieces + [page.outline.displayed(page.text, Span { start: at, end: page.text.size })]

@@ -25,6 +25,8 @@ pub data HeadingRepair {
   owns_title: Bool,
   // Whether the links in double brackets that name the heading change.
   repoints: Bool,
+  // Whether the fragments that name its anchor change.
+  reanchors: Bool,
 }
 
 // Renames the heading that has this number, among those in the page at this path.
@@ -78,9 +80,17 @@ fn heading_repair_for(book: Notebook, page: Page, number: Size, name: Str) -> Re
     to: name,
     owns_title: book.titled(page.title)?.path == page.path,
     repoints: titles.key(name) != was.key and page.outline.find_heading(was.name) == number,
+    reanchors: takes_fragments(page.outline.anchors(), number, markdown.anchor(name)),
   }
 
   Repair { from: page.path, to: page.path, repoints: false, heading }
+}
+
+// Whether fragments reach this heading by its anchor, and would by a different new one.
+fn takes_fragments(anchors: [Text], number: Size, anchor: Str) -> Bool {
+  was = anchors[number]
+  anchor != was
+    and [was[..], anchor].all(named => not named.is_empty() and not anchors[..number].has(named))
 }
 
 fn line_change(page: Frozen<Page>, number: Size, name: Str) -> Change {
@@ -113,8 +123,12 @@ data End { page: Size, heading: Size? }
 
 // `after` has the notebook's pages as they would be, in the same order.
 fn check_ends(book: Notebook, after: [Frozen<Page>]) {
+  anchors = book.pages.map(page => page.outline.anchors())
+  anchors_after = after.map(page => page.outline.anchors())
   for source, page in book.pages {
-    if link_ends(book, after, source) != link_ends(book, book.pages, source) {
+    if link_ends(book, after, source) != link_ends(book, book.pages, source)
+        or fragment_ends(book, anchors_after, after[source].value)
+          != fragment_ends(book, anchors, page.value) {
       fail Refusal.diverted(page.path)
     }
   }
@@ -124,6 +138,15 @@ fn link_ends(book: Notebook, pages: [Frozen<Page>], source: Size) -> List<End?> 
   pages[source].outline.links.map(placed => {
     page = try book.find_end(source, placed.link)
     End { page, heading: pages[page].outline.find_heading(placed.link.heading) }
+  })
+}
+
+// `anchors` has those of each page.
+fn fragment_ends(book: Notebook, anchors: [List<Text>], source: Page) -> List<End?> {
+  source.outline.markdown_links.map(link => {
+    target = try link.target(source.text, source.path)
+    page = try book.find_file(target.file)
+    End { page, heading: try anchors[page].find(target.anchor) }
   })
 }
 
@@ -139,8 +162,23 @@ fn HeadingRepair.moves(self, source: Page, link: Link) -> Bool {
   reaches_page and heading_key(link.heading) == titles.key(@from)
 }
 
+// Returns the link's fragment, if that has to get the new anchor.
+fn HeadingRepair.moved_fragment(self, source: Page, link: MarkdownLink) -> Span? {
+  if not @reanchors { return none }
+  target = try link.target(source.text, source.path)
+  if target.file == @path and target.anchor == markdown.anchor(@from) {
+    link.fragment
+  } else {
+    none
+  }
+}
+
+fn HeadingRepair.moves_fragments(self, source: Page) -> Bool {
+  source.outline.markdown_links.any(link => @moved_fragment(source, link) is not none)
+}
+
 fn HeadingRepair.affects(self, source: Page) -> Bool {
-  source.outline.links.any(placed => @moves(source, placed.link))
+  source.outline.links.any(placed => @moves(source, placed.link)) or @moves_fragments(source)
 }
 
 fn HeadingRepair.link_changes(self, source: Frozen<Page>) -> List<Change> {
@@ -152,15 +190,32 @@ fn HeadingRepair.link_changes(self, source: Frozen<Page>) -> List<Change> {
   })
 }
 
-// Checks that the note differs only in the heading that those links name.
+fn HeadingRepair.fragment_changes(self, source: Frozen<Page>) -> List<Change> {
+  source.outline.markdown_links.filter_map(link => Change {
+    source,
+    link: link.span,
+    span: try @moved_fragment(source.value, link),
+    replacement: markdown.anchor(@to),
+  })
+}
+
+// Checks that the note differs only in the heading that those links name. A fragment in a heading
+// is part of that heading's name.
 fn HeadingRepair.is_faithful(self, was: Page, now: Page) -> Bool {
   links = was.outline.links.map(placed => Link {
     ..placed.link,
     heading: if @moves(was, placed.link) { @to } else { placed.link.heading },
   })
 
+  fragments = was.outline.markdown_links.map(link => if @moved_fragment(was, link) is none {
+    link.written_fragment(was.text)
+  } else {
+    some(markdown.anchor(@to))
+  })
+
   now.outline.bare_links() == links
-    and now.named_files() == was.named_files()
-    and now.outline.heading_names() == was.outline.heading_names()
-    and wording_of(now) == wording_of(was)
+    and now.outline.markdown_links.map(link => link.written_fragment(now.text)) == fragments
+    and now.outline.headings.size == was.outline.headings.size
+    and (@moves_fragments(was) or now.outline.heading_names() == was.outline.heading_names())
+    and wording_of(now, link => link.fragment) == wording_of(was, link => link.fragment)
 }

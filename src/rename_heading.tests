@@ -83,6 +83,55 @@ test "a heading isn't renamed if a link is waiting for the name, or can't be rep
   expect plan_heading(book, "Sleep.md", 0, "Dozes") fails :read_only("Old.txt")
 }
 
+test "each fragment that reaches the heading gets its new anchor" {
+  others = "[c](Sleep.md#naps) [d](#naps) [e](../Sleep.md#naps-1) `[f](../Sleep.md#naps)`"
+  after = renamed(
+    [
+      ("Sleep.md", "# Naps\n# Naps\n[a](#naps) [[1]](<Sleep.md>#NAPS?)"),
+      ("2021/May.md", "[on [[Sleep#Naps]]](../Sleep.md#%4Eaps 'Why') {others}"),
+    ],
+    0,
+    "Café (N3)",
+  )
+
+  expect after == [
+    "# Café (N3)\n# Naps\n[a](#café-n3) [[1]](<Sleep.md>#café-n3)",
+    "[on [[Sleep#Café (N3)|Sleep#Naps]]](../Sleep.md#café-n3 'Why') {others}",
+  ]
+}
+
+test "a fragment goes by the anchor, and a link in double brackets by the name" {
+  links = "[[#Naps]] [a](#NAPS)"
+  expect renamed([("A.md", "# Naps\n{links}")], 0, "Naps?")
+    == ["# Naps?\n[[#Naps?|#Naps]] [a](#NAPS)"]
+  expect renamed([("A.md", "# Naps!\n# Naps\n{links}")], 1, "B")
+    == ["# Naps!\n# B\n[[#B|#Naps]] [a](#NAPS)"]
+  expect renamed([("A.md", "# Maß\n[[#Maß]] [a](#maß)")], 0, "MASS")
+    == ["# MASS\n[[#Maß]] [a](#mass)"]
+}
+
+test "a heading isn't renamed if a fragment would gain, lose or change its heading" {
+  (fragment, name) = each(("dozes", "Dozes"), ("naps", "?"), ("naps", "Up?"), ("down", "Down?"))
+  page = ("Sleep.md", "# Up\n# Naps\n# Down")
+  expect renamed([page, ("Log.md", "[a](Sleep.md#{fragment})")], 1, name) fails :diverted("Log.md")
+  expect renamed([page, ("Log.md", "[a](Sleep.md#up) [b](Sleep.md#)")], 1, name)[0]
+    == "# Up\n# {name}\n# Down"
+}
+
+test "a fragment in another heading is repaired, unless a link would then reach another heading" {
+  page = ("Sleep.md", "# Naps")
+  log = ("Log.md", "# On [it](Sleep.md#naps)")
+  expect renamed([page, log], 0, "Dozes")[1] == "# On [it](Sleep.md#dozes)"
+
+  link = each(
+    "[[Log#On it(Sleep.md#naps)]]",
+    "[[Log#On it(Sleep.md#dozes)]]",
+    "[a](Log.md#on-itsleepmdnaps)",
+    "[a](Log.md#on-itsleepmddozes)",
+  )
+  expect renamed([page, log, ("Walks.md", link)], 0, "Dozes") fails :diverted("Walks.md")
+}
+
 fn to_dozes() -> Repair {
   book = notebook_of([("Sleep.md", "# Naps")])
   heading_repair_for(book, book.pages[0].value, 0, "Dozes")
@@ -101,6 +150,19 @@ test "the check rejects a change to anything but those links' heading" {
   expect not is_faithful(before, wrong, to_dozes())
 }
 
+test "the check rejects a change to anything but a Markdown link's fragment" {
+  before = Page.new("Log.md", "[a](Sleep.md#naps 'b') [c](D.md#naps)")
+  expect is_faithful(before, "[a](Sleep.md#dozes 'b') [c](D.md#naps)", to_dozes())
+  wrong = each(
+    "[a](Sleep.md#naps 'b') [c](D.md#naps)",
+    "[a](Sleep.md#dozes) [c](D.md#naps)",
+    "[x](Sleep.md#dozes 'b') [c](D.md#naps)",
+    "[a](Rest.md#dozes 'b') [c](D.md#naps)",
+    "[a](Sleep.md#dozes 'b') [c](D.md#dozes)",
+  )
+  expect not is_faithful(before, wrong, to_dozes())
+}
+
 test "a heading's rename never adds a column to a row, whatever its links hold" (
   endings: [[Mark; 2]; 3],
 ) {
@@ -110,8 +172,19 @@ test "a heading's rename never adds a column to a row, whatever its links hold" 
   expect after.count("|") - after.count("\\|") <= before.count("|") - before.count("\\|")
 }
 
-test "links to a heading can be repaired in any note, however tangled it is" (marks: Scribble) {
-  text = scribbled(marks).replace("[[Old", "[[Sleep#Naps")
-  after = try repaired(Frozen.of(Page.new("Log.md", text)), to_dozes())
-  expect not to_dozes().affects(Page.new("Log.md", after))
+test "a repair that would turn code into a link is refused" {
+  source = Frozen.of(Page.new("Log.md", "[a](Sleep.md#naps`) [[B]] `"))
+  expect repaired(source, to_dozes()) is none
+}
+
+test "any note can be repaired, however tangled, unless that would take a backtick out of a link" (
+  marks: Scribble,
+) {
+  text = scribbled(marks).replace("[[Old", "[[Sleep#Naps").replace("Old.md", "Sleep.md#naps")
+  source = Frozen.of(Page.new("Log.md", text))
+  expect if repaired(source, to_dozes()) is some(after) {
+    not to_dozes().affects(Page.new("Log.md", after))
+  } else {
+    with_changes(text, changes_in(source, to_dozes())).count("`") < text.count("`")
+  }
 }
