@@ -5,7 +5,7 @@ import io
 import json { Json }
 import tasks
 import ./notebook { Notebook, Page }
-import ./rename { Plan, Repair }
+import ./rename { HeadingRepair, Plan, Repair }
 import ./titles
 
 pub type Folder {

@@ -272,3 +272,147 @@ test "after a power cut in any kind of rename, a Markdown link names the page's 
   expect io.read_text("notes/Walks.md")
     == "[a]({file}) [[{if renaming is :ordinary { title } else { "Sleep" }}|b]]"
 }
+
+// The page has one heading twice, and it's the first that's renamed.
+const lab = "# Lab\n## Notes\n[[#Notes|a]]\n## Notes\n"
+const lab_renamed = "# Lab\n## Ideas\n[[#Ideas|a]]\n## Notes\n"
+const lab_links = "[[Lab#Notes]] [a](Lab.md#notes)"
+const lab_links_repaired = "[[Lab#Ideas|Lab#Notes]] [a](Lab.md#ideas)"
+
+fn add_lab() {
+  io.save("notes/Lab.md", lab)
+  for title in ["Log", "Walks"] { io.save("notes/{title}.md", lab_links) }
+}
+
+fn lab_files() -> List<Text> {
+  ["Lab", "Log", "Walks"].map(title => io.read_text("notes/{title}.md"))
+}
+
+fn is_lab(page: Str, links: Str) -> Bool { lab_files() == [copy page, copy links, copy links] }
+
+fn Folder.begin_ideas(edit self) {
+  @begin_rename(rename.plan_heading(@book.value, "Lab.md", 1, "Ideas"))
+}
+
+fn Folder.rename_to_ideas(edit self) {
+  @begin_ideas()
+  _ = @refresh()
+  @finish_rename()
+}
+
+test "whatever fails, a heading is renamed in full or not at all" {
+  add_lab()
+  is_reported_done = simulate(() => sim.with_crashes(() => {
+    {
+      var folder = reopened()
+      if folder.book.at("Lab.md")?.text == lab { folder.rename_to_ideas() }
+      folder.book.at("Lab.md")?.text == lab_renamed
+    } catch _ {
+      false
+    }
+  }))
+
+  Disk.restart(Sim.below(9))
+  expect reopened().unfinished is none
+  expect is_lab(lab_renamed, lab_links_repaired)
+    or (is_lab(lab, lab_links) and not is_reported_done)
+}
+
+// Renames Notes to Ideas, and cuts the power after this many changes to the disk. Returns whether
+// the heading has changed.
+fn cut_heading_short(changes: Int, seed: Int = 0) -> Bool {
+  add_lab()
+  var folder = Folder.open("notes")
+  Disk.power_loss_after = changes
+  folder.rename_to_ideas() catch _ {}
+  Disk.restart(seed)
+  if changes == 0 { expect is_lab(lab, lab_links) }
+  if changes == 80 {
+    expect read_journal("notes") is none and is_lab(lab_renamed, lab_links_repaired)
+  }
+
+  io.read_text("notes/Lab.md") == lab_renamed
+}
+
+test "a power cut at any point leaves a heading renamed in full or not at all" {
+  has_begun = cut_heading_short(each(0..=80), each(0..4))
+  expect reopened().unfinished is none
+  expect if has_begun { is_lab(lab_renamed, lab_links_repaired) } else { is_lab(lab, lab_links) }
+}
+
+// What another program may add above the page's text and below it, before this one starts again.
+table Addition   | above: Str   | below: Str {
+  prose          | "Intro.\n"   | "More."
+  other_headings | "# A\n# B\n" | "# C"
+  old_name_above | "# Notes\n"  | ""
+  old_name_below | ""           | "# Notes"
+  new_name_above | "# Ideas\n"  | ""
+  new_name_below | ""           | "# Ideas"
+  own_link       | ""           | "[[#Notes]] [a](#notes)"
+}
+
+test "whatever is added to the page after a power cut, that's kept, and the links follow the heading" {
+  has_begun = cut_heading_short(each(0..=80))
+  addition = each(Addition.all)
+  edited = addition.above + io.read_text("notes/Lab.md") + addition.below
+  io.save("notes/Lab.md", edited)
+  expect reopened().unfinished is none
+  expect is_lab(edited, if has_begun { lab_links_repaired } else { lab_links })
+}
+
+test "a heading's rename is finished, though its page has been filed in a subfolder meanwhile" {
+  has_begun = cut_heading_short(each(0..=80))
+  io.rename("notes/Lab.md", "notes/2021/Lab.md")
+  _ = reopened()
+  expect io.read_text("notes/Log.md") == if has_begun { lab_links_repaired } else { lab_links }
+}
+
+test "if an old copy of the page is saved in the middle of a rename, the links go back to its heading" {
+  _ = cut_heading_short(each(0..=80))
+  is_unfinished = read_journal("notes") is not none
+  links = io.read_text("notes/Log.md")
+  io.save("notes/Lab.md", "{lab}From a stale window.")
+  expect reopened().unfinished is none
+  expect is_lab("{lab}From a stale window.", if is_unfinished { lab_links } else { links })
+}
+
+test "finishing a heading's rename keeps other edits, and doesn't rename another heading in its place" {
+  add_lab()
+  var folder = Folder.open("notes")
+  folder.begin_ideas()
+  page = lab_renamed.replace("## Ideas", "## Thoughts")
+  io.save("notes/Lab.md", page)
+  _ = folder.refresh()
+  io.save("notes/Log.md", "Then {lab_links}.")
+  folder.finish_rename()
+  expect lab_files() == [page, "Then {lab_links_repaired}.", lab_links_repaired]
+}
+
+test "a heading isn't renamed if its page has just changed, or if a note can't be read or written" {
+  add_lab()
+  var folder = Folder.open("notes")
+  plan = rename.plan_heading(folder.book.value, "Lab.md", 1, "Ideas")
+  match each(0..4) {
+    0 => io.save("notes/Lab.md", "## Notes\n{lab}")
+    1 => file_details.chmod("notes/Lab.md", 0o444)
+    2 => file_details.chmod("notes/Log.md", 0o444)
+    else => file_details.chmod("notes/Sleep.md", 0o000)
+  }
+
+  folder.forget_stamps()
+  _ = folder.refresh()
+  before = lab_files()
+  expect folder.begin_rename(plan) fails io.Error { .. }
+  folder.finish_rename() catch io.Error { reason: :denied, .. } {}
+  expect folder.unfinished is none and lab_files() == before
+}
+
+test "a page's rename that the last version recorded is finished" {
+  add_links()
+  io.rename("notes/Sleep.md", "notes/Rest.md")
+  io.save(
+    journal("notes"),
+    `{"from":"Sleep.md","to":"Rest.md","repairs_links":true,"is_confirmed":true,"inode":7}`,
+  )
+  expect texts(reopened()) == after_rename
+}

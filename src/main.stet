@@ -29,9 +29,10 @@ claim never uses files except [
 
 // These are all that replace a note, and each has claims on what it writes.
 claim never uses io.update except [folder.Folder.save, folder.Folder.repair_file]
-claim never uses folder.Folder.save except [App.save, App.write_link]
+claim never uses folder.Folder.save except [App.save, App.write_link, folder.Folder.begin_rename]
 
-// A page's file is only moved from the preview of a rename, once that's confirmed.
+// A page's file is only moved, or its heading renamed, from the preview of a rename, once that's
+// confirmed.
 claim never uses io.rename_new except [folder.Folder.begin_rename]
 claim never uses folder.Folder.begin_rename except [App.rename]
 claim never uses App.rename except [rename_dialog.RenameDialog.confirm]

@@ -4,6 +4,9 @@
 // the journal is removed. Until the file has moved, nothing has changed and the journal is just
 // dropped. From then on the rename only goes forward. The journal holds no note's text, so each
 // repair starts from what the file holds at that moment, and keeps any edit that was made since.
+//
+// A heading is renamed in the same way, except that its page is written in place of being moved.
+// That's the only write of the heading, so finishing a rename can't change the wrong one.
 part of folder
 
 // Each write mostly waits for the disk, so several are made at once.
@@ -17,11 +20,14 @@ pub data Move {
   repairs_links: Bool,
   is_confirmed: Bool = false,
   inode: Int? = none,
+  heading: HeadingRepair? = none,
 }
 
 pub Move is Json { is_saved = true }
 
-fn Move.repair(self) -> Repair { Repair { from: @from, to: @to, repoints: @repairs_links } }
+pub fn Move.repair(self) -> Repair {
+  Repair { from: @from, to: @to, repoints: @repairs_links, heading: @heading }
+}
 
 pub data DamagedJournal { reason: json.Error }
 
@@ -70,6 +76,8 @@ pub fn check_writable(file: Path) {
 // Whether the page's file has moved, going by the last refresh. Another program may have
 // filed the page elsewhere, moved it back, or saved another file under one of its names.
 pub fn Folder.has_moved(self, move: Move) -> Bool {
+  if move.heading is not none { return false }
+
   // If only the case changes, the old title has the new one's key.
   old_title = titles.FileName.of(move.from).title
   key = titles.key(titles.FileName.of(move.to).title)
@@ -83,7 +91,32 @@ pub fn Folder.has_moved(self, move: Move) -> Bool {
   )
 }
 
-// Moves the page's file. Even if this fails, refresh and call `finish_rename` next.
+// Returns what has to be done to the links, going by the last refresh, or none if the rename hasn't
+// begun. If a heading has been given its old name back, the links are pointed back at that.
+fn Folder.repair_due(self, move: Move) -> Repair? {
+  heading = move.heading else return if @has_moved(move) { move.repair() } else { none }
+  page = @book.at(heading.path) else @book.titled(titles.FileName.of(heading.path).title)
+  headings = page?.outline.headings else []
+  has_old = headings.count(other => heading.is_old(other)) >= heading.namesakes
+  has_new = headings.any(other => heading.is_new(other))
+  if move.is_confirmed {
+    return if has_old and not has_new {
+      Repair { ..move.repair(), heading: heading.reversed() }
+    } else {
+      move.repair()
+    }
+  }
+
+  // If the page has both, one has been added since, which can only have moved the heading down.
+  nearest = headings[min(heading.number, headings.size)..].first_where(
+    other => heading.is_old(other) or heading.is_new(other)
+  )
+  is_nearest = nearest is some(other) and heading.is_new(other)
+  if has_new and (not has_old or is_nearest) { move.repair() } else { none }
+}
+
+// Moves the page's file, or writes its renamed heading. Even if this fails, refresh and call
+// `finish_rename` next.
 pub fn Folder.begin_rename(edit self, plan: Plan) {
   require @unfinished is none
   claim before io.rename_new(_, _) { write_journal returned _ }
@@ -93,18 +126,31 @@ pub fn Folder.begin_rename(edit self, plan: Plan) {
     (old @root).inside(plan.repair.from) == from and (old @root).inside(plan.repair.to) == to
   }
 
+  // It writes a heading once that's recorded, as planned, and only over the page that was
+  // previewed.
+  claim before Folder.save(_, page, text) {
+    write_journal returned _
+      and plan.heading is some(line)
+      and page == line.source.value
+      and text == plan.page_after(line.source).text
+  }
+
   claim before write_journal(_, move) { move.repair() == plan.repair }
 
   // Most of what would stop it halfway can be found out now.
   @check_readable()
   for path in plan.changed_notes() { check_writable(@locate(path)) }
 
-  Repair { from, to, repoints, heading: _ } = plan.repair
+  Repair { from, to, repoints, heading } = plan.repair
   inode = io.stat(@locate(from))?.inode
-  move = Move { from, to, repairs_links: repoints, inode }
+  move = Move { from, to, repairs_links: repoints, inode, heading }
   @unfinished = move
   write_journal(@root, move)
-  io.rename_new(@locate(move.from), @locate(move.to))
+  if plan.heading is some(line) {
+    @save(line.source.value, plan.page_after(line.source).text)
+  } else {
+    io.rename_new(@locate(move.from), @locate(move.to))
+  }
 
   confirmed = Move { ..move, is_confirmed: true }
   @unfinished = confirmed
@@ -120,11 +166,17 @@ pub fn Folder.finish_rename(edit self) {
     }
   }
 
+  claim before remove_journal(_) {
+    if old @unfinished is some(move) and (old self).repair_due(move) is some(repair) {
+      Folder.repair_links(_, repair) returned _
+    }
+  }
+
   move = copy @unfinished else return
   @check_readable()
-  if @has_moved(move) {
+  if @repair_due(move) is some(repair) {
     if @book.at(move.to) is some(page) { io.sync_parent(@locate(page.path)) }
-    @repair_links(move.repair())
+    @repair_links(repair)
     @sync_folders()
   }
 
@@ -149,7 +201,8 @@ pub fn Folder.check_readable(self) {
 fn Folder.repair_links(self, repair: Repair) {
   claim before Folder.repair_file(_, _, made) { made == repair }
 
-  sources = @book.pages.filter(page => repair.affects(page.value))
+  sources =
+    @book.pages.filter(page => repair.affects(page.value) and not is_settled(page.value, repair))
   failures = tasks.map(sources, max_parallel_writes, source => {
     var failure: io.Error? = none
     @repair_file(source.path, repair) catch e { failure = e }
@@ -159,6 +212,14 @@ fn Folder.repair_links(self, repair: Repair) {
   for failure in failures {
     if failure is some(e) { fail e }
   }
+}
+
+// A page's own links change along with its heading. So if it still has a heading of the old name,
+// any link to that name has been written since, and is meant for that one.
+fn is_settled(page: Page, repair: Repair) -> Bool {
+  repair.heading is some(heading)
+    and page.path == heading.path
+    and page.outline.headings.any(other => heading.is_old(other))
 }
 
 fn Folder.repair_file(self, path: Str, repair: Repair) {

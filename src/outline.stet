@@ -206,6 +206,17 @@ pub fn Outline.find_heading(self, name: Str) -> Size? {
   @headings.find_where(heading => heading.key == key)
 }
 
+// Returns the position of each heading that has this name.
+pub fn Outline.namesakes(self, name: Str) -> List<Size> {
+  key = heading_key(name)
+  var found = List<Size>()
+  for number, heading in @headings {
+    if heading.key == key { found.push(number) }
+  }
+
+  found
+}
+
 // Returns the links that overlap the span.
 pub fn Outline.links_in(self, span: Span) -> [PlacedLink] {
   rest = @links[@links.partition_point(placed => placed.span.end <= span.start)..]

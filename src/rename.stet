@@ -4,7 +4,7 @@ part rename_heading, rename_rules, proofs/rename
 import ./links { Link }
 import ./markdown { MarkdownLink }
 import ./notebook { Notebook, Page, leads_to }
-import ./outline { Outline, Span, heading_key }
+import ./outline { Heading, Outline, Span, heading_key }
 import ./titles { FileName }
 
 // Each `path` is the note that's in the way.

@@ -21,12 +21,29 @@ pub data HeadingRepair {
   path: Text,
   from: Text,
   to: Text,
+  // The heading's number, and how many of the page's headings had its name.
+  number: Size,
+  namesakes: Size,
   // Whether the links that name the page's title reach it, and not an earlier file of that title.
   owns_title: Bool,
   // Whether the links in double brackets that name the heading change.
   repoints: Bool,
   // Whether the fragments that name its anchor change.
   reanchors: Bool,
+}
+
+// Whether a heading has the old name. If only the case changes, that has the new name's key too.
+pub fn HeadingRepair.is_old(self, heading: Heading) -> Bool {
+  heading.key == titles.key(@from) and heading.name != @to
+}
+
+pub fn HeadingRepair.is_new(self, heading: Heading) -> Bool {
+  heading.key == titles.key(@to) and heading.name != @from
+}
+
+// No link named the new heading before, so this takes back just those that were repaired.
+pub fn HeadingRepair.reversed(self) -> HeadingRepair {
+  HeadingRepair { ..self, from: @to, to: @from }
 }
 
 // Renames the heading that has this number, among those in the page at this path.
@@ -78,6 +95,8 @@ fn heading_repair_for(book: Notebook, page: Page, number: Size, name: Str) -> Re
     path: page.path,
     from: was.name,
     to: name,
+    number,
+    namesakes: page.outline.namesakes(was.name).size,
     owns_title: book.titled(page.title)?.path == page.path,
     repoints: titles.key(name) != was.key and page.outline.find_heading(was.name) == number,
     reanchors: takes_fragments(page.outline.anchors(), number, markdown.anchor(name)),
