@@ -6,7 +6,7 @@ import ./links { Link }
 import ./notebook { Page }
 import ./outline { heading_line }
 import ./references { Reference }
-import ./rename { Plan }
+import ./rename { ChosenHeading, Plan }
 import ./titles
 
 // The page that's started in a folder that has no notes.
@@ -225,33 +225,80 @@ fn App.write_link(edit self, mention: Reference) {
   @selected_reference += 1
 }
 
-// Works out what renaming the open page would change, from what the files hold now.
-pub fn App.plan_rename(edit self, title: Str) -> Plan {
+// Returns the nearest heading at or above the cursor, or says that there's none.
+pub fn App.choose_heading(edit self) -> ChosenHeading? {
+  number = @draft.page.outline.section_at(@draft.cursor()) else {
+    @report("There's no heading at or above the cursor.")
+    return none
+  }
+
+  ChosenHeading { page: @draft.page, number }
+}
+
+// Works out what renaming the open page, or this heading of it, would change, from what the files
+// hold now.
+pub fn App.plan_rename(edit self, name: Str, heading: ChosenHeading? = none) -> Plan {
   claim if succeeds {
-    result == rename.plan(@folder.book.value, @draft.page.value, title)
+    result
+      == if heading is some(chosen) {
+        rename.plan_heading(
+          @folder.book.value,
+          @draft.page.path,
+          chosen.number_in(@draft.page.value),
+          name,
+        )
+      } else {
+        rename.plan(@folder.book.value, @draft.page.value, name)
+      }
   }
 
   @folder.forget_stamps()
   @sync()
   @folder.check_readable()
-  rename.plan(@folder.book.value, @draft.page.value, title)
+  chosen = heading else return rename.plan(@folder.book.value, @draft.page.value, name)
+  rename.plan_heading(
+    @folder.book.value,
+    @draft.page.path,
+    chosen.number_in(@draft.page.value),
+    name,
+  )
 }
 
 // Makes the rename that `plan_rename` has just returned.
 pub fn App.rename(edit self, plan: Plan) {
+  require not @has_unsaved_text()
   claim before Folder.begin_rename(_, begun) { begun == plan }
 
   @folder.begin_rename(plan) catch e {
+    @follow_heading(plan)
     @sync()
 
-    // If the file did move, the sync has finished the job.
-    if @saved.path != plan.repair.to { fail e }
+    // If the file did move, or the heading was written, the sync has finished the job.
+    has_begun = if plan.heading is some(line) {
+      @saved == plan.page_after(line.source)
+    } else {
+      @saved.path == plan.repair.to
+    }
+
+    if not has_begun { fail e }
   }
 
+  @follow_heading(plan)
   @sync()
   @report(
-    "Renamed to {plan.repair.to}, and updated {plan.changes.size.with_noun("link", "links")}."
+    "Renamed to {plan.repair.new_name()}, and updated {plan.changes.size.with_noun("link", "links")}."
   )
+}
+
+// Opens the page afresh if its renamed heading has just been written, which drops its undo history.
+fn App.follow_heading(edit self, plan: Plan) {
+  proved require not @has_unsaved_text()
+  claim not @has_unsaved_text()
+
+  heading = plan.repair.heading else return
+  if @folder.book.at(heading.path) is some(page) and page != @saved {
+    @show(page, plan.cursor_after(@saved, heading.number, @draft.cursor()))
+  }
 }
 
 // Adds to the notice, so that an earlier message from the same command isn't lost.

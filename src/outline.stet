@@ -232,6 +232,11 @@ pub fn Outline.is_code(self, at: Size) -> Bool {
   @code.get(@code.partition_point(span => span.end <= at)) is some(span) and span.start <= at
 }
 
+// Returns the number of the nearest heading at or above this position.
+pub fn Outline.section_at(self, at: Size) -> Size? {
+  @headings.find_last_where(heading => heading.span.start <= at)
+}
+
 pub fn Outline.is_in_heading(self, at: Size) -> Bool {
   next = @headings.get(@headings.partition_point(heading => heading.span.end <= at))
   next is some(heading) and heading.span.start <= at

@@ -43,6 +43,13 @@ fn Repair.old_key(self) -> Text { titles.key(FileName.of(@from).title) }
 
 fn Repair.title(self) -> Str { FileName.of(@to).title }
 
+// What the user is told is being renamed, and to what.
+pub fn Repair.old_name(self) -> Text {
+  if @heading is some(heading) { "{@from}#{heading.from}" } else { @from }
+}
+
+pub fn Repair.new_name(self) -> Str { @heading?.to else @to }
+
 pub fn Repair.affects(self, source: Page) -> Bool {
   if @heading is some(heading) { return heading.affects(source) }
   (@repoints and source.links_to(@old_key())) or source.names_file(@from)

@@ -1,22 +1,28 @@
-// The dialog that asks for a page's new title, previews the rename and then makes it.
+// The dialog that asks for a page's or a heading's new name, previews the rename and then makes it.
 import io
 import extra/term_ui as ui
 import extra/tui { Style }
 import ./app { App }
 import ./editor_pane
 import ./references_pane
-import ./rename { Change, Plan, Refusal }
+import ./rename { Change, ChosenHeading, Plan, Refusal }
 import ./titles
 
 pub type RenameDialog {
-  title: Text,
-  // There's a plan once the title has been accepted.
+  // It's the open page that's renamed if there's no heading.
+  heading: ChosenHeading? = none,
+  name: Text,
+  // There's a plan once the name has been accepted.
   plan: Frozen<Plan>? = none,
   selected: Size = 0,
   warning: Text = "",
 }
 
-pub fn RenameDialog.new(title: Str) -> RenameDialog { RenameDialog { title } }
+pub fn RenameDialog.new(title: Str) -> RenameDialog { RenameDialog { name: title } }
+
+pub fn RenameDialog.of_heading(heading: ChosenHeading) -> RenameDialog {
+  RenameDialog { heading, name: heading.name() }
+}
 
 // Returns false once the dialog has closed.
 pub fn RenameDialog.show(edit self, edit app: App) -> Bool {
@@ -25,9 +31,10 @@ pub fn RenameDialog.show(edit self, edit app: App) -> Bool {
 
 fn RenameDialog.ask(edit self, edit app: App) -> Bool {
   var is_open = true
-  ui.dialog("rename", "Rename {app.draft.page.title} to", width: :percent(70), () => {
-    if ui.text_input("title", edit @title) { @make_plan(edit app) }
-    if ui.has_changed("typed", @title) { @warning = "" }
+  subject = @heading.map(heading => "the heading {heading.name()}") else app.draft.page.title
+  ui.dialog("rename", "Rename {subject} to", width: :percent(70), () => {
+    if ui.text_input("name", edit @name) { @make_plan(edit app) }
+    if ui.has_changed("typed", @name) { @warning = "" }
     if ui.is_pressed(:escape, help: "cancel") { is_open = false }
     if not @warning.is_empty() { ui.text(@warning, style: ui.theme().error) }
     ui.label("Enter shows a preview, and changes nothing.", style: ui.theme().muted)
@@ -38,7 +45,7 @@ fn RenameDialog.ask(edit self, edit app: App) -> Bool {
 
 fn RenameDialog.make_plan(edit self, edit app: App) {
   (@plan, @warning) = (none, "")
-  plan = app.plan_rename(titles.tidy(@title)) catch e {
+  plan = app.plan_rename(titles.tidy(@name), @heading) catch e {
     @warning = match e {
       Refusal(refusal) => "Refused: {refusal.message()}"
       io.Error(failure) => "Refused: {failure.unquoted()}"
@@ -58,11 +65,12 @@ fn RenameDialog.preview(edit self, edit app: App, plan: Plan) -> Bool {
   var is_open = true
   ui.dialog(
     "preview",
-    "Rename {plan.repair.from} to {plan.repair.to}",
+    "Rename {plan.repair.old_name()} to {plan.repair.new_name()}",
     width: :percent(90),
     height: :percent(80),
     () => {
       if not @warning.is_empty() { ui.text(@warning, style: ui.theme().error) }
+      if plan.heading is some(line) { ui.text(before_and_after(line), style: Style { bold: true }) }
       ui.text(summary(plan))
       ui.separator()
       @selected = ui.list(
@@ -107,7 +115,11 @@ fn change_rows(change: Change) {
   references_pane.quote_row(change.source.value, change.span, editor_pane.link_style)
   ui.row(gap: 2, () => {
     ui.label("", width: references_pane.source_width)
-    (before, after) = change.before_and_after()
-    ui.text("{before} → {after}", style: Style { dim: true }, width: :fill)
+    ui.text(before_and_after(change), style: Style { dim: true }, width: :fill)
   })
+}
+
+fn before_and_after(change: Change) -> Text {
+  (before, after) = change.before_and_after()
+  "{before} → {after}"
 }

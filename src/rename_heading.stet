@@ -6,6 +6,7 @@ const reserved_in_heading = ascii_set("[]|`")
 
 pub table HeadingProblem | message: Str {
   removed                | "This page's file has been removed."
+  changed                | "Another program has changed that heading, so look again."
   read_only              | "This page isn't UTF-8, so it can't be changed."
   holds_link             | "A heading that holds a link can't be renamed."
   blank                  | "A heading can't be blank."
@@ -14,6 +15,19 @@ pub table HeadingProblem | message: Str {
   backslash              | "A heading can't end in a backslash."
   taken                  | "Another heading in this page has that name."
   misread                | "That wouldn't read back as the heading's name."
+}
+
+// The heading that the user has chosen, in its page as it was then.
+pub data ChosenHeading { page: Frozen<Page>, number: Size }
+
+pub fn ChosenHeading.name(self) -> Str { @page.outline.headings[@number].name }
+
+// Returns its number in a later version of the page, unless it can't be told from a namesake.
+pub fn ChosenHeading.number_in(self, page: Page) -> Size {
+  was = @page.outline.namesakes(@name())
+  now = page.outline.namesakes(@name())
+  if now.size != was.size { fail Refusal.bad_heading(:changed) }
+  now[was.count(number => number < @number)]
 }
 
 // What renaming a heading in the page at `path` does to links. `from` and `to` are its names.
@@ -135,6 +149,23 @@ pub fn Plan.page_after(self, source: Frozen<Page>) -> Frozen<Page> {
   changes = @changes_to(source)
   if changes.is_empty() { return source }
   Frozen.of(Page.new(source.path, with_changes(source.text, changes)))
+}
+
+// Returns where the cursor goes in the renamed heading's page. It stays by the same text, unless
+// that's replaced, or a change elsewhere has pushed it out of the section.
+pub fn Plan.cursor_after(self, page: Frozen<Page>, number: Size, cursor: Size) -> Size {
+  is_in_section = page.outline.section_at(cursor) == number
+  at = if is_in_section { cursor } else { page.outline.headings[number].span.start }
+  var moved = at
+  for change in @changes_to(page) {
+    if change.span.end <= at {
+      moved += change.replacement.size - (change.span.end - change.span.start)
+    } else if change.span.start < at {
+      moved -= at - change.span.start
+    }
+  }
+
+  moved
 }
 
 // Where a link leads, by the numbers of a page and of one of its headings, which don't change.

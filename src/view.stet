@@ -35,7 +35,7 @@ pub fn show(edit state: State) {
 fn status_rows(app: App) {
   if app.folder.unfinished is some(move) {
     ui.text(
-      "Renaming {move.from} isn't finished, and will be tried again.",
+      "Renaming {move.repair().old_name()} isn't finished, and will be tried again.",
       style: ui.theme().error,
     )
   }
@@ -65,6 +65,11 @@ fn shortcuts(edit state: State) {
 
   if ui.is_pressed(:char('r'), mods: :ctrl, help: "rename") {
     state.dialog = :renaming(RenameDialog.new(state.app.draft.page.title))
+  }
+
+  if ui.is_pressed(:char('t'), mods: :ctrl, help: "heading")
+      and state.app.choose_heading() is some(heading) {
+    state.dialog = :renaming(RenameDialog.of_heading(heading))
   }
 
   if state.app.can_go_back() and ui.is_pressed(:char('b'), mods: :ctrl, help: "back") {
