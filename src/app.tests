@@ -1,7 +1,7 @@
 import file_details
 import sim
 import tasks
-import ./model { Model, Sketch, Title }
+import ./model { Model, Sketch, Title, Topic }
 import ./notebook { Destination }
 import ./samples { disk_with }
 
@@ -29,13 +29,31 @@ fn destinations(model: Model, source: Size) -> List<Destination> {
 
 // Makes the changes that a preview lists, and no others.
 fn as_previewed(take files: Map<Text, Text>, plan: Plan) -> Map<Text, Text> {
-  for _, change in reverse plan.changes {
+  changes = plan.changes + if plan.heading is some(line) { [copy line] } else { [] }
+  for _, change in reverse changes.sorted_by(each_change => each_change.span.start) {
     edit text = files[change.source.path]
     text = "{text[..change.span.start]}{change.replacement}{text[change.span.end..]}"
   }
 
   files[plan.repair.to] = files.swap_remove(plan.repair.from) else panic("the page has a file")
   files
+}
+
+// Checks that the files are as the model has them, and each link reads and leads as it did at
+// first.
+fn expect_kept(app: App, model: Model, at_first: Model) {
+  expect files_on_disk() == model.files()
+  book = app.folder.book
+  for source, note in model.notes {
+    expect model.ends(source) == at_first.ends(source)
+    expect model.markdown_ends(source) == at_first.markdown_ends(source)
+
+    page = book.at(note.path()) else panic("it has a file")
+    links = page.outline.links.map(placed => copy placed.link)
+    expect links.map(link => copy link.wording)
+      == at_first.notes[source].links().map(link => copy link.wording)
+    expect links.map(link => book.value.reach(page.value, link)) == destinations(model, source)
+  }
 }
 
 test "a rename writes just what it previewed, and each link keeps its wording and its end" (
@@ -58,17 +76,47 @@ test "a rename writes just what it previewed, and each link keeps its wording an
       expect app.plan_rename(title) fails rename.Refusal(_)
     }
 
-    expect files_on_disk() == model.files()
-    book = app.folder.book
-    for source, note in model.notes {
-      expect model.ends(source) == at_first.ends(source)
-      expect model.markdown_ends(source) == at_first.markdown_ends(source)
+    expect_kept(app, model, at_first)
+  }
+}
 
-      page = try book.at(note.path())
-      links = page.outline.links.map(placed => copy placed.link)
-      expect links.map(link => copy link.wording)
-        == at_first.notes[source].links().map(link => copy link.wording)
-      expect links.map(link => book.value.reach(page.value, link)) == destinations(model, source)
+// A new name for a heading: one that the notes may use already, or an odd one.
+type Name = known(Topic) | fresh | hashed | no_anchor
+
+test "a heading's rename writes just what it previewed, and each link keeps its wording and its end" (
+  sketches: [Sketch; 3],
+  renames: [(u8, u8, Name); 8],
+) {
+  at_first = Model.of(sketches)
+  var model = copy at_first, app = open_with(model.files())
+  for step, (note_choice, heading_choice, drawn) in renames {
+    number = note_choice % model.notes.size
+    headings = model.notes[number].headings()
+    if headings.is_empty() { continue }
+    part = headings[heading_choice % headings.size]
+    name = match drawn {
+      :known(topic) => "{topic.text}"
+      :fresh => "Café ({step})"
+      :hashed => "Stage #"
+      :no_anchor => "?"
+    }
+
+    app.visit(model.notes[number].path(), model.notes[number].start_of(part))
+    chosen = try app.choose_heading()
+    if model.allows_heading_rename(number, part, name) {
+      plan = app.plan_rename(name, chosen)
+      expect files_on_disk() == model.files()
+      app.rename(plan)
+      expect files_on_disk() == as_previewed(model.files(), plan)
+      model.rename_heading(number, part, name)
+      expect app.draft.cursor() == model.notes[number].start_of(part)
+    } else {
+      expect app.plan_rename(name, chosen) fails rename.Refusal(_)
+    }
+
+    expect_kept(app, model, at_first)
+    for source in 0..model.notes.size {
+      expect model.fragment_ends(source) == at_first.fragment_ends(source)
     }
   }
 }
@@ -113,6 +161,7 @@ type Step =
   | type_elsewhere(u8)
   | visit(u8)
   | rename
+  | rename_heading
   | link_mention
   | sync
   | go_back
@@ -121,7 +170,10 @@ type Step =
   | free_disk
 
 test "no word is lost or doubled in a note, whichever editor wrote it" (steps: [Step; 16]) {
-  var app = open_with(Map.of_pairs([("Sleep.md", "[[Diet]] diet"), ("Diet.md", "[[Sleep]] sleep")]))
+  var app = open_with(Map.of_pairs([
+    ("Sleep.md", "\n# A\n[[Diet]] [[Diet#B]] diet"),
+    ("Diet.md", "\n# B\n[[Sleep]] [[Sleep#A]] sleep"),
+  ]))
   var words = List<Text>()
   for number, step in steps {
     word = "<{number}>"
@@ -141,6 +193,13 @@ test "no word is lost or doubled in a note, whichever editor wrote it" (steps: [
       :rename => app.rename(
         app.plan_rename("Title {number}")
       ) catch io.Error { reason: :full, .. } {}
+      :rename_heading => {
+        app.draft.move_to(app.draft.page.text.size)
+        heading = app.choose_heading() else continue
+        app.rename(
+          app.plan_rename("Part {number}", heading)
+        ) catch io.Error { reason: :full, .. } {}
+      }
       :link_mention => if copy app.references.value.last() is some(last) and last.kind is :mention {
         app.attempt((edit it) => it.link_mention(last))
       }

@@ -11,10 +11,11 @@ pub table Title | text: Str {
 }
 
 // A heading that holds a link to Sleep also reads as "On Sleep".
-table Topic | text: Str {
-  on_sleep  | "On Sleep"
-  naps      | "Naps"
-  loud      | "NAPS"
+pub table Topic | text: Str {
+  on_sleep      | "On Sleep"
+  naps          | "Naps"
+  loud          | "NAPS"
+  doubtful      | "Naps?"
 }
 
 // By path, "2021/" comes before the notes at the top, and "old/" comes after them.
@@ -32,30 +33,39 @@ fn folded(name: Str) -> Text {
   name.lower_ascii().replace("e\u{301}", "é").replace("  ", " ")
 }
 
+// This is all that it takes for the headings and fragments here.
+fn anchor_of(text: Str) -> Text {
+  var anchor = text.replace("%20", " ").lower_ascii().replace(" ", "-")
+  for mark in "?#%().:/".chars { anchor = anchor.replace("{mark}", "") }
+  anchor
+}
+
 type Target = page(Title) | section(Title, Topic) | own_section(Topic)
 
 // The file that a Markdown link names, which is that of one of the sketches or may be missing.
 type File = sketched(u8) | named(Location, Title)
 
 // What comes before a Markdown link's path and after it, and whether the link is a real one.
-table Form | before: Str               | after: Str         | is_link: Bool {
-  plain    | "[it]("                   | ")"                | true
-  dotted   | "[a [b] `c`](./x/../"     | "#naps)"           | true
-  angled   | "[it]( <"                 | "> 'Why (not)')"   | true
-  titled   | "[]("                     | "#a \"Sleep.md\")" | true
-  rooted   | "[it](/"                  | ")"                | false
-  web      | "[it](https://a.example/" | ")"                | false
-  longer   | "[it]("                   | "x)"               | false
-  code     | " `[it]("                 | ")` "              | false
+table Form | before: Str               | fragment: Str? | after: Str       | is_link: Bool {
+  plain    | "[it]("                   | none           | ")"              | true
+  dotted   | "[a [b] `c`](./x/../"     | "naps"         | ")"              | true
+  angled   | "[it]( <"                 | none           | "> 'Why (not)')" | true
+  titled   | "[]("                     | "a"            | " \"Sleep.md\")" | true
+  rooted   | "[it](/"                  | none           | ")"              | false
+  web      | "[it](https://a.example/" | none           | ")"              | false
+  longer   | "[it]("                   | none           | "x)"             | false
+  code     | " `[it]("                 | none           | ")` "            | false
 }
 
 type Piece =
   | link(Target, wording: Title?, is_escaped: Bool)
   | padded_link(Target)
   | markdown(File, Form)
+  | fragment(File?, Topic, Form)
   | heading(Topic)
+  | closed_heading(Topic)
   | heading_with_link(Title)
-  | heading_with_markdown(File, is_linked_to: Bool)
+  | heading_with_markdown(File, Topic?, is_linked_to: Bool)
   | inline_code(Title)
   | fenced_code(Topic, Title)
   | word(Title)
@@ -89,8 +99,9 @@ fn ModelLink.written(self) -> Text {
   if @wording == @target() { "[[{@target()}]]" } else { "[[{@target()}{@bar}{@wording}]]" }
 }
 
-// `name` is the file's name as it's written, which may have escapes.
-data ModelMarkdown { path: Text, before: Text, name: Text, after: Text }
+// `name` is the file's name as it's written, which may have escapes. A link within its own note has
+// no path.
+data ModelMarkdown { path: Text?, before: Text, name: Text, fragment: Text?, after: Text }
 
 fn ModelMarkdown.of(file: File, form: Form, source: Location, sketches: [Sketch]) -> ModelMarkdown {
   (location, title) = match file {
@@ -109,14 +120,21 @@ fn ModelMarkdown.of(file: File, form: Form, source: Location, sketches: [Sketch]
     path: "{location.folder}{name}",
     before: "{form.before}{route}",
     name: if form is :angled { name } else { escaped(name) },
+    fragment: form.fragment.map(fragment => copy fragment),
     after: form.after,
   }
+}
+
+fn ModelMarkdown.to_heading(self, topic: Topic) -> ModelMarkdown {
+  ModelMarkdown { ..self, fragment: escaped(topic.text) }
 }
 
 // This is all that it takes for the titles here.
 fn escaped(name: Str) -> Text { name.replace(" ", "%20") }
 
-fn ModelMarkdown.written(self) -> Text { "{@before}{@name}{@after}" }
+fn ModelMarkdown.written(self) -> Text {
+  "{@before}{@name}{@fragment.map(fragment => "#{fragment}") else ""}{@after}"
+}
 
 // A stretch of a note's text. It may be a link, or the start of a heading's line.
 data Part {
@@ -124,6 +142,12 @@ data Part {
   link: ModelLink? = none,
   markdown: ModelMarkdown? = none,
   heading: Text? = none,
+  // What's before and after a heading's words, if this is its whole line.
+  marks: (Text, Text)? = none,
+}
+
+fn Part.headed(opening: Str, name: Str, closing: Str) -> Part {
+  Part { text: "{opening}{name}{closing}", heading: name, marks: (copy opening, copy closing) }
 }
 
 fn Part.linking(link: ModelLink) -> Part { Part { text: link.written(), link } }
@@ -150,15 +174,32 @@ fn Piece.parts(self, location: Location, sketches: [Sketch]) -> List<Part> {
       markdown = ModelMarkdown.of(file, form, location, sketches)
       [if form.is_link { Part.naming(markdown) } else { Part { text: markdown.written() } }]
     }
-    :heading(topic) => [Part { text: "\n" }, Part { text: "# {topic.text}\n", heading: topic.text }]
+    :fragment(some(file), topic, form) => {
+      // What lengthens the file's name would only lengthen a fragment.
+      shape = if form is :longer { Form.plain } else { form }
+      markdown = ModelMarkdown.of(file, shape, location, sketches).to_heading(topic)
+      [if shape.is_link { Part.naming(markdown) } else { Part { text: markdown.written() } }]
+    }
+    :fragment(none, topic, _) => [
+      Part.naming(ModelMarkdown {
+        path: none,
+        before: "[it](",
+        name: "",
+        fragment: escaped(topic.text),
+        after: ")",
+      }),
+    ]
+    :heading(topic) => [Part { text: "\n" }, Part.headed("# ", topic.text, "\n")]
+    :closed_heading(topic) => [Part { text: "\n" }, Part.headed("###  ", topic.text, " ## \r\n")]
     :heading_with_link(title) => [
       Part { text: "\n" },
       Part { text: "## On ", heading: "On {title.text}" },
       Part.linking(ModelLink.of(:page(title))),
       Part { text: " ##\r\n" },
     ]
-    :heading_with_markdown(file, is_linked_to) => {
-      markdown = ModelMarkdown.of(file, :plain, location, sketches)
+    :heading_with_markdown(file, topic, is_linked_to) => {
+      whole = ModelMarkdown.of(file, :plain, location, sketches)
+      markdown = if topic is some(named) { whole.to_heading(named) } else { whole }
       heading = heading_on(markdown)
       [
         Part { text: "\n" },
@@ -189,10 +230,30 @@ pub fn Note.text(self) -> Text { @parts.map(part => part.text).join("") }
 
 pub fn Note.links(self) -> List<ModelLink> { @parts.filter_map(part => copy part.link) }
 
+fn Note.markdown_links(self) -> List<ModelMarkdown> {
+  @parts.filter_map(part => copy part.markdown)
+}
+
+// Returns the numbers of the parts that begin a heading.
+pub fn Note.headings(self) -> List<Size> {
+  List.filled_by(@parts.size, part => Size(part)).filter(part => @parts[part].heading is not none)
+}
+
 pub fn Note.start_of(self, part: Size) -> Size { @parts[..part].sum(before => before.text.size) }
 
 fn Note.is_in_row(self, part: Size) -> Bool {
   @parts[..part].last_where(before => before.text.has('\n'))?.text == row_start
+}
+
+fn Note.set_link(edit self, part: Size, link: ModelLink) {
+  added_bar = if @is_in_row(part) { "\\|" } else { "|" }
+  bar = if @parts[part].text.has('|') { link.bar[..] } else { added_bar }
+  @parts[part] = Part.linking(ModelLink { ..link, bar })
+}
+
+fn Note.set_markdown(edit self, part: Size, link: ModelMarkdown) {
+  @parts[part] = Part.naming(link)
+  if part > 0 and @parts[part - 1].text == "## On " { @parts[part - 1].heading = heading_on(link) }
 }
 
 // Where a link leads, by the numbers of a note and of one of its parts, which no rename changes.
@@ -217,8 +278,24 @@ pub fn Model.files(self) -> Map<Text, Text> { Map.of(@notes, note => (note.path(
 
 // Returns the number of the note that each Markdown link of this one names.
 pub fn Model.markdown_ends(self, source: Size) -> List<Size?> {
-  paths = @notes[source].parts.filter_map(part => copy part.markdown?.path)
-  paths.map(path => @notes.find_where(note => note.path() == path))
+  @notes[source].markdown_links().map(link => @file_of(source, link))
+}
+
+fn Model.file_of(self, source: Size, link: ModelMarkdown) -> Size? {
+  if link.path is some(path) { @notes.find_where(note => note.path() == path) } else { source }
+}
+
+// Returns the heading that each Markdown link of this note reaches.
+pub fn Model.fragment_ends(self, source: Size) -> List<End?> {
+  @notes[source].markdown_links().map(link => @fragment_end(source, link))
+}
+
+fn Model.fragment_end(self, source: Size, link: ModelMarkdown) -> End? {
+  note = try @file_of(source, link)
+  anchor = anchor_of(try link.fragment)
+  if anchor.is_empty() { return none }
+  found = @notes[note].parts.find_where(part => anchor_of(part.heading else "") == anchor)
+  End.heading(note, try found)
 }
 
 // Returns where each link of this note leads.
@@ -265,17 +342,53 @@ pub fn Model.rename(edit self, number: Size, title: Str) {
   for edit note in @notes {
     for index, part in copy note.parts {
       if is_retitled and part.link is some(link) and before.titled(link.title) == number {
-        added_bar = if note.is_in_row(index) { "\\|" } else { "|" }
-        bar = if part.text.has('|') { link.bar[..] } else { added_bar }
-        note.parts[index] = Part.linking(ModelLink { ..link, title, bar })
+        note.set_link(index, ModelLink { ..link, title })
       }
 
       if part.markdown is some(was) and was.path == before.notes[number].path() {
-        now = ModelMarkdown { ..was, path, name }
-        note.parts[index] = Part.naming(now)
-        if index > 0 and note.parts[index - 1].text == "## On " {
-          note.parts[index - 1].heading = heading_on(now)
-        }
+        note.set_markdown(index, ModelMarkdown { ..was, path, name })
+      }
+    }
+  }
+}
+
+// `part` begins a heading in the note that has this number.
+pub fn Model.allows_heading_rename(self, number: Size, part: Size, name: Str) -> Bool {
+  note = @notes[number]
+  (_, closing) = note.parts[part].marks else return false
+  is_taken =
+    note.headings().any(other => other != part and is_same(note.parts[other].heading else "", name))
+  is_misread = name.ends_with(" #") and not closing.has('#')
+  if note.parts[part].heading == name or is_taken or is_misread { return false }
+
+  var after = copy self
+  after.rename_heading(number, part, name)
+  for source in 0..@notes.size {
+    if after.ends(source) != @ends(source) { return false }
+    if after.fragment_ends(source) != @fragment_ends(source) { return false }
+  }
+
+  true
+}
+
+pub fn Model.rename_heading(edit self, number: Size, part: Size, name: Str) {
+  before = copy self
+  (opening, closing) = before.notes[number].parts[part].marks else panic("it holds no link")
+  was = before.notes[number].parts[part].heading else panic("it's a heading")
+  @notes[number].parts[part] = Part.headed(opening, name, closing)
+  end = End.heading(number, part)
+  for source, note in before.notes {
+    for index, other in note.parts {
+      if other.link is some(link)
+          and before.end_of(source, link) == end
+          and not is_same(was, name) {
+        @notes[source].set_link(index, ModelLink { ..link, heading: name })
+      }
+
+      if other.markdown is some(link)
+          and before.fragment_end(source, link) == end
+          and anchor_of(was) != anchor_of(name) {
+        @notes[source].set_markdown(index, ModelMarkdown { ..link, fragment: anchor_of(name) })
       }
     }
   }

@@ -62,6 +62,8 @@ pub fn HeadingRepair.reversed(self) -> HeadingRepair {
 
 // Renames the heading that has this number, among those in the page at this path.
 pub fn plan_heading(book: Notebook, path: Str, number: Size, name: Str) -> Plan {
+  require if book.at(path) is some(found) { number < found.outline.headings.size }
+
   position = book.find_file(path) else fail Refusal.bad_heading(:removed)
   page = book.pages[position]
   if heading_problem(page.value, number, name) is some(problem) {
