@@ -58,6 +58,20 @@ pub fn Driver.type_briskly(edit self, text: Str) {
   }
 }
 
+// Types the keys, and kills the program as soon as `is_time` says so.
+pub fn Driver.kill_after(edit self, keys: Str, is_time: fn() -> Bool fails io.Error) {
+  deadline = Clock.monotonic() + patience
+  terminal = Exec.stream(@child, :input) else panic("it has no terminal")
+  terminal.add(keys.bytes)
+  while not is_time() {
+    if Clock.monotonic() > deadline { panic("the time to kill it never came") }
+    _ = tasks.sleep(1ms)
+  }
+
+  _ = Exec.signal(@child, :kill, false)
+  _ = exec.wait_for_end(@child)
+}
+
 pub fn Driver.quit(edit self) {
   terminal = Exec.stream(@child, :input) else panic("it has no terminal")
   terminal.add("\x11".bytes)

@@ -1,5 +1,5 @@
 // Uses the built program on 20,000 notes, which is ten a day for over five years. Every note
-// mentions one page, and a tenth of them link to it.
+// mentions one page, and a tenth of them link to its heading.
 import io
 import ./driver { Driver, check_file }
 
@@ -15,10 +15,10 @@ fn note(number: Int, link: Str) -> Text {
 fn main() {
   io.make_folders("notes")
   for number in 0..note_count {
-    io.save("notes/Note {number}.md", note(number, "[[Memory]]"), durable: false)
+    io.save("notes/Note {number}.md", note(number, "[[Memory#Kinds]]"), durable: false)
   }
 
-  io.save("notes/Memory.md", "The hub.")
+  io.save("notes/Memory.md", "The hub.\n## Kinds")
   io.save("notes/Journal.md", "Day one.\n" + "{prose}\n".repeat(12_000))
 
   var program = Driver.start()
@@ -31,9 +31,13 @@ fn main() {
   program.press("note 777#res\r.", "Note 777#Results.")
   program.press("\x12\x15Remembering\r", "2,000 links in 2,000 notes")
   program.press("\r", "Renamed to Remembering.md")
+  program.press("\x1b[1;5Fx", "2,000 links (2,000 broken)")
+  program.press("\x7f", "2,000 links, 0 mentions")
+  program.press("\x14\x15Sorts\r", "2,000 links in 2,000 notes")
+  program.press("\r", "Renamed to Sorts")
   program.quit()
 
   for number in 0..note_count {
-    check_file("notes/Note {number}.md", note(number, "[[Remembering|Memory]]"))
+    check_file("notes/Note {number}.md", note(number, "[[Remembering#Sorts|Memory#Kinds]]"))
   }
 }

@@ -1,4 +1,5 @@
-// Renames a page beside very long lines, which are full of links or of things that begin like them.
+// Renames a page and its heading beside very long lines, which are full of links or of things that
+// begin like them.
 import io
 import ./driver { Driver, check_file }
 
@@ -11,8 +12,8 @@ fn note(cell: Str) -> Text {
 
 fn main() {
   io.make_folders("notes")
-  io.save("notes/Sleep.md", "")
-  io.save("notes/Data.md", note("[a](Sleep.md) [[Sleep]]"))
+  io.save("notes/Sleep.md", "# Naps")
+  io.save("notes/Data.md", note("[a](Sleep.md#naps) [[Sleep#Naps]]"))
   io.save("notes/Start.md", "")
 
   var program = Driver.start()
@@ -20,7 +21,9 @@ fn main() {
   program.press("\x0fSleep\r", "20,000 links")
   program.press_promptly("\x12\x15Rest\r", "40,000 links in 1 note")
   program.press("\r", "Renamed to Rest.md")
+  program.press_promptly("\x14\x15Dozes\r", "40,000 links in 1 note")
+  program.press("\r", "Renamed to Dozes")
   program.quit()
 
-  check_file("notes/Data.md", note("[a](Rest.md) [[Rest\\|Sleep]]"))
+  check_file("notes/Data.md", note("[a](Rest.md#dozes) [[Rest#Dozes\\|Sleep#Naps]]"))
 }
