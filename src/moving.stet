@@ -6,7 +6,8 @@
 // repair starts from what the file holds at that moment, and keeps any edit that was made since.
 //
 // A heading is renamed in the same way, except that its page is written in place of being moved.
-// That's the only write of the heading, so finishing a rename can't change the wrong one.
+// That's the only write of the heading, so finishing a rename can't change the wrong one. For the
+// same reason, if the heading is changed back meanwhile, it's the links that have to follow.
 part of folder
 
 // Each write mostly waits for the disk, so several are made at once.
@@ -166,6 +167,7 @@ pub fn Folder.finish_rename(edit self) {
     }
   }
 
+  // The same goes for a heading's links, in whichever direction they're due.
   claim before remove_journal(_) {
     if old @unfinished is some(move) and (old self).repair_due(move) is some(repair) {
       Folder.repair_links(_, repair) returned _

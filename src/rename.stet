@@ -51,6 +51,11 @@ pub fn Repair.old_name(self) -> Text {
 pub fn Repair.new_name(self) -> Str { @heading?.to else @to }
 
 pub fn Repair.affects(self, source: Page) -> Bool {
+  // The proofs of a page's rename go by this, so they needn't look into a heading's.
+  claim if @heading is none {
+    result == ((@repoints and source.links_to(@old_key())) or source.names_file(@from))
+  }
+
   if @heading is some(heading) { return heading.affects(source) }
   (@repoints and source.links_to(@old_key())) or source.names_file(@from)
 }
@@ -93,6 +98,9 @@ pub fn plan(book: Notebook, page: Page, title: Str) -> Plan {
       and FileName.of(result.repair.to) == FileName { ..FileName.of(page.path), title }
   }
 
+  // It renames no heading.
+  claim if succeeds { result.heading is none and result.repair.heading is none }
+
   // It lists every link that reaches the page by a name that will no longer do, and no others.
   claim if succeeds {
     result.repair == repair_for(book, page, title)
@@ -122,6 +130,7 @@ pub fn plan(book: Notebook, page: Page, title: Str) -> Plan {
 }
 
 fn repair_for(book: Notebook, page: Page, title: Str) -> Repair {
+  claim result.heading is none
   claim result.repoints
     == (repoints_links(book, page, title)
       and any source in book.pages { source.links_to(page.key) })
@@ -199,7 +208,7 @@ fn outline_after(page: Frozen<Page>, repair: Repair) -> Outline? {
   if now.heading_names() == page.outline.heading_names() { none } else { now }
 }
 
-// Returns a change for each of this note's links to the page, in the order of the text.
+// Returns a change for each of this note's links to what's renamed, in the order of the text.
 fn changes_in(source: Frozen<Page>, repair: Repair) -> List<Change> {
   claim result.is_empty() == not repair.affects(source.value)
   claim every change in result { change.source == source }
@@ -252,8 +261,8 @@ fn path_changes(source: Frozen<Page>, repair: Repair) -> List<Change> {
   })
 }
 
-// Returns a note's text with each link to the page pointing at its new name. Returns none if that
-// would change anything else about the note, as it could where a title has a backtick.
+// Returns a note's text with each link to the page or the heading pointing at its new name. Returns
+// none if that would change anything else about the note, as it could where a title has a backtick.
 pub fn repaired(source: Frozen<Page>, repair: Repair) -> Text? {
   claim if result is some(after) {
     after == changed(source.text, changes_in(source, repair))
@@ -294,7 +303,8 @@ spec fn changed_so_far(text: [u8], changes: [Change]) -> [u8] {
   changed_so_far(text, earlier) + between + last.replacement
 }
 
-// Reads the new text afresh, and checks that it differs only in the page that those links name.
+// Reads the new text afresh, and checks that it differs only in the page or the heading that those
+// links name.
 fn is_faithful(was: Page, after: Str, repair: Repair) -> Bool {
   claim if result and repair.heading is none {
     Outline.of(after).headings.size == was.outline.headings.size

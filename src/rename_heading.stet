@@ -64,6 +64,33 @@ pub fn HeadingRepair.reversed(self) -> HeadingRepair {
 pub fn plan_heading(book: Notebook, path: Str, number: Size, name: Str) -> Plan {
   require if book.at(path) is some(found) { number < found.outline.headings.size }
 
+  // The name is fit and free, and the one change outside links puts it in place of those words.
+  claim if succeeds {
+    book.at(path) is some(page)
+      and heading_problem(page.value, number, name) is none
+      and result.heading is some(line)
+      and line.source == page
+      and line.span == page.outline.headings[number].words(page.text)
+      and line.replacement == name
+      and result.page_after(page).outline.headings.get(number)?.name == name
+  }
+
+  // It moves no file, and lists each change that the repair makes to the notes as they are.
+  claim if succeeds {
+    result.repair.from == path
+      and result.repair.to == path
+      and result.repair.heading is not none
+      and result.changes == book.pages.flat_map(source => changes_in(source, result.repair))
+      and every source in book.pages { not is_beyond_repair(source, result.repair) }
+  }
+
+  // Every link keeps its page and its heading, or still has none.
+  claim if succeeds {
+    every source in 0..book.pages.size {
+      keeps_links(book, book.pages.map(page => result.page_after(page)), source)
+    }
+  }
+
   position = book.find_file(path) else fail Refusal.bad_heading(:removed)
   page = book.pages[position]
   if heading_problem(page.value, number, name) is some(problem) {
@@ -89,6 +116,12 @@ pub fn plan_heading(book: Notebook, path: Str, number: Size, name: Str) -> Plan 
 }
 
 fn heading_problem(page: Page, number: Size, name: Str) -> HeadingProblem? {
+  claim if result is none {
+    not page.is_read_only and every other, rival in page.outline.headings {
+      other == number or titles.key(rival.name) != titles.key(name)
+    }
+  }
+
   heading = page.outline.headings[number]
   if page.is_read_only { return :read_only }
   if page.outline.has_link_in(heading.span) { return :holds_link }
@@ -141,13 +174,25 @@ fn line_change(page: Frozen<Page>, number: Size, name: Str) -> Change {
 
 // Returns every change to this note in the order of its text, including that of the heading.
 fn Plan.changes_to(self, source: Frozen<Page>) -> List<Change> {
+  claim if @heading is some(line) and line.source.path == source.path {
+    is_permutation(result, changes_in(source, @repair) + [line])
+  } else {
+    result == changes_in(source, @repair)
+  }
+
   var changes = changes_in(source, @repair)
-  if @heading is some(line) and line.source.path == source.path { changes.push(line) }
-  changes.sorted_by(change => change.span.start)
+  if @heading is some(line) and line.source.path == source.path {
+    changes.push(line)
+    changes.sort_by(change => change.span.start)
+  }
+
+  changes
 }
 
 // Returns a note as a heading's rename leaves it.
 pub fn Plan.page_after(self, source: Frozen<Page>) -> Frozen<Page> {
+  claim result.path == source.path and result.text == changed(source.text, @changes_to(source))
+
   changes = @changes_to(source)
   if changes.is_empty() { return source }
   Frozen.of(Page.new(source.path, with_changes(source.text, changes)))
@@ -170,15 +215,15 @@ pub fn Plan.cursor_after(self, page: Frozen<Page>, number: Size, cursor: Size) -
   moved
 }
 
-// Where a link leads, by the numbers of a page and of one of its headings, which don't change.
-data End { page: Size, heading: Size? }
-
 // `after` has the notebook's pages as they would be, in the same order.
 fn check_ends(book: Notebook, after: [Frozen<Page>]) {
+  require after.size == book.pages.size
+  claim succeeds == every source in 0..after.size { keeps_links(book, after, source) }
+
   anchors = book.pages.map(page => page.outline.anchors())
   anchors_after = after.map(page => page.outline.anchors())
   for source, page in book.pages {
-    if link_ends(book, after, source) != link_ends(book, book.pages, source)
+    if not keeps_bracket_links(book, after, source)
         or fragment_ends(book, anchors_after, after[source].value)
           != fragment_ends(book, anchors, page.value) {
       fail Refusal.diverted(page.path)
@@ -186,19 +231,36 @@ fn check_ends(book: Notebook, after: [Frozen<Page>]) {
   }
 }
 
-fn link_ends(book: Notebook, pages: [Frozen<Page>], source: Size) -> List<End?> {
-  pages[source].outline.links.map(placed => {
-    page = try book.find_end(source, placed.link)
-    End { page, heading: pages[page].outline.find_heading(placed.link.heading) }
-  })
+fn keeps_bracket_links(book: Notebook, after: [Frozen<Page>], source: Size) -> Bool {
+  require after.size == book.pages.size, source < after.size
+  claim result == are_links_kept(book, after, source)
+
+  (links, links_after) = (book.pages[source].outline.links, after[source].outline.links)
+  if links_after.size != links.size { return false }
+  for index, placed in links {
+    (was, now) = (placed.link, links_after[index].link)
+    end = book.find_end(source, was)
+    if now.wording != was.wording or book.find_end(source, now) != end { return false }
+    if end is some(page)
+        and after[page].outline.find_heading(now.heading)
+          != book.pages[page].outline.find_heading(was.heading) {
+      return false
+    }
+  }
+
+  true
 }
 
-// `anchors` has those of each page.
-fn fragment_ends(book: Notebook, anchors: [List<Text>], source: Page) -> List<End?> {
+// Returns the numbers of the page and the heading that each Markdown link reaches. `anchors` has
+// those of each page's headings.
+fn fragment_ends(book: Notebook, anchors: [List<Text>], source: Page) -> List<(Int, Int)?> {
+  require anchors.size == book.pages.size
+  claim result == headings_reached(book, anchors, source)
+
   source.outline.markdown_links.map(link => {
     target = try link.target(source.text, source.path)
     page = try book.find_file(target.file)
-    End { page, heading: try anchors[page].find(target.anchor) }
+    (page, try anchors[page].find(target.anchor))
   })
 }
 

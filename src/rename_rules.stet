@@ -30,7 +30,11 @@ pub proof fn repairs_are_as_previewed(
   require book.pages.has(source)
 
   claim titles.key(FileName.of(planned.repair.from).title) == page.key
-  claim FileName.of(planned.repair.to).title == title
+  claim FileName.of(planned.repair.to).title == title and planned.repair.heading is none
+  claim if planned.repair.repoints and source.links_to(page.key) {
+    planned.repair.affects(source.value)
+  }
+
   claim if planned.repair.affects(source.value) {
     repaired(source, planned.repair) is some(text) and text == planned.previewed(source.value)
   } else {
@@ -90,6 +94,12 @@ pub proof fn outlines_are_kept(
   )
 
   repairs_are_as_previewed(book, page, title, planned, was)
+  prove if planned.repair.affects(was.value) {
+    is_faithful(was.value, now.text, planned.repair)
+  } else {
+    now.outline == was.outline
+  }
+
   if has_same_headings(was.outline, now.outline) { names_lead_alike(was.outline, now.outline) }
   prove planned.repair.old_key() == page.key and planned.repair.title() == title
   prove if was.links_to(page.key) {
@@ -199,4 +209,55 @@ spec fn is_same_link(was: Link, now: Link, repoints: Bool, key: Str, title: Str)
   now.wording == was.wording
     and now.heading == was.heading
     and now.page == if repoints and was.names(key) { title } else { was.page }
+}
+
+// Whether each link of either kind in this note reaches the page and the heading that it did, or
+// still reaches none, and each one in double brackets reads as it did. A heading's rename changes
+// no path, so `book` finds the pages in `after` too.
+spec fn keeps_links(book: Notebook, after: [Frozen<Page>], source: Size) -> Bool {
+  are_links_kept(book, after, source)
+    and headings_reached(book, after.map(page => page.outline.anchors()), after[source].value)
+      == headings_reached(
+        book,
+        book.pages.map(page => page.outline.anchors()),
+        book.pages[source].value,
+      )
+}
+
+spec fn are_links_kept(book: Notebook, after: [Frozen<Page>], source: Size) -> Bool {
+  (was, now) = (book.pages[source].outline.links, after[source].outline.links)
+  now.size == was.size and every index, placed in was {
+    is_link_kept(book, after, source, placed.link, now[index].link)
+  }
+}
+
+spec fn is_link_kept(
+  book: Notebook,
+  after: [Frozen<Page>],
+  source: Size,
+  was: Link,
+  now: Link,
+) -> Bool {
+  now.wording == was.wording
+    and book.find_end(source, now) == book.find_end(source, was)
+    and if book.find_end(source, was) is some(end) {
+      after[end].outline.heading_number(now.heading)
+        == book.pages[end].outline.heading_number(was.heading)
+    }
+}
+
+spec fn headings_reached(book: Notebook, anchors: [List<Text>], source: Page) -> [(Int, Int)?] {
+  source.outline.markdown_links.map(link => heading_reached(book, anchors, source, link))
+}
+
+// A fragment reaches the first heading in its file that has its anchor.
+spec fn heading_reached(
+  book: Notebook,
+  anchors: [List<Text>],
+  source: Page,
+  link: MarkdownLink,
+) -> (Int, Int)? {
+  target = try link.target(source.text, source.path)
+  end = try book.pages.find_where(page => page.path == target.file)
+  (end, try anchors[end].find_where(anchor => anchor == target.anchor))
 }
