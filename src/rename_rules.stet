@@ -101,15 +101,8 @@ pub proof fn outlines_are_kept(
   }
 
   if has_same_headings(was.outline, now.outline) { names_lead_alike(was.outline, now.outline) }
-  prove planned.repair.old_key() == page.key and planned.repair.title() == title
   prove if was.links_to(page.key) {
     planned.repair.repoints == repoints_links(book, page.value, title)
-  }
-
-  prove every placed in was.outline.links {
-    if placed.link.names(page.key) {
-      planned.repair.repoints == repoints_links(book, page.value, title)
-    }
   }
 
   prove has_same_links(was.outline, now.outline, planned.repair.repoints, page.key, title)
