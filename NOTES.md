@@ -1,18 +1,19 @@
 # Notes
 
 ## Open questions
-- Is it all right that one more crash can't be told? It's a crash in the instant around the write of a renamed heading, after which a heading with the other of its two names is added directly above it, before the next start. The added one is then taken for the renamed one, and gets its links. No text is lost.
-- Should Ctrl-R also be refused if a Markdown link's fragment reaches a heading that holds a Markdown link to the page, as `#on-itsleepmd` reaches `## On [it](Sleep.md)`? Repairing that heading changes its anchor. It isn't refused, since Ctrl-R was to stay unchanged, and other programs would write that fragment as `#on-it`.
+- May a page be filed if another file already has its title? It may, since keeping a title isn't taken as colliding with one (rule 3). It's refused only if the new path is taken, or if links name that title and would reach the other file, or the reverse.
 
 ## Rules that must always hold
-1. After a rename, every link, a Markdown link included, reaches the same page and heading as before, or still reaches none.
+1. After a rename, every link, a Markdown link included, reaches the same page and heading as before, or still reaches none. The one accepted limit is that Ctrl-R doesn't protect a fragment that reaches a heading by the target of a Markdown link in it, as `#on-itsleepmd` reaches `## On [it](Sleep.md)`.
 2. After a rename, each link keeps its wording. Outside the links, a page's rename changes no text, and a heading's changes the words of that one heading and nothing else, even if it's cut short and finished later.
 3. A rename that would collide with another title, or with another heading in the page, is refused, and no file changes until I accept the preview.
 4. Where titles overlap in a mention, the longest one is suggested.
 5. Nothing that I wrote is lost, whether I typed it here or in another editor. The one accepted limit is that another program's write is lost if it comes in the instant before this one replaces the file.
-6. A rename that's cut short by a crash or a full disk either hasn't begun or gets finished, and keeps any edits made meanwhile. The one exception is if both of a page's names are saved over just after a crash: the rename is then dropped, and both files stay.
+6. A rename that's cut short by a crash or a full disk either hasn't begun or gets finished, and keeps any edits made meanwhile. There are two accepted limits. If both of a page's names are saved over just after a crash, the rename is dropped, and both files stay. And if a crash comes in the instant around the write of a renamed heading, and a heading with the other of its two names is added directly above it before the next start, the added one gets its links.
 7. A rename never adds a column to a table's row that begins with a bar.
 8. Accepting an offer that names only a page, with the cursor in a link's title, keeps that link's heading and wording.
+9. A page is never filed outside the notebook, or where it would stop being a note.
+10. No folder is made until I accept the preview.
 
 ## Other rules
 **Pages**
@@ -46,11 +47,11 @@
 - A note with CR LF line breaks keeps them, and a byte-order mark stays at the start of its file.
 
 **Renaming**
-- A page's file keeps its folder and its extension. A change of case alone changes only Markdown links.
+- A page's file keeps its extension. A change of case alone changes only Markdown links.
 - A bar that a rename adds is `\|` if the line begins with `|`, spaces and tabs aside, and otherwise `|`.
 - A Markdown link is `[wording](target)`, on one line and outside code. Its wording may hold brackets in pairs, so `[[1]](a.md)` is a link of each kind, and a backslash hides a bracket. Its target may have spaces, parentheses in pairs, angle brackets, a `#fragment` and a quoted title, but not `[[` or `](`.
 - A target names a file if it's exactly that file's path from its own note's folder, once `./`, `../` and percent escapes are worked out. A `%` that begins no escape stands for itself. A web address, a path that begins with `/`, and one that leaves the notebook's folder on its way, name none.
-- Only the file's name in a target is rewritten. In the new name, ASCII other than letters, digits and `-._~` is percent-encoded.
+- If the page stays in its folder, only the file's name in a target is rewritten. In a new name, of a file or a folder, ASCII other than letters, digits and `-._~` is percent-encoded.
 - A Markdown link in a heading is part of that heading's name. It's repaired, but a page's rename is refused if a link in double brackets names that heading as it is or as it would be, since rule 1 would be broken.
 - A page's rename is refused if links are waiting for the new title, or a Markdown link already names the new file. The message names the note.
 - A rename is refused if any note can't be read, or if one whose links have to change is read-only.
@@ -60,6 +61,17 @@
 - A rename can't be undone by a key, and it clears the open page's undo history. Renaming back points the links at the old name again.
 - A link in text that has been cut isn't repaired, so Ctrl-Y puts it back as it was.
 - Typing in a heading isn't a rename, so links to its old name turn red.
+
+**Filing a page**
+- In the name that Ctrl-R is given, what follows the last `/` is the title, and what's before it is the folder, counted from the top of the notebook. A leading `/` is allowed. With no `/` the folder stays, and with nothing after the last one the title stays, even if it wouldn't do as a new one.
+- Space around a folder's name is dropped, and space inside it is kept. Case counts, so on a disk that ignores case, another spelling of a folder that's there is refused.
+- It's refused if a folder's name is blank, begins with a dot or has a control character, or if a file or a symbolic link is in that folder's place. It's refused as unchanged only if the title and the folder both are.
+- The preview shows both paths, and says if a folder will be made. It's shown again if that changes.
+- Missing folders are made. No folder is removed, whether it's left empty or the move then fails.
+- A Markdown link to the page gets the shortest path from its own note.
+- The page's own Markdown links and images are repaired too, to name what they did, even if that's missing, isn't a note or is outside the notebook. Only the start of such a path is rewritten. It gets an extra `./` if it would read as something else, or as another of the page's paths that has to change.
+- A target that begins with `/`, `www.` or a scheme such as `mailto:` is left alone, unless it names a note from the old folder or the new one.
+- The page's own links are repaired straight after the move. If that's cut short, the targets that are still spelled as they were are repaired later, and any others that were written meanwhile are left.
 
 **Renaming a heading**
 - Ctrl-T renames the nearest heading at or above the cursor, or says that there's none. It starts from the heading's name, which leaves out any brackets, backticks and bars, and previews its line and each affected sentence.
