@@ -149,7 +149,55 @@ fn decoded(path: [u8]) -> Text? {
 // Returns the name of the file at this path, as a link writes it.
 pub fn written_name(path: Str) -> Text {
   name = FileName.of(path)
-  "{name.title}{name.extension}".char_list()
+  encoded("{name.title}{name.extension}")
+}
+
+fn encoded(name: Str) -> Text {
+  name.char_list()
     .map(char => if char.utf8_size() == 1 { "{char}".percent_encode() } else { "{char}" })
     .join("")
+}
+
+// Returns the shortest way that a link in the note at `source` can name the file at `path`.
+pub fn path_from(source: Str, path: Str) -> Text {
+  route(titles.folder_names(source), titles.folder_names(path)) + written_name(path)
+}
+
+fn route(start: [Text], end: [Text]) -> Text {
+  var common = 0
+  while common < min(start.size, end.size) and start[common] == end[common] { common += 1 }
+  "../".repeat(start.size - common) + end[common..].map(name => "{encoded(name)}/").join("")
+}
+
+// Returns what a link's path has to become when its note moves, to lead where it did. That needn't
+// be in the notebook. It's only the folders at its start that are written afresh.
+pub fn rebased(written: Str, from: Str, to: Str) -> Text {
+  start = titles.folder_names(to)
+  var reached = titles.folder_names(from), rest = written
+  while rest.cut('/') is (step, some(after)) and decoded(step) is some(name) {
+    if name == ".." {
+      _ = reached.pop() else break
+    } else if start.get(reached.size) == name and start[..reached.size] == reached {
+      reached.push(name)
+    } else if name != "." {
+      break
+    }
+
+    rest = after
+  }
+
+  path = route(start, reached) + rest
+  is_misread = path.get(0) is none | some(' ' | '\t' | '<') or is_absolute(path)
+  if is_misread { "./{path}" } else { path }
+}
+
+const scheme_chars =
+  ascii_set_where(byte => byte is 'a'..='z' | 'A'..='Z' | '0'..='9' | '+' | '-' | '.')
+
+// Whether a path looks as if it means the same in any folder, as /a, mailto:a and www.a do.
+pub fn is_absolute(written: [u8]) -> Bool {
+  written.starts_with("/")
+    or written.first_items(4).equals_no_case_ascii("www.")
+    or (written.get(0) is some('a'..='z' | 'A'..='Z')
+      and written.get(written.skip(0, scheme_chars)) == ':')
 }

@@ -68,3 +68,68 @@ test "a link to any name reads back as that name" (drawn: Text) {
   (opening, closing) = each(("", ""), ("<", ">"), ("", "#a 'b'"))
   expect files("[a]({opening}{written_name(path)}{closing})") == path
 }
+
+test path_from {
+  "Log.md", "Archive/2021/Rest.md" => "Archive/2021/Rest.md"
+  "2021/May.md", "Rest.md"         => "../Rest.md"
+  "a/b/May.md", "a/b/Rest.md"      => "Rest.md"
+  "a/b/c/May.md", "a/B/c/Rest.md"  => "../../B/c/Rest.md"
+  "Log.md", "C# (é)|x:/a b.md"     => "C%23%20%28é%29%7Cx%3A/a%20b.md"
+}
+
+test "a path from one note to any other reads back as that note's" (drawn: [Text; 3]) {
+  names = drawn.map(name => "a{name.replace("/", "")}")
+  path = "{each("", "2021/")}{names.join("/")}.md"
+  expect files("[a]({path_from("2021/May.md", path)})") == path
+}
+
+test rebased {
+  "Diet.md", "A.md", "b/c/A.md"           => "../../Diet.md"
+  "./my\\_pics/%ff.png", "A.md", "b/A.md" => "../my\\_pics/%ff.png"
+  "../out.pdf", "A.md", "b/A.md"          => "../../out.pdf"
+  "../../out.pdf", "b/A.md", "A.md"       => "../out.pdf"
+  "%62/c/Diet.md", "A.md", "b/d/A.md"     => "../c/Diet.md"
+  "b/../Diet.md", "A.md", "b/A.md"        => "../Diet.md"
+  "Diet.md", "my old/A.md", "b/A.md"      => "../my%20old/Diet.md"
+  "b/", "A.md", "b/A.md"                  => "./"
+  "b/re:sleep.md", "A.md", "b/A.md"       => "./re:sleep.md"
+  "b/ c.md", "A.md", "b/A.md"             => "./ c.md"
+  "b/<c.md", "A.md", "b/A.md"             => "./<c.md"
+  "b//c.md", "A.md", "b/A.md"             => ".//c.md"
+}
+
+table Step | text: Str {
+  up       | "../"
+  here     | "./"
+  first    | "a/"
+  second   | "b%20c/"
+  escaped  | "%61%2F"
+}
+
+type Steps = List<Step> where it.size <= 5
+
+test "a rebased path names the same file, inside the notebook or above it" (steps: Steps) {
+  (from, to) = (each("", "a/", "a/b c/", "b c/"), each("", "a/", "a/a/", "b c/a/"))
+  written = "{steps.map(step => step.text).join("")}D.md"
+  top = each("", "far/enough/down/for/any/path/")
+  named = [(written, from), (rebased(written, "{from}A.md", "{to}A.md"), to)].map(
+    ((path, folder)) => {
+      text = "[a]({path})"
+      Outline.of(text).markdown_links[0].file(text, "{top}{folder}A.md")
+    }
+  )
+
+  expect named[0] == named[1]
+}
+
+test is_absolute {
+  "https://a.example/b" => true
+  "mailto:a@b.example"  => true
+  "doi:10.1000/1"       => true
+  "WWW.a.example"       => true
+  "/a.png"              => true
+  "a@2x.png"            => false
+  "a/b:c.md"            => false
+  "10:30.md"            => false
+  "Part one: why.md"    => false
+}

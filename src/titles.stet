@@ -53,6 +53,13 @@ pub fn FileName.of(path: Str) -> FileName {
   FileName { folder: path.trim_suffix(name), title, extension: name.trim_prefix(title) }
 }
 
+// Returns the names of the folders that a path goes through, from the top down.
+pub fn folder_names(path: Str) -> List<Text> {
+  var names = path.split('/').map(name => copy name)
+  _ = names.pop()
+  names
+}
+
 // Returns the path with another title, in the same folder and with the same extension.
 pub fn with_title(path: Str, title: Str) -> Text {
   claim if is_note(path) and not title.has('/') {
