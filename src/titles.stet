@@ -43,6 +43,35 @@ pub fn problem(title: Str) -> Problem? {
   none
 }
 
+// What keeps a folder from holding notes.
+pub table FolderProblem | message: Str {
+  blank                 | "A folder's name can't be blank."
+  hidden                | "A folder's name can't begin with a dot."
+  control               | "A folder's name can't have a control character."
+}
+
+// `folder` is empty or ends in a slash.
+pub fn folder_problem(folder: Str) -> FolderProblem? {
+  if folder.starts_with("/") or folder.contains("//") { return :blank }
+  if is_hidden(folder) { return :hidden }
+  if folder.has_controls() { return :control }
+  none
+}
+
+// A page's new name. `folder` is empty or ends in a slash, and what's none stays as it is.
+pub data NewName { folder: Text?, title: Text? }
+
+// Reads a name such as "Rest", "Archive / 2021 / Rest", "/Rest" or "Archive/".
+pub fn NewName.read(typed: Str) -> NewName {
+  (_, some(last)) = typed.cut_last('/') else return NewName { folder: none, title: tidy(typed) }
+  names = folder_names(unicode.trim(typed).trim_prefix("/"))
+  title = tidy(last)
+  NewName {
+    folder: names.map(name => "{unicode.trim(name)}/").join(""),
+    title: if title.is_empty() { none } else { title },
+  }
+}
+
 // The parts of a path such as "2021/Sleep.md". `folder` is empty or ends in a slash.
 pub data FileName { folder: Str, title: Str, extension: Str }
 
@@ -104,6 +133,28 @@ test is_note {
   ".md"             => false
   ".trash/Sleep.md" => false
   "2021/.Sleep.md"  => false
+}
+
+test NewName.read {
+  " Deep  rest "          => NewName { folder: none, title: "Deep rest" }
+  ""                      => NewName { folder: none, title: "" }
+  "Archive / 2021 / Rest" => NewName { folder: "Archive/2021/", title: "Rest" }
+  " / my  Old\u{a0}/ "    => NewName { folder: "my  Old/", title: none }
+  "/Rest"                 => NewName { folder: "", title: "Rest" }
+  "/"                     => NewName { folder: "", title: none }
+  "//Rest"                => NewName { folder: "/", title: "Rest" }
+  "a/ /"                  => NewName { folder: "a//", title: none }
+}
+
+test folder_problem {
+  ""             => none
+  "C# [v1.2]/b/" => none
+  "/"            => :blank
+  "a//"          => :blank
+  "../"          => :hidden
+  "a/./"         => :hidden
+  "a/.old/b/"    => :hidden
+  "a\tb/"        => :control
 }
 
 test problem {
