@@ -248,14 +248,24 @@ pub fn App.plan_rename(edit self, name: Str, heading: ChosenHeading? = none) -> 
           name,
         )
       } else {
-        rename.plan(@folder.book.value, @draft.page.value, name)
+        rename.plan(
+          @folder.book.value,
+          @draft.page.value,
+          titles.FileName.of(@draft.page.path).folder,
+          name,
+        )
       }
   }
 
   @folder.forget_stamps()
   @sync()
   @folder.check_readable()
-  chosen = heading else return rename.plan(@folder.book.value, @draft.page.value, name)
+  chosen = heading else return rename.plan(
+    @folder.book.value,
+    @draft.page.value,
+    titles.FileName.of(@draft.page.path).folder,
+    name,
+  )
   rename.plan_heading(
     @folder.book.value,
     @draft.page.path,

@@ -47,6 +47,7 @@ fn planned(folder: Folder, old_title: Str, title: Str) -> Plan {
   rename.plan(
     folder.book.value,
     (folder.book.titled(old_title) else panic("it's there")).value,
+    "",
     title,
   )
 }
@@ -253,7 +254,12 @@ test "after a power cut in any kind of rename, a Markdown link names the page's 
   Fs.write_file("notes/{path}", "The page.")
   io.save("notes/Walks.md", "[a]({path}) [[Sleep|b]]")
   var folder = Folder.open("notes")
-  plan = rename.plan(folder.book.value, (try folder.book.at(path)).value, renaming.title)
+  plan = rename.plan(
+    folder.book.value,
+    (try folder.book.at(path)).value,
+    renaming.folder,
+    renaming.title,
+  )
   (from, to) = (folder.locate(plan.repair.from), folder.locate(plan.repair.to))
   Disk.power_loss_after = changes
   folder.begin_rename(plan) catch _ {}

@@ -104,6 +104,8 @@ pub fn MarkdownLink.file(self, text: [u8], source: Str) -> Text? {
   folders.join("") + steps[steps.size - 1]
 }
 
+pub fn MarkdownLink.written_path(self, text: Str) -> Str { text[@path.start..@path.end] }
+
 pub fn MarkdownLink.written_fragment(self, text: Str) -> Text? {
   @fragment.map(fragment => copy text[fragment.start..fragment.end])
 }

@@ -142,7 +142,7 @@ pub fn Folder.begin_rename(edit self, plan: Plan) {
   @check_readable()
   for path in plan.changed_notes() { check_writable(@locate(path)) }
 
-  Repair { from, to, repoints, heading } = plan.repair
+  Repair { from, to, repoints, heading, own_targets: _ } = plan.repair
   inode = io.stat(@locate(from))?.inode
   move = Move { from, to, repairs_links: repoints, inode, heading }
   @unfinished = move

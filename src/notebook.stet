@@ -1,6 +1,5 @@
 // The pages of a notebook, as they are in their files.
 import ./links { Link }
-import ./markdown { MarkdownLink }
 import ./outline { Outline }
 import ./titles { FileName }
 
@@ -74,12 +73,10 @@ pub fn Page.named_files(self) -> List<Text?> {
   @outline.markdown_links.map(link => link.file(@text, @path))
 }
 
-// Returns its Markdown links that name the file at this path.
-pub fn Page.links_naming(self, path: Str) -> List<MarkdownLink> {
-  @outline.markdown_links.filter(link => link.file(@text, @path) == path)
+// Whether any of its Markdown links names the file at this path.
+pub fn Page.names_file(self, path: Str) -> Bool {
+  @outline.markdown_links.any(link => link.file(@text, @path) == path)
 }
-
-pub fn Page.names_file(self, path: Str) -> Bool { not @links_naming(path).is_empty() }
 
 pub type Notebook {
   pub readonly pages: List<Frozen<Page>>,  // in order of their paths

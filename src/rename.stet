@@ -1,5 +1,5 @@
 // Works out what a rename would change, or why it can't be made. Nothing here touches a file.
-part rename_heading, rename_rules, proofs/rename
+part rename_filing, rename_heading, rename_rules, proofs/rename
 
 import ./links { Link }
 import ./markdown { MarkdownLink }
@@ -18,6 +18,9 @@ pub type Refusal =
   | misled(path: Text)
   | bad_heading(HeadingProblem)
   | diverted(path: Text)
+  | bad_folder(titles.FolderProblem)
+  | displaced(path: Text)
+  | own_links_read_only
 
 pub fn Refusal.message(self) -> Text {
   match self {
@@ -31,13 +34,24 @@ pub fn Refusal.message(self) -> Text {
     :misled(path) => "{path} links to a heading by a name that has this file's name in it."
     :bad_heading(problem) => problem.message
     :diverted(path) => "A link in {path} would gain, lose or change the heading that it reaches."
+    :bad_folder(problem) => problem.message
+    :displaced(path) => "{path} has this title too, and links would then reach the wrong one."
+    :own_links_read_only =>
+      "This page isn't UTF-8, so its links can't be changed to suit that folder."
   }
 }
 
 // What a rename does to links. `from` and `to` are the page's paths, which Markdown links name.
 // `repoints` says whether the links in double brackets that name its old title change too.
 // If it's a heading that's renamed, the page keeps its path, and `heading` has what changes.
-pub data Repair { from: Text, to: Text, repoints: Bool, heading: HeadingRepair? = none }
+// If the page changes folder, `own_targets` has the paths that change in its own Markdown links.
+pub data Repair {
+  from: Text,
+  to: Text,
+  repoints: Bool,
+  heading: HeadingRepair? = none,
+  own_targets: Map<Text, Text>? = none,
+}
 
 fn Repair.old_key(self) -> Text { titles.key(FileName.of(@from).title) }
 
@@ -53,15 +67,43 @@ pub fn Repair.new_name(self) -> Str { @heading?.to else @to }
 pub fn Repair.affects(self, source: Page) -> Bool {
   // The proofs of a page's rename go by this, so they needn't look into a heading's.
   claim if @heading is none {
-    result == ((@repoints and source.links_to(@old_key())) or source.names_file(@from))
+    result == ((@repoints and source.links_to(@old_key())) or @retargets(source))
   }
 
   if @heading is some(heading) { return heading.affects(source) }
-  (@repoints and source.links_to(@old_key())) or source.names_file(@from)
+  (@repoints and source.links_to(@old_key())) or @retargets(source)
+}
+
+// Whether a page's rename changes any of this note's Markdown links.
+fn Repair.retargets(self, source: Page) -> Bool {
+  source.outline.markdown_links.any(link => @new_target(source, link) is not none)
+}
+
+// Returns what a page's rename writes in this Markdown link, or none if it stays as it is.
+fn Repair.new_target(self, source: Page, link: MarkdownLink) -> Text? {
+  if @is_filed(source) {
+    return copy try (try @own_targets).get(link.written_path(source.text))
+  }
+
+  if link.file(source.text, source.path) != @from { return none }
+  if @is_filing() { markdown.path_from(source.path, @to) } else { markdown.written_name(@to) }
+}
+
+// Returns the part of a Markdown link that's written over.
+fn Repair.target_span(self, link: MarkdownLink, text: Str) -> Span {
+  if @is_filing() { link.path } else { link.name(text) }
+}
+
+// Returns the file that this Markdown link should name afterwards.
+fn Repair.file_after(self, source: Page, link: MarkdownLink) -> Text? {
+  is_own = @is_filed(source)
+  if is_own and @new_target(source, link) is none { return link.file(source.text, @to) }
+  file = link.file(source.text, if is_own { @from } else { source.path })
+  if file == @from { @to } else { file }
 }
 
 // A link that has to change. `span` is the part of it that's replaced, which for a Markdown link is
-// just the file's name or the fragment, since its wording may hold other links.
+// just its path, the file's name or the fragment, since its wording may hold other links.
 pub data Change { source: Frozen<Page>, link: Span, span: Span, replacement: Text }
 
 // Returns the whole link as it is, and as it will be.
@@ -79,23 +121,37 @@ pub fn Plan.changed_notes(self) -> Set<Text> {
   Set.of(@changes.map(change => copy change.source.path))
 }
 
-// The page stays in its folder and keeps its extension.
-pub fn plan(book: Notebook, page: Page, title: Str) -> Plan {
+// Gives the page this folder and this title, either of which it may have already.
+pub fn plan(book: Notebook, page: Page, folder: Str, title: Str) -> Plan {
+  require titles.is_folder(folder)
+
+  // No other page has the new path, or the title if that's new.
   claim if succeeds {
-    every other in book.pages { other.path == page.path or other.key != titles.key(title) }
+    every other in book.pages {
+      other.path == page.path
+        or (other.path != result.repair.to
+          and (title == page.title or other.key != titles.key(title)))
+    }
   }
 
   // It's refused for these reasons and no others.
+  spec to = titles.renamed(page.path, folder, title)
   claim fails
-    == (titles.problem(title) is not none
-      or title == page.title
-      or (any other in book.pages { other.path != page.path and other.key == titles.key(title) })
-      or has_link_in_the_way(book, page, title))
+    == ((folder != FileName.of(page.path).folder and titles.folder_problem(folder) is not none)
+      or (title != page.title and titles.problem(title) is not none)
+      or (title == page.title and folder == FileName.of(page.path).folder)
+      or (any other in book.pages {
+        other.path != page.path
+          and other.key == titles.key(title)
+          and (title != page.title or other.path == to)
+      })
+      or (title == page.title and displaces_namesake(book, page, to))
+      or has_link_in_the_way(book, page, folder, title))
 
-  // Only the title changes in the page's path.
+  // Only the folder and the title change in the page's path.
   claim if succeeds and titles.is_note(page.path) {
     result.repair.from == page.path
-      and FileName.of(result.repair.to) == FileName { ..FileName.of(page.path), title }
+      and FileName.of(result.repair.to) == FileName { ..FileName.of(page.path), folder, title }
   }
 
   // It renames no heading.
@@ -103,21 +159,32 @@ pub fn plan(book: Notebook, page: Page, title: Str) -> Plan {
 
   // It lists every link that reaches the page by a name that will no longer do, and no others.
   claim if succeeds {
-    result.repair == repair_for(book, page, title)
+    result.repair == repair_for(book, page, folder, title)
       and result.repair.repoints
         == (repoints_links(book, page, title)
           and any source in book.pages { source.links_to(page.key) })
       and result.changes == book.pages.flat_map(source => changes_in(source, result.repair))
   }
 
-  if titles.problem(title) is some(problem) { fail Refusal.bad_title(problem) }
-  if title == page.title { fail Refusal.unchanged }
+  (is_filing, is_retitled) = (folder != FileName.of(page.path).folder, title != page.title)
+  if is_filing and titles.folder_problem(folder) is some(problem) {
+    fail Refusal.bad_folder(problem)
+  }
+
+  if is_retitled and titles.problem(title) is some(problem) { fail Refusal.bad_title(problem) }
+  if not is_filing and not is_retitled { fail Refusal.unchanged }
+
   key = titles.key(title)
-  if book.pages.first_where(other => other.path != page.path and other.key == key) is some(rival) {
+  repair = repair_for(book, page, folder, title)
+  rivals = book.pages.filter(other => other.path != page.path and other.key == key)
+  if rivals.first_where(rival => is_retitled or rival.path == repair.to) is some(rival) {
     fail Refusal.taken(rival.path)
   }
 
-  repair = repair_for(book, page, title)
+  if rivals.first() is some(rival) and displaces_namesake(book, page, repair.to) {
+    fail Refusal.displaced(rival.path)
+  }
+
   for source in book.pages {
     if (key != page.key and source.links_to(key)) or source.names_file(repair.to) {
       fail Refusal.awaited(source.path)
@@ -129,7 +196,7 @@ pub fn plan(book: Notebook, page: Page, title: Str) -> Plan {
   Plan { changes: book.pages.flat_map(source => changes_in(source, repair)), repair }
 }
 
-fn repair_for(book: Notebook, page: Page, title: Str) -> Repair {
+fn repair_for(book: Notebook, page: Page, folder: Str, title: Str) -> Repair {
   claim result.heading is none
   claim result.repoints
     == (repoints_links(book, page, title)
@@ -139,7 +206,14 @@ fn repair_for(book: Notebook, page: Page, title: Str) -> Repair {
   repoints = titles.key(title) != page.key
     and book.titled(page.title)?.path == page.path
     and book.pages.any(source => source.links_to(page.key))
-  Repair { from: page.path, to: titles.with_title(page.path, title), repoints }
+  to = titles.renamed(page.path, folder, title)
+  stays = folder == FileName.of(page.path).folder
+  Repair {
+    from: page.path,
+    own_targets: if stays { none } else { own_targets(book, page, to) },
+    to,
+    repoints,
+  }
 }
 
 // Whether the links that name the page's title reach it now, and wouldn't under the new one.
@@ -150,8 +224,8 @@ spec fn repoints_links(book: Notebook, page: Page, title: Str) -> Bool {
 
 // Whether a link is waiting for the new title or file, or reaches the page and can't be repaired,
 // or wouldn't reach the same heading.
-spec fn has_link_in_the_way(book: Notebook, page: Page, title: Str) -> Bool {
-  repair = repair_for(book, page, title)
+spec fn has_link_in_the_way(book: Notebook, page: Page, folder: Str, title: Str) -> Bool {
+  repair = repair_for(book, page, folder, title)
   any number, source in book.pages {
     (titles.key(title) != page.key and source.links_to(titles.key(title)))
       or source.names_file(repair.to)
@@ -169,6 +243,7 @@ fn check_repairable(book: Notebook, repair: Repair) {
 
   for source in book.pages {
     if not repair.affects(source.value) { continue }
+    if source.is_read_only and repair.is_filed(source.value) { fail Refusal.own_links_read_only }
     if source.is_read_only { fail Refusal.read_only(source.path) }
     if repaired(source, repair) is none { fail Refusal.garbled(source.path) }
   }
@@ -195,7 +270,11 @@ fn check_heading_links(book: Notebook, repair: Repair) {
       now = outlines[end] else continue
       heading = placed.link.heading
       if now.find_heading(heading) != book.pages[end].outline.find_heading(heading) {
-        fail Refusal.misled(source.path)
+        fail if repair.is_filing() {
+          Refusal.diverted(source.path)
+        } else {
+          Refusal.misled(source.path)
+        }
       }
     }
   }
@@ -203,7 +282,7 @@ fn check_heading_links(book: Notebook, repair: Repair) {
 
 // Returns the outline that a note will have, if any of its headings will be renamed.
 fn outline_after(page: Frozen<Page>, repair: Repair) -> Outline? {
-  if not page.names_file(repair.from) { return none }
+  if not repair.retargets(page.value) { return none }
   now = Outline.of(try repaired(page, repair))
   if now.heading_names() == page.outline.heading_names() { none } else { now }
 }
@@ -216,7 +295,11 @@ fn changes_in(source: Frozen<Page>, repair: Repair) -> List<Change> {
     (any placed in source.outline.links { placed.span == change.span })
       or any link in source.outline.markdown_links {
         change.span
-          == if repair.heading is none { some(link.name(source.text)) } else { link.fragment }
+          == if repair.heading is none {
+            some(repair.target_span(link, source.text))
+          } else {
+            link.fragment
+          }
       }
   }
 
@@ -247,17 +330,18 @@ fn title_changes(source: Frozen<Page>, repair: Repair) -> List<Change> {
 }
 
 fn path_changes(source: Frozen<Page>, repair: Repair) -> List<Change> {
-  claim result.is_empty() == not source.names_file(repair.from)
+  claim result.is_empty() == not repair.retargets(source.value)
   claim every change in result {
-    change.source == source
-      and any link in source.outline.markdown_links { link.name(source.text) == change.span }
+    change.source == source and any link in source.outline.markdown_links {
+      repair.target_span(link, source.text) == change.span
+    }
   }
 
-  source.links_naming(repair.from).map(link => Change {
+  source.outline.markdown_links.filter_map(link => Change {
+    replacement: try repair.new_target(source.value, link),
     source,
     link: link.span,
-    span: link.name(source.text),
-    replacement: markdown.written_name(repair.to),
+    span: repair.target_span(link, source.text),
   })
 }
 
@@ -308,7 +392,7 @@ spec fn changed_so_far(text: [u8], changes: [Change]) -> [u8] {
 fn is_faithful(was: Page, after: Str, repair: Repair) -> Bool {
   claim if result and repair.heading is none {
     Outline.of(after).headings.size == was.outline.headings.size
-      and (was.names_file(repair.from) or has_same_headings(was.outline, Outline.of(after)))
+      and (repair.retargets(was) or has_same_headings(was.outline, Outline.of(after)))
       and has_same_links(
         was.outline,
         Outline.of(after),
@@ -318,7 +402,7 @@ fn is_faithful(was: Page, after: Str, repair: Repair) -> Bool {
       )
   }
 
-  now = Page.new(was.path, after)
+  now = Page.new(if repair.is_filed(was) { repair.to } else { was.path }, after)
   if repair.heading is some(heading) { return heading.is_faithful(was, now) }
 
   old_key = repair.old_key()
@@ -331,13 +415,12 @@ fn is_faithful(was: Page, after: Str, repair: Repair) -> Bool {
     },
   })
 
-  files = was.named_files()
-    .map(file => if file == repair.from { some(copy repair.to) } else { copy file })
   now.outline.bare_links() == links
-    and now.named_files() == files
+    and now.named_files() == was.outline.markdown_links.map(link => repair.file_after(was, link))
     and now.outline.headings.size == was.outline.headings.size
-    and (was.names_file(repair.from) or now.outline.heading_names() == was.outline.heading_names())
-    and wording_of(now, link => link.name(after)) == wording_of(was, link => link.name(was.text))
+    and (repair.retargets(was) or now.outline.heading_names() == was.outline.heading_names())
+    and wording_of(now, link => repair.target_span(link, after))
+      == wording_of(was, link => repair.target_span(link, was.text))
 }
 
 // Returns a note as it reads, in pieces that leave out this part of each Markdown link.

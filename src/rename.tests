@@ -61,7 +61,7 @@ fn planned(path: Str, title: Str) -> Plan {
     ("old/Sleep.txt", ""),
   ])
 
-  plan(book, (book.at(path) else panic("it's in the list")).value, title)
+  plan(book, (book.at(path) else panic("it's in the list")).value, FileName.of(path).folder, title)
 }
 
 test "a plan has every link to the page, including its own" {
@@ -99,9 +99,9 @@ test "a Markdown link in a heading is repaired, unless a link would then reach a
     notebook_of([("Log.md", "# On [it](Sleep.md)\n# Naps"), ("Sleep.md", ""), ("Walks.md", link)])
   page = (try book.at("Sleep.md")).value
   if is_refused {
-    expect plan(book, page, "Rest") fails :misled("Walks.md")
+    expect plan(book, page, "", "Rest") fails :misled("Walks.md")
   } else {
-    expect plan(book, page, "Rest").changes[0].before_and_after().1 == "[it](Rest.md)"
+    expect plan(book, page, "", "Rest").changes[0].before_and_after().1 == "[it](Rest.md)"
   }
 }
 
@@ -111,7 +111,7 @@ test "a rename is refused if it would have to change a file that isn't UTF-8" {
     Frozen.of(page),
     Frozen.of(Page.from_file("Old.txt", concat([each("[[Sleep]]", "[a](Sleep.md)"), [0xe9]]))),
   ])
-  expect plan(book, page, "Rest") fails :read_only("Old.txt")
+  expect plan(book, page, "", "Rest") fails :read_only("Old.txt")
 }
 
 // Plans to rename a page, in a notebook whose other note is a file with these bytes.
@@ -120,7 +120,7 @@ fn planned_beside(title: Str, contents: [u8]) -> Plan {
   book = Notebook.new([Frozen.of(page), Frozen.of(Page.from_file("Old.txt", contents))])
 
   // The new title is longer than the file, so no link there can be waiting for it.
-  plan(book, page, "Rest".repeat(contents.size))
+  plan(book, page, "", "Rest".repeat(contents.size))
 }
 
 test "a link isn't overlooked in a note from Windows, or in one that has a stray byte" {

@@ -19,12 +19,13 @@ spec fn Plan.previewed(self, source: Page) -> [u8] {
 pub proof fn repairs_are_as_previewed(
   book: Notebook,
   page: Frozen<Page>,
+  folder: Str,
   title: Str,
   planned: Plan,
   source: Frozen<Page>,
 ) {
   require is_listing(book.pages), book.pages.has(page)
-  require plan(book, page.value, title) returns found and found == planned
+  require plan(book, page.value, folder, title) returns found and found == planned
   require every other in book.pages { changes_in(other, planned.repair) returns _ }
   require every other in book.pages { other.links_to(page.key) returns _ }
   require book.pages.has(source)
@@ -57,19 +58,20 @@ spec fn Plan.leaves(self, before: [Frozen<Page>], after: [Frozen<Page>]) -> Bool
 }
 
 // After a rename, each note has the headings that it had, in order, so a name leads to the same
-// one of them. If it has a Markdown link to the page, some may be renamed: see `heading_is_kept`.
+// one of them. If a Markdown link in it is repaired, some may be renamed: see `heading_is_kept`.
 // It has the same links too, apart from the new title.
 // - The links and headings are those that `Outline.of` finds, which is only tested.
 pub proof fn outlines_are_kept(
   book: Notebook,
   page: Frozen<Page>,
+  folder: Str,
   title: Str,
   planned: Plan,
   after: [Frozen<Page>],
   source: Int,
 ) {
   require is_listing(book.pages), book.pages.has(page)
-  require plan(book, page.value, title) returns found and found == planned
+  require plan(book, page.value, folder, title) returns found and found == planned
   require every other in book.pages { changes_in(other, planned.repair) returns _ }
   require every other in book.pages { other.links_to(page.key) returns _ }
   require planned.leaves(book.pages, after)
@@ -79,9 +81,9 @@ pub proof fn outlines_are_kept(
   spec now = after[source]
   claim now.key == if was.path == page.path { titles.key(title) } else { was.key }
   claim now.outline.headings.size == was.outline.headings.size
-  claim was.names_file(page.path) or has_same_headings(was.outline, now.outline)
+  claim planned.repair.retargets(was.value) or has_same_headings(was.outline, now.outline)
   claim every name: Text {
-    was.names_file(page.path)
+    planned.repair.retargets(was.value)
       or now.outline.heading_number(name) == was.outline.heading_number(name)
   }
 
@@ -93,7 +95,7 @@ pub proof fn outlines_are_kept(
     title,
   )
 
-  repairs_are_as_previewed(book, page, title, planned, was)
+  repairs_are_as_previewed(book, page, folder, title, planned, was)
   prove if planned.repair.affects(was.value) {
     is_faithful(was.value, now.text, planned.repair)
   } else {
@@ -113,6 +115,7 @@ pub proof fn outlines_are_kept(
 pub proof fn link_is_kept(
   book: Notebook,
   page: Frozen<Page>,
+  folder: Str,
   title: Str,
   planned: Plan,
   after: [Frozen<Page>],
@@ -121,7 +124,7 @@ pub proof fn link_is_kept(
   end: Size,
 ) {
   require is_listing(book.pages), book.pages.has(page)
-  require plan(book, page.value, title) returns found and found == planned
+  require plan(book, page.value, folder, title) returns found and found == planned
   require every other in book.pages { changes_in(other, planned.repair) returns _ }
   require every other in book.pages { other.links_to(page.key) returns _ }
   require planned.leaves(book.pages, after)
@@ -138,7 +141,7 @@ pub proof fn link_is_kept(
 
   prove if titles.key(title) != page.key { not book.pages[source].links_to(titles.key(title)) }
 
-  outlines_are_kept(book, page, title, planned, after, source)
+  outlines_are_kept(book, page, folder, title, planned, after, source)
   spec link = after[source].outline.links[index].link
   end_is_kept(book, page, title, after, source, was, link, end)
 }
@@ -148,6 +151,7 @@ pub proof fn link_is_kept(
 pub proof fn heading_is_kept(
   book: Notebook,
   page: Frozen<Page>,
+  folder: Str,
   title: Str,
   planned: Plan,
   after: [Frozen<Page>],
@@ -156,11 +160,11 @@ pub proof fn heading_is_kept(
   end: Size,
 ) {
   require is_listing(book.pages), book.pages.has(page)
-  require plan(book, page.value, title) returns found and found == planned
+  require plan(book, page.value, folder, title) returns found and found == planned
   require every other in book.pages { changes_in(other, planned.repair) returns _ }
   require every other in book.pages { other.links_to(page.key) returns _ }
   require planned.leaves(book.pages, after)
-  require every other in book.pages { other.names_file(page.path) returns _ }
+  require every other in book.pages { planned.repair.retargets(other.value) returns _ }
   require source < after.size, end < after.size, index < book.pages[source].outline.links.size
   require outline_after(book.pages[end], planned.repair) returns _
 
@@ -171,10 +175,11 @@ pub proof fn heading_is_kept(
   }
 
   spec was = book.pages[end]
-  outlines_are_kept(book, page, title, planned, after, end)
-  repairs_are_as_previewed(book, page, title, planned, was)
+  outlines_are_kept(book, page, folder, title, planned, after, end)
+  repairs_are_as_previewed(book, page, folder, title, planned, was)
   prove not is_misled(book, source, planned.repair)
-  if leads_to(book.pages, book.pages[source].value, link, was.value) and was.names_file(page.path) {
+  if leads_to(book.pages, book.pages[source].value, link, was.value)
+      and planned.repair.retargets(was.value) {
     prove book.find_end(source, link) == end
     if outline_after(was, planned.repair) is some(now) {
       prove now == after[end].outline

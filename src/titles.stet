@@ -82,6 +82,8 @@ pub fn FileName.of(path: Str) -> FileName {
   FileName { folder: path.trim_suffix(name), title, extension: name.trim_prefix(title) }
 }
 
+pub fn is_folder(folder: Str) -> Bool { folder.is_empty() or folder[folder.size - 1] == '/' }
+
 // Returns the names of the folders that a path goes through, from the top down.
 pub fn folder_names(path: Str) -> List<Text> {
   var names = path.split('/').map(name => copy name)
@@ -89,10 +91,10 @@ pub fn folder_names(path: Str) -> List<Text> {
   names
 }
 
-// Returns the path with another title, in the same folder and with the same extension.
-pub fn with_title(path: Str, title: Str) -> Text {
-  claim if is_note(path) and not title.has('/') {
-    FileName.of(result) == FileName { ..FileName.of(path), title }
+// Returns the path with this folder and title, and the same extension.
+pub fn renamed(path: Str, folder: Str, title: Str) -> Text {
+  claim if is_note(path) and is_folder(folder) and not title.has('/') {
+    FileName.of(result) == FileName { ..FileName.of(path), folder, title }
   }
 
   name = FileName.of(path)
@@ -102,8 +104,7 @@ pub fn with_title(path: Str, title: Str) -> Text {
   }
 
   prove not name.extension.has('/')
-  prove name.folder.is_empty() or name.folder[name.folder.size - 1] == '/'
-  "{name.folder}{title}{name.extension}"
+  "{folder}{title}{name.extension}"
 }
 
 // The most that common disks allow in a file's name.

@@ -1,0 +1,59 @@
+// What a rename has to see to if the page changes folder.
+part of rename
+
+pub fn Repair.is_filing(self) -> Bool { @own_targets is not none }
+
+// Whether this is the page that changes folder, before its move or after it.
+fn Repair.is_filed(self, source: Page) -> Bool {
+  @is_filing() and (source.path == @from or source.path == @to)
+}
+
+// Returns each path that has to change in the page's own Markdown links, and what replaces it. No
+// replacement is among those paths, so a repair that's made again after a crash changes nothing.
+fn own_targets(book: Notebook, page: Page, to: Str) -> Map<Text, Text> {
+  claim every _, replacement in result { not result.has(replacement) }
+
+  targets = Map.of_pairs(
+    page.outline.markdown_links.filter_map(
+      link => (copy link.written_path(page.text), try own_target(book, page, link, to))
+    )
+  )
+
+  var distinct = copy targets
+  for path, target in targets {
+    var replacement = copy target
+    while targets.has(replacement) { replacement = "./{replacement}" }
+    distinct[path] = replacement
+  }
+
+  distinct
+}
+
+// Returns none if the link will do as it is, once its page is at `to`.
+fn own_target(book: Notebook, page: Page, link: MarkdownLink, to: Str) -> Text? {
+  written = link.written_path(page.text)
+  (was, now) = (link.file(page.text, page.path), link.file(page.text, to))
+  if was == page.path {
+    return if now == to { none } else { markdown.written_name(to) }
+  }
+
+  if written.is_empty() or (was is not none and was == now) { return none }
+
+  // A title may have a colon, so what looks like an address may be a note.
+  names_note =
+    [was, now].any(file => file is some(path) and (path == to or book.at(path) is not none))
+  if markdown.is_absolute(written) and not names_note { return none }
+  rebased = markdown.rebased(written, page.path, to)
+  if rebased == written { none } else { rebased }
+}
+
+// Whether the links that name the page's title would reach it, if it were at this path.
+fn is_first_of_title(book: Notebook, page: Page, path: Str) -> Bool {
+  book.pages.all(other => other.path == page.path or other.key != page.key or path < other.path)
+}
+
+// Whether links would pass from one page of its title to another, if the page took it to `to`.
+fn displaces_namesake(book: Notebook, page: Page, to: Str) -> Bool {
+  is_first_of_title(book, page, to) != is_first_of_title(book, page, page.path)
+    and book.pages.any(source => source.links_to(page.key))
+}
