@@ -71,6 +71,7 @@
 - A Markdown link to the page gets the shortest path from its own note.
 - The page's own Markdown links and images are repaired too, to name what they did, even if that's missing, isn't a note or is outside the notebook. Only the start of such a path is rewritten. It gets an extra `./` if it would read as something else, or as another of the page's paths that has to change.
 - A target that begins with `/`, `www.` or a scheme such as `mailto:` is left alone, unless it names a note from the old folder or the new one.
+- A power cut during the move can leave the one file under both paths. The old one is then removed at the next start. If the new one has been saved over by then, it's taken for a copy, so the rename counts as not begun and both files stay.
 - The page's own links are repaired straight after the move. If that's cut short, the targets that are still spelled as they were are repaired later, and any others that were written meanwhile are left.
 
 **Renaming a heading**

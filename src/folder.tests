@@ -422,3 +422,188 @@ test "a page's rename that the last version recorded is finished" {
   )
   expect texts(reopened()) == after_rename
 }
+
+// Once the page is filed, its first link has to lead where its second did.
+const may = "[a](Diet.txt) [b](../Diet.txt) [c](May.md) [[May]]"
+
+// The page has a namesake if it keeps its title.
+table Filing | title: Str | page: Str | log: Str {
+  only_filed | "May"      | "[a](./../Diet.txt) [b](../../Diet.txt) [c](May.md) [[May]]" | "[a](2021/old/May.md) [[May]]"
+  retitled   | "June"     | "[a](./../Diet.txt) [b](../../Diet.txt) [c](June.md) [[June|May]]" | "[a](2021/old/June.md) [[June|May]]"
+}
+
+const may_log = "[a](2021/May.md) [[May]]"
+
+fn add_may() {
+  io.save("notes/2021/May.md", may)
+  io.save("notes/Log.md", may_log)
+  io.save("notes/MAY.txt", "A namesake.")
+}
+
+fn Folder.plan_filing(self, folder: Str, title: Str) -> Plan {
+  page = @book.at("2021/May.md") else panic("it's there")
+  plan = rename.plan(@book.value, page.value, folder, title)
+  Plan { ..plan, makes_folder: @lacks_folder(plan.repair.to) }
+}
+
+fn Folder.file_may(edit self, filing: Filing) {
+  @begin_rename(@plan_filing("2021/old/", filing.title))
+  _ = @refresh()
+  @finish_rename()
+}
+
+fn Filing.path(self) -> Path { "notes/2021/old/{@title}.md" }
+
+fn Filing.is_made(self) -> Bool {
+  not io.exists("notes/2021/May.md")
+    and io.read_text(@path()) == @page
+    and io.read_text("notes/Log.md") == @log
+}
+
+fn Filing.is_unbegun(self) -> Bool {
+  not io.exists(@path())
+    and io.read_text("notes/2021/May.md") == may
+    and io.read_text("notes/Log.md") == may_log
+}
+
+test "whatever fails, a page is filed in full or not at all" {
+  add_may()
+  filing = each(Filing.all)
+  is_reported_done = simulate(() => sim.with_crashes(() => {
+    {
+      var folder = reopened()
+      if folder.book.at("2021/May.md") is not none { folder.file_may(filing) }
+      folder.book.at("2021/May.md") is none
+    } catch _ {
+      false
+    }
+  }))
+
+  Disk.restart(Sim.below(9))
+  expect reopened().unfinished is none
+  expect filing.is_made() or (filing.is_unbegun() and not is_reported_done)
+}
+
+// Files the page, and cuts the power after this many changes to the disk. Returns whether it moved.
+fn Filing.cut_short(self, changes: Int, seed: Int = 0) -> Bool {
+  add_may()
+  var folder = Folder.open("notes")
+  Disk.power_loss_after = changes
+  folder.file_may(self) catch _ {}
+  Disk.restart(seed)
+  if changes == 0 { expect @is_unbegun() }
+  if changes == 100 { expect read_journal("notes") is none and @is_made() }
+  io.exists(@path())
+}
+
+test "a power cut at any point leaves a page filed in full or not at all" {
+  filing = each(Filing.all)
+  has_moved = filing.cut_short(each(0..=100), each(0..4))
+  expect reopened().unfinished is none
+  expect if has_moved { filing.is_made() } else { filing.is_unbegun() }
+}
+
+test "a link that's added to a filed page after a power cut is kept, and the others are repaired once" {
+  filing = each(Filing.all)
+  if not filing.cut_short(each(0..=100)) { return }
+  has_both_names = io.exists("notes/2021/May.md")
+  added = "[d](Near.md) [e](../../Log.md) "
+  io.save(filing.path(), added + io.read_text(filing.path()))
+  expect reopened().unfinished is none
+  if has_both_names {
+    // It can't be told from a copy of a page that hasn't moved.
+    expect io.read_text(filing.path()) == added + may and io.read_text("notes/2021/May.md") == may
+    expect io.read_text("notes/Log.md") == may_log
+  } else {
+    expect io.read_text(filing.path()) == added + filing.page
+    expect io.read_text("notes/Log.md") == filing.log
+  }
+}
+
+test "a page that hasn't moved is kept, whatever is put at its new path after a crash" {
+  add_may()
+  plan = Folder.open("notes").plan_filing("2021/old/", "May")
+  Repair { from, to, own_targets, .. } = plan.repair
+  inode = io.stat("notes/2021/May.md")?.inode
+  write_journal("notes", Move { from, to, repairs_links: false, inode, own_targets })
+  io.make_folders("notes/2021/old")
+  if each(false, true) {
+    file_details.copy_with_times("notes/2021/May.md", "notes/2021/old/May.md")
+  } else {
+    file_details.make_symlink("../May.md", "notes/2021/old/May.md")
+  }
+
+  expect reopened().unfinished is none
+  expect io.read_text("notes/2021/May.md") == may and io.read_text("notes/Log.md") == may_log
+}
+
+test "a filing is finished, though the old folder has been removed meanwhile" {
+  add_may()
+  var folder = Folder.open("notes")
+  folder.begin_rename(folder.plan_filing("Archive/", "May"))
+  io.remove_tree("notes/2021")
+  expect reopened().unfinished is none
+  expect io.read_text("notes/Log.md") == "[a](Archive/May.md) [[May]]"
+}
+
+test "once a filed page's links are repaired, one that's added is left, however it's spelled" {
+  add_may()
+  var folder = Folder.open("notes")
+  folder.begin_rename(folder.plan_filing("2021/old/", "May"))
+  io.save("notes/2021/old/May.md", may)
+  expect reopened().unfinished is none
+  expect io.read_text("notes/2021/old/May.md") == may
+  expect io.read_text("notes/Log.md") == Filing.only_filed.log
+}
+
+test "an old copy that's saved where a filed page was keeps its links, and the filing is finished" {
+  filing = each(Filing.all)
+  if not filing.cut_short(each(0..=100)) { return }
+  io.save("notes/2021/May.md", may)
+  expect reopened().unfinished is none
+  expect io.read_text("notes/2021/May.md") == may
+  expect io.read_text(filing.path()) == filing.page and io.read_text("notes/Log.md") == filing.log
+}
+
+test "a filing is dropped if the page is moved back, though it has a namesake" {
+  add_may()
+  var folder = Folder.open("notes")
+  folder.begin_rename(folder.plan_filing("2021/old/", "May"))
+  io.rename("notes/2021/old/May.md", "notes/2021/May.md")
+  expect reopened().unfinished is none and io.read_text("notes/Log.md") == may_log
+}
+
+test "a page isn't filed through a file or a symbolic link, even one that comes after the preview" {
+  add_may()
+  Fs.write_file("outside/Keep.md", "")
+  if each(false, true) { io.make_folders("notes/2021/old") }
+  var folder = Folder.open("notes")
+  place = "2021/old/{each("", "deep/")}"
+  plan = folder.plan_filing(place, "May")
+
+  io.remove("notes/2021/old")
+  match each(0..4) {
+    0 => io.save("notes/2021/old", "")
+    1 => file_details.make_symlink("../../outside", "notes/2021/old")
+    2 => file_details.make_symlink("../.trash", "notes/2021/old")
+    else => file_details.make_symlink("nowhere", "notes/2021/old")
+  }
+
+  expect folder.plan_filing(place, "May") fails Refusal.not_folder("2021/old")
+  expect folder.begin_rename(plan) fails io.Error { .. }
+  expect reopened().unfinished is none and io.read_text("notes/2021/May.md") == may
+  expect io.list_names("outside") == ["Keep.md"] and io.list_names("notes/.trash") == ["Gone.md"]
+}
+
+test "case counts in a folder's name, so another spelling is refused on a disk that ignores it" {
+  add_may()
+  io.make_folders("notes/2021/Old")
+  Fs.ignores_case = each(false, true)
+  folder = Folder.open("notes")
+  expect not folder.plan_filing("2021/Old/", "May").makes_folder
+  if Fs.ignores_case {
+    expect folder.plan_filing("2021/old/", "May") fails Refusal.respelled_folder("2021/old")
+  } else {
+    expect folder.plan_filing("2021/old/", "May").makes_folder
+  }
+}

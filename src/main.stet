@@ -14,14 +14,15 @@ import ./rename_dialog
 import ./view
 
 // A file is only written by reading it first, or under a name that's free. The journal of a rename
-// is the one file that's replaced or removed outright.
+// is the one file that's replaced or removed outright. A note only ever loses a second name.
 claim never uses files except [
   files.read,
   io.lock,
   io.update,
   io.save_new,
-  io.rename_new,
   io.sync_parent,
+  folder.Folder.move_file,
+  folder.Folder.remove_old_name,
   folder.check_writable,
   folder.write_journal,
   folder.remove_journal,
@@ -31,9 +32,10 @@ claim never uses files except [
 claim never uses io.update except [folder.Folder.save, folder.Folder.repair_file]
 claim never uses folder.Folder.save except [App.save, App.write_link, folder.Folder.begin_rename]
 
-// A page's file is only moved, or its heading renamed, from the preview of a rename, once that's
-// confirmed.
-claim never uses io.rename_new except [folder.Folder.begin_rename]
+// A page's file is only moved, its folder made or its heading renamed from the preview of a rename,
+// once that's confirmed.
+claim never uses folder.Folder.move_file except [folder.Folder.begin_rename]
+claim never uses folder.Folder.remove_old_name except [folder.Folder.finish_rename]
 claim never uses folder.Folder.begin_rename except [App.rename]
 claim never uses App.rename except [rename_dialog.RenameDialog.confirm]
 claim never uses rename_dialog.RenameDialog.confirm except [rename_dialog.RenameDialog.preview]

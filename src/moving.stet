@@ -2,8 +2,11 @@
 //
 // It's recorded in a journal, then the page's file is moved, then the links are repaired, and last
 // the journal is removed. Until the file has moved, nothing has changed and the journal is just
-// dropped. From then on the rename only goes forward. The journal holds no note's text, so each
+// dropped. From then on the rename only goes forward. The journal holds no copy of a note, so each
 // repair starts from what the file holds at that moment, and keeps any edit that was made since.
+//
+// If the page changes folder, its own Markdown links can't be told from repaired ones by where they
+// lead. So the journal lists the paths that have to change, until the page has been written.
 //
 // A heading is renamed in the same way, except that its page is written in place of being moved.
 // That's the only write of the heading, so finishing a rename can't change the wrong one. For the
@@ -22,12 +25,19 @@ pub data Move {
   is_confirmed: Bool = false,
   inode: Int? = none,
   heading: HeadingRepair? = none,
+  own_targets: Map<Text, Text>? = none,
 }
 
 pub Move is Json { is_saved = true }
 
 pub fn Move.repair(self) -> Repair {
-  Repair { from: @from, to: @to, repoints: @repairs_links, heading: @heading }
+  Repair {
+    from: @from,
+    to: @to,
+    repoints: @repairs_links,
+    heading: @heading,
+    own_targets: @own_targets,
+  }
 }
 
 pub data DamagedJournal { reason: json.Error }
@@ -78,11 +88,18 @@ pub fn check_writable(file: Path) {
 // filed the page elsewhere, moved it back, or saved another file under one of its names.
 pub fn Folder.has_moved(self, move: Move) -> Bool {
   if move.heading is not none { return false }
+  if @has_both_names(move) { return true }
 
-  // If only the case changes, the old title has the new one's key.
-  old_title = titles.FileName.of(move.from).title
-  key = titles.key(titles.FileName.of(move.to).title)
-  renamed = @book.pages.filter(page => page.key == key and page.title != old_title)
+  // If only the case changes, the old title has the new one's key. If only the folder does, other
+  // pages may have the title too.
+  (old_title, title) = (titles.FileName.of(move.from).title, titles.FileName.of(move.to).title)
+  key = titles.key(title)
+  renamed = @book.pages.filter(page => if title == old_title {
+    page.path == move.to
+  } else {
+    page.key == key and page.title != old_title
+  })
+
   if @book.at(move.from) is none { return move.is_confirmed or not renamed.is_empty() }
 
   renamed.any(
@@ -90,6 +107,31 @@ pub fn Folder.has_moved(self, move: Move) -> Bool {
       or (@stamps.get(page.path)?.inode == move.inode
         and @stamps.get(move.from)?.inode != move.inode)
   )
+}
+
+// A power cut in the middle of a move between folders can leave the one file in both.
+fn Folder.has_both_names(self, move: Move) -> Bool {
+  move.own_targets is not none
+    and not move.is_confirmed
+    and @stamps.get(move.from) is some(stamp)
+    and @stamps.get(move.to) == stamp
+    and @book.at(move.from)?.text == @book.at(move.to)?.text
+}
+
+fn Folder.remove_old_name(self, move: Move) {
+  // The file has just been found under its new name too, and that name is durable.
+  claim before io.remove(removed, _) {
+    @root.inside(move.from) == removed
+      and @root.inside(move.to) is some(kept)
+      and io.sync_parent(kept) returned _
+      and io.is_same_file(removed, kept) returned true
+  }
+
+  claim never uses files except [files.read, io.sync_parent, io.remove]
+
+  (from, to) = (@locate(move.from), @locate(move.to))
+  io.sync_parent(to)
+  if io.is_same_file(from, to) { io.remove(from) }
 }
 
 // Returns what has to be done to the links, going by the last refresh, or none if the rename hasn't
@@ -116,15 +158,56 @@ fn Folder.repair_due(self, move: Move) -> Repair? {
   if has_new and (not has_old or is_nearest) { move.repair() } else { none }
 }
 
+// Whether a folder has to be made, to file a page at this path. It's refused if one can't be.
+pub fn Folder.lacks_folder(self, path: Str) -> Bool {
+  top = io.Folder.open_to_read(@root)
+  var above = ""
+  for name in titles.folder_names(path) {
+    here = if above.is_empty() { copy name } else { "{above}/{name}" }
+    found = top.stat(here) else return true
+    if found.kind is not :folder { fail Refusal.not_folder(here) }
+
+    // On a disk that ignores case, the page would turn up at a path that its links don't name.
+    if not top.list_names(above).has(name) { fail Refusal.respelled_folder(here) }
+    above = here
+  }
+
+  false
+}
+
+// Follows no symbolic link, even one that has been put in a folder's place since the preview.
+fn Folder.move_file(self, plan: Plan) {
+  claim never uses files except [
+    io.Folder.open_to_edit,
+    io.Folder.make_folders,
+    io.Folder.rename_new,
+  ]
+  claim before io.Folder.open_to_edit(path) { path == @root }
+  claim before io.Folder.rename_new(_, from, to) {
+    from == plan.repair.from and to == plan.repair.to
+  }
+
+  // It makes the page's new folder, and only if the preview said so.
+  claim before io.Folder.make_folders(_, made) {
+    plan.makes_folder and made == titles.FileName.of(plan.repair.to).folder.trim_suffix("/")
+  }
+
+  top = io.Folder.open_to_edit(@root)
+  if plan.makes_folder {
+    top.make_folders(titles.FileName.of(plan.repair.to).folder.trim_suffix("/"))
+  }
+
+  top.rename_new(plan.repair.from, plan.repair.to)
+}
+
 // Moves the page's file, or writes its renamed heading. Even if this fails, refresh and call
 // `finish_rename` next.
 pub fn Folder.begin_rename(edit self, plan: Plan) {
   require @unfinished is none
-  claim before io.rename_new(_, _) { write_journal returned _ }
 
-  // It moves the file that the plan names, and records that plan.
-  claim before io.rename_new(from, to) {
-    (old @root).inside(plan.repair.from) == from and (old @root).inside(plan.repair.to) == to
+  // It moves the file that the plan names, once that's recorded.
+  claim before Folder.move_file(notes, made) {
+    write_journal returned _ and notes.root == old @root and made == plan
   }
 
   // It writes a heading once that's recorded, as planned, and only over the page that was
@@ -136,26 +219,39 @@ pub fn Folder.begin_rename(edit self, plan: Plan) {
       and text == plan.page_after(line.source).text
   }
 
-  claim before write_journal(_, move) { move.repair() == plan.repair }
+  // It records that plan, and drops the page's own links from it only once they're repaired.
+  claim before write_journal(_, move) {
+    move.repair() == plan.repair
+      or (Repair { ..move.repair(), own_targets: plan.repair.own_targets } == plan.repair
+        and Folder.repair_file(_, plan.repair.to, plan.repair) returned _)
+  }
 
   // Most of what would stop it halfway can be found out now.
   @check_readable()
   for path in plan.changed_notes() { check_writable(@locate(path)) }
 
-  Repair { from, to, repoints, heading, own_targets: _ } = plan.repair
+  Repair { from, to, repoints, heading, own_targets } = plan.repair
   inode = io.stat(@locate(from))?.inode
-  move = Move { from, to, repairs_links: repoints, inode, heading }
+  move = Move { from, to, repairs_links: repoints, inode, heading, own_targets }
   @unfinished = move
   write_journal(@root, move)
   if plan.heading is some(line) {
     @save(line.source.value, plan.page_after(line.source).text)
   } else {
-    io.rename_new(@locate(move.from), @locate(move.to))
+    @move_file(plan)
   }
 
   confirmed = Move { ..move, is_confirmed: true }
   @unfinished = confirmed
   write_journal(@root, confirmed)
+  if move.own_targets is some(targets) and not targets.is_empty() {
+    @repair_file(move.to, plan.repair)
+
+    // Any link that's added to the page from now on is meant for its new folder.
+    settled = Move { ..confirmed, own_targets: Map() }
+    @unfinished = settled
+    write_journal(@root, settled)
+  }
 }
 
 // Repairs the links that the last refresh found. If it fails, it can be called again.
@@ -174,10 +270,18 @@ pub fn Folder.finish_rename(edit self) {
     }
   }
 
+  claim before Folder.remove_old_name(_, doubled) { (old self).has_both_names(doubled) }
+
   move = copy @unfinished else return
+  if @has_both_names(move) { @remove_old_name(move) }
   @check_readable()
   if @repair_due(move) is some(repair) {
     if @book.at(move.to) is some(page) { io.sync_parent(@locate(page.path)) }
+    if repair.is_filing() {
+      // The old name could come back otherwise, unless its folder has been removed.
+      io.sync_parent(@locate(move.from)) catch io.Error { reason: :missing | :not_folder, .. } {}
+    }
+
     @repair_links(repair)
     @sync_folders()
   }
@@ -218,7 +322,9 @@ fn Folder.repair_links(self, repair: Repair) {
 
 // A page's own links change along with its heading. So if it still has a heading of the old name,
 // any link to that name has been written since, and is meant for that one.
+// A file that's saved under a filed page's old path has links that suit the old folder.
 fn is_settled(page: Page, repair: Repair) -> Bool {
+  if repair.is_filing() { return page.path == repair.from }
   repair.heading is some(heading)
     and page.path == heading.path
     and page.outline.headings.any(other => heading.is_old(other))

@@ -21,6 +21,8 @@ pub type Refusal =
   | bad_folder(titles.FolderProblem)
   | displaced(path: Text)
   | own_links_read_only
+  | not_folder(path: Text)
+  | respelled_folder(path: Text)
 
 pub fn Refusal.message(self) -> Text {
   match self {
@@ -35,6 +37,8 @@ pub fn Refusal.message(self) -> Text {
     :bad_heading(problem) => problem.message
     :diverted(path) => "A link in {path} would gain, lose or change the heading that it reaches."
     :bad_folder(problem) => problem.message
+    :not_folder(path) => "{path} is a file or a symbolic link, and not a folder."
+    :respelled_folder(path) => "This disk has the folder {path} under another spelling."
     :displaced(path) => "{path} has this title too, and links would then reach the wrong one."
     :own_links_read_only =>
       "This page isn't UTF-8, so its links can't be changed to suit that folder."
@@ -114,7 +118,13 @@ pub fn Change.before_and_after(self) -> (Str, Text) {
 }
 
 // `changes` has only links. If a heading is renamed, `heading` is the change to its line.
-pub data Plan { repair: Repair, changes: List<Change>, heading: Change? = none }
+// `makes_folder` is for the caller to fill in, since it takes a look at the disk.
+pub data Plan {
+  repair: Repair,
+  changes: List<Change>,
+  heading: Change? = none,
+  makes_folder: Bool = false,
+}
 
 // Returns the paths of the notes whose links change.
 pub fn Plan.changed_notes(self) -> Set<Text> {
