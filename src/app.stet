@@ -236,42 +236,34 @@ pub fn App.choose_heading(edit self) -> ChosenHeading? {
 }
 
 // Works out what renaming the open page, or this heading of it, would change, from what the files
-// hold now.
-pub fn App.plan_rename(edit self, name: Str, heading: ChosenHeading? = none) -> Plan {
+// hold now. A page's name may have a folder.
+pub fn App.plan_rename(edit self, typed: Str, heading: ChosenHeading? = none) -> Plan {
   claim if succeeds {
-    result
-      == if heading is some(chosen) {
-        rename.plan_heading(
-          @folder.book.value,
-          @draft.page.path,
-          chosen.number_in(@draft.page.value),
-          name,
-        )
-      } else {
-        rename.plan(
-          @folder.book.value,
-          @draft.page.value,
-          titles.FileName.of(@draft.page.path).folder,
-          name,
-        )
-      }
+    result == Plan { ..@planned(typed, heading), makes_folder: result.makes_folder }
   }
 
   @folder.forget_stamps()
   @sync()
   @folder.check_readable()
-  chosen = heading else return rename.plan(
-    @folder.book.value,
-    @draft.page.value,
-    titles.FileName.of(@draft.page.path).folder,
-    name,
-  )
-  rename.plan_heading(
-    @folder.book.value,
-    @draft.page.path,
-    chosen.number_in(@draft.page.value),
-    name,
-  )
+  plan = @planned(typed, heading)
+  makes_folder = plan.repair.is_filing() and @folder.lacks_folder(plan.repair.to)
+  Plan { ..plan, makes_folder }
+}
+
+fn App.planned(self, typed: Str, heading: ChosenHeading?) -> Plan {
+  (book, page) = (@folder.book, @draft.page)
+  if heading is some(chosen) {
+    return rename.plan_heading(
+      book.value,
+      page.path,
+      chosen.number_in(page.value),
+      titles.tidy(typed),
+    )
+  }
+
+  name = titles.NewName.read(typed)
+  folder = name.folder else titles.FileName.of(page.path).folder
+  rename.plan(book.value, page.value, folder, name.title else page.title)
 }
 
 // Makes the rename that `plan_rename` has just returned.

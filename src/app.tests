@@ -64,16 +64,17 @@ test "a rename writes just what it previewed, and each link keeps its wording an
   var model = copy at_first, app = open_with(model.files())
   for step, (choice, drawn) in renames {
     number = choice % model.notes.size
-    title = if drawn is some(known) { "{known.text}" } else { "Fresh {step}.md" }
+    typed = if drawn is some(known) { "{known.text}" } else { "Fresh {step}.md" }
+    title = typed.replace("  ", " ")
     app.visit(model.notes[number].path(), 0)
     if model.allows_rename(number, title) {
-      plan = app.plan_rename(title)
+      plan = app.plan_rename(typed)
       expect files_on_disk() == model.files()
       app.rename(plan)
       expect files_on_disk() == as_previewed(model.files(), plan)
       model.rename(number, title)
     } else {
-      expect app.plan_rename(title) fails rename.Refusal(_)
+      expect app.plan_rename(typed) fails rename.Refusal(_)
     }
 
     expect_kept(app, model, at_first)

@@ -6,7 +6,6 @@ import ./app { App }
 import ./editor_pane
 import ./references_pane
 import ./rename { Change, ChosenHeading, Plan, Refusal }
-import ./titles
 
 pub type RenameDialog {
   // It's the open page that's renamed if there's no heading.
@@ -37,6 +36,10 @@ fn RenameDialog.ask(edit self, edit app: App) -> Bool {
     if ui.has_changed("typed", @name) { @warning = "" }
     if ui.is_pressed(:escape, help: "cancel") { is_open = false }
     if not @warning.is_empty() { ui.text(@warning, style: ui.theme().error) }
+    if @heading is none {
+      ui.text("A folder can be given too, as in Folder/Title.", style: ui.theme().muted)
+    }
+
     ui.label("Enter shows a preview, and changes nothing.", style: ui.theme().muted)
   })
 
@@ -45,7 +48,7 @@ fn RenameDialog.ask(edit self, edit app: App) -> Bool {
 
 fn RenameDialog.make_plan(edit self, edit app: App) {
   (@plan, @warning) = (none, "")
-  plan = app.plan_rename(titles.tidy(@name), @heading) catch e {
+  plan = app.plan_rename(@name, @heading) catch e {
     @warning = match e {
       Refusal(refusal) => "Refused: {refusal.message()}"
       io.Error(failure) => "Refused: {failure.unquoted()}"
@@ -71,6 +74,12 @@ fn RenameDialog.preview(edit self, edit app: App, plan: Plan) -> Bool {
     () => {
       if not @warning.is_empty() { ui.text(@warning, style: ui.theme().error) }
       if plan.heading is some(line) { ui.text(before_and_after(line), style: Style { bold: true }) }
+      if plan.repair.is_filing() {
+        // The dialog's title has the paths too, but cuts them short if they're long.
+        ui.text("{plan.repair.from} → {plan.repair.to}", style: Style { bold: true })
+      }
+
+      if plan.makes_folder { ui.text("A folder will be made for it.") }
       ui.text(summary(plan))
       ui.separator()
       @selected = ui.list(
