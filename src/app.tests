@@ -1,7 +1,7 @@
 import file_details
 import sim
 import tasks
-import ./model { Model, Sketch, Title, Topic }
+import ./model { Model, Shelf, Sketch, Title, Topic }
 import ./notebook { Destination }
 import ./samples { disk_with }
 
@@ -79,6 +79,80 @@ test "a rename writes just what it previewed, and each link keeps its wording an
 
     expect_kept(app, model, at_first)
   }
+}
+
+// A filed page's title.
+type Retitling = kept | typed_again | known(Title) | fresh
+
+test "a filing writes just what it previewed, and each link keeps its wording and its end" (
+  sketches: [Sketch; 4],
+  filings: [(u8, Shelf, Retitling); 4],
+) {
+  at_first = Model.of(sketches)
+  var model = copy at_first, app = open_with(model.files())
+  for step, (choice, shelf, retitling) in filings {
+    number = choice % model.notes.size
+    typed = match retitling {
+      :kept => ""
+      :typed_again => copy model.notes[number].title
+      :known(known) => "{known.text}"
+      :fresh => "Fresh {step}"
+    }
+
+    title = if typed.is_empty() { copy model.notes[number].title } else { typed.replace("  ", " ") }
+    app.visit(model.notes[number].path(), 0)
+    had_folder = has_folder(shelf)
+    if model.allows_rename(number, title, shelf.folder) {
+      plan = app.plan_rename("/{shelf.folder}{typed}")
+      expect files_on_disk() == model.files()
+      expect has_folder(shelf) == had_folder and plan.makes_folder == not had_folder
+      app.rename(plan)
+      expect files_on_disk() == as_previewed(model.files(), plan)
+      model.rename(number, title, shelf.folder)
+      expect app.draft.page.path == model.notes[number].path()
+    } else {
+      expect app.plan_rename("/{shelf.folder}{typed}") fails rename.Refusal(_)
+      expect has_folder(shelf) == had_folder
+    }
+
+    expect_kept(app, model, at_first)
+  }
+}
+
+fn has_folder(shelf: Shelf) -> Bool {
+  io.Folder.open_to_read("notes").exists(shelf.folder.trim_suffix("/"))
+}
+
+// Bits of text that matter in a folder's name.
+table Scrap  | text: Str {
+  slash      | "/"
+  dot        | "."
+  space      | " "
+  wide_space | "\u{3000}"
+  tab        | "\t"
+  nul        | "\u{0}"
+  backslash  | "\\"
+  letter     | "é"
+  escape     | "%2F"
+  file       | "Log.md"
+  link       | "Linked"
+}
+
+test "whatever name it's given, a page is still a note afterwards, and its links still hold" (
+  scraps: [Scrap; 5],
+  drawn: Text,
+) {
+  io.make_folders("outside")
+  file_details.make_symlink("../outside", "notes/Linked")
+  var app = open_with(Map.of_pairs([("Sleep.md", "[a](Log.md)"), ("Log.md", "[a](Sleep.md)")]))
+  app.visit("Sleep.md", 0)
+  typed = scraps.map(scrap => scrap.text).join("") + each("", "/", "{drawn}/")
+  app.rename(app.plan_rename(typed)) catch _ {}
+
+  book = Folder.open("notes").book
+  (page, log) = (try book.at(app.draft.page.path), try book.at("Log.md"))
+  expect book.pages.size == 2 and io.list_names("outside").is_empty()
+  expect page.names_file(log.path) and log.names_file(page.path)
 }
 
 // A new name for a heading: one that the notes may use already, or an odd one.

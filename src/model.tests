@@ -26,6 +26,16 @@ table Location | folder: Str | extension: Str {
   late         | "old/v1.0/" | ".TXT"
 }
 
+// A folder that a page is filed in.
+pub table Shelf | folder: Str {
+  top           | ""
+  early         | "2021/"
+  within_early  | "2021/My notes/"
+  above_late    | "old/"
+  late          | "old/v1.0/"
+  other_case    | "Old/"
+}
+
 // This is all that it takes to compare the titles and topics above.
 fn is_same(first: Str, second: Str) -> Bool { folded(first) == folded(second) }
 
@@ -48,12 +58,12 @@ type File = sketched(u8) | named(Location, Title)
 // What comes before a Markdown link's path and after it, and whether the link is a real one.
 table Form | before: Str               | fragment: Str? | after: Str       | is_link: Bool {
   plain    | "[it]("                   | none           | ")"              | true
-  dotted   | "[a [b] `c`](./x/../"     | "naps"         | ")"              | true
+  dotted   | "[a [b] `c`]("            | "naps"         | ")"              | true
   angled   | "[it]( <"                 | none           | "> 'Why (not)')" | true
   titled   | "[]("                     | "a"            | " \"Sleep.md\")" | true
   rooted   | "[it](/"                  | none           | ")"              | false
   web      | "[it](https://a.example/" | none           | ")"              | false
-  longer   | "[it]("                   | none           | "x)"             | false
+  longer   | "[it]("                   | none           | ")"              | true
   code     | " `[it]("                 | none           | ")` "            | false
 }
 
@@ -99,9 +109,16 @@ fn ModelLink.written(self) -> Text {
   if @wording == @target() { "[[{@target()}]]" } else { "[[{@target()}{@bar}{@wording}]]" }
 }
 
-// `name` is the file's name as it's written, which may have escapes. A link within its own note has
-// no path.
-data ModelMarkdown { path: Text?, before: Text, name: Text, fragment: Text?, after: Text }
+// `route` and `name` are the folders and the file's name as they're written, which may have
+// escapes. A link within its own note has no path.
+data ModelMarkdown {
+  path: Text?,
+  before: Text,
+  route: Text,
+  name: Text,
+  fragment: Text?,
+  after: Text,
+}
 
 fn ModelMarkdown.of(file: File, form: Form, source: Location, sketches: [Sketch]) -> ModelMarkdown {
   (location, title) = match file {
@@ -109,7 +126,7 @@ fn ModelMarkdown.of(file: File, form: Form, source: Location, sketches: [Sketch]
     :named(location, title) => (location, title)
   }
 
-  name = "{title.text}{location.extension}"
+  name = "{title.text}{location.extension}{if form is :longer { "x" } else { "" }}"
   route = if location == source {
     ""
   } else {
@@ -118,7 +135,8 @@ fn ModelMarkdown.of(file: File, form: Form, source: Location, sketches: [Sketch]
 
   ModelMarkdown {
     path: "{location.folder}{name}",
-    before: "{form.before}{route}",
+    before: form.before,
+    route: if form is :dotted { "./x/../{route}" } else { route },
     name: if form is :angled { name } else { escaped(name) },
     fragment: form.fragment.map(fragment => copy fragment),
     after: form.after,
@@ -133,7 +151,46 @@ fn ModelMarkdown.to_heading(self, topic: Topic) -> ModelMarkdown {
 fn escaped(name: Str) -> Text { name.replace(" ", "%20") }
 
 fn ModelMarkdown.written(self) -> Text {
-  "{@before}{@name}{@fragment.map(fragment => "#{fragment}") else ""}{@after}"
+  "{@before}{@route}{@name}{@fragment.map(fragment => "#{fragment}") else ""}{@after}"
+}
+
+// Returns the folder that a route leads to from this one, or none if it leaves the notebook.
+fn folder_after(folder: Str, route: Str) -> Text? {
+  var reached = copy folder
+  for step in route.replace("%20", " ").split('/') {
+    if step == ".." {
+      (above, last) = (try reached.strip_suffix("/")).cut_last('/')
+      reached = if last is none { "" } else { "{above}/" }
+    } else if step is not "" | "." {
+      reached += "{step}/"
+    }
+  }
+
+  reached
+}
+
+fn shortest_route(from: Str, to: Str) -> Text {
+  if to.strip_prefix(from) is some(below) { return escaped(below) }
+  "../" + shortest_route(folder_after(from, "../") else panic("the top holds every folder"), to)
+}
+
+// Returns the link as it has to be once its own note has gone from `was` to `now`.
+fn ModelMarkdown.refiled(self, was: Note, now: Note) -> ModelMarkdown {
+  path = @path else return self
+  wanted = if path == was.path() { now.path() } else { copy path }
+  named = folder_after(now.folder, @route).map(folder => folder + @name.replace("%20", " "))
+  if named == wanted { return ModelMarkdown { ..self, path: wanted } }
+  if path == was.path() {
+    return ModelMarkdown { ..self, path: wanted, route: "", name: now.written_name() }
+  }
+
+  // A detour through x isn't at the start of the path, so it stays.
+  (start, detour) = @route.cut_text("x/")
+  end = folder_after(was.folder, start) else panic("it's in the notebook")
+  ModelMarkdown {
+    ..self,
+    route: shortest_route(now.folder, end) + (detour.map(rest => "x/{rest}") else ""),
+  }
 }
 
 // A stretch of a note's text. It may be a link, or the start of a heading's line.
@@ -184,6 +241,7 @@ fn Piece.parts(self, location: Location, sketches: [Sketch]) -> List<Part> {
       Part.naming(ModelMarkdown {
         path: none,
         before: "[it](",
+        route: "",
         name: "",
         fragment: escaped(topic.text),
         after: ")",
@@ -222,9 +280,16 @@ fn Piece.parts(self, location: Location, sketches: [Sketch]) -> List<Part> {
   }
 }
 
-pub type Note { location: Location, title: Text, parts: List<Part> }
+pub type Note {
+  pub readonly folder: Text,
+  pub readonly title: Text,
+  extension: Text,
+  parts: List<Part>,
+}
 
-pub fn Note.path(self) -> Text { "{@location.folder}{@title}{@location.extension}" }
+pub fn Note.path(self) -> Text { "{@folder}{@title}{@extension}" }
+
+fn Note.written_name(self) -> Text { escaped(@title + @extension) }
 
 pub fn Note.text(self) -> Text { @parts.map(part => part.text).join("") }
 
@@ -256,6 +321,23 @@ fn Note.set_markdown(edit self, part: Size, link: ModelMarkdown) {
   if part > 0 and @parts[part - 1].text == "## On " { @parts[part - 1].heading = heading_on(link) }
 }
 
+// Repairs its Markdown links, now that it's in another folder than `was`.
+fn Note.refile(edit self, was: Note) {
+  now = copy self
+  replaced = was.markdown_links()
+    .filter(link => link.refiled(was, now).written() != link.written())
+    .map(link => link.route + link.name)
+  for index, part in was.parts {
+    link = part.markdown else continue
+    var after = link.refiled(was, now)
+    while after.written() != link.written() and replaced.has(after.route + after.name) {
+      after.route = "./{after.route}"
+    }
+
+    @set_markdown(index, after)
+  }
+}
+
 // Where a link leads, by the numbers of a note and of one of its parts, which no rename changes.
 pub type End = top(note: Size) | heading(note: Size, part: Size) | no_heading(note: Size) | no_page
 
@@ -266,7 +348,13 @@ pub fn Model.of(sketches: [Sketch]) -> Model {
   var model = Model {}
   for sketch in sketches {
     parts = sketch.pieces.flat_map(piece => piece.parts(sketch.location, sketches))
-    note = Note { location: sketch.location, title: sketch.title.text, parts }
+    note = Note {
+      folder: sketch.location.folder,
+      title: sketch.title.text,
+      extension: sketch.location.extension,
+      parts,
+    }
+
     if model.notes.all(other => other.path() != note.path()) { model.notes.push(note) }
   }
 
@@ -316,16 +404,17 @@ fn Model.titled(self, title: Str) -> Size? {
   @notes.find_where(note => note.path() == first)
 }
 
-pub fn Model.allows_rename(self, number: Size, title: Str) -> Bool {
+pub fn Model.allows_rename(self, number: Size, title: Str, folder: Str? = none) -> Bool {
   path = @notes[number].path()
   is_taken = @notes.any(note => note.path() != path and is_same(note.title, title))
   is_named = @notes.any(note => note.links().any(link => is_same(link.title, title)))
-  if title == @notes[number].title or is_taken or (is_named and @titled(title) is none) {
+  if title != @notes[number].title and (is_taken or (is_named and @titled(title) is none)) {
     return false
   }
 
   var after = copy self
-  after.rename(number, title)
+  after.rename(number, title, folder)
+  if @files().has(after.notes[number].path()) { return false }
   for source in 0..@notes.size {
     if after.ends(source) != @ends(source) { return false }
     if after.markdown_ends(source) != @markdown_ends(source) { return false }
@@ -334,11 +423,14 @@ pub fn Model.allows_rename(self, number: Size, title: Str) -> Bool {
   true
 }
 
-pub fn Model.rename(edit self, number: Size, title: Str) {
+pub fn Model.rename(edit self, number: Size, title: Str, folder: Str? = none) {
   before = copy self
   @notes[number].title = title
-  (path, name) = (@notes[number].path(), escaped("{title}{@notes[number].location.extension}"))
+  @notes[number].folder = folder else before.notes[number].folder
+  page = copy @notes[number]
+  is_filed = page.folder != before.notes[number].folder
   is_retitled = not is_same(title, before.notes[number].title)
+  if is_filed { @notes[number].refile(before.notes[number]) }
   for edit note in @notes {
     for index, part in copy note.parts {
       if is_retitled and part.link is some(link) and before.titled(link.title) == number {
@@ -346,7 +438,13 @@ pub fn Model.rename(edit self, number: Size, title: Str) {
       }
 
       if part.markdown is some(was) and was.path == before.notes[number].path() {
-        note.set_markdown(index, ModelMarkdown { ..was, path, name })
+        route = if is_filed { shortest_route(note.folder, page.folder) } else { copy was.route }
+        note.set_markdown(index, ModelMarkdown {
+          ..was,
+          path: page.path(),
+          route,
+          name: page.written_name(),
+        })
       }
     }
   }
