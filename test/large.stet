@@ -35,6 +35,8 @@ fn main() {
   program.press("\x7f", "2,000 links, 0 mentions")
   program.press("\x14\x15Sorts\r", "2,000 links in 2,000 notes")
   program.press("\r", "Renamed to Sorts")
+  program.press("\x12\x15Archive/2021/\r", "A folder will be made")
+  program.press("\r", "Renamed to Archive/2021/Remembering.md")
   program.quit()
 
   for number in 0..note_count {

@@ -1,5 +1,5 @@
-// Renames a page and its heading beside very long lines, which are full of links or of things that
-// begin like them.
+// Renames a page and its heading, and files it away, beside very long lines, which are full of
+// links or of things that begin like them.
 import io
 import ./driver { Driver, check_file }
 
@@ -23,7 +23,9 @@ fn main() {
   program.press("\r", "Renamed to Rest.md")
   program.press_promptly("\x14\x15Dozes\r", "40,000 links in 1 note")
   program.press("\r", "Renamed to Dozes")
+  program.press_promptly("\x12\x15Archive/\r", "20,000 links in 1 note")
+  program.press("\r", "Renamed to Archive/Rest.md")
   program.quit()
 
-  check_file("notes/Data.md", note("[a](Rest.md#dozes) [[Rest#Dozes\\|Sleep#Naps]]"))
+  check_file("notes/Data.md", note("[a](Archive/Rest.md#dozes) [[Rest#Dozes\\|Sleep#Naps]]"))
 }
