@@ -65,7 +65,7 @@
 **Filing a page**
 - In the name that Ctrl-R is given, what follows the last `/` is the title, and what's before it is the folder, counted from the top of the notebook. A leading `/` is allowed. With no `/` the folder stays, and with nothing after the last one the title stays, even if it wouldn't do as a new one.
 - Space around a folder's name is dropped, and space inside it is kept. Case counts, so on a disk that ignores case, another spelling of a folder that's there is refused.
-- It's refused if a folder's name is blank, begins with a dot or has a control character, or if a file or a symbolic link is in that folder's place. It's refused as unchanged only if the title and the folder both are.
+- It's refused if a folder's name is blank, begins with a dot or has a control character, or if a file or a symbolic link is in that folder's place, or if the path is too long for the system to open. It's refused as unchanged only if the title and the folder both are.
 - The preview shows both paths, and says if a folder will be made. It's shown again if that changes.
 - Missing folders are made. No folder is removed, whether it's left empty or the move then fails.
 - A Markdown link to the page gets the shortest path from its own note.

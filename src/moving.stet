@@ -161,10 +161,14 @@ fn Folder.repair_due(self, move: Move) -> Repair? {
 // Whether a folder has to be made, to file a page at this path. It's refused if one can't be.
 pub fn Folder.lacks_folder(self, path: Str) -> Bool {
   top = io.Folder.open_to_read(@root)
-  var above = ""
+  var above = "", is_missing = false
   for name in titles.folder_names(path) {
     here = if above.is_empty() { copy name } else { "{above}/{name}" }
-    found = top.stat(here) else return true
+    found = top.stat(here) else {
+      is_missing = true
+      break
+    }
+
     if found.kind is not :folder { fail Refusal.not_folder(here) }
 
     // On a disk that ignores case, the page would turn up at a path that its links don't name.
@@ -172,7 +176,9 @@ pub fn Folder.lacks_folder(self, path: Str) -> Bool {
     above = here
   }
 
-  false
+  // This fails if the path is too long for the system, which would move the page but not read it.
+  _ = io.stat(@locate(path))
+  is_missing
 }
 
 // Follows no symbolic link, even one that has been put in a folder's place since the preview.
