@@ -145,18 +145,19 @@ pub fn plan(book: Notebook, page: Page, folder: Str, title: Str) -> Plan {
   }
 
   // It's refused for these reasons and no others.
-  spec to = titles.renamed(page.path, folder, title)
   claim fails
-    == ((folder != FileName.of(page.path).folder and titles.folder_problem(folder) is not none)
-      or (title != page.title and titles.problem(title) is not none)
-      or (title == page.title and folder == FileName.of(page.path).folder)
-      or (any other in book.pages {
-        other.path != page.path
-          and other.key == titles.key(title)
-          and (title != page.title or other.path == to)
-      })
-      or (title == page.title and displaces_namesake(book, page, to))
+    == (is_name_refused(book, page, folder, title)
       or has_link_in_the_way(book, page, folder, title))
+
+  // The page is still a note, and it's below the notebook's folder, since no name in a note's path
+  // begins with a dot.
+  claim if succeeds and titles.is_note(page.path) {
+    titles.is_note(result.repair.to)
+      and (page.path.starts_with("/") or not result.repair.to.starts_with("/"))
+  }
+
+  // If it shares its title, the links that name that don't pass from one page to another.
+  claim if succeeds and title == page.title { not displaces_namesake(book, page, result.repair.to) }
 
   // Only the folder and the title change in the page's path.
   claim if succeeds and titles.is_note(page.path) {
@@ -169,32 +170,16 @@ pub fn plan(book: Notebook, page: Page, folder: Str, title: Str) -> Plan {
 
   // It lists every link that reaches the page by a name that will no longer do, and no others.
   claim if succeeds {
-    result.repair == repair_for(book, page, folder, title)
+    identical(result.repair, repair_for(book, page, folder, title))
       and result.repair.repoints
         == (repoints_links(book, page, title)
           and any source in book.pages { source.links_to(page.key) })
       and result.changes == book.pages.flat_map(source => changes_in(source, result.repair))
   }
 
-  (is_filing, is_retitled) = (folder != FileName.of(page.path).folder, title != page.title)
-  if is_filing and titles.folder_problem(folder) is some(problem) {
-    fail Refusal.bad_folder(problem)
-  }
-
-  if is_retitled and titles.problem(title) is some(problem) { fail Refusal.bad_title(problem) }
-  if not is_filing and not is_retitled { fail Refusal.unchanged }
-
+  check_name(book, page, folder, title)
   key = titles.key(title)
   repair = repair_for(book, page, folder, title)
-  rivals = book.pages.filter(other => other.path != page.path and other.key == key)
-  if rivals.first_where(rival => is_retitled or rival.path == repair.to) is some(rival) {
-    fail Refusal.taken(rival.path)
-  }
-
-  if rivals.first() is some(rival) and displaces_namesake(book, page, repair.to) {
-    fail Refusal.displaced(rival.path)
-  }
-
   for source in book.pages {
     if (key != page.key and source.links_to(key)) or source.names_file(repair.to) {
       fail Refusal.awaited(source.path)
@@ -206,7 +191,42 @@ pub fn plan(book: Notebook, page: Page, folder: Str, title: Str) -> Plan {
   Plan { changes: book.pages.flat_map(source => changes_in(source, repair)), repair }
 }
 
+// Whether the new name is unfit, unchanged or taken, or would change which page a title stands for.
+spec fn is_name_refused(book: Notebook, page: Page, folder: Str, title: Str) -> Bool {
+  to = titles.renamed(page.path, folder, title)
+  (folder != FileName.of(page.path).folder and titles.folder_problem(folder) is not none)
+    or (title != page.title and titles.problem(title) is not none)
+    or (title == page.title and folder == FileName.of(page.path).folder)
+    or (any other in book.pages {
+      other.path != page.path
+        and (other.path == to or (title != page.title and other.key == titles.key(title)))
+    })
+    or (title == page.title and displaces_namesake(book, page, to))
+}
+
+fn check_name(book: Notebook, page: Page, folder: Str, title: Str) {
+  claim fails == is_name_refused(book, page, folder, title)
+
+  (is_filing, is_retitled) = (folder != FileName.of(page.path).folder, title != page.title)
+  if is_filing and titles.folder_problem(folder) is some(problem) {
+    fail Refusal.bad_folder(problem)
+  }
+
+  if is_retitled and titles.problem(title) is some(problem) { fail Refusal.bad_title(problem) }
+  if not is_filing and not is_retitled { fail Refusal.unchanged }
+
+  (to, key) = (titles.renamed(page.path, folder, title), titles.key(title))
+  for other in book.pages {
+    if other.path != page.path and (other.path == to or (is_retitled and other.key == key)) {
+      fail Refusal.taken(other.path)
+    }
+  }
+
+  if not is_retitled { check_namesakes(book, page, to) }
+}
+
 fn repair_for(book: Notebook, page: Page, folder: Str, title: Str) -> Repair {
+  claim result.from == page.path and result.to == titles.renamed(page.path, folder, title)
   claim result.heading is none
   claim result.repoints
     == (repoints_links(book, page, title)
@@ -347,6 +367,7 @@ fn path_changes(source: Frozen<Page>, repair: Repair) -> List<Change> {
     }
   }
 
+  if not repair.retargets(source.value) { return [] }
   source.outline.markdown_links.filter_map(link => Change {
     replacement: try repair.new_target(source.value, link),
     source,

@@ -21,6 +21,9 @@ fn own_targets(book: Notebook, page: Page, to: Str) -> Map<Text, Text> {
 
   var distinct = copy targets
   for path, target in targets {
+    invariant every key, _ in distinct { targets.has(key) }
+    invariant every key, replacement in distinct { _rest.has(key) or not targets.has(replacement) }
+
     var replacement = copy target
     while targets.has(replacement) { replacement = "./{replacement}" }
     distinct[path] = replacement
@@ -48,12 +51,25 @@ fn own_target(book: Notebook, page: Page, link: MarkdownLink, to: Str) -> Text? 
 }
 
 // Whether the links that name the page's title would reach it, if it were at this path.
-fn is_first_of_title(book: Notebook, page: Page, path: Str) -> Bool {
-  book.pages.all(other => other.path == page.path or other.key != page.key or path < other.path)
+spec fn is_first_of_title(book: Notebook, page: Page, path: Str) -> Bool {
+  every other in book.pages {
+    other.path == page.path or other.key != page.key or path < other.path
+  }
 }
 
 // Whether links would pass from one page of its title to another, if the page took it to `to`.
-fn displaces_namesake(book: Notebook, page: Page, to: Str) -> Bool {
+spec fn displaces_namesake(book: Notebook, page: Page, to: Str) -> Bool {
   is_first_of_title(book, page, to) != is_first_of_title(book, page, page.path)
-    and book.pages.any(source => source.links_to(page.key))
+    and any source in book.pages { source.links_to(page.key) }
+}
+
+fn check_namesakes(book: Notebook, page: Page, to: Str) {
+  claim fails == displaces_namesake(book, page, to)
+
+  first =
+    book.pages.first_where(other => other.path != page.path and other.key == page.key) else return
+  if (to < first.path) != (page.path < first.path)
+      and book.pages.any(source => source.links_to(page.key)) {
+    fail Refusal.displaced(first.path)
+  }
 }

@@ -25,7 +25,7 @@ pub proof fn repairs_are_as_previewed(
   source: Frozen<Page>,
 ) {
   require is_listing(book.pages), book.pages.has(page)
-  require plan(book, page.value, folder, title) returns found and found == planned
+  require plan(book, page.value, folder, title) returns found and identical(found, planned)
   require every other in book.pages { changes_in(other, planned.repair) returns _ }
   require every other in book.pages { other.links_to(page.key) returns _ }
   require book.pages.has(source)
@@ -71,7 +71,7 @@ pub proof fn outlines_are_kept(
   source: Int,
 ) {
   require is_listing(book.pages), book.pages.has(page)
-  require plan(book, page.value, folder, title) returns found and found == planned
+  require plan(book, page.value, folder, title) returns found and identical(found, planned)
   require every other in book.pages { changes_in(other, planned.repair) returns _ }
   require every other in book.pages { other.links_to(page.key) returns _ }
   require planned.leaves(book.pages, after)
@@ -124,7 +124,7 @@ pub proof fn link_is_kept(
   end: Size,
 ) {
   require is_listing(book.pages), book.pages.has(page)
-  require plan(book, page.value, folder, title) returns found and found == planned
+  require plan(book, page.value, folder, title) returns found and identical(found, planned)
   require every other in book.pages { changes_in(other, planned.repair) returns _ }
   require every other in book.pages { other.links_to(page.key) returns _ }
   require planned.leaves(book.pages, after)
@@ -141,9 +141,12 @@ pub proof fn link_is_kept(
 
   prove if titles.key(title) != page.key { not book.pages[source].links_to(titles.key(title)) }
 
+  prove if was.names(page.key) { book.pages[source].links_to(page.key) }
+  prove if title == page.title { not displaces_namesake(book, page.value, planned.repair.to) }
+
   outlines_are_kept(book, page, folder, title, planned, after, source)
   spec link = after[source].outline.links[index].link
-  end_is_kept(book, page, title, after, source, was, link, end)
+  end_is_kept(book, page, title, planned.repair.to, after, source, was, link, end)
 }
 
 // After a rename, a link's heading is the same one of those in the page that it leads to, even if a
@@ -160,7 +163,7 @@ pub proof fn heading_is_kept(
   end: Size,
 ) {
   require is_listing(book.pages), book.pages.has(page)
-  require plan(book, page.value, folder, title) returns found and found == planned
+  require plan(book, page.value, folder, title) returns found and identical(found, planned)
   require every other in book.pages { changes_in(other, planned.repair) returns _ }
   require every other in book.pages { other.links_to(page.key) returns _ }
   require planned.leaves(book.pages, after)

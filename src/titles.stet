@@ -34,7 +34,9 @@ pub table Problem | message: Str {
 }
 
 pub fn problem(title: Str) -> Problem? {
-  claim if result is none { not title.is_empty() and not title.has('/') }
+  claim if result is none {
+    not title.is_empty() and not title.has('/') and title[0] != '.'
+  }
 
   if unicode.trim(title).is_empty() { return :blank }
   if title.starts_with(".") { return :hidden }
@@ -97,6 +99,15 @@ pub fn renamed(path: Str, folder: Str, title: Str) -> Text {
     FileName.of(result) == FileName { ..FileName.of(path), folder, title }
   }
 
+  // It's still a note, if what's new in it is fit.
+  spec was = FileName.of(path)
+  claim if is_note(path)
+      and is_folder(folder)
+      and (folder == was.folder or folder_problem(folder) is none)
+      and (title == was.title or problem(title) is none) {
+    is_note(result) and (path.starts_with("/") or not result.starts_with("/"))
+  }
+
   name = FileName.of(path)
   prove if is_note(path) { name.extension.size > 0 and name.extension[0] == '.' }
   prove if is_note(path) {
@@ -104,7 +115,28 @@ pub fn renamed(path: Str, folder: Str, title: Str) -> Text {
   }
 
   prove not name.extension.has('/')
-  "{folder}{title}{name.extension}"
+  prove if is_note(path) { is_visible(path) }
+  prove if is_note(path) {
+    every i in 0..name.folder.size { name.folder[i] == path[i] }
+  }
+
+  prove if is_note(path) { is_visible(name.folder) }
+  prove if is_note(path) {
+    name.title.size > 0 and name.title[0] != '.' and not name.title.has('/')
+  }
+
+  prove if folder_problem(folder) is none { is_visible(folder) }
+  joined = "{folder}{title}{name.extension}"
+  prove if is_note(path)
+      and is_folder(folder)
+      and is_visible(folder)
+      and title.size > 0
+      and title[0] != '.'
+      and not title.has('/') {
+    is_visible(joined) and FileName.of(joined).extension == name.extension
+  }
+
+  joined
 }
 
 // The most that common disks allow in a file's name.
@@ -116,7 +148,20 @@ pub fn for_copy(title: Str, number: Int) -> Text {
   "{title.first_bytes(max_name_bytes - suffix.size - ".md".size)}{suffix}"
 }
 
-pub fn is_hidden(path: Str) -> Bool { path.starts_with(".") or path.contains("/.") }
+// Whether no name in the path begins with a dot, so none is . or .. either.
+spec fn is_visible(path: [u8]) -> Bool {
+  every i in 0..path.size { path[i] != '.' or (i > 0 and path[i - 1] != '/') }
+}
+
+pub fn is_hidden(path: Str) -> Bool {
+  claim result == not is_visible(path)
+
+  prove every i in 1..path.size {
+    if path[i - 1] == '/' and path[i] == '.' { appears_at(path, "/.", i - 1) }
+  }
+
+  path.starts_with(".") or path.contains("/.")
+}
 
 pub fn is_note(path: Str) -> Bool {
   not is_hidden(path) and FileName.of(path).extension.lower_ascii() is ".md" | ".txt"

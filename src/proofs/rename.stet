@@ -33,18 +33,27 @@ proof fn end_is_kept(
   book: Notebook,
   page: Frozen<Page>,
   title: Str,
+  to: Str,
   after: [Frozen<Page>],
   source: Int,
   was: Link,
   now: Link,
   end: Int,
 ) {
-  require is_listing(book.pages), book.pages.has(page), not title.is_empty()
+  require is_listing(book.pages), book.pages.has(page), title == page.title or not title.is_empty()
   require after.size == book.pages.size, 0 <= source < after.size, 0 <= end < after.size
-  require every other in book.pages { other.path == page.path or other.key != titles.key(title) }
+  require every other in book.pages {
+    other.path == page.path
+      or (other.path != to and (title == page.title or other.key != titles.key(title)))
+  }
+
+  require if title == page.title and was.names(page.key) {
+    is_first_of_title(book, page.value, to) == is_first_of_title(book, page.value, page.path)
+  }
+
   require every number, other in book.pages {
     if other.path == page.path {
-      after[number].key == titles.key(title)
+      after[number].key == titles.key(title) and after[number].path == to
     } else {
       after[number].key == other.key and after[number].path == other.path
     }
@@ -61,6 +70,41 @@ proof fn end_is_kept(
   if book.pages.first_where(other => other.key == page.key) is some(first) {
     prove book.pages.has(first) and first.key == page.key
     prove every other in book.pages { other.key != page.key or first.path <= other.path }
+  }
+
+  // If the page keeps a title that's shared, it's first just if it's ahead of the first namesake.
+  if book.pages.find_where(other => other.path != page.path and other.key == page.key)
+      is some(rival) {
+    spec namesake = book.pages[rival]
+    prove every other in book.pages {
+      other.path == page.path or other.key != page.key or namesake.path <= other.path
+    }
+
+    prove after[rival].path == namesake.path and after[rival].key == page.key
+    prove is_first_of_title(book, page.value, to) == (to < namesake.path)
+    prove is_first_of_title(book, page.value, page.path) == (page.path < namesake.path)
+  }
+
+  if book.pages.find_where(other => other.path == page.path) is some(own) {
+    prove after[own].path == to and after[own].key == titles.key(title)
+  }
+
+  spec did = leads_to(book.pages, book.pages[source].value, was, book.pages[end].value)
+  spec does = leads_to(after, after[source].value, now, after[end].value)
+  prove if was.page.is_empty() { did == does }
+  prove if title != page.title { did == does }
+  prove if title == page.title { now.page == was.page and titles.key(title) == page.key }
+  prove if title == page.title and not was.page.is_empty() and titles.key(was.page) != page.key {
+    did == does
+  }
+
+  prove if not was.page.is_empty() and titles.key(was.page) == page.key { was.names(page.key) }
+  prove if title == page.title and was.names(page.key) and book.pages[end].path == page.path {
+    did == does
+  }
+
+  prove if title == page.title and was.names(page.key) and book.pages[end].path != page.path {
+    did == does
   }
 }
 
