@@ -141,7 +141,6 @@ pub proof fn link_is_kept(
 
   prove if titles.key(title) != page.key { not book.pages[source].links_to(titles.key(title)) }
 
-  prove if was.names(page.key) { book.pages[source].links_to(page.key) }
   prove if title == page.title { not displaces_namesake(book, page.value, planned.repair.to) }
 
   outlines_are_kept(book, page, folder, title, planned, after, source)
@@ -184,11 +183,9 @@ pub proof fn heading_is_kept(
   if leads_to(book.pages, book.pages[source].value, link, was.value)
       and planned.repair.retargets(was.value) {
     prove book.find_end(source, link) == end
-    if outline_after(was, planned.repair) is some(now) {
-      prove now == after[end].outline
-      prove now.heading_number(link.heading) == was.outline.heading_number(link.heading)
-    } else {
-      prove has_same_headings(was.outline, after[end].outline)
+
+    // If a heading is renamed, the plan has checked this link. Otherwise the names are the same.
+    if outline_after(was, planned.repair) is none {
       names_lead_alike(was.outline, after[end].outline)
     }
   }

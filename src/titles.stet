@@ -115,28 +115,11 @@ pub fn renamed(path: Str, folder: Str, title: Str) -> Text {
   }
 
   prove not name.extension.has('/')
-  prove if is_note(path) { is_visible(path) }
-  prove if is_note(path) {
-    every i in 0..name.folder.size { name.folder[i] == path[i] }
-  }
-
-  prove if is_note(path) { is_visible(name.folder) }
   prove if is_note(path) {
     name.title.size > 0 and name.title[0] != '.' and not name.title.has('/')
   }
 
-  prove if folder_problem(folder) is none { is_visible(folder) }
-  joined = "{folder}{title}{name.extension}"
-  prove if is_note(path)
-      and is_folder(folder)
-      and is_visible(folder)
-      and title.size > 0
-      and title[0] != '.'
-      and not title.has('/') {
-    is_visible(joined) and FileName.of(joined).extension == name.extension
-  }
-
-  joined
+  "{folder}{title}{name.extension}"
 }
 
 // The most that common disks allow in a file's name.

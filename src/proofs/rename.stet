@@ -67,11 +67,6 @@ proof fn end_is_kept(
 
   prove every other in book.pages { other.path != page.path or other.key == page.key }
 
-  if book.pages.first_where(other => other.key == page.key) is some(first) {
-    prove book.pages.has(first) and first.key == page.key
-    prove every other in book.pages { other.key != page.key or first.path <= other.path }
-  }
-
   // If the page keeps a title that's shared, it's first just if it's ahead of the first namesake.
   if book.pages.find_where(other => other.path != page.path and other.key == page.key)
       is some(rival) {
@@ -85,27 +80,13 @@ proof fn end_is_kept(
     prove is_first_of_title(book, page.value, page.path) == (page.path < namesake.path)
   }
 
-  if book.pages.find_where(other => other.path == page.path) is some(own) {
-    prove after[own].path == to and after[own].key == titles.key(title)
+  // A new title is one that no other page has, and a title that's kept changes no link.
+  prove if title != page.title {
+    leads_to(after, after[source].value, now, after[end].value)
+      == leads_to(book.pages, book.pages[source].value, was, book.pages[end].value)
   }
 
-  spec did = leads_to(book.pages, book.pages[source].value, was, book.pages[end].value)
-  spec does = leads_to(after, after[source].value, now, after[end].value)
-  prove if was.page.is_empty() { did == does }
-  prove if title != page.title { did == does }
   prove if title == page.title { now.page == was.page and titles.key(title) == page.key }
-  prove if title == page.title and not was.page.is_empty() and titles.key(was.page) != page.key {
-    did == does
-  }
-
-  prove if not was.page.is_empty() and titles.key(was.page) == page.key { was.names(page.key) }
-  prove if title == page.title and was.names(page.key) and book.pages[end].path == page.path {
-    did == does
-  }
-
-  prove if title == page.title and was.names(page.key) and book.pages[end].path != page.path {
-    did == does
-  }
 }
 
 // Which heading a name leads to depends only on the headings' names.
