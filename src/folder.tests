@@ -473,7 +473,7 @@ test "whatever fails, a page is filed in full or not at all" {
     {
       var folder = reopened()
       if folder.book.at("2021/May.md") is not none { folder.file_may(filing) }
-      folder.book.at("2021/May.md") is none
+      folder.book.at("2021/old/{filing.title}.md") is not none
     } catch _ {
       false
     }
