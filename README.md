@@ -68,65 +68,71 @@ Arrows, Home, End, Page Up, Page Down, Ctrl-Home and Ctrl-End move as usual.
 
 ## What's proved, and what's tested
 
-Every proof takes four things on trust, which are only tested: decoding a file that isn't UTF-8,
-finding the links, headings and code in a note's text, working out which file and anchor a Markdown
-link names, and deciding when two titles, headings or anchors are the same. None rules out a panic.
+The proofs and checks below rely on these jobs, which are only tested:
+- listing the folder's notes, and decoding a file that isn't UTF-8
+- finding the links, headings and code in a note's text
+- working out which file and heading a Markdown link names
+- deciding when two titles or headings are the same
+
+So if a link is mistaken for code, a rename leaves it broken, and if code is mistaken for a link,
+filing may change it. REVIEWS.md has cases of both. No proof rules out a crash.
 
 **Proved**
 - *Where a link leads.* It reaches the first page by path that has its title, and the first heading
   of its name there. Putting the cursor in that place is only tested.
-- *Refusing a page's rename.* No rename is planned if another page has the new path, or the title if
-  that's new. One is always planned unless a new title or folder is unfit, neither is new, the name
-  is taken, a link is waiting for it or for the new file, a link would reach another heading or
-  another page of that title, or a note that needs repair isn't UTF-8 or fails the check below.
-  Which names are unfit, and refusals by the disk, are only tested.
-- *Where a page is filed.* Its new path has the folder and the title that were asked for, and its own
-  extension. It doesn't begin with `/`, and no name in it begins with a dot, so it's a note's path
-  inside the notebook. Reading the folder out of what you type, and refusing a file, a symbolic link
-  or a path that's too long, are only tested.
-- *Refusing a heading's rename.* None is planned if another heading in the page has the new name, or
-  the page isn't UTF-8. Which names are unfit, and that it isn't refused needlessly, are only tested.
-- *What a heading's rename changes.* In the page, it replaces the heading's words, links in double
-  brackets and fragments, and keeps every other byte. Whatever is written after that, even following
-  a crash, replaces only such links and fragments. Finding the heading at the cursor, and its words
-  in its line, is only tested.
-- *A page's preview.* If a note hasn't changed since the preview, its repair makes just the changes that
-  were listed for it. Each replaces a link, or the path or the file's name in a Markdown link,
-  and every other byte is kept. Drawing the list, getting round to every file, and that the page
-  itself gets the same repair once it has moved, are only tested.
-- *Accepting a rename.* A page's file is moved, a folder made or a renamed heading written only
-  after Enter in the preview, if the same plan has just been made again, and once the rename is
-  recorded on disk. That no link is repaired sooner is only tested.
-- *Mentions.* Of all the titles found in a note, one is suggested just if none that overlaps it is
-  longer, or as long and earlier. Each one found is a title, and none is missed in a run of words
-  that's listed as beginning a title. Making that list, splitting the text into words, leaving out
-  links, code and addresses, and filling the lower pane are only tested.
-- *Saving.* A save only marks your text as saved once it has been written, to its file or to a copy.
-  It never replaces a file that was found to hold anything but that text or the version you were
-  editing. Another editor's save in the instant between that look and the replacement would be lost.
-- *Leaving a page.* The step that opens another is never reached while this one is marked as unsaved,
-  and quitting always tries a save. That keys reach the page's text is only tested.
-- *Files.* The program writes a note only by reading it first, or under a name that's free. It never
-  removes one, except for the old name of a file that it has just found under its new name too, as
-  a power cut while filing can leave it.
+- *Refusing a page's rename.* It's refused if another page has the new path, or if you change the
+  title to another page's. The only other reasons are these:
+  - the title or the folder isn't allowed, or neither has changed
+  - a link to a missing page or file already uses the new name
+  - a link would reach another heading, or another page of the same title
+  - a note that needs repair isn't UTF-8, or fails the check below
 
-**Checked every time.** A note that the program rewrites is first read back, and isn't written if
-it fails the check.
+  The disk can refuse it too. That, and which names aren't allowed, are only tested.
+- *Where a page is filed.* It gets the folder and the title that were asked for, and keeps its
+  extension. Its new path is inside the notebook, and isn't hidden. Reading the folder out of what
+  you type is only tested. So is refusing a path that's too long, or that goes through a file or a
+  symbolic link.
+- *Refusing a heading's rename.* It's refused if another heading in the page has the new name, or
+  the page isn't UTF-8. Which names aren't allowed, and that it isn't refused needlessly, are only
+  tested.
+- *What a heading's rename changes.* It changes links and the heading's words, and no other text.
+  Finishing it after a crash changes only links. Finding the heading at the cursor, and its words in
+  its line, is only tested.
+- *A page's preview.* If a note hasn't changed since the preview, its repair makes just the changes
+  that were listed for it, and each is inside a link. Drawing the list, getting round to every note,
+  and repairing the page itself once it has moved are only tested.
+- *Accepting a rename.* No page is moved, folder made or heading renamed until you press Enter in
+  the preview, the rename is worked out again with the same result, and a recovery file is written.
+  It's only tested that the notes are read afresh for this, that the recovery file holds the rename,
+  and that no link is repaired sooner.
+- *Mentions.* A title that's found in a note is suggested unless it overlaps a longer one, or an
+  earlier one that's as long. Nothing else is suggested. Finding every title, leaving out links,
+  code and addresses, and filling the lower pane are only tested.
+- *Saving.* A save only marks your text as saved once it has been written, to its file or to a copy.
+  It looks at the file first, and doesn't replace another editor's change. A change in the instant
+  after that look would be lost.
+- *Leaving a page.* Another page is never opened while this one is marked as unsaved. That quitting
+  saves it, and that your keys reach its text, are only tested.
+- *Files.* The program writes a note only by reading it first, or under a name that's free. It never
+  removes a note. If a power cut while filing leaves one file under both names, it removes the old
+  name.
+
+**Checked every time.** When you rename something or link a mention, each note's new text is checked
+first, and isn't written if it fails.
 - *After a page's rename, every link keeps its wording and reaches the same page and heading,* or
   still reaches none. Each repaired note is checked to have the same wording, headings and links,
-  apart from the new name. In one where a Markdown link is repaired, headings are only counted,
-  since they may hold that link. For links in double brackets, it's proved that this is enough for
-  the whole notebook, even where pages share a title (src/rename_rules.stet). The proof supposes
-  that the folder's notes were each read once, that every repair gets written, and that nothing else
-  changes them meanwhile. For Markdown links, that it's enough is only tested, and so is picking
-  which of a filed page's own links have to change.
-- *After a heading's rename, every link reaches the same page and heading,* or still reaches none,
-  and keeps its wording. Before the preview, every note is read as it would be, and each link of
-  either kind is followed. It's proved that no rename is planned unless they all end where they did,
-  and those in double brackets read as they did. Each repaired note is also checked to differ only
-  in the headings that its links name. That the files then end up as planned is only tested.
-- *A mention that you link reaches the open page.* Its note is checked to keep its other links, its
-  headings and its words, and it's proved that this check can't be skipped.
+  apart from the new name. Where a Markdown link is repaired, that note's headings are only counted.
+  - For links in double brackets, it's proved that the rule then holds for the whole notebook, as
+    long as every repair gets written and nothing else changes the notes meanwhile.
+  - For Markdown links, a filed page's own included, that's only tested. One kind isn't protected:
+    a `#fragment` for a heading that itself holds a repaired link, such as `## On [it](Sleep.md)`.
+- *After a heading's rename, every link keeps its wording and reaches the same page and heading,* or
+  still reaches none. Before the preview, each link of either kind is followed in the notes as they
+  would be, and it's proved that the rename is refused unless they all end where they did. That the
+  files then end up as planned is only tested.
+- *A mention that you link reaches the open page.* Its note is checked to keep its words, its
+  headings and its other links in double brackets, and it's proved that this check can't be skipped.
+  Markdown links aren't checked, and linking a mention inside one can break it (see REVIEWS.md).
 
 That ordinary notes pass these checks is only tested, on generated notes that are full of stray
 brackets, backticks and parentheses.
