@@ -116,3 +116,100 @@ Each of these follows README.md or NOTES.md, but could hurt. I saw each one.
 
 Not tried: write-protected or unreadable files, since I ran as root, a full disk, and a disk that
 ignores case.
+
+## 2027-01-07, second review, at 43f39b8
+
+The review above was mostly of renames, so this one is of the editor, the offers, saving and the
+lower pane. I ran the built program in a terminal, and found six more bugs. No code has changed, so
+the three above are still open.
+
+### Bugs, worst first
+
+**1. A page can't be saved again if its copy's name has just been taken, and its text can be lost.**
+Sleep.md is open. While you type without a pause of two seconds, another program changes Sleep.md
+and adds `Sleep (copy 1).md`, as a sync from a second computer could. The two can be seconds apart.
+- *Right:* your text is saved as `Sleep (copy 2).md`, as it is if the first copy was there at the
+  start. Nothing that was typed may be lost (NOTES.md, rule 5), and the disk can be written.
+- *Seen:* "Not saved: …/Sleep (copy 1).md: it already exists", and still so 20 s later. Ctrl-S
+  doesn't help, and the page can't be left. Ctrl-Q prints the text and exits with 1. If the terminal
+  is closed instead, what was typed since the last save is in no file.
+
+**2. A line that's being moved to another page is lost if Ctrl-K is pressed twice.** Log.md is open
+at its start, and has the lines `First idea.` and `Second idea.` Press Ctrl-K, and again to close up
+the empty line. Open Sleep by Ctrl-O, and press Ctrl-Y.
+- *Right:* Sleep.md gets `First idea.` README.md says that Ctrl-K cuts to the line's end and Ctrl-Y
+  puts that back in any page, and there's rule 5. In a shell or Emacs, cuts in a row are one cut.
+- *Seen:* Sleep.md gets only a line break. `First idea.` is in no file, and Ctrl-B and then Ctrl-Z
+  don't bring it back.
+
+Two presses of Ctrl-W likewise lose the first word that's cut. And a line that was cut by one Ctrl-K
+is lost if you remove a word in the other page by Alt-Backspace, Ctrl-Backspace or Alt-D, which
+README.md doesn't list as cuts. Ctrl-Y then puts back that word.
+
+**3. Accepting an offer after clearing a link's title breaks the link.** The pages are Diet, Sleep
+and Log, which is open and is `See [[Sleep|my rest]] now.` Press Ctrl-N, and Delete five times. The
+titles are offered, so press Enter for Diet.
+- *Right:* `See [[Diet|my rest]] now.`, since an offer keeps the link's wording (rule 8). That's what
+  you get if you type `Di` first, or if the link names a heading.
+- *Seen:* `See [[Diet]]|my rest]] now.` A plain `[[Sleep]]` becomes `[[Diet]]]]`, and
+  `[[Sleep\|my rest]]` in a table becomes `[[Diet]]\|my rest]]`.
+
+**4. In a quotation that's wrapped by hand, the shorter title is suggested.** The pages are Memory,
+Working memory and Log, which is:
+
+    > The working
+    > memory of it.
+
+- *Right:* it's a mention of Working memory, or at least not of Memory. The longest title is
+  suggested (SPEC.md, rule 4), and a mention can be wrapped over two lines of a paragraph (NOTES.md).
+  Without the `>` marks, that's what happens.
+- *Seen:* Working memory has "0 mentions". Memory has one, and `l` writes `> [[memory]] of it.` The
+  lower pane shows just `> memory of it.`, which hides the word that would give the mistake away. It
+  cuts the sentence of a link in such a quotation in the same way.
+
+**5. The copy of a private note can be read by everyone.** Diary.md has mode 600 and is open, and
+the umask is 022. Type a letter, and have another program add to the file within the second.
+- *Right:* `Diary (copy 1).md` has mode 600 too, as Diary.md still has after an ordinary save. It
+  holds the whole note, and editing goes on there.
+- *Seen:* it has mode 644, and nothing says so.
+
+**6. A mail address is offered as a mention if its domain begins with a digit.** Wang.md is open, and
+Log.md is `Write to wang@163.com or wang@uni.edu.` Press Tab and `l`.
+- *Right:* there's no mention, since a mention is outside addresses (NOTES.md).
+- *Seen:* one is listed, and the first address becomes `[[wang]]@163.com`.
+
+### For the owner to decide
+
+I saw each of these too. An owner could have wanted them, but they could hurt.
+- **Should undo outlast a look at another page?** Delete a sentence, follow a link and come back by
+  Ctrl-B, and Ctrl-Z does nothing.
+- **Should Ctrl-Z in the lower pane suspend the program?** It does, so trying to undo an `l` drops you
+  into the shell, and starting again says "that folder is open in another window". Unsaved text
+  waits until `fg`, or until the shell ends.
+- **Should a rename warn of these links?** `[[Sleep.md]]`, `[[2021/Sleep]]` and a link that's wrapped
+  over two lines are left, under "No link has to change." A link that has been cut comes back broken.
+- **Should following `[[Sleep.md]]` or `![[p.png]]` start a page?** They start Sleep.md.md and
+  p.png.md, beside the files that were meant.
+- **Should the offers go by a link's whole title?** Correcting `[[Slep apnea]]` leaves Sleep selected
+  ahead of Sleep apnea, so Enter, which would otherwise follow the link, makes it `[[Sleep]]`.
+- **Should a curly apostrophe match a straight one?** With the pages Disease and Alzheimer's disease,
+  `Alzheimer’s disease` is offered as a mention of Disease.
+- **Should these be mentions?** Memory is offered in `memory_test.csv`, `#memory`, `memory.org`,
+  `$\memory$` and `[Memory][1]`, where brackets would break each one.
+- **Should a lone CR end a line?** A note that has only those and begins with a heading is all one
+  heading, so Ctrl-T replaces its whole text with the new name. The preview does show that.
+
+### Tried, with no bug found
+- Write-protected and unreadable notes and folders, nine cases, with root's privilege to ignore
+  modes dropped. In each I typed, renamed, filed, renamed a heading and linked a mention. Each was
+  done in full, or failed with a message and changed no file.
+- A rename held up by a limit on file size, with typing meanwhile. The next start finished it.
+- Undo and redo across an offer, a paste, a cut and a save. A heading and its page renamed and
+  renamed back. `l` pressed more times than there are mentions. Several commands in one burst of keys.
+- Cutting and deleting at CR LF. The breaks are kept, though Ctrl-K joins two lines only at a plain LF.
+- Offers for part of a title in Cyrillic, Greek, Turkish, Korean and Japanese, and with split accents.
+- 20,000 notes with 100,000 headings: a key in `[[` takes 50 ms. Opening a page titled R there takes
+  1.8 s, as does each `l`. In a page of 5 MB, a key takes 50 ms. One note with 40,000 links to a page
+  is repaired in 0.3 s.
+
+Not tried: a disk that's really full, and one that ignores case.
