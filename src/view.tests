@@ -407,6 +407,43 @@ test "a link in a table's row is followed, and is renamed without adding a colum
   expect file("Log.md") == log
 }
 
+test "a rename repairs the links that are between two pieces of code" {
+  log = """
+    - ```sh
+      ls
+      ```
+
+    See [[Sleep]] and [it](Sleep.md).
+
+    ````
+    Open a block with
+    ```
+    ````
+
+    I ran `make
+    all` for [[Sleep]], then `ls`.
+
+    ```sh
+    pwd [[Sleep]]
+    ```
+    """
+
+  var screen = start([("Sleep.md", ""), ("Log.md", log)])
+  expect screen.shows("2 links, 0 mentions")
+  screen.press("{rename_to}Rest\r\r")
+  expect file("Log.md")
+    == log
+      .replace("See [[Sleep]] and [it](Sleep.md).", "See [[Rest|Sleep]] and [it](Rest.md).")
+      .replace("for [[Sleep]], then", "for [[Rest|Sleep]], then")
+}
+
+test "a rename repairs the links beside stray backticks, and below a block that's never closed" {
+  log = "- it`s late\n- see [[Sleep]]\n- it`s early\n\n```\nnever closed, [[Sleep]]"
+  var screen = start([("Sleep.md", ""), ("Log.md", log)])
+  screen.press("{rename_to}Rest\r\r")
+  expect file("Log.md") == log.replace("[[Sleep]]", "[[Rest|Sleep]]")
+}
+
 test "a new title can't end in a backslash" {
   var screen = start_linked()
   before = copy Fs.files
@@ -566,6 +603,32 @@ test "a filing previews and repairs the Markdown links to the page and from it" 
   expect screen.text() == "[a](../Log.md) ![](../a.png)"
     and file("My old/Sleep.md") == screen.text()
   expect file("Log.md") == "[b](My%20old/Sleep.md#naps)"
+}
+
+test "a filing leaves the page's code alone" {
+  code = """
+    ````markdown
+    ```js
+    ops[k](a, b)
+    ```
+    ````
+
+    - ```js
+      ops[k](a, b)
+      ```
+
+    > ```js
+    > ops[k](a, b)
+    > ```
+
+    ~~~
+    ops[k](a, b)
+    ~~~
+    """
+
+  var screen = start([("Sleep.md", "{code}\n\n![](plot.png)")])
+  screen.press("{rename_to}Archive/\r\r")
+  expect file("Archive/Sleep.md") == "{code}\n\n![](../plot.png)"
 }
 
 test "the preview is shown again if the folder would have to be made after all" {
