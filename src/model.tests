@@ -67,6 +67,28 @@ table Form | before: Str               | fragment: Str? | after: Str       | is_
   code     | " `[it]("                 | none           | ")` "            | false
 }
 
+// A block's first line and its last, and what each line between them begins with. `decoy` is one of
+// those lines, which only looks like the last.
+table Fence | opening: Str | margin: Str | decoy: Str | closing: Str {
+  plain     | "```"        | ""          | "``"       | "```"
+  tildes    | "~~~ `r`"    | ""          | "```"      | "~~~~ \r"
+  long      | "````md"     | ""          | "```"      | "````"
+  named     | "  ```md"    | ""          | "```js"    | "`````"
+  item      | "- ```sh"    | "  "        | "- ```"    | "  ```"
+  numbered  | "12) ~~~"    | "\t"        | "> ~~~"    | "\t~~~"
+  quoted    | "> ```js"    | "> "        | "> ```"    | ">```"
+  nested    | "> > * ```"  | ">>   "     | "~~~"      | "> >   ```"
+}
+
+// A backtick that nothing closes, since its paragraph, item, row or line ends there.
+table Stray      | text: Str {
+  paragraph      | "\n\nit`s\n\n"
+  item           | "\n- it`s\n- "
+  quotation      | "\n\nit`s\n> "
+  row            | "\n| it`s |\n"
+  unclosed_block | "\n> > > ~~~ it`s\n"
+}
+
 type Piece =
   | link(Target, wording: Title?, is_escaped: Bool)
   | padded_link(Target)
@@ -76,8 +98,9 @@ type Piece =
   | closed_heading(Topic)
   | heading_with_link(Title)
   | heading_with_markdown(File, Topic?, is_linked_to: Bool)
-  | inline_code(Title)
-  | fenced_code(Topic, Title)
+  | inline_code(Title, is_wrapped: Bool)
+  | fenced_code(Fence, Topic, Title)
+  | stray(Stray)
   | word(Title)
   | line
   | row
@@ -271,8 +294,14 @@ fn Piece.parts(self, location: Location, sketches: [Sketch]) -> List<Part> {
         }),
       ]
     }
-    :inline_code(title) => [Part { text: " `[[{title.text}]]` " }]
-    :fenced_code(topic, title) => [Part { text: "\n```\n# {topic.text}\n[[{title.text}]]\n```\n" }]
+    :inline_code(title, false) => [Part { text: " `[[{title.text}]]` " }]
+    :inline_code(title, true) => [Part { text: "\n\n`[[{title.text}]]\r\n[it]({title.text}.md)` " }]
+    :fenced_code(fence, topic, title) => {
+      lines = ["{fence.decoy}", "# {topic.text}", "[[{title.text}]] [it]({title.text}.md)"]
+      code = lines.map(line => "{fence.margin}{line}\n").join("")
+      [Part { text: "\n{fence.opening}\n{code}{fence.closing}\n" }]
+    }
+    :stray(stray) => [Part { text: stray.text }]
     :word(title) => [Part { text: "{title.text} " }]
     :line => [Part { text: "\r\n" }]
     :row => [Part { text: row_start }]

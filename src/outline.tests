@@ -40,44 +40,125 @@ test "a link reads as its wording" {
 }
 
 // The proofs take `Outline.of` on trust, so this is a second reader, written from NOTES.md.
-data Reading { links: List<PlacedLink> = [], headings: List<(Size, Text)> = [] }
+data Reading {
+  links: List<PlacedLink> = [],
+  headings: List<(Size, Text)> = [],
+  code: List<Span> = [],
+}
 
 fn run_size(text: [u8], mark: u8) -> Size { text.find_where(byte => byte != mark) else text.size }
 
+fn is_made_of(text: Str, marks: Str) -> Bool { text.bytes.all(byte => marks.bytes.has(byte)) }
+
+// Returns a line without its indentation, > marks and list markers.
+fn content(line: Str) -> Text {
+  word = line.words().first() else return ""
+  if word.starts_with(">") { return content(line.trim_start()[1..]) }
+  is_number = word.size > 1 and is_made_of(word[..word.size - 1], "0123456789")
+  is_marker = word is "-" | "*" | "+" or (is_number and word[word.size - 1] is '.' | ')')
+  if is_marker { content(line.trim_start()[word.size..]) } else { line.trim_start() }
+}
+
+fn margin(line: Str) -> Str { line[..line.size - content(line).size] }
+
+fn depth(line: Str) -> Int { margin(line).count(">") }
+
+// Returns the backticks or tildes with which this line could open a block.
+fn opening(line: Str) -> Text? {
+  rest = content(line)
+  size = max(run_size(rest, '`'), run_size(rest, '~'))
+  if size < 3 or (rest[0] == '`' and rest.count("`") > size) { none } else { rest[..size] }
+}
+
+// Returns how many lines are in the block that the first of these opens.
+fn block_size(lines: [Str]) -> Size? {
+  marks = try opening(lines[0])
+  2 + try lines[1..].find_where(
+    line => is_made_of(margin(line), "> \t")
+      and depth(line) == depth(lines[0])
+      and content(line).starts_with(marks)
+      and is_made_of(content(line).trim(), marks)
+  )
+}
+
+fn is_divider(line: Str) -> Bool {
+  rest = content(line)
+  is_made_of(rest, "-:| \t\r") and rest.has('|') and rest.has('-')
+}
+
+fn is_apart(line: Str) -> Bool {
+  level = run_size(content(line), '#')
+  is_made_of(content(line), "-=*_ \t\r")
+    or opening(line) is not none
+    or (1 <= level <= 6 and content(line).get(level) is some(' ' | '\t'))
+}
+
+// Returns the lines that follow on from the first, as those of a paragraph or a table do.
+fn following(lines: [Str]) -> [Str] {
+  if is_apart(lines[0]) { return lines[..1] }
+  stop = lines[1..].find_where(
+    line => is_apart(line) or not is_made_of(margin(line), "> \t") or depth(line) > depth(lines[0])
+  )
+  lines[..(stop else lines.size - 1) + 1]
+}
+
 fn read_plainly(text: Str) -> Reading {
   lines = text.split('\n').list()
-  var fences = List<Size>()
-  for number, line in lines {
-    if 3 <= line.count("`") == run_size(line.trim(), '`') { fences.push(number) }
-  }
+  var reading = Reading {}, number = 0, start = 0
+  while number < lines.size {
+    block = block_size(lines[number..])
+    group = lines[number..number + (block else following(lines[number..]).size)]
+    if block is none {
+      reading.add_lines(group, start)
+    } else {
+      reading.code.push(Span { start, end: start + group.join("\n").size })
+    }
 
-  var reading = Reading {}, start = 0
-  for number, line in lines {
-    is_code = fences.chunks(2).any(pair => pair is [first, last] and first <= number <= last)
-    if not is_code { reading.add_line(line, start) }
-    start += line.size + 1
+    number += group.size
+    start += group.join("\n").size + 1
   }
 
   reading
 }
 
-fn Reading.add_line(edit self, line: [u8], start: Size) {
+// Reads each row by itself, and the lines between two rows together.
+fn Reading.add_lines(edit self, lines: [Str], start: Size) {
+  var passage = "", at = start
+  for number, line in lines {
+    passage.add(line)
+    is_by_row = lines[number..].first_items(2).any(near => content(near).starts_with("|"))
+      or lines.first_items(number + 3).any(other => is_divider(other))
+    if is_by_row or number == lines.size - 1 {
+      @add_passage(passage, at)
+      at += passage.size + 1
+      passage.clear()
+    } else {
+      passage.add("\n")
+    }
+  }
+}
+
+fn Reading.add_passage(edit self, text: [u8], start: Size) {
   var displayed = List<u8>(), at = 0
-  while at < line.size {
-    if plain_link(line[at..]) is some((link, size)) {
+  while at < text.size {
+    if plain_link(text[at..]) is some((link, size)) {
       displayed.extend(link.wording)
       span = Span { start: start + at, end: start + at + size }
-      @links.push(PlacedLink { span, link, is_in_row: line.words().first()?.first() == '|' })
+      @links.push(PlacedLink { span, link, is_in_row: text.words().first()?.first() == '|' })
       at += size
     } else {
-      size = if line[at] == '`' { code_size(line[at..]) } else { 1 }
-      displayed.extend(line[at..at + size])
+      size = if text[at] == '`' { code_size(text[at..]) } else { 1 }
+      if text[at] == '`' and size > run_size(text[at..], '`') {
+        @code.push(Span { start: start + at, end: start + at + size })
+      }
+
+      displayed.extend(text[at..at + size])
       at += size
     }
   }
 
-  level = run_size(line, '#')
-  if not (1 <= level <= 6 and line.get(level) == ' ') { return }
+  level = run_size(text, '#')
+  if not (1 <= level <= 6 and text.get(level) == ' ') { return }
   var words = displayed[level..].utf8_lossy().words().map(word => copy word)
   if words.size > 1 and words[words.size - 1].bytes.all(byte => byte == '#') { _ = words.pop() }
   kept = words.join(" ").replace("|", " ").bytes.filter(byte => byte is not '[' | ']' | '`')
@@ -89,7 +170,7 @@ fn Reading.add_line(edit self, line: [u8], start: Size) {
 fn plain_link(text: [u8]) -> (Link, Size)? {
   if not text.starts_with("[[") { return none }
   inside = text[2..try text.find_bytes("]]")].utf8_lossy()
-  if inside.has('[') or inside.has(']') or inside.has('\r') { return none }
+  if inside.has('[') or inside.has(']') or inside.has('\r') or inside.has('\n') { return none }
 
   unescaped = inside.replace("\\|", "|")
   halves = unescaped.split('|').list()
@@ -108,10 +189,51 @@ fn code_size(text: [u8]) -> Size {
   runs[..count].sum(run => run.size)
 }
 
-test "a plain reader finds the same links and headings" (marks: Scribble) {
-  text = scribbled(marks)
+fn expect_read_plainly(text: Str) {
   (outline, expected) = (Outline.of(text), read_plainly(text))
   expect outline.links == expected.links
+  expect outline.code == expected.code
   expect outline.headings.map(heading => (heading.span.start, copy heading.name))
     == expected.headings
+}
+
+test "a plain reader finds the same links, headings and code" (marks: Scribble) {
+  expect_read_plainly(scribbled(marks))
+}
+
+// What a line may begin with.
+table Margin | text: Str {
+  indented   | " \t"
+  quoted     | "> "
+  tight      | ">"
+  dash       | "- "
+  star       | "*\t"
+  numbered   | "10. "
+  no_marker  | "-"
+}
+
+table Content  | text: Str {
+  backtick     | "[[A]] ` [[B]]"
+  backticks    | "[[A]] `` ` [[B]]"
+  fence        | "```"
+  longer       | "````  \r"
+  named        | "```r"
+  inline       | "``` [[A]] ```"
+  tildes       | "~~~"
+  named_tildes | "~~~~ ` [[A]]"
+  heading      | "## ` [[A]]"
+  row          | "| ` [[A]] |"
+  divider      | ":-- | --"
+  rule         | "==="
+  blank        | "\r"
+}
+
+test "a plain reader finds the same code, whatever each line begins with" (
+  margins: [Margin?; 2],
+  lines: [(u8, Content); 12],
+) {
+  // A note has few margins, so that a block is often closed.
+  (outer, inner) = (margins[0]?.text else "", margins[1]?.text else "")
+  starts = ["", "{outer}", "{outer}{inner}"]
+  expect_read_plainly(lines.map(((n, line)) => "{starts[n % starts.size]}{line.text}").join("\n"))
 }

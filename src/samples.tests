@@ -24,6 +24,9 @@ pub table Mark  | text: Str {
   unclosed_link | "[[ old"
   backtick      | "`"
   fence         | "\n```"
+  tildes        | "\n~~~"
+  quotation     | "\n> "
+  item          | "\n- "
   heading       | "\n# "
   hash          | "#"
   bar           | "|"
