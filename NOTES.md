@@ -4,8 +4,8 @@
 - May a page be filed if another file already has its title? It may, since keeping a title isn't taken as colliding with one (rule 3). It's refused only if the new path is taken, or if links name that title and would reach the other file, or the reverse.
 
 ## Rules that must always hold
-1. After a rename, every link, a Markdown link included, reaches the same page and heading as before, or still reaches none. The one accepted limit is that Ctrl-R doesn't protect a fragment that reaches a heading by the target of a Markdown link in it, as `#on-itsleepmd` reaches `## On [it](Sleep.md)`.
-2. After a rename, each link keeps its wording. Outside the links, a page's rename changes no text, and a heading's changes the words of that one heading and nothing else, even if it's cut short and finished later.
+1. After a rename or a filing, every link outside code, a Markdown link included, reaches the same page and heading as before, or still reaches none. The one accepted limit is that Ctrl-R doesn't protect a fragment that reaches a heading by the target of a Markdown link in it, as `#on-itsleepmd` reaches `## On [it](Sleep.md)`.
+2. After a rename, each link keeps its wording. Outside the links, a page's rename or filing changes no text, so no code, and a heading's changes the words of that one heading and nothing else, even if it's cut short and finished later.
 3. A rename that would collide with another title, or with another heading in the page, is refused, and no file changes until I accept the preview.
 4. Where titles overlap in a mention, the longest one is suggested.
 5. Nothing that I wrote is lost, whether I typed it here or in another editor. The one accepted limit is that another program's write is lost if it comes in the instant before this one replaces the file.
@@ -28,7 +28,7 @@
 - Only one copy of the program can have a folder open.
 
 **Links and mentions**
-- A link is on one line. Brackets between backticks, or between two lines of three backticks, are code and not links.
+- A link is on one line, and outside code.
 - Inside a link, on any line, `\|` means the same as `|`. A bar keeps its spelling through a rename or an accepted offer, unless a rename makes the wording needless. If a heading ends in a backslash, a space is put between that and a plain bar.
 - An offer that names a heading replaces a link's title and its heading. One that names only a page keeps the heading even if that page lacks it.
 - A heading is a line that begins with one to six `#` and a space. A link reaches the first heading of its name, and opens the top of the page if there's none.
@@ -38,6 +38,13 @@
 - The longest title is the one with the most characters, counted as titles are compared, so ß is two. Of two that are as long, the earlier is suggested.
 - A mention can be wrapped over two lines of a paragraph, and linking it joins them.
 - Linking a mention is refused if that would change the note's other links, headings or words, or if a change elsewhere means that it's no longer suggested.
+
+**Code**
+- A block opens at a line that, after any indentation, `>` marks and list markers, begins with three or more backticks or tildes. Backticks open no block if another follows later on that line. A list marker is `-`, `*`, `+`, or a number and `.` or `)`, before a space or the line's end.
+- It ends at the next line, quoted to the same depth, that holds only one run of as many or more of that character, spaces aside. An opening that's never closed makes no block.
+- Inline code runs to the next run of as many backticks. It can be wrapped over lines, but never past its paragraph, heading, list item or table row.
+- A paragraph ends at a line that has a list marker, or more `>` marks than its first line. It also ends on either side of a line that, after those, is blank, a heading, a row, an opening even if that's never closed, or has only `-`, `=`, `*` and `_`.
+- For this, a row is a line that begins with a bar, or any line of a table that has a divider such as `--|--`, from the line above that to where a paragraph would end.
 
 **Saving**
 - If the open page's file was changed elsewhere while it had unsaved text, or is write-protected, the text is saved as "Title (copy 1).md", at the top of the folder, and editing goes on there. A title that's too long for that is shortened.

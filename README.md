@@ -28,6 +28,11 @@ A rename also repairs Markdown links, so `[the note](Sleep.md)` becomes `[the no
 aren't followed, or listed in the lower pane. It doesn't repair `[[Sleep.md]]`, definitions such as
 `[1]: Sleep.md`, or links in hidden files or behind symbolic links.
 
+Code holds no links, so a rename leaves it alone. It's what is between backticks within a paragraph,
+or in a closed block that's fenced by three or more backticks or tildes, even in a list or a
+quotation. Indentation alone doesn't make code, so filing a page may rewrite an indented
+`ops[k](a, b)` as if it were a link. Put a fence around it.
+
 Ctrl-R takes a folder too, counted from the top of the notebook, and makes it if it's missing.
 
 | Give | 2021/Sleep.md becomes |
@@ -75,7 +80,7 @@ The proofs and checks below rely on these jobs, which are only tested:
 - deciding when two titles or headings are the same
 
 So if a link is mistaken for code, a rename leaves it broken, and if code is mistaken for a link,
-filing may change it. REVIEWS.md has cases of both. No proof rules out a crash.
+filing may change it. No proof rules out a crash.
 
 **Proved**
 - *Where a link leads.* It reaches the first page by path that has its title, and the first heading
@@ -138,7 +143,7 @@ That ordinary notes pass these checks is only tested, on generated notes that ar
 brackets, backticks and parentheses.
 
 **Only tested**
-- Reading links and headings, against a second, plain reader, and Markdown links on examples.
+- Reading links, headings and code, against a second, plain reader, and Markdown links on examples.
 - Whole renames and filings of pages, and renames of headings, from the plan to the bytes in each
   file, and a page's preview on the screen, against a model that uses none of the program's code.
   Its notebooks have subfolders, `.txt` files, shared titles, links within a page, missing and
@@ -155,5 +160,6 @@ brackets, backticks and parentheses.
 - Editing, completion, the lower pane and the screen, also with random keys.
 - Typing keeps up in a page that's full of links into 4,000 headings.
 - A page titled "0 0" opens within a second beside a note that has "0 " 100,000 times.
+- A rename is previewed within a second beside 100,000 fences that are never closed.
 - A notebook of 20,000 notes, in the built program. It opens in about half a second, and a rename
   of a page or a heading that updates 2,000 of them takes about a second on a fast disk.

@@ -1,4 +1,5 @@
 // Finds the links, headings and code in a note. Positions are byte offsets into its text.
+import ./blocks
 import ./links { Inside, Link }
 import ./markdown { MarkdownLink }
 import ./titles
@@ -45,7 +46,6 @@ pub type Outline {
 }
 
 pub const byte_order_mark = "\u{feff}"
-const fence = "```"
 const backtick = ascii_set("`")
 const markup_start = ascii_set("[]`")
 pub const link_stop = ascii_set("[]\r\n")
@@ -59,44 +59,35 @@ pub fn line_start(text: Str, at: Size) -> Size {
 
 pub fn Outline.of(text: Str) -> Outline {
   var outline = Outline {}
-  var start = if text.starts_with(byte_order_mark) { byte_order_mark.size } else { 0 }
-  while start < text.size {
-    line = Span { start, end: line_end(text, start) }
-    if code_block_end(text, line) is some(end) {
-      outline.code.push(Span { start, end })
-      start = end + 1
+  start = if text.starts_with(byte_order_mark) { byte_order_mark.size } else { 0 }
+  for block in blocks.split(text, start) {
+    if block.is_code {
+      outline.code.push(block.span)
     } else {
-      outline.read_line(text, line)
-      start = line.end + 1
+      outline.read_passage(text[..block.span.end], block.span.start)
     }
   }
 
   outline
 }
 
-fn is_fence(line: Str) -> Bool {
-  line.trim_start().starts_with(fence) and not line.trim_start().trim_start_chars(backtick).has('`')
-}
-
-// If this line opens a block of code, returns where the block ends. A fence that's never closed
-// isn't one, so a stray fence can't hide the links below it from a rename.
-fn code_block_end(text: Str, line: Span) -> Size? {
-  if not is_fence(text[line.start..line.end]) { return none }
-  var end = line.end
-  while end < text.size {
-    start = end + 1
-    end = line_end(text, start)
-    if is_fence(text[start..end]) { return end }
+// `text` is the note as far as the end of the passage, so inline code can't run past that.
+fn Outline.read_passage(edit self, text: Str, start: Size) {
+  var at = start
+  while at < text.size {
+    line = Span { start: at, end: line_end(text, at) }
+    @read_line(text, line)
+    at = line.end + 1
   }
-
-  none
 }
 
 fn Outline.read_line(edit self, text: Str, line: Span) {
   bytes = text.bytes[..line.end]
   is_in_row = bytes[line.start..].trim_start().starts_with("|")
-  var at = line.start, open_brackets = List<Size>()
-  while bytes[at..].find_in(markup_start) is some(distance) {
+
+  // The line may begin inside code that's wrapped.
+  var at = max(line.start, @code.last()?.end else 0), open_brackets = List<Size>()
+  while at < line.end and bytes[at..].find_in(markup_start) is some(distance) {
     at += distance
     if link_starting(text, at, is_in_row) is some(placed) {
       at = placed.span.end
@@ -112,7 +103,7 @@ fn Outline.read_line(edit self, text: Str, line: Span) {
       }
 
       at += 1
-    } else if inline_code_end(bytes, at) is some(end) {
+    } else if inline_code_end(text, at) is some(end) {
       @code.push(Span { start: at, end })
       at = end
     } else {
@@ -147,12 +138,12 @@ fn link_starting(text: Str, start: Size, is_in_row: Bool) -> PlacedLink? {
 }
 
 // Code ends at the next run of as many backticks as it began with.
-fn inline_code_end(line: [u8], start: Size) -> Size? {
-  var end = line.skip(start, backtick)
+fn inline_code_end(passage: [u8], start: Size) -> Size? {
+  var end = passage.skip(start, backtick)
   size = end - start
-  while line[end..].find('`') is some(distance) {
+  while passage[end..].find('`') is some(distance) {
     run_start = end + distance
-    end = line.skip(run_start, backtick)
+    end = passage.skip(run_start, backtick)
     if end - run_start == size { return end }
   }
 

@@ -9,14 +9,21 @@ fn heading_names(text: Str) -> Text {
 }
 
 test linked_pages {
-  "[[A]] and [[B#c|d]].\r\n[[Café]]" => "A,B,Café"
-  "[[[A]]] [[B [[C]]"                => "A,C"
-  "[[A] [B]] [[]] [[C\nD]] [[E"      => ""
-  "`x[[1]]` [[A]] `` ` [[2]] ``"     => "A"
-  "it`s [[A]]\nand it`s [[B]]"       => "A,B"
-  "```r\nx[[1]]\n```\n[[A]]"         => "A"
-  "```\n[[A]]"                       => "A"
-  "```x``` [[A]]\n```y``` [[B]]"     => "A,B"
+  "[[A]] and [[B#c|d]].\r\n[[Café]]"         => "A,B,Café"
+  "[[[A]]] [[B [[C]]"                        => "A,C"
+  "[[A] [B]] [[]] [[C\nD]] [[E"              => ""
+  "`x[[1]]` [[A]] `` ` [[2]] ``"             => "A"
+  "it`s [[A]]\nand it`s [[B]]"               => "B"
+  "it`s [[A]]\n\nand it`s [[B]]"             => "A,B"
+  "> - `a\n>   [[1]]\nb` [[A]] `c`"          => "A"
+  "it`s\n# `[[A]]\nit`s [[B]]\n---\nit`s"    => "A,B"
+  "it`s\n| ` [[A]] |\n| ` [[B]] |"           => "A,B"
+  "it`s\n` | [[A]]\n--|--\n` | [[B]]\n` | c" => "A,B"
+  "```r\nx[[1]]\n```\n[[A]]"                 => "A"
+  "```\n[[A]]"                               => "A"
+  "```r\n[[A]]\n```r\n\n    [[B]]"           => "A,B"
+  "> ~~~\n> [[A]]\n~~~\n[[1]]\n~~~~"         => "A"
+  "```x``` [[A]]\n```y``` [[B]]"             => "A,B"
 }
 
 test heading_names {
@@ -54,8 +61,8 @@ fn is_made_of(text: Str, marks: Str) -> Bool { text.bytes.all(byte => marks.byte
 fn content(line: Str) -> Text {
   word = line.words().first() else return ""
   if word.starts_with(">") { return content(line.trim_start()[1..]) }
-  is_number = word.size > 1 and is_made_of(word[..word.size - 1], "0123456789")
-  is_marker = word is "-" | "*" | "+" or (is_number and word[word.size - 1] is '.' | ')')
+  number = word.strip_suffix(".") else word.strip_suffix(")") else ""
+  is_marker = word is "-" | "*" | "+" or number.parse_digits(10) is not none
   if is_marker { content(line.trim_start()[word.size..]) } else { line.trim_start() }
 }
 

@@ -1,4 +1,5 @@
 // Quotes the sentence around a link or a mention.
+import ./blocks
 import ./notebook { Page }
 import ./outline { Span, byte_order_mark, is_heading, line_end, line_start }
 
@@ -20,9 +21,7 @@ pub fn continues_after(text: Str, line_feed: Size) -> Bool {
   not (stands_alone(above) or stands_alone(below) or starts_item(below))
 }
 
-fn stands_alone(line: Str) -> Bool {
-  line.is_empty() or is_heading(line) or line.starts_with("```")
-}
+fn stands_alone(line: Str) -> Bool { line.is_empty() or is_heading(line) or blocks.is_fence(line) }
 
 // Whether the line begins an item of a list, a quotation or a table's row.
 fn starts_item(line: Str) -> Bool {

@@ -13,6 +13,7 @@ test quoted {
   "One. It wraps\r\n  over [[X]]\r\nlines. Two." => "It wraps over <X> lines."
   "# Title\nSee [[X]]\n\nNext"                   => "See <X>"
   "\u{feff}# Title\nSee [[X]]"                   => "See <X>"
+  "~~~\nls\n~~~\nSee [[X]]\n>```\n>ls\n>```"     => "See <X>"
   "- one\n- two [[X]]\n3. three"                 => "- two <X>"
   "no. J. Lee et al. (p. 3.5) saw [[X]]. ok"     => "J. Lee et al. (p. 3.5) saw <X>."
   "“Stop.” (See [[X]].) Go."                     => "(See <X>.)"

@@ -317,7 +317,7 @@ test "a mention isn't linked if another page has just taken its title, or a long
 }
 
 test "a mention isn't linked if joining its lines would turn a link into code" {
-  text = "It`s deep\nsleep, and [[Diet]] isn`t."
+  text = "| It`s deep\nsleep, and [[Diet]] isn`t."
   var screen = start([("Deep sleep.md", ""), ("Diet.md", text)])
   screen.press("\tl")
   expect file("Diet.md") == text and screen.shows("can't be linked")
