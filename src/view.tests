@@ -70,7 +70,12 @@ const rename_to = "\x12\x15"   // Ctrl-R, and then Ctrl-U to clear the old title
 const heading_to = "\x14\x15"  // Ctrl-T, and then Ctrl-U
 const undo = "\x1a"
 const cut_line = "\x0b"
+const cut_to_start = "\x15"
+const cut_word = "\x17"
 const put_back = "\x19"
+const alt_d = "\x1bd"
+const alt_backspace = "\x1b\x7f"
+const ctrl_backspace = "\x1b[127;5u"
 
 test "keys edit the page" {
   var screen = start([("Sleep.md", "Rest\nwell")])
@@ -836,6 +841,22 @@ test "a line that's cut in one page can be put in another" {
   var screen = start([("Sleep.md", "Eat early."), ("Diet.md", "")])
   screen.press("{cut_line}{open}Diet\r{put_back}")
   expect file("Sleep.md") == "" and screen.text() == "Eat early."
+}
+
+test "a line that's cut with its line break is put back whole, though a word is deleted first" {
+  var screen = start([("Log.md", "First idea.\nSecond idea.\n"), ("Sleep.md", "word\n")])
+  deletion = each("{alt_d}", "{end}{alt_backspace}", "{end}{ctrl_backspace}")
+  screen.press("{cut_line}{cut_line}{open}Sleep\r{deletion}{put_back}")
+  screen.wait(1s)
+  expect file("Log.md") == "Second idea.\n" and file("Sleep.md") == "First idea.\n\n"
+}
+
+test "words that are cut one after another are put back in order" {
+  var screen = start([("Log.md", "one two three")])
+  screen.press("{end}{cut_word}{cut_word}")
+  expect screen.text() == "one "
+  screen.press(put_back)
+  expect screen.text() == "one two three"
 }
 
 type Detour = open_page | open_read_only | go_back | rename | change_elsewhere | change_in_both
