@@ -883,6 +883,56 @@ test "whatever happens after a cut, the text can still be put back" (detours: [D
   expect screen.text() == "Eat early"
 }
 
+// Keys that aren't cuts in the page, though some remove text and some never reach the editor.
+const other_keys: List<Text> = [
+  alt_d,
+  alt_backspace,
+  ctrl_backspace,
+  "\x1b[3;5~",
+  "\x7f",
+  "é",
+  right,
+  down,
+  undo,
+  put_back,
+  escape,
+  "\x13",
+  "\x1b[15~",
+  "\t{cut_line}\t",
+  "{open}x{cut_to_start}Diet\r",
+  "{open}Old\r{cut_line}{back}",
+]
+
+type Stroke = to_end | to_start | word | pause | other(u8)
+
+test "Ctrl-Y puts back just what the last run of cuts took out of the page" (strokes: [Stroke; 8]) {
+  Fs.write_file("notes/Old.txt", [0xe9])
+  text = "one two\nthree café, five\n\nsix\r\nseven"
+  var screen = start([("Sleep.md", text), ("Diet.md", text)])
+  screen.press("{down}{right.repeat(6)}")
+
+  var before_run = screen.text(), expected = ""
+  for stroke in strokes {
+    match stroke {
+      :to_end => screen.press(cut_line)
+      :to_start => screen.press(cut_to_start)
+      :word => screen.press(cut_word)
+      :pause => screen.wait(2s)
+      :other(choice) => {
+        screen.press(other_keys[choice % other_keys.size])
+        before_run = screen.text()
+      }
+    }
+
+    // The cursor is at the gap that the run has left.
+    (gap, size) = (screen.place().1, before_run.size - screen.text().size)
+    if size > 0 { expected = before_run[gap..gap + size] }
+  }
+
+  screen.press("{open}Fresh\r{put_back}")
+  expect screen.text() == expected.replace("\r\n", "\n")
+}
+
 test "the panes stay put when the help gets longer" {
   var screen = start_linked()
   border = screen.frame.text().lines().find_where(line => line.contains("Points here"))
