@@ -14,6 +14,7 @@
 8. Accepting an offer that names only a page, with the cursor in a link's title, keeps that link's heading and wording.
 9. A page is never filed outside the notebook, or where it would stop being a note.
 10. No folder is made until I accept the preview.
+11. Ctrl-Y puts back all that my last run of cuts took, in any page.
 
 ## Other rules
 **Pages**
@@ -45,6 +46,10 @@
 - Inline code runs to the next run of as many backticks. It can be wrapped over lines, but never past its paragraph, heading, list item or table row.
 - A paragraph ends at a line that has a list marker, or more `>` marks than its first line. It also ends on either side of a line that, after those, is blank, a heading, a row, an opening even if that's never closed, or has only `-`, `=`, `*` and `_`.
 - For this, a row is a line that begins with a bar, or any line of a table that has a divider such as `--|--`, from the line above that to where a paragraph would end.
+
+**Cutting**
+- A run of cuts comes back in the order that it had in the page. Any other key or a paste ends the run, even Ctrl-S or Tab, and the next cut replaces it. A pause doesn't.
+- A cut that takes nothing, as at the end of the page or in a read-only one, neither replaces the last cut nor ends a run.
 
 **Saving**
 - If the open page's file was changed elsewhere while it had unsaved text, or is write-protected, the text is saved as "Title (copy 1).md", at the top of the folder, and editing goes on there. A title that's too long for that is shortened.

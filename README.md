@@ -66,7 +66,8 @@ Typing in a heading isn't a rename. The lower pane lists the links that this bre
 | Ctrl-R | Renames the page or files it in a folder, after a preview |
 | Ctrl-T | Renames the nearest heading at or above the cursor, after a preview |
 | Ctrl-Z, Alt-Z | Undo and redo, in the open page |
-| Ctrl-K, Ctrl-U, Ctrl-W, Ctrl-Y | Cut to the line's end, to its start, or a word, and put it back, in any page |
+| Ctrl-K, Ctrl-U, Ctrl-W, Ctrl-Y | Cut to the line's end, to its start, or a word, and put it back, in any page. Cuts with no other key between them are one cut |
+| Alt-Backspace, Ctrl-Backspace, Alt-D | Delete a word, and leave what was cut alone |
 | Ctrl-S, Ctrl-Q | Save now, and quit |
 
 Arrows, Home, End, Page Up, Page Down, Ctrl-Home and Ctrl-End move as usual.
@@ -157,6 +158,7 @@ brackets, backticks and parentheses.
   built program is also killed in the middle of a heading's rename, and of a filing, over 4,000
   notes.
 - No text is lost under disk failures, or while two editors change the notes in a generated order.
+- Ctrl-Y puts back all that the last run of cuts took, with generated keys between.
 - Editing, completion, the lower pane and the screen, also with random keys.
 - Typing keeps up in a page that's full of links into 4,000 headings.
 - A page titled "0 0" opens within a second beside a note that has "0 " 100,000 times.

@@ -6,6 +6,9 @@ import ./links { Link }
 import ./notebook { Notebook, Page }
 import ./outline { Span, byte_order_mark }
 
+// What the last run of cuts took. It can grow until some other key is pressed.
+data Clipboard { text: Text = "", can_grow: Bool = false }
+
 pub type Draft {
   // The page as it is now, which may be ahead of its file.
   pub readonly page: Frozen<Page>,
@@ -19,8 +22,8 @@ pub type Draft {
   pub completion: Completion? = none,
   // Where the link begins whose offers the user has turned down.
   declined: Size? = none,
-  // What was cut last before this page was opened.
-  earlier_cut: Text = "",
+  // The editor has one of its own, but that holds only the last thing that was cut or deleted.
+  clipboard: Clipboard = Clipboard {},
 }
 
 pub fn Draft.new(take page: Frozen<Page>, cursor: Size = 0) -> Draft {
@@ -36,15 +39,7 @@ pub fn Draft.new(take page: Frozen<Page>, cursor: Size = 0) -> Draft {
 pub fn Draft.open(edit self, take page: Frozen<Page>, cursor: Size) {
   claim @page.text == page.text
 
-  self = Draft { ..Draft.new(page, cursor), earlier_cut: @last_cut() }
-}
-
-// The editor only tells what it has cut by putting it back.
-fn Draft.last_cut(self) -> Text {
-  var scratch = copy @editor
-  scratch.set_text("", "")
-  _ = scratch.handle_event(:key(:char('y'), :ctrl))
-  if scratch.text().is_empty() { @earlier_cut } else { scratch.text() }
+  self = Draft { ..Draft.new(page, cursor), clipboard: @clipboard }
 }
 
 pub fn Draft.cursor(self) -> Size { @mark.size + @editor.before_cursor.size }
@@ -100,7 +95,32 @@ pub fn Draft.insert(edit self, text: Str) {
   @replace(@cursor(), @cursor(), lines)
 }
 
-pub fn Draft.put_back(edit self) { @insert(@last_cut()) }
+pub table Cut | letter: Char {
+  to_end      | 'k'
+  to_start    | 'u'
+  word        | 'w'
+}
+
+// Cuts in a row are kept as one, in the order that they had in the page.
+pub fn Draft.cut(edit self, cut: Cut) {
+  (before, cursor) = (copy @page, @cursor())
+  @press(:char(cut.letter), :ctrl)
+  size = before.text.size - @page.text.size
+  if size == 0 { return }
+
+  earlier = if @clipboard.can_grow { copy @clipboard.text } else { "" }
+  text = match cut {
+    :to_end => earlier + before.text[cursor..cursor + size]
+    :to_start | :word => "{before.text[cursor - size..cursor]}{earlier}"
+  }
+
+  @clipboard = Clipboard { text, can_grow: true }
+}
+
+// Makes the next cut replace the last one.
+pub fn Draft.end_cuts(edit self) { @clipboard.can_grow = false }
+
+pub fn Draft.put_back(edit self) { @insert(@clipboard.text) }
 
 pub fn Draft.undo(edit self) { @change((edit editor) => _ = editor.undo()) }
 
@@ -138,7 +158,7 @@ fn Draft.change(edit self, step: fn(edit tui.Editor)) {
   if text == @page.text { return }
 
   if @page.is_read_only {
-    self = Draft { ..Draft.new(@page, cursor), top: @top, earlier_cut: @earlier_cut }
+    self = Draft { ..Draft.new(@page, cursor), top: @top, clipboard: @clipboard }
   } else {
     @page = Frozen.of(Page.new(@page.path, text))
   }

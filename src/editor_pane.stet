@@ -4,7 +4,7 @@ import extra/term_ui as ui
 import extra/tui { Frame, Style }
 import ./app { App }
 import ./completion { Completion }
-import ./draft { Draft }
+import ./draft { Cut, Draft }
 import ./layout { Window }
 import ./notebook { Notebook, Page }
 import ./outline { Span }
@@ -79,9 +79,15 @@ fn title(app: App) -> Text {
   "{page.title}{state}"
 }
 
+// Returns the cut that this key makes in the editor.
+pub fn cut_for(event: tui.Event) -> Cut? {
+  Cut.all.first_where(cut => event == :key(:char(cut.letter), :ctrl))
+}
+
 // Returns false for a key that isn't the editor's.
 fn handle(edit draft: Draft, event: tui.Event, columns: Size, rows: Size) -> Bool {
   match event {
+    _ if cut_for(event) is some(cut) => draft.cut(cut)
     :paste(text) => draft.insert(text)
     :key(:enter, :plain) | :key(:char('j'), :ctrl) => draft.insert("\n")
     :key(:char('y'), :ctrl) => draft.put_back()
@@ -100,7 +106,7 @@ fn handle(edit draft: Draft, event: tui.Event, columns: Size, rows: Size) -> Boo
 
 fn is_line_editing(key: tui.Key, mods: tui.Mods) -> Bool {
   match key {
-    :char('a' | 'e' | 'h' | 'k' | 'u' | 'w') => mods is :plain | :ctrl
+    :char('a' | 'e' | 'h') => mods is :plain | :ctrl
     :char('b' | 'd' | 'f') => mods is :plain | :alt
     :char(_) => mods is :plain
     :left | :right | :home | :end | :backspace | :delete => true
