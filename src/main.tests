@@ -57,6 +57,21 @@ test "what was just typed is saved, however the program ends" {
   expect io.read_text("notes/Sleep.md") == "Do Rest."
 }
 
+test "quitting saves the text, though a sync has just changed the page and added a copy" {
+  run_as_written()
+  Stdin.after(100ms, "Do ")
+  Stdin.after(300ms, "\x11")
+  (exit_code, _) = tasks.all(
+    () => main(),
+    () => {
+      _ = tasks.sleep(200ms)
+      for title in ["Sleep", "Sleep (copy 1)"] { io.save("notes/{title}.md", "Theirs.") }
+    },
+  )
+
+  expect exit_code == 0 and io.read_text("notes/Sleep (copy 2).md") == "Do Rest."
+}
+
 test "text that can't be saved is printed at the end" {
   run_as_written()
   Fs.free_bytes = 0

@@ -123,6 +123,17 @@ test "if both editors change a page, both versions are kept" {
   expect file("Sleep (copy 1).md") == "Older" and screen.shows("changed by another program")
 }
 
+test "if the copy's name is taken while the typing goes on, the text goes to the next one" {
+  var screen = start([("Sleep.md", "base")])
+  screen.press("ab")
+  io.save("notes/Sleep.md", "theirs")
+  io.save("notes/Sleep (copy 1).md", "their copy")
+  screen.press("cd")
+  screen.wait(1s)
+  expect screen.place() == ("Sleep (copy 2).md", 4) and file("Sleep (copy 2).md") == "abcdbase"
+  expect file("Sleep.md") == "theirs" and file("Sleep (copy 1).md") == "their copy"
+}
+
 test "edits to a protected file go to a copy" {
   var screen = start([("Sleep.md", "Rest")])
   file_details.chmod("notes/Sleep.md", 0o444)
