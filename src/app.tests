@@ -231,6 +231,63 @@ test "if another program adds to the page during a save, both additions are kept
   expect note_texts() == ["Do Rest now"] or note_texts() == ["Do Rest", "Rest now"]
 }
 
+// What another program puts at a path.
+type Intruder = note | unreadable_note | subfolder | pipe | link_outside | link_to_itself
+
+fn Intruder.put(self, folder: Path, name: Str) {
+  path: Path = "{folder}/{name}"
+  io.make_folders(folder)
+  io.remove_tree(path)
+  match self {
+    :note | :unreadable_note => io.save(path, "Theirs")
+    :subfolder => io.make_folders(path)
+    :pipe => file_details.make_pipe(path, 0o644)
+    :link_outside => file_details.make_symlink("/tmp/Theirs.md", path)
+    :link_to_itself => file_details.make_symlink("./{name}", path)
+  }
+
+  if self is :unreadable_note { file_details.chmod(path, 0o000) }
+}
+
+// What has become of a copy's title since the folder was last read.
+type Spare = freed | filled(Intruder) | taken_below(is_readable: Bool)
+
+test "whatever other programs add, the text is saved as the first free copy, and nothing is touched" (
+  intruder: Intruder,
+  replaces_folder: Bool,
+  spares: [Spare; 3],
+) {
+  for number, spare in spares {
+    if spare is :freed { Fs.write_file("notes/Sleep (copy {number + 1}).md", "Older") }
+  }
+
+  var app = open_with(Map.of_pairs([("2021/Sleep.md", "Rest")]))
+  app.visit("2021/Sleep.md", 0)
+  app.draft.insert("Do ")
+  if replaces_folder {
+    intruder.put("notes", "2021")
+  } else {
+    intruder.put("notes/2021", "Sleep.md")
+  }
+
+  if replaces_folder and intruder is :subfolder { Intruder.note.put("notes/2021", "Sleep.md") }
+  for number, spare in spares {
+    name = "Sleep (copy {number + 1}).md"
+    match spare {
+      :freed => io.remove("notes/{name}")
+      :filled(other) => other.put("notes", name)
+      :taken_below(true) => Intruder.note.put("notes/old", name.upper_ascii())
+      :taken_below(false) => Intruder.unreadable_note.put("notes/old", name)
+    }
+  }
+
+  var expected = copy Fs.files
+  path = "Sleep (copy {(spares.find(:freed) else spares.size) + 1}).md"
+  expected["notes/{path}"] = copy "Do Rest".bytes
+  app.sync()
+  expect Fs.files == expected and app.draft.page.path == path
+}
+
 type Step =
   | type_here
   | type_elsewhere(u8)
