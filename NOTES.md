@@ -15,6 +15,7 @@
 9. A page is never filed outside the notebook, or where it would stop being a note.
 10. No folder is made until I accept the preview.
 11. Ctrl-Y puts back all that my last run of cuts took, in any page.
+12. While the disk can be written, what I type gets saved, whatever other programs have added to the folder.
 
 ## Other rules
 **Pages**
@@ -52,7 +53,8 @@
 - A cut that takes nothing, as at the end of the page or in a read-only one, neither replaces the last cut nor ends a run.
 
 **Saving**
-- If the open page's file was changed elsewhere while it had unsaved text, or is write-protected, the text is saved as "Title (copy 1).md", at the top of the folder, and editing goes on there. A title that's too long for that is shortened.
+- If the open page's file was changed elsewhere while it had unsaved text, or is write-protected, the text is saved as "Title (copy 1).md", at the top of the folder, and editing goes on there. A title that's too long for that is shortened. The same goes if something else, such as a folder, has taken the place of the file or of its folder.
+- The copy gets the first number that's free at that moment. It isn't free if a note in any folder has that title, even one that can't be read, or if anything else has that file's name.
 - A change elsewhere that keeps a file's size and time doesn't show up until a rename is planned, which reads every file. A save doesn't overwrite it.
 - If the open page's file is removed, the page stays on the screen, and an edit writes it again.
 - A page that can't be saved can't be left. On quitting, it's printed, and the exit code is 1.

@@ -158,6 +158,8 @@ brackets, backticks and parentheses.
   built program is also killed in the middle of a heading's rename, and of a filing, over 4,000
   notes.
 - No text is lost under disk failures, or while two editors change the notes in a generated order.
+- Your text is saved as the first free copy, whatever another program puts in the page's place or at
+  the copies' names.
 - Ctrl-Y puts back all that the last run of cuts took, with generated keys between.
 - Editing, completion, the lower pane and the screen, also with random keys.
 - Typing keeps up in a page that's full of links into 4,000 headings.

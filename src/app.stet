@@ -91,8 +91,8 @@ pub fn App.save(edit self) {
   if @notice.starts_with(not_saved) { @notice = "" }
   was_removed = @folder.book.at(@saved.path) is none
   @folder.save(@saved.value, @draft.page.text) catch e {
-    if e.reason is not :changed | :denied | :missing { fail e }
-    spare = @folder.create(@folder.book.spare_title(@saved.title), @draft.page.text)
+    if not needs_copy(e) { fail e }
+    spare = @folder.create_copy(@saved.title, @draft.page.text)
     why = if e.reason is :denied { "is protected" } else { "was changed by another program" }
     @notice = "{@saved.path} {why}, so your version is now {spare.path}."
     @draft.open(spare, @draft.cursor())
@@ -101,6 +101,12 @@ pub fn App.save(edit self) {
 
   if was_removed { @find_references() }
   @saved = @draft.page
+}
+
+// Whether a save failed because of what's now at the page's path, and not because of the disk.
+fn needs_copy(e: io.Error) -> Bool {
+  e.reason is :changed | :denied | :missing | :is_folder | :not_folder | :not_file | :link
+    | :invalid
 }
 
 // Saves the draft, takes in what other programs have done, and finishes any rename that has begun.
@@ -182,7 +188,7 @@ pub fn App.open_title(edit self, title: Str) {
 
 fn App.start_page(edit self, title: Str, heading: Str) {
   if titles.problem(title) is some(problem) { return @report(problem.message) }
-  @folder.check_none_unreadable(title)
+  if @folder.unreadable_titled(title) is some(e) { fail e }
   page = @folder.create(title, if heading.is_empty() { "" } else { heading_line(heading) })
   @visit(page.path, page.text.size)
   @report("Started {page.path}.")

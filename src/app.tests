@@ -243,7 +243,7 @@ fn Intruder.put(self, folder: Path, name: Str) {
     :subfolder => io.make_folders(path)
     :pipe => file_details.make_pipe(path, 0o644)
     :link_outside => file_details.make_symlink("/tmp/Theirs.md", path)
-    :link_to_itself => file_details.make_symlink("./{name}", path)
+    :link_to_itself => file_details.make_symlink_below(io.Folder.open_to_edit(folder), name, name)
   }
 
   if self is :unreadable_note { file_details.chmod(path, 0o000) }

@@ -71,14 +71,12 @@ pub fn Folder.newest_page(self) -> Frozen<Page>? {
   @book.at(newest.key)
 }
 
-// Fails if a note of this title couldn't be read, since a new page might take its links.
-pub fn Folder.check_none_unreadable(self, title: Str) {
-  for e in @unreadable {
+// Returns the failure to read a note of this title, whose links a new page might take.
+pub fn Folder.unreadable_titled(self, title: Str) -> io.Error? {
+  @unreadable.first_where(e => {
     name = titles.FileName.of(e.path)
-    if titles.is_note(name.title + name.extension) and titles.key(name.title) == titles.key(title) {
-      fail e
-    }
-  }
+    titles.is_note(name.title + name.extension) and titles.key(name.title) == titles.key(title)
+  })
 }
 
 fn Folder.locate(self, path: Str) -> Path {
@@ -98,6 +96,23 @@ pub fn Folder.create(edit self, title: Str, text: Str) -> Frozen<Page> {
   path = "{title}.md"
   io.save_new(@locate(path), text)
   @remember(path, text)
+}
+
+// Starts another version of the page that has this title, under the first copy's title that's free.
+pub fn Folder.create_copy(edit self, title: Str, text: Str) -> Frozen<Page> {
+  claim if succeeds { result.text == text }
+
+  // This look isn't kept, so that the caller's next refresh still reports what has changed.
+  var now = copy self, number = 0
+  _ = now.refresh()
+  loop {
+    number += 1
+    spare = titles.for_copy(title, number)
+    if now.book.titled(spare) is none and now.unreadable_titled(spare) is none {
+      // The name may belong to something that isn't a note, or have been taken since that look.
+      return @create(spare, text) catch io.Error { reason: :exists, .. } { continue }
+    }
+  }
 }
 
 // Gives a page new text. It fails with :changed if the file holds anything but the old text or the

@@ -36,6 +36,13 @@ test "a note that can't be read is listed, and the others still open" {
     and paths(folder) == ["2021/Diet.txt"]
 }
 
+test "a copy's title is free, and fits in a file's name" (letter: Char, size: u8) {
+  title = "{letter}".repeat(size).first_bytes(252).replace("/", "-").replace("\u{0}", "-")
+  var folder = Folder.open("notes")
+  (first, second) = (folder.create_copy(title, "a"), folder.create_copy(title, "b"))
+  expect first.key != second.key and first.path.size <= 255 and second.path.size <= 255
+}
+
 test "a new page never replaces a file" {
   var folder = Folder.open("notes")
   io.save("notes/Naps.md", "Someone else's.")

@@ -135,13 +135,6 @@ pub fn Notebook.linkable_pages(self) -> List<Frozen<Page>> {
     .filter(page => titles.problem(page.title) is none)
 }
 
-// Returns a title that no page has, for another version of the page with this one.
-pub fn Notebook.spare_title(self, title: Str) -> Text {
-  var number = 1
-  while @titled(titles.for_copy(title, number)) is not none { number += 1 }
-  titles.for_copy(title, number)
-}
-
 pub fn Notebook.at(self, path: Str) -> Frozen<Page>? {
   claim result == @pages.first_where(page => page.path == path)
 

@@ -27,13 +27,3 @@ test destination {
   "Sleep#Dreams" => :missing_heading("Sleep.md")
   "Dreams#Naps"  => :missing_page
 }
-
-test "a spare title is free, and fits in a file's name" (letter: Char, size: u8) {
-  title = "{letter}".repeat(size).first_bytes(252).replace("/", "-")
-  path = "{title}.md"
-  first = notebook_of([(path[..], "")]).spare_title(title)
-  book = notebook_of([(path[..], ""), ("{first}.md"[..], "")])
-  second = book.spare_title(title)
-  expect book.titled(second) is none
-  expect "{first}.md".size <= 255 and "{second}.md".size <= 255
-}
