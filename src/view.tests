@@ -62,6 +62,7 @@ const down = "\x1b[B"
 const right = "\x1b[C"
 const page_down = "\x1b[6~"
 const end = "\x1b[F"
+const delete = "\x1b[3~"
 const next_link = "\x0e"
 const back = "\x02"
 const escape = "\x1b"
@@ -203,6 +204,18 @@ test "an offer changes a link's target and keeps its wording" {
   var screen = start([("Diet.md", "[[Diet{bar}rest]]"), ("Sleep.md", "")])
   screen.press("{next_link}sl\r.")
   expect screen.text() == "[[Sleep{bar}rest]]."
+}
+
+test "an offer fills in a title that has been cleared" {
+  (before, after) = each(
+    ("See [[Sleep|my rest]] now.", "See [[Diet|my rest]] now."),
+    ("See [[Sleep]] now.", "See [[Diet]] now."),
+    ("| [[Sleep\\|my rest]] |", "| [[Diet\\|my rest]] |"),
+  )
+
+  var screen = start([("Log.md", before), ("Diet.md", ""), ("Sleep.md", "")])
+  screen.press("{next_link}{delete.repeat(5)}\r")
+  expect screen.text() == after
 }
 
 // Types the missing e into a link that begins [[Slep, and accepts the offer in this row.
