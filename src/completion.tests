@@ -96,6 +96,25 @@ test "wherever the cursor is in a title, an offer replaces only what it names" {
   if not wording.is_empty() { expect link.wording == wording.replace("\\", "")[1..] }
 }
 
+test "however little is left of a link's target, an offer leaves one link and the text around it" {
+  (typed, left, target) = each(
+    ("", each("", " ", "p", "#", " #Naps"), "Sleep"),
+    (each(" ", "S"), "", "Sleep"),
+    (each("#", " #"), each("", " "), "#Salt"),
+  )
+
+  ending = each("]]", "|]]", "|a]]", "\\|a b]]")
+  after = each("", " and [[Diet]]", "]", "\n]]")
+  heading = left[left.find_or_end('#')..]
+  expect accepting(target, "# Salt\n[[{typed}^{left}{ending}{after}")
+    == "# Salt\n[[{target}{heading}{ending}{after}"
+}
+
+test "a link that has no closing brackets gets them, whatever follows it" {
+  after = each("", " and [[Diet]]", "]", "] ]]", "\n]]", "|a")
+  expect accepting("Sleep", "[[{each("", "Sl")}^{after}") == "[[Sleep]]{after}"
+}
+
 test "an offer of a new page keeps the link's heading and bar too" {
   rest = "{each("", "#Naps")}{each("", "|a", "\\|a")}]]"
   expect accepting("Sle", "[[Sle^{each("", "p", "p ")}{rest}") == "[[Sle{rest}"
