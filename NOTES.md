@@ -11,7 +11,7 @@
 5. Nothing that I wrote is lost, whether I typed it here or in another editor. The one accepted limit is that another program's write is lost if it comes in the instant before this one replaces the file.
 6. A rename that's cut short by a crash or a full disk either hasn't begun or gets finished, and keeps any edits made meanwhile. There are two accepted limits. If both of a page's names are saved over just after a crash, the rename is dropped, and both files stay. And if a crash comes in the instant around the write of a renamed heading, and a heading with the other of its two names is added directly above it before the next start, the added one gets its links.
 7. A rename never adds a column to a table's row that begins with a bar.
-8. Accepting an offer that names only a page, with the cursor in a link's title, keeps that link's heading and wording.
+8. Accepting an offer that names only a page, with the cursor in a link's title, keeps that link's heading and wording, even if the title has been cleared.
 9. A page is never filed outside the notebook, or where it would stop being a note.
 10. No folder is made until I accept the preview.
 11. Ctrl-Y puts back all that my last run of cuts took, in any page.

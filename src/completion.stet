@@ -1,7 +1,7 @@
 // Offers titles and headings for a link that's being typed.
 import ./links { Inside, Link, target_before }
 import ./notebook { Notebook, Page }
-import ./outline { Span, line_start, link_stop }
+import ./outline { Span, closing_brackets, line_start }
 import ./search
 import ./titles
 
@@ -32,14 +32,15 @@ pub fn Completion.at(book: Notebook, page: Page, cursor: Size) -> Completion? {
   start = cursor - query.size
   if query.find_in(target_stop) is not none or page.outline.is_code(start - 1) { return none }
 
-  is_closed = not page.outline.links_in(Span { start: cursor, end: cursor }).is_empty()
-  rest = if is_closed { try page.text[cursor..].find_in(link_stop) } else { 0 }
-  inside = Inside.of(page.text[start..cursor + rest])
+  // The outline can't tell this, since it leaves out a link whose target has been cleared.
+  closing = closing_brackets(page.text, cursor)
+  inside = Inside.of(page.text[start..closing else cursor])
   replaced = Span { start, end: start + inside.target.size }
   if cursor > replaced.end { return none }  // It's in the middle of an escaped bar.
 
   heading = if query.has('#') { "" } else { inside.target[inside.target.find_or_end('#')..] }
   offers = try Offers.of(offers_for(book, page, query))
+  is_closed = closing is not none
   Completion { replaced, is_closed, heading, bar: inside.bar, offers: Frozen.of(offers) }
 }
 

@@ -48,7 +48,7 @@ pub type Outline {
 pub const byte_order_mark = "\u{feff}"
 const backtick = ascii_set("`")
 const markup_start = ascii_set("[]`")
-pub const link_stop = ascii_set("[]\r\n")
+const link_stop = ascii_set("[]\r\n")
 
 // Returns the position of the line feed that ends the line at `at`, or else the end of the text.
 pub fn line_end(text: Str, at: Size) -> Size { at + text.bytes[at..].find_or_end('\n') }
@@ -130,11 +130,16 @@ fn Outline.is_in_target(self, at: Size) -> Bool { at < (@markdown_links.last()?.
 fn is_escaped(text: [u8], at: Size) -> Bool { (at - text[..at].trim_end_chars("\\").size) % 2 == 1 }
 
 fn link_starting(text: Str, start: Size, is_in_row: Bool) -> PlacedLink? {
-  rest = try text[start..].strip_prefix("[[")
-  size = try rest.find_in(link_stop)
-  if not rest[size..].starts_with("]]") { return none }
-  link = try Link.read(rest[..size])
-  PlacedLink { span: Span { start, end: start + size + 4 }, link, is_in_row }
+  if not text[start..].starts_with("[[") { return none }
+  closing = try closing_brackets(text, start + "[[".size)
+  link = try Link.read(text[start + "[[".size..closing])
+  PlacedLink { span: Span { start, end: closing + "]]".size }, link, is_in_row }
+}
+
+// Given a position after a link's opening brackets, returns that of its closing ones.
+pub fn closing_brackets(text: Str, inside: Size) -> Size? {
+  stop = inside + try text[inside..].find_in(link_stop)
+  if text[stop..].starts_with("]]") { stop } else { none }
 }
 
 // Code ends at the next run of as many backticks as it began with.
