@@ -331,6 +331,14 @@ test "L turns a mention into a link, and moves on to the next" {
   expect screen.shows("2 links, 1 mention")
 }
 
+test "a file's name isn't a mention" {
+  var screen =
+    start([("Sleep.md", ""), ("Log.md", "Poor sleep. See data/sleep.csv and sleep.2021.txt.")])
+  expect screen.shows("0 links, 1 mention")
+  screen.press("\tl")
+  expect file("Log.md") == "Poor [[sleep]]. See data/sleep.csv and sleep.2021.txt."
+}
+
 test "a mention isn't linked in a file that has changed since it was listed" {
   var screen = start([("Sleep.md", ""), ("Diet.md", "Eat, then sleep.")])
   io.save("notes/Diet.md", "Eat less, then sleep.")
