@@ -98,8 +98,13 @@ pub fn Lexicon.of(book: Notebook) -> Lexicon {
 
 // Returns the mentions to suggest, in the order of the text.
 pub fn Lexicon.mentions_in(self, page: Page) -> List<Mention> {
-  // A title is suggested just if nothing that overlaps it, anywhere in the page, beats it.
-  claim every mention: Mention { result.has(mention) == wins(@titles_in(page), mention) }
+  // A title is suggested just if nothing that overlaps it, anywhere in the page, beats it, and it
+  // isn't followed by a dot and an ASCII letter or digit.
+  claim every mention: Mention {
+    result.has(mention) == (wins(@titles_in(page), mention)
+      and not (page.text.get(mention.span.end) == '.'
+        and page.text.get(mention.span.end + 1) is some('a'..='z' | 'A'..='Z' | '0'..='9')))
+  }
 
   longest(@titles_in(page))
 }

@@ -74,6 +74,10 @@ table Gap     | text: Str                    | is_space: Bool {
   mail        | " a@a.example "              | false
   markdown    | ",[a a a](<a (a) a.md>),"    | false
   unspaced    | "、https://a.example/東京。" | false
+  full_stop   | ". "                         | false
+  no_space    | ".é "                        | false
+  extension   | ".Csv "                      | false
+  version     | ".2 "                        | false
   longer_word | " aa "                       | false
 }
 
@@ -81,7 +85,7 @@ type Phrase = List<Word> where 1 <= it.size <= 3
 
 fn numbers(words: [Word]) -> List<Int> { words.map(word => word.number) }
 
-data Spelled { span: Span, numbers: List<Int>, length: Int }
+data Spelled { span: Span, numbers: List<Int>, length: Int, names_file: Bool }
 
 test "each run of words that spells a title and has no longer rival is listed, and can be linked" (
   phrases: [Phrase; 5],
@@ -100,17 +104,20 @@ test "each run of words that spells a title and has no longer rival is listed, a
       if phrases.any(phrase => numbers(phrase) == numbers(words)) {
         span = Span { start: spans[first].start, end: spans[last].end }
         length = words.sum(word => word.length) + last - first
-        runs.push(Spelled { span, numbers: numbers(words), length })
+        names_file = prose[last].1 is some(:extension | :version)
+        runs.push(Spelled { span, numbers: numbers(words), length, names_file })
       }
 
       if prose[last].1 is some(gap) and not gap.is_space { break }
     }
   }
 
-  winners = runs.filter(run => runs.all(other => {
-    is_apart = other.span.end <= run.span.start or run.span.end <= other.span.start
-    is_apart or (-run.length, run.span.start) <= (-other.length, other.span.start)
-  }))
+  winners = runs.filter(
+    run => not run.names_file and runs.all(other => {
+      is_apart = other.span.end <= run.span.start or run.span.end <= other.span.start
+      is_apart or (-run.length, run.span.start) <= (-other.length, other.span.start)
+    })
+  )
 
   names = phrases.map(phrase => phrase.map(word => word.text).join(" "))
   paths = names.map(name => "{name}.md")
