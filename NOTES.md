@@ -37,6 +37,7 @@
 - The lower pane has a row for each link from another page, and then one for each mention. It cuts a sentence 400 bytes from the link or mention.
 - A link there to a heading that the open page lacks is labelled `broken`, names that heading and comes first, and the count reads like "3 links (1 broken), 2 mentions". This follows my edits within two seconds, even if they can't be saved.
 - A mention is whole words, in any case, outside links, code, Markdown links and addresses (which have `://`, `www.`, `a.org/` or `a@b`). In scripts that have no spaces, it can begin at any character.
+- A title that's followed directly by a dot and an ASCII letter or digit, as in `sleep.csv`, isn't a mention. A shorter title that overlaps it isn't suggested in its place.
 - The longest title is the one with the most characters, counted as titles are compared, so ß is two. Of two that are as long, the earlier is suggested.
 - A mention can be wrapped over two lines of a paragraph, and linking it joins them.
 - Linking a mention is refused if that would change the note's other links, headings or words, or if a change elsewhere means that it's no longer suggested.

@@ -112,8 +112,9 @@ filing may change it. No proof rules out a crash.
   It's only tested that the notes are read afresh for this, that the recovery file holds the rename,
   and that no link is repaired sooner.
 - *Mentions.* A title that's found in a note is suggested unless it overlaps a longer one, or an
-  earlier one that's as long. Nothing else is suggested. Finding every title, leaving out links,
-  code and addresses, and filling the lower pane are only tested.
+  earlier one that's as long, or is followed by a dot and an ASCII letter or digit, as in
+  `sleep.csv`. Nothing else is suggested. Finding every title, leaving out links, code and
+  addresses, and filling the lower pane are only tested.
 - *Saving.* A save only marks your text as saved once it has been written, to its file or to a copy.
   It looks at the file first, and doesn't replace another editor's change. A change in the instant
   after that look would be lost.

@@ -101,12 +101,19 @@ pub fn Lexicon.mentions_in(self, page: Page) -> List<Mention> {
   // A title is suggested just if nothing that overlaps it, anywhere in the page, beats it, and it
   // isn't followed by a dot and an ASCII letter or digit.
   claim every mention: Mention {
-    result.has(mention) == (wins(@titles_in(page), mention)
-      and not (page.text.get(mention.span.end) == '.'
-        and page.text.get(mention.span.end + 1) is some('a'..='z' | 'A'..='Z' | '0'..='9')))
+    result.has(mention)
+      == (wins(@titles_in(page), mention)
+        and not (page.text.get(mention.span.end) == '.'
+          and page.text.get(mention.span.end + 1) is some('a'..='z' | 'A'..='Z' | '0'..='9')))
   }
 
-  longest(@titles_in(page))
+  // A title that's left out here still beats those it overlaps, which are part of the same name.
+  longest(@titles_in(page)).filter(mention => not is_extension(page.text, mention.span.end))
+}
+
+// Whether a file's name goes on here, as after the first word of sleep.csv or sleep.2021.txt.
+fn is_extension(text: [u8], at: Size) -> Bool {
+  text.get(at) == '.' and text.get(at + 1) is some(byte) and (byte.is_letter() or byte.is_digit())
 }
 
 spec fn wins(found: [Mention], mention: Mention) -> Bool {
