@@ -488,6 +488,16 @@ test "a new title can't end in a backslash" {
   expect screen.shows("Refused: A title can't end in a backslash.") and Fs.files == before
 }
 
+test "a title that's too long for a file's name is refused before the preview" {
+  var screen = start_linked()
+  before = copy Fs.files
+  screen.press("{rename_to}{"x".repeat(each(253, 300))}\r")
+  expect screen.shows("too long") and not screen.shows("will be updated") and Fs.files == before
+
+  screen.press("{cut_to_start}{"x".repeat(252)}\r\r")
+  expect io.list_names("notes") == ["Diet.md", "{"x".repeat(252)}.md"]
+}
+
 test "the preview on the screen shows each link that then changes, and no others" (
   sketches: [Sketch; 3],
 ) {
