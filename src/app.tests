@@ -155,6 +155,40 @@ test "whatever name it's given, a page is still a note afterwards, and its links
   expect page.names_file(log.path) and log.names_file(page.path)
 }
 
+test "a name of any length is either refused as too long, or previewed and then given" {
+  extension = each(".md", ".txt")
+  letter = each("x", "é", "語")
+  long = letter.repeat(each(250..=258) / letter.size)
+  (typed, path) = each(
+    ("{long}", "{long}{extension}"),
+    ("a/{long}", "a/{long}{extension}"),
+    ("{long}/", "{long}/Sleep{extension}"),
+    ("a/{long}/b/", "a/{long}/b/Sleep{extension}"),
+  )
+
+  var app = open_with(Map.of_pairs([("Sleep{extension}", "Rest")]))
+  is_too_long = path.split('/').any(name => name.size > 255)
+  plan = app.plan_rename(typed) catch rename.Refusal(refusal) {
+    expect is_too_long and refusal.message().contains("too long")
+    return
+  }
+
+  app.rename(plan)
+  expect files_on_disk() == Map.of_pairs([(path, "Rest")])
+}
+
+test "a page isn't renamed to a path that's too long to be read again" {
+  path = "{"{"a".repeat(199)}/".repeat(20)}Sleep.md"
+  var app = open_with(Map.of_pairs([(path, "Rest")]))
+  expect app.plan_rename("x".repeat(200)) fails io.Error { reason: :invalid, .. }
+}
+
+test "a title that's too long starts no page, and is said to be" {
+  var app = open_with(Map())
+  app.open_title("x".repeat(253))
+  expect app.notice.contains("too long") and io.list_names("notes") == ["Home.md"]
+}
+
 // A new name for a heading: one that the notes may use already, or an odd one.
 type Name = known(Topic) | fresh | hashed | no_anchor
 
