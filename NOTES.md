@@ -23,6 +23,7 @@
 - Titles and headings are compared without regard to case, spacing or how an accent is encoded.
 - If several files have one title, links reach the first by path.
 - A new title can't be blank, begin with a dot, end in a backslash, or have `[`, `]`, `|`, `#`, a backtick, `/` or a control character. A file that's already named so can be opened and renamed, but isn't offered or suggested as a link.
+- A new title is too long if its file's name, with the extension, would have more than 255 bytes. So is a folder's name of more than 255.
 - The program opens on the note that was changed last, and starts Home.md in a folder that has none.
 - A new page is a `.md` file at the top of the folder. If the link that started it names a heading, it begins with that heading.
 - No page is started under the title of a note that can't be read. The titles in a subfolder that can't be read aren't known, so they count as free.
@@ -69,6 +70,7 @@
 - If the page stays in its folder, only the file's name in a target is rewritten. In a new name, of a file or a folder, ASCII other than letters, digits and `-._~` is percent-encoded.
 - A Markdown link in a heading is part of that heading's name. It's repaired, but a page's rename is refused if a link in double brackets names that heading as it is or as it would be, since rule 1 would be broken.
 - A page's rename is refused if links are waiting for the new title, or a Markdown link already names the new file. The message names the note.
+- A rename or a filing is refused if the new path is too long for the system to open.
 - A rename is refused if any note can't be read, or if one whose links have to change is read-only.
 - A page's rename leaves a first line such as `# Old title` alone.
 - If the affected notes change during the preview, it's shown again.
@@ -80,7 +82,7 @@
 **Filing a page**
 - In the name that Ctrl-R is given, what follows the last `/` is the title, and what's before it is the folder, counted from the top of the notebook. A leading `/` is allowed. With no `/` the folder stays, and with nothing after the last one the title stays, even if it wouldn't do as a new one.
 - Space around a folder's name is dropped, and space inside it is kept. Case counts, so on a disk that ignores case, another spelling of a folder that's there is refused.
-- It's refused if a folder's name is blank, begins with a dot or has a control character, or if a file or a symbolic link is in that folder's place, or if the path is too long for the system to open. It's refused as unchanged only if the title and the folder both are.
+- It's refused if a folder's name is blank, begins with a dot or has a control character, or if a file or a symbolic link is in that folder's place. It's refused as unchanged only if the title and the folder both are.
 - The preview shows both paths, and says if a folder will be made. It's shown again if that changes.
 - Missing folders are made. No folder is removed, whether it's left empty or the move then fails.
 - A Markdown link to the page gets the shortest path from its own note.

@@ -188,6 +188,7 @@ pub fn App.open_title(edit self, title: Str) {
 
 fn App.start_page(edit self, title: Str, heading: Str) {
   if titles.problem(title) is some(problem) { return @report(problem.message) }
+  if titles.is_too_long(title, ".md") { return @report(titles.Problem.too_long.message) }
   if @folder.unreadable_titled(title) is some(e) { fail e }
   page = @folder.create(title, if heading.is_empty() { "" } else { heading_line(heading) })
   @visit(page.path, page.text.size)
@@ -253,6 +254,7 @@ pub fn App.plan_rename(edit self, typed: Str, heading: ChosenHeading? = none) ->
   @folder.check_readable()
   plan = @planned(typed, heading)
   makes_folder = plan.repair.is_filing() and @folder.lacks_folder(plan.repair.to)
+  @folder.check_path(plan.repair.to)
   Plan { ..plan, makes_folder }
 }
 

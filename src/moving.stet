@@ -161,14 +161,10 @@ fn Folder.repair_due(self, move: Move) -> Repair? {
 // Whether a folder has to be made, to file a page at this path. It's refused if one can't be.
 pub fn Folder.lacks_folder(self, path: Str) -> Bool {
   top = io.Folder.open_to_read(@root)
-  var above = "", is_missing = false
+  var above = ""
   for name in titles.folder_names(path) {
     here = if above.is_empty() { copy name } else { "{above}/{name}" }
-    found = top.stat(here) else {
-      is_missing = true
-      break
-    }
-
+    found = top.stat(here) else return true
     if found.kind is not :folder { fail Refusal.not_folder(here) }
 
     // On a disk that ignores case, the page would turn up at a path that its links don't name.
@@ -176,10 +172,11 @@ pub fn Folder.lacks_folder(self, path: Str) -> Bool {
     above = here
   }
 
-  // This fails if the path is too long for the system, which would move the page but not read it.
-  _ = io.stat(@locate(path))
-  is_missing
+  false
 }
+
+// Fails if the path is too long for the system, which would move a page there but not read it.
+pub fn Folder.check_path(self, path: Str) { _ = io.stat(@locate(path)) }
 
 // Follows no symbolic link, even one that has been put in a folder's place since the preview.
 fn Folder.move_file(self, plan: Plan) {

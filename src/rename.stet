@@ -196,6 +196,7 @@ spec fn is_name_refused(book: Notebook, page: Page, folder: Str, title: Str) -> 
   to = titles.renamed(page.path, folder, title)
   (folder != FileName.of(page.path).folder and titles.folder_problem(folder) is not none)
     or (title != page.title and titles.problem(title) is not none)
+    or (title != page.title and titles.is_too_long(title, FileName.of(page.path).extension))
     or (title == page.title and folder == FileName.of(page.path).folder)
     or (any other in book.pages {
       other.path != page.path
@@ -213,6 +214,10 @@ fn check_name(book: Notebook, page: Page, folder: Str, title: Str) {
   }
 
   if is_retitled and titles.problem(title) is some(problem) { fail Refusal.bad_title(problem) }
+  if is_retitled and titles.is_too_long(title, FileName.of(page.path).extension) {
+    fail Refusal.bad_title(:too_long)
+  }
+
   if not is_filing and not is_retitled { fail Refusal.unchanged }
 
   (to, key) = (titles.renamed(page.path, folder, title), titles.key(title))

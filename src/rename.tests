@@ -119,8 +119,10 @@ fn planned_beside(title: Str, contents: [u8]) -> Plan {
   page = Page.new("{title}.md", "")
   book = Notebook.new([Frozen.of(page), Frozen.of(Page.from_file("Old.txt", contents))])
 
-  // The new title is longer than the file, so no link there can be waiting for it.
-  plan(book, page, "", "Rest".repeat(contents.size))
+  // No link there may be waiting for the new title.
+  var number = 0
+  while book.pages.any(other => other.links_to(titles.key("Rest {number}"))) { number += 1 }
+  plan(book, page, "", "Rest {number}")
 }
 
 test "a link isn't overlooked in a note from Windows, or in one that has a stray byte" {

@@ -25,14 +25,23 @@ pub fn key(title: Str) -> Text { unicode.name_key(tidy(title)) }
 // These mean something in a link or in a path.
 const reserved = ascii_set("[]|#`/")
 
+// The most that common disks allow in a file's name.
+const max_name_bytes = 255
+
+pub fn is_too_long(title: Str, extension: Str) -> Bool {
+  title.size + extension.size > max_name_bytes
+}
+
 // What keeps a title from being both a file's name and the target of a link.
 pub table Problem | message: Str {
   blank           | "A title can't be blank."
   hidden          | "A title can't begin with a dot."
   reserved        | "A title can't have any of [ ] | # ` / or a control character."
   backslash       | "A title can't end in a backslash."
+  too_long        | "That title is too long for a file's name."
 }
 
+// Leaves the length to `is_too_long`, since that depends on the file's extension.
 pub fn problem(title: Str) -> Problem? {
   claim if result is none {
     not title.is_empty() and not title.has('/') and title[0] != '.'
@@ -50,6 +59,7 @@ pub table FolderProblem | message: Str {
   blank                 | "A folder's name can't be blank."
   hidden                | "A folder's name can't begin with a dot."
   control               | "A folder's name can't have a control character."
+  too_long              | "That folder's name is too long."
 }
 
 // `folder` is empty or ends in a slash.
@@ -57,6 +67,7 @@ pub fn folder_problem(folder: Str) -> FolderProblem? {
   if folder.starts_with("/") or folder.contains("//") { return :blank }
   if is_hidden(folder) { return :hidden }
   if folder.has_controls() { return :control }
+  if folder_names(folder).any(name => name.size > max_name_bytes) { return :too_long }
   none
 }
 
@@ -121,9 +132,6 @@ pub fn renamed(path: Str, folder: Str, title: Str) -> Text {
 
   "{folder}{title}{name.extension}"
 }
-
-// The most that common disks allow in a file's name.
-const max_name_bytes = 255
 
 // Returns the title of a page's copy, which is shortened if its file's name would be too long.
 pub fn for_copy(title: Str, number: Int) -> Text {
