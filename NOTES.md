@@ -1,7 +1,7 @@
 # Notes
 
 ## Open questions
-- May a page be filed if another file already has its title? It may, since keeping a title isn't taken as colliding with one (rule 3). It's refused only if the new path is taken, or if links name that title and would reach the other file, or the reverse.
+None.
 
 ## Rules that must always hold
 1. After a rename or a filing, every link outside code, a Markdown link included, reaches the same page and heading as before, or still reaches none. The one accepted limit is that Ctrl-R doesn't protect a fragment that reaches a heading by the target of a Markdown link in it, as `#on-itsleepmd` reaches `## On [it](Sleep.md)`.
@@ -83,6 +83,7 @@
 - In the name that Ctrl-R is given, what follows the last `/` is the title, and what's before it is the folder, counted from the top of the notebook. A leading `/` is allowed. With no `/` the folder stays, and with nothing after the last one the title stays, even if it wouldn't do as a new one.
 - Space around a folder's name is dropped, and space inside it is kept. Case counts, so on a disk that ignores case, another spelling of a folder that's there is refused.
 - It's refused if a folder's name is blank, begins with a dot or has a control character, or if a file or a symbolic link is in that folder's place. It's refused as unchanged only if the title and the folder both are.
+- A page may be filed when another file has its title, since keeping a title isn't colliding with one (rule 3). That's refused only if the new path is taken, or if links name that title and would reach the other file, or the reverse.
 - The preview shows both paths, and says if a folder will be made. It's shown again if that changes.
 - Missing folders are made. No folder is removed, whether it's left empty or the move then fails.
 - A Markdown link to the page gets the shortest path from its own note.

@@ -96,8 +96,8 @@ filing may change it. No proof rules out a crash.
   The disk can refuse it too. That, and which names aren't allowed, are only tested.
 - *Where a page is filed.* It gets the folder and the title that were asked for, and keeps its
   extension. Its new path is inside the notebook, and isn't hidden. Reading the folder out of what
-  you type is only tested. So is refusing a path that's too long, or that goes through a file or a
-  symbolic link.
+  you type is only tested. So is refusing a name or a path that's too long, or a path that goes
+  through a file or a symbolic link.
 - *Refusing a heading's rename.* It's refused if another heading in the page has the new name, or
   the page isn't UTF-8. Which names aren't allowed, and that it isn't refused needlessly, are only
   tested.

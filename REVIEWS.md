@@ -1,5 +1,7 @@
 # Reviews
 
+Of the bugs below, these are still open: 3 in the first review, and 4, 5 and 6 in the second.
+
 ## 2027-01-07, at 6cf3b62
 
 I ran the built program in a terminal, and read the files afterwards. I found three bugs, each on
