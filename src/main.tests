@@ -4,6 +4,7 @@ import system { FakeEnv, FakeLog, FakeStdin, FakeStdout }
 import tasks
 import unix { FakeTerminal }
 import ./samples { disk_with }
+import /test/keys { ctrl_end, interrupt, quit }
 
 with Env = FakeEnv { vars: Map(), arguments: ["notes"] },
   Fs, Disk, FileInfo, FileControl = disk_with([("Sleep.md", "Rest.")]),
@@ -16,14 +17,14 @@ with Env = FakeEnv { vars: Map(), arguments: ["notes"] },
 test "Ctrl-Q quits, and the terminal is put back" {
   // If the key were lost, the program would rightly keep running.
   run_as_written()
-  Stdin.after(2s, "\x11")
+  Stdin.after(2s, quit)
   expect main() == 0 and Terminal.mode is :normal
   expect Stdout.out.contains("Rest.")
 }
 
 test "Ctrl-C isn't a success" {
   run_as_written()
-  Stdin.after(1s, "\x03")
+  Stdin.after(1s, interrupt)
   expect main() == 130
 }
 
@@ -48,8 +49,8 @@ test "what was just typed is saved, however the program ends" {
   run_as_written()
   Stdin.after(100ms, "Do ")
   match each(0..3) {
-    0 => Stdin.after(200ms, "\x11")
-    1 => Stdin.after(200ms, "\x03")
+    0 => Stdin.after(200ms, quit)
+    1 => Stdin.after(200ms, interrupt)
     else => Signals.after(200ms, :hup)
   }
 
@@ -60,7 +61,7 @@ test "what was just typed is saved, however the program ends" {
 test "quitting saves the text, though a sync has just changed the page and added a copy" {
   run_as_written()
   Stdin.after(100ms, "Do ")
-  Stdin.after(300ms, "\x11")
+  Stdin.after(300ms, quit)
   (exit_code, _) = tasks.all(
     () => main(),
     () => {
@@ -75,7 +76,7 @@ test "quitting saves the text, though a sync has just changed the page and added
 test "text that can't be saved is printed at the end" {
   run_as_written()
   Fs.free_bytes = 0
-  Stdin.after(1s, "Do \x11")
+  Stdin.after(1s, "Do {quit}")
   expect main() == 1 and Stdout.out.ends_with("Do Rest.\n")
 }
 
@@ -83,7 +84,7 @@ test "a page that's printed at the end keeps its tabs" {
   run_as_written()
   Fs.write_file("notes/Sleep.md", "hours\t7")
   Fs.free_bytes = 0
-  Stdin.after(1s, "My \x11")
+  Stdin.after(1s, "My {quit}")
   expect main() == 1 and Stdout.out.ends_with("My hours\t7\n")
 }
 
@@ -94,7 +95,7 @@ test "a printed page has every character that's safe for a terminal, and no othe
   spacing = each(" ", "\t", "\n")
   Fs.write_file("notes/Sleep.md", chars.map(char => "{char}.").join(spacing))
   Fs.free_bytes = 0
-  Stdin.after(1s, "\x1b[1;5F!\x11")  // Ctrl-End, an edit, and Ctrl-Q
+  Stdin.after(1s, "{ctrl_end}!{quit}")
   shown = chars.map(char => if char.is_unsafe_to_print() and char is not '\t' | '\n' {
     "\u{fffd}."
   } else {
@@ -106,7 +107,7 @@ test "a printed page has every character that's safe for a terminal, and no othe
 
 test "a second copy can't open the same folder" {
   run_as_written()
-  Stdin.after(2s, "\x11")
+  Stdin.after(2s, quit)
   expect tasks.map_index(2, _ => main()).sorted() == [0, 1]
   expect Log.lines.any(line => line.contains("open in another window"))
 }
@@ -115,6 +116,6 @@ test "what was just typed is saved even if the terminal can't be put back" {
   run_as_written()
   Terminal.set_input_mode.answer_next(:done(:normal))
   Terminal.set_input_mode.answer_next(:failed(:other))
-  Stdin.after(100ms, "Do \x11")
+  Stdin.after(100ms, "Do {quit}")
   expect main() == 0 and io.read_text("notes/Sleep.md") == "Do Rest."
 }

@@ -4,6 +4,11 @@ import io
 import extra/tui
 import ./model { Model, Sketch }
 import ./samples { disk_with }
+import /test/keys {
+  alt_backspace, alt_d, back, backspace, ctrl_backspace, ctrl_delete, cut_line, cut_to_start,
+  cut_word, delete, down, end, escape, f5, heading_to, home, left, next_link, open, page_down,
+  page_up, paste, put_back, redo, rename_heading, rename_page, rename_to, right, save, undo, up,
+}
 
 with Fs, Disk, FileInfo, FileControl = disk_with([])
 
@@ -57,26 +62,6 @@ test "it opens on the note that was changed last" {
 test "an empty folder gets a first page" {
   expect start([]).shows("Home") and file("Home.md") == ""
 }
-
-const down = "\x1b[B"
-const right = "\x1b[C"
-const page_down = "\x1b[6~"
-const end = "\x1b[F"
-const delete = "\x1b[3~"
-const next_link = "\x0e"
-const back = "\x02"
-const escape = "\x1b"
-const open = "\x0f"
-const rename_to = "\x12\x15"   // Ctrl-R, and then Ctrl-U to clear the old title
-const heading_to = "\x14\x15"  // Ctrl-T, and then Ctrl-U
-const undo = "\x1a"
-const cut_line = "\x0b"
-const cut_to_start = "\x15"
-const cut_word = "\x17"
-const put_back = "\x19"
-const alt_d = "\x1bd"
-const alt_backspace = "\x1b\x7f"
-const ctrl_backspace = "\x1b[127;5u"
 
 test "keys edit the page" {
   var screen = start([("Sleep.md", "Rest\nwell")])
@@ -762,7 +747,7 @@ fn start_lab() -> Screen {
 
 test "Ctrl-T says if there's no heading, and only the first of a repeated one takes the links" {
   var screen = start_lab()
-  screen.press("\x14")
+  screen.press(rename_heading)
   expect screen.shows("There's no heading") and screen.state.dialog is none
 
   (rows, page, log) = each(
@@ -783,7 +768,7 @@ test "a heading's rename that's refused or canceled changes nothing, and one of 
     ("{heading_to}slow  WAVES\r\r", "Refused: Another heading"),
     ("{heading_to}a|b\r\r", "Refused: A heading can't have"),
     ("{heading_to} \r\r", "Refused: A heading can't be blank"),
-    ("\x14 \r\r", "Refused: That's its name already"),
+    ("{rename_heading} \r\r", "Refused: That's its name already"),
     ("{open}Log\r{down}{heading_to}On rest\r\r", "Refused: A heading that holds a link"),
     ("{heading_to}Rests\r", "## Naps → ## Rests"),
   )
@@ -808,7 +793,7 @@ test "a heading can't take the anchor of one that a fragment reaches" {
 
 test "unsaved text is saved before a heading's rename, and the cursor stays by it" {
   var screen = start([("Sleep.md", "[[#Naps]]\n## Naps\n")])
-  screen.press("{down}{down}Or [[#Naps]] \x14 again\r")
+  screen.press("{down}{down}Or [[#Naps]] {rename_heading} again\r")
   expect file("Sleep.md") == "[[#Naps]]\n## Naps\nOr [[#Naps]] "
   screen.press("\r{undo}!")
   expect screen.text() == "[[#Naps again|#Naps]]\n## Naps again\nOr [[#Naps again|#Naps]] !"
@@ -906,7 +891,7 @@ type Detour = open_page | open_read_only | go_back | rename | change_elsewhere |
 test "whatever happens after a cut, the text can still be put back" (detours: [Detour; 3]) {
   Fs.write_file("notes/Old.txt", [0xe9])
   var screen = start([("Sleep.md", "Eat early"), ("Diet.md", "")])
-  screen.press(each(cut_line, "{end}\x15"))
+  screen.press(each(cut_line, "{end}{cut_to_start}"))
   for number, detour in detours {
     match detour {
       :open_page => screen.press("{open}Diet\r")
@@ -930,16 +915,16 @@ const other_keys: List<Text> = [
   alt_d,
   alt_backspace,
   ctrl_backspace,
-  "\x1b[3;5~",
-  "\x7f",
+  ctrl_delete,
+  backspace,
   "é",
   right,
   down,
   undo,
   put_back,
   escape,
-  "\x13",
-  "\x1b[15~",
+  save,
+  f5,
   "\t{cut_line}\t",
   "{open}x{cut_to_start}Diet\r",
   "{open}Old\r{cut_line}{back}",
@@ -998,27 +983,27 @@ const any_key: List<Text> = [
   "語",
   "\r",
   "\t",
-  "\x1b",
-  "\x7f",
-  "\x1b[3~",
-  "\x1b[A",
-  "\x1b[B",
-  "\x1b[C",
-  "\x1b[D",
-  "\x1b[H",
-  "\x1b[F",
-  "\x1b[5~",
-  "\x1b[6~",
-  "\x0b",
-  "\x19",
-  "\x1a",
-  "\x1bz",
-  "\x0e",
-  "\x02",
-  "\x0f",
-  "\x12",
-  "\x14",
-  "\x1b[200~a\r\n[[Diet]]\x1b[201~",
+  escape,
+  backspace,
+  delete,
+  up,
+  down,
+  right,
+  left,
+  home,
+  end,
+  page_up,
+  page_down,
+  cut_line,
+  put_back,
+  undo,
+  redo,
+  next_link,
+  back,
+  open,
+  rename_page,
+  rename_heading,
+  paste("a\r\n[[Diet]]"),
 ]
 
 type Presses = List<u8> where it.size <= 60

@@ -4,6 +4,7 @@ import io
 import settings
 import tasks
 import extra/tui
+import ./keys { quit }
 
 const patience = 60s
 
@@ -74,7 +75,7 @@ pub fn Driver.kill_after(edit self, keys: Str, is_time: fn() -> Bool fails io.Er
 
 pub fn Driver.quit(edit self) {
   terminal = Exec.stream(@child, :input) else panic("it has no terminal")
-  terminal.add("\x11".bytes)
+  terminal.add(quit.bytes)
 
   // Read to the end, since it can't end while the terminal's buffer is full.
   while tasks.limit_waits(patience, () => terminal.next()) is not none {}

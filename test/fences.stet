@@ -1,6 +1,7 @@
 // Renames a page beside a note that's full of things that begin like code, and never end.
 import io
 import ./driver { Driver, check_file }
+import ./keys { open, rename_to }
 
 const count = 100_000
 
@@ -18,8 +19,8 @@ fn main() {
 
   var program = Driver.start()
   program.press("", "Points here")
-  program.press("\x0fSleep\r", "1 link,")
-  program.press_promptly("\x12\x15Rest\r", "1 link in 1 note")
+  program.press("{open}Sleep\r", "1 link,")
+  program.press_promptly("{rename_to}Rest\r", "1 link in 1 note")
   program.press("\r", "Renamed to Rest.md")
   program.quit()
 

@@ -2,6 +2,7 @@
 // only some have changed.
 import io
 import ./driver { Driver, check_file }
+import ./keys { open, rename_to }
 
 const note_count = 4000
 const repaired = "[a](Archive/Index.md)"
@@ -25,8 +26,8 @@ fn kill_during_filing() -> Int {
 
   var program = Driver.start()
   program.press("", "Points here")
-  program.press("\x0fIndex\r", "╭ Index")
-  program.press("\x12\x15Archive/\r", "8,000 links in 4,001 notes")
+  program.press("{open}Index\r", "╭ Index")
+  program.press("{rename_to}Archive/\r", "8,000 links in 4,001 notes")
   program.kill_after("\r", () => io.read_text(note(0)) == repaired)
   List.filled_by(note_count, number => io.read_text(note(number))).count(text => text == repaired)
 }

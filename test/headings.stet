@@ -1,6 +1,7 @@
 // Renames a heading that 4,000 notes link to, and kills the program when only some have changed.
 import io
 import ./driver { Driver, check_file }
+import ./keys { heading_to, open }
 
 const note_count = 4000
 const repaired = "[[Lab#Ideas|Lab#Notes]]"
@@ -20,8 +21,8 @@ fn kill_during_rename() -> Int {
 
   var program = Driver.start()
   program.press("", "Points here")
-  program.press("\x0fLab\r", "4,000 links")
-  program.press("\x14\x15Ideas\r", "4,000 links in 4,000 notes")
+  program.press("{open}Lab\r", "4,000 links")
+  program.press("{heading_to}Ideas\r", "4,000 links in 4,000 notes")
   program.kill_after("\r", () => io.read_text(note(0)) == repaired)
   List.filled_by(note_count, number => io.read_text(note(number))).count(text => text == repaired)
 }

@@ -1,6 +1,7 @@
 // Types in pages that are full of links to headings, where there are thousands to look through.
 import io
 import ./driver { Driver }
+import ./keys { open }
 
 const heading_count = 4000
 
@@ -21,7 +22,7 @@ fn main() {
   var program = Driver.start()
   program.press("", "Points here")
   for (title, _) in indexes {
-    program.press("\x0f{title}\r", "╭ {title}")
+    program.press("{open}{title}\r", "╭ {title}")
     program.type_briskly("Typing should keep up with me.")
   }
 

@@ -2,6 +2,7 @@
 // mentions one page, and a tenth of them link to its heading.
 import io
 import ./driver { Driver, check_file }
+import ./keys { backspace, ctrl_end, heading_to, open, rename_to }
 
 const note_count = 20_000
 const prose = "The second trial ran longer, and its results on memory agreed with the first. "
@@ -23,19 +24,19 @@ fn main() {
 
   var program = Driver.start()
   program.press("", "Points here")
-  program.press("\x0fnote 19999\r", "╭ Note 19999")
-  program.press("\x0fjournal\r", "Day one.")
+  program.press("{open}note 19999\r", "╭ Note 19999")
+  program.press("{open}journal\r", "Day one.")
   program.press("One megabyte. ", "One megabyte. Day one.")
-  program.press("\x0fmemory\r", "2,000 links, 32,000 mentions")
+  program.press("{open}memory\r", "2,000 links, 32,000 mentions")
   program.press("[[", "Journal")
   program.press("note 777#res\r.", "Note 777#Results.")
-  program.press("\x12\x15Remembering\r", "2,000 links in 2,000 notes")
+  program.press("{rename_to}Remembering\r", "2,000 links in 2,000 notes")
   program.press("\r", "Renamed to Remembering.md")
-  program.press("\x1b[1;5Fx", "2,000 links (2,000 broken)")
-  program.press("\x7f", "2,000 links, 0 mentions")
-  program.press("\x14\x15Sorts\r", "2,000 links in 2,000 notes")
+  program.press("{ctrl_end}x", "2,000 links (2,000 broken)")
+  program.press(backspace, "2,000 links, 0 mentions")
+  program.press("{heading_to}Sorts\r", "2,000 links in 2,000 notes")
   program.press("\r", "Renamed to Sorts")
-  program.press("\x12\x15Archive/2021/\r", "A folder will be made")
+  program.press("{rename_to}Archive/2021/\r", "A folder will be made")
   program.press("\r", "Renamed to Archive/2021/Remembering.md")
   program.quit()
 

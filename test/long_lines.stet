@@ -2,6 +2,7 @@
 // links or of things that begin like them.
 import io
 import ./driver { Driver, check_file }
+import ./keys { heading_to, open, rename_to }
 
 const count = 20_000
 
@@ -18,12 +19,12 @@ fn main() {
 
   var program = Driver.start()
   program.press("", "Points here")
-  program.press("\x0fSleep\r", "20,000 links")
-  program.press_promptly("\x12\x15Rest\r", "40,000 links in 1 note")
+  program.press("{open}Sleep\r", "20,000 links")
+  program.press_promptly("{rename_to}Rest\r", "40,000 links in 1 note")
   program.press("\r", "Renamed to Rest.md")
-  program.press_promptly("\x14\x15Dozes\r", "40,000 links in 1 note")
+  program.press_promptly("{heading_to}Dozes\r", "40,000 links in 1 note")
   program.press("\r", "Renamed to Dozes")
-  program.press_promptly("\x12\x15Archive/\r", "20,000 links in 1 note")
+  program.press_promptly("{rename_to}Archive/\r", "20,000 links in 1 note")
   program.press("\r", "Renamed to Archive/Rest.md")
   program.quit()
 

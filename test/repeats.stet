@@ -1,6 +1,7 @@
 // Opens pages whose titles are spelled over and over in a note, so that their mentions overlap.
 import io
 import ./driver { Driver }
+import ./keys { open }
 
 // `titles` has a comma between them, and the first is the one that's opened.
 table Chain | titles: Str   | opening: Str | repeated: Str | listed: Str {
@@ -23,8 +24,8 @@ fn main() {
 
     var program = Driver.start()
     program.press("", "Points here")
-    program.press("\x0fStart\r", "╭ Start")
-    program.press_promptly("\x0f{titles[0]}\r", "╭ {titles[0]}")
+    program.press("{open}Start\r", "╭ Start")
+    program.press_promptly("{open}{titles[0]}\r", "╭ {titles[0]}")
     program.press("", chain.listed)
     program.quit()
   }
