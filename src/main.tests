@@ -119,3 +119,37 @@ test "what was just typed is saved even if the terminal can't be put back" {
   Stdin.after(100ms, "Do {quit}")
   expect main() == 0 and io.read_text("notes/Sleep.md") == "Do Rest."
 }
+
+// Starts the program beside a rename that an earlier run left unfinished, and quits.
+fn restart_with(journal: Str) -> u8 {
+  run_as_written()
+  Fs.write_file("notes/.rename.json", journal)
+  Stdin.after(1s, quit)
+  main()
+}
+
+test "a heading's rename that was left unfinished is finished at the next start" {
+  Fs.write_file("notes/Sleep.md", "## Dozes")
+  Fs.write_file("notes/Log.md", "[[Sleep#Naps]] [a](Sleep.md#naps)")
+  journal = `{"from":"Sleep.md","to":"Sleep.md","repairs_links":false,"is_confirmed":true,"inode":7,"heading":{"path":"Sleep.md","from":"Naps","to":"Dozes","number":0,"namesakes":1,"owns_title":true,"repoints":true,"reanchors":true}}`
+  expect restart_with(journal) == 0 and not io.exists("notes/.rename.json")
+  expect io.read_text("notes/Log.md") == "[[Sleep#Dozes|Sleep#Naps]] [a](Sleep.md#dozes)"
+  expect io.read_text("notes/Sleep.md") == "## Dozes"
+}
+
+test "a filing that was left unfinished is finished at the next start" {
+  io.remove("notes/Sleep.md")
+  Fs.write_file("notes/Archive/Rest.md", "![](p.png)")
+  Fs.write_file("notes/Log.md", "[[Sleep]] [a](Sleep.md)")
+  journal = `{"from":"Sleep.md","to":"Archive/Rest.md","repairs_links":true,"is_confirmed":true,"inode":7,"own_targets":{"p.png":"../p.png"}}`
+  expect restart_with(journal) == 0 and not io.exists("notes/.rename.json")
+  expect io.read_text("notes/Archive/Rest.md") == "![](../p.png)"
+  expect io.read_text("notes/Log.md") == "[[Rest|Sleep]] [a](Archive/Rest.md)"
+}
+
+test "it says so if the record of a rename is damaged, and changes nothing" {
+  expect restart_with(`{"from":`) == 1
+  expect Log.lines.any(line => line.contains(".rename.json, is damaged"))
+  expect io.read_text("notes/.rename.json") == `{"from":`
+  expect io.read_text("notes/Sleep.md") == "Rest."
+}

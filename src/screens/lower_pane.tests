@@ -2,7 +2,7 @@
 import io
 import ../samples { disk_with }
 import ./screen { Screen, file, sleep, start }
-import /test/keys { down, end, next_link, undo }
+import /test/keys { down, end, escape, next_link, undo }
 
 with Fs, Disk, FileInfo, FileControl = disk_with([])
 
@@ -102,4 +102,18 @@ test "a mention isn't linked if joining its lines would turn a link into code" {
   var screen = start([("Deep sleep.md", ""), ("Diet.md", text)])
   screen.press("\tl")
   expect file("Diet.md") == text and screen.shows("can't be linked")
+}
+
+test "a mention in a file that isn't UTF-8 is listed but isn't linked, and Escape leaves the pane" {
+  contents = concat(["Poor sleep ", [0xe9]])
+  Fs.write_file("notes/Old.txt", contents)
+  var screen = start([("Sleep.md", "")])
+  expect screen.shows("0 links, 1 mention")
+  screen.press("\tl")
+  expect screen.shows("Old.txt isn't UTF-8, so it can't be changed.")
+
+  screen.press(escape)
+  screen.press("x")
+  screen.wait(1s)
+  expect file("Sleep.md") == "x" and io.read("notes/Old.txt") == contents
 }

@@ -2,7 +2,7 @@
 import io
 import ../samples { disk_with }
 import ./screen { file, start }
-import /test/keys { back, down, end, escape, next_link, open }
+import /test/keys { back, down, end, escape, next_link, open, right }
 
 with Fs, Disk, FileInfo, FileControl = disk_with([])
 
@@ -57,4 +57,14 @@ test "Ctrl-O starts a page that isn't there" {
   expect io.list_names("notes") == ["Diet.md"]
   screen.press("{open}Naps\r")
   expect screen.place() == ("Naps.md", 0) and file("Naps.md") == ""
+}
+
+test "Ctrl-B skips a page that has been removed, and goes back to where the cursor was" {
+  var screen = start([("Log.md", "abc"), ("Diet.md", ""), ("Sleep.md", "")])
+  screen.press("{right}{right}{open}Diet\r{open}Sleep\r")
+  io.remove("notes/Diet.md")
+  screen.wait(3s)
+  screen.press("{back}!")
+  screen.wait(1s)
+  expect file("Log.md") == "ab!c" and not io.exists("notes/Diet.md")
 }

@@ -3,7 +3,7 @@ import file_details
 import io
 import ../samples { disk_with }
 import ./screen { file, start }
-import /test/keys { end }
+import /test/keys { end, redo, save, undo }
 
 with Fs, Disk, FileInfo, FileControl = disk_with([])
 
@@ -13,6 +13,16 @@ test "what's typed is saved within a second" {
   expect screen.shows("Sleep *")
   screen.wait(1s)
   expect file("Sleep.md") == "Resting" and not screen.shows("Sleep *")
+}
+
+test "Ctrl-S saves at once, whether after typing, an undo or a redo" {
+  var screen = start([("Sleep.md", "Rest")])
+  screen.press("{end}ing{save}")
+  expect file("Sleep.md") == "Resting"
+  screen.press("{undo}{save}")
+  expect file("Sleep.md") == "Rest"
+  screen.press("{redo}{save}")
+  expect file("Sleep.md") == "Resting"
 }
 
 test "a change from another editor shows up" {
