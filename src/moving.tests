@@ -2,36 +2,111 @@ import file_details
 import sim
 import ./samples { disk_with }
 
-with Fs, Disk, FileInfo, FileControl = disk_with([
-  ("Sleep.md", "Rest."),
-  ("2021/Diet.txt", "Eat."),
-  ("scan.pdf", "%PDF"),
-  (".trash/Gone.md", ""),
-])
+const bystanders = [("Sleep.md", "Rest."), ("2021/Diet.txt", "Eat.")]
 
-fn planned(folder: Folder, old_title: Str, title: Str) -> Plan {
-  rename.plan(
-    folder.book.value,
-    (folder.book.titled(old_title) else panic("it's there")).value,
-    "",
-    title,
-  )
+with Fs, Disk, FileInfo, FileControl =
+  disk_with(bystanders + [("scan.pdf", "%PDF"), (".trash/Gone.md", "")])
+
+// Each kind of rename that's tried, from the page's old path to its new one. It's over within
+// `max_changes` changes to the disk. `both` files the page and gives it a new title.
+table Trial | from: Str     | to: Str            | max_changes: Int {
+  retitling | "Sleep.md"    | "Rest.md"          | 60
+  heading   | "Lab.md"      | "Lab.md"           | 80
+  filing    | "2021/May.md" | "2021/old/May.md"  | 100
+  both      | "2021/May.md" | "2021/old/June.md" | 100
 }
 
-fn add_links() {
-  io.save("notes/Sleep.md", "[[Diet]] [a](Sleep.md) [[Sleep]]")
-  io.save("notes/2021/Diet.txt", "[[Sleep]]")
-  io.save("notes/Walks.md", "[[Sleep|rest]]")
+const filings = [Trial.filing, Trial.both]
+
+// The page has one heading twice, and it's the first that's renamed.
+const lab = "# Lab\n## Notes\n[[#Notes|a]]\n## Notes\n"
+const lab_renamed = "# Lab\n## Ideas\n[[#Ideas|a]]\n## Notes\n"
+const lab_links = "[[Lab#Notes]] [a](Lab.md#notes)"
+const lab_links_repaired = "[[Lab#Ideas|Lab#Notes]] [a](Lab.md#ideas)"
+
+// Once the page is filed, its first link has to lead where its second did.
+const may = "[a](Diet.txt) [b](../Diet.txt) [c](May.md) [[May]]"
+const may_log = "[a](2021/May.md) [[May]]"
+
+// Each note's text, by its path.
+type Notes = Map<Text, Text>
+
+fn sleep_notes(path: Str, page: Str, diet: Str, walks: Str) -> Notes {
+  notes_of([(path, page), ("2021/Diet.txt", diet), ("Walks.md", walks)])
 }
 
-fn texts(folder: Folder) -> Text {
-  folder.book.pages.map(page => "{page.path}: {page.text}").join(", ")
+fn lab_notes(page: Str, links: Str) -> Notes {
+  notes_of([("Lab.md", page), ("Log.md", links), ("Walks.md", links)] + bystanders)
 }
 
-const before_rename =
-  "2021/Diet.txt: [[Sleep]], Sleep.md: [[Diet]] [a](Sleep.md) [[Sleep]], Walks.md: [[Sleep|rest]]"
+fn may_notes(path: Str, page: Str, log: Str) -> Notes {
+  notes_of([(path, page), ("Log.md", log), ("MAY.txt", "A namesake.")] + bystanders)
+}
 
-const after_rename = "2021/Diet.txt: [[Rest|Sleep]], Rest.md: [[Diet]] [a](Rest.md) [[Rest|Sleep]], Walks.md: [[Rest|rest]]"
+fn notes_of(files: [(Str, Str)]) -> Notes {
+  Map.of(files, ((path, text)) => (copy path, copy text))
+}
+
+fn notes_on_disk() -> Notes {
+  Map.of(Folder.open("notes").book.pages, page => (copy page.path, copy page.text))
+}
+
+fn Trial.before(self) -> Notes {
+  match self {
+    :retitling =>
+      sleep_notes(@from, "[[Diet]] [a](Sleep.md) [[Sleep]]", "[[Sleep]]", "[[Sleep|rest]]")
+    :heading => lab_notes(lab, lab_links)
+    :filing | :both => may_notes(@from, may, may_log)
+  }
+}
+
+fn Trial.after(self) -> Notes {
+  diets = "[a](./../Diet.txt) [b](../../Diet.txt)"
+  match self {
+    :retitling =>
+      sleep_notes(@to, "[[Diet]] [a](Rest.md) [[Rest|Sleep]]", "[[Rest|Sleep]]", "[[Rest|rest]]")
+    :heading => lab_notes(lab_renamed, lab_links_repaired)
+    :filing => may_notes(@to, "{diets} [c](May.md) [[May]]", "[a]({@to}) [[May]]")
+    :both => may_notes(@to, "{diets} [c](June.md) [[June|May]]", "[a]({@to}) [[June|May]]")
+  }
+}
+
+fn Trial.set_up(self) {
+  for path, text in @before() { io.save(file_at(path), text) }
+}
+
+fn file_at(path: Str) -> Path {
+  root: Path = "notes"
+  root.inside(path) else panic("it's below the folder")
+}
+
+// Plans to give the page at `from` the path `to`.
+fn Folder.plan_move(self, from: Str, to: Str) -> Plan {
+  (page, name) = (@book.at(from) else panic("it's there"), titles.FileName.of(to))
+  plan = rename.plan(@book.value, page.value, name.folder, name.title)
+  Plan { ..plan, makes_folder: @lacks_folder(to) }
+}
+
+fn Trial.plan(self, folder: Folder) -> Plan {
+  if self is :heading {
+    return rename.plan_heading(folder.book.value, @from, 1, "Ideas")
+  }
+
+  folder.plan_move(@from, @to)
+}
+
+// Sets up the notes and begins the rename, which leaves the links in other notes to be repaired.
+fn Trial.begin(self) -> Folder {
+  @set_up()
+  var folder = Folder.open("notes")
+  folder.begin_rename(@plan(folder))
+  folder
+}
+
+// Whether the page has moved, or its heading has changed.
+fn Trial.has_begun(self, book: Notebook) -> Bool {
+  book.at(@to) is some(page) and (self is not :heading or page.text == lab_renamed)
+}
 
 // Opens the folder and finishes any rename, as the program does when it starts.
 fn reopened() -> Folder {
@@ -40,51 +115,93 @@ fn reopened() -> Folder {
   Folder.open("notes")
 }
 
-test "whatever fails, a rename is made in full or not at all" {
-  add_links()
+fn Trial.expect_all_or_nothing(self) {
+  @set_up()
+  at_first = copy @before()[@from]
   is_reported_done = simulate(() => sim.with_crashes(() => {
     {
       var folder = reopened()
-      if folder.book.titled("Sleep") is not none {
-        folder.begin_rename(planned(folder, "Sleep", "Rest"))
-      }
-
+      if folder.book.at(@from)?.text == at_first { folder.begin_rename(@plan(folder)) }
       _ = folder.refresh()
       folder.finish_rename()
-      folder.book.titled("Rest") is not none
+      @has_begun(folder.book.value)
     } catch _ {
       false
     }
   }))
 
   Disk.restart(Sim.below(9))
-  folder = reopened()
-  expect texts(folder) == after_rename or (texts(folder) == before_rename and not is_reported_done)
-  expect folder.unfinished is none
+  expect reopened().unfinished is none
+  expect notes_on_disk() == @after() or (notes_on_disk() == @before() and not is_reported_done)
 }
 
-test "a power cut at any point leaves a rename made in full or not at all" {
-  add_links()
+// These are three tests so that each gets a full share of the faults that are tried.
+test "whatever fails, a page is renamed in full or not at all" {
+  Trial.retitling.expect_all_or_nothing()
+}
+
+test "whatever fails, a heading is renamed in full or not at all" {
+  Trial.heading.expect_all_or_nothing()
+}
+
+test "whatever fails, a page is filed in full or not at all" {
+  each(filings).expect_all_or_nothing()
+}
+
+// Makes the rename, with a power cut at each point in turn. Returns whether it had begun by then.
+// `seed` decides which changes are lost, of those that weren't yet durable.
+fn Trial.cut_short(self, seed: Int = 0) -> Bool {
+  @set_up()
   var folder = Folder.open("notes")
-  changes_before_cut = each(0..=60)
-  Disk.power_loss_after = changes_before_cut
+  changes = each(0..=@max_changes)
+  Disk.power_loss_after = changes
   {
-    folder.begin_rename(planned(folder, "Sleep", "Rest"))
+    folder.begin_rename(@plan(folder))
     _ = folder.refresh()
     folder.finish_rename()
   } catch _ {}
 
-  Disk.restart(each(0..4))
-  found = texts(reopened())
-  expect found == before_rename or found == after_rename
-  if changes_before_cut == 0 { expect found == before_rename }
-  if changes_before_cut == 60 { expect folder.unfinished is none and found == after_rename }
+  Disk.restart(seed)
+  if changes == 0 { expect notes_on_disk() == @before() }
+  if changes == @max_changes {
+    expect folder.unfinished is none and read_journal("notes") is none
+    expect notes_on_disk() == @after()
+  }
+
+  @has_begun(Folder.open("notes").book.value)
 }
 
-test "what another editor writes in the middle of a rename is kept" {
-  add_links()
+test "a power cut at any point leaves a rename of any kind made in full or not at all" {
+  trial = each(Trial.all)
+  has_begun = trial.cut_short(each(0..4))
+  expect reopened().unfinished is none
+  expect notes_on_disk() == if has_begun { trial.after() } else { trial.before() }
+}
+
+test "each kind of rename is recorded in the form that earlier versions wrote" {
+  (trial, repairs_links, details) = each(
+    (Trial.retitling, true, ""),
+    (Trial.filing, false, `,"own_targets":{}`),
+    (Trial.both, true, `,"own_targets":{}`),
+    (
+      Trial.heading,
+      false,
+      `,"heading":{"path":"Lab.md","from":"Notes","to":"Ideas","number":1,"namesakes":2,"owns_title":true,"repoints":true,"reanchors":true}`,
+    ),
+  )
+
+  trial.set_up()
+  inode = try io.stat(file_at(trial.from))?.inode
   var folder = Folder.open("notes")
-  folder.begin_rename(planned(folder, "Sleep", "Rest"))
+  folder.begin_rename(trial.plan(folder))
+  expect io.read_text(journal("notes"))
+    == "\{\"from\":\"{trial.from}\",\"to\":\"{trial.to}\",\"repairs_links\":{repairs_links},\"is_confirmed\":true,\"inode\":{inode}{details}}"
+}
+
+// Renaming a page
+
+test "what another editor writes in the middle of a rename is kept" {
+  var folder = Trial.retitling.begin()
   io.save("notes/Sleep.md", "From a stale window.")
   _ = folder.refresh()
   io.save("notes/Walks.md", "Then [[Sleep]].")
@@ -94,26 +211,21 @@ test "what another editor writes in the middle of a rename is kept" {
 }
 
 test "a rename never replaces a file that has just taken the name" {
-  add_links()
+  Trial.retitling.set_up()
   var folder = Folder.open("notes")
   io.save("notes/Rest.md", "Mine.")
-  expect folder.begin_rename(planned(folder, "Sleep", "Rest")) fails io.Error {
-    reason: :exists,
-    ..,
-  }
-
-  expect texts(reopened()).replace("Rest.md: Mine., ", "") == before_rename
+  expect folder.begin_rename(Trial.retitling.plan(folder)) fails io.Error { reason: :exists, .. }
+  _ = reopened()
+  var expected = Trial.retitling.before()
+  expected["Rest.md"] = "Mine."
+  expect notes_on_disk() == expected
 }
 
 test "a rename doesn't begin if a note can't be read, or one that links here can't be written" {
-  add_links()
+  Trial.retitling.set_up()
   file_details.chmod("notes/Walks.md", each(0o000, 0o444))
   var folder = Folder.open("notes")
-  expect folder.begin_rename(planned(folder, "Sleep", "Rest")) fails io.Error {
-    reason: :denied,
-    ..,
-  }
-
+  expect folder.begin_rename(Trial.retitling.plan(folder)) fails io.Error { reason: :denied, .. }
   expect folder.unfinished is none and io.exists("notes/Sleep.md")
 }
 
@@ -121,43 +233,29 @@ test "a rename doesn't begin if a note with a Markdown link here can't be writte
   io.save("notes/Walks.md", "[a](Sleep.md)")
   file_details.chmod("notes/Walks.md", 0o444)
   var folder = Folder.open("notes")
-  plan = planned(folder, "Sleep", each("Rest", "SLEEP"))
+  plan = folder.plan_move("Sleep.md", each("Rest.md", "SLEEP.md"))
   expect folder.begin_rename(plan) fails io.Error { reason: :denied, .. }
   expect folder.unfinished is none and io.exists("notes/Sleep.md")
 }
 
 test "a rename doesn't begin if a note that links here is in a write-protected subfolder" {
-  add_links()
+  Trial.retitling.set_up()
   file_details.chmod("notes/2021", 0o555)
   var folder = Folder.open("notes")
   before = copy Fs.files
-  expect folder.begin_rename(planned(folder, "Sleep", "Rest")) fails io.Error {
-    reason: :denied,
-    ..,
-  }
-
+  expect folder.begin_rename(Trial.retitling.plan(folder)) fails io.Error { reason: :denied, .. }
   expect folder.unfinished is none and Fs.files == before
 }
 
 test "a rename can change only the case, on a disk that ignores case too" {
   Fs.ignores_case = each(false, true)
   var folder = Folder.open("notes")
-  folder.begin_rename(planned(folder, "Sleep", "SLEEP"))
+  folder.begin_rename(folder.plan_move("Sleep.md", "SLEEP.md"))
   expect reopened().book.pages.map(page => page.path) == ["2021/Diet.txt", "SLEEP.md"]
 }
 
-// Starts to rename Sleep to Rest, and cuts the power after this many changes to the disk.
-fn cut_short(changes: Int) {
-  var folder = Folder.open("notes")
-  Disk.power_loss_after = changes
-  folder.begin_rename(planned(folder, "Sleep", "Rest")) catch _ {}
-  Disk.restart(0)
-}
-
 test "a rename that was cut short is finished, though another editor has saved the old name" {
-  add_links()
-  cut_short(each(0..=40))
-  has_moved = io.exists("notes/Rest.md")
+  has_moved = Trial.retitling.cut_short()
   io.save("notes/Sleep.md", "From a stale window.")
   _ = reopened()
   expect io.read_text("notes/Walks.md")
@@ -165,9 +263,7 @@ test "a rename that was cut short is finished, though another editor has saved t
 }
 
 test "a rename is finished, though its page has been filed in a subfolder meanwhile" {
-  add_links()
-  var folder = Folder.open("notes")
-  folder.begin_rename(planned(folder, "Sleep", "Rest"))
+  _ = Trial.retitling.begin()
   io.rename("notes/Rest.md", "notes/2021/Rest.md")
   _ = reopened()
   expect io.read_text("notes/Walks.md") == "[[Rest|rest]]"
@@ -188,16 +284,11 @@ fn Meddling.apply(self, title: Str, other_title: Str) {
 }
 
 test "whatever befalls a page after a power cut, the links end up naming the title that it has" {
-  add_links()
-  changes = each(0..=40)
-  cut_short(changes)
-  (title, other_title) = if io.exists("notes/Rest.md") {
+  (title, other_title) = if Trial.retitling.cut_short() {
     ("Rest", "Sleep")
   } else {
     ("Sleep", "Rest")
   }
-
-  if changes == 40 { expect read_journal("notes")?.is_confirmed == true }
 
   each(Meddling.all).apply(title, other_title)
   expect reopened().unfinished is none
@@ -220,13 +311,9 @@ test "after a power cut in any kind of rename, a Markdown link names the page's 
   Fs.write_file("notes/{path}", "The page.")
   io.save("notes/Walks.md", "[a]({path}) [[Sleep|b]]")
   var folder = Folder.open("notes")
-  plan = rename.plan(
-    folder.book.value,
-    (try folder.book.at(path)).value,
-    renaming.folder,
-    renaming.title,
-  )
-  (from, to) = (folder.locate(plan.repair.from), folder.locate(plan.repair.to))
+  new_path = "{renaming.folder}{renaming.title}.md"
+  plan = folder.plan_move(path, new_path)
+  (from, to) = (file_at(path), file_at(new_path))
   Disk.power_loss_after = changes
   folder.begin_rename(plan) catch _ {}
   Disk.restart(0)
@@ -235,82 +322,23 @@ test "after a power cut in any kind of rename, a Markdown link names the page's 
   if io.exists(to) and reaction is :save_old_name { io.save(from, "From a stale window.") }
   if io.exists(to) and reaction is :move_back { io.rename(to, from) }
   expect reopened().unfinished is none
-  (file, title) = if io.exists(to) {
-    (plan.repair.to, renaming.title)
-  } else {
-    (plan.repair.from, "Sleep")
-  }
-
+  (file, title) = if io.exists(to) { (new_path, renaming.title) } else { (path, "Sleep") }
   expect io.read_text("notes/Walks.md")
     == "[a]({file}) [[{if renaming is :ordinary { title } else { "Sleep" }}|b]]"
 }
 
-// The page has one heading twice, and it's the first that's renamed.
-const lab = "# Lab\n## Notes\n[[#Notes|a]]\n## Notes\n"
-const lab_renamed = "# Lab\n## Ideas\n[[#Ideas|a]]\n## Notes\n"
-const lab_links = "[[Lab#Notes]] [a](Lab.md#notes)"
-const lab_links_repaired = "[[Lab#Ideas|Lab#Notes]] [a](Lab.md#ideas)"
-
-fn add_lab() {
-  io.save("notes/Lab.md", lab)
-  for title in ["Log", "Walks"] { io.save("notes/{title}.md", lab_links) }
+test "a page's rename is finished from a record that has no fields for the other kinds" {
+  Trial.retitling.set_up()
+  io.rename("notes/Sleep.md", "notes/Rest.md")
+  io.save(
+    journal("notes"),
+    `{"from":"Sleep.md","to":"Rest.md","repairs_links":true,"is_confirmed":true,"inode":7}`,
+  )
+  _ = reopened()
+  expect notes_on_disk() == Trial.retitling.after()
 }
 
-fn lab_files() -> List<Text> {
-  ["Lab", "Log", "Walks"].map(title => io.read_text("notes/{title}.md"))
-}
-
-fn is_lab(page: Str, links: Str) -> Bool { lab_files() == [copy page, copy links, copy links] }
-
-fn Folder.begin_ideas(edit self) {
-  @begin_rename(rename.plan_heading(@book.value, "Lab.md", 1, "Ideas"))
-}
-
-fn Folder.rename_to_ideas(edit self) {
-  @begin_ideas()
-  _ = @refresh()
-  @finish_rename()
-}
-
-test "whatever fails, a heading is renamed in full or not at all" {
-  add_lab()
-  is_reported_done = simulate(() => sim.with_crashes(() => {
-    {
-      var folder = reopened()
-      if folder.book.at("Lab.md")?.text == lab { folder.rename_to_ideas() }
-      folder.book.at("Lab.md")?.text == lab_renamed
-    } catch _ {
-      false
-    }
-  }))
-
-  Disk.restart(Sim.below(9))
-  expect reopened().unfinished is none
-  expect is_lab(lab_renamed, lab_links_repaired)
-    or (is_lab(lab, lab_links) and not is_reported_done)
-}
-
-// Renames Notes to Ideas, and cuts the power after this many changes to the disk. Returns whether
-// the heading has changed.
-fn cut_heading_short(changes: Int, seed: Int = 0) -> Bool {
-  add_lab()
-  var folder = Folder.open("notes")
-  Disk.power_loss_after = changes
-  folder.rename_to_ideas() catch _ {}
-  Disk.restart(seed)
-  if changes == 0 { expect is_lab(lab, lab_links) }
-  if changes == 80 {
-    expect read_journal("notes") is none and is_lab(lab_renamed, lab_links_repaired)
-  }
-
-  io.read_text("notes/Lab.md") == lab_renamed
-}
-
-test "a power cut at any point leaves a heading renamed in full or not at all" {
-  has_begun = cut_heading_short(each(0..=80), each(0..4))
-  expect reopened().unfinished is none
-  expect if has_begun { is_lab(lab_renamed, lab_links_repaired) } else { is_lab(lab, lab_links) }
-}
+// Renaming a heading
 
 // What another program may add above the page's text and below it, before this one starts again.
 table Addition   | above: Str   | below: Str {
@@ -324,46 +352,48 @@ table Addition   | above: Str   | below: Str {
 }
 
 test "whatever is added to the page after a power cut, that's kept, and the links follow the heading" {
-  has_begun = cut_heading_short(each(0..=80))
+  has_begun = Trial.heading.cut_short()
   addition = each(Addition.all)
   edited = addition.above + io.read_text("notes/Lab.md") + addition.below
   io.save("notes/Lab.md", edited)
   expect reopened().unfinished is none
-  expect is_lab(edited, if has_begun { lab_links_repaired } else { lab_links })
+  expect notes_on_disk()
+    == lab_notes(edited, if has_begun { lab_links_repaired } else { lab_links })
 }
 
 test "a heading's rename is finished, though its page has been filed in a subfolder meanwhile" {
-  has_begun = cut_heading_short(each(0..=80))
+  has_begun = Trial.heading.cut_short()
   io.rename("notes/Lab.md", "notes/2021/Lab.md")
   _ = reopened()
   expect io.read_text("notes/Log.md") == if has_begun { lab_links_repaired } else { lab_links }
 }
 
 test "if an old copy of the page is saved in the middle of a rename, the links go back to its heading" {
-  _ = cut_heading_short(each(0..=80))
+  _ = Trial.heading.cut_short()
   is_unfinished = read_journal("notes") is not none
   links = io.read_text("notes/Log.md")
   io.save("notes/Lab.md", "{lab}From a stale window.")
   expect reopened().unfinished is none
-  expect is_lab("{lab}From a stale window.", if is_unfinished { lab_links } else { links })
+  expect notes_on_disk()
+    == lab_notes("{lab}From a stale window.", if is_unfinished { lab_links } else { links })
 }
 
 test "finishing a heading's rename keeps other edits, and doesn't rename another heading in its place" {
-  add_lab()
-  var folder = Folder.open("notes")
-  folder.begin_ideas()
+  var folder = Trial.heading.begin()
   page = lab_renamed.replace("## Ideas", "## Thoughts")
   io.save("notes/Lab.md", page)
   _ = folder.refresh()
   io.save("notes/Log.md", "Then {lab_links}.")
   folder.finish_rename()
-  expect lab_files() == [page, "Then {lab_links_repaired}.", lab_links_repaired]
+  var expected = lab_notes(page, lab_links_repaired)
+  expected["Log.md"] = "Then {lab_links_repaired}."
+  expect notes_on_disk() == expected
 }
 
 test "a heading isn't renamed if its page has just changed, or if a note can't be read or written" {
-  add_lab()
+  Trial.heading.set_up()
   var folder = Folder.open("notes")
-  plan = rename.plan_heading(folder.book.value, "Lab.md", 1, "Ideas")
+  plan = Trial.heading.plan(folder)
   match each(0..4) {
     0 => io.save("notes/Lab.md", "## Notes\n{lab}")
     1 => file_details.chmod("notes/Lab.md", 0o444)
@@ -373,122 +403,31 @@ test "a heading isn't renamed if its page has just changed, or if a note can't b
 
   folder.forget_stamps()
   _ = folder.refresh()
-  before = lab_files()
+  before = notes_on_disk()
   expect folder.begin_rename(plan) fails io.Error { .. }
   folder.finish_rename() catch io.Error { reason: :denied, .. } {}
-  expect folder.unfinished is none and lab_files() == before
+  expect folder.unfinished is none and notes_on_disk() == before
 }
 
-test "a page's rename that the last version recorded is finished" {
-  add_links()
-  io.rename("notes/Sleep.md", "notes/Rest.md")
-  io.save(
-    journal("notes"),
-    `{"from":"Sleep.md","to":"Rest.md","repairs_links":true,"is_confirmed":true,"inode":7}`,
-  )
-  expect texts(reopened()) == after_rename
-}
-
-// Once the page is filed, its first link has to lead where its second did.
-const may = "[a](Diet.txt) [b](../Diet.txt) [c](May.md) [[May]]"
-
-// The page has a namesake if it keeps its title.
-table Filing | title: Str | page: Str | log: Str {
-  only_filed | "May"      | "[a](./../Diet.txt) [b](../../Diet.txt) [c](May.md) [[May]]" | "[a](2021/old/May.md) [[May]]"
-  retitled   | "June"     | "[a](./../Diet.txt) [b](../../Diet.txt) [c](June.md) [[June|May]]" | "[a](2021/old/June.md) [[June|May]]"
-}
-
-const may_log = "[a](2021/May.md) [[May]]"
-
-fn add_may() {
-  io.save("notes/2021/May.md", may)
-  io.save("notes/Log.md", may_log)
-  io.save("notes/MAY.txt", "A namesake.")
-}
-
-fn Folder.plan_filing(self, folder: Str, title: Str) -> Plan {
-  page = @book.at("2021/May.md") else panic("it's there")
-  plan = rename.plan(@book.value, page.value, folder, title)
-  Plan { ..plan, makes_folder: @lacks_folder(plan.repair.to) }
-}
-
-fn Folder.file_may(edit self, filing: Filing) {
-  @begin_rename(@plan_filing("2021/old/", filing.title))
-  _ = @refresh()
-  @finish_rename()
-}
-
-fn Filing.path(self) -> Path { "notes/2021/old/{@title}.md" }
-
-fn Filing.is_made(self) -> Bool {
-  not io.exists("notes/2021/May.md")
-    and io.read_text(@path()) == @page
-    and io.read_text("notes/Log.md") == @log
-}
-
-fn Filing.is_unbegun(self) -> Bool {
-  not io.exists(@path())
-    and io.read_text("notes/2021/May.md") == may
-    and io.read_text("notes/Log.md") == may_log
-}
-
-test "whatever fails, a page is filed in full or not at all" {
-  add_may()
-  filing = each(Filing.all)
-  is_reported_done = simulate(() => sim.with_crashes(() => {
-    {
-      var folder = reopened()
-      if folder.book.at("2021/May.md") is not none { folder.file_may(filing) }
-      folder.book.at("2021/old/{filing.title}.md") is not none
-    } catch _ {
-      false
-    }
-  }))
-
-  Disk.restart(Sim.below(9))
-  expect reopened().unfinished is none
-  expect filing.is_made() or (filing.is_unbegun() and not is_reported_done)
-}
-
-// Files the page, and cuts the power after this many changes to the disk. Returns whether it moved.
-fn Filing.cut_short(self, changes: Int, seed: Int = 0) -> Bool {
-  add_may()
-  var folder = Folder.open("notes")
-  Disk.power_loss_after = changes
-  folder.file_may(self) catch _ {}
-  Disk.restart(seed)
-  if changes == 0 { expect @is_unbegun() }
-  if changes == 100 { expect read_journal("notes") is none and @is_made() }
-  io.exists(@path())
-}
-
-test "a power cut at any point leaves a page filed in full or not at all" {
-  filing = each(Filing.all)
-  has_moved = filing.cut_short(each(0..=100), each(0..4))
-  expect reopened().unfinished is none
-  expect if has_moved { filing.is_made() } else { filing.is_unbegun() }
-}
+// Filing a page
 
 test "a link that's added to a filed page after a power cut is kept, and the others are repaired once" {
-  filing = each(Filing.all)
-  if not filing.cut_short(each(0..=100)) { return }
+  filing = each(filings)
+  if not filing.cut_short() { return }
   has_both_names = io.exists("notes/2021/May.md")
   added = "[d](Near.md) [e](../../Log.md) "
-  io.save(filing.path(), added + io.read_text(filing.path()))
+  io.save(file_at(filing.to), added + io.read_text(file_at(filing.to)))
   expect reopened().unfinished is none
-  if has_both_names {
-    // It can't be told from a copy of a page that hasn't moved.
-    expect io.read_text(filing.path()) == added + may and io.read_text("notes/2021/May.md") == may
-    expect io.read_text("notes/Log.md") == may_log
-  } else {
-    expect io.read_text(filing.path()) == added + filing.page
-    expect io.read_text("notes/Log.md") == filing.log
-  }
+
+  // Under both names, it can't be told from a copy of a page that hasn't moved.
+  var expected = if has_both_names { filing.before() } else { filing.after() }
+  expected[filing.to] = added + if has_both_names { may } else { expected[filing.to] }
+  expect notes_on_disk() == expected
 }
 
 test "a page that hasn't moved is kept, whatever is put at its new path after a crash" {
-  add_may()
-  plan = Folder.open("notes").plan_filing("2021/old/", "May")
+  Trial.filing.set_up()
+  plan = Trial.filing.plan(Folder.open("notes"))
   Repair { from, to, own_targets, .. } = plan.repair
   inode = io.stat("notes/2021/May.md")?.inode
   write_journal("notes", Move { from, to, repairs_links: false, inode, own_targets })
@@ -504,48 +443,45 @@ test "a page that hasn't moved is kept, whatever is put at its new path after a 
 }
 
 test "a filing is finished, though the old folder has been removed meanwhile" {
-  add_may()
+  Trial.filing.set_up()
   var folder = Folder.open("notes")
-  folder.begin_rename(folder.plan_filing("Archive/", "May"))
+  folder.begin_rename(folder.plan_move("2021/May.md", "Archive/May.md"))
   io.remove_tree("notes/2021")
   expect reopened().unfinished is none
   expect io.read_text("notes/Log.md") == "[a](Archive/May.md) [[May]]"
 }
 
 test "once a filed page's links are repaired, one that's added is left, however it's spelled" {
-  add_may()
-  var folder = Folder.open("notes")
-  folder.begin_rename(folder.plan_filing("2021/old/", "May"))
+  _ = Trial.filing.begin()
   io.save("notes/2021/old/May.md", may)
   expect reopened().unfinished is none
   expect io.read_text("notes/2021/old/May.md") == may
-  expect io.read_text("notes/Log.md") == Filing.only_filed.log
+  expect io.read_text("notes/Log.md") == Trial.filing.after()["Log.md"]
 }
 
 test "an old copy that's saved where a filed page was keeps its links, and the filing is finished" {
-  filing = each(Filing.all)
-  if not filing.cut_short(each(0..=100)) { return }
+  filing = each(filings)
+  if not filing.cut_short() { return }
   io.save("notes/2021/May.md", may)
   expect reopened().unfinished is none
-  expect io.read_text("notes/2021/May.md") == may
-  expect io.read_text(filing.path()) == filing.page and io.read_text("notes/Log.md") == filing.log
+  var expected = filing.after()
+  expected[filing.from] = may
+  expect notes_on_disk() == expected
 }
 
 test "a filing is dropped if the page is moved back, though it has a namesake" {
-  add_may()
-  var folder = Folder.open("notes")
-  folder.begin_rename(folder.plan_filing("2021/old/", "May"))
+  _ = Trial.filing.begin()
   io.rename("notes/2021/old/May.md", "notes/2021/May.md")
   expect reopened().unfinished is none and io.read_text("notes/Log.md") == may_log
 }
 
 test "a page isn't filed through a file or a symbolic link, even one that comes after the preview" {
-  add_may()
+  Trial.filing.set_up()
   Fs.write_file("outside/Keep.md", "")
   if each(false, true) { io.make_folders("notes/2021/old") }
   var folder = Folder.open("notes")
-  place = "2021/old/{each("", "deep/")}"
-  plan = folder.plan_filing(place, "May")
+  to = "2021/old/{each("", "deep/")}May.md"
+  plan = folder.plan_move("2021/May.md", to)
 
   io.remove("notes/2021/old")
   match each(0..4) {
@@ -555,21 +491,23 @@ test "a page isn't filed through a file or a symbolic link, even one that comes 
     else => file_details.make_symlink("nowhere", "notes/2021/old")
   }
 
-  expect folder.plan_filing(place, "May") fails Refusal.not_folder("2021/old")
+  expect folder.plan_move("2021/May.md", to) fails Refusal.not_folder("2021/old")
   expect folder.begin_rename(plan) fails io.Error { .. }
   expect reopened().unfinished is none and io.read_text("notes/2021/May.md") == may
   expect io.list_names("outside") == ["Keep.md"] and io.list_names("notes/.trash") == ["Gone.md"]
 }
 
 test "case counts in a folder's name, so another spelling is refused on a disk that ignores it" {
-  add_may()
+  Trial.filing.set_up()
   io.make_folders("notes/2021/Old")
   Fs.ignores_case = each(false, true)
   folder = Folder.open("notes")
-  expect not folder.plan_filing("2021/Old/", "May").makes_folder
+  expect not folder.plan_move("2021/May.md", "2021/Old/May.md").makes_folder
   if Fs.ignores_case {
-    expect folder.plan_filing("2021/old/", "May") fails Refusal.respelled_folder("2021/old")
+    expect folder.plan_move("2021/May.md", "2021/old/May.md") fails Refusal.respelled_folder(
+      "2021/old"
+    )
   } else {
-    expect folder.plan_filing("2021/old/", "May").makes_folder
+    expect folder.plan_move("2021/May.md", "2021/old/May.md").makes_folder
   }
 }
