@@ -1,4 +1,5 @@
 import ./outline { Outline }
+import ./samples { Steps, path_through }
 
 // Returns the files that the links in 2021/May.md name.
 fn files(text: Str) -> Text {
@@ -98,19 +99,9 @@ test rebased {
   "b//c.md", "A.md", "b/A.md"             => ".//c.md"
 }
 
-table Step | text: Str {
-  up       | "../"
-  here     | "./"
-  first    | "a/"
-  second   | "b%20c/"
-  escaped  | "%61%2F"
-}
-
-type Steps = List<Step> where it.size <= 5
-
 test "a rebased path names the same file, inside the notebook or above it" (steps: Steps) {
   (from, to) = (each("", "a/", "a/b c/", "b c/"), each("", "a/", "a/a/", "b c/a/"))
-  written = "{steps.map(step => step.text).join("")}D.md"
+  written = path_through(steps, "D.md")
   top = each("", "far/enough/down/for/any/path/")
   named = [(written, from), (rebased(written, "{from}A.md", "{to}A.md"), to)].map(
     ((path, folder)) => {

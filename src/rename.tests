@@ -1,4 +1,4 @@
-import ./samples { Mark, Scribble, notebook_of, scribbled }
+import ./samples { Mark, Scribble, column_count, notebook_of, scribbled }
 
 fn note(text: Str) -> Frozen<Page> { Frozen.of(Page.new("Note.md", text)) }
 
@@ -165,8 +165,6 @@ test "any note can be repaired, however tangled its brackets and backticks are" 
   title = each("New", "Smith et al. (2019): why?")
   expect repaired(note(scribbled(marks)), renaming("Old", title)) is not none
 }
-
-fn column_count(row: Str) -> Int { row.count("|") - row.count("\\|") }
 
 test "a repair never adds a column to a row, whatever its links hold" (insides: [[Mark; 3]; 3]) {
   links = insides.map(marks => "[[Old{each("", "#")}{scribbled(marks)}]]")

@@ -1,4 +1,4 @@
-import ./samples { notebook_of }
+import ./samples { Steps, notebook_of, path_through }
 
 // Plans to give the first of these notes this folder and title.
 fn filing(files: [(Str, Str)], folder: Str, title: Str) -> Plan {
@@ -81,22 +81,11 @@ test "a page that isn't UTF-8 is filed only if its own links needn't change" {
   }
 }
 
-table Step | text: Str {
-  up       | "../"
-  here     | "./"
-  down     | "a/"
-  aside    | "b%20c/"
-}
-
-type Steps = List<Step> where it.size <= 3
-
 test "a filed page's links name the files that they did, however often it's repaired" (
   links: [(Steps, Bool); 6],
 ) {
-  paths = links.map(
-    ((steps, is_own)) => steps.map(step => step.text).join("")
-      + if is_own { "Sleep.md" } else { "Diet.md" }
-  )
+  paths =
+    links.map(((steps, is_own)) => path_through(steps, if is_own { "Sleep.md" } else { "Diet.md" }))
   (from, folder) = each(("", "a/"), ("a/", ""), ("a/", "a/a/"), ("a/b c/", "b c/a/"))
   page = Page.new("{from}Sleep.md", paths.map(path => "[a]({path})").join(" "))
   repair = filing([(page.path[..], page.text[..])], folder, "Rest").repair

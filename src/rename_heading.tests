@@ -1,4 +1,4 @@
-import ./samples { Mark, Scribble, notebook_of, scribbled }
+import ./samples { Mark, Scribble, column_count, notebook_of, scribbled }
 
 // Renames a heading in the first file, and returns each file's text afterwards.
 fn renamed(files: [(Str, Str)], number: Size, name: Str) -> List<Text> {
@@ -168,8 +168,7 @@ test "a heading's rename never adds a column to a row, whatever its links hold" 
 ) {
   links = endings.map(marks => "[[#Naps{each("", "|", "\\|")}{scribbled(marks)}]]")
   before = "# Naps\n| {links.join(" | ").replace("\n", "")} |"
-  after = as_dozes(before)
-  expect after.count("|") - after.count("\\|") <= before.count("|") - before.count("\\|")
+  expect column_count(as_dozes(before)) <= column_count(before)
 }
 
 test "a repair that would turn code into a link is refused" {

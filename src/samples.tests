@@ -1,4 +1,4 @@
-// Notebooks and disks for tests, each made from a list of paths and texts.
+// What several files of tests share: notebooks, disks, and the pieces of generated notes.
 import system { FakeDisk }
 import ./notebook { Notebook, Page }
 
@@ -45,3 +45,21 @@ pub table Mark  | text: Str {
 pub type Scribble = [Mark; 24]
 
 pub fn scribbled(marks: [Mark]) -> Text { marks.map(mark => mark.text).join("") }
+
+// One step through the folders in a Markdown link's path.
+pub table Step | text: Str {
+  up           | "../"
+  here         | "./"
+  first        | "a/"
+  second       | "b%20c/"
+  escaped      | "%61%2F"
+}
+
+pub type Steps = List<Step> where it.size <= 5
+
+pub fn path_through(steps: [Step], name: Str) -> Text {
+  steps.map(step => step.text).join("") + name
+}
+
+// How many of a table's bars aren't escaped, and so divide its columns.
+pub fn column_count(row: Str) -> Int { row.count("|") - row.count("\\|") }
