@@ -29,30 +29,18 @@ fn Mention.is_beaten(self, others: [Mention]) -> Bool {
   false
 }
 
+// Whether the mention was found, and each that overlaps it is shorter, or as long and no earlier.
+spec fn wins(found: [Mention], mention: Mention) -> Bool {
+  found.has(mention) and every other in found {
+    if mention.span.start < other.span.end and other.span.start < mention.span.end {
+      other.length < mention.length
+        or (other.length == mention.length and mention.span.start <= other.span.start)
+    }
+  }
+}
+
 // Where titles overlap, keeps the longest, or the earlier of two that are as long.
 fn longest(take found: List<Mention>) -> List<Mention> {
-  // A title is never suggested where it overlaps a longer one.
-  claim every kept in result {
-    (old found).has(kept) and every other in old found {
-      if kept.span.overlaps(other.span) { other.length <= kept.length }
-    }
-  }
-
-  // A title is suggested if it's longer than every other that it overlaps.
-  claim every mention in old found {
-    result.has(mention) or any other in old found {
-      other != mention and mention.span.overlaps(other.span) and other.length >= mention.length
-    }
-  }
-
-  // Linking one suggestion never cuts into another that begins elsewhere.
-  claim every first in result {
-    every second in result {
-      if first.span.overlaps(second.span) { first.span.start == second.span.start }
-    }
-  }
-
-  // The same, with the rule for a tie.
   claim every mention: Mention { result.has(mention) == wins(old found, mention) }
 
   // Overlaps can chain through a whole note, so each mention is only compared with those near it.
@@ -114,15 +102,6 @@ pub fn Lexicon.mentions_in(self, page: Page) -> List<Mention> {
 // Whether a file's name goes on here, as after the first word of sleep.csv or sleep.2021.txt.
 fn is_extension(text: [u8], at: Size) -> Bool {
   text.get(at) == '.' and text.get(at + 1) is some(byte) and (byte.is_letter() or byte.is_digit())
-}
-
-spec fn wins(found: [Mention], mention: Mention) -> Bool {
-  found.has(mention) and every other in found {
-    if mention.span.start < other.span.end and other.span.start < mention.span.end {
-      other.length < mention.length
-        or (other.length == mention.length and mention.span.start <= other.span.start)
-    }
-  }
 }
 
 // Returns every title that the page's plain text spells, including those that overlap.
