@@ -187,8 +187,10 @@ pub fn App.open_title(edit self, title: Str) {
 }
 
 fn App.start_page(edit self, title: Str, heading: Str) {
-  if titles.problem(title) is some(problem) { return @report(problem.message) }
-  if titles.is_too_long(title, ".md") { return @report(titles.Problem.too_long.message) }
+  if titles.problem(title, titles.new_extension) is some(problem) {
+    return @report(problem.message)
+  }
+
   if @folder.unreadable_titled(title) is some(e) { fail e }
   page = @folder.create(title, if heading.is_empty() { "" } else { heading_line(heading) })
   @visit(page.path, page.text.size)

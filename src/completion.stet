@@ -61,7 +61,7 @@ fn offers_for(book: Notebook, source: Page, query: Str) -> List<Offer> {
   typed = titles.tidy(query)
   (title, _) = typed.cut('#')
   exists = Link.read(typed) is some(link) and book.reach(source, link) is :place(..)
-  if not exists and titles.problem(title) is none and not typed.ends_with("#") {
+  if not exists and titles.is_linkable(title) and not typed.ends_with("#") {
     offers.push(Offer { target: typed, is_new: true })
   }
 

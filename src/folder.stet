@@ -93,7 +93,7 @@ pub fn Folder.create(edit self, title: Str, text: Str) -> Frozen<Page> {
     }
   }
 
-  path = "{title}.md"
+  path = "{title}{titles.new_extension}"
   io.save_new(@locate(path), text)
   @remember(path, text)
 }

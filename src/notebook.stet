@@ -132,7 +132,7 @@ pub fn Notebook.find_end(self, source: Size, link: Link) -> Size? {
 pub fn Notebook.linkable_pages(self) -> List<Frozen<Page>> {
   @positions.values()
     .map(position => @pages[position])
-    .filter(page => titles.problem(page.title) is none)
+    .filter(page => titles.is_linkable(page.title))
 }
 
 pub fn Notebook.at(self, path: Str) -> Frozen<Page>? {

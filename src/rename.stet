@@ -193,11 +193,11 @@ pub fn plan(book: Notebook, page: Page, folder: Str, title: Str) -> Plan {
 
 // Whether the new name is unfit, unchanged or taken, or would change which page a title stands for.
 spec fn is_name_refused(book: Notebook, page: Page, folder: Str, title: Str) -> Bool {
+  was = FileName.of(page.path)
   to = titles.renamed(page.path, folder, title)
-  (folder != FileName.of(page.path).folder and titles.folder_problem(folder) is not none)
-    or (title != page.title and titles.problem(title) is not none)
-    or (title != page.title and titles.is_too_long(title, FileName.of(page.path).extension))
-    or (title == page.title and folder == FileName.of(page.path).folder)
+  (folder != was.folder and titles.folder_problem(folder) is not none)
+    or (title != page.title and titles.problem(title, was.extension) is not none)
+    or (title == page.title and folder == was.folder)
     or (any other in book.pages {
       other.path != page.path
         and (other.path == to or (title != page.title and other.key == titles.key(title)))
@@ -208,14 +208,14 @@ spec fn is_name_refused(book: Notebook, page: Page, folder: Str, title: Str) -> 
 fn check_name(book: Notebook, page: Page, folder: Str, title: Str) {
   claim fails == is_name_refused(book, page, folder, title)
 
-  (is_filing, is_retitled) = (folder != FileName.of(page.path).folder, title != page.title)
+  was = FileName.of(page.path)
+  (is_filing, is_retitled) = (folder != was.folder, title != page.title)
   if is_filing and titles.folder_problem(folder) is some(problem) {
     fail Refusal.bad_folder(problem)
   }
 
-  if is_retitled and titles.problem(title) is some(problem) { fail Refusal.bad_title(problem) }
-  if is_retitled and titles.is_too_long(title, FileName.of(page.path).extension) {
-    fail Refusal.bad_title(:too_long)
+  if is_retitled and titles.problem(title, was.extension) is some(problem) {
+    fail Refusal.bad_title(problem)
   }
 
   if not is_filing and not is_retitled { fail Refusal.unchanged }

@@ -28,9 +28,8 @@ const reserved = ascii_set("[]|#`/")
 // The most that common disks allow in a file's name.
 const max_name_bytes = 255
 
-pub fn is_too_long(title: Str, extension: Str) -> Bool {
-  title.size + extension.size > max_name_bytes
-}
+// A page that's started here, or saved as a copy, has this extension.
+pub const new_extension = ".md"
 
 // What keeps a title from being both a file's name and the target of a link.
 pub table Problem | message: Str {
@@ -41,8 +40,18 @@ pub table Problem | message: Str {
   too_long        | "That title is too long for a file's name."
 }
 
-// Leaves the length to `is_too_long`, since that depends on the file's extension.
-pub fn problem(title: Str) -> Problem? {
+// Returns why a page whose file has this extension can't be given this title.
+pub fn problem(title: Str, extension: Str) -> Problem? {
+  claim (result is none) == (is_linkable(title) and title.size + extension.size <= max_name_bytes)
+
+  if spelling_problem(title) is some(found) { return found }
+  if title.size + extension.size > max_name_bytes { :too_long } else { none }
+}
+
+// Whether a link can name this title. Another program may have given a file one that it can't.
+pub fn is_linkable(title: Str) -> Bool { spelling_problem(title) is none }
+
+fn spelling_problem(title: Str) -> Problem? {
   claim if result is none {
     not title.is_empty() and not title.has('/') and title[0] != '.'
   }
@@ -115,7 +124,7 @@ pub fn renamed(path: Str, folder: Str, title: Str) -> Text {
   claim if is_note(path)
       and is_folder(folder)
       and (folder == was.folder or folder_problem(folder) is none)
-      and (title == was.title or problem(title) is none) {
+      and (title == was.title or is_linkable(title)) {
     is_note(result) and (path.starts_with("/") or not result.starts_with("/"))
   }
 
@@ -136,7 +145,7 @@ pub fn renamed(path: Str, folder: Str, title: Str) -> Text {
 // Returns the title of a page's copy, which is shortened if its file's name would be too long.
 pub fn for_copy(title: Str, number: Int) -> Text {
   suffix = " (copy {number})"
-  "{title.first_bytes(max_name_bytes - suffix.size - ".md".size)}{suffix}"
+  "{title.first_bytes(max_name_bytes - suffix.size - new_extension.size)}{suffix}"
 }
 
 // Whether no name in the path begins with a dot, so none is . or .. either.
@@ -195,12 +204,15 @@ test folder_problem {
 }
 
 test problem {
-  "Smith et al. (2019): why?" => none
-  " "                         => :blank
-  "../up"                     => :hidden
-  "C# notes"                  => :reserved
-  "a\\b"                      => none
-  "a\\ "                      => :backslash
-  "a/b"                       => :reserved
-  "a\nb"                      => :reserved
+  "Smith et al. (2019): why?", ".md" => none
+  " ", ".md"                         => :blank
+  "../up", ".md"                     => :hidden
+  "C# notes", ".md"                  => :reserved
+  "a\\b", ".md"                      => none
+  "a\\ ", ".md"                      => :backslash
+  "a/b", ".md"                       => :reserved
+  "a\nb", ".md"                      => :reserved
+  "a".repeat(252), ".md"             => none
+  "a".repeat(252), ".txt"            => :too_long
+  "#".repeat(300), ".md"             => :reserved
 }
