@@ -1,9 +1,10 @@
 // Divides a note into its blocks of code, and the passages that inline code has to stay within:
-// paragraphs, headings, items of lists and rows of tables.
+// paragraphs, headings, items of lists and rows of tables. How far a sentence runs is another
+// matter, which wrapping.stet decides.
 import ./outline { Span, is_heading, line_end }
 
 const min_fence_size = 3
-const digits = ascii_set("0123456789")
+pub const digits = ascii_set("0123456789")
 const rule_chars = ascii_set("-=*_ \t\r")
 const divider_chars = ascii_set("-:| \t\r")
 
@@ -38,6 +39,8 @@ fn Line.read(text: Str, span: Span) -> Line {
     }
   }
 }
+
+pub fn is_list_marker(word: Str) -> Bool { list_marker_size(word) == word.size }
 
 fn list_marker_size(text: [u8]) -> Size? {
   last = text.skip(0, digits)

@@ -3,8 +3,8 @@ import unicode
 import ./addresses
 import ./notebook { Notebook, Page }
 import ./outline { Span }
-import ./sentences
 import ./titles
+import ./wrapping
 
 // A place where whole words spell the title that has this key. `length` is in characters.
 pub data Mention { span: Span, key: Text, length: Size }
@@ -171,7 +171,7 @@ spec fn Lexicon.reads_up_to(self, text: Str, words: [Span], last: Int) -> Bool {
 
 fn ends_paragraph(text: Str, gap: Span) -> Bool {
   text[gap.start..gap.end].find('\n') is some(distance)
-    and not sentences.continues_after(text, gap.start + distance)
+    and not wrapping.continues_after(text, gap.start + distance)
 }
 
 // Returns the parts of a page that aren't links, code or addresses.

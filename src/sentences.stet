@@ -1,12 +1,11 @@
 // Quotes the sentence around a link or a mention.
-import ./blocks
+import ./blocks { digits }
 import ./notebook { Page }
-import ./outline { Span, byte_order_mark, is_heading, line_end, line_start }
+import ./outline { Span, byte_order_mark, line_end, line_start }
+import ./wrapping { continues_after }
 
 // How many bytes to quote on each side, from a sentence that goes on and on.
 const max_context = 400
-
-const digits = ascii_set("0123456789")
 
 const abbreviations =
   Set.of("al cf dr e.g eq fig i.e mr mrs ms pp prof st vol vs".split(' ').map(word => copy word))
@@ -14,33 +13,18 @@ const abbreviations =
 // A sentence as it reads, on one line, with `focus` as the part that it was quoted for.
 pub data Quote { before: Text, focus: Text, after: Text }
 
-// Whether the paragraph goes on past this line feed, as it does in text that's wrapped by hand.
-pub fn continues_after(text: Str, line_feed: Size) -> Bool {
-  above = text[line_start(text, line_feed)..line_feed].trim_prefix(byte_order_mark).trim()
-  below = text[line_feed + 1..line_end(text, line_feed + 1)].trim()
-  not (stands_alone(above) or stands_alone(below) or starts_item(below))
-}
-
-fn stands_alone(line: Str) -> Bool { line.is_empty() or is_heading(line) or blocks.is_fence(line) }
-
-// Whether the line begins an item of a list, a quotation or a table's row.
-fn starts_item(line: Str) -> Bool {
-  (marker, _) = line.cut(' ')
-  marker is "-" | "*" | "+" | ">" | "|" or marker.trim_start_chars(digits) is "." | ")"
-}
-
 // `span` is a whole link, or text that's outside any link.
 pub fn quote(page: Page, span: Span) -> Quote {
-  paragraph = paragraph_around(page.text, span)
-  start = safe_cut(page, max(paragraph.start, span.start - max_context))
-  end = max(safe_cut(page, min(paragraph.end, span.end + max_context)), span.end)
+  lines = lines_around(page.text, span)
+  start = safe_cut(page, max(lines.start, span.start - max_context))
+  end = max(safe_cut(page, min(lines.end, span.end + max_context)), span.end)
   before = one_line(page, start, span.start)
   focus = one_line(page, span.start, span.end)
   text = before + focus + one_line(page, span.end, end)
 
   sentence = sentence_around(text, Span { start: before.size, end: before.size + focus.size })
-  opening = if sentence.start == 0 and start > paragraph.start { "…" } else { "" }
-  closing = if sentence.end == text.size and end < paragraph.end { "…" } else { "" }
+  opening = if sentence.start == 0 and start > lines.start { "…" } else { "" }
+  closing = if sentence.end == text.size and end < lines.end { "…" } else { "" }
   Quote {
     before: opening + text[sentence.start..before.size].trim_start(),
     focus,
@@ -48,8 +32,9 @@ pub fn quote(page: Page, span: Span) -> Quote {
   }
 }
 
-// It stops looking once it's past what would be quoted.
-fn paragraph_around(text: Str, span: Span) -> Span {
+// Returns the lines that the text runs on over. It stops looking once it's past what would be
+// quoted.
+fn lines_around(text: Str, span: Span) -> Span {
   var start = line_start(text, span.start), end = line_end(text, span.end)
   while start > 0 and span.start - start <= max_context and continues_after(text, start - 1) {
     start = line_start(text, start - 1)
