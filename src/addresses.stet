@@ -1,4 +1,5 @@
-// Finds the web addresses, mail addresses and Markdown links in a note. Brackets would break them.
+// Finds the web and mail addresses in a note, and whatever looks like a Markdown link. No mention
+// is suggested in these, since brackets would break them.
 import ./outline { Span }
 
 const marks = ascii_set(":.@]")
@@ -10,7 +11,7 @@ pub fn find(text: Str) -> List<Span> {
     at += distance
     earliest = found.last()?.end else 0
     if text[at..].starts_with("](") {
-      found.push(markdown_link_around(text, at, earliest))
+      found.push(link_like_around(text, at, earliest))
     } else if marks_address(text, at) {
       found.push(address_around(text, at, earliest))
     }
@@ -47,8 +48,11 @@ fn address_around(text: Str, mark: Size, earliest: Size) -> Span {
   Span { start, end }
 }
 
-// `middle` is the ] of [wording](target). A link that's wrapped is taken as far as its line goes.
-fn markdown_link_around(text: [u8], middle: Size, earliest: Size) -> Span {
+// `middle` is the ] of [wording](target). This is a guess, unlike markdown.stet's reading of the
+// links that a rename repairs. It takes any `](`, so it covers a link that's wrapped, unclosed or
+// escaped. But it goes back only to the nearest `[` and counts every parenthesis, so it can miss
+// part of a real link. So can `find`, if an address in the wording runs on over the `](`.
+fn link_like_around(text: [u8], middle: Size, earliest: Size) -> Span {
   var start = middle, end = middle + "](".size, depth = 1
   while start > earliest and text[start] is not '[' | '\n' { start -= 1 }
   while depth > 0 and text.get(end) is some(byte) and byte != '\n' {

@@ -16,7 +16,7 @@ data Fence { mark: u8, size: Size, is_bare: Bool }
 
 type Kind =
   | prose
-  | row      // It begins with a bar.
+  | row      // It begins with a bar. `add_passages` finds a table's other rows.
   | divider  // It's the line of dashes below a table's first row.
   | fence(Fence)
   | apart  // It's blank, a heading, or a rule such as ---.

@@ -43,11 +43,11 @@ pub fn Link.names(self, key: Str) -> Bool { not @page.is_empty() and titles.key(
 
 // Writes the link to another page, with the heading and the wording that it has now. Each bar in
 // `was` keeps its spelling.
-pub fn Link.written_to(self, title: Str, was: Inside, is_in_row: Bool) -> Text {
+pub fn Link.written_to(self, title: Str, was: Inside, escapes_bar: Bool) -> Text {
   target = if @heading.is_empty() { "{title}" } else { "{title}#{@heading}" }
   if target == @wording { return "[[{target}]]" }
 
-  bar = was.bar else if is_in_row { escaped_bar } else { plain_bar }
+  bar = was.bar else if escapes_bar { escaped_bar } else { plain_bar }
   wording = if was.wording.is_blank() { was.target } else { was.wording }
   "[[{target_before(target, bar)}{bar}{wording.trim()}]]"
 }

@@ -8,17 +8,19 @@ pub data Span { start: Size, end: Size }
 
 pub fn Span.overlaps(self, other: Span) -> Bool { @start < other.end and other.start < @end }
 
-// The span includes the link's brackets. A table's row is a line that begins with a bar.
-pub data PlacedLink { span: Span, link: Link, is_in_row: Bool }
+// The span includes the link's brackets. `escapes_bar` says that its line begins with a bar, so one
+// that a rename adds has to be escaped. That isn't true of every row that blocks.stet finds, which
+// may be in a quotation or a list, or have no bar at its start.
+pub data PlacedLink { span: Span, link: Link, escapes_bar: Bool }
 
 // Writes the link to another page. `text` is that of its note.
 pub fn PlacedLink.written_to(self, title: Str, text: Str) -> Text {
-  @link.written_to(title, @inside(text), @is_in_row)
+  @link.written_to(title, @inside(text), @escapes_bar)
 }
 
 // Writes the link to another heading of the same page.
 pub fn PlacedLink.written_to_heading(self, heading: Str, text: Str) -> Text {
-  Link { ..@link, heading }.written_to(@link.page, @inside(text), @is_in_row)
+  Link { ..@link, heading }.written_to(@link.page, @inside(text), @escapes_bar)
 }
 
 fn PlacedLink.inside(self, text: Str) -> Inside {
@@ -83,13 +85,13 @@ fn Outline.read_passage(edit self, text: Str, start: Size) {
 
 fn Outline.read_line(edit self, text: Str, line: Span) {
   bytes = text.bytes[..line.end]
-  is_in_row = bytes[line.start..].trim_start().starts_with("|")
+  escapes_bar = bytes[line.start..].trim_start().starts_with("|")
 
   // The line may begin inside code that's wrapped.
   var at = max(line.start, @code.last()?.end else 0), open_brackets = List<Size>()
   while at < line.end and bytes[at..].find_in(markup_start) is some(distance) {
     at += distance
-    if link_starting(text, at, is_in_row) is some(placed) {
+    if link_starting(text, at, escapes_bar) is some(placed) {
       at = placed.span.end
       @links.push(placed)
       if not @is_in_target(placed.span.start) { @read_target(bytes, placed.span) }
@@ -129,11 +131,11 @@ fn Outline.is_in_target(self, at: Size) -> Bool { at < (@markdown_links.last()?.
 
 fn is_escaped(text: [u8], at: Size) -> Bool { (at - text[..at].trim_end_chars("\\").size) % 2 == 1 }
 
-fn link_starting(text: Str, start: Size, is_in_row: Bool) -> PlacedLink? {
+fn link_starting(text: Str, start: Size, escapes_bar: Bool) -> PlacedLink? {
   if not text[start..].starts_with("[[") { return none }
   closing = try closing_brackets(text, start + "[[".size)
   link = try Link.read(text[start + "[[".size..closing])
-  PlacedLink { span: Span { start, end: closing + "]]".size }, link, is_in_row }
+  PlacedLink { span: Span { start, end: closing + "]]".size }, link, escapes_bar }
 }
 
 // Given a position after a link's opening brackets, returns that of its closing ones.

@@ -46,6 +46,16 @@ test "a link reads as its wording" {
   expect displayed == "See rest, Diet#Salt and `[[1]]`."
 }
 
+test "inline code stays within any row, but a bar is only escaped in a line that begins with one" {
+  (rows, escapes_bar) = each(
+    (" | ` [[A]]\n | `", true),
+    ("> | ` [[A]]\n> | `", false),
+    ("` | [[A]]\n--|--\n` | b", false),
+  )
+
+  expect Outline.of(rows).links.map(placed => placed.escapes_bar) == [escapes_bar]
+}
+
 // The proofs take `Outline.of` on trust, so this is a second reader, written from NOTES.md.
 data Reading {
   links: List<PlacedLink> = [],
@@ -151,7 +161,7 @@ fn Reading.add_passage(edit self, text: [u8], start: Size) {
     if plain_link(text[at..]) is some((link, size)) {
       displayed.extend(link.wording)
       span = Span { start: start + at, end: start + at + size }
-      @links.push(PlacedLink { span, link, is_in_row: text.words().first()?.first() == '|' })
+      @links.push(PlacedLink { span, link, escapes_bar: text.words().first()?.first() == '|' })
       at += size
     } else {
       size = if text[at] == '`' { code_size(text[at..]) } else { 1 }
