@@ -1,13 +1,11 @@
 // The page that's being edited, with its cursor and its undo history.
 import extra/tui
 import ./completion { Completion }
+import ./cuts { Clipboard, Cut }
 import ./layout
 import ./links { Link }
 import ./notebook { Notebook, Page }
 import ./outline { Span, byte_order_mark }
-
-// What the last run of cuts took. It can grow until some other key is pressed.
-data Clipboard { text: Text = "", can_grow: Bool = false }
 
 pub type Draft {
   // The page as it is now, which may be ahead of its file.
@@ -22,8 +20,8 @@ pub type Draft {
   pub completion: Completion? = none,
   // Where the link begins whose offers the user has turned down.
   declined: Size? = none,
-  // The editor has one of its own, but that holds only the last thing that was cut or deleted.
-  clipboard: Clipboard = Clipboard {},
+  // The editor's own holds only the last thing that it removed, and doesn't outlast the page.
+  clipboard: Clipboard = Clipboard.new(),
 }
 
 pub fn Draft.new(take page: Frozen<Page>, cursor: Size = 0) -> Draft {
@@ -78,14 +76,18 @@ pub fn Draft.scroll(edit self, columns: Size, height: Size) -> layout.Window {
   window
 }
 
-// Replaces part of the text as one step for undo, and leaves the cursor after it.
+// Replaces part of the text, and leaves the cursor after it.
 pub fn Draft.replace(edit self, start: Size, end: Size, text: Str) {
-  (from, to) = (start - @mark.size, end - @mark.size)
-  @change((edit editor) => {
-    editor.end_undo_step()
-    _ = editor.replace(from, to, text)
-    editor.end_undo_step()
-  })
+  span = Span { start: start - @mark.size, end: end - @mark.size }
+  @change((edit editor) => _ = replace_as_one_step(edit editor, span, text))
+}
+
+// Returns what was there. Undo takes this back by itself, apart from any typing before or after it.
+fn replace_as_one_step(edit editor: tui.Editor, span: Span, text: Str) -> Text {
+  editor.end_undo_step()
+  removed = editor.replace(span.start, span.end, text)
+  editor.end_undo_step()
+  removed
 }
 
 // Inserts text whose lines may end in any way, and ends them as the note's own lines do.
@@ -95,30 +97,15 @@ pub fn Draft.insert(edit self, text: Str) {
   @replace(@cursor(), @cursor(), lines)
 }
 
-pub table Cut | letter: Char {
-  to_end      | 'k'
-  to_start    | 'u'
-  word        | 'w'
-}
-
-// Cuts in a row are kept as one, in the order that they had in the page.
+// Moves part of the text to the clipboard, unless the page is read-only.
 pub fn Draft.cut(edit self, cut: Cut) {
-  (before, cursor) = (copy @page, @cursor())
-  @press(:char(cut.letter), :ctrl)
-  size = before.text.size - @page.text.size
-  if size == 0 { return }
-
-  earlier = if @clipboard.can_grow { copy @clipboard.text } else { "" }
-  text = match cut {
-    :to_end => earlier + before.text[cursor..cursor + size]
-    :to_start | :word => "{before.text[cursor - size..cursor]}{earlier}"
-  }
-
-  @clipboard = Clipboard { text, can_grow: true }
+  var taken = ""
+  @change((edit editor) => taken = replace_as_one_step(edit editor, cut.span(editor), ""))
+  if not @page.is_read_only { @clipboard.add(cut, taken) }
 }
 
 // Makes the next cut replace the last one.
-pub fn Draft.end_cuts(edit self) { @clipboard.can_grow = false }
+pub fn Draft.end_cuts(edit self) { @clipboard.end_run() }
 
 pub fn Draft.put_back(edit self) { @insert(@clipboard.text) }
 

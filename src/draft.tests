@@ -43,3 +43,35 @@ test "a line that's added at the top of a note from Notepad leaves its first hea
   draft.insert("Rest.\n")
   expect draft.page.text == "\u{feff}Rest.\n# Naps"
 }
+
+// Characters that matter to where a cut ends, some of which join up with those beside them.
+const awkward = ["a", "é", " ", "\t", "\u{a0}", "\n", "\r", "\r\n", "\u{301}", "\u{600}", "🇫", "."]
+
+type Stroke = cut(Cut) | letter | space | left | backspace | undo | redo
+
+test "a cut does what its key does in a dialog's input, and is undone in the same steps" (
+  choices: [u8; 10],
+  cursor: u8,
+  strokes: [Stroke; 10],
+) {
+  text = choices.map(choice => awkward[choice % awkward.size]).join("")
+  var draft = draft_of(text, cursor % (text.size + 1)), input = tui.Editor.with_text(text, [])
+  input.set_cursor(draft.cursor())
+  for stroke in strokes {
+    (key, mods): (tui.Key, tui.Mods) = match stroke {
+      :cut(:to_end) => (:char('k'), :ctrl)
+      :cut(:to_start) => (:char('u'), :ctrl)
+      :cut(:word) => (:char('w'), :ctrl)
+      :letter => (:char('x'), :plain)
+      :space => (:char(' '), :plain)
+      :left => (:left, :plain)
+      :backspace => (:backspace, :plain)
+      :undo => (:char('_'), :ctrl)
+      :redo => (:char('?'), :ctrl)
+    }
+
+    if stroke is :cut(cut) { draft.cut(cut) } else { draft.press(key, mods) }
+    _ = input.handle_event(:key(key, mods))
+    expect draft.page.text == input.text() and draft.cursor() == input.before_cursor.size
+  }
+}

@@ -4,7 +4,8 @@ import extra/term_ui as ui
 import extra/tui { Frame, Style }
 import ./app { App }
 import ./completion { Completion }
-import ./draft { Cut, Draft }
+import ./cuts { Cut }
+import ./draft { Draft }
 import ./layout { Window }
 import ./notebook { Notebook, Page }
 import ./outline { Span }
@@ -19,6 +20,12 @@ pub const link_style = Style { color: :cyan, underline: true }
 pub const missing_link_style = Style { color: :red, underline: true }
 
 pub fn show(edit app: App) {
+  // Any other key ends a run of cuts, even one such as Ctrl-S or Tab that never reaches `handle`.
+  ui.intercept_keys(event => {
+    if cut_for(event) is none { app.draft.end_cuts() }
+    false
+  })
+
   ui.panel(title(app), height: :fill, padding: (1, 0), () => {
     ui.control(name, width: :fill, height: :fill, has_focus => ui.with_size((columns, rows) => {
       if app.draft.completion is none {
@@ -80,8 +87,13 @@ fn title(app: App) -> Text {
 }
 
 // Returns the cut that this key makes in the editor.
-pub fn cut_for(event: tui.Event) -> Cut? {
-  Cut.all.first_where(cut => event == :key(:char(cut.letter), :ctrl))
+fn cut_for(event: tui.Event) -> Cut? {
+  match event {
+    :key(:char('k'), :ctrl) => :to_end
+    :key(:char('u'), :ctrl) => :to_start
+    :key(:char('w'), :ctrl) => :word
+    else => none
+  }
 }
 
 // Returns false for a key that isn't the editor's.

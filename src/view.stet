@@ -19,9 +19,8 @@ pub fn State.new(take app: App) -> State { State { app } }
 
 // This runs again after every key or timer, so it changes the state only inside a handler.
 pub fn show(edit state: State) {
-  ui.intercept_keys(event => {
+  ui.intercept_keys(_ => {
     state.app.notice = ""
-    if editor_pane.cut_for(event) is none { state.app.draft.end_cuts() }
     false
   })
 
