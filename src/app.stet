@@ -1,12 +1,12 @@
 // The program's state, and what each command does to it. This module knows nothing of the screen.
 import io
 import ./draft { Draft }
-import ./folder { Folder, Move }
+import ./folder { Folder }
 import ./links { Link }
 import ./notebook { Page }
 import ./outline { heading_line }
 import ./references { Reference }
-import ./rename { ChosenHeading, Plan }
+import ./rename { ChosenHeading, Plan, Repair }
 import ./titles
 
 // The page that's started in a folder that has no notes.
@@ -115,8 +115,8 @@ pub fn App.sync(edit self) {
 
   @save()
   @catch_up()
-  move = copy @folder.unfinished else return
-  if @folder.has_moved(move) { @follow_move(move) }
+  unfinished = copy @folder.unfinished else return
+  if @folder.has_moved(unfinished.repair, unfinished.progress) { @follow_move(unfinished.repair) }
   @folder.finish_rename() catch e {
     @catch_up()
     fail e
@@ -126,7 +126,7 @@ pub fn App.sync(edit self) {
 }
 
 // Opening the page afresh also drops its undo history, which could bring back an old link.
-fn App.follow_move(edit self, move: Move) {
+fn App.follow_move(edit self, move: Repair) {
   proved require not @has_unsaved_text()
   claim not @has_unsaved_text()
 

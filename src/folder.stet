@@ -1,5 +1,5 @@
 // The notebook's folder on disk, and what it held when it was last read.
-part moving
+part journal, moving
 
 import io
 import json { Json }
@@ -14,7 +14,7 @@ pub type Folder {
   // A failure for each note or subfolder that couldn't be read.
   pub readonly unreadable: List<io.Error> = [],
   // A rename that has begun and has yet to be finished.
-  pub readonly unfinished: Move? = none,
+  pub readonly unfinished: Unfinished? = none,
   // Each file's size and time when it was read, so that it's read again only if it has changed.
   stamps: Frozen<Map<Text, io.Stat>> = Frozen.of(Map()),
 }

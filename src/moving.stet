@@ -16,60 +16,6 @@ part of folder
 // Each write mostly waits for the disk, so several are made at once.
 const max_parallel_writes = 16
 
-// `from` and `to` are the page's paths, and `inode` tells its file from others under either name.
-// `repairs_links` is about links in double brackets, since Markdown links are always repaired.
-pub data Move {
-  from: Text,
-  to: Text,
-  repairs_links: Bool,
-  is_confirmed: Bool = false,
-  inode: Int? = none,
-  heading: HeadingRepair? = none,
-  own_targets: Map<Text, Text>? = none,
-}
-
-pub Move is Json { is_saved = true }
-
-pub fn Move.repair(self) -> Repair {
-  Repair {
-    from: @from,
-    to: @to,
-    repoints: @repairs_links,
-    heading: @heading,
-    own_targets: @own_targets,
-  }
-}
-
-pub data DamagedJournal { reason: json.Error }
-
-DamagedJournal is Shown {
-  fn text(self) -> LogLine {
-    "the record of a rename, in .rename.json, is damaged: {@reason}"
-  }
-}
-
-fn journal(root: Path) -> Path { "{root}/.rename.json" }
-
-fn read_journal(root: Path) -> Move? {
-  contents = io.read(journal(root)) catch io.Error { reason: :missing, .. } { return none }
-  json.decode_saved<Move>(contents) catch reason { fail DamagedJournal { reason } }
-}
-
-pub fn write_journal(root: Path, move: Move) {
-  claim if succeeds { io.save returned _ }
-  claim before io.save(path, _, _) { path == journal(root) }
-  claim never uses files except [io.save]
-
-  io.save(journal(root), json.encode(move))
-}
-
-pub fn remove_journal(root: Path) {
-  claim before io.remove(path, _) { path == journal(root) }
-  claim never uses files except [io.remove]
-
-  io.remove(journal(root))
-}
-
 type Abandoned {}
 
 // Begins a save and abandons it, since replacing a file takes more than the right to write to it.
@@ -86,9 +32,9 @@ pub fn check_writable(file: Path) {
 
 // Whether the page's file has moved, going by the last refresh. Another program may have
 // filed the page elsewhere, moved it back, or saved another file under one of its names.
-pub fn Folder.has_moved(self, move: Move) -> Bool {
+pub fn Folder.has_moved(self, move: Repair, progress: Progress) -> Bool {
   if move.heading is not none { return false }
-  if @has_both_names(move) { return true }
+  if @has_both_names(move, progress) { return true }
 
   // If only the case changes, the old title has the new one's key. If only the folder does, other
   // pages may have the title too.
@@ -100,25 +46,25 @@ pub fn Folder.has_moved(self, move: Move) -> Bool {
     page.key == key and page.title != old_title
   })
 
-  if @book.at(move.from) is none { return move.is_confirmed or not renamed.is_empty() }
+  if @book.at(move.from) is none { return progress.is_confirmed or not renamed.is_empty() }
 
   renamed.any(
-    page => move.is_confirmed
-      or (@stamps.get(page.path)?.inode == move.inode
-        and @stamps.get(move.from)?.inode != move.inode)
+    page => progress.is_confirmed
+      or (@stamps.get(page.path)?.inode == progress.inode
+        and @stamps.get(move.from)?.inode != progress.inode)
   )
 }
 
 // A power cut in the middle of a move between folders can leave the one file in both.
-fn Folder.has_both_names(self, move: Move) -> Bool {
+fn Folder.has_both_names(self, move: Repair, progress: Progress) -> Bool {
   move.own_targets is not none
-    and not move.is_confirmed
+    and not progress.is_confirmed
     and @stamps.get(move.from) is some(stamp)
     and @stamps.get(move.to) == stamp
     and @book.at(move.from)?.text == @book.at(move.to)?.text
 }
 
-fn Folder.remove_old_name(self, move: Move) {
+fn Folder.remove_old_name(self, move: Repair) {
   // The file has just been found under its new name too, and that name is durable.
   claim before io.remove(removed, _) {
     @root.inside(move.from) == removed
@@ -136,17 +82,18 @@ fn Folder.remove_old_name(self, move: Move) {
 
 // Returns what has to be done to the links, going by the last refresh, or none if the rename hasn't
 // begun. If a heading has been given its old name back, the links are pointed back at that.
-fn Folder.repair_due(self, move: Move) -> Repair? {
-  heading = move.heading else return if @has_moved(move) { move.repair() } else { none }
+fn Folder.repair_due(self, unfinished: Unfinished) -> Repair? {
+  (move, progress) = (unfinished.repair, unfinished.progress)
+  heading = move.heading else return if @has_moved(move, progress) { move } else { none }
   page = @book.at(heading.path) else @book.titled(titles.FileName.of(heading.path).title)
   headings = page?.outline.headings else []
   has_old = headings.count(other => heading.is_old(other)) >= heading.namesakes
   has_new = headings.any(other => heading.is_new(other))
-  if move.is_confirmed {
+  if progress.is_confirmed {
     return if has_old and not has_new {
-      Repair { ..move.repair(), heading: heading.reversed() }
+      Repair { ..move, heading: heading.reversed() }
     } else {
-      move.repair()
+      move
     }
   }
 
@@ -155,7 +102,7 @@ fn Folder.repair_due(self, move: Move) -> Repair? {
     other => heading.is_old(other) or heading.is_new(other)
   )
   is_nearest = nearest is some(other) and heading.is_new(other)
-  if has_new and (not has_old or is_nearest) { move.repair() } else { none }
+  if has_new and (not has_old or is_nearest) { move } else { none }
 }
 
 // Whether a folder has to be made, to file a page at this path. It's refused if one can't be.
@@ -223,9 +170,9 @@ pub fn Folder.begin_rename(edit self, plan: Plan) {
   }
 
   // It records that plan, and drops the page's own links from it only once they're repaired.
-  claim before write_journal(_, move) {
-    move.repair() == plan.repair
-      or (Repair { ..move.repair(), own_targets: plan.repair.own_targets } == plan.repair
+  claim before write_journal(_, recorded) {
+    recorded.repair == plan.repair
+      or (Repair { ..recorded.repair, own_targets: plan.repair.own_targets } == plan.repair
         and Folder.repair_file(_, plan.repair.to, plan.repair) returned _)
   }
 
@@ -233,52 +180,57 @@ pub fn Folder.begin_rename(edit self, plan: Plan) {
   @check_readable()
   for path in plan.changed_notes() { check_writable(@locate(path)) }
 
-  Repair { from, to, repoints, heading, own_targets } = plan.repair
-  inode = io.stat(@locate(from))?.inode
-  move = Move { from, to, repairs_links: repoints, inode, heading, own_targets }
-  @unfinished = move
-  write_journal(@root, move)
+  repair = plan.repair
+  inode = io.stat(@locate(repair.from))?.inode
+  @record(repair, Progress { inode })
   if plan.heading is some(line) {
     @save(line.source.value, plan.page_after(line.source).text)
   } else {
     @move_file(plan)
   }
 
-  confirmed = Move { ..move, is_confirmed: true }
-  @unfinished = confirmed
-  write_journal(@root, confirmed)
-  if move.own_targets is some(targets) and not targets.is_empty() {
-    @repair_file(move.to, plan.repair)
+  confirmed = Progress { inode, is_confirmed: true }
+  @record(repair, confirmed)
+  if repair.own_targets is some(targets) and not targets.is_empty() {
+    @repair_file(repair.to, repair)
 
     // Any link that's added to the page from now on is meant for its new folder.
-    settled = Move { ..confirmed, own_targets: Map() }
-    @unfinished = settled
-    write_journal(@root, settled)
+    @record(Repair { ..repair, own_targets: Map() }, confirmed)
   }
+}
+
+// It's noted first, since a write that fails may still have reached the disk.
+fn Folder.record(edit self, repair: Repair, progress: Progress) {
+  unfinished = Unfinished { repair, progress }
+  @unfinished = unfinished
+  write_journal(@root, unfinished)
 }
 
 // Repairs the links that the last refresh found. If it fails, it can be called again.
 pub fn Folder.finish_rename(edit self) {
   // Once the file has moved, the journal stays until the links have been repaired.
   claim before remove_journal(_) {
-    if old @unfinished is some(move) and (old self).has_moved(move) {
-      Folder.repair_links(_, move.repair()) returned _
+    if old @unfinished is some(begun) and (old self).has_moved(begun.repair, begun.progress) {
+      Folder.repair_links(_, begun.repair) returned _
     }
   }
 
   // The same goes for a heading's links, in whichever direction they're due.
   claim before remove_journal(_) {
-    if old @unfinished is some(move) and (old self).repair_due(move) is some(repair) {
+    if old @unfinished is some(begun) and (old self).repair_due(begun) is some(repair) {
       Folder.repair_links(_, repair) returned _
     }
   }
 
-  claim before Folder.remove_old_name(_, doubled) { (old self).has_both_names(doubled) }
+  claim before Folder.remove_old_name(_, doubled) {
+    old @unfinished is some(begun) and (old self).has_both_names(doubled, begun.progress)
+  }
 
-  move = copy @unfinished else return
-  if @has_both_names(move) { @remove_old_name(move) }
+  unfinished = copy @unfinished else return
+  (move, progress) = (unfinished.repair, unfinished.progress)
+  if @has_both_names(move, progress) { @remove_old_name(move) }
   @check_readable()
-  if @repair_due(move) is some(repair) {
+  if @repair_due(unfinished) is some(repair) {
     if @book.at(move.to) is some(page) { io.sync_parent(@locate(page.path)) }
     if repair.is_filing() {
       // The old name could come back otherwise, unless its folder has been removed.

@@ -428,9 +428,8 @@ test "a link that's added to a filed page after a power cut is kept, and the oth
 test "a page that hasn't moved is kept, whatever is put at its new path after a crash" {
   Trial.filing.set_up()
   plan = Trial.filing.plan(Folder.open("notes"))
-  Repair { from, to, own_targets, .. } = plan.repair
   inode = io.stat("notes/2021/May.md")?.inode
-  write_journal("notes", Move { from, to, repairs_links: false, inode, own_targets })
+  write_journal("notes", Unfinished { repair: plan.repair, progress: Progress { inode } })
   io.make_folders("notes/2021/old")
   if each(false, true) {
     file_details.copy_with_times("notes/2021/May.md", "notes/2021/old/May.md")

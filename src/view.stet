@@ -33,9 +33,9 @@ pub fn show(edit state: State) {
 }
 
 fn status_rows(app: App) {
-  if app.folder.unfinished is some(move) {
+  if app.folder.unfinished is some(unfinished) {
     ui.text(
-      "Renaming {move.repair().old_name()} isn't finished, and will be tried again.",
+      "Renaming {unfinished.repair.old_name()} isn't finished, and will be tried again.",
       style: ui.theme().error,
     )
   }
