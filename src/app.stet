@@ -6,7 +6,7 @@ import ./links { Link }
 import ./notebook { Page }
 import ./outline { heading_line }
 import ./references { Reference }
-import ./rename { ChosenHeading, Plan, Repair }
+import ./rename { ChosenHeading, HeadingPlan, PagePlan, PageRepair, Plan }
 import ./titles
 
 // The page that's started in a folder that has no notes.
@@ -116,7 +116,10 @@ pub fn App.sync(edit self) {
   @save()
   @catch_up()
   unfinished = copy @folder.unfinished else return
-  if @folder.has_moved(unfinished.repair, unfinished.progress) { @follow_move(unfinished.repair) }
+  if unfinished.repair is :page(move) and @folder.has_moved(move, unfinished.progress) {
+    @follow_move(move)
+  }
+
   @folder.finish_rename() catch e {
     @catch_up()
     fail e
@@ -126,7 +129,7 @@ pub fn App.sync(edit self) {
 }
 
 // Opening the page afresh also drops its undo history, which could bring back an old link.
-fn App.follow_move(edit self, move: Repair) {
+fn App.follow_move(edit self, move: PageRepair) {
   proved require not @has_unsaved_text()
   claim not @has_unsaved_text()
 
@@ -248,32 +251,32 @@ pub fn App.choose_heading(edit self) -> ChosenHeading? {
 // hold now. A page's name may have a folder.
 pub fn App.plan_rename(edit self, typed: Str, heading: ChosenHeading? = none) -> Plan {
   claim if succeeds {
-    result == Plan { ..@planned(typed, heading), makes_folder: result.makes_folder }
+    match result {
+      :page(planned, _) => heading is none and planned == @page_plan(typed)
+      :heading(planned) => heading is some(chosen) and planned == @heading_plan(typed, chosen)
+    }
   }
 
   @folder.forget_stamps()
   @sync()
   @folder.check_readable()
-  plan = @planned(typed, heading)
-  makes_folder = plan.repair.is_filing() and @folder.lacks_folder(plan.repair.to)
-  @folder.check_path(plan.repair.to)
-  Plan { ..plan, makes_folder }
+  if heading is some(chosen) { return :heading(@heading_plan(typed, chosen)) }
+
+  planned = @page_plan(typed)
+  makes_folder = planned.repair.is_filing() and @folder.lacks_folder(planned.repair.to)
+  @folder.check_path(planned.repair.to)
+  :page(planned, makes_folder)
 }
 
-fn App.planned(self, typed: Str, heading: ChosenHeading?) -> Plan {
-  (book, page) = (@folder.book, @draft.page)
-  if heading is some(chosen) {
-    return rename.plan_heading(
-      book.value,
-      page.path,
-      chosen.number_in(page.value),
-      titles.tidy(typed),
-    )
-  }
-
-  name = titles.NewName.read(typed)
+fn App.page_plan(self, typed: Str) -> PagePlan {
+  (page, name) = (@draft.page, titles.NewName.read(typed))
   folder = name.folder else titles.FileName.of(page.path).folder
-  rename.plan(book.value, page.value, folder, name.title else page.title)
+  rename.plan(@folder.book.value, page.value, folder, name.title else page.title)
+}
+
+fn App.heading_plan(self, typed: Str, chosen: ChosenHeading) -> HeadingPlan {
+  number = chosen.number_in(@draft.page.value)
+  rename.plan_heading(@folder.book.value, @draft.page.path, number, titles.tidy(typed))
 }
 
 // Makes the rename that `plan_rename` has just returned.
@@ -286,10 +289,9 @@ pub fn App.rename(edit self, plan: Plan) {
     @sync()
 
     // If the file did move, or the heading was written, the sync has finished the job.
-    has_begun = if plan.heading is some(line) {
-      @saved == plan.page_after(line.source)
-    } else {
-      @saved.path == plan.repair.to
+    has_begun = match plan {
+      :page(planned, _) => @saved.path == planned.repair.to
+      :heading(planned) => @saved == planned.renamed_page()
     }
 
     if not has_begun { fail e }
@@ -298,7 +300,7 @@ pub fn App.rename(edit self, plan: Plan) {
   @follow_heading(plan)
   @sync()
   @report(
-    "Renamed to {plan.repair.new_name()}, and updated {plan.changes.size.with_noun("link", "links")}."
+    "Renamed to {plan.repair().new_name()}, and updated {plan.changes().size.with_noun("link", "links")}."
   )
 }
 
@@ -307,9 +309,9 @@ fn App.follow_heading(edit self, plan: Plan) {
   proved require not @has_unsaved_text()
   claim not @has_unsaved_text()
 
-  heading = plan.repair.heading else return
-  if @folder.book.at(heading.path) is some(page) and page != @saved {
-    @show(page, plan.cursor_after(@saved, heading.number, @draft.cursor()))
+  :heading(planned) = plan else return
+  if @folder.book.at(planned.repair.path) is some(page) and page != @saved {
+    @show(page, planned.cursor_after(@saved, @draft.cursor()))
   }
 }
 

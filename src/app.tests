@@ -29,13 +29,14 @@ fn destinations(model: Model, source: Size) -> List<Destination> {
 
 // Makes the changes that a preview lists, and no others.
 fn as_previewed(take files: Map<Text, Text>, plan: Plan) -> Map<Text, Text> {
-  changes = plan.changes + if plan.heading is some(line) { [copy line] } else { [] }
+  changes = plan.changes() + if plan is :heading(planned) { [copy planned.line] } else { [] }
   for _, change in reverse changes.sorted_by(each_change => each_change.span.start) {
     edit text = files[change.source.path]
     text = "{text[..change.span.start]}{change.replacement}{text[change.span.end..]}"
   }
 
-  files[plan.repair.to] = files.swap_remove(plan.repair.from) else panic("the page has a file")
+  repair = plan.repair()
+  files[repair.new_path()] = files.swap_remove(repair.old_path()) else panic("the page has a file")
   files
 }
 
@@ -105,7 +106,9 @@ test "a filing writes just what it previewed, and each link keeps its wording an
     if model.allows_rename(number, title, shelf.folder) {
       plan = app.plan_rename("/{shelf.folder}{typed}")
       expect files_on_disk() == model.files()
-      expect has_folder(shelf) == had_folder and plan.makes_folder == not had_folder
+      expect has_folder(shelf) == had_folder
+        and plan is :page(_, makes_folder)
+        and makes_folder == not had_folder
       app.rename(plan)
       expect files_on_disk() == as_previewed(model.files(), plan)
       model.rename(number, title, shelf.folder)

@@ -5,7 +5,7 @@ import io
 import json { Json }
 import tasks
 import ./notebook { Notebook, Page }
-import ./rename { HeadingRepair, Plan, Refusal, Repair }
+import ./rename { HeadingRepair, OwnLinks, PageRepair, Placement, Plan, Refusal, Repair }
 import ./titles
 
 pub type Folder {

@@ -9,6 +9,8 @@ pub data Unfinished { repair: Repair, progress: Progress }
 
 // The file's own layout. It stays as earlier versions wrote it, so that their renames still get
 // finished, and only this part knows of it.
+// - A heading's rename has `heading`, and its page's path as both `from` and `to`.
+// - A filing has `own_targets`, which is empty once the page's own links are done.
 data JournalFile {
   from: Text,
   to: Text,
@@ -24,21 +26,41 @@ JournalFile is Json { is_saved = true }
 fn JournalFile.of(unfinished: Unfinished) -> JournalFile {
   claim result.unfinished() == unfinished
 
-  Repair { from, to, repoints, heading, own_targets } = unfinished.repair
-  Progress { inode, is_confirmed } = unfinished.progress
-  JournalFile { from, to, repairs_links: repoints, is_confirmed, inode, heading, own_targets }
+  (repair, progress) = (unfinished.repair, unfinished.progress)
+  file = JournalFile {
+    from: repair.old_path(),
+    to: repair.new_path(),
+    repairs_links: false,
+    is_confirmed: progress.is_confirmed,
+    inode: progress.inode,
+  }
+
+  match repair {
+    :heading(heading) => JournalFile { ..file, heading }
+    :page(move) => JournalFile {
+      ..file,
+      repairs_links: move.repoints,
+      own_targets: match move.placement {
+        :same_folder => none
+        :filed(:due(targets)) => some(copy targets.value)
+        :filed(:done) => some(Map())
+      },
+    }
+  }
 }
 
 fn JournalFile.unfinished(self) -> Unfinished {
-  repair = Repair {
-    from: @from,
-    to: @to,
-    repoints: @repairs_links,
-    heading: @heading,
-    own_targets: @own_targets,
+  Unfinished {
+    repair: @repair(),
+    progress: Progress { inode: @inode, is_confirmed: @is_confirmed },
   }
+}
 
-  Unfinished { repair, progress: Progress { inode: @inode, is_confirmed: @is_confirmed } }
+fn JournalFile.repair(self) -> Repair {
+  if @heading is some(heading) { return :heading(heading) }
+  placement =
+    @own_targets.map(targets => Placement.filed(OwnLinks.of(copy targets))) else :same_folder
+  :page(PageRepair { from: @from, to: @to, repoints: @repairs_links, placement })
 }
 
 pub data DamagedJournal { reason: json.Error }

@@ -32,8 +32,7 @@ pub fn check_writable(file: Path) {
 
 // Whether the page's file has moved, going by the last refresh. Another program may have
 // filed the page elsewhere, moved it back, or saved another file under one of its names.
-pub fn Folder.has_moved(self, move: Repair, progress: Progress) -> Bool {
-  if move.heading is not none { return false }
+pub fn Folder.has_moved(self, move: PageRepair, progress: Progress) -> Bool {
   if @has_both_names(move, progress) { return true }
 
   // If only the case changes, the old title has the new one's key. If only the folder does, other
@@ -56,15 +55,15 @@ pub fn Folder.has_moved(self, move: Repair, progress: Progress) -> Bool {
 }
 
 // A power cut in the middle of a move between folders can leave the one file in both.
-fn Folder.has_both_names(self, move: Repair, progress: Progress) -> Bool {
-  move.own_targets is not none
+fn Folder.has_both_names(self, move: PageRepair, progress: Progress) -> Bool {
+  move.is_filing()
     and not progress.is_confirmed
     and @stamps.get(move.from) is some(stamp)
     and @stamps.get(move.to) == stamp
     and @book.at(move.from)?.text == @book.at(move.to)?.text
 }
 
-fn Folder.remove_old_name(self, move: Repair) {
+fn Folder.remove_old_name(self, move: PageRepair) {
   // The file has just been found under its new name too, and that name is durable.
   claim before io.remove(removed, _) {
     @root.inside(move.from) == removed
@@ -81,20 +80,22 @@ fn Folder.remove_old_name(self, move: Repair) {
 }
 
 // Returns what has to be done to the links, going by the last refresh, or none if the rename hasn't
-// begun. If a heading has been given its old name back, the links are pointed back at that.
+// begun.
 fn Folder.repair_due(self, unfinished: Unfinished) -> Repair? {
-  (move, progress) = (unfinished.repair, unfinished.progress)
-  heading = move.heading else return if @has_moved(move, progress) { move } else { none }
+  match unfinished.repair {
+    :page(move) => if @has_moved(move, unfinished.progress) { unfinished.repair } else { none }
+    :heading(heading) => Repair.heading(try @heading_repair_due(heading, unfinished.progress))
+  }
+}
+
+// If the heading has been given its old name back, the links are pointed back at that.
+fn Folder.heading_repair_due(self, heading: HeadingRepair, progress: Progress) -> HeadingRepair? {
   page = @book.at(heading.path) else @book.titled(titles.FileName.of(heading.path).title)
   headings = page?.outline.headings else []
   has_old = headings.count(other => heading.is_old(other)) >= heading.namesakes
   has_new = headings.any(other => heading.is_new(other))
   if progress.is_confirmed {
-    return if has_old and not has_new {
-      Repair { ..move, heading: heading.reversed() }
-    } else {
-      move
-    }
+    return if has_old and not has_new { heading.reversed() } else { heading }
   }
 
   // If the page has both, one has been added since, which can only have moved the heading down.
@@ -102,7 +103,7 @@ fn Folder.repair_due(self, unfinished: Unfinished) -> Repair? {
     other => heading.is_old(other) or heading.is_new(other)
   )
   is_nearest = nearest is some(other) and heading.is_new(other)
-  if has_new and (not has_old or is_nearest) { move } else { none }
+  if has_new and (not has_old or is_nearest) { heading } else { none }
 }
 
 // Whether a folder has to be made, to file a page at this path. It's refused if one can't be.
@@ -126,28 +127,26 @@ pub fn Folder.lacks_folder(self, path: Str) -> Bool {
 pub fn Folder.check_path(self, path: Str) { _ = io.stat(@locate(path)) }
 
 // Follows no symbolic link, even one that has been put in a folder's place since the preview.
-fn Folder.move_file(self, plan: Plan) {
+fn Folder.move_file(self, move: PageRepair, makes_folder: Bool) {
   claim never uses files except [
     io.Folder.open_to_edit,
     io.Folder.make_folders,
     io.Folder.rename_new,
   ]
   claim before io.Folder.open_to_edit(path) { path == @root }
-  claim before io.Folder.rename_new(_, from, to) {
-    from == plan.repair.from and to == plan.repair.to
-  }
+  claim before io.Folder.rename_new(_, from, to) { from == move.from and to == move.to }
 
   // It makes the page's new folder, and only if the preview said so.
   claim before io.Folder.make_folders(_, made) {
-    plan.makes_folder and made == titles.FileName.of(plan.repair.to).folder.trim_suffix("/")
+    makes_folder and made == titles.FileName.of(move.to).folder.trim_suffix("/")
   }
 
   top = io.Folder.open_to_edit(@root)
-  if plan.makes_folder {
-    top.make_folders(titles.FileName.of(plan.repair.to).folder.trim_suffix("/"))
+  if makes_folder {
+    top.make_folders(titles.FileName.of(move.to).folder.trim_suffix("/"))
   }
 
-  top.rename_new(plan.repair.from, plan.repair.to)
+  top.rename_new(move.from, move.to)
 }
 
 // Moves the page's file, or writes its renamed heading. Even if this fails, refresh and call
@@ -156,46 +155,50 @@ pub fn Folder.begin_rename(edit self, plan: Plan) {
   require @unfinished is none
 
   // It moves the file that the plan names, once that's recorded.
-  claim before Folder.move_file(notes, made) {
-    write_journal returned _ and notes.root == old @root and made == plan
+  claim before Folder.move_file(notes, move, makes_folder) {
+    write_journal returned _
+      and notes.root == old @root
+      and plan is :page(planned, as_previewed)
+      and move == planned.repair
+      and makes_folder == as_previewed
   }
 
   // It writes a heading once that's recorded, as planned, and only over the page that was
   // previewed.
   claim before Folder.save(_, page, text) {
     write_journal returned _
-      and plan.heading is some(line)
-      and page == line.source.value
-      and text == plan.page_after(line.source).text
+      and plan is :heading(planned)
+      and page == planned.line.source.value
+      and text == planned.page_after(planned.line.source).text
   }
 
-  // It records that plan, and drops the page's own links from it only once they're repaired.
+  // It records that plan, and marks the page's own links as done only once they're repaired.
   claim before write_journal(_, recorded) {
-    recorded.repair == plan.repair
-      or (Repair { ..recorded.repair, own_targets: plan.repair.own_targets } == plan.repair
-        and Folder.repair_file(_, plan.repair.to, plan.repair) returned _)
+    recorded.repair == plan.repair()
+      or (plan.repair() is :page(move)
+        and recorded.repair == :page(move.with_own_links_done())
+        and Folder.repair_file(_, move.to, plan.repair()) returned _)
   }
 
   // Most of what would stop it halfway can be found out now.
   @check_readable()
   for path in plan.changed_notes() { check_writable(@locate(path)) }
 
-  repair = plan.repair
-  inode = io.stat(@locate(repair.from))?.inode
+  repair = plan.repair()
+  inode = io.stat(@locate(repair.old_path()))?.inode
   @record(repair, Progress { inode })
-  if plan.heading is some(line) {
-    @save(line.source.value, plan.page_after(line.source).text)
-  } else {
-    @move_file(plan)
+  match plan {
+    :page(planned, makes_folder) => @move_file(planned.repair, makes_folder)
+    :heading(planned) => @save(planned.line.source.value, planned.renamed_page().text)
   }
 
   confirmed = Progress { inode, is_confirmed: true }
   @record(repair, confirmed)
-  if repair.own_targets is some(targets) and not targets.is_empty() {
-    @repair_file(repair.to, repair)
+  if repair is :page(move) and move.placement is :filed(:due(_)) {
+    @repair_file(move.to, repair)
 
     // Any link that's added to the page from now on is meant for its new folder.
-    @record(Repair { ..repair, own_targets: Map() }, confirmed)
+    @record(:page(move.with_own_links_done()), confirmed)
   }
 }
 
@@ -210,7 +213,9 @@ fn Folder.record(edit self, repair: Repair, progress: Progress) {
 pub fn Folder.finish_rename(edit self) {
   // Once the file has moved, the journal stays until the links have been repaired.
   claim before remove_journal(_) {
-    if old @unfinished is some(begun) and (old self).has_moved(begun.repair, begun.progress) {
+    if old @unfinished is some(begun)
+        and begun.repair is :page(move)
+        and (old self).has_moved(move, begun.progress) {
       Folder.repair_links(_, begun.repair) returned _
     }
   }
@@ -227,22 +232,28 @@ pub fn Folder.finish_rename(edit self) {
   }
 
   unfinished = copy @unfinished else return
-  (move, progress) = (unfinished.repair, unfinished.progress)
-  if @has_both_names(move, progress) { @remove_old_name(move) }
+  if unfinished.repair is :page(move) and @has_both_names(move, unfinished.progress) {
+    @remove_old_name(move)
+  }
+
   @check_readable()
   if @repair_due(unfinished) is some(repair) {
-    if @book.at(move.to) is some(page) { io.sync_parent(@locate(page.path)) }
-    if repair.is_filing() {
-      // The old name could come back otherwise, unless its folder has been removed.
-      io.sync_parent(@locate(move.from)) catch io.Error { reason: :missing | :not_folder, .. } {}
-    }
-
+    @sync_page(repair)
     @repair_links(repair)
     @sync_folders()
   }
 
   remove_journal(@root)
   @unfinished = none
+}
+
+// Makes the page's move or its new heading durable, before any link is changed to suit it.
+fn Folder.sync_page(self, repair: Repair) {
+  if @book.at(repair.new_path()) is some(page) { io.sync_parent(@locate(page.path)) }
+  if repair is :page(move) and move.is_filing() {
+    // The old name could come back otherwise, unless its folder has been removed.
+    io.sync_parent(@locate(move.from)) catch io.Error { reason: :missing | :not_folder, .. } {}
+  }
 }
 
 // An earlier try may have repaired a file and been killed before that was durable.
@@ -275,14 +286,17 @@ fn Folder.repair_links(self, repair: Repair) {
   }
 }
 
-// A page's own links change along with its heading. So if it still has a heading of the old name,
-// any link to that name has been written since, and is meant for that one.
-// A file that's saved under a filed page's old path has links that suit the old folder.
+// Whether a note's links are right as they are, though they look as if they need repair.
 fn is_settled(page: Page, repair: Repair) -> Bool {
-  if repair.is_filing() { return page.path == repair.from }
-  repair.heading is some(heading)
-    and page.path == heading.path
-    and page.outline.headings.any(other => heading.is_old(other))
+  match repair {
+    // A file that's saved under a filed page's old path has links that suit the old folder.
+    :page(move) => move.is_filing() and page.path == move.from
+
+    // A page's own links change along with its heading. So if it still has a heading of the old
+    // name, any link to that name has been written since, and is meant for that one.
+    :heading(heading) =>
+      page.path == heading.path and page.outline.headings.any(other => heading.is_old(other))
+  }
 }
 
 fn Folder.repair_file(self, path: Str, repair: Repair) {

@@ -83,13 +83,12 @@ fn file_at(path: Str) -> Path {
 // Plans to give the page at `from` the path `to`.
 fn Folder.plan_move(self, from: Str, to: Str) -> Plan {
   (page, name) = (@book.at(from) else panic("it's there"), titles.FileName.of(to))
-  plan = rename.plan(@book.value, page.value, name.folder, name.title)
-  Plan { ..plan, makes_folder: @lacks_folder(to) }
+  :page(rename.plan(@book.value, page.value, name.folder, name.title), @lacks_folder(to))
 }
 
 fn Trial.plan(self, folder: Folder) -> Plan {
   if self is :heading {
-    return rename.plan_heading(folder.book.value, @from, 1, "Ideas")
+    return :heading(rename.plan_heading(folder.book.value, @from, 1, "Ideas"))
   }
 
   folder.plan_move(@from, @to)
@@ -429,7 +428,7 @@ test "a page that hasn't moved is kept, whatever is put at its new path after a 
   Trial.filing.set_up()
   plan = Trial.filing.plan(Folder.open("notes"))
   inode = io.stat("notes/2021/May.md")?.inode
-  write_journal("notes", Unfinished { repair: plan.repair, progress: Progress { inode } })
+  write_journal("notes", Unfinished { repair: plan.repair(), progress: Progress { inode } })
   io.make_folders("notes/2021/old")
   if each(false, true) {
     file_details.copy_with_times("notes/2021/May.md", "notes/2021/old/May.md")
@@ -501,12 +500,12 @@ test "case counts in a folder's name, so another spelling is refused on a disk t
   io.make_folders("notes/2021/Old")
   Fs.ignores_case = each(false, true)
   folder = Folder.open("notes")
-  expect not folder.plan_move("2021/May.md", "2021/Old/May.md").makes_folder
+  expect folder.plan_move("2021/May.md", "2021/Old/May.md") is :page(_, false)
   if Fs.ignores_case {
     expect folder.plan_move("2021/May.md", "2021/old/May.md") fails Refusal.respelled_folder(
       "2021/old"
     )
   } else {
-    expect folder.plan_move("2021/May.md", "2021/old/May.md").makes_folder
+    expect folder.plan_move("2021/May.md", "2021/old/May.md") is :page(_, true)
   }
 }

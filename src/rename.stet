@@ -1,4 +1,5 @@
 // Works out what a rename would change, or why it can't be made. Nothing here touches a file.
+// This file has what the kinds of rename share, and each kind has a part of its own.
 part rename_page, rename_filing, rename_heading, rename_rules, proofs/rename
 
 import ./links { Link }
@@ -45,65 +46,63 @@ pub fn Refusal.message(self) -> Text {
   }
 }
 
-// What a rename does to links. `from` and `to` are the page's paths, which Markdown links name.
-// `repoints` says whether the links in double brackets that name its old title change too.
-// If it's a heading that's renamed, the page keeps its path, and `heading` has what changes.
-// If the page changes folder, `own_targets` has the paths that change in its own Markdown links.
-pub data Repair {
-  from: Text,
-  to: Text,
-  repoints: Bool,
-  heading: HeadingRepair? = none,
-  own_targets: Map<Text, Text>? = none,
+// What a rename does to links. It holds no note's text, so it can be applied to whatever a note
+// holds later.
+pub type Repair = page(PageRepair) | heading(HeadingRepair)
+
+// Where the page's file is before the rename, and after it.
+pub fn Repair.old_path(self) -> Str {
+  match self {
+    :page(move) => move.from
+    :heading(heading) => heading.path
+  }
 }
 
-fn Repair.old_key(self) -> Text { titles.key(FileName.of(@from).title) }
-
-fn Repair.title(self) -> Str { FileName.of(@to).title }
+pub fn Repair.new_path(self) -> Str {
+  match self {
+    :page(move) => move.to
+    :heading(heading) => heading.path
+  }
+}
 
 // What the user is told is being renamed, and to what.
 pub fn Repair.old_name(self) -> Text {
-  if @heading is some(heading) { "{@from}#{heading.from}" } else { @from }
+  match self {
+    :page(move) => move.from
+    :heading(heading) => "{heading.path}#{heading.from}"
+  }
 }
 
-pub fn Repair.new_name(self) -> Str { @heading?.to else @to }
+pub fn Repair.new_name(self) -> Str {
+  match self {
+    :page(move) => move.to
+    :heading(heading) => heading.to
+  }
+}
 
+// Whether any of this note's links has to change.
 pub fn Repair.affects(self, source: Page) -> Bool {
-  // The proofs of a page's rename go by this, so they needn't look into a heading's.
-  claim if @heading is none {
-    result == ((@repoints and source.links_to(@old_key())) or @retargets(source))
+  match self {
+    :page(move) => move.affects(source)
+    :heading(heading) => heading.affects(source)
   }
-
-  if @heading is some(heading) { return heading.affects(source) }
-  (@repoints and source.links_to(@old_key())) or @retargets(source)
 }
 
-// Whether a page's rename changes any of this note's Markdown links.
-fn Repair.retargets(self, source: Page) -> Bool {
-  source.outline.markdown_links.any(link => @new_target(source, link) is not none)
-}
-
-// Returns what a page's rename writes in this Markdown link, or none if it stays as it is.
-fn Repair.new_target(self, source: Page, link: MarkdownLink) -> Text? {
-  if @is_filed(source) {
-    return copy try (try @own_targets).get(link.written_path(source.text))
+// Returns a change for each of this note's links to what's renamed, in the order of the text.
+fn Repair.changes_in(self, source: Frozen<Page>) -> List<Change> {
+  match self {
+    :page(move) => move.changes_in(source)
+    :heading(heading) => heading.changes_in(source)
   }
-
-  if link.file(source.text, source.path) != @from { return none }
-  if @is_filing() { markdown.path_from(source.path, @to) } else { markdown.written_name(@to) }
 }
 
-// Returns the part of a Markdown link that's written over.
-fn Repair.target_span(self, link: MarkdownLink, text: Str) -> Span {
-  if @is_filing() { link.path } else { link.name(text) }
-}
-
-// Returns the file that this Markdown link should name afterwards.
-fn Repair.file_after(self, source: Page, link: MarkdownLink) -> Text? {
-  is_own = @is_filed(source)
-  if is_own and @new_target(source, link) is none { return link.file(source.text, @to) }
-  file = link.file(source.text, if is_own { @from } else { source.path })
-  if file == @from { @to } else { file }
+// Reads the new text afresh, and checks that it differs only in the page or the heading that those
+// links name.
+fn Repair.is_faithful(self, was: Page, after: Str) -> Bool {
+  match self {
+    :page(move) => move.is_faithful(was, after)
+    :heading(heading) => heading.is_faithful(was, after)
+  }
 }
 
 // A link that has to change. `span` is the part of it that's replaced, which for a Markdown link is
@@ -117,18 +116,28 @@ pub fn Change.before_and_after(self) -> (Str, Text) {
   (text[@link.start..@link.end], after)
 }
 
-// `changes` has only links. If a heading is renamed, `heading` is the change to its line.
-// `makes_folder` is for the caller to fill in, since it takes a look at the disk.
-pub data Plan {
-  repair: Repair,
-  changes: List<Change>,
-  heading: Change? = none,
-  makes_folder: Bool = false,
+// A rename as it's previewed. `makes_folder` is apart from the rest, since it takes a look at the
+// disk.
+pub type Plan = page(PagePlan, makes_folder: Bool) | heading(HeadingPlan)
+
+pub fn Plan.repair(self) -> Repair {
+  match self {
+    :page(planned, _) => :page(planned.repair)
+    :heading(planned) => :heading(planned.repair)
+  }
+}
+
+// Returns the changes to links, note by note.
+pub fn Plan.changes(self) -> [Change] {
+  match self {
+    :page(planned, _) => planned.changes
+    :heading(planned) => planned.changes
+  }
 }
 
 // Returns the paths of the notes whose links change.
 pub fn Plan.changed_notes(self) -> Set<Text> {
-  Set.of(@changes.map(change => copy change.source.path))
+  Set.of(@changes().map(change => copy change.source.path))
 }
 
 spec fn is_beyond_repair(source: Frozen<Page>, repair: Repair) -> Bool {
@@ -140,48 +149,25 @@ fn check_repairable(book: Notebook, repair: Repair) {
 
   for source in book.pages {
     if not repair.affects(source.value) { continue }
-    if source.is_read_only and repair.is_filed(source.value) { fail Refusal.own_links_read_only }
+    if source.is_read_only and repair is :page(move) and move.is_filed(source.value) {
+      fail Refusal.own_links_read_only
+    }
+
     if source.is_read_only { fail Refusal.read_only(source.path) }
     if repaired(source, repair) is none { fail Refusal.garbled(source.path) }
   }
-}
-
-// Returns a change for each of this note's links to what's renamed, in the order of the text.
-fn changes_in(source: Frozen<Page>, repair: Repair) -> List<Change> {
-  claim result.is_empty() == not repair.affects(source.value)
-  claim every change in result { change.source == source }
-  claim every change in result {
-    (any placed in source.outline.links { placed.span == change.span })
-      or any link in source.outline.markdown_links {
-        change.span
-          == if repair.heading is none {
-            some(repair.target_span(link, source.text))
-          } else {
-            link.fragment
-          }
-      }
-  }
-
-  if not repair.affects(source.value) { return [] }
-  changes = if repair.heading is some(heading) {
-    heading.link_changes(source) + heading.fragment_changes(source)
-  } else {
-    title_changes(source, repair) + path_changes(source, repair)
-  }
-
-  changes.sorted_by(change => change.span.start)
 }
 
 // Returns a note's text with each link to the page or the heading pointing at its new name. Returns
 // none if that would change anything else about the note, as it could where a title has a backtick.
 pub fn repaired(source: Frozen<Page>, repair: Repair) -> Text? {
   claim if result is some(after) {
-    after == changed(source.text, changes_in(source, repair))
-      and is_faithful(source.value, after, repair)
+    after == changed(source.text, repair.changes_in(source))
+      and repair.is_faithful(source.value, after)
   }
 
-  after = with_changes(source.text, changes_in(source, repair))
-  if is_faithful(source.value, after, repair) { after } else { none }
+  after = with_changes(source.text, repair.changes_in(source))
+  if repair.is_faithful(source.value, after) { after } else { none }
 }
 
 fn with_changes(text: Str, changes: [Change]) -> Text {
@@ -212,42 +198,6 @@ spec fn changed_so_far(text: [u8], changes: [Change]) -> [u8] {
   earlier = changes[..changes.size - 1]
   between = text.slice(end_of(earlier), last.span.start) else []
   changed_so_far(text, earlier) + between + last.replacement
-}
-
-// Reads the new text afresh, and checks that it differs only in the page or the heading that those
-// links name.
-fn is_faithful(was: Page, after: Str, repair: Repair) -> Bool {
-  claim if result and repair.heading is none {
-    Outline.of(after).headings.size == was.outline.headings.size
-      and (repair.retargets(was) or has_same_headings(was.outline, Outline.of(after)))
-      and has_same_links(
-        was.outline,
-        Outline.of(after),
-        repair.repoints,
-        repair.old_key(),
-        repair.title(),
-      )
-  }
-
-  now = Page.new(if repair.is_filed(was) { repair.to } else { was.path }, after)
-  if repair.heading is some(heading) { return heading.is_faithful(was, now) }
-
-  old_key = repair.old_key()
-  links = was.outline.links.map(placed => Link {
-    ..placed.link,
-    page: if repair.repoints and placed.link.names(old_key) {
-      repair.title()
-    } else {
-      placed.link.page
-    },
-  })
-
-  now.outline.bare_links() == links
-    and now.named_files() == was.outline.markdown_links.map(link => repair.file_after(was, link))
-    and now.outline.headings.size == was.outline.headings.size
-    and (repair.retargets(was) or now.outline.heading_names() == was.outline.heading_names())
-    and wording_of(now, link => repair.target_span(link, after))
-      == wording_of(was, link => repair.target_span(link, was.text))
 }
 
 // Returns a note as it reads, in pieces that leave out this part of each Markdown link.

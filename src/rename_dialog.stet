@@ -68,25 +68,19 @@ fn RenameDialog.preview(edit self, edit app: App, plan: Plan) -> Bool {
   var is_open = true
   ui.dialog(
     "preview",
-    "Rename {plan.repair.old_name()} to {plan.repair.new_name()}",
+    "Rename {plan.repair().old_name()} to {plan.repair().new_name()}",
     width: :percent(90),
     height: :percent(80),
     () => {
       if not @warning.is_empty() { ui.text(@warning, style: ui.theme().error) }
-      if plan.heading is some(line) { ui.text(before_and_after(line), style: Style { bold: true }) }
-      if plan.repair.is_filing() {
-        // The dialog's title has the paths too, but cuts them short if they're long.
-        ui.text("{plan.repair.from} → {plan.repair.to}", style: Style { bold: true })
-      }
-
-      if plan.makes_folder { ui.text("A folder will be made for it.") }
+      subject_rows(plan)
       ui.text(summary(plan))
       ui.separator()
       @selected = ui.list(
         "changes",
-        plan.changes.size,
+        plan.changes().size,
         @selected,
-        position => change_rows(plan.changes[position]),
+        position => change_rows(plan.changes()[position]),
       )
       if ui.is_pressed(:enter, help: "rename") { is_open = not @confirm(edit app, plan) }
       if ui.is_pressed(:escape, help: "cancel") { is_open = false }
@@ -114,10 +108,25 @@ fn RenameDialog.confirm(edit self, edit app: App, previewed: Plan) -> Bool {
   true
 }
 
+// Shows what happens to the page or the heading itself.
+fn subject_rows(plan: Plan) {
+  match plan {
+    :page(planned, makes_folder) => {
+      if planned.repair.is_filing() {
+        // The dialog's title has the paths too, but cuts them short if they're long.
+        ui.text("{planned.repair.from} → {planned.repair.to}", style: Style { bold: true })
+      }
+
+      if makes_folder { ui.text("A folder will be made for it.") }
+    }
+    :heading(planned) => ui.text(before_and_after(planned.line), style: Style { bold: true })
+  }
+}
+
 fn summary(plan: Plan) -> Text {
-  if plan.changes.is_empty() { return "No link has to change." }
+  if plan.changes().is_empty() { return "No link has to change." }
   notes = plan.changed_notes().size
-  "{plan.changes.size.with_noun("link", "links")} in {notes.with_noun("note", "notes")} will be updated. Each sentence will read as it does now."
+  "{plan.changes().size.with_noun("link", "links")} in {notes.with_noun("note", "notes")} will be updated. Each sentence will read as it does now."
 }
 
 fn change_rows(change: Change) {

@@ -1,11 +1,33 @@
 // What a rename has to see to if the page changes folder.
 part of rename
 
-pub fn Repair.is_filing(self) -> Bool { @own_targets is not none }
+pub type Placement = same_folder | filed(OwnLinks)
+
+// Whether a filed page's own Markdown links have yet to be repaired.
+pub type OwnLinks = due(Frozen<Targets>) | done
+
+// Each path that has to change, as it's written, and what replaces it.
+pub type Targets = Map<Text, Text> where it.size > 0
+
+pub fn OwnLinks.of(take targets: Map<Text, Text>) -> OwnLinks {
+  :due(Frozen.of(Targets.of(targets) else return :done))
+}
+
+pub fn PageRepair.is_filing(self) -> Bool { @placement is :filed(_) }
+
+pub fn PageRepair.with_own_links_done(self) -> PageRepair {
+  PageRepair { ..self, placement: :filed(:done) }
+}
 
 // Whether this is the page that changes folder, before its move or after it.
-fn Repair.is_filed(self, source: Page) -> Bool {
+fn PageRepair.is_filed(self, source: Page) -> Bool {
   @is_filing() and (source.path == @from or source.path == @to)
+}
+
+// Returns what replaces this path in the filed page, or none if it stays as it is.
+fn PageRepair.replacement_for(self, written: Str) -> Text? {
+  :filed(:due(targets)) = @placement else return none
+  copy try targets.get(written)
 }
 
 // Returns each path that has to change in the page's own Markdown links, and what replaces it. No

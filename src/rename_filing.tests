@@ -1,7 +1,7 @@
 import ./samples { Steps, notebook_of, path_through }
 
 // Plans to give the first of these notes this folder and title.
-fn filing(files: [(Str, Str)], folder: Str, title: Str) -> Plan {
+fn filing(files: [(Str, Str)], folder: Str, title: Str) -> PagePlan {
   book = notebook_of(files)
   plan(book, (book.at(files[0].0) else panic("it's in the list")).value, folder, title)
 }
@@ -10,7 +10,7 @@ fn filing(files: [(Str, Str)], folder: Str, title: Str) -> Plan {
 fn once_filed(text: Str) -> Text? {
   others = [("2021/re:diet.md", ""), ("old/2021/re:walks.md", "")]
   repair = filing([("2021/Sleep.md", text)] + others, "old/2021/", "Sleep").repair
-  repaired(Frozen.of(Page.new("2021/Sleep.md", text)), repair)
+  repaired(Frozen.of(Page.new("2021/Sleep.md", text)), :page(repair))
 }
 
 test once_filed {
@@ -90,8 +90,8 @@ test "a filed page's links name the files that they did, however often it's repa
   page = Page.new("{from}Sleep.md", paths.map(path => "[a]({path})").join(" "))
   repair = filing([(page.path[..], page.text[..])], folder, "Rest").repair
 
-  moved = try repaired(Frozen.of(Page.new(repair.to, page.text)), repair)
-  expect moved == repaired(Frozen.of(page), repair)
+  moved = try repaired(Frozen.of(Page.new(repair.to, page.text)), :page(repair))
+  expect moved == repaired(Frozen.of(page), :page(repair))
   after = Page.new(repair.to, moved)
   expect after.named_files() == page.named_files()
     .map(file => if file == page.path { some(copy after.path) } else { copy file })

@@ -31,6 +31,7 @@ pub fn ChosenHeading.number_in(self, page: Page) -> Size {
 }
 
 // What renaming a heading in the page at `path` does to links. `from` and `to` are its names.
+// The journal saves this as it is.
 pub data HeadingRepair {
   path: Text,
   from: Text,
@@ -60,28 +61,28 @@ pub fn HeadingRepair.reversed(self) -> HeadingRepair {
   HeadingRepair { ..self, from: @to, to: @from }
 }
 
+// `changes` has only links, and `line` is the change to the heading itself.
+pub data HeadingPlan { repair: HeadingRepair, changes: List<Change>, line: Change }
+
 // Renames the heading that has this number, among those in the page at this path.
-pub fn plan_heading(book: Notebook, path: Str, number: Size, name: Str) -> Plan {
+pub fn plan_heading(book: Notebook, path: Str, number: Size, name: Str) -> HeadingPlan {
   require if book.at(path) is some(found) { number < found.outline.headings.size }
 
   // The name is fit and free, and the one change outside links puts it in place of those words.
   claim if succeeds {
     book.at(path) is some(page)
       and heading_problem(page.value, number, name) is none
-      and result.heading is some(line)
-      and line.source == page
-      and line.span == page.outline.headings[number].words(page.text)
-      and line.replacement == name
+      and result.line.source == page
+      and result.line.span == page.outline.headings[number].words(page.text)
+      and result.line.replacement == name
       and result.page_after(page).outline.headings.get(number)?.name == name
   }
 
-  // It moves no file, and lists each change that the repair makes to the notes as they are.
+  // It lists each change that the repair makes to the notes as they are.
   claim if succeeds {
-    result.repair.from == path
-      and result.repair.to == path
-      and result.repair.heading is not none
-      and result.changes == book.pages.flat_map(source => changes_in(source, result.repair))
-      and every source in book.pages { not is_beyond_repair(source, result.repair) }
+    result.repair.path == path
+      and result.changes == book.pages.flat_map(source => result.repair.changes_in(source))
+      and every source in book.pages { not is_beyond_repair(source, :heading(result.repair)) }
   }
 
   // Every link keeps its page and its heading, or still has none.
@@ -98,10 +99,10 @@ pub fn plan_heading(book: Notebook, path: Str, number: Size, name: Str) -> Plan 
   }
 
   repair = heading_repair_for(book, page.value, number, name)
-  check_repairable(book, repair)
-  planned = Plan {
-    changes: book.pages.flat_map(source => changes_in(source, repair)),
-    heading: line_change(page, number, name),
+  check_repairable(book, :heading(repair))
+  planned = HeadingPlan {
+    changes: book.pages.flat_map(source => repair.changes_in(source)),
+    line: line_change(page, number, name),
     repair,
   }
 
@@ -138,9 +139,9 @@ fn heading_problem(page: Page, number: Size, name: Str) -> HeadingProblem? {
   none
 }
 
-fn heading_repair_for(book: Notebook, page: Page, number: Size, name: Str) -> Repair {
+fn heading_repair_for(book: Notebook, page: Page, number: Size, name: Str) -> HeadingRepair {
   was = page.outline.headings[number]
-  heading = HeadingRepair {
+  HeadingRepair {
     path: page.path,
     from: was.name,
     to: name,
@@ -150,8 +151,6 @@ fn heading_repair_for(book: Notebook, page: Page, number: Size, name: Str) -> Re
     repoints: titles.key(name) != was.key and page.outline.find_heading(was.name) == number,
     reanchors: takes_fragments(page.outline.anchors(), number, markdown.anchor(name)),
   }
-
-  Repair { from: page.path, to: page.path, repoints: false, heading }
 }
 
 // Whether fragments reach this heading by its anchor, and would by a different new one.
@@ -173,16 +172,16 @@ fn line_change(page: Frozen<Page>, number: Size, name: Str) -> Change {
 }
 
 // Returns every change to this note in the order of its text, including that of the heading.
-fn Plan.changes_to(self, source: Frozen<Page>) -> List<Change> {
-  claim if @heading is some(line) and line.source.path == source.path {
-    is_permutation(result, changes_in(source, @repair) + [line])
+fn HeadingPlan.changes_to(self, source: Frozen<Page>) -> List<Change> {
+  claim if @line.source.path == source.path {
+    is_permutation(result, @repair.changes_in(source) + [@line])
   } else {
-    result == changes_in(source, @repair)
+    result == @repair.changes_in(source)
   }
 
-  var changes = changes_in(source, @repair)
-  if @heading is some(line) and line.source.path == source.path {
-    changes.push(line)
+  var changes = @repair.changes_in(source)
+  if @line.source.path == source.path {
+    changes.push(@line)
     changes.sort_by(change => change.span.start)
   }
 
@@ -190,7 +189,7 @@ fn Plan.changes_to(self, source: Frozen<Page>) -> List<Change> {
 }
 
 // Returns a note as a heading's rename leaves it.
-pub fn Plan.page_after(self, source: Frozen<Page>) -> Frozen<Page> {
+pub fn HeadingPlan.page_after(self, source: Frozen<Page>) -> Frozen<Page> {
   claim result.path == source.path and result.text == changed(source.text, @changes_to(source))
 
   changes = @changes_to(source)
@@ -198,9 +197,12 @@ pub fn Plan.page_after(self, source: Frozen<Page>) -> Frozen<Page> {
   Frozen.of(Page.new(source.path, with_changes(source.text, changes)))
 }
 
+pub fn HeadingPlan.renamed_page(self) -> Frozen<Page> { @page_after(@line.source) }
+
 // Returns where the cursor goes in the renamed heading's page. It stays by the same text, unless
 // that's replaced, or a change elsewhere has pushed it out of the section.
-pub fn Plan.cursor_after(self, page: Frozen<Page>, number: Size, cursor: Size) -> Size {
+pub fn HeadingPlan.cursor_after(self, page: Frozen<Page>, cursor: Size) -> Size {
+  number = @repair.number
   is_in_section = page.outline.section_at(cursor) == number
   at = if is_in_section { cursor } else { page.outline.headings[number].span.start }
   var moved = at
@@ -295,6 +297,18 @@ fn HeadingRepair.affects(self, source: Page) -> Bool {
   source.outline.links.any(placed => @moves(source, placed.link)) or @moves_fragments(source)
 }
 
+fn HeadingRepair.changes_in(self, source: Frozen<Page>) -> List<Change> {
+  claim result.is_empty() == not @affects(source.value)
+  claim every change in result { change.source == source }
+  claim every change in result {
+    (any placed in source.outline.links { placed.span == change.span })
+      or any link in source.outline.markdown_links { link.fragment == change.span }
+  }
+
+  if not @affects(source.value) { return [] }
+  (@link_changes(source) + @fragment_changes(source)).sorted_by(change => change.span.start)
+}
+
 fn HeadingRepair.link_changes(self, source: Frozen<Page>) -> List<Change> {
   source.outline.links.filter(placed => @moves(source.value, placed.link)).map(placed => Change {
     source,
@@ -315,7 +329,8 @@ fn HeadingRepair.fragment_changes(self, source: Frozen<Page>) -> List<Change> {
 
 // Checks that the note differs only in the heading that those links name. A fragment in a heading
 // is part of that heading's name.
-fn HeadingRepair.is_faithful(self, was: Page, now: Page) -> Bool {
+fn HeadingRepair.is_faithful(self, was: Page, after: Str) -> Bool {
+  now = Page.new(was.path, after)
   links = was.outline.links.map(placed => Link {
     ..placed.link,
     heading: if @moves(was, placed.link) { @to } else { placed.link.heading },

@@ -134,12 +134,12 @@ test "a fragment in another heading is repaired, unless a link would then reach 
 
 fn to_dozes() -> Repair {
   book = notebook_of([("Sleep.md", "# Naps")])
-  heading_repair_for(book, book.pages[0].value, 0, "Dozes")
+  :heading(heading_repair_for(book, book.pages[0].value, 0, "Dozes"))
 }
 
 test "the check rejects a change to anything but those links' heading" {
   before = Page.new("Log.md", "x [[sleep#Naps]] [[B#Naps]]")
-  expect is_faithful(before, "x [[sleep#Dozes|sleep#Naps]] [[B#Naps]]", to_dozes())
+  expect to_dozes().is_faithful(before, "x [[sleep#Dozes|sleep#Naps]] [[B#Naps]]")
   wrong = each(
     "x [[sleep#Naps]] [[B#Naps]]",
     "x [[sleep#Dozes]] [[B#Naps]]",
@@ -147,12 +147,12 @@ test "the check rejects a change to anything but those links' heading" {
     "x [[sleep#Dozes|sleep#Naps]] [[B#Dozes|B#Naps]]",
     "y [[sleep#Dozes|sleep#Naps]] [[B#Naps]]",
   )
-  expect not is_faithful(before, wrong, to_dozes())
+  expect not to_dozes().is_faithful(before, wrong)
 }
 
 test "the check rejects a change to anything but a Markdown link's fragment" {
   before = Page.new("Log.md", "[a](Sleep.md#naps 'b') [c](D.md#naps)")
-  expect is_faithful(before, "[a](Sleep.md#dozes 'b') [c](D.md#naps)", to_dozes())
+  expect to_dozes().is_faithful(before, "[a](Sleep.md#dozes 'b') [c](D.md#naps)")
   wrong = each(
     "[a](Sleep.md#naps 'b') [c](D.md#naps)",
     "[a](Sleep.md#dozes) [c](D.md#naps)",
@@ -160,7 +160,7 @@ test "the check rejects a change to anything but a Markdown link's fragment" {
     "[a](Rest.md#dozes 'b') [c](D.md#naps)",
     "[a](Sleep.md#dozes 'b') [c](D.md#dozes)",
   )
-  expect not is_faithful(before, wrong, to_dozes())
+  expect not to_dozes().is_faithful(before, wrong)
 }
 
 test "a heading's rename never adds a column to a row, whatever its links hold" (
@@ -184,6 +184,6 @@ test "any note can be repaired, however tangled, unless that would take a backti
   expect if repaired(source, to_dozes()) is some(after) {
     not to_dozes().affects(Page.new("Log.md", after))
   } else {
-    with_changes(text, changes_in(source, to_dozes())).count("`") < text.count("`")
+    with_changes(text, to_dozes().changes_in(source)).count("`") < text.count("`")
   }
 }

@@ -1,8 +1,18 @@
 // Works out what giving a page another title or folder would change, or why it can't have that.
 part of rename
 
+// What renaming a page does to links. `from` and `to` are its paths, which Markdown links name.
+// `repoints` says whether the links in double brackets that name its old title change too.
+pub data PageRepair { from: Text, to: Text, repoints: Bool, placement: Placement = :same_folder }
+
+pub data PagePlan { repair: PageRepair, changes: List<Change> }
+
+fn PageRepair.old_key(self) -> Text { titles.key(FileName.of(@from).title) }
+
+fn PageRepair.title(self) -> Str { FileName.of(@to).title }
+
 // Gives the page this folder and this title, either of which it may have already.
-pub fn plan(book: Notebook, page: Page, folder: Str, title: Str) -> Plan {
+pub fn plan(book: Notebook, page: Page, folder: Str, title: Str) -> PagePlan {
   require titles.is_folder(folder)
 
   // No other page has the new path, or the title if that's new.
@@ -35,16 +45,13 @@ pub fn plan(book: Notebook, page: Page, folder: Str, title: Str) -> Plan {
       and FileName.of(result.repair.to) == FileName { ..FileName.of(page.path), folder, title }
   }
 
-  // It renames no heading.
-  claim if succeeds { result.heading is none and result.repair.heading is none }
-
   // It lists every link that reaches the page by a name that will no longer do, and no others.
   claim if succeeds {
     identical(result.repair, repair_for(book, page, folder, title))
       and result.repair.repoints
         == (repoints_links(book, page, title)
           and any source in book.pages { source.links_to(page.key) })
-      and result.changes == book.pages.flat_map(source => changes_in(source, result.repair))
+      and result.changes == book.pages.flat_map(source => result.repair.changes_in(source))
   }
 
   check_name(book, page, folder, title)
@@ -56,9 +63,9 @@ pub fn plan(book: Notebook, page: Page, folder: Str, title: Str) -> Plan {
     }
   }
 
-  check_repairable(book, repair)
+  check_repairable(book, :page(repair))
   check_heading_links(book, repair)
-  Plan { changes: book.pages.flat_map(source => changes_in(source, repair)), repair }
+  PagePlan { changes: book.pages.flat_map(source => repair.changes_in(source)), repair }
 }
 
 // Whether the new name is unfit, unchanged or taken, or would change which page a title stands for.
@@ -100,9 +107,8 @@ fn check_name(book: Notebook, page: Page, folder: Str, title: Str) {
   if not is_retitled { check_namesakes(book, page, to) }
 }
 
-fn repair_for(book: Notebook, page: Page, folder: Str, title: Str) -> Repair {
+fn repair_for(book: Notebook, page: Page, folder: Str, title: Str) -> PageRepair {
   claim result.from == page.path and result.to == titles.renamed(page.path, folder, title)
-  claim result.heading is none
   claim result.repoints
     == (repoints_links(book, page, title)
       and any source in book.pages { source.links_to(page.key) })
@@ -113,12 +119,13 @@ fn repair_for(book: Notebook, page: Page, folder: Str, title: Str) -> Repair {
     and book.pages.any(source => source.links_to(page.key))
   to = titles.renamed(page.path, folder, title)
   stays = folder == FileName.of(page.path).folder
-  Repair {
-    from: page.path,
-    own_targets: if stays { none } else { own_targets(book, page, to) },
-    to,
-    repoints,
+  placement: Placement = if stays {
+    :same_folder
+  } else {
+    :filed(OwnLinks.of(own_targets(book, page, to)))
   }
+
+  PageRepair { from: page.path, to, repoints, placement }
 }
 
 // Whether the links that name the page's title reach it now, and wouldn't under the new one.
@@ -134,13 +141,13 @@ spec fn has_link_in_the_way(book: Notebook, page: Page, folder: Str, title: Str)
   any number, source in book.pages {
     (titles.key(title) != page.key and source.links_to(titles.key(title)))
       or source.names_file(repair.to)
-      or is_beyond_repair(source, repair)
+      or is_beyond_repair(source, :page(repair))
       or is_misled(book, number, repair)
   }
 }
 
 // Whether one of this note's links would reach another heading, once its page has been repaired.
-spec fn is_misled(book: Notebook, source: Size, repair: Repair) -> Bool {
+spec fn is_misled(book: Notebook, source: Size, repair: PageRepair) -> Bool {
   any placed in book.pages[source].outline.links {
     book.find_end(source, placed.link) is some(end)
       and outline_after(book.pages[end], repair) is some(now)
@@ -150,7 +157,7 @@ spec fn is_misled(book: Notebook, source: Size, repair: Repair) -> Bool {
 }
 
 // A Markdown link in a heading is part of that heading's name, so its repair renames the heading.
-fn check_heading_links(book: Notebook, repair: Repair) {
+fn check_heading_links(book: Notebook, repair: PageRepair) {
   claim fails == any source in 0..book.pages.size { is_misled(book, source, repair) }
 
   outlines = book.pages.map(page => outline_after(page, repair))
@@ -171,41 +178,113 @@ fn check_heading_links(book: Notebook, repair: Repair) {
 }
 
 // Returns the outline that a note will have, if any of its headings will be renamed.
-fn outline_after(page: Frozen<Page>, repair: Repair) -> Outline? {
+fn outline_after(page: Frozen<Page>, repair: PageRepair) -> Outline? {
   if not repair.retargets(page.value) { return none }
-  now = Outline.of(try repaired(page, repair))
+  now = Outline.of(try repaired(page, :page(repair)))
   if now.heading_names() == page.outline.heading_names() { none } else { now }
 }
 
-fn title_changes(source: Frozen<Page>, repair: Repair) -> List<Change> {
-  claim result.is_empty() == not (repair.repoints and source.links_to(repair.old_key()))
+fn PageRepair.affects(self, source: Page) -> Bool {
+  (@repoints and source.links_to(@old_key())) or @retargets(source)
+}
+
+// Whether any of this note's Markdown links changes.
+fn PageRepair.retargets(self, source: Page) -> Bool {
+  source.outline.markdown_links.any(link => @new_target(source, link) is not none)
+}
+
+// Returns what's written in this Markdown link, or none if it stays as it is.
+fn PageRepair.new_target(self, source: Page, link: MarkdownLink) -> Text? {
+  if @is_filed(source) { return @replacement_for(link.written_path(source.text)) }
+  if link.file(source.text, source.path) != @from { return none }
+  match @placement {
+    :same_folder => markdown.written_name(@to)
+    :filed(_) => markdown.path_from(source.path, @to)
+  }
+}
+
+// Returns the part of a Markdown link that's written over.
+fn PageRepair.target_span(self, link: MarkdownLink, text: Str) -> Span {
+  match @placement {
+    :same_folder => link.name(text)
+    :filed(_) => link.path
+  }
+}
+
+// Returns the file that this Markdown link should name afterwards.
+fn PageRepair.file_after(self, source: Page, link: MarkdownLink) -> Text? {
+  is_own = @is_filed(source)
+  if is_own and @new_target(source, link) is none { return link.file(source.text, @to) }
+  file = link.file(source.text, if is_own { @from } else { source.path })
+  if file == @from { @to } else { file }
+}
+
+fn PageRepair.changes_in(self, source: Frozen<Page>) -> List<Change> {
+  claim result.is_empty() == not @affects(source.value)
+  claim every change in result { change.source == source }
+  claim every change in result {
+    (any placed in source.outline.links { placed.span == change.span })
+      or any link in source.outline.markdown_links {
+        @target_span(link, source.text) == change.span
+      }
+  }
+
+  if not @affects(source.value) { return [] }
+  (@title_changes(source) + @path_changes(source)).sorted_by(change => change.span.start)
+}
+
+fn PageRepair.title_changes(self, source: Frozen<Page>) -> List<Change> {
+  claim result.is_empty() == not (@repoints and source.links_to(@old_key()))
   claim every change in result {
     change.source == source and any placed in source.outline.links { placed.span == change.span }
   }
 
-  if not repair.repoints { return [] }
-  old_key = repair.old_key()
+  if not @repoints { return [] }
+  old_key = @old_key()
   source.outline.links.filter(placed => placed.link.names(old_key)).map(placed => Change {
     source,
     link: placed.span,
     span: placed.span,
-    replacement: placed.written_to(repair.title(), source.text),
+    replacement: placed.written_to(@title(), source.text),
   })
 }
 
-fn path_changes(source: Frozen<Page>, repair: Repair) -> List<Change> {
-  claim result.is_empty() == not repair.retargets(source.value)
+fn PageRepair.path_changes(self, source: Frozen<Page>) -> List<Change> {
+  claim result.is_empty() == not @retargets(source.value)
   claim every change in result {
     change.source == source and any link in source.outline.markdown_links {
-      repair.target_span(link, source.text) == change.span
+      @target_span(link, source.text) == change.span
     }
   }
 
-  if not repair.retargets(source.value) { return [] }
+  if not @retargets(source.value) { return [] }
   source.outline.markdown_links.filter_map(link => Change {
-    replacement: try repair.new_target(source.value, link),
+    replacement: try @new_target(source.value, link),
     source,
     link: link.span,
-    span: repair.target_span(link, source.text),
+    span: @target_span(link, source.text),
   })
+}
+
+// Checks that the note differs only in the page that those links name.
+fn PageRepair.is_faithful(self, was: Page, after: Str) -> Bool {
+  claim if result {
+    Outline.of(after).headings.size == was.outline.headings.size
+      and (@retargets(was) or has_same_headings(was.outline, Outline.of(after)))
+      and has_same_links(was.outline, Outline.of(after), @repoints, @old_key(), @title())
+  }
+
+  now = Page.new(if @is_filed(was) { @to } else { was.path }, after)
+  old_key = @old_key()
+  links = was.outline.links.map(placed => Link {
+    ..placed.link,
+    page: if @repoints and placed.link.names(old_key) { @title() } else { placed.link.page },
+  })
+
+  now.outline.bare_links() == links
+    and now.named_files() == was.outline.markdown_links.map(link => @file_after(was, link))
+    and now.outline.headings.size == was.outline.headings.size
+    and (@retargets(was) or now.outline.heading_names() == was.outline.heading_names())
+    and wording_of(now, link => @target_span(link, after))
+      == wording_of(was, link => @target_span(link, was.text))
 }

@@ -3,7 +3,7 @@ import ./samples { Mark, Scribble, column_count, notebook_of, scribbled }
 fn note(text: Str) -> Frozen<Page> { Frozen.of(Page.new("Note.md", text)) }
 
 fn renaming(from: Str, to: Str) -> Repair {
-  Repair { from: "{from}.md", to: "{to}.md", repoints: true }
+  :page(PageRepair { from: "{from}.md", to: "{to}.md", repoints: true })
 }
 
 fn with_new_title(text: Str) -> Text? { repaired(note(text), renaming("Old", "New")) }
@@ -29,7 +29,7 @@ test "a repair that would turn text into code is refused" {
 
 test "the check rejects a change to anything but those links' page" {
   before = Page.new("Note.md", "x [[Old#A]] [[B]]")
-  expect is_faithful(before, "x [[New#A|Old#A]] [[B]]", renaming("Old", "New"))
+  expect renaming("Old", "New").is_faithful(before, "x [[New#A|Old#A]] [[B]]")
   wrong = each(
     "x [[Old#A]] [[B]]",
     "x [[New#A]] [[B]]",
@@ -38,12 +38,12 @@ test "the check rejects a change to anything but those links' page" {
     "x [[New#A|Old#A]] B",
     "y [[New#A|Old#A]] [[B]]",
   )
-  expect not is_faithful(before, wrong, renaming("Old", "New"))
+  expect not renaming("Old", "New").is_faithful(before, wrong)
 }
 
 test "the check rejects a change to anything but a Markdown link's name for the file" {
   before = Page.new("Note.md", "[a](Old.md#b) [c](D.md)")
-  expect is_faithful(before, "[a](New.md#b) [c](D.md)", renaming("Old", "New"))
+  expect renaming("Old", "New").is_faithful(before, "[a](New.md#b) [c](D.md)")
   wrong = each(
     "[a](Old.md#b) [c](D.md)",
     "[a](New.md) [c](D.md)",
@@ -51,10 +51,10 @@ test "the check rejects a change to anything but a Markdown link's name for the 
     "[a](./New.md#b) [c](D.md)",
     "[a](New.md#b) [c](New.md)",
   )
-  expect not is_faithful(before, wrong, renaming("Old", "New"))
+  expect not renaming("Old", "New").is_faithful(before, wrong)
 }
 
-fn planned(path: Str, title: Str) -> Plan {
+fn planned(path: Str, title: Str) -> PagePlan {
   book = notebook_of([
     ("Café.md", "[[Sleep]] [[Fasting]]"),
     ("Sleep.md", "[[sleep#Naps]] [[#Naps]]"),
@@ -72,10 +72,13 @@ test "a plan has every link to the page, including its own" {
 }
 
 test "no link changes if only the case does, or if the links reach another page of that title" {
-  expect planned("Café.md", "CAFÉ")
-    == Plan { repair: Repair { from: "Café.md", to: "CAFÉ.md", repoints: false }, changes: [] }
-  expect planned("old/Sleep.txt", "Rest") == Plan {
-    repair: Repair { from: "old/Sleep.txt", to: "old/Rest.txt", repoints: false },
+  expect planned("Café.md", "CAFÉ") == PagePlan {
+    repair: PageRepair { from: "Café.md", to: "CAFÉ.md", repoints: false },
+    changes: [],
+  }
+
+  expect planned("old/Sleep.txt", "Rest") == PagePlan {
+    repair: PageRepair { from: "old/Sleep.txt", to: "old/Rest.txt", repoints: false },
     changes: [],
   }
 }
@@ -115,7 +118,7 @@ test "a rename is refused if it would have to change a file that isn't UTF-8" {
 }
 
 // Plans to rename a page, in a notebook whose other note is a file with these bytes.
-fn planned_beside(title: Str, contents: [u8]) -> Plan {
+fn planned_beside(title: Str, contents: [u8]) -> PagePlan {
   page = Page.new("{title}.md", "")
   book = Notebook.new([Frozen.of(page), Frozen.of(Page.from_file("Old.txt", contents))])
 

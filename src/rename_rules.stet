@@ -10,7 +10,7 @@ spec fn is_listing(pages: [Frozen<Page>]) -> Bool {
 }
 
 // A note's text with the changes that the preview lists for it, and no others.
-spec fn Plan.previewed(self, source: Page) -> [u8] {
+spec fn PagePlan.previewed(self, source: Page) -> [u8] {
   changed(source.text, @changes.filter(change => change.source.path == source.path))
 }
 
@@ -21,36 +21,37 @@ pub proof fn repairs_are_as_previewed(
   page: Frozen<Page>,
   folder: Str,
   title: Str,
-  planned: Plan,
+  planned: PagePlan,
   source: Frozen<Page>,
 ) {
   require is_listing(book.pages), book.pages.has(page)
   require plan(book, page.value, folder, title) returns found and identical(found, planned)
-  require every other in book.pages { changes_in(other, planned.repair) returns _ }
+  require every other in book.pages { planned.repair.changes_in(other) returns _ }
   require every other in book.pages { other.links_to(page.key) returns _ }
   require book.pages.has(source)
 
   claim titles.key(FileName.of(planned.repair.from).title) == page.key
-  claim FileName.of(planned.repair.to).title == title and planned.repair.heading is none
+  claim FileName.of(planned.repair.to).title == title
   claim if planned.repair.repoints and source.links_to(page.key) {
     planned.repair.affects(source.value)
   }
 
   claim if planned.repair.affects(source.value) {
-    repaired(source, planned.repair) is some(text) and text == planned.previewed(source.value)
+    repaired(source, :page(planned.repair)) is some(text)
+      and text == planned.previewed(source.value)
   } else {
     source.text == planned.previewed(source.value)
   }
 
   changes_by_path(book.pages, source, planned.repair)
   spec listed = planned.changes.filter(change => change.source.path == source.path)
-  prove listed == changes_in(source, planned.repair)
+  prove listed == planned.repair.changes_in(source)
   prove if listed.is_empty() { changed(source.text, listed) == source.text }
   prove changed(source.text, listed) == planned.previewed(source.value)
 }
 
 // Whether `after` has the pages that the preview promises, in the order that they had.
-spec fn Plan.leaves(self, before: [Frozen<Page>], after: [Frozen<Page>]) -> Bool {
+spec fn PagePlan.leaves(self, before: [Frozen<Page>], after: [Frozen<Page>]) -> Bool {
   after.size == before.size and every number, was in before {
     after[number].path == (if was.path == @repair.from { @repair.to } else { was.path })
       and after[number].text == @previewed(was.value)
@@ -66,13 +67,13 @@ pub proof fn outlines_are_kept(
   page: Frozen<Page>,
   folder: Str,
   title: Str,
-  planned: Plan,
+  planned: PagePlan,
   after: [Frozen<Page>],
   source: Int,
 ) {
   require is_listing(book.pages), book.pages.has(page)
   require plan(book, page.value, folder, title) returns found and identical(found, planned)
-  require every other in book.pages { changes_in(other, planned.repair) returns _ }
+  require every other in book.pages { planned.repair.changes_in(other) returns _ }
   require every other in book.pages { other.links_to(page.key) returns _ }
   require planned.leaves(book.pages, after)
   require 0 <= source < after.size
@@ -97,7 +98,7 @@ pub proof fn outlines_are_kept(
 
   repairs_are_as_previewed(book, page, folder, title, planned, was)
   prove if planned.repair.affects(was.value) {
-    is_faithful(was.value, now.text, planned.repair)
+    planned.repair.is_faithful(was.value, now.text)
   } else {
     now.outline == was.outline
   }
@@ -117,7 +118,7 @@ pub proof fn link_is_kept(
   page: Frozen<Page>,
   folder: Str,
   title: Str,
-  planned: Plan,
+  planned: PagePlan,
   after: [Frozen<Page>],
   source: Size,
   index: Size,
@@ -125,7 +126,7 @@ pub proof fn link_is_kept(
 ) {
   require is_listing(book.pages), book.pages.has(page)
   require plan(book, page.value, folder, title) returns found and identical(found, planned)
-  require every other in book.pages { changes_in(other, planned.repair) returns _ }
+  require every other in book.pages { planned.repair.changes_in(other) returns _ }
   require every other in book.pages { other.links_to(page.key) returns _ }
   require planned.leaves(book.pages, after)
   require titles.key(title) returns _
@@ -155,7 +156,7 @@ pub proof fn heading_is_kept(
   page: Frozen<Page>,
   folder: Str,
   title: Str,
-  planned: Plan,
+  planned: PagePlan,
   after: [Frozen<Page>],
   source: Size,
   index: Size,
@@ -163,7 +164,7 @@ pub proof fn heading_is_kept(
 ) {
   require is_listing(book.pages), book.pages.has(page)
   require plan(book, page.value, folder, title) returns found and identical(found, planned)
-  require every other in book.pages { changes_in(other, planned.repair) returns _ }
+  require every other in book.pages { planned.repair.changes_in(other) returns _ }
   require every other in book.pages { other.links_to(page.key) returns _ }
   require planned.leaves(book.pages, after)
   require every other in book.pages { planned.repair.retargets(other.value) returns _ }

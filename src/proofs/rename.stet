@@ -2,22 +2,22 @@
 part of rename
 
 // Picking a note's changes out of the whole list gives back those that were put in for it.
-proof fn changes_by_path(pages: [Frozen<Page>], source: Frozen<Page>, repair: Repair) {
+proof fn changes_by_path(pages: [Frozen<Page>], source: Frozen<Page>, repair: PageRepair) {
   require is_listing(pages)
-  require every page in pages { changes_in(page, repair) returns _ }
+  require every page in pages { repair.changes_in(page) returns _ }
   require every page in pages { page.path != source.path or page == source }
   claim pages
-      .flat_map(page => changes_in(page, repair))
+      .flat_map(page => repair.changes_in(page))
       .filter(change => change.source.path == source.path)
-    == if pages.has(source) { changes_in(source, repair) } else { [] }
+    == if pages.has(source) { repair.changes_in(source) } else { [] }
 
   if pages.last() is some(last) {
     spec earlier = pages[..pages.size - 1]
     changes_by_path(earlier, source, repair)
 
     // Only the last page's changes are new, and they're all picked or all left.
-    prove changes_in(last, repair).filter(change => change.source.path == source.path)
-      == if last.path == source.path { changes_in(last, repair) } else { [] }
+    prove repair.changes_in(last).filter(change => change.source.path == source.path)
+      == if last.path == source.path { repair.changes_in(last) } else { [] }
 
     // No earlier page has its path.
     prove if last.path == source.path {
