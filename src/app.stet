@@ -284,32 +284,31 @@ pub fn App.rename(edit self, plan: Plan) {
   require not @has_unsaved_text()
   claim before Folder.begin_rename(_, begun) { begun == plan }
 
-  @folder.begin_rename(plan) catch e {
-    @follow_heading(plan)
-    @sync()
-
-    // If the file did move, or the heading was written, the sync has finished the job.
-    has_begun = match plan {
-      :page(planned, _) => @saved.path == planned.repair.to
-      :heading(planned) => @saved == planned.renamed_page()
-    }
-
-    if not has_begun { fail e }
-  }
-
-  @follow_heading(plan)
+  // A failure may come after the file has moved or the heading has been written. Then the rename
+  // goes on as usual, so the failure is only reported if the page turns out to be as it was.
+  var failure: io.Error? = none
+  @folder.begin_rename(plan) catch e { failure = e }
+  if plan is :heading(planned) { @follow_heading(planned) }
   @sync()
-  @report(
-    "Renamed to {plan.repair().new_name()}, and updated {plan.changes().size.with_noun("link", "links")}."
-  )
+  if failure is some(e) and not @shows_renamed_page(plan) { fail e }
+
+  links = plan.changes().size.with_noun("link", "links")
+  @report("Renamed to {plan.repair().new_name()}, and updated {links}.")
+}
+
+fn App.shows_renamed_page(self, plan: Plan) -> Bool {
+  match plan {
+    :page(planned, _) => @saved.path == planned.repair.to
+    :heading(planned) => @saved == planned.renamed_page()
+  }
 }
 
 // Opens the page afresh if its renamed heading has just been written, which drops its undo history.
-fn App.follow_heading(edit self, plan: Plan) {
+// This can't be left to `sync`, which doesn't know how far the cursor's text has moved.
+fn App.follow_heading(edit self, planned: HeadingPlan) {
   proved require not @has_unsaved_text()
   claim not @has_unsaved_text()
 
-  :heading(planned) = plan else return
   if @folder.book.at(planned.repair.path) is some(page) and page != @saved {
     @show(page, planned.cursor_after(@saved, @draft.cursor()))
   }
