@@ -82,6 +82,9 @@ pub fn Repair.new_name(self) -> Str {
 
 // Whether any of this note's links has to change.
 pub fn Repair.affects(self, source: Page) -> Bool {
+  // The proofs of a page's rename go by this, so they needn't look into a heading's.
+  claim if self is :page(move) { result == move.affects(source) }
+
   match self {
     :page(move) => move.affects(source)
     :heading(heading) => heading.affects(source)
