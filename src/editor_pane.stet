@@ -20,12 +20,6 @@ pub const link_style = Style { color: :cyan, underline: true }
 pub const missing_link_style = Style { color: :red, underline: true }
 
 pub fn show(edit app: App) {
-  // Any other key ends a run of cuts, even one such as Ctrl-S or Tab that never reaches `handle`.
-  ui.intercept_keys(event => {
-    if cut_for(event) is none { app.draft.end_cuts() }
-    false
-  })
-
   ui.panel(title(app), height: :fill, padding: (1, 0), () => {
     ui.control(name, width: :fill, height: :fill, has_focus => ui.with_size((columns, rows) => {
       if app.draft.completion is none {
@@ -94,6 +88,12 @@ fn cut_for(event: tui.Event) -> Cut? {
     :key(:char('w'), :ctrl) => :word
     else => none
   }
+}
+
+// Any other key ends a run of cuts. So this has to be told of every key, even one such as Ctrl-S or
+// Tab that never reaches the editor.
+pub fn end_cuts_unless_cutting(edit draft: Draft, event: tui.Event) {
+  if cut_for(event) is none { draft.end_cuts() }
 }
 
 // Returns false for a key that isn't the editor's.

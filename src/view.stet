@@ -19,8 +19,11 @@ pub fn State.new(take app: App) -> State { State { app } }
 
 // This runs again after every key or timer, so it changes the state only inside a handler.
 pub fn show(edit state: State) {
-  ui.intercept_keys(_ => {
+  // A notice and a run of cuts each last until the next key, whichever pane or dialog takes that.
+  // They share one handler, since each handler costs another pass over the screen for every key.
+  ui.intercept_keys(event => {
     state.app.notice = ""
+    editor_pane.end_cuts_unless_cutting(edit state.app.draft, event)
     false
   })
 
