@@ -1,5 +1,6 @@
-// A model of a notebook, written from NOTES.md. It builds each note from pieces, so it knows where
-// the links and headings are without reading any text, and it calls none of the program's code.
+// A model of a notebook, written from NOTES.md and README.md. It builds each note from pieces, so
+// it knows where the links and headings are without reading any text, and it calls none of the
+// program's code.
 
 pub table Title | text: Str {
   sleep         | "Sleep"
