@@ -47,9 +47,11 @@ fn notes_of(files: [(Str, Str)]) -> Notes {
   Map.of(files, ((path, text)) => (copy path, copy text))
 }
 
-fn notes_on_disk() -> Notes {
-  Map.of(Folder.open("notes").book.pages, page => (copy page.path, copy page.text))
+fn Folder.notes(self) -> Notes {
+  Map.of(@book.pages, page => (copy page.path, copy page.text))
 }
+
+fn notes_on_disk() -> Notes { Folder.open("notes").notes() }
 
 fn Trial.before(self) -> Notes {
   match self {
@@ -114,37 +116,27 @@ fn reopened() -> Folder {
   Folder.open("notes")
 }
 
-fn Trial.expect_all_or_nothing(self) {
-  @set_up()
-  at_first = copy @before()[@from]
+test "whatever fails, a rename of any kind is made in full or not at all" {
+  trial = each(Trial.all)
+  trial.set_up()
+  at_first = io.read_text(file_at(trial.from))
   is_reported_done = simulate(() => sim.with_crashes(() => {
     {
       var folder = reopened()
-      if folder.book.at(@from)?.text == at_first { folder.begin_rename(@plan(folder)) }
+      if folder.book.at(trial.from)?.text == at_first { folder.begin_rename(trial.plan(folder)) }
       _ = folder.refresh()
       folder.finish_rename()
-      @has_begun(folder.book.value)
+      trial.has_begun(folder.book.value)
     } catch _ {
       false
     }
   }))
 
   Disk.restart(Sim.below(9))
-  expect reopened().unfinished is none
-  expect notes_on_disk() == @after() or (notes_on_disk() == @before() and not is_reported_done)
-}
-
-// These are three tests so that each gets a full share of the faults that are tried.
-test "whatever fails, a page is renamed in full or not at all" {
-  Trial.retitling.expect_all_or_nothing()
-}
-
-test "whatever fails, a heading is renamed in full or not at all" {
-  Trial.heading.expect_all_or_nothing()
-}
-
-test "whatever fails, a page is filed in full or not at all" {
-  each(filings).expect_all_or_nothing()
+  folder = reopened()
+  expect folder.unfinished is none
+  expect folder.notes() == trial.after()
+    or (folder.notes() == trial.before() and not is_reported_done)
 }
 
 // Makes the rename, with a power cut at each point in turn. Returns whether it had begun by then.
